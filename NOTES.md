@@ -1,0 +1,21 @@
+# Notes
+
+## Open questions
+- **What is an identifier?** SPEC.md doesn't say. It's a `u64` here, since many parcel numbers
+  don't fit in 32 bits. No value is reserved.
+- **Which entry is "misplaced"?** In `[1, 9, 2, 3]` it could be the 9 or the 2. It's the first entry
+  that is smaller than the one before it, so the 2, at position 2, counting from 0.
+- **Is there an excess when repeats are one entry?** SPEC.md speaks of it for counts alone. With
+  repeats as one entry, a difference is a plain set difference, and reports none.
+- **Whose excess is it, in a request with several subtractions?** They're reported together, as one
+  list. That total is the same in whatever order the lists are subtracted, and each one's share isn't.
+
+## Rules that must always hold
+1. I get the list that a plain two-pointer merge of my expression would give, whichever plan was chosen.
+2. No count goes below zero, and no parcel vanishes in a subtraction: whatever couldn't be taken
+   away is in the excess, and nothing else is.
+3. An unsorted list is never merged. It's refused with the position of its first misplaced entry,
+   and a sorted list is never refused.
+4. When I ask for repeats as one entry, no parcel appears twice, and repeating an entry in my input
+   changes nothing.
+5. The plan that I get back is what was really done.
