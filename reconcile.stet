@@ -3,8 +3,9 @@
 pub module
 
 import ./merging/order
+import ./merging/rules
 
-pub type Id = u64
+pub type Id = rules.Id
 
 // The list called `name` was refused, because the entry at `position`, counting from 0, is the
 // first that is smaller than the one before it.

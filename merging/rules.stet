@@ -1,0 +1,54 @@
+// What each operator means, for one identifier that is `left` times in one list and `right` times
+// in the other.
+
+pub type Id = u64
+
+// Whether an identifier that is listed three times stands for three things, or for one.
+pub type Repeats = counts | once
+
+pub table Operator | symbol: Str {
+  sum              | "+"
+  union            | "|"
+  intersection     | "&"
+  difference       | "-"
+}
+
+pub data Rule { operator: Operator, repeats: Repeats }
+
+// How many times the identifier is in the result.
+pub fn Rule.kept(self, left: Size, right: Size) -> Int {
+  claim result >= 0
+  claim if @repeats is :once { result <= 1 }
+
+  (a, b) = (@repeats.weight(left), @repeats.weight(right))
+  match @operator {
+    :sum => if @repeats is :once { max(a, b) } else { a + b }
+    :union => max(a, b)
+    :intersection => min(a, b)
+    :difference => max(a - b, 0)
+  }
+}
+
+// How many times the identifier is in the excess.
+pub fn Rule.excess(self, left: Size, right: Size) -> Int {
+  // In a subtraction the books balance, and nothing is both left over and in excess.
+  claim if @operator is :difference and @repeats is :counts {
+    @kept(left, right) - result == left - right and min(@kept(left, right), result) == 0
+  } else {
+    result == 0
+  }
+
+  if @has_excess() { max(right - left, 0) } else { 0 }
+}
+
+pub fn Rule.has_excess(self) -> Bool { @operator is :difference and @repeats is :counts }
+
+fn Repeats.weight(self, count: Size) -> Size {
+  match self {
+    :counts => count
+    :once => min(count, 1)
+  }
+}
+
+// What comes of merging two lists. Both fields are sorted.
+pub data Merged { ids: List<Id> = [], excess: List<Id> = [] }

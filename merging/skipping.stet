@@ -1,0 +1,67 @@
+// Merges two sorted lists by searching past the stretches that only one of them has. A short list
+// of m entries and a long one of n take about m log(n / m) comparisons.
+//
+// A "run" is all the repeats of one identifier in a list.
+
+import ./rules { Id, Merged, Repeats, Rule }
+
+// Adds the result to `merged`, whose entries have to come before those of both lists.
+pub fn merge(rule: Rule, left: [Id], right: [Id], edit merged: Merged) {
+  var i: Size = 0, j: Size = 0
+  while i < left.size and j < right.size {
+    (a, b) = (left[i], right[j])
+    if a < b {
+      end = skip_from(left, i, id => id < b)
+      add_left_only(rule, left[i..end], edit merged)
+      i = end
+    } else if b < a {
+      end = skip_from(right, j, id => id < a)
+      add_right_only(rule, right[j..end], edit merged)
+      j = end
+    } else {
+      (left_end, right_end) =
+        (skip_from(left, i, id => id == a), skip_from(right, j, id => id == a))
+      merged.ids.grow_by(rule.kept(left_end - i, right_end - j), a)
+      merged.excess.grow_by(rule.excess(left_end - i, right_end - j), a)
+      (i, j) = (left_end, right_end)
+    }
+  }
+
+  add_left_only(rule, left[i..], edit merged)
+  add_right_only(rule, right[j..], edit merged)
+}
+
+// Returns the first position after `start` whose entry isn't skipped, or the list's size. The
+// entries that are skipped have to come before the others.
+inline fn skip_from(ids: [Id], start: Size, is_skipped: fn(Id) -> Bool) -> Size {
+  require start < ids.size
+
+  claim start < result <= ids.size
+
+  // Double the stride until it overshoots, and then search that last stride by halves.
+  var skipped = start, stride: Size = 1
+  while stride < ids.size - skipped and is_skipped(ids[skipped + stride]) {
+    skipped += stride
+    stride *= 2
+  }
+
+  skipped + 1 + ids[skipped + 1..min(skipped + stride, ids.size)].partition_point(is_skipped)
+}
+
+fn add_left_only(rule: Rule, stretch: [Id], edit merged: Merged) {
+  if rule.kept(1, 0) > 0 { add_stretch(rule.repeats, stretch, edit merged.ids) }
+}
+
+fn add_right_only(rule: Rule, stretch: [Id], edit merged: Merged) {
+  if rule.kept(0, 1) > 0 { add_stretch(rule.repeats, stretch, edit merged.ids) }
+  if rule.excess(0, 1) > 0 { add_stretch(rule.repeats, stretch, edit merged.excess) }
+}
+
+fn add_stretch(repeats: Repeats, stretch: [Id], edit out: List<Id>) {
+  match repeats {
+    :counts => out.extend(stretch)
+    :once => for i, id in stretch {
+      if i == 0 or id != stretch[i - 1] { out.push(id) }
+    }
+  }
+}

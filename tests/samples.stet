@@ -1,0 +1,28 @@
+// Makes sorted lists of the shapes that a merge could get wrong.
+
+import random
+import ../merging/rules { Id }
+
+// Returns `size` identifiers that are drawn from `first..first + span`. A span near the size gives
+// a few repeats, and a much smaller one gives long runs.
+pub fn drawn(edit rng: random.Rng, size: Size, first: Id, span: Int) -> List<Id> {
+  List.filled_by(size, _ => first + Id(rng.below(span))).sorted()
+}
+
+// Returns lists of up to `max_size` entries each, from one range, so that they overlap. The range
+// may start at 0, end at the largest identifier, or cross the point where the top bit flips.
+pub fn overlapping(edit rng: random.Rng, count: Size, max_size: Size) -> List<List<Id>> {
+  span = 1 + rng.below(1 + ((8 * max_size) >> rng.below(10)))
+  first = [0, (Id(1) << 63) - Id(span / 2), Id.max_value() - Id(span - 1)][rng.below(3)]
+  List.filled_by(count, _ => {
+    size = rng.below(1 + (max_size >> [0, 0, 0, 2, 6][rng.below(5)]))
+    var ids = drawn(edit rng, size, first, span)
+    match rng.below(4) {
+      0 => ids.dedup()
+      1 => ids.append(drawn(edit rng, size / 4, first + Id(rng.below(span)), 1))  // One long run.
+      else => {}
+    }
+
+    ids.sorted()
+  })
+}
