@@ -3,6 +3,7 @@
 //
 // A "run" is all the repeats of one identifier in a list.
 
+import ./rows
 import ./rules { Id, Merged, Repeats, Rule }
 
 // Adds the result to `merged`, whose entries have to come before those of both lists.
@@ -60,8 +61,6 @@ fn add_right_only(rule: Rule, stretch: [Id], edit merged: Merged) {
 fn add_stretch(repeats: Repeats, stretch: [Id], edit out: List<Id>) {
   match repeats {
     :counts => out.extend(stretch)
-    :once => for i, id in stretch {
-      if i == 0 or id != stretch[i - 1] { out.push(id) }
-    }
+    :once => rows.add_distinct(edit out, stretch)
   }
 }

@@ -1,0 +1,101 @@
+// Rows of eight identifiers, which stand for vectors, and masks that have a bit for each lane.
+//
+// Everything here is inlined into a `simd fn`, where each loop becomes a few vector instructions.
+
+import ./rules { Id }
+
+pub const lanes = 8
+
+pub type Lane = Int where 0 <= it < lanes
+pub type Row = [Id; lanes]
+pub type Mask = u8
+
+pub inline fn load(ids: [Id], at: Size) -> Row {
+  require at + lanes <= ids.size
+
+  row_of(k => ids[at + k])
+}
+
+pub inline fn row_of(lane: fn(Lane) -> Id) -> Row {
+  var row = [Id(0); lanes]
+  for k in 0..lanes { row[k] = lane(k) }
+  row
+}
+
+pub inline fn mask_of(is_set: fn(Lane) -> Bool) -> Mask {
+  var mask: u32 = 0
+  for k in 0..lanes {
+    mask |= if is_set(k) { u32(1) << k } else { 0 }
+  }
+
+  Mask.wrap(mask)
+}
+
+pub inline fn reversed(row: Row) -> Row { row_of(k => row[lanes - 1 - k]) }
+pub inline fn lesser(a: Row, b: Row) -> Row { row_of(k => min(a[k], b[k])) }
+pub inline fn greater(a: Row, b: Row) -> Row { row_of(k => max(a[k], b[k])) }
+
+// A bitonic merging network. It sorts 16 entries that rise and then fall, from `a` through `b`.
+pub inline fn sort_bitonic(a: Row, b: Row) -> (Row, Row) {
+  (sort_bitonic_row(lesser(a, b)), sort_bitonic_row(greater(a, b)))
+}
+
+inline fn sort_bitonic_row(row: Row) -> Row { exchange<1>(exchange<2>(exchange<4>(row))) }
+
+// One layer of comparators, each of which puts two lanes that are `distance` apart in order.
+inline fn exchange<distance>(row: Row) -> Row {
+  partner = row_of(k => row[k ^ distance])
+  row_of(k => if (k & distance) == 0 { min(row[k], partner[k]) } else { max(row[k], partner[k]) })
+}
+
+// The lanes of a sorted row that don't repeat the lane before them. That includes the first.
+pub inline fn run_starts(row: Row) -> Mask {
+  before = row_of(k => row[max(k - 1, 0)])
+  mask_of(k => row[k] != before[k]) | 1
+}
+
+// Moves the lanes that `keep` names to the front, in order. The other lanes hold leftovers.
+pub inline fn squeeze(row: Row, keep: Mask) -> Row {
+  row_of(k => row[Int(kept_lanes[keep][k] & (lanes - 1))])
+}
+
+// Adds the lanes that `keep` names. It stores a whole row, so reserve a row more than will be kept.
+pub inline fn add_kept(edit out: List<Id>, row: Row, keep: Mask) {
+  end = out.size + keep.count_ones()
+  out.extend(squeeze(row, keep))
+  out.truncate(end)
+}
+
+// For each mask, the positions of its set bits.
+const kept_lanes: [[u32; lanes]; 256] = list_kept_lanes()
+
+fn list_kept_lanes() -> [[u32; lanes]; 256] {
+  var positions = [[u32(0); lanes]; 256]
+  for mask in 0..256 {
+    var count = 0
+    for k in 0..lanes {
+      if ((mask >> k) & 1) == 1 {
+        positions[mask][count] = u32(k)
+        count += 1
+      }
+    }
+  }
+
+  positions
+}
+
+// Adds each identifier of a sorted list once.
+pub simd fn add_distinct(edit out: List<Id>, ids: [Id]) {
+  out.push(ids.first() else return)
+
+  var at: Size = 1
+  while at + lanes <= ids.size {
+    (row, before) = (load(ids, at), load(ids, at - 1))
+    add_kept(edit out, row, mask_of(k => row[k] != before[k]))
+    at += lanes
+  }
+
+  for i in at..ids.size {
+    if ids[i] != ids[i - 1] { out.push(ids[i]) }
+  }
+}
