@@ -6,11 +6,19 @@ import ./skipping
 
 const block = 2 * lanes
 
+pub fn merge(rule: Rule, left: [Id], right: [Id]) -> Merged {
+  match (rule.operator, rule.repeats) {
+    (:sum, _) | (:union, :once) => interleave(rule.repeats, left, right)
+    (:union, :counts) => unite_counts(left, right)
+    (:intersection, _) | (:difference, _) => cancel(rule, left, right)
+  }
+}
+
 // Returns the sum of two lists.
 //
 // Each pass lays the next 16 entries of one list against those of the other, reversed. The lesser
 // of each pair are the 16 smallest of all, and they rise and then fall, as the network needs.
-pub simd fn interleave(repeats: Repeats, left: [Id], right: [Id]) -> Merged {
+simd fn interleave(repeats: Repeats, left: [Id], right: [Id]) -> Merged {
   var out = with_room(left.size + right.size), i: Size = 0, j: Size = 0
   while i + block <= left.size and j + block <= right.size {
     (a, b) = (rows.load(left, i), rows.load(left, i + lanes))
@@ -53,4 +61,107 @@ fn with_room(size: Size) -> List<Id> {
 // Adds the identifiers of a sorted row that `out` doesn't already end with, each once.
 inline fn add_new(edit out: List<Id>, row: rows.Row) {
   rows.add_kept(edit out, row, rows.run_starts(row) ^ u8(out.last() == row[0]))
+}
+
+// Returns the intersection or the difference of two lists.
+//
+// Each pass compares every lane of one row with every lane of the other, to find the entries that
+// pair off. A mask then keeps those that did, or those that didn't.
+simd fn cancel(rule: Rule, left: [Id], right: [Id]) -> Merged {
+  keeps_paired = rule.operator is :intersection
+  has_excess = rule.has_excess()
+
+  var merged = Merged {
+    ids: with_room(if keeps_paired { min(left.size, right.size) } else { left.size }),
+  }
+
+  var i: Size = 0, j: Size = 0
+  while i + lanes < left.size and j + lanes < right.size {
+    limit = min(left[i + lanes], right[j + lanes])
+    (a, b) = (Block.at(left, i, limit), Block.at(right, j, limit))
+    if (a.ready | b.ready) == 0 {
+      (i, j) = skipping.merge_run(rule, limit, left, i, right, j, edit merged)
+      continue
+    }
+
+    paired = a.paired_in(right, j)
+    keep = if keeps_paired { paired } else { a.ready & ~paired }
+    rows.add_kept(
+      edit merged.ids,
+      a.row,
+      if rule.repeats is :once { keep & a.starts } else { keep },
+    )
+
+    // Pairs have an entry on each side, so this is often known to be empty without a second look.
+    if has_excess and paired.count_ones() != b.ready.count_ones() {
+      rows.add_kept(edit merged.excess, b.row, b.ready & ~b.paired_in(left, i))
+    }
+
+    i += a.ready.count_ones()
+    j += b.ready.count_ones()
+  }
+
+  skipping.merge(rule, left[i..], right[j..], edit merged)
+  merged
+}
+
+// Returns the union of two lists whose repeats are counts: all of the left, merged with the entries
+// of the right that don't pair off.
+simd fn unite_counts(left: [Id], right: [Id]) -> Merged {
+  rule = Rule { operator: :union, repeats: :counts }
+
+  var merged = Merged { ids: with_room(left.size + right.size) }
+  var i: Size = 0, j: Size = 0
+  while i + lanes < left.size and j + lanes < right.size {
+    limit = min(left[i + lanes], right[j + lanes])
+    (a, b) = (Block.at(left, i, limit), Block.at(right, j, limit))
+    if (a.ready | b.ready) == 0 {
+      (i, j) = skipping.merge_run(rule, limit, left, i, right, j, edit merged)
+      continue
+    }
+
+    // The padding and the left lanes that aren't ready sort last, where they're cut off.
+    unpaired = b.ready & ~b.paired_in(left, i)
+    squeezed = rows.squeeze(b.row, unpaired)
+    extra = Id(unpaired.count_ones())
+    padded = rows.row_of(k => if Id(k) < extra { squeezed[k] } else { limit })
+    (low, high) = rows.sort_bitonic(a.row, rows.reversed(padded))
+
+    end = merged.ids.size + a.ready.count_ones() + unpaired.count_ones()
+    merged.ids.extend(low)
+    merged.ids.extend(high)
+    merged.ids.truncate(end)
+    i += a.ready.count_ones()
+    j += b.ready.count_ones()
+  }
+
+  skipping.merge(rule, left[i..], right[j..], edit merged)
+  merged
+}
+
+// The next row of a list. Its `ready` lanes are below a limit that neither list has anything
+// below outside its row, so all their repeats are in view and a run is never split between passes.
+// If neither row has a ready lane, the limit itself has a run that's longer than a row.
+type Block { row: rows.Row, ready: rows.Mask, starts: rows.Mask }
+
+inline fn Block.at(ids: [Id], at: Size, limit: Id) -> Block {
+  require at + lanes <= ids.size
+
+  row = rows.load(ids, at)
+  Block { row, ready: rows.mask_of(k => row[k] < limit), starts: rows.run_starts(row) }
+}
+
+// The ready lanes that have a partner in the other list's row. As in a two-pointer merge, the nth
+// repeat of an identifier pairs with its nth repeat there.
+inline fn Block.paired_in(self, other: [Id], at: Size) -> rows.Mask {
+  require at + lanes <= other.size
+
+  var matches = [Id(0); lanes]
+  for lane in 0..lanes {
+    id = other[at + lane]
+    for k in 0..lanes { matches[k] +%= Id(@row[k] == id) }
+  }
+
+  ranks = rows.ranks(@starts)
+  @ready & rows.mask_of(k => ranks[k] < matches[k])
 }

@@ -54,6 +54,22 @@ pub inline fn run_starts(row: Row) -> Mask {
   mask_of(k => row[k] != before[k]) | 1
 }
 
+// For each lane of a row whose runs begin at `starts`, how many lanes of its run come before it.
+pub inline fn ranks(starts: Mask) -> Row { row_of(k => ranks_in_runs[starts][k]) }
+
+const ranks_in_runs: [[u8; lanes]; 256] = list_ranks_in_runs()
+
+fn list_ranks_in_runs() -> [[u8; lanes]; 256] {
+  var found = [[u8(0); lanes]; 256]
+  for starts in 0..256 {
+    for k in 1..lanes {
+      if ((starts >> k) & 1) == 0 { found[starts][k] = found[starts][k - 1] + 1 }
+    }
+  }
+
+  found
+}
+
 // Moves the lanes that `keep` names to the front, in order. The other lanes hold leftovers.
 pub inline fn squeeze(row: Row, keep: Mask) -> Row {
   row_of(k => row[Int(kept_lanes[keep][k] & (lanes - 1))])

@@ -20,16 +20,37 @@ pub fn merge(rule: Rule, left: [Id], right: [Id], edit merged: Merged) {
       add_right_only(rule, right[j..end], edit merged)
       j = end
     } else {
-      (left_end, right_end) =
-        (skip_from(left, i, id => id == a), skip_from(right, j, id => id == a))
-      merged.ids.grow_by(rule.kept(left_end - i, right_end - j), a)
-      merged.excess.grow_by(rule.excess(left_end - i, right_end - j), a)
-      (i, j) = (left_end, right_end)
+      (i, j) = merge_run(rule, a, left, i, right, j, edit merged)
     }
   }
 
   add_left_only(rule, left[i..], edit merged)
   add_right_only(rule, right[j..], edit merged)
+}
+
+// Merges the runs of `id` that start at `left[i]` and `right[j]`, of which one may be empty, and
+// returns the positions after them.
+pub inline fn merge_run(
+  rule: Rule,
+  id: Id,
+  left: [Id],
+  i: Size,
+  right: [Id],
+  j: Size,
+  edit merged: Merged,
+) -> (Size, Size) {
+  require i < left.size, j < right.size
+
+  (left_end, right_end) = (end_of_run(left, i, id), end_of_run(right, j, id))
+  merged.ids.grow_by(rule.kept(left_end - i, right_end - j), id)
+  merged.excess.grow_by(rule.excess(left_end - i, right_end - j), id)
+  (left_end, right_end)
+}
+
+inline fn end_of_run(ids: [Id], start: Size, id: Id) -> Size {
+  require start < ids.size
+
+  if ids[start] == id { skip_from(ids, start, next => next == id) } else { start }
 }
 
 // Returns the first position after `start` whose entry isn't skipped, or the list's size. The
