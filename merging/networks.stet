@@ -1,15 +1,15 @@
 // Merges two sorted lists a block at a time, with comparison networks in place of branches.
 
 import ./rows { lanes }
-import ./rules { Id, Merged, Repeats, Rule }
+import ./rules { Id, Merged, Rule }
 import ./skipping
 
 const block = 2 * lanes
 
 pub fn merge(rule: Rule, left: [Id], right: [Id]) -> Merged {
   match (rule.operator, rule.repeats) {
-    (:sum, _) | (:union, :once) => interleave(rule.repeats, left, right)
-    (:union, :counts) => unite_counts(left, right)
+    (:sum, _) | (:union, :once) => interleave(rule, left, right)
+    (:union, :counts) => unite_counts(rule, left, right)
     (:intersection, _) | (:difference, _) => cancel(rule, left, right)
   }
 }
@@ -18,20 +18,21 @@ pub fn merge(rule: Rule, left: [Id], right: [Id]) -> Merged {
 //
 // Each pass lays the next 16 entries of one list against those of the other, reversed. The lesser
 // of each pair are the 16 smallest of all, and they rise and then fall, as the network needs.
-simd fn interleave(repeats: Repeats, left: [Id], right: [Id]) -> Merged {
-  var out = with_room(left.size + right.size), i: Size = 0, j: Size = 0
+simd fn interleave(rule: Rule, left: [Id], right: [Id]) -> Merged {
+  var merged = Merged.with_room(rule, left.size, right.size)
+  var i: Size = 0, j: Size = 0
   while i + block <= left.size and j + block <= right.size {
     (a, b) = (rows.load(left, i), rows.load(left, i + lanes))
     (c, d) = (rows.reversed(rows.load(right, j + lanes)), rows.reversed(rows.load(right, j)))
     (low, high) = rows.sort_bitonic(rows.lesser(a, c), rows.lesser(b, d))
-    match repeats {
+    match rule.repeats {
       :counts => {
-        out.extend(low)
-        out.extend(high)
+        merged.ids.extend(low)
+        merged.ids.extend(high)
       }
       :once => {
-        add_new(edit out, low)
-        add_new(edit out, high)
+        add_new(edit merged.ids, low)
+        add_new(edit merged.ids, high)
       }
     }
 
@@ -42,20 +43,13 @@ simd fn interleave(repeats: Repeats, left: [Id], right: [Id]) -> Merged {
   }
 
   // The last block may have stopped in the middle of a run.
-  if repeats is :once and out.last() is some(last) {
+  if rule.repeats is :once and merged.ids.last() is some(last) {
     i += left[i..].partition_point(id => id == last)
     j += right[j..].partition_point(id => id == last)
   }
 
-  var merged = Merged { ids: out }
-  skipping.merge(Rule { operator: :sum, repeats }, left[i..], right[j..], edit merged)
+  skipping.merge_into(rule, left[i..], right[j..], edit merged)
   merged
-}
-
-fn with_room(size: Size) -> List<Id> {
-  var ids = List<Id>()
-  ids.reserve_exact(size + block)
-  ids
 }
 
 // Adds the identifiers of a sorted row that `out` doesn't already end with, each once.
@@ -71,10 +65,7 @@ simd fn cancel(rule: Rule, left: [Id], right: [Id]) -> Merged {
   keeps_paired = rule.operator is :intersection
   has_excess = rule.has_excess()
 
-  var merged = Merged {
-    ids: with_room(if keeps_paired { min(left.size, right.size) } else { left.size }),
-  }
-
+  var merged = Merged.with_room(rule, left.size, right.size)
   var i: Size = 0, j: Size = 0
   while i + lanes < left.size and j + lanes < right.size {
     limit = min(left[i + lanes], right[j + lanes])
@@ -101,16 +92,14 @@ simd fn cancel(rule: Rule, left: [Id], right: [Id]) -> Merged {
     j += b.ready.count_ones()
   }
 
-  skipping.merge(rule, left[i..], right[j..], edit merged)
+  skipping.merge_into(rule, left[i..], right[j..], edit merged)
   merged
 }
 
 // Returns the union of two lists whose repeats are counts: all of the left, merged with the entries
 // of the right that don't pair off.
-simd fn unite_counts(left: [Id], right: [Id]) -> Merged {
-  rule = Rule { operator: :union, repeats: :counts }
-
-  var merged = Merged { ids: with_room(left.size + right.size) }
+simd fn unite_counts(rule: Rule, left: [Id], right: [Id]) -> Merged {
+  var merged = Merged.with_room(rule, left.size, right.size)
   var i: Size = 0, j: Size = 0
   while i + lanes < left.size and j + lanes < right.size {
     limit = min(left[i + lanes], right[j + lanes])
@@ -135,7 +124,7 @@ simd fn unite_counts(left: [Id], right: [Id]) -> Merged {
     j += b.ready.count_ones()
   }
 
-  skipping.merge(rule, left[i..], right[j..], edit merged)
+  skipping.merge_into(rule, left[i..], right[j..], edit merged)
   merged
 }
 

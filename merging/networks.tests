@@ -1,5 +1,5 @@
 import random
-import ./rules { Operator }
+import ./rules { Operator, Repeats }
 import ../tests/plain
 import ../tests/samples
 

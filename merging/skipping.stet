@@ -3,11 +3,21 @@
 //
 // A "run" is all the repeats of one identifier in a list.
 
+import masks
 import ./rows
 import ./rules { Id, Merged, Repeats, Rule }
 
+// A search ends by comparing this many entries at once, which has no branches to mispredict.
+const window = 32
+
+pub fn merge(rule: Rule, left: [Id], right: [Id]) -> Merged {
+  var merged = Merged.with_room(rule, left.size, right.size)
+  merge_into(rule, left, right, edit merged)
+  merged
+}
+
 // Adds the result to `merged`, whose entries have to come before those of both lists.
-pub fn merge(rule: Rule, left: [Id], right: [Id], edit merged: Merged) {
+pub simd fn merge_into(rule: Rule, left: [Id], right: [Id], edit merged: Merged) {
   var i: Size = 0, j: Size = 0
   while i < left.size and j < right.size {
     (a, b) = (left[i], right[j])
@@ -60,26 +70,36 @@ inline fn skip_from(ids: [Id], start: Size, is_skipped: fn(Id) -> Bool) -> Size 
 
   claim start < result <= ids.size
 
-  // Double the stride until it overshoots, and then search that last stride by halves.
-  var skipped = start, stride: Size = 1
-  while stride < ids.size - skipped and is_skipped(ids[skipped + stride]) {
-    skipped += stride
+  // In the shorter list, this is nearly always the answer.
+  var low = start + 1
+  if low == ids.size or not is_skipped(ids[low]) { return low }
+
+  // Double the stride until it overshoots, and then halve it until one window is left.
+  var stride: Size = window
+  while stride <= ids.size - low and is_skipped(ids[low + stride - 1]) {
+    low += stride
     stride *= 2
   }
 
-  skipped + 1 + ids[skipped + 1..min(skipped + stride, ids.size)].partition_point(is_skipped)
+  while stride > window {
+    stride /= 2
+    if stride <= ids.size - low { low += stride * Int(is_skipped(ids[low + stride - 1])) }
+  }
+
+  if window > ids.size - low { return low + ids[low..].partition_point(is_skipped) }
+  low + masks.bitmask_x32(k => is_skipped(ids[low + k])).count_ones()
 }
 
-fn add_left_only(rule: Rule, stretch: [Id], edit merged: Merged) {
+inline fn add_left_only(rule: Rule, stretch: [Id], edit merged: Merged) {
   if rule.kept(1, 0) > 0 { add_stretch(rule.repeats, stretch, edit merged.ids) }
 }
 
-fn add_right_only(rule: Rule, stretch: [Id], edit merged: Merged) {
+inline fn add_right_only(rule: Rule, stretch: [Id], edit merged: Merged) {
   if rule.kept(0, 1) > 0 { add_stretch(rule.repeats, stretch, edit merged.ids) }
   if rule.excess(0, 1) > 0 { add_stretch(rule.repeats, stretch, edit merged.excess) }
 }
 
-fn add_stretch(repeats: Repeats, stretch: [Id], edit out: List<Id>) {
+inline fn add_stretch(repeats: Repeats, stretch: [Id], edit out: List<Id>) {
   match repeats {
     :counts => out.extend(stretch)
     :once => rows.add_distinct(edit out, stretch)

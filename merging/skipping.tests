@@ -4,9 +4,7 @@ import ../tests/plain
 import ../tests/samples
 
 fn skipped(operator: Operator, repeats: Repeats, left: [Id], right: [Id]) -> Merged {
-  var merged = Merged {}
-  merge(Rule { operator, repeats }, left, right, edit merged)
-  merged
+  merge(Rule { operator, repeats }, left, right)
 }
 
 test skipped {
@@ -32,14 +30,14 @@ test "skipping searches agree with a two-pointer merge" (seed: u64) {
 }
 
 test "a search lands on any entry of a long list, looking at few of them" {
-  ids = List.filled_by(300, i => Id(i))
-  for bound in 1..=300 {
+  ids = List.filled_by(2000, i => Id(i))
+  for bound in 1..=2000 {
     var looks = 0
     end = skip_from(ids, 0, id => {
       looks += 1
       id < bound
     })
 
-    expect end == bound and looks <= 20
+    expect end == bound and looks <= 12 + window
   }
 }

@@ -1,0 +1,7 @@
+test choose {
+  1000, 1000 => :network
+  1600, 101  => :network
+  1600, 100  => :skipping
+  100, 1600  => :skipping
+  0, 5       => :skipping
+}
