@@ -2,10 +2,22 @@
 
 pub module
 
+import ./merging/methods
 import ./merging/order
 import ./merging/rules
+import ./planning/merger { Merger, Operand }
+import ./planning/plan
+import ./planning/planner { Term }
 
 pub type Id = rules.Id
+pub type Repeats = rules.Repeats
+pub type Outcome = merger.Outcome
+pub type Plan = plan.Plan
+pub type Step = plan.Step
+pub type Input = plan.Input
+pub type Source = plan.Source
+pub type Operator = rules.Operator
+pub type Method = methods.Method
 
 // The list called `name` was refused, because the entry at `position`, counting from 0, is the
 // first that is smaller than the one before it.
@@ -17,8 +29,9 @@ Unsorted is Shown {
   }
 }
 
-// A list that is known to be sorted.
-pub type Expression { name: Text, ids: Frozen<List<Id>> }
+// A sorted list, or a combination of them. Nothing is merged until it's evaluated. Copies share
+// their lists, so one list can be in any number of expressions.
+pub type Expression { terms: Deque<Term> }
 
 // Checks that `ids` is in ascending order, with repeats allowed. This is the only time that it's
 // checked, however many requests use it.
@@ -31,5 +44,50 @@ pub fn list(name: Str, take ids: List<Id>) -> Expression fails Unsorted {
   }
 
   if order.first_misplaced(ids) is some(position) { fail Unsorted { name, position } }
-  Expression { name, ids: Frozen.of(ids) }
+
+  var terms = Deque<Term>()
+  terms.push_back(:operand(Operand { source: :list(name), ids: Frozen.of(ids) }))
+  Expression { terms }
+}
+
+// Adds the counts. With repeats as one entry, it's the same as `union`.
+pub fn Expression.plus(take self, take other: Expression) -> Expression {
+  combine(:sum, self, other)
+}
+
+// Subtracts the counts, stopping at zero. What couldn't be subtracted goes in the outcome's
+// `excess`. With repeats as one entry, it removes whatever `other` has, and there's no excess.
+pub fn Expression.minus(take self, take other: Expression) -> Expression {
+  combine(:difference, self, other)
+}
+
+// Keeps the larger count of each identifier.
+pub fn Expression.union(take self, take other: Expression) -> Expression {
+  combine(:union, self, other)
+}
+
+// Keeps the smaller count of each identifier.
+pub fn Expression.intersection(take self, take other: Expression) -> Expression {
+  combine(:intersection, self, other)
+}
+
+// Returns the resulting list, any excess, and the plan that was used.
+pub fn Expression.evaluate(self, repeats: Repeats) -> Outcome {
+  var work = Merger(repeats)
+  answer = planner.evaluate(@terms, edit work)
+  work.finish(answer)
+}
+
+fn combine(operator: Operator, take left: Expression, take right: Expression) -> Expression {
+  // Only the shorter side's terms move, so a long expression is quick to build from either end.
+  var terms = take left.terms, after = take right.terms
+  if terms.size >= after.size {
+    while after.pop_front() is some(term) { terms.push_back(term) }
+  } else {
+    while terms.pop_back() is some(term) { after.push_front(term) }
+    terms = after
+  }
+
+  terms.push_back(:operator(operator))
+  Expression { terms }
 }

@@ -19,3 +19,34 @@ test "a misplaced entry is found at any position of a long list" {
     expect list("present", ids) fails Unsorted { name: "present", position: misplaced }
   }
 }
+
+test "each operator treats repeats as counts, or as one entry" {
+  (a, b) = (list("a", [1, 1, 2, 2, 4]), list("b", [1, 3, 4, 4]))
+  expect a.plus(b).evaluate(:counts).ids == [1, 1, 1, 2, 2, 3, 4, 4, 4]
+  expect a.union(b).evaluate(:counts).ids == [1, 1, 2, 2, 3, 4, 4]
+  expect a.intersection(a).evaluate(:counts).ids == [1, 1, 2, 2, 4]
+  expect a.minus(b).evaluate(:counts).ids == [1, 2, 2]
+  expect a.evaluate(:counts).ids == [1, 1, 2, 2, 4]
+
+  expect a.plus(b).evaluate(:once).ids == [1, 2, 3, 4]
+  expect a.union(b).evaluate(:once).ids == [1, 2, 3, 4]
+  expect a.intersection(a).evaluate(:once).ids == [1, 2, 4]
+  expect a.minus(b).evaluate(:once).ids == [2]
+  expect a.evaluate(:once).ids == [1, 2, 4]
+}
+
+test "a count stops at zero, and adding to it later doesn't hide the excess" {
+  (deposited, collected) = (list("deposited", [1, 2]), list("collected", [2, 2, 2, 3]))
+  request = deposited.minus(collected).plus(list("late", [2, 3]))
+  expect request.evaluate(:counts) is Outcome { ids: [1, 2, 3], excess: [2, 2, 3], .. }
+  expect request.evaluate(:once) is Outcome { ids: [1, 2, 3], excess: [], .. }
+}
+
+test "a plan names each merge's inputs, method and sizes" {
+  (long, short) = (list("long", List.filled_by(100, i => Id(i))), list("short", [5, 500]))
+  expect "{long.minus(short).union(long).evaluate(:counts).plan}" == """
+    #0 = long (100) - short (2) by skipping search: size 99, excess 1
+    #1 = #0 (99) | long (100) by merging network: size 100
+    """
+  expect "{long.evaluate(:counts).plan}" == "nothing to merge"
+}

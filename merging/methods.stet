@@ -18,9 +18,10 @@ pub fn choose(left_size: Size, right_size: Size) -> Method {
   if is_lopsided { :skipping } else { :network }
 }
 
-// Both lists have to be sorted.
-pub fn Method.merge(self, rule: Rule, left: [Id], right: [Id]) -> Merged {
-  match self {
+// Both lists have to be sorted. This isn't a method, since the package's users have Method, and
+// could then call it on lists that haven't been checked.
+pub fn merge(method: Method, rule: Rule, left: [Id], right: [Id]) -> Merged {
+  match method {
     :network => networks.merge(rule, left, right)
     :skipping => skipping.merge(rule, left, right)
   }

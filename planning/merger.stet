@@ -1,0 +1,81 @@
+// Does a request's merges. They all go through `Merger.step`, which records each one as it does it.
+
+import ../merging/methods
+import ../merging/rows
+import ../merging/rules { Id, Operator, Repeats, Rule }
+import ./plan { Input, Plan, Source, Step }
+
+// A sorted list, and where it came from.
+pub data Operand { source: Source, ids: Frozen<List<Id>> }
+
+pub fn Operand.size(self) -> Size { @ids.value.size }
+
+pub data Outcome {
+  ids: List<Id>,
+  // What the request's subtractions couldn't take away, sorted, with a repeat for each count.
+  excess: List<Id>,
+  plan: Plan,
+}
+
+pub type Merger {
+  pub readonly repeats: Repeats,
+  plan: Plan = Plan {},
+  excesses: List<Operand> = [],
+}
+
+pub fn Merger.new(repeats: Repeats) -> Merger { Merger { repeats } }
+
+// Merges two lists, and sets any excess aside for the outcome.
+pub fn Merger.merge(edit self, operator: Operator, left: Operand, right: Operand) -> Operand {
+  (kept, excess) = @step(operator, left, right)
+  if excess.size() > 0 { @excesses.push(excess) }
+  kept
+}
+
+// Merges two lists, and returns the result and the excess.
+fn Merger.step(edit self, operator: Operator, left: Operand, right: Operand) -> (Operand, Operand) {
+  rule = Rule { operator, repeats: @repeats }
+  method = methods.choose(left.size(), right.size())
+  merged = methods.merge(method, rule, left.ids.value, right.ids.value)
+
+  position = @plan.steps.size
+  @plan.steps.push(Step {
+    operator,
+    left: Input { source: left.source, size: left.size() },
+    right: Input { source: right.source, size: right.size() },
+    method,
+    result_size: merged.ids.size,
+    excess_size: merged.excess.size,
+  })
+
+  (
+    Operand { source: :result_of(position), ids: Frozen.of(take merged.ids) },
+    Operand { source: :excess_of(position), ids: Frozen.of(take merged.excess) },
+  )
+}
+
+pub fn Merger.finish(take self, take answer: Operand) -> Outcome {
+  var merger = self
+  excess = merger.total_excess()
+  Outcome { ids: merger.ids_of(answer), excess, plan: take merger.plan }
+}
+
+fn Merger.total_excess(edit self) -> List<Id> {
+  var total = @excesses.pop() else return []
+  while @excesses.pop() is some(next) { total = @merge(:sum, next, total) }
+  @ids_of(total)
+}
+
+fn Merger.ids_of(self, take operand: Operand) -> List<Id> {
+  var ids = List<Id>()
+  if operand.source is :list(_) and @repeats is :once {
+    // No merge has dropped this list's repeats.
+    rows.add_distinct(edit ids, operand.ids.value)
+  } else {
+    // This moves a step's result, and copies a caller's list.
+    var shared = take operand.ids
+    shared.edit_value(value => swap(edit value, edit ids))
+  }
+
+  ids
+}

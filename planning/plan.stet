@@ -1,0 +1,45 @@
+// The record of how a request was worked out.
+
+import ../merging/methods { Method }
+import ../merging/rules { Operator }
+
+// The merges that were done, in order.
+pub data Plan { steps: List<Step> = [] }
+
+pub data Step {
+  operator: Operator,
+  left: Input,
+  right: Input,
+  method: Method,
+  result_size: Size,
+  excess_size: Size,
+}
+
+pub data Input { source: Source, size: Size }
+
+// A list by its name, or what an earlier step made, by that step's position in the plan.
+pub type Source = list(Text) | result_of(Size) | excess_of(Size)
+
+Plan is Shown {
+  fn text(self) -> Text {
+    if @steps.is_empty() { return "nothing to merge" }
+    List.filled_by(@steps.size, i => "#{i} = {@steps[i]}").join("\n")
+  }
+}
+
+Step is Shown {
+  fn text(self) -> Text {
+    excess = if @excess_size > 0 { ", excess {@excess_size}" } else { "" }
+    "{@left} {@operator.symbol} {@right} by {@method.description}: size {@result_size}{excess}"
+  }
+}
+
+Input is Shown {
+  fn text(self) -> Text {
+    match @source {
+      :list(name) => "{name} ({@size})"
+      :result_of(step) => "#{step} ({@size})"
+      :excess_of(step) => "excess of #{step} ({@size})"
+    }
+  }
+}
