@@ -32,6 +32,40 @@ pub fn Merger.merge(edit self, operator: Operator, left: Operand, right: Operand
   kept
 }
 
+// Merges lists into one, by an operator for which their order doesn't matter.
+pub fn Merger.merge_all(edit self, operator: Operator, take operands: List<Operand>) -> Operand {
+  require operands.size > 0
+
+  var merged = @merge_shortest(operator, operands, _ => true)
+  merged.remove(0)
+}
+
+// Keeps merging the two shortest lists, while their total size `is_worthwhile`, and returns the
+// lists that are left. As in a Huffman code, a sum then moves each entry the fewest times. An
+// intersection starts from its shortest list, and only gets shorter.
+pub fn Merger.merge_shortest(
+  edit self,
+  operator: Operator,
+  take operands: List<Operand>,
+  is_worthwhile: fn(Int) -> Bool,
+) -> List<Operand> {
+  var waiting = Heap.of(operands, is_shorter)
+  while waiting.pop(is_shorter) is some(shortest) {
+    decreases waiting.size
+
+    if not (waiting.peek() is some(next) and is_worthwhile(shortest.size() + next.size())) {
+      return waiting.into_list() + [shortest]
+    }
+
+    second = waiting.pop(is_shorter) else panic("it was just peeked at")
+    waiting.push(@merge(operator, shortest, second), is_shorter)
+  }
+
+  []
+}
+
+fn is_shorter(a: Operand, b: Operand) -> Bool { a.size() < b.size() }
+
 // Merges two lists, and returns the result and the excess.
 fn Merger.step(edit self, operator: Operator, left: Operand, right: Operand) -> (Operand, Operand) {
   rule = Rule { operator, repeats: @repeats }
@@ -61,8 +95,8 @@ pub fn Merger.finish(take self, take answer: Operand) -> Outcome {
 }
 
 fn Merger.total_excess(edit self) -> List<Id> {
-  var total = @excesses.pop() else return []
-  while @excesses.pop() is some(next) { total = @merge(:sum, next, total) }
+  if @excesses.is_empty() { return [] }
+  total = @merge_all(:sum, @excesses.take())
   @ids_of(total)
 }
 

@@ -1,27 +1,101 @@
-// Works out a request.
+// Works out a request, choosing the order of its merges.
+//
+// Operands that can be merged in any order are gathered into a chain, such as `a + b + c` or
+// `a - b - c`. A chain is only merged when another operator needs its result. So each choice goes
+// by real sizes, and none by estimates.
 
-import ../merging/rules { Operator }
+import ../merging/rules { Operator, Repeats }
 import ./merger { Merger, Operand }
 
 // A request is a sequence of these in postfix order, so that no depth of nesting needs recursion.
 pub type Term = operand(Operand) | operator(Operator)
 
+// Merges that haven't been done yet. Taking away several lists is taking away their sum.
+type Chain = pool(Operator, List<Operand>) | difference(Operand, List<Operand>)
+
 pub fn evaluate(terms: Deque<Term>, edit merger: Merger) -> Operand {
-  var stack = List<Operand>()
+  var stack = List<Chain>()
   for term in terms {
     match term {
-      :operand(operand) => stack.push(operand)
+      :operand(operand) => stack.push(:pool(:sum, [operand]))
       :operator(operator) => {
         right = pop(edit stack)
         left = pop(edit stack)
-        stack.push(merger.merge(operator, left, right))
+        stack.push(join(as_planned(operator, merger.repeats), left, right, edit merger))
       }
     }
   }
 
-  pop(edit stack)
+  merge_chain(pop(edit stack), edit merger)
 }
 
-fn pop(edit stack: List<Operand>) -> Operand {
+fn pop(edit stack: List<Chain>) -> Chain {
   stack.pop() else panic("the terms are a whole expression, in postfix order")
+}
+
+// With repeats as one entry, sums and unions are the same, so they can share a chain.
+pub fn as_planned(operator: Operator, repeats: Repeats) -> Operator {
+  if operator is :sum and repeats is :once { :union } else { operator }
+}
+
+fn join(operator: Operator, take left: Chain, take right: Chain, edit merger: Merger) -> Chain {
+  if operator is not :difference {
+    first = operands_for(operator, left, edit merger)
+    return :pool(operator, together(first, operands_for(operator, right, edit merger)))
+  }
+
+  (base, earlier) = match take left {
+    :difference(base, subtracted) => (base, subtracted)
+    :pool(inner, operands) => (merger.merge_all(inner, operands), List<Operand>())
+  }
+
+  later = operands_for(as_planned(:sum, merger.repeats), right, edit merger)
+  :difference(base, together(earlier, later))
+}
+
+// The lists that `chain` adds to a pool of `operator`: its own if it's such a pool, or else its
+// result.
+fn operands_for(operator: Operator, take chain: Chain, edit merger: Merger) -> List<Operand> {
+  match take chain {
+    :pool(inner, operands) => if inner == operator {
+      operands
+    } else {
+      [merger.merge_all(inner, operands)]
+    }
+    :difference(base, subtracted) => [subtract_all(base, subtracted, edit merger)]
+  }
+}
+
+// Only the shorter list's operands move, so a long chain is quick to gather from either end.
+fn together(take a: List<Operand>, take b: List<Operand>) -> List<Operand> {
+  var longer = a, shorter = b
+  if longer.size < shorter.size { swap(edit longer, edit shorter) }
+  longer.append(shorter)
+  longer
+}
+
+fn merge_chain(take chain: Chain, edit merger: Merger) -> Operand {
+  match take chain {
+    :pool(operator, operands) => merger.merge_all(operator, operands)
+    :difference(base, subtracted) => subtract_all(base, subtracted, edit merger)
+  }
+}
+
+// Each subtraction is a pass over the base, so short lists are added together first, for as long as
+// that's less work than the pass it saves. The longest is then taken first, to shrink the base
+// most.
+fn subtract_all(
+  take base: Operand,
+  take subtracted: List<Operand>,
+  edit merger: Merger,
+) -> Operand {
+  pooled =
+    merger.merge_shortest(as_planned(:sum, merger.repeats), subtracted, size => size < base.size())
+
+  var remainder = base
+  for operand in take pooled.sorted_by(operand => -operand.size()) {
+    remainder = merger.merge(:difference, remainder, operand)
+  }
+
+  remainder
 }

@@ -1,0 +1,100 @@
+import random
+import ../merging/rules { Merged }
+import ../reconcile { Expression, Id, Input, Plan, Repeats }
+import ./plain
+import ./requests
+import ./samples
+
+fn numbers(name: Str, size: Size) -> Expression {
+  reconcile.list(name, List.filled_by(size, i => Id(i)))
+}
+
+// The merges of a request's plan, without their methods and results.
+fn order_of(request: Expression, repeats: Repeats = :counts) -> List<Text> {
+  request.evaluate(repeats).plan.steps
+    .map(step => "{step.left} {step.operator.symbol} {step.right}")
+}
+
+// Follows a plan with two-pointer merges, checking each size that it gives.
+fn replay(plan: Plan, lists: [List<Id>], repeats: Repeats) -> List<Merged> {
+  var done = List<Merged>()
+  for step in plan.steps {
+    merged = plain.merge(
+      step.operator,
+      repeats,
+      look_up(step.left, lists, done),
+      look_up(step.right, lists, done),
+    )
+    expect (step.result_size, step.excess_size) == (merged.ids.size, merged.excess.size)
+
+    is_lopsided = step.left.size >= 16 * step.right.size or step.right.size >= 16 * step.left.size
+    expect (step.method is :skipping) == is_lopsided
+    done.push(merged)
+  }
+
+  done
+}
+
+fn look_up(input: Input, lists: [List<Id>], done: [Merged]) -> List<Id> {
+  ids = match input.source {
+    :list(name) => lists[name.to_int() else panic("lists are named for their positions")]
+    :result_of(step) => done[step].ids
+    :excess_of(step) => done[step].excess
+  }
+
+  expect input.size == ids.size
+  ids
+}
+
+test "any request gives what two-pointer merges give, and so does following its plan" (
+  seed: u64,
+  repeats: Repeats,
+) {
+  var rng = random.new(seed)
+  lists = samples.overlapping(edit rng, 5, 200)
+  request = requests.drawn(edit rng, lists, repeats, 2 + rng.below(9))
+  outcome = request.expression.evaluate(repeats)
+  expect outcome.ids == request.ids and outcome.excess == request.excess
+
+  done = replay(outcome.plan, lists, repeats)
+  expect done.any(merged => merged.ids == outcome.ids)
+  expect done.flat_map(merged => merged.excess).sorted() == outcome.excess
+}
+
+test "no parcel vanishes or appears in a chain of subtractions" (seed: u64) {
+  var rng = random.new(seed)
+  lists = samples.overlapping(edit rng, 4, 200)
+  var request = reconcile.list("deposited", lists[0])
+  for ids in lists[1..] { request = request.minus(reconcile.list("removed", ids)) }
+
+  outcome = request.evaluate(:counts)
+  expect (lists[0] + outcome.excess).sorted() == (lists[1..].flatten() + outcome.ids).sorted()
+  expect not Set.of(outcome.ids).has_any(Set.of(outcome.excess))
+}
+
+test "a sum merges its two shortest lists first" {
+  request = numbers("a", 900).plus(numbers("b", 30)).plus(numbers("c", 40).plus(numbers("d", 20)))
+  expect order_of(request) == ["d (20) + b (30)", "c (40) + #0 (50)", "#1 (90) + a (900)"]
+}
+
+test "an intersection starts from its shortest list" {
+  request = numbers("a", 900).intersection(numbers("b", 800)).intersection(numbers("c", 3))
+  expect order_of(request) == ["c (3) & b (800)", "#0 (3) & a (900)"]
+}
+
+test "short lists are pooled before they're subtracted from a long one" {
+  request = numbers("a", 900).minus(numbers("b", 20)).minus(numbers("c", 10))
+  expect order_of(request) == ["c (10) + b (20)", "a (900) - #0 (30)"]
+}
+
+test "long lists aren't pooled to be subtracted from a short one" {
+  request = numbers("a", 5).minus(numbers("b", 800).plus(numbers("c", 900)))
+  expect order_of(request, :once) == ["a (5) - c (900)", "#0 (0) - b (800)"]
+}
+
+test "the excesses of several subtractions are added up in the plan" {
+  request = numbers("a", 5).minus(numbers("b", 8)).minus(numbers("c", 9))
+  expect request.evaluate(:counts).excess == [0, 1, 2, 3, 4, 5, 5, 6, 6, 7, 7, 8]
+  expect order_of(request)
+    == ["a (5) - c (9)", "#0 (0) - b (8)", "excess of #0 (4) + excess of #1 (8)"]
+}

@@ -1,0 +1,48 @@
+// Makes random requests, and works out their answers as they're written, by two-pointer merges.
+
+import random
+import ../merging/rules { Id, Operator, Repeats }
+import ../reconcile { Expression }
+import ./plain
+
+pub data Request { expression: Expression, ids: List<Id>, excess: List<Id> }
+
+// A request with `size` operands. Each of `lists` is named for its position.
+pub fn drawn(edit rng: random.Rng, lists: [List<Id>], repeats: Repeats, size: Size) -> Request {
+  drawn_near(edit rng, lists, repeats, size, any_operator(edit rng))
+}
+
+// Operators tend to repeat, so that there are chains for the planner to reorder.
+fn drawn_near(
+  edit rng: random.Rng,
+  lists: [List<Id>],
+  repeats: Repeats,
+  size: Size,
+  outer: Operator,
+) -> Request {
+  if size <= 1 {
+    chosen = rng.below(lists.size)
+    ids = if repeats is :once { plain.distinct(lists[chosen]) } else { lists[chosen] }
+    return Request { expression: reconcile.list("{chosen}", lists[chosen]), ids, excess: [] }
+  }
+
+  operator = if rng.below(2) == 0 { outer } else { any_operator(edit rng) }
+  left_size = 1 + rng.below(size - 1)
+  left = drawn_near(edit rng, lists, repeats, left_size, operator)
+  right = drawn_near(edit rng, lists, repeats, size - left_size, operator)
+  merged = plain.merge(operator, repeats, left.ids, right.ids)
+  Request {
+    expression: match operator {
+      :sum => left.expression.plus(right.expression)
+      :union => left.expression.union(right.expression)
+      :intersection => left.expression.intersection(right.expression)
+      :difference => left.expression.minus(right.expression)
+    },
+    ids: merged.ids,
+    excess: (left.excess + right.excess + merged.excess).sorted(),
+  }
+}
+
+fn any_operator(edit rng: random.Rng) -> Operator {
+  [Operator.sum, :union, :intersection, :difference][rng.below(4)]
+}
