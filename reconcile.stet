@@ -5,6 +5,7 @@ pub module
 import ./merging/methods
 import ./merging/order
 import ./merging/rules
+import ./planning/changes
 import ./planning/merger { Merger, Operand }
 import ./planning/plan
 import ./planning/planner { Term }
@@ -12,6 +13,8 @@ import ./planning/planner { Term }
 pub type Id = rules.Id
 pub type Repeats = rules.Repeats
 pub type Outcome = merger.Outcome
+pub type Comparison = merger.Comparison
+pub type Change = changes.Change
 pub type Plan = plan.Plan
 pub type Step = plan.Step
 pub type Input = plan.Input
@@ -76,6 +79,15 @@ pub fn Expression.evaluate(self, repeats: Repeats) -> Outcome {
   var work = Merger(repeats)
   answer = planner.evaluate(@terms, edit work)
   work.finish(answer)
+}
+
+// Returns how each identifier's count differs in `after`. With repeats as one entry, an identifier
+// that appeared changes by 1, and one that went by -1.
+pub fn Expression.changes_to(self, after: Expression, repeats: Repeats) -> Comparison {
+  var work = Merger(repeats)
+  before_ids = planner.evaluate(@terms, edit work)
+  after_ids = planner.evaluate(after.terms, edit work)
+  work.finish_comparing(before_ids, after_ids)
 }
 
 fn combine(operator: Operator, take left: Expression, take right: Expression) -> Expression {

@@ -50,3 +50,14 @@ test "a plan names each merge's inputs, method and sizes" {
     """
   expect "{long.evaluate(:counts).plan}" == "nothing to merge"
 }
+
+test "changes give each count's rise or fall, and leave out those that stayed" {
+  (before, after) = (list("before", [1, 2, 2, 2, 3, 3]), list("after", [1, 3, 4, 4]))
+  comparison = before.changes_to(after, :counts)
+  expect comparison.changes
+    == [Change { id: 2, amount: -3 }, Change { id: 3, amount: -1 }, Change { id: 4, amount: 2 }]
+  expect comparison.excess == []
+  expect "{comparison.plan}" == "#0 = after (4) vs before (6) by merging network: gained 2, lost 4"
+  expect before.changes_to(after, :once).changes
+    == [Change { id: 2, amount: -1 }, Change { id: 4, amount: 1 }]
+}

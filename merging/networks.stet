@@ -1,7 +1,7 @@
 // Merges two sorted lists a block at a time, with comparison networks in place of branches.
 
 import ./rows { lanes }
-import ./rules { Id, Merged, Rule }
+import ./rules { Id, Merged, Repeats, Rule }
 import ./skipping
 
 const block = 2 * lanes
@@ -10,7 +10,7 @@ pub fn merge(rule: Rule, left: [Id], right: [Id]) -> Merged {
   match (rule.operator, rule.repeats) {
     (:sum, _) | (:union, :once) => interleave(rule, left, right)
     (:union, :counts) => unite_counts(rule, left, right)
-    (:intersection, _) | (:difference, _) => cancel(rule, left, right)
+    (:intersection | :difference | :comparison, _) => cancel(rule, left, right)
   }
 }
 
@@ -57,7 +57,7 @@ inline fn add_new(edit out: List<Id>, row: rows.Row) {
   rows.add_kept(edit out, row, rows.run_starts(row) ^ u8(out.last() == row[0]))
 }
 
-// Returns the intersection or the difference of two lists.
+// Returns the intersection, the difference or the comparison of two lists.
 //
 // Each pass compares every lane of one row with every lane of the other, to find the entries that
 // pair off. A mask then keeps those that did, or those that didn't.
@@ -77,15 +77,11 @@ simd fn cancel(rule: Rule, left: [Id], right: [Id]) -> Merged {
 
     paired = a.paired_in(right, j)
     keep = if keeps_paired { paired } else { a.ready & ~paired }
-    rows.add_kept(
-      edit merged.ids,
-      a.row,
-      if rule.repeats is :once { keep & a.starts } else { keep },
-    )
+    a.add_kept(edit merged.ids, keep, rule.repeats)
 
     // Pairs have an entry on each side, so this is often known to be empty without a second look.
     if has_excess and paired.count_ones() != b.ready.count_ones() {
-      rows.add_kept(edit merged.excess, b.row, b.ready & ~b.paired_in(left, i))
+      b.add_kept(edit merged.excess, b.ready & ~b.paired_in(left, i), rule.repeats)
     }
 
     i += a.ready.count_ones()
@@ -138,6 +134,11 @@ inline fn Block.at(ids: [Id], at: Size, limit: Id) -> Block {
 
   row = rows.load(ids, at)
   Block { row, ready: rows.mask_of(k => row[k] < limit), starts: rows.run_starts(row) }
+}
+
+// With repeats as one entry, a run's first lane stands for the whole run.
+inline fn Block.add_kept(self, edit out: List<Id>, keep: rows.Mask, repeats: Repeats) {
+  rows.add_kept(edit out, @row, if repeats is :once { keep & @starts } else { keep })
 }
 
 // The ready lanes that have a partner in the other list's row. As in a two-pointer merge, the nth

@@ -6,11 +6,13 @@ pub type Id = u64
 // Whether an identifier that is listed three times stands for three things, or for one.
 pub type Repeats = counts | once
 
+// A comparison is a subtraction whose result is the gains, and whose excess is the losses.
 pub table Operator | symbol: Str {
   sum              | "+"
   union            | "|"
   intersection     | "&"
   difference       | "-"
+  comparison       | "vs"
 }
 
 pub data Rule { operator: Operator, repeats: Repeats }
@@ -25,23 +27,26 @@ pub fn Rule.kept(self, left: Size, right: Size) -> Int {
     :sum => if @repeats is :once { max(a, b) } else { a + b }
     :union => max(a, b)
     :intersection => min(a, b)
-    :difference => max(a - b, 0)
+    :difference | :comparison => max(a - b, 0)
   }
 }
 
 // How many times the identifier is in the excess.
 pub fn Rule.excess(self, left: Size, right: Size) -> Int {
   // In a subtraction the books balance, and nothing is both left over and in excess.
-  claim if @operator is :difference and @repeats is :counts {
-    @kept(left, right) - result == left - right and min(@kept(left, right), result) == 0
-  } else {
-    result == 0
+  claim result >= 0 and min(@kept(left, right), result) == 0
+  claim match (@operator, @repeats) {
+    (:difference | :comparison, :counts) => @kept(left, right) - result == left - right
+    (:comparison, :once) => @kept(left, right) - result == Int(left > 0) - Int(right > 0)
+    else => result == 0
   }
 
-  if @has_excess() { max(right - left, 0) } else { 0 }
+  if @has_excess() { max(@repeats.weight(right) - @repeats.weight(left), 0) } else { 0 }
 }
 
-pub fn Rule.has_excess(self) -> Bool { @operator is :difference and @repeats is :counts }
+pub fn Rule.has_excess(self) -> Bool {
+  @operator is :comparison or (@operator is :difference and @repeats is :counts)
+}
 
 fn Repeats.weight(self, count: Size) -> Size {
   match self {
@@ -62,7 +67,7 @@ pub fn Merged.with_room(rule: Rule, left_size: Size, right_size: Size) -> Merged
   most = match rule.operator {
     :sum | :union => left_size + right_size
     :intersection => min(left_size, right_size)
-    :difference => left_size
+    :difference | :comparison => left_size
   }
 
   var merged = Merged {}

@@ -3,6 +3,7 @@
 import ../merging/methods
 import ../merging/rows
 import ../merging/rules { Id, Operator, Repeats, Rule }
+import ./changes { Change }
 import ./plan { Input, Plan, Source, Step }
 
 // A sorted list, and where it came from.
@@ -13,6 +14,14 @@ pub fn Operand.size(self) -> Size { @ids.value.size }
 pub data Outcome {
   ids: List<Id>,
   // What the request's subtractions couldn't take away, sorted, with a repeat for each count.
+  excess: List<Id>,
+  plan: Plan,
+}
+
+pub data Comparison {
+  // Each identifier whose count changed, in ascending order.
+  changes: List<Change>,
+  // What the subtractions inside either side couldn't take away. A drop in a count isn't excess.
   excess: List<Id>,
   plan: Plan,
 }
@@ -92,6 +101,17 @@ pub fn Merger.finish(take self, take answer: Operand) -> Outcome {
   var merger = self
   excess = merger.total_excess()
   Outcome { ids: merger.ids_of(answer), excess, plan: take merger.plan }
+}
+
+pub fn Merger.finish_comparing(take self, before: Operand, after: Operand) -> Comparison {
+  var merger = self
+  (gains, losses) = merger.step(:comparison, after, before)
+  excess = merger.total_excess()
+  Comparison {
+    changes: changes.tally(gains.ids.value, losses.ids.value),
+    excess,
+    plan: take merger.plan,
+  }
 }
 
 fn Merger.total_excess(edit self) -> List<Id> {

@@ -29,8 +29,15 @@ Plan is Shown {
 
 Step is Shown {
   fn text(self) -> Text {
-    excess = if @excess_size > 0 { ", excess {@excess_size}" } else { "" }
-    "{@left} {@operator.symbol} {@right} by {@method.description}: size {@result_size}{excess}"
+    sizes = if @operator is :comparison {
+      "gained {@result_size}, lost {@excess_size}"
+    } else if @excess_size > 0 {
+      "size {@result_size}, excess {@excess_size}"
+    } else {
+      "size {@result_size}"
+    }
+
+    "{@left} {@operator.symbol} {@right} by {@method.description}: {sizes}"
   }
 }
 

@@ -7,7 +7,11 @@ pub fn merge(operator: Operator, repeats: Repeats, left: [Id], right: [Id]) -> M
   if repeats is :counts { return merge_counts(operator, left, right) }
 
   merged = merge_counts(operator, distinct(left), distinct(right))
-  Merged { ids: if operator is :sum { distinct(merged.ids) } else { merged.ids } }
+  match operator {
+    :sum => Merged { ids: distinct(merged.ids) }
+    :difference => Merged { ids: merged.ids }
+    :union | :intersection | :comparison => merged
+  }
 }
 
 pub fn distinct(ids: [Id]) -> List<Id> {
@@ -27,7 +31,7 @@ fn merge_counts(operator: Operator, left: [Id], right: [Id]) -> Merged {
       match operator {
         :sum | :union => ids.push(right[j])
         :intersection => {}
-        :difference => excess.push(right[j])
+        :difference | :comparison => excess.push(right[j])
       }
 
       j += 1
@@ -35,7 +39,7 @@ fn merge_counts(operator: Operator, left: [Id], right: [Id]) -> Merged {
       match operator {
         :sum => ids.extend([left[i], right[j]])
         :union | :intersection => ids.push(left[i])
-        :difference => {}
+        :difference | :comparison => {}
       }
 
       i += 1

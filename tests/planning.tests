@@ -72,6 +72,26 @@ test "no parcel vanishes or appears in a chain of subtractions" (seed: u64) {
   expect not Set.of(outcome.ids).has_any(Set.of(outcome.excess))
 }
 
+test "the changes between any two requests are the differences of their counts" (
+  seed: u64,
+  repeats: Repeats,
+) {
+  var rng = random.new(seed)
+  lists = samples.overlapping(edit rng, 4, 200)
+  before = requests.drawn(edit rng, lists, repeats, 1 + rng.below(3))
+  after = requests.drawn(edit rng, lists, repeats, 1 + rng.below(3))
+
+  var counts = Map<Id, Int>()
+  for id in after.ids { counts.get_or_insert(id, 0) += 1 }
+  for id in before.ids { counts.get_or_insert(id, 0) -= 1 }
+  expected = counts.map((id, amount) => (id, amount)).filter(pair => pair.1 != 0).sorted()
+
+  comparison = before.expression.changes_to(after.expression, repeats)
+  expect comparison.changes.map(change => (change.id, change.amount)) == expected
+  expect comparison.excess == (before.excess + after.excess).sorted()
+  _ = replay(comparison.plan, lists, repeats)
+}
+
 test "a sum merges its two shortest lists first" {
   request = numbers("a", 900).plus(numbers("b", 30)).plus(numbers("c", 40).plus(numbers("d", 20)))
   expect order_of(request) == ["d (20) + b (30)", "c (40) + #0 (50)", "#1 (90) + a (900)"]

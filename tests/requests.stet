@@ -37,6 +37,7 @@ fn drawn_near(
       :union => left.expression.union(right.expression)
       :intersection => left.expression.intersection(right.expression)
       :difference => left.expression.minus(right.expression)
+      :comparison => panic("a comparison is never inside an expression")
     },
     ids: merged.ids,
     excess: (left.excess + right.excess + merged.excess).sorted(),
