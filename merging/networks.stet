@@ -5,6 +5,7 @@ import ./rules { Id, Merged, Repeats, Rule }
 import ./skipping
 
 const block = 2 * lanes
+const prefetch_distance = 128
 
 pub fn merge(rule: Rule, left: [Id], right: [Id]) -> Merged {
   match (rule.operator, rule.repeats) {
@@ -22,6 +23,11 @@ simd fn interleave(rule: Rule, left: [Id], right: [Id]) -> Merged {
   var merged = Merged.with_room(rule, left.size, right.size)
   var i: Size = 0, j: Size = 0
   while i + block <= left.size and j + block <= right.size {
+    fetch_ahead(left, i)
+    fetch_ahead(left, i + lanes)
+    fetch_ahead(right, j)
+    fetch_ahead(right, j + lanes)
+
     (a, b) = (rows.load(left, i), rows.load(left, i + lanes))
     (c, d) = (rows.reversed(rows.load(right, j + lanes)), rows.reversed(rows.load(right, j)))
     (low, high) = rows.sort_bitonic(rows.lesser(a, c), rows.lesser(b, d))
@@ -52,6 +58,10 @@ simd fn interleave(rule: Rule, left: [Id], right: [Id]) -> Merged {
   merged
 }
 
+// Each pass's loads depend on the last pass's comparisons, so the processor can't run ahead to
+// start them. Without this, lists that don't fit in the cache merge slower than by two pointers.
+inline fn fetch_ahead(ids: [Id], at: Size) { ids.prefetch(at + prefetch_distance) }
+
 // Adds the identifiers of a sorted row that `out` doesn't already end with, each once.
 inline fn add_new(edit out: List<Id>, row: rows.Row) {
   rows.add_kept(edit out, row, rows.run_starts(row) ^ u8(out.last() == row[0]))
@@ -68,6 +78,9 @@ simd fn cancel(rule: Rule, left: [Id], right: [Id]) -> Merged {
   var merged = Merged.with_room(rule, left.size, right.size)
   var i: Size = 0, j: Size = 0
   while i + lanes < left.size and j + lanes < right.size {
+    fetch_ahead(left, i)
+    fetch_ahead(right, j)
+
     limit = min(left[i + lanes], right[j + lanes])
     (a, b) = (Block.at(left, i, limit), Block.at(right, j, limit))
     if (a.ready | b.ready) == 0 {
@@ -98,6 +111,9 @@ simd fn unite_counts(rule: Rule, left: [Id], right: [Id]) -> Merged {
   var merged = Merged.with_room(rule, left.size, right.size)
   var i: Size = 0, j: Size = 0
   while i + lanes < left.size and j + lanes < right.size {
+    fetch_ahead(left, i)
+    fetch_ahead(right, j)
+
     limit = min(left[i + lanes], right[j + lanes])
     (a, b) = (Block.at(left, i, limit), Block.at(right, j, limit))
     if (a.ready | b.ready) == 0 {
