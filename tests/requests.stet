@@ -32,15 +32,19 @@ fn drawn_near(
   right = drawn_near(edit rng, lists, repeats, size - left_size, operator)
   merged = plain.merge(operator, repeats, left.ids, right.ids)
   Request {
-    expression: match operator {
-      :sum => left.expression.plus(right.expression)
-      :union => left.expression.union(right.expression)
-      :intersection => left.expression.intersection(right.expression)
-      :difference => left.expression.minus(right.expression)
-      :comparison => panic("a comparison is never inside an expression")
-    },
+    expression: apply(operator, left.expression, right.expression),
     ids: merged.ids,
     excess: (left.excess + right.excess + merged.excess).sorted(),
+  }
+}
+
+pub fn apply(operator: Operator, take left: Expression, take right: Expression) -> Expression {
+  match operator {
+    :sum => left.plus(right)
+    :union => left.union(right)
+    :intersection => left.intersection(right)
+    :difference => left.minus(right)
+    :comparison => panic("a comparison is never inside an expression")
   }
 }
 
