@@ -140,9 +140,10 @@ simd fn unite_counts(rule: Rule, left: [Id], right: [Id]) -> Merged {
   merged
 }
 
-// The next row of a list. Its `ready` lanes are below a limit that neither list has anything
-// below outside its row, so all their repeats are in view and a run is never split between passes.
-// If neither row has a ready lane, the limit itself has a run that's longer than a row.
+// The next row of a list. A pass's limit is the lesser of the two entries just after the rows, and
+// a lane is `ready` if it's below that. All the repeats of a ready lane are in the two rows, so a
+// run is never split between passes. If no lane is ready, the limit has a run that's longer than a
+// row.
 type Block { row: rows.Row, ready: rows.Mask, starts: rows.Mask }
 
 inline fn Block.at(ids: [Id], at: Size, limit: Id) -> Block {
@@ -162,10 +163,11 @@ inline fn Block.add_kept(self, edit out: List<Id>, keep: rows.Mask, repeats: Rep
 inline fn Block.paired_in(self, other: [Id], at: Size) -> rows.Mask {
   require at + lanes <= other.size
 
+  // All ones is -1, so subtracting a comparison counts it.
   var matches = [Id(0); lanes]
   for lane in 0..lanes {
     id = other[at + lane]
-    for k in 0..lanes { matches[k] +%= Id(@row[k] == id) }
+    for k in 0..lanes { matches[k] -%= rows.lane_mask(@row[k] == id) }
   }
 
   ranks = rows.ranks(@starts)

@@ -31,6 +31,11 @@ pub inline fn mask_of(is_set: fn(Lane) -> Bool) -> Mask {
   Mask.wrap(mask)
 }
 
+// All ones or all zeros, which is what a vector comparison leaves in a lane.
+pub inline fn lane_mask(is_true: Bool) -> Id {
+  if is_true { ~Id(0) } else { 0 }
+}
+
 pub inline fn reversed(row: Row) -> Row { row_of(k => row[lanes - 1 - k]) }
 pub inline fn lesser(a: Row, b: Row) -> Row { row_of(k => min(a[k], b[k])) }
 pub inline fn greater(a: Row, b: Row) -> Row { row_of(k => max(a[k], b[k])) }
@@ -45,7 +50,11 @@ inline fn sort_bitonic_row(row: Row) -> Row { exchange<1>(exchange<2>(exchange<4
 // One layer of comparators, each of which puts two lanes that are `distance` apart in order.
 inline fn exchange<distance>(row: Row) -> Row {
   partner = row_of(k => row[k ^ distance])
-  row_of(k => if (k & distance) == 0 { min(row[k], partner[k]) } else { max(row[k], partner[k]) })
+  is_greater = row_of(k => lane_mask(row[k] > partner[k]))
+  is_upper = row_of(k => lane_mask((k & distance) != 0))
+
+  // Swapping by bits is about a tenth faster than a min and a max, which AVX2 lacks for 64 bits.
+  row_of(k => row[k] ^ ((row[k] ^ partner[k]) & (is_greater[k] ^ is_upper[k])))
 }
 
 // The lanes of a sorted row that don't repeat the lane before them. That includes the first.
