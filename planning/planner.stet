@@ -2,7 +2,7 @@
 //
 // Operands that can be merged in any order are gathered into a chain, such as `a + b + c` or
 // `a - b - c`. A chain is only merged when another operator needs its result. So each choice goes
-// by real sizes, and none by estimates.
+// by real sizes, and none by estimates. proved.stet has the laws that make regrouping safe.
 
 import ../merging/rules { Operator, Repeats }
 import ./merger { Merger, Operand }

@@ -20,6 +20,8 @@ fn drawn_near(
   size: Size,
   outer: Operator,
 ) -> Request {
+  decreases size
+
   if size <= 1 {
     chosen = rng.below(lists.size)
     ids = if repeats is :once { plain.distinct(lists[chosen]) } else { lists[chosen] }
