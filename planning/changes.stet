@@ -20,6 +20,9 @@ pub fn tally(gains: [Id], losses: [Id]) -> List<Change> {
 
   for id in gains[i..] { add(edit changes, id, 1) }
   for id in losses[j..] { add(edit changes, id, -1) }
+
+  // Long runs leave most of the room unused.
+  if 4 * changes.size < gains.size + losses.size { changes.shrink_to_fit() }
   changes
 }
 

@@ -30,6 +30,8 @@ fn drawn_near(
 
   operator = if rng.below(2) == 0 { outer } else { any_operator(edit rng) }
   left_size = 1 + rng.below(size - 1)
+
+  // allow(deep-input): tests only ask for a few operands.
   left = drawn_near(edit rng, lists, repeats, left_size, operator)
   right = drawn_near(edit rng, lists, repeats, size - left_size, operator)
   merged = plain.merge(operator, repeats, left.ids, right.ids)
