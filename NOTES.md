@@ -19,3 +19,13 @@
 4. When I ask for repeats as one entry, no parcel appears twice, and repeating an entry in my input
    changes nothing.
 5. The plan that I get back is what was really done.
+
+## Other rules
+- A list's name is only a label for plans and refusals. Two lists may have the same one.
+- An expression that's used twice in a request is worked out twice, and its excess counts twice.
+- In `changes_to`, a count that falls is a negative change, and isn't excess. The excess there comes
+  from the subtractions inside the two sides.
+- With `:once`, a change is 1 or -1, and a plan shows a sum as a union.
+- A request that is a single list has a plan with no steps.
+- A step's method goes by the two sizes alone. A step "by merging network" still finishes its last
+  few entries, and any long run of repeats, by searches.

@@ -1,4 +1,9 @@
 // Combines sorted lists of identifiers, such as parcel numbers.
+//
+//     deposited = reconcile.list("deposited", [1001, 1002, 1002])
+//     collected = reconcile.list("collected", [1002, 1009])
+//     outcome = deposited.minus(collected).evaluate(:counts)
+//     // outcome.ids is [1001, 1002], and outcome.excess is [1009].
 
 pub module
 
