@@ -10,15 +10,15 @@ pub module
 import ./merging/methods
 import ./merging/order
 import ./merging/rules
+import ./planning/answers
 import ./planning/changes
-import ./planning/merger { Merger, Operand }
 import ./planning/plan
-import ./planning/planner { Term }
+import ./planning/planner { Named, Term }
 
 pub type Id = rules.Id
 pub type Repeats = rules.Repeats
-pub type Outcome = merger.Outcome
-pub type Comparison = merger.Comparison
+pub type Outcome = answers.Outcome
+pub type Comparison = answers.Comparison
 pub type Change = changes.Change
 pub type Plan = plan.Plan
 pub type Step = plan.Step
@@ -54,7 +54,7 @@ pub fn list(name: Str, take ids: List<Id>) -> Expression fails Unsorted {
   if order.first_misplaced(ids) is some(position) { fail Unsorted { name, position } }
 
   var terms = Deque<Term>()
-  terms.push_back(:operand(Operand { source: :list(name), ids: Frozen.of(ids) }))
+  terms.push_back(:list(Frozen.of(Named { name, ids })))
   Expression { terms }
 }
 
@@ -80,19 +80,12 @@ pub fn Expression.intersection(take self, take other: Expression) -> Expression 
 }
 
 // Returns the resulting list, any excess, and the plan that was used.
-pub fn Expression.evaluate(self, repeats: Repeats) -> Outcome {
-  var work = Merger(repeats)
-  answer = planner.evaluate(@terms, edit work)
-  work.finish(answer)
-}
+pub fn Expression.evaluate(self, repeats: Repeats) -> Outcome { answers.evaluate(@terms, repeats) }
 
 // Returns how each identifier's count differs in `after`. With repeats as one entry, an identifier
 // that appeared changes by 1, and one that went by -1.
 pub fn Expression.changes_to(self, after: Expression, repeats: Repeats) -> Comparison {
-  var work = Merger(repeats)
-  before_ids = planner.evaluate(@terms, edit work)
-  after_ids = planner.evaluate(after.terms, edit work)
-  work.finish_comparing(before_ids, after_ids)
+  answers.compare(@terms, after.terms, repeats)
 }
 
 fn combine(operator: Operator, take left: Expression, take right: Expression) -> Expression {

@@ -15,6 +15,15 @@ pub table Operator | symbol: Str {
   comparison       | "vs"
 }
 
+// The most entries that could come of two lists.
+pub fn Operator.most_kept(self, left_size: Size, right_size: Size) -> Size {
+  match self {
+    :sum | :union => left_size + right_size
+    :intersection => min(left_size, right_size)
+    :difference | :comparison => left_size
+  }
+}
+
 pub data Rule { operator: Operator, repeats: Repeats }
 
 // How many times the identifier is in the result.
@@ -64,13 +73,7 @@ const spare_room = 16
 // An empty result with room for the most that `rule` could keep. An excess is usually small, so
 // that grows as it's needed.
 pub fn Merged.with_room(rule: Rule, left_size: Size, right_size: Size) -> Merged {
-  most = match rule.operator {
-    :sum | :union => left_size + right_size
-    :intersection => min(left_size, right_size)
-    :difference | :comparison => left_size
-  }
-
   var merged = Merged {}
-  merged.ids.reserve_exact(most + spare_room)
+  merged.ids.reserve_exact(rule.operator.most_kept(left_size, right_size) + spare_room)
   merged
 }

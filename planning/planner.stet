@@ -1,23 +1,31 @@
-// Works out a request, choosing the order of its merges.
+// Chooses the order of a request's merges.
 //
 // Operands that can be merged in any order are gathered into a chain, such as `a + b + c` or
-// `a - b - c`. A chain is only merged when another operator needs its result. So each choice goes
-// by real sizes, and none by estimates. proved.stet has the laws that make regrouping safe.
+// `a - b - c`. Each choice goes by the lists' sizes, where a result counts as the most that it
+// could be. proved.stet has the laws that make regrouping safe.
 
-import ../merging/rules { Operator, Repeats }
+import ../merging/rules { Id, Operator, Repeats }
 import ./merger { Merger, Operand }
 
-// A request is a sequence of these in postfix order, so that no depth of nesting needs recursion.
-pub type Term = operand(Operand) | operator(Operator)
+pub data Named { name: Text, ids: List<Id> }
 
-// Merges that haven't been done yet. Taking away several lists is taking away their sum.
+// A request is a sequence of these in postfix order, so that no depth of nesting needs recursion.
+pub type Term = list(Frozen<Named>) | operator(Operator)
+
+// Merges whose order hasn't been chosen yet. Taking away several lists is taking away their sum.
 type Chain = pool(Operator, List<Operand>) | difference(Operand, List<Operand>)
 
-pub fn evaluate(terms: Deque<Term>, edit merger: Merger) -> Operand {
+// Gives `merger` the lists and the jobs of an expression, and adds the lists' names to `names`.
+pub fn plan(terms: Deque<Term>, edit names: List<Str>, edit merger: Merger) -> Operand {
+  from terms
+
   var stack = List<Chain>()
   for term in terms {
     match term {
-      :operand(operand) => stack.push(:pool(:sum, [operand]))
+      :list(list) => {
+        names.push(list.name)
+        stack.push(:pool(:sum, [merger.give(list.ids)]))
+      }
       :operator(operator) => {
         right = pop(edit stack)
         left = pop(edit stack)
@@ -90,10 +98,10 @@ fn subtract_all(
   edit merger: Merger,
 ) -> Operand {
   pooled =
-    merger.merge_shortest(as_planned(:sum, merger.repeats), subtracted, size => size < base.size())
+    merger.merge_shortest(as_planned(:sum, merger.repeats), subtracted, (a, b) => a + b < base.size)
 
   var remainder = base
-  for operand in take pooled.sorted_by(operand => -operand.size()) {
+  for operand in take pooled.sorted_by(operand => -operand.size) {
     remainder = merger.merge(:difference, remainder, operand)
   }
 
