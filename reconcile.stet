@@ -14,6 +14,8 @@ import ./planning/answers
 import ./planning/changes
 import ./planning/plan
 import ./planning/planner { Named, Term }
+import ./planning/running { usual_slice_size }
+import ./planning/slicing { SliceSize }
 
 pub type Id = rules.Id
 pub type Repeats = rules.Repeats
@@ -80,12 +82,28 @@ pub fn Expression.intersection(take self, take other: Expression) -> Expression 
 }
 
 // Returns the resulting list, any excess, and the plan that was used.
-pub fn Expression.evaluate(self, repeats: Repeats) -> Outcome { answers.evaluate(@terms, repeats) }
+pub fn Expression.evaluate(self, repeats: Repeats) -> Outcome {
+  @evaluate_in_slices(repeats, usual_slice_size)
+}
 
 // Returns how each identifier's count differs in `after`. With repeats as one entry, an identifier
 // that appeared changes by 1, and one that went by -1.
 pub fn Expression.changes_to(self, after: Expression, repeats: Repeats) -> Comparison {
-  answers.compare(@terms, after.terms, repeats)
+  @changes_in_slices(after, repeats, usual_slice_size)
+}
+
+// These two let tests slice short lists.
+internal fn Expression.evaluate_in_slices(self, repeats: Repeats, size: SliceSize) -> Outcome {
+  answers.evaluate(@terms, repeats, size)
+}
+
+internal fn Expression.changes_in_slices(
+  self,
+  after: Expression,
+  repeats: Repeats,
+  size: SliceSize,
+) -> Comparison {
+  answers.compare(@terms, after.terms, repeats, size)
 }
 
 fn combine(operator: Operator, take left: Expression, take right: Expression) -> Expression {

@@ -21,12 +21,8 @@ pub fn choose(left_size: Size, right_size: Size) -> Method {
 // Both lists have to be sorted. This isn't a method, since the package's users have Method, and
 // could then call it on lists that haven't been checked.
 pub fn merge(method: Method, rule: Rule, left: [Id], right: [Id]) -> Merged {
-  var merged = match method {
+  match method {
     :network => networks.merge(rule, left, right)
     :skipping => skipping.merge(rule, left, right)
   }
-
-  // Otherwise a caller who keeps the few entries left of two long lists keeps all that room too.
-  if 4 * merged.ids.size < left.size + right.size { merged.ids.shrink_to_fit() }
-  merged
 }

@@ -7,6 +7,7 @@ import ./merger { Merger, Operand }
 import ./plan { Input, Plan, Source, Step }
 import ./planner { Term }
 import ./running { Report }
+import ./slicing { SliceSize }
 
 pub data Outcome {
   ids: List<Id>,
@@ -23,28 +24,33 @@ pub data Comparison {
   plan: Plan,
 }
 
-pub fn evaluate(terms: Deque<Term>, repeats: Repeats) -> Outcome {
+pub fn evaluate(terms: Deque<Term>, repeats: Repeats, slice_size: SliceSize) -> Outcome {
   var merger = Merger(repeats), names = List<Str>(), plan = Plan {}
   _ = planner.plan(terms, edit names, edit merger)
   if merger.jobs.is_empty() {
     return Outcome { ids: as_result(merger.lists[0], repeats), excess: [], plan }
   }
 
-  var reports = run(merger, list => :list(names[list]), edit plan)
+  var reports = run(merger, slice_size, list => :list(names[list]), edit plan)
   ids = reports[reports.size - 1].ids.take()
-  excess = total_excess(edit reports, edit plan)
+  excess = total_excess(edit reports, slice_size, edit plan)
   Outcome { ids, excess, plan }
 }
 
-pub fn compare(before: Deque<Term>, after: Deque<Term>, repeats: Repeats) -> Comparison {
+pub fn compare(
+  before: Deque<Term>,
+  after: Deque<Term>,
+  repeats: Repeats,
+  slice_size: SliceSize,
+) -> Comparison {
   var merger = Merger(repeats), names = List<Str>(), plan = Plan {}
   before_ids = planner.plan(before, edit names, edit merger)
   after_ids = planner.plan(after, edit names, edit merger)
   _ = merger.merge(:comparison, after_ids, before_ids)
 
-  var reports = run(merger, list => :list(names[list]), edit plan)
+  var reports = run(merger, slice_size, list => :list(names[list]), edit plan)
   gains_and_losses = reports.pop() else panic("the comparison is the last job")
-  excess = total_excess(edit reports, edit plan)
+  excess = total_excess(edit reports, slice_size, edit plan)
   Comparison { changes: changes.tally(gains_and_losses.ids, gains_and_losses.excess), excess, plan }
 }
 
@@ -58,8 +64,13 @@ fn as_result(ids: [Id], repeats: Repeats) -> List<Id> {
 }
 
 // Does the jobs, and adds a step to `plan` for each, from the report of what was done.
-fn run(merger: Merger, source_of: fn(Size) -> Source, edit plan: Plan) -> List<Report> {
-  reports = running.run(merger)
+fn run(
+  merger: Merger,
+  slice_size: SliceSize,
+  source_of: fn(Size) -> Source,
+  edit plan: Plan,
+) -> List<Report> {
+  reports = running.run(merger, slice_size)
   first_step = plan.steps.size
   plan.steps.reserve(reports.size)
   for position, job in merger.jobs {
@@ -67,7 +78,7 @@ fn run(merger: Merger, source_of: fn(Size) -> Source, edit plan: Plan) -> List<R
       operator: job.operator,
       left: input_of(job.left, source_of, first_step, reports),
       right: input_of(job.right, source_of, first_step, reports),
-      method: reports[position].method,
+      method: reports[position].method(),
       result_size: reports[position].size,
       excess_size: reports[position].excess.size,
     })
@@ -89,7 +100,7 @@ fn input_of(
 }
 
 // Adds up the excesses of the plan's first steps, which takes more steps if there are several.
-fn total_excess(edit reports: [Report], edit plan: Plan) -> List<Id> {
+fn total_excess(edit reports: [Report], slice_size: SliceSize, edit plan: Plan) -> List<Id> {
   first = reports.find_where(report => not report.excess.is_empty()) else return []
   if reports[first + 1..].all(report => report.excess.is_empty()) {
     return reports[first].excess.take()
@@ -103,6 +114,6 @@ fn total_excess(edit reports: [Report], edit plan: Plan) -> List<Id> {
   }
 
   _ = merger.merge_all(:sum, excesses)
-  var sums = run(merger, list => :excess_of(steps[list]), edit plan)
+  var sums = run(merger, slice_size, list => :excess_of(steps[list]), edit plan)
   sums[sums.size - 1].ids.take()
 }

@@ -15,8 +15,18 @@ fn order_of(request: Expression, repeats: Repeats = :counts) -> List<Text> {
     .map(step => "{step.left} {step.operator.symbol} {step.right}")
 }
 
-// Follows a plan with two-pointer merges, checking each size that it gives.
+// Follows the plan of a request that was one slice, checking each size and method that it gives.
 fn replay(plan: Plan, lists: [List<Id>], repeats: Repeats) -> List<Merged> {
+  for step in plan.steps {
+    is_lopsided = step.left.size >= 16 * step.right.size or step.right.size >= 16 * step.left.size
+    expect (step.method is :skipping) == is_lopsided
+  }
+
+  replay_sizes(plan, lists, repeats)
+}
+
+// Follows a plan with two-pointer merges, checking each size that it gives.
+fn replay_sizes(plan: Plan, lists: [List<Id>], repeats: Repeats) -> List<Merged> {
   var done = List<Merged>()
   for step in plan.steps {
     merged = plain.merge(
@@ -26,9 +36,6 @@ fn replay(plan: Plan, lists: [List<Id>], repeats: Repeats) -> List<Merged> {
       look_up(step.right, lists, done),
     )
     expect (step.result_size, step.excess_size) == (merged.ids.size, merged.excess.size)
-
-    is_lopsided = step.left.size >= 16 * step.right.size or step.right.size >= 16 * step.left.size
-    expect (step.method is :skipping) == is_lopsided
     done.push(merged)
   }
 
@@ -59,6 +66,33 @@ test "any request gives what two-pointer merges give, and so does following its 
   done = replay(outcome.plan, lists, repeats)
   expect done.any(merged => merged.ids == outcome.ids)
   expect done.flat_map(merged => merged.excess).sorted() == outcome.excess
+}
+
+test "slicing changes no answer, and a sliced plan has the sizes of whole lists" (
+  seed: u64,
+  repeats: Repeats,
+) {
+  var rng = random.new(seed)
+  lists = samples.overlapping(edit rng, 5, 200)
+  request = requests.drawn(edit rng, lists, repeats, 1 + rng.below(10))
+  slice_size = 1 + rng.below(1 << rng.below(10))
+  outcome = request.expression.evaluate_in_slices(repeats, slice_size)
+  expect outcome.ids == request.ids and outcome.excess == request.excess
+  _ = replay_sizes(outcome.plan, lists, repeats)
+
+  before = reconcile.list("0", lists[0])
+  comparison = before.changes_in_slices(request.expression, repeats, slice_size)
+  expect comparison.changes == before.changes_to(request.expression, repeats).changes
+  expect comparison.excess == request.excess
+  _ = replay_sizes(comparison.plan, lists, repeats)
+}
+
+test "a sliced step names the method that took most of its entries" {
+  // The lists are equally long, but they only overlap at their ends.
+  later = reconcile.list("later", List.filled_by(1000, i => Id(900 + i)))
+  request = numbers("earlier", 1000).intersection(later)
+  expect request.evaluate(:counts).plan.steps[0].method is :network
+  expect request.evaluate_in_slices(:counts, 100).plan.steps[0].method is :skipping
 }
 
 test "no parcel vanishes or appears in a chain of subtractions" (seed: u64) {

@@ -27,6 +27,11 @@ fn check_request(seed: u64, max_size: Size) {
       fail Mismatch { what: "request {seed} of size {max_size}, with {repeats.name}" }
     }
 
+    sliced = request.expression.evaluate_in_slices(repeats, 1 + rng.below(max_size))
+    if sliced.ids != request.ids or sliced.excess != request.excess {
+      fail Mismatch { what: "slices of request {seed} of size {max_size}, with {repeats.name}" }
+    }
+
     var gains = List<Id>(), losses = List<Id>()
     for change in reconcile.list("before", lists[0])
         .changes_to(request.expression, repeats).changes {

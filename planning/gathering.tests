@@ -1,0 +1,16 @@
+test "pieces are joined in order, however wrong the first ones make the guess at the size" {
+  large = most_waiting + 1
+  sizes = each([0, 0, 0], [3, 0, 2], [large, 0, 1], [large, large, large], [large, 0, 5 * large])
+  slice_count = each(3, 40)
+
+  var gathering = Gathering(), expected = List<Id>()
+  for slice, size in sizes {
+    piece = List.filled_by(size, i => Id(expected.size + i))
+    expected.extend(piece)
+    gathering.add(piece)
+    gathering.catch_up(slice + 1, slice_count)
+  }
+
+  expect gathering.size == expected.size
+  expect gathering.finish() == expected
+}
