@@ -28,6 +28,7 @@
 - With `:once`, a change is 1 or -1, and a plan shows a sum as a union.
 - A request that is a single list has a plan with no steps.
 - A step's method goes by the two sizes alone. A large request is done in slices, each of which
-  chooses by its own two sizes, and the plan names the method that took most of the entries.
+  chooses by its own two sizes, and the plan names the method that took most of the entries. A sum
+  of given lists' counts goes by their whole sizes, in every slice.
 - A step "by merging network" still finishes its last few entries, and any long run of repeats, by
   searches.

@@ -9,13 +9,8 @@ pub table Method | description: Str {
   skipping       | "skipping search"
 }
 
-// Skipping wins once one list is about this many times as long as the other. The break-even point
-// that bench/methods.stet finds is between 8 and 64, by operator and by processor.
-const far_shorter = 16
-
 pub fn choose(left_size: Size, right_size: Size) -> Method {
-  is_lopsided = min(left_size, right_size) * far_shorter <= max(left_size, right_size)
-  if is_lopsided { :skipping } else { :network }
+  if skipping.is_worthwhile(left_size, right_size) { :skipping } else { :network }
 }
 
 // Both lists have to be sorted. This isn't a method, since the package's users have Method, and

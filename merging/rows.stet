@@ -16,6 +16,12 @@ pub inline fn load(ids: [Id], at: Size) -> Row {
   row_of(k => ids[at + k])
 }
 
+pub inline fn store(edit ids: [Id], at: Int, row: Row) {
+  require 0 <= at <= ids.size - lanes
+
+  for k in 0..lanes { ids[at + k] = row[k] }
+}
+
 pub inline fn row_of(lane: fn(Lane) -> Id) -> Row {
   var row = [Id(0); lanes]
   for k in 0..lanes { row[k] = lane(k) }
@@ -31,30 +37,11 @@ pub inline fn mask_of(is_set: fn(Lane) -> Bool) -> Mask {
   Mask.wrap(mask)
 }
 
+pub inline fn count(is_counted: fn(Lane) -> Bool) -> Int { mask_of(is_counted).count_ones() }
+
 // All ones or all zeros, which is what a vector comparison leaves in a lane.
 pub inline fn lane_mask(is_true: Bool) -> Id {
   if is_true { ~Id(0) } else { 0 }
-}
-
-pub inline fn reversed(row: Row) -> Row { row_of(k => row[lanes - 1 - k]) }
-pub inline fn lesser(a: Row, b: Row) -> Row { row_of(k => min(a[k], b[k])) }
-pub inline fn greater(a: Row, b: Row) -> Row { row_of(k => max(a[k], b[k])) }
-
-// A bitonic merging network. It sorts 16 entries that rise and then fall, from `a` through `b`.
-pub inline fn sort_bitonic(a: Row, b: Row) -> (Row, Row) {
-  (sort_bitonic_row(lesser(a, b)), sort_bitonic_row(greater(a, b)))
-}
-
-inline fn sort_bitonic_row(row: Row) -> Row { exchange<1>(exchange<2>(exchange<4>(row))) }
-
-// One layer of comparators, each of which puts two lanes that are `distance` apart in order.
-inline fn exchange<distance>(row: Row) -> Row {
-  partner = row_of(k => row[k ^ distance])
-  is_greater = row_of(k => lane_mask(row[k] > partner[k]))
-  is_upper = row_of(k => lane_mask((k & distance) != 0))
-
-  // Swapping by bits is about a tenth faster than a min and a max, which AVX2 lacks for 64 bits.
-  row_of(k => row[k] ^ ((row[k] ^ partner[k]) & (is_greater[k] ^ is_upper[k])))
 }
 
 // The lanes of a sorted row that don't repeat the lane before them. That includes the first.
@@ -123,4 +110,28 @@ pub simd fn add_distinct(edit out: List<Id>, ids: [Id]) {
   for i in at..ids.size {
     if ids[i] != ids[i - 1] { out.push(ids[i]) }
   }
+}
+
+// Drops a sorted list's repeats.
+pub simd fn keep_distinct(edit ids: List<Id>) {
+  if ids.size <= lanes { return ids.dedup() }
+
+  // Each row is loaded before the last one's store can overwrite the entry that precedes it.
+  var size: Size = 1, at: Size = 1, before = load(ids, 0)
+  while at + 2 * lanes <= ids.size {
+    row = load(ids, at)
+    keep = mask_of(k => row[k] != before[k])
+    before = load(ids, at + lanes - 1)
+    store(edit ids, size, squeeze(row, keep))
+    size += keep.count_ones()
+    at += lanes
+  }
+
+  for i in at..ids.size {
+    id = ids[i]
+    ids[size] = id
+    size += Int(id != ids[size - 1])
+  }
+
+  ids.truncate(size)
 }

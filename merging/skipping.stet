@@ -10,6 +10,14 @@ import ./rules { Id, Merged, Repeats, Rule }
 // A search ends by comparing this many entries at once, which has no branches to mispredict.
 const window = 32
 
+// Skipping wins once one list is about this many times as long as the other. The break-even point
+// that bench/methods.stet finds is between 8 and 64, by operator and by processor.
+const far_shorter = 16
+
+pub fn is_worthwhile(left_size: Size, right_size: Size) -> Bool {
+  min(left_size, right_size) * far_shorter <= max(left_size, right_size)
+}
+
 pub fn merge(rule: Rule, left: [Id], right: [Id]) -> Merged {
   var merged = Merged.with_room(rule, left.size, right.size)
   merge_into(rule, left, right, edit merged)

@@ -1,15 +1,22 @@
 // Lists the merges that a request needs. None is done until all are listed.
 
+import ../merging/methods { Method }
 import ../merging/rules { Id, Operator, Repeats }
 
 // A given list by its position, or the result of a job by the job's.
 pub type Place = given(Size) | result_of(Size)
 
-// A sorted list that has at most `size` entries.
-pub data Operand { place: Place, size: Size }
+// A sorted list that has at most `size` entries. That's exact for given lists, and sums of their
+// counts.
+pub data Operand { place: Place, size: Size, is_exact: Bool }
 
 // One merge. Each result goes to just one later job, apart from the last, which is the answer.
-pub data Job { operator: Operator, left: Operand, right: Operand }
+pub data Job { operator: Operator, left: Operand, right: Operand, is_exact: Bool }
+
+// If a job's exact sizes are known, so is its method.
+pub fn Job.planned_method(self) -> Method? {
+  if @is_exact { methods.choose(@left.size, @right.size) } else { none }
+}
 
 pub type Merger {
   pub readonly repeats: Repeats,
@@ -23,12 +30,14 @@ pub fn Merger.give(edit self, ids: [Id]) -> Operand {
   from ids
 
   @lists.push(ids)
-  Operand { place: :given(@lists.size - 1), size: ids.size }
+  Operand { place: :given(@lists.size - 1), size: ids.size, is_exact: true }
 }
 
 pub fn Merger.merge(edit self, operator: Operator, left: Operand, right: Operand) -> Operand {
-  @jobs.push(Job { operator, left, right })
-  Operand { place: :result_of(@jobs.size - 1), size: operator.most_kept(left.size, right.size) }
+  is_exact = operator is :sum and @repeats is :counts and left.is_exact and right.is_exact
+  @jobs.push(Job { operator, left, right, is_exact })
+  size = operator.most_kept(left.size, right.size)
+  Operand { place: :result_of(@jobs.size - 1), size, is_exact }
 }
 
 // Merges lists into one, by an operator for which their order doesn't matter.

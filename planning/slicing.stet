@@ -34,8 +34,15 @@ pub fn Slices.parts(self, slice: Int) -> List<[Id]> {
   parts
 }
 
-// How many entries the slices before this one have.
-pub fn Slices.size_before(self, slice: Int) -> Size { @starts.sum(starts => starts[slice]) }
+// How many entries come before each slice, and then how many there are in all.
+pub fn Slices.sizes_before(self) -> List<Int> {
+  var sizes = List.filled(@count + 1, 0)
+  for starts in @starts {
+    for slice, start in starts { sizes[slice] += start }
+  }
+
+  sizes
+}
 
 // The first identifier of each slice after the first, in order.
 fn even_bounds(lists: [[Id]], slice_size: SliceSize) -> List<Id> {

@@ -9,7 +9,7 @@ test "the slices make up each list, and never share an identifier" (seed: u64) {
 
   var joined = List.filled(lists.size, List<Id>()), seen = Set<Id>()
   for slice in 0..slices.count {
-    expect slices.size_before(slice) == joined.sum(ids => ids.size)
+    expect slices.sizes_before()[slice] == joined.sum(ids => ids.size)
 
     parts = slices.parts(slice)
     expect parts.all(part => part.all(id => not seen.has(id)))
@@ -28,6 +28,6 @@ test "slices are even, though each list is as long as the stride between samples
   slices = Slices(borrowed, 32 * samples_per_slice)
   expect slices.count == 8
   for slice in 0..slices.count {
-    expect 256 <= slices.size_before(slice + 1) - slices.size_before(slice) <= 768
+    expect 256 <= slices.sizes_before()[slice + 1] - slices.sizes_before()[slice] <= 768
   }
 }

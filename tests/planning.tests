@@ -15,7 +15,7 @@ fn order_of(request: Expression, repeats: Repeats = :counts) -> List<Text> {
     .map(step => "{step.left} {step.operator.symbol} {step.right}")
 }
 
-// Follows the plan of a request that was one slice, checking each size and method that it gives.
+// Follows a plan whose methods go by its whole sizes, checking each size and method that it gives.
 fn replay(plan: Plan, lists: [List<Id>], repeats: Repeats) -> List<Merged> {
   for step in plan.steps {
     is_lopsided = step.left.size >= 16 * step.right.size or step.right.size >= 16 * step.left.size
@@ -85,6 +85,25 @@ test "slicing changes no answer, and a sliced plan has the sizes of whole lists"
   expect comparison.changes == before.changes_to(request.expression, repeats).changes
   expect comparison.excess == request.excess
   _ = replay_sizes(comparison.plan, lists, repeats)
+}
+
+test "a sum of many uneven lists is their entries in order, as the answer or as an operand" (
+  seed: u64,
+) {
+  var rng = random.new(seed)
+  lists = samples.overlapping(edit rng, 2 + rng.below(30), 100)
+  var sum = reconcile.list("0", lists[0])
+  for k in 1..lists.size { sum = sum.plus(reconcile.list("{k}", lists[k])) }
+
+  all = lists.flatten().sorted()
+  slice_size = 1 << (4 + rng.below(8))
+  outcome = sum.evaluate_in_slices(:counts, slice_size)
+  expect outcome.ids == all
+  _ = replay(outcome.plan, lists, :counts)
+
+  rest = sum.minus(reconcile.list("0", lists[0])).evaluate_in_slices(:counts, slice_size)
+  expect rest.ids == lists[1..].flatten().sorted() and rest.excess == []
+  _ = replay_sizes(rest.plan, lists, :counts)
 }
 
 test "a sliced step names the method that took most of its entries" {

@@ -13,6 +13,7 @@ data Mismatch { what: Text }
 fn main() {
   for seed in 0..20_000 { check_request(u64(seed), 400) }
   for seed in 0..4 { check_request(u64(seed), 1_000_000) }
+  for seed in 0..8 { check_many_lists(u64(seed), 2000, 2000) }
   check_long_expressions(200_000)
   Console.print("all results agree")
 }
@@ -46,6 +47,18 @@ fn check_request(seed: u64, max_size: Size) {
     if gains != expected.ids or losses != expected.excess {
       fail Mismatch { what: "changes {seed} of size {max_size}, with {repeats.name}" }
     }
+  }
+}
+
+fn check_many_lists(seed: u64, count: Size, max_size: Size) {
+  var rng = random.new(seed)
+  lists = samples.overlapping(edit rng, count, max_size)
+  var sum = reconcile.list("nothing", [])
+  for ids in lists { sum = sum.plus(reconcile.list("bank", ids)) }
+
+  all = lists.flatten().sorted()
+  if sum.evaluate(:counts).ids != all or sum.evaluate(:once).ids != plain.distinct(all) {
+    fail Mismatch { what: "sum {seed} of {count} lists" }
   }
 }
 
