@@ -1,19 +1,69 @@
 // Merges two sorted lists a block at a time, with comparison networks in place of branches.
 
 import ./adding
+import ./lockstep
 import ./rows { lanes }
 import ./rules { Id, Merged, Repeats, Rule }
 import ./skipping
-
-const prefetch_distance = 128
+import ./spreading
 
 pub fn merge(rule: Rule, left: [Id], right: [Id]) -> Merged {
+  is_left_long = left.size >= right.size
+  (long, short) = if is_left_long { (left, right) } else { (right, left) }
+  match rule.operator {
+    :union => if unite_by_strands(rule, long, short) is some(merged) { return merged }
+    :difference | :comparison => {
+      var compared = compare_near_copies(rule.repeats, long, short)
+      if edit compared is some(merged) {
+        if not is_left_long { swap(edit merged.ids, edit merged.excess) }
+        return Merged {
+          ids: merged.ids.take(),
+          excess: if rule.has_excess() { merged.excess.take() } else { [] },
+        }
+      }
+    }
+    :sum | :intersection => {}
+  }
+
+  merge_by_blocks(rule, left, right)
+}
+
+fn compare_near_copies(repeats: Repeats, long: [Id], short: [Id]) -> Merged? {
+  rule = Rule { operator: :comparison, repeats }
+  lockstep.compare(repeats, long, short, (a, b, edit merged) => merge_rest(rule, a, b, edit merged))
+}
+
+fn unite_by_strands(rule: Rule, long: [Id], short: [Id]) -> Merged? {
+  if compare_near_copies(rule.repeats, long, short) is some(compared) {
+    return add_unpaired(rule.repeats, long, compared.excess)
+  }
+
+  spreading.unite(
+    rule.repeats,
+    long,
+    short,
+    (a, b, edit merged) => merge_rest(rule, a, b, edit merged),
+  )
+}
+
+// Adds the result of what a strand left, which is usually a few entries.
+fn merge_rest(rule: Rule, left: [Id], right: [Id], edit merged: Merged) {
+  if min(left.size, right.size) < 4 * lanes or skipping.is_worthwhile(left.size, right.size) {
+    return skipping.merge_into(rule, left, right, edit merged)
+  }
+
+  rest = merge_by_blocks(rule, left, right)
+  merged.ids.extend(rest.ids)
+  merged.excess.extend(rest.excess)
+}
+
+fn merge_by_blocks(rule: Rule, left: [Id], right: [Id]) -> Merged {
   match (rule.operator, rule.repeats) {
     (:sum, _) | (:union, :once) => add(rule.repeats, left, right)
-    (:union, :counts) => if left.size >= right.size {
-      unite_counts(left, right)
-    } else {
-      unite_counts(right, left)
+    (:union, :counts) => {
+      (long, short) = if left.size >= right.size { (left, right) } else { (right, left) }
+      unpaired = cancel(Rule { operator: :difference, repeats: :counts }, short, long, false).ids
+      add_unpaired(:counts, long, unpaired)
     }
     (:intersection | :difference | :comparison, _) => cancel(rule, left, right, rule.has_excess())
   }
@@ -26,19 +76,14 @@ fn add(repeats: Repeats, left: [Id], right: [Id]) -> Merged {
   Merged { ids }
 }
 
-// A union of counts is the longer list, plus the entries of the shorter that don't pair off.
-fn unite_counts(long: [Id], short: [Id]) -> Merged {
-  unpaired = cancel(Rule { operator: :difference, repeats: :counts }, short, long, false).ids
+// A union is the longer list, plus the entries of the shorter that don't pair off.
+fn add_unpaired(repeats: Repeats, long: [Id], unpaired: [Id]) -> Merged {
   if skipping.is_worthwhile(long.size, unpaired.size) {
-    skipping.merge(Rule { operator: :sum, repeats: :counts }, long, unpaired)
+    skipping.merge(Rule { operator: :sum, repeats }, long, unpaired)
   } else {
-    add(:counts, long, unpaired)
+    add(repeats, long, unpaired)
   }
 }
-
-// Each pass's loads depend on the last pass's comparisons, so the processor can't run ahead to
-// start them. Without this, lists that don't fit in the cache merge slower than by two pointers.
-inline fn fetch_ahead(ids: [Id], at: Size) { ids.prefetch(at + prefetch_distance) }
 
 // Returns the intersection, the difference or the comparison of two lists.
 //
@@ -50,8 +95,8 @@ simd fn cancel(rule: Rule, left: [Id], right: [Id], has_excess: Bool) -> Merged 
   var merged = Merged.with_room(rule, left.size, right.size)
   var i: Size = 0, j: Size = 0
   while i + lanes < left.size and j + lanes < right.size {
-    fetch_ahead(left, i)
-    fetch_ahead(right, j)
+    rows.fetch_ahead(left, i)
+    rows.fetch_ahead(right, j)
 
     limit = min(left[i + lanes], right[j + lanes])
     (a, b) = (Block.at(left, i, limit), Block.at(right, j, limit))

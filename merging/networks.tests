@@ -31,3 +31,28 @@ test "runs of any length pair off, on either side of a row's edge" {
     }
   }
 }
+
+test "related lists agree with a two-pointer merge, in either order" (seed: u64) {
+  var rng = random.new(seed)
+  lists = samples.related(edit rng, 2, 1000)
+  expect_plain_results(lists[0], lists[1])
+  expect_plain_results(lists[1], lists[0])
+}
+
+test "a near copy may differ anywhere, whether the entry there is a repeat or not" {
+  ids = List.filled_by(100, i => Id(10 * (i - i / 3)))
+  for at in 0..ids.size {
+    var other = copy ids
+    other.remove(at)
+    expect_plain_results(ids, other)
+
+    other.push(ids[at] + 1)
+    other.remove(at / 2)
+    expect_plain_results(ids, other.sorted())
+  }
+}
+
+test "a near copy may start with a stray, and then miss the other list's first entry" {
+  ids = List.filled_by(100, i => Id(10 + i))
+  expect_plain_results(ids, [Id(5)].list() + ids[1..].list())
+}

@@ -16,6 +16,17 @@ pub inline fn load(ids: [Id], at: Size) -> Row {
   row_of(k => ids[at + k])
 }
 
+const prefetch_distance = 64
+
+// Each step's loads depend on the last step's comparisons, so the processor can't run ahead to
+// start them. Without this, lists that don't fit in the cache merge slower than by two pointers.
+pub inline fn fetch_ahead(ids: [Id], at: Size) { ids.prefetch(at + prefetch_distance) }
+
+pub inline fn fetch_block_ahead(ids: [Id], at: Size) {
+  fetch_ahead(ids, at)
+  ids.prefetch(at + lanes + prefetch_distance)
+}
+
 pub inline fn store(edit ids: [Id], at: Int, row: Row) {
   require 0 <= at <= ids.size - lanes
 

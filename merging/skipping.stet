@@ -107,7 +107,7 @@ inline fn add_right_only(rule: Rule, stretch: [Id], edit merged: Merged) {
   if rule.excess(0, 1) > 0 { add_stretch(rule.repeats, stretch, edit merged.excess) }
 }
 
-inline fn add_stretch(repeats: Repeats, stretch: [Id], edit out: List<Id>) {
+pub inline fn add_stretch(repeats: Repeats, stretch: [Id], edit out: List<Id>) {
   match repeats {
     :counts => out.extend(stretch)
     :once => rows.add_distinct(edit out, stretch)

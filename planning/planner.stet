@@ -15,6 +15,9 @@ pub type Term = list(Frozen<Named>) | operator(Operator)
 // Merges whose order hasn't been chosen yet. Taking away several lists is taking away their sum.
 type Chain = pool(Operator, List<Operand>) | difference(Operand, List<Operand>)
 
+// A further step, such as one to add up two excesses, costs about as much as this many entries do.
+const step_cost = 64
+
 // Gives `merger` the lists and the jobs of an expression, and adds the lists' names to `names`.
 pub fn plan(terms: Deque<Term>, edit names: List<Str>, edit merger: Merger) -> Operand {
   from terms
@@ -97,8 +100,14 @@ fn subtract_all(
   take subtracted: List<Operand>,
   edit merger: Merger,
 ) -> Operand {
-  pooled =
-    merger.merge_shortest(as_planned(:sum, merger.repeats), subtracted, (a, b) => a + b < base.size)
+  pooled = merger.merge_shortest(
+    as_planned(:sum, merger.repeats),
+    subtracted,
+    (shorter, longer) => {
+      // The pass that's saved would only be over what the longer list leaves of the base.
+      shorter + longer < min(base.size, base.size - longer + step_cost)
+    },
+  )
 
   var remainder = base
   for operand in take pooled.sorted_by(operand => -operand.size) {

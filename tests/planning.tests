@@ -160,6 +160,11 @@ test "short lists are pooled before they're subtracted from a long one" {
   expect order_of(request) == ["c (10) + b (20)", "a (900) - #0 (30)"]
 }
 
+test "a list that may take most of the base is subtracted by itself, and first" {
+  request = numbers("a", 900).minus(numbers("b", 40)).minus(numbers("c", 800))
+  expect order_of(request, :once) == ["a (900) - c (800)", "#0 (100) - b (40)"]
+}
+
 test "long lists aren't pooled to be subtracted from a short one" {
   request = numbers("a", 5).minus(numbers("b", 800).plus(numbers("c", 900)))
   expect order_of(request, :once) == ["a (5) - c (900)", "#0 (0) - b (800)"]

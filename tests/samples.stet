@@ -26,3 +26,36 @@ pub fn overlapping(edit rng: random.Rng, count: Size, max_size: Size) -> List<Li
     ids.sorted()
   })
 }
+
+// Returns a list, and then others that are made from it as a day's records are: with some entries
+// missing, some that it doesn't have, and perhaps a whole stretch that's gone or is all strangers.
+pub fn related(edit rng: random.Rng, count: Size, max_size: Size) -> List<List<Id>> {
+  span = 1 + max_size * [1, 4, 100][rng.below(3)]
+  first = [0, (Id(1) << 63) - Id(span / 2), Id.max_value() - Id(span - 1)][rng.below(3)]
+  var original = drawn(edit rng, rng.below(1 + max_size), first, span)
+  if rng.below(4) == 0 {
+    original.append(drawn(edit rng, rng.below(50), first + Id(rng.below(span)), 1))
+    original.sort()
+  }
+
+  [copy original].list() + List.filled_by(count - 1, _ => {
+    percent_kept = [100, 99, 85, 85, 70, 30, 10][rng.below(7)]
+    var ids = original.filter(_ => rng.below(100) < percent_kept)
+    if rng.below(3) == 0 {
+      at = rng.below(ids.size + 1)
+      ids.remove_range(at, at + rng.below(1 + (ids.size - at) / 3))
+    }
+
+    strangers = ids.size * [0, 1, 1, 3, 10][rng.below(5)] / 100
+    start = rng.below(span)
+    ids.append(
+      if rng.below(2) == 0 {
+        drawn(edit rng, strangers, first, span)
+      } else {
+        drawn(edit rng, strangers, first + Id(start), 1 + (span - start - 1) / 20)
+      }
+    )
+
+    ids.sorted()
+  })
+}

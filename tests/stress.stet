@@ -12,6 +12,7 @@ data Mismatch { what: Text }
 
 fn main() {
   for seed in 0..20_000 { check_request(u64(seed), 400) }
+  for seed in 0..1000 { check_request(u64(seed), 5000) }
   for seed in 0..4 { check_request(u64(seed), 1_000_000) }
   for seed in 0..8 { check_many_lists(u64(seed), 2000, 2000) }
   check_long_expressions(200_000)
@@ -20,7 +21,11 @@ fn main() {
 
 fn check_request(seed: u64, max_size: Size) {
   var rng = random.new(seed)
-  lists = samples.overlapping(edit rng, 4, max_size)
+  check_lists(samples.overlapping(edit rng, 4, max_size), seed, max_size, edit rng)
+  check_lists(samples.related(edit rng, 4, max_size), seed, max_size, edit rng)
+}
+
+fn check_lists(lists: [List<Id>], seed: u64, max_size: Size, edit rng: random.Rng) {
   for repeats in Repeats.all {
     request = requests.drawn(edit rng, lists, repeats, 1 + rng.below(8))
     outcome = request.expression.evaluate(repeats)
