@@ -20,6 +20,19 @@ test "a misplaced entry is found at any position of a long list" {
   }
 }
 
+test "the first misplaced entry is found, at the edges of the stretches that cores share" {
+  stretch = 1 << 16
+  size = 3 * stretch + each(1, 2, 50)
+  var ids = List.filled_by(size, i => Id(10 + i))
+  expect list("present", ids) succeeds
+
+  // Each pass leaves the later ones misplaced too.
+  for misplaced in [size - 1, 3 * stretch, 2 * stretch + 1, stretch + 2, stretch + 1, stretch, 1] {
+    ids[misplaced] = Id(misplaced) / 2
+    expect list("present", ids) fails Unsorted { name: "present", position: misplaced }
+  }
+}
+
 test "each operator treats repeats as counts, or as one entry" {
   (a, b) = (list("a", [1, 1, 2, 2, 4]), list("b", [1, 3, 4, 4]))
   expect a.plus(b).evaluate(:counts).ids == [1, 1, 1, 2, 2, 3, 4, 4, 4]

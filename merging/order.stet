@@ -1,9 +1,13 @@
 // Finds where a list stops being sorted.
 
-const block_size = 64
+import parallel
+import ./rows { lanes }
+
+// A longer list is checked on several cores, a stretch of this size at a time.
+const stretch_size = 1 << 16
 
 // Returns the position of the first entry that is smaller than the one before it.
-pub simd fn first_misplaced(ids: [u64]) -> Size? {
+pub fn first_misplaced(ids: [u64]) -> Size? {
   claim (result is none) == every i in 1..ids.size { ids[i - 1] <= ids[i] }
   claim if result is some(position) {
     0 < position < ids.size and ids[position] < ids[position - 1]
@@ -14,10 +18,24 @@ pub simd fn first_misplaced(ids: [u64]) -> Size? {
   }
 
   var at: Size = 1
-  while at + block_size <= ids.size and is_block_in_order(ids, at) { at += block_size }
+  if ids.size > 2 * stretch_size {
+    in_order = parallel.filled_by((ids.size - 1) / stretch_size, stretch => {
+      is_in_order(ids, 1 + stretch * stretch_size, 1 + (stretch + 1) * stretch_size)
+    })
 
-  // What's left starts with a block that has a misplaced entry, or is less than a block.
-  for i in at..ids.size {
+    for stretch, is_sorted in in_order {
+      invariant at == 1 + stretch * stretch_size
+      invariant every i in 1..at { ids[i - 1] <= ids[i] }
+
+      if not is_sorted { break }
+      at += stretch_size
+    }
+  }
+
+  // What's left starts with a stretch that has a misplaced entry, or is short.
+  end = min(at + 2 * stretch_size, ids.size)
+  if is_in_order(ids, at, end) { return none }
+  for i in at..end {
     if ids[i] < ids[i - 1] { return i }
   }
 
@@ -25,10 +43,26 @@ pub simd fn first_misplaced(ids: [u64]) -> Size? {
 }
 
 // This has no early exit, so that it's vectorized.
-inline fn is_block_in_order(ids: [u64], at: Size) -> Bool {
-  require 1 <= at, at + block_size <= ids.size
+simd fn is_in_order(ids: [u64], start: Size, end: Size) -> Bool {
+  require 1 <= start, end <= ids.size
 
-  var drops: u64 = 0
-  for i in at..at + block_size { drops |= u64(ids[i] < ids[i - 1]) }
-  drops == 0
+  claim result == every i in start..end { ids[i - 1] <= ids[i] }
+
+  var drops = [u64(0); lanes], at = start
+  while at + lanes <= end {
+    invariant (every k in 0..lanes { drops[k] == 0 })
+      == every i in start..at { ids[i - 1] <= ids[i] }
+
+    for k in 0..lanes {
+      drops[k] = if ids[at + k] < ids[at + k - 1] { 1 } else { drops[k] }
+    }
+
+    at += lanes
+  }
+
+  for i in at..end {
+    if ids[i] < ids[i - 1] { return false }
+  }
+
+  drops.all(drop => drop == 0)
 }
