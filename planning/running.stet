@@ -14,10 +14,10 @@ import ./slicing { SliceSize, Slices }
 import ./sums { Role, Tree }
 
 // A slice of this many entries, and what's made from it, fit in a core's own cache.
-pub const usual_slice_size = 1 << 16
+pub const usual_slice_size = 1 << 17
 
 // A request with many lists gets larger slices, since each merge has a fixed cost too.
-const lists_per_usual_slice = 512
+const lists_per_usual_slice = 1024
 
 // This many slices' results are held before they're gathered.
 const slices_per_round = 32
