@@ -36,3 +36,12 @@ pub proof fn sum_once_is_union(a: Count, b: Count) {
   claim Rule { operator: :sum, repeats: :once }.kept(a, b)
     == Rule { operator: :union, repeats: :once }.kept(a, b)
 }
+
+// With repeats as one entry, an intersection can be taken before a subtraction, in place of after.
+pub proof fn intersection_once_goes_first(a: Count, b: Count, c: Count) {
+  spec minus = Rule { operator: :difference, repeats: :once }
+  spec both = Rule { operator: :intersection, repeats: :once }
+
+  claim both.kept(minus.kept(a, b), c) == minus.kept(both.kept(c, a), b)
+  claim minus.excess(a, b) == 0
+}

@@ -4,6 +4,7 @@
 // `a - b - c`. Each choice goes by the lists' sizes, where a result counts as the most that it
 // could be. proved.stet has the laws that make regrouping safe.
 
+import ../merging/methods
 import ../merging/rules { Id, Operator, Repeats }
 import ./merger { Merger, Operand }
 
@@ -50,6 +51,11 @@ pub fn as_planned(operator: Operator, repeats: Repeats) -> Operator {
 }
 
 fn join(operator: Operator, take left: Chain, take right: Chain, edit merger: Merger) -> Chain {
+  if operator is :intersection and merger.repeats is :once {
+    if narrowed(left, right, edit merger) is some(chain) { return chain }
+    if narrowed(right, left, edit merger) is some(chain) { return chain }
+  }
+
   if operator is not :difference {
     first = operands_for(operator, left, edit merger)
     return :pool(operator, together(first, operands_for(operator, right, edit merger)))
@@ -62,6 +68,15 @@ fn join(operator: Operator, take left: Chain, take right: Chain, edit merger: Me
 
   later = operands_for(as_planned(:sum, merger.repeats), right, edit merger)
   :difference(base, together(earlier, later))
+}
+
+// Turns `(a - b) & c` into `(a & c) - b` if c is one list that's far shorter than a, so that every
+// step is a search. It isn't for counts, whose excess needs the whole subtraction.
+fn narrowed(wide: Chain, narrow: Chain, edit merger: Merger) -> Chain? {
+  :difference(base, subtracted) = wide else return none
+  :pool(_, [short]) = narrow else return none
+  if short.size >= base.size or methods.choose(short.size, base.size) is :network { return none }
+  :difference(merger.merge(:intersection, short, base), subtracted)
 }
 
 // The lists that `chain` adds to a pool of `operator`: its own if it's such a pool, or else its

@@ -170,6 +170,15 @@ test "long lists aren't pooled to be subtracted from a short one" {
   expect order_of(request, :once) == ["a (5) - c (900)", "#0 (0) - b (800)"]
 }
 
+test "a short list narrows a difference first, unless that would lose its excess" {
+  (difference, recalled) = (numbers("a", 900).minus(numbers("b", 800)), numbers("c", 5))
+  expect order_of(difference.intersection(recalled), :once)
+    == ["c (5) & a (900)", "#0 (5) - b (800)"]
+  expect order_of(recalled.intersection(difference), :once)
+    == ["c (5) & a (900)", "#0 (5) - b (800)"]
+  expect order_of(difference.intersection(recalled)) == ["a (900) - b (800)", "c (5) & #0 (100)"]
+}
+
 test "the excesses of several subtractions are added up in the plan" {
   request = numbers("a", 5).minus(numbers("b", 8)).minus(numbers("c", 9))
   expect request.evaluate(:counts).excess == [0, 1, 2, 3, 4, 5, 5, 6, 6, 7, 7, 8]
