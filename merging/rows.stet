@@ -64,10 +64,10 @@ pub inline fn run_starts(row: Row) -> Mask {
 // For each lane of a row whose runs begin at `starts`, how many lanes of its run come before it.
 pub inline fn ranks(starts: Mask) -> Row { row_of(k => ranks_in_runs[starts][k]) }
 
-const ranks_in_runs: [[u8; lanes]; 256] = list_ranks_in_runs()
+const ranks_in_runs: [Row; 256] = list_ranks_in_runs()
 
-fn list_ranks_in_runs() -> [[u8; lanes]; 256] {
-  var found = [[u8(0); lanes]; 256]
+fn list_ranks_in_runs() -> [Row; 256] {
+  var found = [[Id(0); lanes]; 256]
   for starts in 0..256 {
     for k in 1..lanes {
       if ((starts >> k) & 1) == 0 { found[starts][k] = found[starts][k - 1] + 1 }
@@ -77,28 +77,38 @@ fn list_ranks_in_runs() -> [[u8; lanes]; 256] {
   found
 }
 
-// Moves the lanes that `keep` names to the front, in order. The other lanes hold leftovers.
-pub inline fn squeeze(row: Row, keep: Mask) -> Row {
-  row_of(k => row[Int(kept_lanes[keep][k] & (lanes - 1))])
+// Half a row is the most that AVX2 can shuffle at once.
+const half = 4
+
+// Stores the lanes that `keep` names from `ids[at]` on, in order, and returns where they end. It
+// may write leftovers after them, up to a whole row.
+pub inline fn store_kept(edit ids: [Id], at: Size, row: Row, keep: Mask) -> Size {
+  require at + lanes <= ids.size
+
+  (low, high) = (keep & 0xF, keep >> half)
+  store_half(edit ids, at, [row[0], row[1], row[2], row[3]], low)
+  store_half(edit ids, at + low.count_ones(), [row[4], row[5], row[6], row[7]], high)
+  at + keep.count_ones()
 }
 
-// Adds the lanes that `keep` names. It stores a whole row, so reserve a row more than will be kept.
-pub inline fn add_kept(edit out: List<Id>, row: Row, keep: Mask) {
-  end = out.size + keep.count_ones()
-  out.extend(squeeze(row, keep))
-  out.truncate(end)
+inline fn store_half(edit ids: [Id], at: Size, entries: [Id; half], keep: Mask) {
+  require at + half <= ids.size, keep < 16
+
+  var squeezed = [Id(0); half]
+  for k in 0..half { squeezed[k] = entries[Int(kept_lanes[keep][k] & (half - 1))] }
+  for k in 0..half { ids[at + k] = squeezed[k] }
 }
 
-// For each mask, the positions of its set bits.
-const kept_lanes: [[u32; lanes]; 256] = list_kept_lanes()
+// For each mask of half a row, the positions of its set bits.
+const kept_lanes: [[Id; half]; 16] = list_kept_lanes()
 
-fn list_kept_lanes() -> [[u32; lanes]; 256] {
-  var positions = [[u32(0); lanes]; 256]
-  for mask in 0..256 {
+fn list_kept_lanes() -> [[Id; half]; 16] {
+  var positions = [[Id(0); half]; 16]
+  for mask in 0..16 {
     var count = 0
-    for k in 0..lanes {
+    for k in 0..half {
       if ((mask >> k) & 1) == 1 {
-        positions[mask][count] = u32(k)
+        positions[mask][count] = Id(k)
         count += 1
       }
     }
@@ -109,32 +119,38 @@ fn list_kept_lanes() -> [[u32; lanes]; 256] {
 
 // Adds each identifier of a sorted list once.
 pub simd fn add_distinct(edit out: List<Id>, ids: [Id]) {
-  out.push(ids.first() else return)
+  start = out.size
+  out.extend(ids)
+  if ids.is_empty() { return }
 
-  var at: Size = 1
+  // The copy has the first entry in place, and makes room for the rest.
+  edit added = out[start..]
+  var at: Size = 1, size: Size = 1
   while at + lanes <= ids.size {
     (row, before) = (load(ids, at), load(ids, at - 1))
-    add_kept(edit out, row, mask_of(k => row[k] != before[k]))
+    size = store_kept(edit added, size, row, ~mask_of(k => row[k] == before[k]))
     at += lanes
   }
 
   for i in at..ids.size {
-    if ids[i] != ids[i - 1] { out.push(ids[i]) }
+    added[size] = ids[i]
+    size += Int(ids[i] != ids[i - 1])
   }
+
+  out.truncate(start + size)
 }
 
 // Drops a sorted list's repeats.
 pub simd fn keep_distinct(edit ids: List<Id>) {
   if ids.size <= lanes { return ids.dedup() }
 
-  // Each row is loaded before the last one's store can overwrite the entry that precedes it.
+  // `before` is loaded a step early, since the store may overwrite its first entry.
   var size: Size = 1, at: Size = 1, before = load(ids, 0)
   while at + 2 * lanes <= ids.size {
     row = load(ids, at)
-    keep = mask_of(k => row[k] != before[k])
+    keep = ~mask_of(k => row[k] == before[k])
     before = load(ids, at + lanes - 1)
-    store(edit ids, size, squeeze(row, keep))
-    size += keep.count_ones()
+    size = store_kept(edit ids, size, row, keep)
     at += lanes
   }
 

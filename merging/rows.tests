@@ -3,9 +3,9 @@ import ../tests/plain
 test "every mask keeps just its own lanes, in order" {
   row = row_of(k => Id(k))
   for keep in 0..256 {
-    var out: List<Id> = [99]
-    add_kept(edit out, row, Mask(keep))
-    expect out[0] == 99 and out[1..] == row.filter(k => ((keep >> k) & 1) == 1)
+    var out = List.filled(1 + lanes, Id(99))
+    end = store_kept(edit out, 1, row, Mask(keep))
+    expect out[0] == 99 and out[1..end] == row.filter(k => ((keep >> k) & 1) == 1)
   }
 }
 

@@ -67,13 +67,10 @@ fn Repeats.weight(self, count: Size) -> Size {
 // What comes of merging two lists. Both fields are sorted.
 pub data Merged { ids: List<Id> = [], excess: List<Id> = [] }
 
-// The networks store up to two whole rows, and then cut off what they don't keep.
-const spare_room = 16
-
 // An empty result with room for the most that `rule` could keep. An excess is usually small, so
 // that grows as it's needed.
 pub fn Merged.with_room(rule: Rule, left_size: Size, right_size: Size) -> Merged {
   var merged = Merged {}
-  merged.ids.reserve_exact(rule.operator.most_kept(left_size, right_size) + spare_room)
+  merged.ids.reserve_exact(rule.operator.most_kept(left_size, right_size))
   merged
 }

@@ -26,6 +26,7 @@ pub fn merge(rule: Rule, left: [Id], right: [Id]) -> Merged {
 
 // Adds the result to `merged`, whose entries have to come before those of both lists.
 pub simd fn merge_into(rule: Rule, left: [Id], right: [Id], edit merged: Merged) {
+  kept_of_a_pair = rule.kept(1, 1)
   var i: Size = 0, j: Size = 0
   while i < left.size and j < right.size {
     (a, b) = (left[i], right[j])
@@ -37,6 +38,10 @@ pub simd fn merge_into(rule: Rule, left: [Id], right: [Id], edit merged: Merged)
       end = skip_from(right, j, id => id < a)
       add_right_only(rule, right[j..end], edit merged)
       j = end
+    } else if left.get(i + 1) != a and right.get(j + 1) != a {
+      for _ in 0..kept_of_a_pair { merged.ids.push(a) }
+      i += 1
+      j += 1
     } else {
       (i, j) = merge_run(rule, a, left, i, right, j, edit merged)
     }
@@ -46,9 +51,21 @@ pub simd fn merge_into(rule: Rule, left: [Id], right: [Id], edit merged: Merged)
   add_right_only(rule, right[j..], edit merged)
 }
 
+// Merges the runs of the lesser of `left[i]` and `right[j]`, and returns the positions after them.
+pub simd fn merge_least_run(
+  rule: Rule,
+  left: [Id],
+  i: Size,
+  right: [Id],
+  j: Size,
+  edit merged: Merged,
+) -> (Size, Size) {
+  merge_run(rule, min(left[i], right[j]), left, i, right, j, edit merged)
+}
+
 // Merges the runs of `id` that start at `left[i]` and `right[j]`, of which one may be empty, and
 // returns the positions after them.
-pub inline fn merge_run(
+inline fn merge_run(
   rule: Rule,
   id: Id,
   left: [Id],
