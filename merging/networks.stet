@@ -9,6 +9,8 @@ import ./skipping
 import ./spreading
 
 pub fn merge(rule: Rule, left: [Id], right: [Id]) -> Merged {
+  if left.size + right.size < 2 * lanes { return skipping.merge(rule, left, right) }
+
   is_left_long = left.size >= right.size
   (long, short) = if is_left_long { (left, right) } else { (right, left) }
   match rule.operator {
@@ -81,9 +83,17 @@ fn add(repeats: Repeats, left: [Id], right: [Id]) -> Merged {
 
 // A union is the longer list, plus the entries of the shorter that don't pair off.
 fn add_unpaired(repeats: Repeats, long: [Id], unpaired: [Id]) -> Merged {
-  if skipping.is_worthwhile(long.size, unpaired.size) {
+  if skipping.is_worthwhile(long.size, unpaired.size) or looks_like_runs(unpaired) {
     skipping.merge(Rule { operator: :sum, repeats }, long, unpaired)
   } else {
     add(repeats, long, unpaired)
   }
+}
+
+// Whether a sample suggests that the list is made of long runs, which searches skip over.
+fn looks_like_runs(ids: [Id]) -> Bool {
+  [1, 2, 3].all(quarter => {
+    at = quarter * ids.size / 4
+    at + 4 * lanes < ids.size and ids[at] == ids[at + 4 * lanes]
+  })
 }

@@ -44,7 +44,10 @@ pub fn Merger.merge(edit self, operator: Operator, left: Operand, right: Operand
 pub fn Merger.merge_all(edit self, operator: Operator, take operands: List<Operand>) -> Operand {
   require operands.size > 0
 
-  if operands is [only] { return only }
+  if operands is [a, b] {
+    return if is_shorter(b, a) { @merge(operator, b, a) } else { @merge(operator, a, b) }
+  }
+
   @merge_shortest(operator, operands, (_, _) => true)[0]
 }
 

@@ -14,7 +14,7 @@ pub data Named { name: Text, ids: List<Id> }
 pub type Term = list(Frozen<Named>) | operator(Operator)
 
 // Merges whose order hasn't been chosen yet. Taking away several lists is taking away their sum.
-type Chain = pool(Operator, List<Operand>) | difference(Operand, List<Operand>)
+type Chain = single(Operand) | pool(Operator, List<Operand>) | difference(Operand, List<Operand>)
 
 // A further step, such as one to add up two excesses, costs about as much as this many entries do.
 const step_cost = 64
@@ -28,7 +28,7 @@ pub fn plan(terms: Deque<Term>, edit names: List<Str>, edit merger: Merger) -> O
     match term {
       :list(list) => {
         names.push(list.name)
-        stack.push(:pool(:sum, [merger.give(list.ids)]))
+        stack.push(:single(merger.give(list.ids)))
       }
       :operator(operator) => {
         right = pop(edit stack)
@@ -57,39 +57,46 @@ fn join(operator: Operator, take left: Chain, take right: Chain, edit merger: Me
   }
 
   if operator is not :difference {
-    first = operands_for(operator, left, edit merger)
-    return :pool(operator, together(first, operands_for(operator, right, edit merger)))
+    first = with_operands([], operator, left, edit merger)
+    return :pool(operator, with_operands(first, operator, right, edit merger))
   }
 
   (base, earlier) = match take left {
+    :single(operand) => (operand, List<Operand>())
     :difference(base, subtracted) => (base, subtracted)
     :pool(inner, operands) => (merger.merge_all(inner, operands), List<Operand>())
   }
 
-  later = operands_for(as_planned(:sum, merger.repeats), right, edit merger)
-  :difference(base, together(earlier, later))
+  :difference(base, with_operands(earlier, as_planned(:sum, merger.repeats), right, edit merger))
 }
 
 // Turns `(a - b) & c` into `(a & c) - b` if c is one list that's far shorter than a, so that every
 // step is a search. It isn't for counts, whose excess needs the whole subtraction.
 fn narrowed(wide: Chain, narrow: Chain, edit merger: Merger) -> Chain? {
   :difference(base, subtracted) = wide else return none
-  :pool(_, [short]) = narrow else return none
+  :single(short) = narrow else return none
   if short.size >= base.size or methods.choose(short.size, base.size) is :network { return none }
   :difference(merger.merge(:intersection, short, base), subtracted)
 }
 
-// The lists that `chain` adds to a pool of `operator`: its own if it's such a pool, or else its
-// result.
-fn operands_for(operator: Operator, take chain: Chain, edit merger: Merger) -> List<Operand> {
+// Adds `chain` to a pool of `operator`: its own lists if it's such a pool, or else its result.
+fn with_operands(
+  take pool: List<Operand>,
+  operator: Operator,
+  take chain: Chain,
+  edit merger: Merger,
+) -> List<Operand> {
+  var all = pool
   match take chain {
-    :pool(inner, operands) => if inner == operator {
-      operands
-    } else {
-      [merger.merge_all(inner, operands)]
+    :single(operand) => all.push(operand)
+    :pool(inner, operands) => {
+      if inner == operator { return together(all, operands) }
+      all.push(merger.merge_all(inner, operands))
     }
-    :difference(base, subtracted) => [subtract_all(base, subtracted, edit merger)]
+    :difference(base, subtracted) => all.push(subtract_all(base, subtracted, edit merger))
   }
+
+  all
 }
 
 // Only the shorter list's operands move, so a long chain is quick to gather from either end.
@@ -102,6 +109,7 @@ fn together(take a: List<Operand>, take b: List<Operand>) -> List<Operand> {
 
 fn merge_chain(take chain: Chain, edit merger: Merger) -> Operand {
   match take chain {
+    :single(operand) => operand
     :pool(operator, operands) => merger.merge_all(operator, operands)
     :difference(base, subtracted) => subtract_all(base, subtracted, edit merger)
   }
@@ -115,6 +123,8 @@ fn subtract_all(
   take subtracted: List<Operand>,
   edit merger: Merger,
 ) -> Operand {
+  if subtracted is [only] { return merger.merge(:difference, base, only) }
+
   pooled = merger.merge_shortest(
     as_planned(:sum, merger.repeats),
     subtracted,

@@ -8,10 +8,14 @@ pub type Role = alone | branch | root(Tree)
 
 pub data Tree { nodes: List<Node>, leaves: List<Operand> }
 
+// A sum of fewer entries than this is over before a tree could be set up.
+const least_tree = 16
+
 pub fn roles(jobs: [Job]) -> List<Role> {
   var found = List.filled(jobs.size, Role.alone)
   for job in reverse 0..jobs.size {
-    if found[job] is :alone and fits_a_tree(jobs[job]) {
+    is_tiny = jobs[job].left.size + jobs[job].right.size < least_tree
+    if found[job] is :alone and fits_a_tree(jobs[job]) and not is_tiny {
       tree = tree_from(jobs, job, edit found)
       found[job] = :root(tree)
     }
