@@ -16,6 +16,16 @@ fn main() {
     time_pair("{size} at random", ids, samples.drawn(edit rng, size, 0, 4 * size))
   }
 
+  time_many(
+    "1000 of 1000 at random",
+    List.filled_by(1000, _ => samples.drawn(edit rng, 1000, 0, 1 << 22)),
+  )
+  time_many(
+    "1000 of 1000, apart",
+    List.filled_by(1000, k => samples.drawn(edit rng, 1000, Id(k) << 54, 1 << 22)),
+  )
+  time_many("20000 of 1", List.filled_by(20_000, _ => samples.drawn(edit rng, 1, 0, 1 << 22)))
+
   for size in [10_000, 1_000_000] {
     ids = samples.drawn(edit rng, size, 0, 1 << 62)
     for percent in [99, 60, 20, 2] {
@@ -36,6 +46,17 @@ fn time_pair(title: Str, left: [Id], right: [Id]) {
 
   cells.push(microseconds(repeats => a.changes_to(b, repeats).changes.size))
   print_row(title, cells)
+}
+
+fn time_many(title: Str, lists: [List<Id>]) {
+  print_row(title, [reconcile.Operator.sum, :union, :intersection, :difference].map(operator => {
+    var request = reconcile.list("first", lists[0])
+    for ids in lists[1..] {
+      request = requests.apply(operator, request, reconcile.list("next", ids))
+    }
+
+    microseconds(repeats => request.evaluate(repeats).ids.size)
+  }))
 }
 
 fn microseconds(work: fn(Repeats) -> Size) -> Text {

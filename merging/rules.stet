@@ -16,8 +16,8 @@ pub table Operator | symbol: Str {
 }
 
 // The most entries that could come of two lists.
-pub fn Operator.most_kept(self, left_size: Size, right_size: Size) -> Size {
-  match self {
+pub fn most_kept(operator: Operator, left_size: Size, right_size: Size) -> Size {
+  match operator {
     :sum | :union => left_size + right_size
     :intersection => min(left_size, right_size)
     :difference | :comparison => left_size
@@ -71,6 +71,6 @@ pub data Merged { ids: List<Id> = [], excess: List<Id> = [] }
 // that grows as it's needed.
 pub fn Merged.with_room(rule: Rule, left_size: Size, right_size: Size) -> Merged {
   var merged = Merged {}
-  merged.ids.reserve_exact(rule.operator.most_kept(left_size, right_size))
+  merged.ids.reserve_exact(most_kept(rule.operator, left_size, right_size))
   merged
 }

@@ -36,7 +36,7 @@ pub fn Merger.give(edit self, ids: [Id]) -> Operand {
 pub fn Merger.merge(edit self, operator: Operator, left: Operand, right: Operand) -> Operand {
   is_exact = operator is :sum and @repeats is :counts and left.is_exact and right.is_exact
   @jobs.push(Job { operator, left, right, is_exact })
-  size = operator.most_kept(left.size, right.size)
+  size = rules.most_kept(operator, left.size, right.size)
   Operand { place: :result_of(@jobs.size - 1), size, is_exact }
 }
 
