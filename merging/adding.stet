@@ -77,6 +77,7 @@ simd fn add_in_quarter(tree: [Node], lists: [[Id]], quarter: Int, edit out: [Id]
   merge_to_ids(odd[root.left..root.right], odd[root.right..root.end], shift, edit out)
 }
 
+// Pushes a node's keys on its stack, which is `to`.
 inline fn make(
   node: Node,
   move: Move,

@@ -3,7 +3,7 @@
 import ../merging/methods { Method }
 import ../merging/rules { Operator }
 
-// The merges that were done, in order.
+// The merges that were done. Each comes after those whose results it uses.
 pub data Plan { steps: List<Step> = [] }
 
 pub data Step {

@@ -1,6 +1,7 @@
 // Checks the package against two-pointer merges, on more and larger requests than the other tests
 // can afford. Those run vector code a lane at a time, and this runs the real instructions.
 
+import parallel
 import random
 import ../merging/rules { Id, Repeats }
 import ../reconcile
@@ -15,6 +16,7 @@ fn main() {
   for seed in 0..1000 { check_request(u64(seed), 5000) }
   for seed in 0..4 { check_request(u64(seed), 1_000_000) }
   for seed in 0..8 { check_many_lists(u64(seed), 2000, 2000) }
+  check_callers_at_once(8, 500_000)
   check_long_expressions(200_000)
   Console.print("all results agree")
 }
@@ -64,6 +66,18 @@ fn check_many_lists(seed: u64, count: Size, max_size: Size) {
   all = lists.flatten().sorted()
   if sum.evaluate(:counts).ids != all or sum.evaluate(:once).ids != plain.distinct(all) {
     fail Mismatch { what: "sum {seed} of {count} lists" }
+  }
+}
+
+// Several threads evaluate copies of one request, which share its lists.
+fn check_callers_at_once(callers: Size, max_size: Size) {
+  var rng = random.new(1)
+  lists = samples.related(edit rng, 4, max_size)
+  request = requests.drawn(edit rng, lists, :counts, 8)
+  nothing = reconcile.list("nothing", [])
+  outcomes = parallel.filled_by(callers, _ => request.expression.plus(nothing).evaluate(:counts))
+  if outcomes.any(outcome => outcome.ids != request.ids or outcome.excess != request.excess) {
+    fail Mismatch { what: "{callers} callers at once" }
   }
 }
 
