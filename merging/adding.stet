@@ -4,7 +4,7 @@
 // bits, and nothing is rounded. There are too few such floats for every identifier, so each quarter
 // of the identifiers' range is added by itself.
 
-import ./bitonic { Key, block, padded }
+import ./bitonic { Block, Key, Keys, block, padded }
 import ./rows { lanes }
 import ./rules { Id }
 
@@ -50,13 +50,40 @@ pub fn add(tree: [Node], lists: [[Id]], edit out: [Id]) {
 
 fn quarter_of(id: Id) -> Int { Int(id >> quarter_bits) }
 
+fn add_in_quarter(tree: [Node], lists: [[Id]], quarter: Int, edit out: [Id]) {
+  // Adding this to an identifier gives its key's bits. The two may wrap around, and cancel.
+  shift = least_key_bits -% (Id(quarter) << quarter_bits)
+  if lists is [left, right] {
+    add_two(left, right, shift, edit out)
+  } else {
+    add_on_stacks(tree, lists, shift, edit out)
+  }
+}
+
+// Two lists are merged where they are, from both ends, for as long as no padding is needed.
+simd fn add_two(left: [Id], right: [Id], shift: Id, edit out: [Id]) {
+  var i: Size = 0, j: Size = 0, p: Size = left.size, q: Size = right.size
+  while i + block <= left.size and j + block <= right.size and p >= block and q >= block {
+    (low, high, from_left) = bitonic.least_half(keys_at(left, i, shift), keys_at(right, j, shift))
+    store_ids(edit out, i + j, low, high, shift)
+    i += from_left
+    j += block - from_left
+
+    (lower, upper, off_left) =
+      bitonic.greatest_half(keys_at(left, p - block, shift), keys_at(right, q - block, shift))
+    store_ids(edit out, p + q - block, lower, upper, shift)
+    p -= off_left
+    q -= block - off_left
+    if i + j >= p + q { return }
+  }
+
+  add_on_stacks(two_lists, [left[i..p], right[j..q]], shift, edit out[i + j..p + q])
+}
+
 // The nodes that are waiting to be added are on two stacks of keys, by whether their depth is odd.
 // So each merge pops two lists off one stack and pushes their sum on the other, and the many small
 // merges keep using the same few lines of the cache.
-simd fn add_in_quarter(tree: [Node], lists: [[Id]], quarter: Int, edit out: [Id]) {
-  // Adding this to an identifier gives its key's bits. The two may wrap around, and cancel.
-  shift = least_key_bits -% (Id(quarter) << quarter_bits)
-
+simd fn add_on_stacks(tree: [Node], lists: [[Id]], shift: Id, edit out: [Id]) {
   (moves, room) = lay_out(tree, lists)
   var even = List<Key>.filled(room[0], 0.0), odd = List<Key>.filled(room[1], 0.0)
   var next_list = 0
@@ -159,7 +186,8 @@ inline fn write_keys(ids: [Id], shift: Id, edit keys: [Key]) {
 
 inline fn merge_to_ids(left: [Key], right: [Key], shift: Id, edit out: [Id]) {
   if out.size < block {
-    (low, high, _) = bitonic.least_block(left, block, right, block)
+    (low, high, _) =
+      bitonic.least_half(bitonic.block_at(left, block), bitonic.block_at(right, block))
     for k, edit id in out {
       id = (if k < lanes { low[k] } else { high[k - lanes] }).bits() -% shift
     }
@@ -167,9 +195,21 @@ inline fn merge_to_ids(left: [Key], right: [Key], shift: Id, edit out: [Id]) {
     return
   }
 
-  bitonic.merge(left, right, (at, low, high) => {
-    edit place = out[at..at + block]
-    rows.store(edit place, 0, rows.row_of(k => low[k].bits() -% shift))
-    rows.store(edit place, lanes, rows.row_of(k => high[k].bits() -% shift))
-  })
+  bitonic.merge(left, right, (at, low, high) => store_ids(edit out, at, low, high, shift))
+}
+
+inline fn store_ids(edit out: [Id], at: Int, low: Keys, high: Keys, shift: Id) {
+  edit place = out[at..at + block]
+  rows.store(edit place, 0, rows.row_of(k => low[k].bits() -% shift))
+  rows.store(edit place, lanes, rows.row_of(k => high[k].bits() -% shift))
+}
+
+inline fn keys_at(ids: [Id], at: Size, shift: Id) -> Block {
+  require at + block <= ids.size
+
+  (low, high) = (rows.load(ids, at), rows.load(ids, at + lanes))
+  (
+    bitonic.keys_of(k => Key.from_bits(low[k] +% shift)),
+    bitonic.keys_of(k => Key.from_bits(high[k] +% shift)),
+  )
 }

@@ -11,6 +11,8 @@ pub type Keys = [Key; lanes]
 // The network takes this many keys from each list, and puts out the least or the greatest half.
 pub const block = 2 * lanes
 
+pub type Block = (Keys, Keys)
+
 // A list of keys has a block of infinities at each end, so a merge has no special last few entries.
 pub fn padded(size: Size) -> Size { size + 2 * block }
 
@@ -33,39 +35,38 @@ pub inline fn merge(left: [Key], right: [Key], put: fn(Int, Keys, Keys)) {
   var p: Int = left.size - 2 * block, q: Int = right.size - 2 * block
   while i + j < p + q + 2 * block {
     done = i + j - 2 * block
-    (low, high, from_left) = least_block(left, i, right, j)
+    (low, high, from_left) = least_half(block_at(left, i), block_at(right, j))
     put(done, low, high)
     i += from_left
     j += block - from_left
 
-    (lower, upper, off_left) = greatest_block(left, p, right, q)
+    (lower, upper, off_left) = greatest_half(block_at(left, p), block_at(right, q))
     put(p + q - block, lower, upper)
     p -= off_left
     q -= block - off_left
   }
 }
 
-// Returns the lesser half of the blocks at `left[i]` and `right[j]`, and how many are the left's.
+pub inline fn block_at(keys: [Key], at: Int) -> Block {
+  require 0 <= at <= keys.size - block
+
+  (keys_of(k => keys[at + k]), keys_of(k => keys[at + lanes + k]))
+}
+
+// Returns the lesser half of two blocks' keys, and how many of those are the left's.
 //
 // It lays one block against the other, reversed. The lesser of each pair are the least of all, and
 // they rise and then fall, as the network needs.
-pub inline fn least_block(left: [Key], i: Int, right: [Key], j: Int) -> (Keys, Keys, Int) {
-  (a, b, c, d) = opposed(left, i, right, j)
+pub inline fn least_half(left: Block, right: Block) -> (Keys, Keys, Int) {
+  (a, b, c, d) = (left.0, left.1, reversed(right.1), reversed(right.0))
   (low, high) = sort_bitonic(lesser(a, c), lesser(b, d))
   (low, high, rows.count(k => a[k] <= c[k]) + rows.count(k => b[k] <= d[k]))
 }
 
-inline fn greatest_block(left: [Key], i: Int, right: [Key], j: Int) -> (Keys, Keys, Int) {
-  (a, b, c, d) = opposed(left, i, right, j)
+pub inline fn greatest_half(left: Block, right: Block) -> (Keys, Keys, Int) {
+  (a, b, c, d) = (left.0, left.1, reversed(right.1), reversed(right.0))
   (low, high) = sort_bitonic(greater(a, c), greater(b, d))
   (low, high, rows.count(k => a[k] > c[k]) + rows.count(k => b[k] > d[k]))
-}
-
-inline fn opposed(left: [Key], i: Int, right: [Key], j: Int) -> (Keys, Keys, Keys, Keys) {
-  require 0 <= i <= left.size - block, 0 <= j <= right.size - block
-
-  (c, d) = (keys_of(k => right[j + lanes + k]), keys_of(k => right[j + k]))
-  (keys_of(k => left[i + k]), keys_of(k => left[i + lanes + k]), reversed(c), reversed(d))
 }
 
 // Sorts 16 keys that rise and then fall, from `a` through `b`.
@@ -87,7 +88,7 @@ inline fn exchange<distance>(a: Keys, b: Keys) -> (Keys, Keys) {
   (lesser(lower, upper), greater(lower, upper))
 }
 
-inline fn keys_of(lane: fn(Lane) -> Key) -> Keys {
+pub inline fn keys_of(lane: fn(Lane) -> Key) -> Keys {
   var keys = [0.0; lanes]
   for k in 0..lanes { keys[k] = lane(k) }
   keys
