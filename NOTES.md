@@ -9,6 +9,8 @@
   repeats as one entry, a difference is a plain set difference, and reports none.
 - **Whose excess is it, in a request with several subtractions?** They're reported together, as one
   list. That total is the same in whatever order the lists are subtracted, and each one's share isn't.
+- **Does a caller rely on getting a particular plan?** SPEC.md says "whichever plan was chosen", so
+  tuning may change the plan for a request, though never its result or its excess.
 
 ## Rules that must always hold
 1. I get the list that a plain two-pointer merge of my expression would give, whichever plan was chosen.
@@ -30,5 +32,7 @@
 - A step's method goes by the two sizes alone. A large request is done in slices, each of which
   chooses by its own two sizes, and the plan names the method that took most of the entries. A sum
   of given lists' counts goes by their whole sizes, in every slice.
-- A step "by merging network" still finishes its last few entries, and any long run of repeats, by
-  searches.
+- A step "by merging network" may still use searches for its last few entries, for long runs of
+  repeats, and in a union, to put in the few entries that the longer list lacks.
+- A plan lists each step after those whose results it uses. Steps that don't depend on each other
+  may have been done in another order.

@@ -40,21 +40,31 @@ Expressions nest to any depth. As you evaluate one, you say whether repeats are 
 - A plan prints as above, and `plan.steps` has the same facts as data.
 
 ## How it works
-- **Planning** (planning/). A chain of sums, unions or intersections merges its two shortest lists first. A chain of subtractions adds its short lists together, so that a long list is passed over fewer times.
-- **Networks** (merging/networks.stet). Lists of similar sizes go a block at a time. A bitonic network interleaves them, an all-pairs network finds the entries that cancel, and masks squeeze those out.
+- **Planning** (planning/planner.stet). A chain of sums, unions or intersections merges its two shortest lists first, where a result counts as the most that it could be. A chain of subtractions adds its short lists together, so that a long list is passed over fewer times. With `:once`, a short list that's intersected with a difference goes first.
+- **Slices** (planning/running.stet). A request of more than about 130,000 entries is cut into ranges of identifiers. Each goes through the whole plan while it's in the cache, and the cores share them. A long list's order is checked on several cores too. `STET_CORES` limits how many, and the results and plans don't depend on it.
+- **Networks** (merging/networks.stet). Lists of similar sizes go a block at a time.
+  - A bitonic network adds lists, and a sum of many stays in its buffers from start to end.
+  - An all-pairs network finds the entries that cancel, and masks squeeze those out. If one list is nearly a copy of the other, two of its diagonals are enough.
+  - A union is the longer list, and whatever of the shorter doesn't cancel. A much shorter one is spread into it by a row of comparators.
 - **Skipping** (merging/skipping.stet). When one list is at least 16 times as long as the other, a galloping search skips or copies whole stretches of it.
 
-These times are in milliseconds, on one core of a shared Xeon, and vary by a third between runs. The programs in bench/ measure them.
+bench/network.stet reconciles 10 million parcels from 2,000 banks. These are its milliseconds for one round, on four cores of a busy shared Xeon. They vary by a third between runs.
 
-| Request, with `:counts` | Two pointers | AVX-512 | AVX2 |
-|-|-:|-:|-:|
-| Sum of two random lists of 100,000 | 1.4 | 0.23 | 0.55 |
-| Difference of the same | 1.3 | 0.35 | 0.54 |
-| 10 million deposited + 8 million collected | 65 | 43 | 58 |
-| 10 million deposited - 8 million collected - 500,000 returned | 56 | 56 | 75 |
-| 10 million deposited & 8 million collected & 1,000 recalled | 70 | 0.7 | 0.7 |
+| Part | AVX-512 | AVX2 |
+|-|-:|-:|
+| Handing in 40 million entries, which is mostly the caller's own copying | 110 | 130 |
+| Summing the 2,000 banks' lists | 45 | 55 |
+| Deposited - collected - returned, as counts and as one entry | 20 | 22 |
+| The changes from that to the scan, both ways | 16 | 18 |
+| Its intersection with 1,000 recalled, both ways | 8 | 9 |
+| The union of deposited, collected and the scan, both ways | 65 | 71 |
+| The difference and the changes for each bank, both ways, on one core | 80 | 100 |
+| All | 345 | 410 |
+| All, with `STET_CORES=1` | 750 | 750 |
 
-The networks gain most where the lists interleave unpredictably. Where one list is nearly a copy of the other, or a small part of it, a two-pointer merge predicts its branches well, and can be two or three times as fast as the AVX2 networks.
+It peaks at about 580 MB, of which 480 MB are the caller's lists, the copies handed in and the union. Most of the rest is freed memory that the runtime keeps. To save the copying, give `list` a list that you won't use again, which is then moved.
+
+bench/shapes.stet times other requests, and bench/lockers.stet and bench/methods.stet compare with a two-pointer merge. On one core, the networks are 3 to 9 times as fast as that on random lists of equal sizes, with AVX-512. Where one list is 8 to 16 times as long as the other, two pointers predict their branches well, and can be a little faster at a difference.
 
 ## What's proved, and what's only tested
 Proved, for every input:
@@ -62,4 +72,4 @@ Proved, for every input:
 - In the rule for one identifier's counts (merging/rules.stet), no count is below zero, or above one with `:once`. In a subtraction of counts, what's kept less the excess is the true difference, and at least one of the two is zero.
 - By that rule, the regroupings that the planner is meant to make change neither a count nor the total excess (proved.stet).
 
-Only tested: that the networks, the searches and the planner follow that rule, and so that **every result equals a plain two-pointer merge's**. Generated requests are compared with tests/plain.stet, and their plans are replayed there. test/stress.sh compares results again on optimized builds, with and without AVX-512, on lists of up to a million entries and expressions of up to 600,000 operators. It's also only tested that the merges end and don't panic.
+Only tested: that the networks, the searches, the slices and the planner follow that rule, and so that **every result equals a plain two-pointer merge's**. Generated requests are compared with tests/plain.stet, whole and in slices of many sizes, and their plans are replayed there. test/stress.sh compares results again on optimized builds with real threads, with and without AVX-512, on lists of up to a million entries, sums of 2,000 lists and expressions of up to 600,000 operators. It's also only tested that the merges end and don't panic.
