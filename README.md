@@ -52,7 +52,7 @@ bench/network.stet reconciles 10 million parcels from 2,000 banks. These are its
 
 | Part | AVX-512 | AVX2 |
 |-|-:|-:|
-| Handing in 40 million entries, which is mostly the caller's own copying | 110 | 130 |
+| Handing in every list, which is mostly the caller's own copying | 110 | 130 |
 | Summing the 2,000 banks' lists | 45 | 55 |
 | Deposited - collected - returned, as counts and as one entry | 20 | 22 |
 | The changes from that to the scan, both ways | 16 | 18 |

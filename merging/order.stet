@@ -23,8 +23,7 @@ pub fn first_misplaced(ids: [u64]) -> Size? {
       is_in_order(ids, 1 + stretch * stretch_size, 1 + (stretch + 1) * stretch_size)
     })
 
-    for stretch, is_sorted in in_order {
-      invariant at == 1 + stretch * stretch_size
+    for is_sorted in in_order {
       invariant every i in 1..at { ids[i - 1] <= ids[i] }
 
       if not is_sorted { break }
