@@ -16,6 +16,12 @@ pub fn choose(left_size: Size, right_size: Size) -> Method {
 // Both lists have to be sorted. This isn't a method, since the package's users have Method, and
 // could then call it on lists that haven't been checked.
 pub fn merge(method: Method, rule: Rule, left: [Id], right: [Id]) -> Merged {
+  // The method that a plan names is the one that's given the two lists.
+  claim if method is :network { networks.merge(rule, left, right) called }
+  claim if method is :skipping {
+    skipping.merge(rule, left, right) called and networks.merge never called
+  }
+
   match method {
     :network => networks.merge(rule, left, right)
     :skipping => skipping.merge(rule, left, right)

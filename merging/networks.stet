@@ -9,6 +9,12 @@ import ./skipping
 import ./spreading
 
 pub fn merge(rule: Rule, left: [Id], right: [Id]) -> Merged {
+  // Only lists that are too short to fill a block between them skip the networks altogether.
+  claim left.size + right.size < 16
+    or merge_by_blocks(rule, left, right) called
+    or lockstep.compare returned some(_)
+    or spreading.unite returned some(_)
+
   if left.size + right.size < 2 * lanes { return skipping.merge(rule, left, right) }
 
   is_left_long = left.size >= right.size

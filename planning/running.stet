@@ -136,6 +136,11 @@ fn Program.run_jobs(self, lists: [[Id]], count: Size) -> List<Report> {
 }
 
 fn Program.merge(self, job: Job, lists: [[Id]], edit reports: [Report]) -> Report {
+  // The report counts all the entries for the method that was used.
+  claim any methods.merge(used, _, a, b) returned _ {
+    result.network_lead == if used is :network { a.size + b.size } else { -a.size - b.size }
+  }
+
   (left, right) = (ids_of(job.left, lists, reports), ids_of(job.right, lists, reports))
   method = job.planned_method() else methods.choose(left.size, right.size)
   network_lead = lead(left.size + right.size, method)

@@ -1,7 +1,7 @@
 import random
-import ../merging/rules { Merged }
-import ../reconcile { Expression, Id, Input, Plan, Repeats }
-import ./plain
+import ../planning/running { usual_slice_size }
+import ../reconcile { Expression, Id, Method, Repeats }
+import ./plans
 import ./requests
 import ./samples
 
@@ -15,44 +15,6 @@ fn order_of(request: Expression, repeats: Repeats = :counts) -> List<Text> {
     .map(step => "{step.left} {step.operator.symbol} {step.right}")
 }
 
-// Follows a plan whose methods go by its whole sizes, checking each size and method that it gives.
-fn replay(plan: Plan, lists: [List<Id>], repeats: Repeats) -> List<Merged> {
-  for step in plan.steps {
-    is_lopsided = step.left.size >= 16 * step.right.size or step.right.size >= 16 * step.left.size
-    expect (step.method is :skipping) == is_lopsided
-  }
-
-  replay_sizes(plan, lists, repeats)
-}
-
-// Follows a plan with two-pointer merges, checking each size that it gives.
-fn replay_sizes(plan: Plan, lists: [List<Id>], repeats: Repeats) -> List<Merged> {
-  var done = List<Merged>()
-  for step in plan.steps {
-    merged = plain.merge(
-      step.operator,
-      repeats,
-      look_up(step.left, lists, done),
-      look_up(step.right, lists, done),
-    )
-    expect (step.result_size, step.excess_size) == (merged.ids.size, merged.excess.size)
-    done.push(merged)
-  }
-
-  done
-}
-
-fn look_up(input: Input, lists: [List<Id>], done: [Merged]) -> List<Id> {
-  ids = match input.source {
-    :list(name) => lists[name.to_int() else panic("lists are named for their positions")]
-    :result_of(step) => done[step].ids
-    :excess_of(step) => done[step].excess
-  }
-
-  expect input.size == ids.size
-  ids
-}
-
 test "any request gives what two-pointer merges give, and so does following its plan" (
   seed: u64,
   repeats: Repeats,
@@ -63,12 +25,12 @@ test "any request gives what two-pointer merges give, and so does following its 
   outcome = request.expression.evaluate(repeats)
   expect outcome.ids == request.ids and outcome.excess == request.excess
 
-  done = replay(outcome.plan, lists, repeats)
+  done = plans.follow(outcome.plan, lists, request.given, repeats, usual_slice_size)
   expect done.any(merged => merged.ids == outcome.ids)
   expect done.flat_map(merged => merged.excess).sorted() == outcome.excess
 }
 
-test "slicing changes no answer, and a sliced plan has the sizes of whole lists" (
+test "slicing changes no answer, and a sliced plan has whole sizes and its busiest methods" (
   seed: u64,
   repeats: Repeats,
 ) {
@@ -78,13 +40,13 @@ test "slicing changes no answer, and a sliced plan has the sizes of whole lists"
   slice_size = 1 + rng.below(1 << rng.below(10))
   outcome = request.expression.evaluate_in_slices(repeats, slice_size)
   expect outcome.ids == request.ids and outcome.excess == request.excess
-  _ = replay_sizes(outcome.plan, lists, repeats)
+  _ = plans.follow(outcome.plan, lists, request.given, repeats, slice_size)
 
   before = reconcile.list("0", lists[0])
   comparison = before.changes_in_slices(request.expression, repeats, slice_size)
   expect comparison.changes == before.changes_to(request.expression, repeats).changes
   expect comparison.excess == request.excess
-  _ = replay_sizes(comparison.plan, lists, repeats)
+  _ = plans.follow(comparison.plan, lists, [Size(0)].list() + request.given, repeats, slice_size)
 }
 
 test "a sum of many uneven lists is their entries in order, as the answer or as an operand" (
@@ -96,14 +58,15 @@ test "a sum of many uneven lists is their entries in order, as the answer or as 
   for k in 1..lists.size { sum = sum.plus(reconcile.list("{k}", lists[k])) }
 
   all = lists.flatten().sorted()
+  given = List<Size>.filled_by(lists.size, list => list)
   slice_size = 1 << (4 + rng.below(8))
   outcome = sum.evaluate_in_slices(:counts, slice_size)
   expect outcome.ids == all
-  _ = replay(outcome.plan, lists, :counts)
+  _ = plans.follow(outcome.plan, lists, given, :counts, slice_size)
 
   rest = sum.minus(reconcile.list("0", lists[0])).evaluate_in_slices(:counts, slice_size)
   expect rest.ids == lists[1..].flatten().sorted() and rest.excess == []
-  _ = replay_sizes(rest.plan, lists, :counts)
+  _ = plans.follow(rest.plan, lists, given + [0], :counts, slice_size)
 }
 
 test "a sliced step names the method that took most of its entries" {
@@ -112,6 +75,14 @@ test "a sliced step names the method that took most of its entries" {
   request = numbers("earlier", 1000).intersection(later)
   expect request.evaluate(:counts).plan.steps[0].method is :network
   expect request.evaluate_in_slices(:counts, 100).plan.steps[0].method is :skipping
+}
+
+test "a step's method counts all its slices, whichever come first or last" {
+  // Both lists have the middle stretch, and only one has the two ends.
+  (ends, method) = each((100, Method.network), (2000, Method.skipping))
+  middle = reconcile.list("middle", List.filled_by(1000, i => Id(ends + i)))
+  request = numbers("all", 1000 + 2 * ends).intersection(middle)
+  expect request.evaluate_in_slices(:counts, each(20, 100)).plan.steps[0].method == method
 }
 
 test "no parcel vanishes or appears in a chain of subtractions" (seed: u64) {
@@ -142,7 +113,7 @@ test "the changes between any two requests are the differences of their counts" 
   comparison = before.expression.changes_to(after.expression, repeats)
   expect comparison.changes.map(change => (change.id, change.amount)) == expected
   expect comparison.excess == (before.excess + after.excess).sorted()
-  _ = replay(comparison.plan, lists, repeats)
+  _ = plans.follow(comparison.plan, lists, before.given + after.given, repeats, usual_slice_size)
 }
 
 test "a sum merges its two shortest lists first" {

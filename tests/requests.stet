@@ -5,7 +5,8 @@ import ../merging/rules { Id, Operator, Repeats }
 import ../reconcile { Expression }
 import ./plain
 
-pub data Request { expression: Expression, ids: List<Id>, excess: List<Id> }
+// `given` has the position of each list that the expression names, from left to right.
+pub data Request { expression: Expression, given: List<Size>, ids: List<Id>, excess: List<Id> }
 
 // A request with `size` operands. Each of `lists` is named for its position.
 pub fn drawn(edit rng: random.Rng, lists: [List<Id>], repeats: Repeats, size: Size) -> Request {
@@ -25,7 +26,8 @@ fn drawn_near(
   if size <= 1 {
     chosen = rng.below(lists.size)
     ids = if repeats is :once { plain.distinct(lists[chosen]) } else { lists[chosen] }
-    return Request { expression: reconcile.list("{chosen}", lists[chosen]), ids, excess: [] }
+    expression = reconcile.list("{chosen}", lists[chosen])
+    return Request { expression, given: [chosen], ids, excess: [] }
   }
 
   operator = if rng.below(2) == 0 { outer } else { any_operator(edit rng) }
@@ -37,6 +39,7 @@ fn drawn_near(
   merged = plain.merge(operator, repeats, left.ids, right.ids)
   Request {
     expression: apply(operator, left.expression, right.expression),
+    given: left.given + right.given,
     ids: merged.ids,
     excess: (left.excess + right.excess + merged.excess).sorted(),
   }
