@@ -1,72 +1,138 @@
 // Checks the package against two-pointer merges, on more and larger requests than the other tests
 // can afford. Those run vector code a lane at a time, and this runs the real instructions.
+//
+// It prints a digest of its plans, which test/stress.sh compares between runs.
 
 import parallel
 import random
 import ../merging/rules { Id, Repeats }
-import ../reconcile
+import ../planning/running { usual_slice_size }
+import ../reconcile { Comparison, Plan, Unsorted }
 import ./plain
-import ./requests
+import ./plans
+import ./requests { Request }
 import ./samples
 
 data Mismatch { what: Text }
 
+type Digest { value: u64 = 0 }
+
+fn Digest.add(edit self, plan: Plan) {
+  for byte in "{plan}\n".bytes { @value = (@value ^ u64(byte)) *% 0x100_0000_01B3 }
+}
+
 fn main() {
-  for seed in 0..20_000 { check_request(u64(seed), 400) }
-  for seed in 0..1000 { check_request(u64(seed), 5000) }
-  for seed in 0..4 { check_request(u64(seed), 1_000_000) }
-  for seed in 0..8 { check_many_lists(u64(seed), 2000, 2000) }
+  var digest = Digest {}
+  for seed in 0..20_000 { check_request(u64(seed), 400, edit digest) }
+  for seed in 0..1000 { check_request(u64(seed), 5000, edit digest) }
+  for seed in 0..4 { check_request(u64(seed), 1_000_000, edit digest) }
+  for seed in 0..8 { check_many_lists(u64(seed), 2000, 2000, edit digest) }
+  for seed in 0..20_000 { check_order(u64(seed), 100) }
+  for seed in 0..200 { check_order(u64(seed), 1_000_000) }
   check_callers_at_once(8, 500_000)
   check_long_expressions(200_000)
-  Console.print("all results agree")
+  Console.print("all results agree, and the plans' digest is {digest.value.hex(16)}")
 }
 
-fn check_request(seed: u64, max_size: Size) {
+fn check_request(seed: u64, max_size: Size, edit digest: Digest) {
   var rng = random.new(seed)
-  check_lists(samples.overlapping(edit rng, 4, max_size), seed, max_size, edit rng)
-  check_lists(samples.related(edit rng, 4, max_size), seed, max_size, edit rng)
-}
-
-fn check_lists(lists: [List<Id>], seed: u64, max_size: Size, edit rng: random.Rng) {
-  for repeats in Repeats.all {
-    request = requests.drawn(edit rng, lists, repeats, 1 + rng.below(8))
-    outcome = request.expression.evaluate(repeats)
-    if outcome.ids != request.ids or outcome.excess != request.excess {
-      fail Mismatch { what: "request {seed} of size {max_size}, with {repeats.name}" }
-    }
-
-    sliced = request.expression.evaluate_in_slices(repeats, 1 + rng.below(max_size))
-    if sliced.ids != request.ids or sliced.excess != request.excess {
-      fail Mismatch { what: "slices of request {seed} of size {max_size}, with {repeats.name}" }
-    }
-
-    var gains = List<Id>(), losses = List<Id>()
-    for change in reconcile.list("before", lists[0])
-        .changes_to(request.expression, repeats).changes {
-      if change.amount > 0 {
-        gains.grow_by(change.amount, change.id)
-      } else {
-        losses.grow_by(-change.amount, change.id)
+  for lists in [
+    samples.overlapping(edit rng, 4, max_size),
+    samples.related(edit rng, 4, max_size),
+  ] {
+    for repeats in Repeats.all {
+      check_lists(lists, repeats, max_size, edit rng, edit digest) catch e {
+        fail Mismatch { what: "request {seed} of size {max_size}, with {repeats.name}: {e}" }
       }
-    }
-
-    expected = plain.merge(:comparison, repeats, request.ids, lists[0])
-    if gains != expected.ids or losses != expected.excess {
-      fail Mismatch { what: "changes {seed} of size {max_size}, with {repeats.name}" }
     }
   }
 }
 
-fn check_many_lists(seed: u64, count: Size, max_size: Size) {
+fn check_lists(
+  lists: [List<Id>],
+  repeats: Repeats,
+  max_size: Size,
+  edit rng: random.Rng,
+  edit digest: Digest,
+) {
+  before = requests.drawn(edit rng, lists, repeats, 1 + rng.below(3))
+  after = requests.drawn(edit rng, lists, repeats, 1 + rng.below(8))
+  both_given = before.given + after.given
+  for slice_size in [usual_slice_size, 1 + rng.below(max_size)] {
+    outcome = after.expression.evaluate_in_slices(repeats, slice_size)
+    if outcome.ids != after.ids or outcome.excess != after.excess {
+      fail Mismatch { what: "the outcome, in slices of {slice_size}" }
+    }
+
+    comparison = before.expression.changes_in_slices(after.expression, repeats, slice_size)
+    if not is_comparison_of(before, after, repeats, comparison) {
+      fail Mismatch { what: "the changes, in slices of {slice_size}" }
+    }
+
+    _ = plans.follow(outcome.plan, lists, after.given, repeats, slice_size)
+    _ = plans.follow(comparison.plan, lists, both_given, repeats, slice_size)
+    digest.add(outcome.plan)
+    digest.add(comparison.plan)
+  }
+}
+
+fn is_comparison_of(before: Request, after: Request, repeats: Repeats, found: Comparison) -> Bool {
+  var gains = List<Id>(), losses = List<Id>()
+  for i, change in found.changes {
+    if change.amount == 0 or (i > 0 and found.changes[i - 1].id >= change.id) { return false }
+    gains.grow_by(change.amount, change.id)
+    losses.grow_by(-change.amount, change.id)
+  }
+
+  expected = plain.merge(:comparison, repeats, after.ids, before.ids)
+  gains == expected.ids
+    and losses == expected.excess
+    and found.excess == plain.merge(:sum, :counts, before.excess, after.excess).ids
+}
+
+// Misplaces entries ever earlier in a list, often at the edge of a stretch that one core checks.
+fn check_order(seed: u64, max_size: Size) {
+  var rng = random.new(seed)
+  size = 2 + rng.below(max_size)
+  first = [1, (Id(1) << 63) - Id(size / 4), Id.max_value() - Id(size)][rng.below(3)]
+  var ids = List.filled_by(size, i => first + Id(i / 2)), position = size
+  if refusal_of(ids) is not none { fail Mismatch { what: "sorted list {seed} of size {size}" } }
+
+  while position > 1 {
+    anywhere = 1 + rng.below(position - 1)
+    near_an_edge = ((anywhere >> 16) << 16) + rng.below(3)
+    position = if rng.below(2) == 0 and 0 < near_an_edge < position {
+      near_an_edge
+    } else {
+      anywhere
+    }
+
+    ids[position] = [ids[position - 1] - 1, 0][rng.below(2)]
+    if refusal_of(ids) != position {
+      fail Mismatch { what: "position {position} in unsorted list {seed} of size {size}" }
+    }
+  }
+}
+
+fn refusal_of(ids: [Id]) -> Size? {
+  _ = reconcile.list("scan", ids) catch Unsorted { position, .. } { return position }
+  none
+}
+
+fn check_many_lists(seed: u64, count: Size, max_size: Size, edit digest: Digest) {
   var rng = random.new(seed)
   lists = samples.overlapping(edit rng, count, max_size)
   var sum = reconcile.list("nothing", [])
   for ids in lists { sum = sum.plus(reconcile.list("bank", ids)) }
 
   all = lists.flatten().sorted()
-  if sum.evaluate(:counts).ids != all or sum.evaluate(:once).ids != plain.distinct(all) {
+  (counted, once) = (sum.evaluate(:counts), sum.evaluate(:once))
+  if counted.ids != all or once.ids != plain.distinct(all) {
     fail Mismatch { what: "sum {seed} of {count} lists" }
   }
+
+  digest.add(counted.plan)
+  digest.add(once.plan)
 }
 
 // Several threads evaluate copies of one request, which share its lists.
@@ -78,6 +144,11 @@ fn check_callers_at_once(callers: Size, max_size: Size) {
   outcomes = parallel.filled_by(callers, _ => request.expression.plus(nothing).evaluate(:counts))
   if outcomes.any(outcome => outcome.ids != request.ids or outcome.excess != request.excess) {
     fail Mismatch { what: "{callers} callers at once" }
+  }
+
+  plan = request.expression.plus(nothing).evaluate(:counts).plan
+  if outcomes.any(outcome => outcome.plan != plan) {
+    fail Mismatch { what: "the plans of {callers} callers at once" }
   }
 }
 
