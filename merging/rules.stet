@@ -1,6 +1,8 @@
 // What each operator means, for one identifier that is `left` times in one list and `right` times
 // in the other.
 
+import ./model
+
 pub type Id = u64
 
 // Whether an identifier that is listed three times stands for three things, or for one.
@@ -28,6 +30,7 @@ pub data Rule { operator: Operator, repeats: Repeats }
 
 // How many times the identifier is in the result.
 pub fn Rule.kept(self, left: Size, right: Size) -> Int {
+  claim result == model.kept_count(self, left, right)
   claim result >= 0
   claim if @repeats is :once { result <= 1 }
 
@@ -42,6 +45,8 @@ pub fn Rule.kept(self, left: Size, right: Size) -> Int {
 
 // How many times the identifier is in the excess.
 pub fn Rule.excess(self, left: Size, right: Size) -> Int {
+  claim result == model.excess_count(self, left, right)
+
   // In a subtraction the books balance, and nothing is both left over and in excess.
   claim result >= 0 and min(@kept(left, right), result) == 0
   claim match (@operator, @repeats) {

@@ -1,0 +1,242 @@
+// Lemmas about sorted lists, and their two-pointer merges.
+
+part of model
+
+// Every entry of `a` is less than every entry of `b`.
+pub spec fn is_before(a: [Id], b: [Id]) -> Bool {
+  every i in 0..a.size {
+    every j in 0..b.size { a[i] < b[j] }
+  }
+}
+
+// No identifier is on both sides of these two positions.
+pub spec fn is_cut(left: [Id], i: Int, right: [Id], j: Int) -> Bool {
+  0 <= i <= left.size
+    and 0 <= j <= right.size
+    and (i == 0 or i == left.size or left[i - 1] < left[i])
+    and (j == 0 or j == right.size or right[j - 1] < right[j])
+    and (i == 0 or j == right.size or left[i - 1] < right[j])
+    and (j == 0 or i == left.size or right[j - 1] < left[i])
+}
+
+pub proof fn count_of_copies(count: Int, id: Id) {
+  claim every x: Id {
+    copies(count, id).count_of(x) == if x == id { max(count, 0) } else { 0 }
+  }
+}
+
+pub proof fn count_of_parts(ids: [Id], at: Int) {
+  require 0 <= at <= ids.size
+
+  claim every x: Id {
+    ids.count_of(x) == ids[..at].count_of(x) + ids[at..].count_of(x)
+  }
+
+  prove ids == ids[..at] + ids[at..]
+}
+
+pub proof fn count_of_rest(ids: [Id]) {
+  require ids.size > 0
+
+  claim every x: Id { ids.count_of(x) == Int(ids[0] == x) + ids[1..].count_of(x) }
+
+  count_of_parts(ids, 1)
+}
+
+pub proof fn entries_are_counted(ids: [Id]) {
+  claim every i in 0..ids.size { ids.count_of(ids[i]) > 0 }
+}
+
+// A sorted list has nothing below its first entry, or above its last.
+pub proof fn counts_are_between(ids: [Id]) {
+  require is_ascending(ids)
+
+  claim every x: Id {
+    ids.count_of(x) == 0 or (ids.size > 0 and ids[0] <= x <= ids[ids.size - 1])
+  }
+}
+
+// There's only one sorted list with given counts.
+pub proof fn same_counts_are_equal(a: [Id], b: [Id]) {
+  require is_ascending(a), is_ascending(b), every x: Id { a.count_of(x) == b.count_of(x) }
+
+  claim a == b
+
+  permutation_sorted(a, b, (x, y) => x < y)
+}
+
+// A two-pointer merge of sorted lists is sorted, and follows the rule for each identifier.
+pub proof fn merge_follows_rule(rule: Rule, left: [Id], right: [Id]) {
+  require is_ascending(left), is_ascending(right)
+  decreases left.size + right.size
+
+  claim is_ascending(kept(rule, left, right))
+  claim every x: Id {
+    kept(rule, left, right).count_of(x) == kept_count(rule, left.count_of(x), right.count_of(x))
+  }
+
+  unfold kept(rule, left, right)
+  if left.size == 0 and right.size == 0 {} else if rule.repeats is :once
+      and left.size > 1
+      and left[0] == left[1] {
+    merge_follows_rule(rule, left[1..], right)
+    count_of_rest(left)
+    prove left[1..].count_of(left[0]) > 0
+  } else if rule.repeats is :once and right.size > 1 and right[0] == right[1] {
+    merge_follows_rule(rule, left, right[1..])
+    count_of_rest(right)
+    prove right[1..].count_of(right[0]) > 0
+  } else {
+    id = if right.size == 0 or (left.size > 0 and left[0] < right[0]) { left[0] } else { right[0] }
+    (a, b) = (Int(left.first() == id), Int(right.first() == id))
+    rest = kept(rule, left[a..], right[b..])
+    merge_follows_rule(rule, left[a..], right[b..])
+    prove every x: Id {
+      left.count_of(x) == left[a..].count_of(x) + if x == id { a } else { 0 }
+    } by {
+      count_of_parts(left, a)
+    }
+
+    prove every x: Id {
+      right.count_of(x) == right[b..].count_of(x) + if x == id { b } else { 0 }
+    } by {
+      count_of_parts(right, b)
+    }
+
+    counts_are_between(left[a..])
+    counts_are_between(right[b..])
+    count_of_copies(kept_count(rule, a, b), id)
+    entries_are_counted(rest)
+    prove every i in 0..rest.size { id <= rest[i] }
+    prove kept(rule, left, right) == copies(kept_count(rule, a, b), id) + rest
+  }
+}
+
+// So any sorted list that follows the rule is that merge.
+pub proof fn is_the_merge(rule: Rule, left: [Id], right: [Id], ids: [Id]) {
+  require is_ascending(left), is_ascending(right), is_ascending(ids)
+  require every x: Id {
+    ids.count_of(x) == kept_count(rule, left.count_of(x), right.count_of(x))
+  }
+
+  claim ids == kept(rule, left, right)
+
+  merge_follows_rule(rule, left, right)
+  same_counts_are_equal(ids, kept(rule, left, right))
+}
+
+// Lists can be merged in two parts, if no identifier is in both.
+pub proof fn merge_in_parts(rule: Rule, left: [Id], i: Int, right: [Id], j: Int) {
+  require is_ascending(left), is_ascending(right), is_cut(left, i, right, j)
+
+  claim kept(rule, left, right)
+    == kept(rule, left[..i], right[..j]) + kept(rule, left[i..], right[j..])
+
+  (low, high) = (kept(rule, left[..i], right[..j]), kept(rule, left[i..], right[j..]))
+  merge_follows_rule(rule, left[..i], right[..j])
+  merge_follows_rule(rule, left[i..], right[j..])
+  count_of_parts(left, i)
+  count_of_parts(right, j)
+  counts_are_between(left[..i])
+  counts_are_between(left[i..])
+  counts_are_between(right[..j])
+  counts_are_between(right[j..])
+  entries_are_counted(low)
+  entries_are_counted(high)
+  prove is_before(low, high)
+  is_the_merge(rule, left, right, low + high)
+}
+
+// A merge that has got to `i` and `j` can do the entries up to a cut next.
+pub proof fn merge_next(
+  rule: Rule,
+  left: [Id],
+  i: Int,
+  left_end: Int,
+  right: [Id],
+  j: Int,
+  right_end: Int,
+) {
+  require is_ascending(left), is_ascending(right), 0 <= i <= left.size, 0 <= j <= right.size
+  require is_cut(left[i..], left_end - i, right[j..], right_end - j)
+
+  claim kept(rule, left[i..], right[j..])
+    == kept(rule, left[i..left_end], right[j..right_end])
+      + kept(rule, left[left_end..], right[right_end..])
+  claim excess(rule, left[i..], right[j..])
+    == excess(rule, left[i..left_end], right[j..right_end])
+      + excess(rule, left[left_end..], right[right_end..])
+
+  merge_in_parts(rule, left[i..], left_end - i, right[j..], right_end - j)
+  merge_in_parts(rule, right[j..], right_end - j, left[i..], left_end - i)
+  prove left[i..][..left_end - i] == left[i..left_end]
+    and left[i..][left_end - i..] == left[left_end..]
+  prove right[j..][..right_end - j] == right[j..right_end]
+    and right[j..][right_end - j..] == right[right_end..]
+}
+
+pub proof fn distinct_counts(ids: [Id]) {
+  require is_ascending(ids)
+  decreases ids.size
+
+  claim is_ascending(ids.deduped())
+  claim every x: Id { ids.deduped().count_of(x) == min(ids.count_of(x), 1) }
+
+  if ids.size > 0 {
+    distinct_counts(ids[..ids.size - 1])
+    counts_are_between(ids[..ids.size - 1])
+  }
+}
+
+// With repeats as one entry, a list stands for its distinct identifiers.
+pub spec fn weighed(repeats: Repeats, ids: [Id]) -> [Id] {
+  if repeats is :once { ids.deduped() } else { ids }
+}
+
+pub proof fn weighed_counts(repeats: Repeats, ids: [Id]) {
+  require is_ascending(ids)
+
+  claim is_ascending(weighed(repeats, ids))
+  claim every x: Id {
+    weighed(repeats, ids).count_of(x) == weight(repeats, ids.count_of(x))
+  }
+
+  distinct_counts(ids)
+}
+
+// A list that's merged with nothing is all kept, or else all dropped.
+pub proof fn merge_with_nothing(rule: Rule, ids: [Id]) {
+  require is_ascending(ids)
+
+  claim kept(rule, ids, [])
+    == if kept_count(rule, 1, 0) > 0 { weighed(rule.repeats, ids) } else { [] }
+  claim kept(rule, [], ids)
+    == if kept_count(rule, 0, 1) > 0 { weighed(rule.repeats, ids) } else { [] }
+
+  weighed_counts(rule.repeats, ids)
+  is_the_merge(
+    rule,
+    ids,
+    [],
+    if kept_count(rule, 1, 0) > 0 { weighed(rule.repeats, ids) } else { [] },
+  )
+  is_the_merge(
+    rule,
+    [],
+    ids,
+    if kept_count(rule, 0, 1) > 0 { weighed(rule.repeats, ids) } else { [] },
+  )
+}
+
+pub proof fn merge_of_runs(rule: Rule, id: Id, left: [Id], right: [Id]) {
+  require every i in 0..left.size { left[i] == id }, every j in 0..right.size { right[j] == id }
+
+  claim kept(rule, left, right) == copies(kept_count(rule, left.size, right.size), id)
+
+  prove left == copies(left.size, id) and right == copies(right.size, id)
+
+  count_of_copies(left.size, id)
+  count_of_copies(right.size, id)
+  count_of_copies(kept_count(rule, left.size, right.size), id)
+  is_the_merge(rule, left, right, copies(kept_count(rule, left.size, right.size), id))
+}
