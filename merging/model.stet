@@ -61,6 +61,27 @@ pub spec fn is_merge(merged: Merged, rule: Rule, left: [Id], right: [Id]) -> Boo
   merged.ids == kept(rule, left, right) and merged.excess == excess(rule, left, right)
 }
 
+// The merge of two lists has been added to what was there `before`.
+pub spec fn adds_merge(before: Merged, after: Merged, rule: Rule, left: [Id], right: [Id]) -> Bool {
+  after.ids == before.ids + kept(rule, left, right)
+    and after.excess == before.excess + excess(rule, left, right)
+}
+
+// Part of that merge has been added, and merging the two rests would add the remainder.
+pub spec fn advances(
+  before: Merged,
+  after: Merged,
+  rule: Rule,
+  left: [Id],
+  right: [Id],
+  left_rest: [Id],
+  right_rest: [Id],
+) -> Bool {
+  after.ids + kept(rule, left_rest, right_rest) == before.ids + kept(rule, left, right)
+    and after.excess + excess(rule, left_rest, right_rest)
+      == before.excess + excess(rule, left, right)
+}
+
 pub spec fn copies(count: Int, id: Id) -> [Id] {
   claim result.size == max(count, 0)
   claim every i in 0..result.size { result[i] == id }

@@ -2,6 +2,8 @@
 //
 // Everything here is inlined into a `simd fn`, where each loop becomes a few vector instructions.
 
+part proofs/rows
+
 import ./rules { Id }
 
 pub const lanes = 8
@@ -12,6 +14,8 @@ pub type Mask = u8
 
 pub inline fn load(ids: [Id], at: Size) -> Row {
   require at + lanes <= ids.size
+
+  claim result == ids[at..at + lanes]
 
   row_of(k => ids[at + k])
 }
@@ -40,6 +44,8 @@ pub inline fn row_of(lane: fn(Lane) -> Id) -> Row {
 }
 
 pub inline fn mask_of(is_set: fn(Lane) -> Bool) -> Mask {
+  claim every k in 0..lanes { has_bit(result, k) == is_set(k) }
+
   var mask: u32 = 0
   for k in 0..lanes {
     mask |= if is_set(k) { u32(1) << k } else { 0 }
@@ -80,12 +86,27 @@ fn list_ranks_in_runs() -> [Row; 256] {
 // Half a row is the most that AVX2 can shuffle at once.
 const half = 4
 
+// Those of the first `count` entries whose bits are set in `keep`, in order.
+pub spec fn selected(entries: [Id], keep: Mask, count: Int) -> [Id] {
+  require 0 <= count <= entries.size
+  claim result.size <= count
+
+  if count == 0 { return [] }
+  selected(entries, keep, count - 1)
+    + if has_bit(keep, count - 1) { [entries[count - 1]] } else { [] }
+}
+
 // Stores the lanes that `keep` names from `ids[at]` on, in order, and returns where they end. It
 // may write leftovers after them, up to a whole row.
 pub inline fn store_kept(edit ids: [Id], at: Size, row: Row, keep: Mask) -> Size {
   require at + lanes <= ids.size
 
+  claim result == at + keep.count_ones()
+  claim ids[..result] == (old ids)[..at] + selected(row, keep, lanes)
+  claim every i in at + lanes..ids.size { ids[i] == (old ids)[i] }
+
   (low, high) = (keep & 0xF, keep >> half)
+  proof select_by_halves(row, keep)
   store_half(edit ids, at, [row[0], row[1], row[2], row[3]], low)
   store_half(edit ids, at + low.count_ones(), [row[4], row[5], row[6], row[7]], high)
   at + keep.count_ones()
@@ -94,6 +115,10 @@ pub inline fn store_kept(edit ids: [Id], at: Size, row: Row, keep: Mask) -> Size
 inline fn store_half(edit ids: [Id], at: Size, entries: [Id; half], keep: Mask) {
   require at + half <= ids.size, keep < 16
 
+  claim ids[..at + keep.count_ones()] == (old ids)[..at] + selected(entries, keep, half)
+  claim every i in at + half..ids.size { ids[i] == (old ids)[i] }
+
+  proof kept_lanes_select(entries, keep)
   var squeezed = [Id(0); half]
   for k in 0..half { squeezed[k] = entries[Int(kept_lanes[keep][k] & (half - 1))] }
   for k in 0..half { ids[at + k] = squeezed[k] }
@@ -119,6 +144,8 @@ fn list_kept_lanes() -> [[Id; half]; 16] {
 
 // Adds each identifier of a sorted list once.
 pub simd fn add_distinct(edit out: List<Id>, ids: [Id]) {
+  claim out == old out + ids.deduped()
+
   start = out.size
   out.extend(ids)
   if ids.is_empty() { return }
@@ -127,12 +154,19 @@ pub simd fn add_distinct(edit out: List<Id>, ids: [Id]) {
   edit added = out[start..]
   var at: Size = 1, size: Size = 1
   while at + lanes <= ids.size {
+    invariant 1 <= size <= at <= ids.size and added[..size] == ids[..at].deduped()
+
     (row, before) = (load(ids, at), load(ids, at - 1))
-    size = store_kept(edit added, size, row, ~mask_of(k => row[k] == before[k]))
+    keep = ~mask_of(k => row[k] == before[k])
+    proof select_distinct(ids, at, keep, lanes)
+    size = store_kept(edit added, size, row, keep)
     at += lanes
   }
 
   for i in at..ids.size {
+    invariant 1 <= size <= i and added[..size] == ids[..i].deduped()
+
+    proof distinct_next(ids, i)
     added[size] = ids[i]
     size += Int(ids[i] != ids[i - 1])
   }
@@ -142,19 +176,28 @@ pub simd fn add_distinct(edit out: List<Id>, ids: [Id]) {
 
 // Drops a sorted list's repeats.
 pub simd fn keep_distinct(edit ids: List<Id>) {
+  claim ids == (old ids).deduped()
+
   if ids.size <= lanes { return ids.dedup() }
 
   // `before` is loaded a step early, since the store may overwrite its first entry.
   var size: Size = 1, at: Size = 1, before = load(ids, 0)
   while at + 2 * lanes <= ids.size {
+    invariant ids.size == old ids.size and is_squeezed(ids, size, old ids, at)
+    invariant at - 1 + lanes <= ids.size and before == (old ids)[at - 1..at - 1 + lanes]
+
     row = load(ids, at)
     keep = ~mask_of(k => row[k] == before[k])
+    proof select_distinct(old ids, at, keep, lanes)
     before = load(ids, at + lanes - 1)
     size = store_kept(edit ids, size, row, keep)
     at += lanes
   }
 
   for i in at..ids.size {
+    invariant is_squeezed(ids, size, old ids, i)
+
+    proof distinct_next(old ids, i)
     id = ids[i]
     ids[size] = id
     size += Int(id != ids[size - 1])

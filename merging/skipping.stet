@@ -4,6 +4,7 @@
 // A "run" is all the repeats of one identifier in a list.
 
 import masks
+import ./model { adds_merge, advances, copies, excess, is_ascending, is_merge, kept, weighed }
 import ./rows
 import ./rules { Id, Merged, Repeats, Rule }
 
@@ -19,27 +20,47 @@ pub fn is_worthwhile(left_size: Size, right_size: Size) -> Bool {
 }
 
 pub fn merge(rule: Rule, left: [Id], right: [Id]) -> Merged {
+  proved require is_ascending(left), is_ascending(right)
+  claim is_merge(result, rule, left, right)
+
   var merged = Merged.with_room(rule, left.size, right.size)
   merge_into(rule, left, right, edit merged)
   merged
 }
 
-// Adds the result to `merged`, whose entries have to come before those of both lists.
+// Adds the result to `merged`.
 pub simd fn merge_into(rule: Rule, left: [Id], right: [Id], edit merged: Merged) {
+  proved require is_ascending(left), is_ascending(right)
+  claim adds_merge(old merged, merged, rule, left, right)
+
   kept_of_a_pair = rule.kept(1, 1)
   var i: Size = 0, j: Size = 0
   while i < left.size and j < right.size {
+    invariant i <= left.size and j <= right.size
+    invariant advances(old merged, merged, rule, left, right, left[i..], right[j..])
+    decreases left.size - i + right.size - j
+
     (a, b) = (left[i], right[j])
     if a < b {
       end = skip_from(left, i, id => id < b)
+      proof model.merge_next(rule, left, i, end, right, j, j)
       add_left_only(rule, left[i..end], edit merged)
       i = end
     } else if b < a {
       end = skip_from(right, j, id => id < a)
+      proof model.merge_next(rule, left, i, i, right, j, end)
       add_right_only(rule, right[j..end], edit merged)
       j = end
     } else if left.get(i + 1) != a and right.get(j + 1) != a {
+      proof {
+        model.merge_next(rule, left, i, i + 1, right, j, j + 1)
+        model.merge_of_runs(rule, a, left[i..i + 1], right[j..j + 1])
+        model.merge_of_runs(rule, a, right[j..j + 1], left[i..i + 1])
+      }
+
+      spec before = merged.ids
       for _ in 0..kept_of_a_pair { merged.ids.push(a) }
+      prove merged.ids == before + copies(kept_of_a_pair, a)
       i += 1
       j += 1
     } else {
@@ -47,6 +68,7 @@ pub simd fn merge_into(rule: Rule, left: [Id], right: [Id], edit merged: Merged)
     }
   }
 
+  proof model.merge_with_nothing(rule, [])
   add_left_only(rule, left[i..], edit merged)
   add_right_only(rule, right[j..], edit merged)
 }
@@ -60,6 +82,20 @@ pub simd fn merge_least_run(
   j: Size,
   edit merged: Merged,
 ) -> (Size, Size) {
+  require i < left.size, j < right.size
+  proved require is_ascending(left), is_ascending(right)
+
+  claim i <= result.0 <= left.size and j <= result.1 <= right.size and i + j < result.0 + result.1
+  claim advances(
+    old merged,
+    merged,
+    rule,
+    left[i..],
+    right[j..],
+    left[result.0..],
+    right[result.1..],
+  )
+
   merge_run(rule, min(left[i], right[j]), left, i, right, j, edit merged)
 }
 
@@ -76,14 +112,40 @@ inline fn merge_run(
 ) -> (Size, Size) {
   require i < left.size, j < right.size
 
+  proved require is_ascending(left), is_ascending(right), id == min(left[i], right[j])
+
+  claim i <= result.0 <= left.size and j <= result.1 <= right.size and i + j < result.0 + result.1
+  claim advances(
+    old merged,
+    merged,
+    rule,
+    left[i..],
+    right[j..],
+    left[result.0..],
+    right[result.1..],
+  )
+
   (left_end, right_end) = (end_of_run(left, i, id), end_of_run(right, j, id))
+  proof {
+    model.merge_next(rule, left, i, left_end, right, j, right_end)
+    model.merge_of_runs(rule, id, left[i..left_end], right[j..right_end])
+    model.merge_of_runs(rule, id, right[j..right_end], left[i..left_end])
+  }
+
   merged.ids.grow_by(rule.kept(left_end - i, right_end - j), id)
   merged.excess.grow_by(rule.excess(left_end - i, right_end - j), id)
+  prove merged.ids == old merged.ids + kept(rule, left[i..left_end], right[j..right_end])
+  prove merged.excess == old merged.excess + excess(rule, left[i..left_end], right[j..right_end])
   (left_end, right_end)
 }
 
 inline fn end_of_run(ids: [Id], start: Size, id: Id) -> Size {
   require start < ids.size
+
+  proved require is_ascending(ids), id <= ids[start]
+
+  claim start <= result <= ids.size
+  claim every k in start..ids.size { (k < result) == (ids[k] == id) }
 
   if ids[start] == id { skip_from(ids, start, next => next == id) } else { start }
 }
@@ -93,7 +155,12 @@ inline fn end_of_run(ids: [Id], start: Size, id: Id) -> Size {
 inline fn skip_from(ids: [Id], start: Size, is_skipped: fn(Id) -> Bool) -> Size {
   require start < ids.size
 
+  proved require every j in start + 1..ids.size {
+    every i in start + 1..j { is_skipped(ids[i]) or not is_skipped(ids[j]) }
+  }
+
   claim start < result <= ids.size
+  claim every k in start + 1..ids.size { (k < result) == is_skipped(ids[k]) }
 
   // In the shorter list, this is nearly always the answer.
   var low = start + 1
@@ -102,29 +169,53 @@ inline fn skip_from(ids: [Id], start: Size, is_skipped: fn(Id) -> Bool) -> Size 
   // Double the stride until it overshoots, and then halve it until one window is left.
   var stride: Size = window
   while stride <= ids.size - low and is_skipped(ids[low + stride - 1]) {
+    invariant start < low <= ids.size and every k in start + 1..low { is_skipped(ids[k]) }
+    invariant is_stride(stride)
+
     low += stride
     stride *= 2
   }
 
   while stride > window {
+    invariant start < low <= ids.size and every k in start + 1..low { is_skipped(ids[k]) }
+    invariant is_stride(stride)
+    invariant every k in low + stride - 1..ids.size { not is_skipped(ids[k]) }
+
     stride /= 2
     if stride <= ids.size - low { low += stride * Int(is_skipped(ids[low + stride - 1])) }
   }
 
   if window > ids.size - low { return low + ids[low..].partition_point(is_skipped) }
-  low + masks.bitmask_x32(k => is_skipped(ids[low + k])).count_ones()
+  skipped = masks.bitmask_x32(k => is_skipped(ids[low + k]))
+  proof rows.ones_come_first(skipped)
+  low + skipped.count_ones()
+}
+
+// A window, doubled any number of times.
+spec fn is_stride(size: Int) -> Bool {
+  size == window or (size > window and size % 2 == 0 and is_stride(size / 2))
 }
 
 inline fn add_left_only(rule: Rule, stretch: [Id], edit merged: Merged) {
+  proved require is_ascending(stretch)
+  claim adds_merge(old merged, merged, rule, stretch, [])
+
+  proof model.merge_with_nothing(rule, stretch)
   if rule.kept(1, 0) > 0 { add_stretch(rule.repeats, stretch, edit merged.ids) }
 }
 
 inline fn add_right_only(rule: Rule, stretch: [Id], edit merged: Merged) {
+  proved require is_ascending(stretch)
+  claim adds_merge(old merged, merged, rule, [], stretch)
+
+  proof model.merge_with_nothing(rule, stretch)
   if rule.kept(0, 1) > 0 { add_stretch(rule.repeats, stretch, edit merged.ids) }
   if rule.excess(0, 1) > 0 { add_stretch(rule.repeats, stretch, edit merged.excess) }
 }
 
 pub inline fn add_stretch(repeats: Repeats, stretch: [Id], edit out: List<Id>) {
+  claim out == old out + weighed(repeats, stretch)
+
   match repeats {
     :counts => out.extend(stretch)
     :once => rows.add_distinct(edit out, stretch)
