@@ -3,6 +3,9 @@
 // Each step compares every lane of one row with every lane of the other, to find the entries that
 // pair off. A mask then keeps those that did, or those that didn't.
 
+part proofs/all_pairs
+
+import ./model { is_ascending }
 import ./rows { Mask, Row, lanes }
 import ./rules { Id, Merged, Repeats, Rule }
 import ./skipping
@@ -10,15 +13,29 @@ import ./skipping
 // The steps write to buffers of this size, so that their loop has no list to grow.
 const buffer_size = 128
 
-type Buffer { ids: [Id; buffer_size] = [0; buffer_size], size: Size = 0 }
+type Buffer { ids: [Id; buffer_size] = [0; buffer_size], size: Size = 0 } where size <= buffer_size
 
-// Returns the intersection, the difference or the comparison of two lists.
+// Returns the intersection, the difference or the comparison of two lists. A caller that has no use
+// for a subtraction's excess can say that it has none, and then only gets part of it.
 pub fn cancel(rule: Rule, left: [Id], right: [Id], has_excess: Bool) -> Merged {
+  proved require is_ascending(left), is_ascending(right), is_cancelling(rule, has_excess)
+  claim result.ids == model.kept(rule, left, right)
+  claim if has_excess == model.has_excess(rule) { result.excess == model.excess(rule, left, right) }
+
   var merged = Merged.with_room(rule, left.size, right.size)
   var i: Size = 0, j: Size = 0
   if left.size > lanes and right.size > lanes {
     var kept = Buffer {}, excess = Buffer {}
     while i + lanes < left.size and j + lanes < right.size {
+      invariant i <= left.size and j <= right.size and kept.size == 0 and excess.size == 0
+      invariant merged.ids + model.kept(rule, left[i..], right[j..])
+        == model.kept(rule, left, right)
+      invariant if has_excess == model.has_excess(rule) {
+        merged.excess + model.excess(rule, left[i..], right[j..]) == model.excess(rule, left, right)
+      }
+
+      decreases left.size - i + right.size - j
+
       start = i + j
       (i, j) = fill(rule, has_excess, left, i, right, j, edit kept, edit excess)
       kept.empty_into(edit merged.ids)
@@ -33,7 +50,14 @@ pub fn cancel(rule: Rule, left: [Id], right: [Id], has_excess: Bool) -> Merged {
   merged
 }
 
+pub spec fn is_cancelling(rule: Rule, has_excess: Bool) -> Bool {
+  rule.operator is :intersection | :difference | :comparison
+    and (model.has_excess(rule) or not has_excess)
+}
+
 inline fn Buffer.empty_into(edit self, edit out: List<Id>) {
+  claim @size == 0 and out == old out + (old self).entries()
+
   out.extend(@ids[..@size])
   @size = 0
 }
@@ -49,6 +73,17 @@ simd fn fill(
   edit kept: Buffer,
   edit excess: Buffer,
 ) -> (Size, Size) {
+  require i <= left.size, j <= right.size
+  proved require is_ascending(left), is_ascending(right), is_cancelling(rule, has_excess)
+
+  claim i <= result.0 <= left.size and j <= result.1 <= right.size
+  claim kept.entries() + model.kept(rule, left[result.0..], right[result.1..])
+    == (old kept).entries() + model.kept(rule, left[i..], right[j..])
+  claim if has_excess == model.has_excess(rule) {
+    excess.entries() + model.excess(rule, left[result.0..], right[result.1..])
+      == (old excess).entries() + model.excess(rule, left[i..], right[j..])
+  }
+
   if 5 * right.size <= 2 * left.size {
     steps<4>(rule, has_excess, left, i, right, j, edit kept, edit excess)
   } else {
@@ -71,11 +106,34 @@ inline fn steps<width>(
   edit kept: Buffer,
   edit excess: Buffer,
 ) -> (Size, Size) {
+  require left_start <= left.size, right_start <= right.size
+  proved require is_ascending(left), is_ascending(right), is_cancelling(rule, has_excess)
+
+  spec all_kept = (old kept).entries() + model.kept(rule, left[left_start..], right[right_start..])
+  spec all_excess =
+    (old excess).entries() + model.excess(rule, left[left_start..], right[right_start..])
+
+  claim left_start <= result.0 <= left.size and right_start <= result.1 <= right.size
+  claim kept.entries() + model.kept(rule, left[result.0..], right[result.1..]) == all_kept
+  claim if has_excess == model.has_excess(rule) {
+    excess.entries() + model.excess(rule, left[result.0..], right[result.1..]) == all_excess
+  }
+
   flip: Mask = if rule.operator is :intersection { 0 } else { 0xFF }
   repeats_kept: Mask = if rule.repeats is :counts { 0xFF } else { 0 }
 
   var i = left_start, j = right_start, size = kept.size
   while i + lanes < left.size and j + lanes < right.size and size + lanes <= buffer_size {
+    invariant left_start <= i <= left.size
+      and right_start <= j <= right.size
+      and size <= buffer_size
+    invariant kept.ids[..size] + model.kept(rule, left[i..], right[j..]) == all_kept
+    invariant if has_excess == model.has_excess(rule) {
+      excess.entries() + model.excess(rule, left[i..], right[j..]) == all_excess
+    }
+
+    decreases left.size - i + right.size - j
+
     rows.fetch_ahead(left, i)
     rows.fetch_ahead(right, j)
 
@@ -84,16 +142,51 @@ inline fn steps<width>(
     (a_ready, b_ready) = (rows.mask_of(k => a[k] < limit), rows.mask_of(k => b[k] < limit))
     if (a_ready | b_ready) == 0 { break }
 
+    spec left_part = left[i..i + a_ready.count_ones()]
+    spec right_part = right[j..j + b_ready.count_ones()]
+    proof {
+      ready_lanes(left, i, lanes, limit, a_ready)
+      ready_lanes(right, j, width, limit, b_ready)
+      model.merge_next(rule, left, i, i + left_part.size, right, j, j + right_part.size)
+    }
+
     a_starts = rows.run_starts(a)
     paired = a_ready & paired_in<width>(a, a_starts, right, j)
+    proof {
+      ranks_are_counts(a, a_starts)
+      prove is_paired(paired, a, left_part.size, right_part)
+      all_paired(rule, a, left_part.size, right_part, paired)
+      mask_merges(
+        rule,
+        a,
+        a_ready,
+        a_starts,
+        right_part,
+        paired,
+        a_ready & (paired ^ flip) & (a_starts | repeats_kept),
+      )
+    }
+
+    spec excess_before = excess.entries()
 
     // Pairs have an entry on each side, so this is often known to be empty without a second look.
     if has_excess and paired.count_ones() != b_ready.count_ones() {
       if excess.size + lanes > buffer_size { break }
 
       b_starts = rows.run_starts(b)
-      unpaired = b_ready & ~paired_in<lanes>(b, b_starts, left, i) & (b_starts | repeats_kept)
+      b_paired = b_ready & paired_in<lanes>(b, b_starts, left, i)
+      unpaired = b_ready & ~b_paired & (b_starts | repeats_kept)
+      proof {
+        ranks_are_counts(b, b_starts)
+        prove is_paired(b_paired, b, right_part.size, left_part)
+        mask_merges(rule, b, b_ready, b_starts, left_part, b_paired, unpaired)
+      }
+
       excess.size = rows.store_kept(edit excess.ids, excess.size, b, unpaired)
+    }
+
+    prove if has_excess == model.has_excess(rule) {
+      excess.entries() == excess_before + model.excess(rule, left_part, right_part)
     }
 
     // With repeats as one entry, a run's first lane stands for the whole run.
@@ -112,9 +205,20 @@ inline fn steps<width>(
 inline fn paired_in<width>(row: Row, starts: Mask, other: [Id], at: Size) -> Mask {
   require at + width <= other.size
 
+  proved require is_ascending(row), are_run_starts(starts, row)
+  claim every k in 0..lanes {
+    has_bit(result, k) == (rank(row, k) < other[at..at + width].count_of(row[k]))
+  }
+
   // All ones is -1, so adding a comparison takes a partner off the lane's rank in its run.
   var waiting = rows.ranks(starts)
+  proof ranks_are_counts(row, starts)
+  prove every k in 0..lanes { waiting[k] == rank(row, k) }
   for lane in 0..width {
+    invariant every k in 0..lanes {
+      Int.wrap(waiting[k]) == rank(row, k) - other[at..at + lane].count_of(row[k])
+    }
+
     id = other[at + lane]
     for k in 0..lanes { waiting[k] +%= rows.lane_mask(row[k] == id) }
   }

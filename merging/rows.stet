@@ -63,12 +63,20 @@ pub inline fn lane_mask(is_true: Bool) -> Id {
 
 // The lanes of a sorted row that don't repeat the lane before them. That includes the first.
 pub inline fn run_starts(row: Row) -> Mask {
+  claim every k in 0..lanes { has_bit(result, k) == (k == 0 or row[k] != row[k - 1]) }
+
   before = row_of(k => row[max(k - 1, 0)])
   mask_of(k => row[k] != before[k]) | 1
 }
 
 // For each lane of a row whose runs begin at `starts`, how many lanes of its run come before it.
-pub inline fn ranks(starts: Mask) -> Row { row_of(k => ranks_in_runs[starts][k]) }
+pub inline fn ranks(starts: Mask) -> Row {
+  claim every k in 0..lanes {
+    result[k] == if k == 0 or has_bit(starts, k) { 0 } else { result[k - 1] + 1 }
+  }
+
+  row_of(k => ranks_in_runs[starts][k])
+}
 
 const ranks_in_runs: [Row; 256] = list_ranks_in_runs()
 
@@ -101,7 +109,7 @@ pub spec fn selected(entries: [Id], keep: Mask, count: Int) -> [Id] {
 pub inline fn store_kept(edit ids: [Id], at: Size, row: Row, keep: Mask) -> Size {
   require at + lanes <= ids.size
 
-  claim result == at + keep.count_ones()
+  claim result == at + keep.count_ones() and result <= at + lanes
   claim ids[..result] == (old ids)[..at] + selected(row, keep, lanes)
   claim every i in at + lanes..ids.size { ids[i] == (old ids)[i] }
 

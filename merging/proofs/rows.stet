@@ -74,3 +74,18 @@ pub proof fn ones_come_first(mask: u32) {
   claim every k in 0..32 { has_bit(mask, k) == (k < mask.count_ones()) }
   claim mask.count_ones() <= 32
 }
+
+pub proof fn count_of_selected(row: Row, keep: Mask) {
+  claim selected(row, keep, lanes).size == keep.count_ones()
+
+  select_by_halves(row, keep)
+  kept_lanes_select([row[0], row[1], row[2], row[3]], keep & 0xF)
+  kept_lanes_select([row[4], row[5], row[6], row[7]], keep >> half)
+}
+
+pub proof fn lanes_come_first(mask: Mask) {
+  require every k in 1..lanes { has_bit(mask, k - 1) or not has_bit(mask, k) }
+
+  claim every k in 0..lanes { has_bit(mask, k) == (k < mask.count_ones()) }
+  claim mask.count_ones() <= lanes
+}
