@@ -3,6 +3,7 @@
 import ./adding
 import ./all_pairs
 import ./lockstep
+import ./model { is_ascending }
 import ./rows { lanes }
 import ./rules { Id, Merged, Repeats, Rule }
 import ./skipping
@@ -38,25 +39,27 @@ pub fn merge(rule: Rule, left: [Id], right: [Id]) -> Merged {
 }
 
 fn compare_near_copies(repeats: Repeats, long: [Id], short: [Id]) -> Merged? {
+  proved require is_ascending(long), is_ascending(short)
+
   rule = Rule { operator: :comparison, repeats }
   lockstep.compare(repeats, long, short, (a, b, edit merged) => merge_rest(rule, a, b, edit merged))
 }
 
 fn unite_by_strands(rule: Rule, long: [Id], short: [Id]) -> Merged? {
+  proved require is_ascending(long), is_ascending(short)
+
   if compare_near_copies(rule.repeats, long, short) is some(compared) {
     return add_unpaired(rule.repeats, long, compared.excess)
   }
 
-  spreading.unite(
-    rule.repeats,
-    long,
-    short,
-    (a, b, edit merged) => merge_rest(rule, a, b, edit merged),
-  )
+  spreading.unite(rule.repeats, long, short, merge_rest)
 }
 
 // Adds the result of what a strand left, which is usually a few entries.
 fn merge_rest(rule: Rule, left: [Id], right: [Id], edit merged: Merged) {
+  proved require is_ascending(left), is_ascending(right)
+  claim model.adds_merge(old merged, merged, rule, left, right)
+
   if min(left.size, right.size) < 4 * lanes or skipping.is_worthwhile(left.size, right.size) {
     return skipping.merge_into(rule, left, right, edit merged)
   }

@@ -54,7 +54,16 @@ pub inline fn mask_of(is_set: fn(Lane) -> Bool) -> Mask {
   Mask.wrap(mask)
 }
 
-pub inline fn count(is_counted: fn(Lane) -> Bool) -> Int { mask_of(is_counted).count_ones() }
+pub inline fn count(is_counted: fn(Lane) -> Bool) -> Int {
+  claim 0 <= result <= lanes
+  claim if every k in 1..lanes { is_counted(k - 1) or not is_counted(k) } {
+    every k in 0..lanes { is_counted(k) == (k < result) }
+  }
+
+  mask = mask_of(is_counted)
+  proof lanes_come_first(mask)
+  mask.count_ones()
+}
 
 // All ones or all zeros, which is what a vector comparison leaves in a lane.
 pub inline fn lane_mask(is_true: Bool) -> Id {

@@ -240,3 +240,54 @@ pub proof fn merge_of_runs(rule: Rule, id: Id, left: [Id], right: [Id]) {
   count_of_copies(kept_count(rule, left.size, right.size), id)
   is_the_merge(rule, left, right, copies(kept_count(rule, left.size, right.size), id))
 }
+
+// The entries before `at` are those that are below `bound`.
+pub spec fn splits_at(ids: [Id], at: Int, bound: Int) -> Bool {
+  0 <= at <= ids.size and every k in 0..ids.size { (k < at) == (ids[k] < bound) }
+}
+
+pub proof fn counts_at_split(ids: [Id], at: Int, bound: Int) {
+  require splits_at(ids, at, bound)
+
+  claim every x: Id {
+    ids[..at].count_of(x) == if x < bound { ids.count_of(x) } else { 0 }
+  }
+
+  claim every x: Id {
+    ids[at..].count_of(x) == if x < bound { 0 } else { ids.count_of(x) }
+  }
+
+  count_of_parts(ids, at)
+}
+
+// A binary search for `bound` has `span` entries left to look at, from `at` on.
+pub spec fn is_within(ids: [Id], at: Int, span: Int, bound: Id) -> Bool {
+  0 <= at <= ids.size - span
+    and (at == 0 or ids[at - 1] < bound)
+    and (at + span == ids.size or ids[at + span] >= bound)
+}
+
+// The part of a merge that's below a bound is the merge of the lists' parts below it.
+pub proof fn merge_below(
+  rule: Rule,
+  left: [Id],
+  i: Int,
+  right: [Id],
+  j: Int,
+  size: Int,
+  bound: Int,
+) {
+  require is_ascending(left),
+    is_ascending(right),
+    splits_at(left, i, bound),
+    splits_at(right, j, bound)
+  require splits_at(kept(rule, left, right), size, bound)
+
+  claim kept(rule, left, right)[..size] == kept(rule, left[..i], right[..j])
+
+  merge_follows_rule(rule, left, right)
+  counts_at_split(left, i, bound)
+  counts_at_split(right, j, bound)
+  counts_at_split(kept(rule, left, right), size, bound)
+  is_the_merge(rule, left[..i], right[..j], kept(rule, left, right)[..size])
+}

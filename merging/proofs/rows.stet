@@ -84,8 +84,8 @@ pub proof fn count_of_selected(row: Row, keep: Mask) {
 }
 
 pub proof fn lanes_come_first(mask: Mask) {
-  require every k in 1..lanes { has_bit(mask, k - 1) or not has_bit(mask, k) }
-
-  claim every k in 0..lanes { has_bit(mask, k) == (k < mask.count_ones()) }
   claim mask.count_ones() <= lanes
+  claim if every k in 1..lanes { has_bit(mask, k - 1) or not has_bit(mask, k) } {
+    every k in 0..lanes { has_bit(mask, k) == (k < mask.count_ones()) }
+  }
 }
