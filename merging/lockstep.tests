@@ -1,13 +1,12 @@
-import ./rules { Rule }
 import ./skipping
 import ../tests/plain
 
 // Returns how many entries of `long` were left for another method, or none if it declined them all.
 fn left_over(long: [Id], short: [Id]) -> Int? {
   var count = 0
-  merged = try compare(:counts, long, short, (a, b, edit out) => {
+  merged = try compare(:counts, long, short, (rule, a, b, edit out) => {
     count += a.size
-    skipping.merge_into(Rule { operator: :comparison, repeats: :counts }, a, b, edit out)
+    skipping.merge_into(rule, a, b, edit out)
   })
 
   expect merged == plain.merge(:comparison, :counts, long, short)

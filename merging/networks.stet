@@ -41,8 +41,7 @@ pub fn merge(rule: Rule, left: [Id], right: [Id]) -> Merged {
 fn compare_near_copies(repeats: Repeats, long: [Id], short: [Id]) -> Merged? {
   proved require is_ascending(long), is_ascending(short)
 
-  rule = Rule { operator: :comparison, repeats }
-  lockstep.compare(repeats, long, short, (a, b, edit merged) => merge_rest(rule, a, b, edit merged))
+  lockstep.compare(repeats, long, short, merge_rest)
 }
 
 fn unite_by_strands(rule: Rule, long: [Id], short: [Id]) -> Merged? {

@@ -47,7 +47,9 @@ pub inline fn unite(
 
   for s, start in starts {
     invariant merged.excess == []
-    invariant merged.ids + strands.to_come(rule, starts, s, long, short) == kept(rule, long, short)
+    invariant merged.ids
+        + kept(rule, strands.long_from(starts, s, long), strands.short_from(starts, s, short))
+      == kept(rule, long, short)
 
     proof owns_its_union(repeats, start, stops[s], long, short, out[start.out.at..stops[s].out.at])
     skipping.add_stretch(

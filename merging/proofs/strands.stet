@@ -90,13 +90,13 @@ pub spec fn Strand.is_finished_by(
         + kept(rule, short[@short.end..], long[@long.end..])
 }
 
-// The merge of what the strands from `s` on have.
-pub spec fn to_come(rule: Rule, strands: [Strand], s: Int, long: [Id], short: [Id]) -> [Id] {
-  if s == count {
-    []
-  } else {
-    kept(rule, long[strands[s].long.at..], short[strands[s].short.at..])
-  }
+// What the strands from `s` on have of the longer list, and of the shorter.
+pub spec fn long_from(strands: [Strand], s: Int, long: [Id]) -> [Id] {
+  if s == count { [] } else { long[strands[s].long.at..] }
+}
+
+pub spec fn short_from(strands: [Strand], s: Int, short: [Id]) -> [Id] {
+  if s == count { [] } else { short[strands[s].short.at..] }
 }
 
 // Each step lowers this, so the strands' turns come to an end.
