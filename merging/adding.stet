@@ -4,7 +4,10 @@
 // bits, and nothing is rounded. There are too few such floats for every identifier, so each quarter
 // of the identifiers' range is added by itself.
 
-import ./bitonic { Block, Key, Keys, block, padded }
+part proofs/adding
+
+import ./bitonic { Addends, Block, Key, block, have_keys, key_at, padded }
+import ./model { is_ascending, is_stable_cut, is_sum, sum_of }
 import ./rows { lanes }
 import ./rules { Id }
 
@@ -20,40 +23,77 @@ pub const two_lists: [Node; 3] = [
 
 const quarter_bits = 62
 
-// Keys start here, since a host may have the processor treat smaller floats as zero.
-const least_key_bits: Id = 1 << 52
+type Quarter = Int where 0 <= it < 4
 
 // Sets `out` to the sum of `lists`, of which there are at least two.
 pub fn add(tree: [Node], lists: [[Id]], edit out: [Id]) {
+  proved require is_tree(tree, lists.size),
+    model.are_ascending(lists),
+    out.size == model.total_size(lists)
+  claim is_sum(out, lists)
+
   var least = Id.max_value(), greatest: Id = 0
-  for ids in lists {
+  for seen, ids in lists {
+    invariant every list in 0..seen { is_between(lists[list], least, greatest + 1) }
+
     if ids.is_empty() { continue }
     (least, greatest) = (min(least, ids[0]), max(greatest, ids[ids.size - 1]))
   }
 
+  proof all_on_one_side(
+    lists,
+    quarter_of(least) << quarter_bits,
+    (quarter_of(greatest) + 1) << quarter_bits,
+  )
   if quarter_of(least) == quarter_of(greatest) {
     return add_in_quarter(tree, lists, quarter_of(least), edit out)
   }
 
   var done: Size = 0
-  for quarter in quarter_of(least)..=quarter_of(greatest) {
-    parts = lists.map(ids => {
-      start = ids.partition_point(id => quarter_of(id) < quarter)
-      ids[start..ids.partition_point(id => quarter_of(id) <= quarter)]
-    })
+  for quarter in quarter_of(least)..quarter_of(greatest) + 1 {
+    invariant done <= out.size and is_sum_below(out[..done], lists, quarter << quarter_bits)
 
+    parts = lists.map(ids => part_in(quarter, ids))
+    proof next_quarter(lists, parts, quarter)
     size = parts.sum(ids => ids.size)
+    spec before = out[..done]
     add_in_quarter(tree, parts, quarter, edit out[done..done + size])
+    proof join_quarter(before, out[done..done + size], lists, parts, quarter)
+    prove out[..done + size] == before + out[done..done + size]
     done += size
   }
 }
 
-fn quarter_of(id: Id) -> Int { Int(id >> quarter_bits) }
+fn quarter_of(id: Id) -> Quarter { Int(id >> quarter_bits) }
 
-fn add_in_quarter(tree: [Node], lists: [[Id]], quarter: Int, edit out: [Id]) {
+fn part_in(quarter: Quarter, ids: [Id]) -> [Id] {
+  proved require is_ascending(ids)
+  claim result == in_quarter(quarter, ids)
+
+  proof {
+    model.splits_below(ids, quarter << quarter_bits)
+    model.splits_below(ids, (quarter + 1) << quarter_bits)
+  }
+
+  start = ids.partition_point(id => quarter_of(id) < quarter)
+  ids[start..ids.partition_point(id => quarter_of(id) <= quarter)]
+}
+
+fn add_in_quarter(tree: [Node], lists: [[Id]], quarter: Quarter, edit out: [Id]) {
+  proved require is_tree(tree, lists.size),
+    model.are_ascending(lists),
+    out.size == model.total_size(lists)
+  proved require every ids in lists {
+    is_between(ids, quarter << quarter_bits, (quarter + 1) << quarter_bits)
+  }
+
+  claim is_sum(out, lists)
+
   // Adding this to an identifier gives its key's bits. The two may wrap around, and cancel.
-  shift = least_key_bits -% (Id(quarter) << quarter_bits)
+  shift = bitonic.least_key_bits -% (Id(quarter) << quarter_bits)
+  prove bitonic.first_id(shift) == quarter << quarter_bits
   if lists is [left, right] {
+    proof model.sum_has_all(left, right)
     add_two(left, right, shift, edit out)
   } else {
     add_on_stacks(tree, lists, shift, edit out)
@@ -62,46 +102,93 @@ fn add_in_quarter(tree: [Node], lists: [[Id]], quarter: Int, edit out: [Id]) {
 
 // Two lists are merged where they are, from both ends, for as long as no padding is needed.
 simd fn add_two(left: [Id], right: [Id], shift: Id, edit out: [Id]) {
+  spec sum = sum_of(left, right)
+
+  proved require have_keys(left, shift), have_keys(right, shift), out.size == left.size + right.size
+  claim out == sum
+
+  spec lists = Addends { left, right, shift }
+  proof {
+    model.sum_has_all(left, right)
+    ids_come_back(lists)
+  }
+
   var i: Size = 0, j: Size = 0, p: Size = left.size, q: Size = right.size
   while i + block <= left.size and j + block <= right.size and p >= block and q >= block {
-    (low, high, from_left) = bitonic.least_half(keys_at(left, i, shift), keys_at(right, j, shift))
-    store_ids(edit out, i + j, low, high, shift)
+    invariant is_stable_cut(left, i, right, j)
+      and is_stable_cut(left, p, right, q)
+      and i + j <= p + q
+    invariant every k in 0..out.size { i + j <= k < p + q or out[k] == sum[k] }
+
+    (a, b) = (keys_at(left, i, shift), keys_at(right, j, shift))
+    proof bitonic.are_ordered(lists, i, j, a, b)
+    (low, high, from_left) = bitonic.least_half(a, b)
+    proof bitonic.least_block(lists, i, j, a, b, (low, high), from_left)
+    bitonic.store(edit out, i + j, low, high, key => id_of(key, shift))
     i += from_left
     j += block - from_left
 
-    (lower, upper, off_left) =
-      bitonic.greatest_half(keys_at(left, p - block, shift), keys_at(right, q - block, shift))
-    store_ids(edit out, p + q - block, lower, upper, shift)
+    (c, d) = (keys_at(left, p - block, shift), keys_at(right, q - block, shift))
+    proof bitonic.are_ordered(lists, p - block, q - block, c, d)
+    (lower, upper, off_left) = bitonic.greatest_half(c, d)
+    proof bitonic.greatest_block(lists, p, q, c, d, (lower, upper), off_left)
+    bitonic.store(edit out, p + q - block, lower, upper, key => id_of(key, shift))
     p -= off_left
     q -= block - off_left
     if i + j >= p + q { return }
   }
 
+  proof middle_of_sum(left, i, p, right, j, q)
   add_on_stacks(two_lists, [left[i..p], right[j..q]], shift, edit out[i + j..p + q])
+  proof is_sum_of_two(out[i + j..p + q], left[i..p], right[j..q])
 }
 
 // The nodes that are waiting to be added are on two stacks of keys, by whether their depth is odd.
 // So each merge pops two lists off one stack and pushes their sum on the other, and the many small
 // merges keep using the same few lines of the cache.
 simd fn add_on_stacks(tree: [Node], lists: [[Id]], shift: Id, edit out: [Id]) {
+  proved require is_tree(tree, lists.size),
+    all_have_keys(lists, shift),
+    out.size == model.total_size(lists)
+  claim is_sum(out, lists)
+
   (moves, room) = lay_out(tree, lists)
   var even = List<Key>.filled(room[0], 0.0), odd = List<Key>.filled(room[1], 0.0)
   var next_list = 0
   for position, move in moves[..moves.size - 1] {
+    spec stack = stack_at(tree, lists, position)
+
+    invariant next_list == lists_before(tree, position)
+    invariant are_held(stack, false, even, shift) and are_held(stack, true, odd, shift)
+
     node = tree[position]
     if node.is_list { fetch(lists, next_list + 2) }
 
+    proof {
+      node_fits(tree, lists, position)
+      parts_have_keys(tree, lists, position, shift)
+    }
+
     if node.is_at_odd_depth {
-      make(node, move, lists, next_list, shift, even, edit odd)
+      make(node, move, lists, next_list, shift, even, edit odd, proof_only(stack))
     } else {
-      make(node, move, lists, next_list, shift, odd, edit even)
+      make(node, move, lists, next_list, shift, odd, edit even, proof_only(stack))
     }
 
     next_list += Int(node.is_list)
   }
 
   root = moves[moves.size - 1]
-  merge_to_ids(odd[root.left..root.right], odd[root.right..root.end], shift, edit out)
+  spec stack = stack_at(tree, lists, tree.size - 1)
+  proof root_adds_all(tree, lists, shift)
+  spec last_two = Addends { left: stack[0].ids, right: stack[1].ids, shift }
+  merge_to_ids(
+    odd[root.left..root.right],
+    odd[root.right..root.end],
+    shift,
+    edit out,
+    proof_only(last_two),
+  )
 }
 
 // Pushes a node's keys on its stack, which is `to`.
@@ -113,19 +200,44 @@ inline fn make(
   shift: Id,
   from: [Key],
   edit to: [Key],
+  stack: ProofOnly<List<Part>>,
 ) {
+  spec side = node.is_at_odd_depth
+  spec pushed = after(node, stack, lists, next_list)
+
+  proved require can_follow(node, stack, lists, next_list),
+    is_packed(stack),
+    is_move(move, node, stack, pushed)
+  proved require all_have_keys(lists, shift), every part in stack { have_keys(part.ids, shift) }
+  proved require are_held(stack, not side, from, shift),
+    are_held(stack, side, to, shift),
+    top(pushed, side) <= to.size
+
+  claim are_held(pushed, not side, from, shift) and are_held(pushed, side, to, shift)
+
+  proof pushes_on_top(node, stack, lists, next_list)
   edit keys = to[move.to..move.to + padded(move.size)]
   if node.is_list {
     write_keys(lists[next_list], shift, edit keys)
   } else {
-    bitonic.merge(from[move.left..move.right], from[move.right..move.end], (at, low, high) => {
-      edit place = keys[block + at..2 * block + at]
-      for k in 0..lanes { place[k] = low[k] }
-      for k in 0..lanes { place[lanes + k] = high[k] }
-    })
+    spec top_two = Addends {
+      left: stack[stack.size - 2].ids,
+      right: stack[stack.size - 1].ids,
+      shift,
+    }
+
+    bitonic.merge(
+      from[move.left..move.right],
+      from[move.right..move.end],
+      edit keys,
+      block,
+      key => key,
+      proof_only(top_two),
+    )
   }
 
   bitonic.pad(edit keys)
+  prove bitonic.holds(keys, pushed[pushed.size - 1].ids, shift)
 }
 
 // Where a node's keys go on its stack, and for a sum, where its two lists are on the other.
@@ -133,6 +245,11 @@ data Move { to: Size, size: Size, left: Size = 0, right: Size = 0, end: Size = 0
 
 // Returns each node's move, and the room that each stack needs. The root's sum takes none.
 fn lay_out(tree: [Node], lists: [[Id]]) -> (List<Move>, [Size; 2]) {
+  proved require is_tree(tree, lists.size),
+    model.are_ascending(lists),
+    model.total_size(lists) <= 1 << 48
+  claim result.0.size == tree.size and are_moves(result.0, result.1, tree, lists)
+
   var moves = List<Move>()
   var waiting = List<Size>()
   var tops: [Size; 2] = [0, 0]
@@ -140,6 +257,20 @@ fn lay_out(tree: [Node], lists: [[Id]]) -> (List<Move>, [Size; 2]) {
   moves.reserve_exact(tree.size)
   var next_list = 0
   for position, node in tree {
+    spec stack = stack_at(tree, lists, position)
+
+    invariant next_list == lists_before(tree, position)
+    invariant tops[0] == top(stack, false) and tops[1] == top(stack, true)
+    invariant waiting.size == stack.size and every k in 0..stack.size { waiting[k] == stack[k].at }
+    invariant moves.size == position and are_moves(moves, room, tree, lists)
+
+    proof {
+      node_fits(tree, lists, position)
+      stack_has_all(tree, lists, position)
+      stack_has_all(tree, lists, position + 1)
+      pushes_on_top(node, stack, lists, next_list)
+    }
+
     side = Int(node.is_at_odd_depth)
     var move = Move { to: tops[side], size: 0 }
     if node.is_list {
@@ -147,12 +278,13 @@ fn lay_out(tree: [Node], lists: [[Id]]) -> (List<Move>, [Size; 2]) {
       next_list += 1
     } else {
       move.end = tops[1 - side]
-      move.right = waiting.pop() else panic("a sum has two nodes before it")
-      move.left = waiting.pop() else panic("a sum has two nodes before it")
+      move.right = waiting.pop() else never
+      move.left = waiting.pop() else never
       move.size = move.end - move.left - 2 * padded(0)
       tops[1 - side] = move.left
     }
 
+    prove is_move(move, node, stack, stack_at(tree, lists, position + 1))
     moves.push(move)
     waiting.push(move.to)
     tops[side] += padded(move.size)
@@ -170,7 +302,11 @@ inline fn fetch(lists: [[Id]], list: Int) {
 
 inline fn write_keys(ids: [Id], shift: Id, edit keys: [Key]) {
   require keys.size == padded(ids.size)
+  proved require have_keys(ids, shift)
 
+  claim every k in 0..ids.size { identical(keys[block + k], key_at(ids, k, shift)) }
+
+  proof keys_of_ids(ids, shift)
   if ids.size < lanes {
     for i, id in ids { keys[block + i] = Key.from_bits(id +% shift) }
     return
@@ -178,35 +314,60 @@ inline fn write_keys(ids: [Id], shift: Id, edit keys: [Key]) {
 
   // The last row may overlap the one before it.
   for start in 0..ids.size by lanes {
+    invariant every k in 0..min(start, ids.size) {
+      identical(keys[block + k], key_at(ids, k, shift))
+    }
+
     at = min(start, ids.size - lanes)
     row = rows.load(ids, at)
     for k in 0..lanes { keys[block + at + k] = Key.from_bits(row[k] +% shift) }
   }
 }
 
-inline fn merge_to_ids(left: [Key], right: [Key], shift: Id, edit out: [Id]) {
+inline fn merge_to_ids(
+  left: [Key],
+  right: [Key],
+  shift: Id,
+  edit out: [Id],
+  lists: ProofOnly<Addends>,
+) {
+  proved require lists.are_valid(),
+    lists.shift == shift,
+    out.size == lists.left.size + lists.right.size
+  proved require bitonic.holds(left, lists.left, shift), bitonic.holds(right, lists.right, shift)
+  claim out == sum_of(lists.left, lists.right)
+
+  proof {
+    model.sum_has_all(lists.left, lists.right)
+    ids_come_back(lists)
+  }
+
   if out.size < block {
-    (low, high, _) =
-      bitonic.least_half(bitonic.block_at(left, block), bitonic.block_at(right, block))
+    (a, b) = (bitonic.block_at(left, block), bitonic.block_at(right, block))
+    proof bitonic.are_ordered(lists, 0, 0, a, b)
+    (low, high, _from_left) = bitonic.least_half(a, b)
+    proof bitonic.least_block(lists, 0, 0, a, b, (low, high), _from_left)
     for k, edit id in out {
-      id = (if k < lanes { low[k] } else { high[k - lanes] }).bits() -% shift
+      invariant every done in 0..k { out[done] == sum_of(lists.left, lists.right)[done] }
+
+      id = id_of(if k < lanes { low[k] } else { high[k - lanes] }, shift)
     }
 
     return
   }
 
-  bitonic.merge(left, right, (at, low, high) => store_ids(edit out, at, low, high, shift))
+  bitonic.merge(left, right, edit out, 0, key => id_of(key, shift), lists)
 }
 
-inline fn store_ids(edit out: [Id], at: Int, low: Keys, high: Keys, shift: Id) {
-  edit place = out[at..at + block]
-  rows.store(edit place, 0, rows.row_of(k => low[k].bits() -% shift))
-  rows.store(edit place, lanes, rows.row_of(k => high[k].bits() -% shift))
-}
+inline fn id_of(key: Key, shift: Id) -> Id { key.bits() -% shift }
 
 inline fn keys_at(ids: [Id], at: Size, shift: Id) -> Block {
   require at + block <= ids.size
+  proved require have_keys(ids, shift)
 
+  claim bitonic.is_block_of(result, ids, at, shift)
+
+  proof keys_of_ids(ids, shift)
   (low, high) = (rows.load(ids, at), rows.load(ids, at + lanes))
   (
     bitonic.keys_of(k => Key.from_bits(low[k] +% shift)),

@@ -82,6 +82,19 @@ pub spec fn advances(
       == before.excess + excess(rule, left, right)
 }
 
+pub spec fn are_ascending(lists: [[Id]]) -> Bool {
+  every ids in lists { is_ascending(ids) }
+}
+
+pub spec fn total_size(lists: [[Id]]) -> Int { lists.sum(ids => ids.size) }
+
+pub spec fn total_count(lists: [[Id]], id: Id) -> Int { lists.sum(ids => ids.count_of(id)) }
+
+// `ids` has all the entries of the lists, in order.
+pub spec fn is_sum(ids: [Id], lists: [[Id]]) -> Bool {
+  is_ascending(ids) and every x: Id { ids.count_of(x) == total_count(lists, x) }
+}
+
 pub spec fn copies(count: Int, id: Id) -> [Id] {
   claim result.size == max(count, 0)
   claim every i in 0..result.size { result[i] == id }

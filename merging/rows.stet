@@ -60,8 +60,12 @@ pub inline fn count(is_counted: fn(Lane) -> Bool) -> Int {
     every k in 0..lanes { is_counted(k) == (k < result) }
   }
 
+  claim if every k in 1..lanes { is_counted(k) or not is_counted(k - 1) } {
+    every k in 0..lanes { is_counted(k) == (k >= lanes - result) }
+  }
+
   mask = mask_of(is_counted)
-  proof lanes_come_first(mask)
+  proof lanes_in_one_stretch(mask)
   mask.count_ones()
 }
 

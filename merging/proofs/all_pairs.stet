@@ -51,7 +51,7 @@ proof fn ready_lanes(ids: [Id], at: Int, width: Int, limit: Id, ready: Mask) {
     }
   }
 
-  rows.lanes_come_first(ready)
+  rows.lanes_in_one_stretch(ready)
   prove count <= width
   model.count_of_parts(ids[at..at + width], count)
   prove ids[at..at + width][..count] == ids[at..at + count]

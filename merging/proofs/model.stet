@@ -291,3 +291,67 @@ pub proof fn merge_below(
   counts_at_split(kept(rule, left, right), size, bound)
   is_the_merge(rule, left[..i], right[..j], kept(rule, left, right)[..size])
 }
+
+pub spec fn below(ids: [Id], bound: Int) -> Int { ids.count(id => id < bound) }
+
+pub proof fn splits_below(ids: [Id], bound: Int) {
+  require is_ascending(ids)
+  decreases ids.size
+
+  claim splits_at(ids, below(ids, bound), bound)
+
+  if ids.size > 0 {
+    splits_below(ids[..ids.size - 1], bound)
+    prove ids == ids[..ids.size - 1] + [ids[ids.size - 1]]
+  }
+}
+
+// All the entries of two lists, in order.
+pub spec fn sum_of(left: [Id], right: [Id]) -> [Id] {
+  kept(Rule { operator: :sum, repeats: :counts }, left, right)
+}
+
+pub proof fn sum_has_all(left: [Id], right: [Id]) {
+  require is_ascending(left), is_ascending(right)
+
+  spec sum = sum_of(left, right)
+
+  claim is_ascending(sum) and sum.size == left.size + right.size
+  claim every x: Id { sum.count_of(x) == left.count_of(x) + right.count_of(x) }
+  claim is_permutation(sum, left + right)
+
+  merge_follows_rule(Rule { operator: :sum, repeats: :counts }, left, right)
+  prove is_permutation(sum, left + right)
+}
+
+// A merge that takes the left's entry in a tie would come to these positions.
+pub spec fn is_stable_cut(left: [Id], i: Int, right: [Id], j: Int) -> Bool {
+  0 <= i <= left.size
+    and 0 <= j <= right.size
+    and (i == 0 or j == right.size or left[i - 1] <= right[j])
+    and (j == 0 or i == left.size or right[j - 1] < left[i])
+}
+
+pub proof fn add_in_parts(left: [Id], i: Int, right: [Id], j: Int) {
+  require is_ascending(left), is_ascending(right), is_stable_cut(left, i, right, j)
+
+  claim sum_of(left, right)[..i + j] == sum_of(left[..i], right[..j])
+  claim sum_of(left, right)[i + j..] == sum_of(left[i..], right[j..])
+
+  (low, high) = (sum_of(left[..i], right[..j]), sum_of(left[i..], right[j..]))
+  sum_has_all(left[..i], right[..j])
+  sum_has_all(left[i..], right[j..])
+  count_of_parts(left, i)
+  count_of_parts(right, j)
+  counts_are_between(left[..i])
+  counts_are_between(left[i..])
+  counts_are_between(right[..j])
+  counts_are_between(right[j..])
+  entries_are_counted(low)
+  entries_are_counted(high)
+  prove every k in 0..low.size {
+    every n in 0..high.size { low[k] <= high[n] }
+  }
+
+  is_the_merge(Rule { operator: :sum, repeats: :counts }, left, right, low + high)
+}

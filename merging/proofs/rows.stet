@@ -83,7 +83,11 @@ pub proof fn count_of_selected(row: Row, keep: Mask) {
   kept_lanes_select([row[4], row[5], row[6], row[7]], keep >> half)
 }
 
-pub proof fn lanes_come_first(mask: Mask) {
+pub proof fn lanes_in_one_stretch(mask: Mask) {
+  claim if every k in 1..lanes { has_bit(mask, k) or not has_bit(mask, k - 1) } {
+    every k in 0..lanes { has_bit(mask, k) == (k >= lanes - mask.count_ones()) }
+  }
+
   claim mask.count_ones() <= lanes
   claim if every k in 1..lanes { has_bit(mask, k - 1) or not has_bit(mask, k) } {
     every k in 0..lanes { has_bit(mask, k) == (k < mask.count_ones()) }
