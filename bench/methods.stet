@@ -3,6 +3,7 @@
 
 import random
 import extra/timing
+import ../merging/model { is_ascending }
 import ../merging/networks
 import ../merging/rules { Id, Merged, Operator, Repeats, Rule }
 import ../merging/skipping
@@ -14,6 +15,9 @@ const long_size = 100_000
 // There are several pairs, so that the processor can't learn one's branches.
 const pair_count = 4
 
+type Pair { long: List<Id>, short: List<Id> }
+  claim is_ascending(@long) and is_ascending(@short)
+
 fn main() {
   var rng = random.new(1)
   Console.print(
@@ -21,23 +25,18 @@ fn main() {
   )
   print_row("", ["ratio", "plain", "network", "skipping"])
   for ratio in [1, 4, 8, 16, 32, 64, 1024] {
-    pairs = timing.inputs(
-      List.filled_by(
-        pair_count,
-        _ => (
-          samples.drawn(edit rng, long_size, 0, 4 * long_size),
-          samples.drawn(edit rng, long_size / ratio, 0, 4 * long_size),
-        ),
-      )
-    )
+    pairs = timing.inputs(List.filled_by(pair_count, _ => Pair {
+      long: samples.drawn(edit rng, long_size, 0, 4 * long_size),
+      short: samples.drawn(edit rng, long_size / ratio, 0, 4 * long_size),
+    }))
 
     for repeats in Repeats.all {
       for operator in Operator.all {
         rule = Rule { operator, repeats }
         report = timing.run(timing.Options { time_per_case: 60ms, rounds: 10 }, (edit bench) => {
-          bench.time("plain", pairs, pair => plain.merge(operator, repeats, pair.0, pair.1))
-          bench.time("network", pairs, pair => networks.merge(rule, pair.0, pair.1))
-          bench.time("skipping", pairs, pair => skipping.merge(rule, pair.0, pair.1))
+          bench.time("plain", pairs, pair => plain.merge(operator, repeats, pair.long, pair.short))
+          bench.time("network", pairs, pair => networks.merge(rule, pair.long, pair.short))
+          bench.time("skipping", pairs, pair => skipping.merge(rule, pair.long, pair.short))
         })
 
         times = report.cases.map(case => (case.median() / 1000.0).to_fixed(1))

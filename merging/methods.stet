@@ -1,5 +1,6 @@
 // Chooses how to merge two lists, from their sizes.
 
+import ./model { is_ascending, is_merge }
 import ./networks
 import ./rules { Id, Merged, Rule }
 import ./skipping
@@ -13,9 +14,12 @@ pub fn choose(left_size: Size, right_size: Size) -> Method {
   if skipping.is_worthwhile(left_size, right_size) { :skipping } else { :network }
 }
 
-// Both lists have to be sorted. This isn't a method, since the package's users have Method, and
-// could then call it on lists that haven't been checked.
+// This isn't a method, since the package's users have Method, and could then call it on lists that
+// haven't been checked.
 pub fn merge(method: Method, rule: Rule, left: [Id], right: [Id]) -> Merged {
+  proved require is_ascending(left), is_ascending(right)
+  claim is_merge(result, rule, left, right)
+
   // The method that a plan names is the one that's given the two lists.
   claim if method is :network { networks.merge(rule, left, right) called }
   claim if method is :skipping {

@@ -1,15 +1,20 @@
 // Merges two sorted lists a block at a time, with comparison networks in place of branches.
 
+part proofs/networks
+
 import ./adding
 import ./all_pairs
 import ./lockstep
-import ./model { is_ascending }
+import ./model { is_ascending, is_merge }
 import ./rows { lanes }
 import ./rules { Id, Merged, Repeats, Rule }
 import ./skipping
 import ./spreading
 
 pub fn merge(rule: Rule, left: [Id], right: [Id]) -> Merged {
+  proved require is_ascending(left), is_ascending(right)
+  claim is_merge(result, rule, left, right)
+
   // Only lists that are too short to fill a block between them skip the networks altogether.
   claim left.size + right.size < 16
     or merge_by_blocks(rule, left, right) called
@@ -20,6 +25,11 @@ pub fn merge(rule: Rule, left: [Id], right: [Id]) -> Merged {
 
   is_left_long = left.size >= right.size
   (long, short) = if is_left_long { (left, right) } else { (right, left) }
+  proof {
+    same_merges(rule, left, right)
+    same_merges(rule, right, left)
+  }
+
   match rule.operator {
     :union => if unite_by_strands(rule, long, short) is some(merged) { return merged }
     :difference | :comparison => {
@@ -40,14 +50,19 @@ pub fn merge(rule: Rule, left: [Id], right: [Id]) -> Merged {
 
 fn compare_near_copies(repeats: Repeats, long: [Id], short: [Id]) -> Merged? {
   proved require is_ascending(long), is_ascending(short)
+  claim if result is some(merged) {
+    is_merge(merged, Rule { operator: :comparison, repeats }, long, short)
+  }
 
   lockstep.compare(repeats, long, short, merge_rest)
 }
 
 fn unite_by_strands(rule: Rule, long: [Id], short: [Id]) -> Merged? {
-  proved require is_ascending(long), is_ascending(short)
+  proved require is_ascending(long), is_ascending(short), rule.operator is :union
+  claim if result is some(merged) { is_merge(merged, rule, long, short) }
 
   if compare_near_copies(rule.repeats, long, short) is some(compared) {
+    proof union_adds_unpaired(Rule { operator: :comparison, repeats: rule.repeats }, long, short)
     return add_unpaired(rule.repeats, long, compared.excess)
   }
 
@@ -69,12 +84,17 @@ fn merge_rest(rule: Rule, left: [Id], right: [Id], edit merged: Merged) {
 }
 
 fn merge_by_blocks(rule: Rule, left: [Id], right: [Id]) -> Merged {
+  proved require is_ascending(left), is_ascending(right)
+  claim is_merge(result, rule, left, right)
+
+  proof same_merges(rule, left, right)
   match (rule.operator, rule.repeats) {
     (:sum, _) | (:union, :once) => add(rule.repeats, left, right)
     (:union, :counts) => {
       (long, short) = if left.size >= right.size { (left, right) } else { (right, left) }
       unpaired =
         all_pairs.cancel(Rule { operator: :difference, repeats: :counts }, short, long, false).ids
+      proof union_adds_unpaired(Rule { operator: :difference, repeats: :counts }, long, short)
       add_unpaired(:counts, long, unpaired)
     }
     (:intersection | :difference | :comparison, _) =>
@@ -83,14 +103,28 @@ fn merge_by_blocks(rule: Rule, left: [Id], right: [Id]) -> Merged {
 }
 
 fn add(repeats: Repeats, left: [Id], right: [Id]) -> Merged {
+  proved require is_ascending(left), is_ascending(right)
+  claim is_merge(result, Rule { operator: :sum, repeats }, left, right)
+
+  proof adding.two_lists_are_a_tree()
   var ids = List.filled(left.size + right.size, Id(0))
   adding.add(adding.two_lists, [left, right], edit ids)
+  proof {
+    adding.is_sum_of_two(ids, left, right)
+    model.sum_has_all(left, right)
+    model.weighed_counts(repeats, ids)
+    model.is_the_merge(Rule { operator: :sum, repeats }, left, right, model.weighed(repeats, ids))
+  }
+
   if repeats is :once { rows.keep_distinct(edit ids) }
   Merged { ids }
 }
 
 // A union is the longer list, plus the entries of the shorter that don't pair off.
 fn add_unpaired(repeats: Repeats, long: [Id], unpaired: [Id]) -> Merged {
+  proved require is_ascending(long), is_ascending(unpaired)
+  claim is_merge(result, Rule { operator: :sum, repeats }, long, unpaired)
+
   if skipping.is_worthwhile(long.size, unpaired.size) or looks_like_runs(unpaired) {
     skipping.merge(Rule { operator: :sum, repeats }, long, unpaired)
   } else {

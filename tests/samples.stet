@@ -6,6 +6,8 @@ import ../merging/rules { Id }
 // Returns `size` identifiers that are drawn from `first..first + span`. A span near the size gives
 // a few repeats, and a much smaller one gives long runs.
 pub fn drawn(edit rng: random.Rng, size: Size, first: Id, span: Int) -> List<Id> {
+  claim result.is_sorted()
+
   List.filled_by(size, _ => first + Id(rng.below(span))).sorted()
 }
 

@@ -355,3 +355,7 @@ pub proof fn add_in_parts(left: [Id], i: Int, right: [Id], j: Int) {
 
   is_the_merge(Rule { operator: :sum, repeats: :counts }, left, right, low + high)
 }
+
+pub proof fn sorted_is_ascending(ids: [Id]) {
+  claim is_ascending(ids) == every i in 1..ids.size { ids[i - 1] <= ids[i] }
+}
