@@ -1,25 +1,62 @@
 // Turns the two lists that a comparison makes into a change for each identifier.
 
+import ../merging/model { is_ascending }
 import ../merging/rules { Id }
 
 // The count of `id` went up by `amount`, or down if that's negative. It's never 0.
 pub data Change { id: Id, amount: Int }
 
-// Both lists are sorted, with a repeat for each count, and no identifier is in both.
+// Each identifier is listed at most once, in order, and only if its count changed.
+pub spec fn are_in_order(changes: [Change]) -> Bool {
+  every j in 0..changes.size {
+    changes[j].amount != 0 and every i in 0..j { changes[i].id < changes[j].id }
+  }
+}
+
+// The amount that's listed for an identifier, or else 0.
+pub spec fn amount_of(changes: [Change], id: Id) -> Int {
+  changes.sum(change => if change.id == id { change.amount } else { 0 })
+}
+
+// The lists have a repeat for each count.
 pub fn tally(gains: [Id], losses: [Id]) -> List<Change> {
+  proved require is_ascending(gains), is_ascending(losses)
+  proved require every x: Id { gains.count_of(x) == 0 or losses.count_of(x) == 0 }
+
+  claim are_in_order(result)
+  claim every x: Id {
+    amount_of(result, x) == gains.count_of(x) - losses.count_of(x)
+  }
+
+  proof {
+    model.entries_are_counted(gains)
+    model.entries_are_counted(losses)
+  }
+
   var changes = List<Change>(), i: Size = 0, j: Size = 0
   changes.reserve_exact(gains.size + losses.size)
 
   // Gains and losses tend to alternate at random, so this chooses between them without a branch.
   while i < gains.size and j < losses.size {
+    invariant is_tally(changes, gains, i, losses, j)
+
     gained = Int(gains[i] < losses[j])
     add(edit changes, min(gains[i], losses[j]), 2 * gained - 1)
     i += gained
     j += 1 - gained
   }
 
-  for id in gains[i..] { add(edit changes, id, 1) }
-  for id in losses[j..] { add(edit changes, id, -1) }
+  for k, id in gains[i..] {
+    invariant is_tally(changes, gains, i + k, losses, j)
+
+    add(edit changes, id, 1)
+  }
+
+  for k, id in losses[j..] {
+    invariant is_tally(changes, gains, gains.size, losses, j + k)
+
+    add(edit changes, id, -1)
+  }
 
   // Long runs leave most of the room unused.
   if 4 * changes.size < gains.size + losses.size { changes.shrink_to_fit() }
@@ -27,9 +64,41 @@ pub fn tally(gains: [Id], losses: [Id]) -> List<Change> {
 }
 
 inline fn add(edit changes: List<Change>, id: Id, amount: Int) {
+  proved require are_in_order(changes), amount == 1 or amount == -1
+  proved require if changes.last() is some(last) {
+    last.id < id or (last.id == id and (last.amount > 0) == (amount > 0))
+  }
+
+  claim are_in_order(changes)
+    and changes.last() is some(last)
+    and last.id == id
+    and (last.amount > 0) == (amount > 0)
+  claim every x: Id {
+    amount_of(changes, x) == amount_of(old changes, x) + if x == id { amount } else { 0 }
+  }
+
+  claim changes[changes.size - 1].amount.abs() <= 1 + ((old changes).last()?.amount else 0).abs()
+
   if edit changes.last() is some(last) and last.id == id {
     last.amount += amount
   } else {
     changes.push(Change { id, amount })
   }
+}
+
+// The changes are those of the first `i` gains and `j` losses, and the rest can be added after
+// them.
+spec fn is_tally(changes: [Change], gains: [Id], i: Int, losses: [Id], j: Int) -> Bool {
+  0 <= i <= gains.size
+    and 0 <= j <= losses.size
+    and are_in_order(changes)
+    and (every x: Id {
+      amount_of(changes, x) == gains[..i].count_of(x) - losses[..j].count_of(x)
+    })
+    and if changes.last() is some(last) {
+      (if last.amount > 0 { gains.count_of(last.id) } else { losses.count_of(last.id) }) > 0
+        and last.amount.abs() <= i + j
+        and (i == gains.size or last.id <= gains[i])
+        and (j == losses.size or last.id <= losses[j])
+    }
 }
