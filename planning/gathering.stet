@@ -13,10 +13,22 @@ pub type Gathering {
   waiting: List<List<Id>> = [],
   pub readonly size: Size = 0,
 }
+  claim @joined <= @ids.size and @size == @joined + in_order(@waiting).size
 
-pub fn Gathering.new() -> Gathering { Gathering {} }
+// All the pieces that have been added, end to end.
+pub spec fn Gathering.entries(self) -> [Id] { @ids[..@joined] + in_order(@waiting) }
+
+spec fn in_order(pieces: [List<Id>]) -> [Id] { pieces.flat_map(piece => piece) }
+
+pub fn Gathering.new() -> Gathering {
+  claim result.entries() == []
+
+  Gathering {}
+}
 
 pub fn Gathering.add(edit self, take piece: List<Id>) {
+  claim @entries() == (old self).entries() + old piece
+
   if piece.is_empty() { return }
   @size += piece.size
   @waiting.push(piece)
@@ -27,6 +39,8 @@ pub fn Gathering.add(edit self, take piece: List<Id>) {
 pub fn Gathering.catch_up(edit self, done: Size, total: Size) {
   require 0 < done <= total
 
+  claim @entries() == (old self).entries()
+
   if @size - @joined < most_waiting { return }
 
   // A large list's unused room takes no memory, but growing it would be slow.
@@ -35,6 +49,8 @@ pub fn Gathering.catch_up(edit self, done: Size, total: Size) {
 }
 
 pub fn Gathering.finish(take self) -> List<Id> {
+  claim result == (old self).entries()
+
   var gathering = self
   gathering.join_waiting(gathering.size)
 
@@ -47,6 +63,10 @@ pub fn Gathering.finish(take self) -> List<Id> {
 
 // If the pieces don't fit, the list grows to `room` entries.
 fn Gathering.join_waiting(edit self, room: Size) {
+  require @size <= room
+
+  claim @entries() == (old self).entries() and @joined == @size
+
   if @ids.size < @size {
     // Unlike `grow_to`, this leaves a large list's pages for the threads to touch first.
     var larger = List.filled(room, Id(0))
@@ -56,10 +76,33 @@ fn Gathering.join_waiting(edit self, room: Size) {
 
   pieces = @waiting.take()
   var bounds: List<Int> = [@joined]
-  for piece in pieces {
+  spec joined = @ids[..@joined]
+  for k, piece in pieces {
+    invariant bounds.size == k + 1 and @joined == bounds[k]
+    invariant every n in 0..k + 1 { bounds[n] == joined.size + in_order(pieces[..n]).size }
+
+    proof next_piece(pieces, k)
     @joined += piece.size
     bounds.push(@joined)
   }
 
-  parallel.parts(edit @ids, bounds, (k, edit place) => place.copy_from(pieces[k]))
+  prove every k in 1..bounds.size { 0 <= bounds[k - 1] <= bounds[k] <= @size } by {
+    next_piece(pieces, k - 1)
+  }
+
+  parallel.parts(edit @ids, bounds, (k, edit place) => {
+    invariant @ids[..bounds[k]] == joined + in_order(pieces[..k])
+
+    proof next_piece(pieces, k)
+    place.copy_from(pieces[k])
+  })
+}
+
+proof fn next_piece(pieces: [List<Id>], k: Int) {
+  require 0 <= k < pieces.size
+
+  claim in_order(pieces[..k + 1]) == in_order(pieces[..k]) + pieces[k]
+  claim in_order(pieces[..k + 1]).size <= in_order(pieces).size
+
+  prove pieces[..k + 1] == pieces[..k] + [pieces[k]] and pieces == pieces[..k + 1] + pieces[k + 1..]
 }

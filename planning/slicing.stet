@@ -2,6 +2,7 @@
 // No identifier is in two slices, so each can be worked out by itself.
 
 import parallel
+import ../merging/model { are_ascending, below, is_ascending, within }
 import ../merging/rules { Id }
 
 // With more samples the slices are more even, but take longer to choose.
@@ -11,34 +12,82 @@ pub type SliceSize = Size where it > 0
 
 pub type Slices {
   pub readonly count: Size,
-  lists: [[Id]],
+  pub readonly lists: [[Id]],
   // For each list, where each slice starts, and then the list's size.
   starts: List<List<Size>>,
+  pub readonly bounds: ProofOnly<List<Id>>,
+}
+  claim @count == @bounds.size + 1 and is_ascending(@bounds) and are_ascending(@lists)
+  claim @starts.size == @lists.size
+  claim every list in 0..@lists.size { are_starts(@starts[list], @lists[list], @bounds) }
+
+// A slice has the identifiers from its own bound up to the next one's. That covers them all.
+pub spec fn bound(bounds: [Id], slice: Int) -> Int {
+  if slice <= 0 { 0 } else if slice <= bounds.size { Int(bounds[slice - 1]) } else { 1 << 64 }
+}
+
+spec fn are_starts(starts: [Size], ids: [Id], bounds: [Id]) -> Bool {
+  starts.size == bounds.size + 2
+    and every slice in 0..starts.size { starts[slice] == below(ids, bound(bounds, slice)) }
 }
 
 // Makes slices of about `slice_size` entries in all. Repeats can make one much larger.
 pub fn Slices.new(lists: [[Id]], slice_size: SliceSize) -> Slices {
+  proved require are_ascending(lists)
+  claim result.lists == lists
+
   bounds = even_bounds(lists, slice_size)
   Slices {
     count: bounds.size + 1,
     lists,
     starts: parallel.map(lists, ids => starts_in(ids, bounds)),
+    bounds: proof_only(bounds),
   }
 }
 
 // Each list's part of a slice.
 pub fn Slices.parts(self, slice: Int) -> List<[Id]> {
+  spec start = bound(@bounds, slice)
+  spec end = bound(@bounds, slice + 1)
+
+  require 0 <= slice < @count
+
+  claim result.size == @lists.size
+  claim every list in 0..result.size { result[list] == within(@lists[list], start, end) }
+
   var parts = List<[Id]>()
   parts.reserve_exact(@lists.size)
-  for list, starts in @starts { parts.push(@lists[list][starts[slice]..starts[slice + 1]]) }
+  for list, starts in @starts {
+    invariant parts.size == list
+      and every k in 0..list { parts[k] == within(@lists[k], start, end) }
+
+    proof model.counts_within(@lists[list], start, end)
+    parts.push(@lists[list][starts[slice]..starts[slice + 1]])
+  }
+
   parts
 }
 
 // How many entries come before each slice, and then how many there are in all.
 pub fn Slices.sizes_before(self) -> List<Int> {
+  claim result.size == @count + 1
+  claim every slice in 0..result.size {
+    result[slice] == model.size_below(@lists, bound(@bounds, slice))
+  }
+
   var sizes = List.filled(@count + 1, 0)
-  for starts in @starts {
-    for slice, start in starts { sizes[slice] += start }
+  for list, starts in @starts {
+    invariant every k in 0..sizes.size {
+      sizes[k] == model.size_below(@lists[..list], bound(@bounds, k))
+    }
+
+    for slice, start in starts {
+      invariant every k in 0..sizes.size {
+        sizes[k] == model.size_below(@lists[..list + Int(k < slice)], bound(@bounds, k))
+      }
+
+      sizes[slice] += start
+    }
   }
 
   sizes
@@ -46,12 +95,20 @@ pub fn Slices.sizes_before(self) -> List<Int> {
 
 // The first identifier of each slice after the first, in order.
 fn even_bounds(lists: [[Id]], slice_size: SliceSize) -> List<Id> {
+  claim is_ascending(result)
+
   // This takes one sample from each stride of the lists, as if they were laid end to end.
   stride = slice_size.ceil_div(samples_per_slice)
-  var samples = List<Id>(), passed = 0
+  var samples = List<Id>(), passed = 0, position = sample_position(0, stride)
   for ids in lists {
-    while sample_position(samples.size, stride) - passed < ids.size {
-      samples.push(ids[sample_position(samples.size, stride) - passed])
+    invariant 0 <= passed <= position < (samples.size + 1) * stride
+
+    while position - passed < ids.size {
+      invariant passed <= position < (samples.size + 1) * stride
+      decreases passed + ids.size - position
+
+      samples.push(ids[position - passed])
+      position = sample_position(samples.size, stride)
     }
 
     passed += ids.size
@@ -60,23 +117,44 @@ fn even_bounds(lists: [[Id]], slice_size: SliceSize) -> List<Id> {
   samples.sort()
   count = passed.ceil_div(slice_size)
   var bounds = List<Id>()
-  for slice in 1..count { bounds.push(samples[slice * samples.size / count]) }
+  for slice in 1..count {
+    invariant is_ascending(bounds)
+    invariant every id in bounds { id <= samples[(slice - 1) * samples.size / count] }
+
+    prove (slice - 1) * samples.size / count <= slice * samples.size / count < samples.size
+    bounds.push(samples[slice * samples.size / count])
+  }
+
+  proof model.distinct_counts(bounds)
   bounds.dedup()
   bounds
 }
 
 // A sample's place in its stride varies, or lists of equal sizes could all be sampled at one end.
-fn sample_position(sample: Size, stride: Size) -> Int {
+fn sample_position(sample: Size, stride: SliceSize) -> Int {
+  claim sample * stride <= result < (sample + 1) * stride
+
   scrambled = u64(sample) *% 0x9E37_79B9_7F4A_7C15
   sample * stride + Int(scrambled.mul_high(u64(stride)))
 }
 
 // Does a binary search for every bound, a level at a time, so that their cache misses overlap.
 fn starts_in(ids: [Id], bounds: [Id]) -> List<Size> {
+  proved require is_ascending(ids)
+  claim are_starts(result, ids, bounds)
+
   var starts = List<Size>.filled(bounds.size + 2, 0), span = ids.size
   while span > 0 {
+    invariant 0 <= span and starts[0] == 0
+    invariant every k in 0..bounds.size { model.is_within(ids, starts[k + 1], span, bounds[k]) }
+
     half = (span + 1) / 2
     for k, bound in bounds {
+      invariant starts[0] == 0
+      invariant every n in 0..bounds.size {
+        model.is_within(ids, starts[n + 1], if n < k { span - half } else { span }, bounds[n])
+      }
+
       starts[k + 1] += half * Int(ids[starts[k + 1] + half - 1] < bound)
     }
 
@@ -84,5 +162,9 @@ fn starts_in(ids: [Id], bounds: [Id]) -> List<Size> {
   }
 
   starts[bounds.size + 1] = ids.size
+  prove every slice in 0..starts.size { starts[slice] == below(ids, bound(bounds, slice)) } by {
+    model.splits_below(ids, bound(bounds, slice))
+  }
+
   starts
 }

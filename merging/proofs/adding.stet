@@ -302,38 +302,14 @@ spec fn is_between(ids: [Id], start: Int, end: Int) -> Bool {
 }
 
 spec fn in_quarter(quarter: Int, ids: [Id]) -> [Id] {
-  end = model.below(ids, (quarter + 1) * (1 << quarter_bits))
-  ids[min(model.below(ids, quarter * (1 << quarter_bits)), end)..end]
+  model.within(ids, quarter * (1 << quarter_bits), (quarter + 1) * (1 << quarter_bits))
 }
-
-spec fn size_below(lists: [[Id]], bound: Int) -> Int { lists.sum(ids => model.below(ids, bound)) }
 
 // `ids` has those entries of the lists that are below the bound, in order.
 spec fn is_sum_below(ids: [Id], lists: [[Id]], bound: Int) -> Bool {
-  is_ascending(ids) and ids.size == size_below(lists, bound) and every x: Id {
+  is_ascending(ids) and ids.size == model.size_below(lists, bound) and every x: Id {
     ids.count_of(x) == if x < bound { model.total_count(lists, x) } else { 0 }
   }
-}
-
-proof fn quarter_counts(quarter: Quarter, ids: [Id]) {
-  require is_ascending(ids)
-
-  spec start = quarter << quarter_bits
-  spec end = (quarter + 1) << quarter_bits
-  spec part = in_quarter(quarter, ids)
-
-  claim is_ascending(part) and is_between(part, start, end)
-  claim part.size == model.below(ids, end) - model.below(ids, start)
-  claim every x: Id {
-    part.count_of(x) == if start <= x < end { ids.count_of(x) } else { 0 }
-  }
-
-  model.splits_below(ids, start)
-  model.splits_below(ids, end)
-  prove model.below(ids, start) <= model.below(ids, end)
-  model.counts_at_split(ids, model.below(ids, end), end)
-  model.counts_at_split(ids[..model.below(ids, end)], model.below(ids, start), start)
-  prove part == ids[..model.below(ids, end)][model.below(ids, start)..]
 }
 
 proof fn next_quarter(lists: [[Id]], parts: [[Id]], quarter: Quarter) {
@@ -345,8 +321,8 @@ proof fn next_quarter(lists: [[Id]], parts: [[Id]], quarter: Quarter) {
   spec end = (quarter + 1) << quarter_bits
 
   claim model.are_ascending(parts) and every ids in parts { is_between(ids, start, end) }
-  claim size_below(lists, start) + model.total_size(parts) == size_below(lists, end)
-  claim size_below(lists, end) <= model.total_size(lists)
+  claim model.size_below(lists, start) + model.total_size(parts) == model.size_below(lists, end)
+  claim model.size_below(lists, end) <= model.total_size(lists)
   claim every x: Id {
     model.total_count(parts, x) == if start <= x < end { model.total_count(lists, x) } else { 0 }
   }
@@ -354,7 +330,7 @@ proof fn next_quarter(lists: [[Id]], parts: [[Id]], quarter: Quarter) {
   if lists.size > 0 {
     last = lists.size - 1
     next_quarter(lists[..last], parts[..last], quarter)
-    quarter_counts(quarter, lists[last])
+    model.counts_within(lists[last], start, end)
     prove lists == lists[..last] + [lists[last]] and parts == parts[..last] + [parts[last]]
   }
 }
@@ -379,7 +355,8 @@ proof fn all_on_one_side(lists: [[Id]], start: Int, end: Int) {
   require model.are_ascending(lists), every ids in lists { is_between(ids, start, end) }
   decreases lists.size
 
-  claim size_below(lists, start) == 0 and size_below(lists, end) == model.total_size(lists)
+  claim model.size_below(lists, start) == 0
+    and model.size_below(lists, end) == model.total_size(lists)
   claim every x: Id { start <= x < end or model.total_count(lists, x) == 0 }
 
   if lists.size > 0 {

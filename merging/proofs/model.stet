@@ -359,3 +359,53 @@ pub proof fn add_in_parts(left: [Id], i: Int, right: [Id], j: Int) {
 pub proof fn sorted_is_ascending(ids: [Id]) {
   claim is_ascending(ids) == every i in 1..ids.size { ids[i - 1] <= ids[i] }
 }
+
+// The entries of a sorted list that are in `start..end`.
+pub spec fn within(ids: [Id], start: Int, end: Int) -> [Id] {
+  ids[min(below(ids, start), below(ids, end))..below(ids, end)]
+}
+
+pub spec fn size_below(lists: [[Id]], bound: Int) -> Int { lists.sum(ids => below(ids, bound)) }
+
+pub proof fn counts_within(ids: [Id], start: Int, end: Int) {
+  require is_ascending(ids), start <= end
+
+  spec part = within(ids, start, end)
+
+  claim is_ascending(part) and every k in 0..part.size { start <= part[k] < end }
+  claim part.size == below(ids, end) - below(ids, start)
+  claim every x: Id {
+    part.count_of(x) == if start <= x < end { ids.count_of(x) } else { 0 }
+  }
+
+  claim within(ids, 0, start) + part == within(ids, 0, end)
+  claim within(ids, 0, 0) == [] and within(ids, 0, 1 << 64) == ids
+
+  splits_below(ids, 0)
+  splits_below(ids, 1 << 64)
+  splits_below(ids, start)
+  splits_below(ids, end)
+  prove below(ids, start) <= below(ids, end)
+  counts_at_split(ids, below(ids, end), end)
+  counts_at_split(ids[..below(ids, end)], below(ids, start), start)
+  prove part == ids[..below(ids, end)][below(ids, start)..]
+}
+
+// Each range of identifiers can be merged by itself.
+pub proof fn merge_within(rule: Rule, left: [Id], right: [Id], start: Int, end: Int) {
+  require is_ascending(left), is_ascending(right), start <= end
+
+  claim within(kept(rule, left, right), start, end)
+    == kept(rule, within(left, start, end), within(right, start, end))
+
+  merge_follows_rule(rule, left, right)
+  counts_within(left, start, end)
+  counts_within(right, start, end)
+  counts_within(kept(rule, left, right), start, end)
+  is_the_merge(
+    rule,
+    within(left, start, end),
+    within(right, start, end),
+    within(kept(rule, left, right), start, end),
+  )
+}
