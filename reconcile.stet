@@ -8,10 +8,12 @@
 pub module
 
 import ./merging/methods
+import ./merging/model
 import ./merging/order
 import ./merging/rules
 import ./planning/answers
 import ./planning/changes
+import ./planning/meaning
 import ./planning/plan
 import ./planning/planner { Named, Term }
 import ./planning/running { usual_slice_size }
@@ -28,6 +30,7 @@ pub type Input = plan.Input
 pub type Source = plan.Source
 pub type Operator = rules.Operator
 pub type Method = methods.Method
+pub type Value = meaning.Value
 
 // The list called `name` was refused, because the entry at `position`, counting from 0, is the
 // first that is smaller than the one before it.
@@ -42,6 +45,28 @@ Unsorted is Shown {
 // A sorted list, or a combination of them. Nothing is merged until it's evaluated. Copies share
 // their lists, so one list can be in any number of expressions.
 pub type Expression { terms: Deque<Term> }
+  claim meaning.is_expression(@terms.items())
+
+// The result and the excess that two-pointer merges would give, if they were done as written.
+pub spec fn Expression.value(self, repeats: Repeats) -> Value {
+  meaning.value(@terms.items(), repeats)
+}
+
+// This expression's value is that of one more two-pointer merge.
+pub spec fn Expression.combines(
+  self,
+  operator: Operator,
+  left: Expression,
+  right: Expression,
+) -> Bool {
+  every repeats: Repeats {
+    @value(repeats) == meaning.of_merge(
+      rules.Rule { operator, repeats },
+      left.value(repeats),
+      right.value(repeats),
+    )
+  }
+}
 
 // Checks that `ids` is in ascending order, with repeats allowed. This is the only time that it's
 // checked, however many requests use it.
@@ -53,7 +78,12 @@ pub fn list(name: Str, take ids: List<Id>) -> Expression fails Unsorted {
       and (old ids)[..position].is_sorted()
   }
 
+  claim if succeeds {
+    every repeats: Repeats { result.value(repeats) == meaning.of_list(repeats, old ids) }
+  }
+
   if order.first_misplaced(ids) is some(position) { fail Unsorted { name, position } }
+  proof model.sorted_is_ascending(ids)
 
   var terms = Deque<Term>()
   terms.push_back(:list(Frozen.of(Named { name, ids })))
@@ -62,22 +92,30 @@ pub fn list(name: Str, take ids: List<Id>) -> Expression fails Unsorted {
 
 // Adds the counts. With repeats as one entry, it's the same as `union`.
 pub fn Expression.plus(take self, take other: Expression) -> Expression {
+  claim result.combines(:sum, old self, old other)
+
   combine(:sum, self, other)
 }
 
 // Subtracts the counts, stopping at zero. What couldn't be subtracted goes in the outcome's
 // `excess`. With repeats as one entry, it removes whatever `other` has, and there's no excess.
 pub fn Expression.minus(take self, take other: Expression) -> Expression {
+  claim result.combines(:difference, old self, old other)
+
   combine(:difference, self, other)
 }
 
 // Keeps the larger count of each identifier.
 pub fn Expression.union(take self, take other: Expression) -> Expression {
+  claim result.combines(:union, old self, old other)
+
   combine(:union, self, other)
 }
 
 // Keeps the smaller count of each identifier.
 pub fn Expression.intersection(take self, take other: Expression) -> Expression {
+  claim result.combines(:intersection, old self, old other)
+
   combine(:intersection, self, other)
 }
 
@@ -107,15 +145,35 @@ internal fn Expression.changes_in_slices(
 }
 
 fn combine(operator: Operator, take left: Expression, take right: Expression) -> Expression {
+  spec all = (old left.terms).items() + (old right.terms).items()
+
+  proved require operator is not :comparison
+  claim result.combines(operator, old left, old right)
+
   // Only the shorter side's terms move, so a long expression is quick to build from either end.
   var terms = take left.terms, after = take right.terms
   if terms.size >= after.size {
-    while after.pop_front() is some(term) { terms.push_back(term) }
+    while after.pop_front() is some(term) {
+      invariant identical(terms.items() + after.items(), all)
+
+      terms.push_back(term)
+    }
   } else {
-    while terms.pop_back() is some(term) { after.push_front(term) }
+    while terms.pop_back() is some(term) {
+      invariant identical(terms.items() + after.items(), all)
+
+      after.push_front(term)
+    }
+
     terms = after
   }
 
   terms.push_back(:operator(operator))
+  proof meaning.expressions_combine(
+    operator,
+    (old left.terms).items(),
+    (old right.terms).items(),
+    terms.items(),
+  )
   Expression { terms }
 }

@@ -2,11 +2,16 @@
 //
 // Operands that can be merged in any order are gathered into a chain, such as `a + b + c` or
 // `a - b - c`. Each choice goes by the lists' sizes, where a result counts as the most that it
-// could be. proved.stet has the laws that make regrouping safe.
+// could be. Whatever it chooses, the jobs are proved to have the result and the excess that
+// meaning.stet gives the request.
+
+part proofs/planner
 
 import ../merging/methods
-import ../merging/rules { Id, Operator, Repeats }
-import ./merger { Merger, Operand }
+import ../merging/model
+import ../merging/rules { Id, Operator, Repeats, Rule }
+import ./meaning { Value }
+import ./merger { Merger, Operand, is_pooling, joined, pooled, pools_in_any_order, pools_join }
 
 pub data Named { name: Text, ids: List<Id> }
 
@@ -23,27 +28,54 @@ const step_cost = 64
 pub fn plan(terms: Deque<Term>, edit names: List<Str>, edit merger: Merger) -> Operand {
   from terms
 
+  spec repeats = old merger.repeats
+  spec value = meaning.value(terms.items(), repeats)
+
+  proved require meaning.is_expression(terms.items()), names.size == merger.lists.size
+
+  claim merger.repeats == repeats and names.size == merger.lists.size
+  claim every operand: Operand {
+    merger.free.count_of(operand) == (old merger.free + [result]).count_of(operand)
+  }
+
+  claim every x: Id { result.count(repeats, x) == value.ids.count_of(x) }
+  claim every x: Id {
+    merger.excess_count(x) == (old merger).excess_count(x) + value.excess.count_of(x)
+  }
+
   var stack = List<Chain>()
-  for term in terms {
+  for position, term in terms {
+    spec values = meaning.values(terms.items()[..position], repeats)
+
+    invariant names.size == merger.lists.size and stand_for(stack, values, merger, old merger)
+
+    proof next_term(terms.items(), position, repeats)
     match term {
       :list(list) => {
+        proof model.weighed_counts(repeats, list.ids)
         names.push(list.name)
         stack.push(:single(merger.give(list.ids)))
       }
       :operator(operator) => {
+        spec chains = stack
+        spec earlier = merger
+        proof last_two_are_free(chains, values, merger, old merger)
         right = pop(edit stack)
         left = pop(edit stack)
-        stack.push(join(as_planned(operator, merger.repeats), left, right, edit merger))
+        chain = join(as_planned(operator, merger.repeats), left, right, edit merger)
+        proof last_two_join(operator, chains, values, chain, merger, earlier, old merger)
+        stack.push(chain)
       }
     }
   }
 
+  proof meaning.values_are_sorted(terms.items(), repeats)
+  prove identical(terms.items()[..terms.size], terms.items())
+  prove identical(stack, [stack[0]]) and meaning.values(terms.items(), repeats) == [value]
   merge_chain(pop(edit stack), edit merger)
 }
 
-fn pop(edit stack: List<Chain>) -> Chain {
-  stack.pop() else panic("the terms are a whole expression, in postfix order")
-}
+inline fn pop(edit stack: List<Chain>) -> Chain { stack.pop() else never }
 
 // With repeats as one entry, sums and unions are the same, so they can share a chain.
 pub fn as_planned(operator: Operator, repeats: Repeats) -> Operator {
@@ -51,6 +83,11 @@ pub fn as_planned(operator: Operator, repeats: Repeats) -> Operator {
 }
 
 fn join(operator: Operator, take left: Chain, take right: Chain, edit merger: Merger) -> Chain {
+  proved require operator is not :comparison, left.is_valid(), right.is_valid()
+  proved require merger.has_free(left.operands() + right.operands())
+
+  claim has_joined(merger, old merger, operator, old left, old right, result)
+
   if operator is :intersection and merger.repeats is :once {
     if narrowed(left, right, edit merger) is some(chain) { return chain }
     if narrowed(right, left, edit merger) is some(chain) { return chain }
@@ -73,6 +110,16 @@ fn join(operator: Operator, take left: Chain, take right: Chain, edit merger: Me
 // Turns `(a - b) & c` into `(a & c) - b` if c is one list that's far shorter than a, so that every
 // step is a search. It isn't for counts, whose excess needs the whole subtraction.
 fn narrowed(wide: Chain, narrow: Chain, edit merger: Merger) -> Chain? {
+  proved require merger.repeats is :once,
+    wide.is_valid(),
+    merger.has_free(wide.operands() + narrow.operands())
+
+  claim if result is some(chain) {
+    has_joined(merger, old merger, :intersection, wide, narrow, chain)
+  } else {
+    identical(merger, old merger)
+  }
+
   :difference(base, subtracted) = wide else return none
   :single(short) = narrow else return none
   if short.size >= base.size or methods.choose(short.size, base.size) is :network { return none }
@@ -86,21 +133,47 @@ fn with_operands(
   take chain: Chain,
   edit merger: Merger,
 ) -> List<Operand> {
+  spec rule = Rule { operator, repeats: old merger.repeats }
+
+  proved require is_pooling(operator), chain.is_valid(), merger.has_free(chain.operands())
+
+  claim result.size > 0 and merger.replaces(old merger, old pool + (old chain).operands(), result)
+  claim every x: Id {
+    pooled(rule, result, x)
+      == joined(rule, pooled(rule, old pool, x), (old chain).count(rule.repeats, x))
+  }
+
+  claim every x: Id {
+    merger.excess_count(x) == (old merger).excess_count(x) + (old chain).excess(rule.repeats, x)
+  }
+
   var all = pool
   match take chain {
     :single(operand) => all.push(operand)
     :pool(inner, operands) => {
-      if inner == operator { return together(all, operands) }
+      if inner == operator {
+        proof {
+          pools_join(rule, all, operands)
+          pools_join(rule, operands, all)
+        }
+
+        return together(all, operands)
+      }
+
       all.push(merger.merge_all(inner, operands))
     }
     :difference(base, subtracted) => all.push(subtract_all(base, subtracted, edit merger))
   }
 
+  proof pools_join(rule, old pool, [all[all.size - 1]])
+  prove identical(all, old pool + [all[all.size - 1]])
   all
 }
 
 // Only the shorter list's operands move, so a long chain is quick to gather from either end.
 fn together(take a: List<Operand>, take b: List<Operand>) -> List<Operand> {
+  claim identical(result, old a + old b) or identical(result, old b + old a)
+
   var longer = a, shorter = b
   if longer.size < shorter.size { swap(edit longer, edit shorter) }
   longer.append(shorter)
@@ -108,6 +181,9 @@ fn together(take a: List<Operand>, take b: List<Operand>) -> List<Operand> {
 }
 
 fn merge_chain(take chain: Chain, edit merger: Merger) -> Operand {
+  proved require chain.is_valid(), merger.has_free(chain.operands())
+  claim has_merged(merger, old merger, old chain, result)
+
   match take chain {
     :single(operand) => operand
     :pool(operator, operands) => merger.merge_all(operator, operands)
@@ -123,19 +199,38 @@ fn subtract_all(
   take subtracted: List<Operand>,
   edit merger: Merger,
 ) -> Operand {
-  if subtracted is [only] { return merger.merge(:difference, base, only) }
+  spec repeats = old merger.repeats
+  spec sum = Rule { operator: as_planned(:sum, repeats), repeats }
 
-  pooled = merger.merge_shortest(
-    as_planned(:sum, merger.repeats),
-    subtracted,
-    (shorter, longer) => {
-      // The pass that's saved would only be over what the longer list leaves of the base.
-      shorter + longer < min(base.size, base.size - longer + step_cost)
-    },
-  )
+  proved require subtracted.size > 0, merger.has_free([base] + subtracted)
+  claim has_merged(merger, old merger, :difference(old base, old subtracted), result)
 
+  if subtracted is [only] {
+    proof pools_join(sum, [], subtracted)
+    prove identical(subtracted, [only])
+    return merger.merge(:difference, base, only)
+  }
+
+  pools = merger.merge_shortest(as_planned(:sum, merger.repeats), subtracted, (shorter, longer) => {
+    // The pass that's saved would only be over what the longer list leaves of the base.
+    shorter + longer < min(base.size, base.size - longer + step_cost)
+  })
+
+  spec unsorted = pools
+  longest_first = pools.sorted_by(operand => -operand.size)
+  proof pools_in_any_order(sum, longest_first, unsorted)
   var remainder = base
-  for operand in take pooled.sorted_by(operand => -operand.size) {
+  for k, operand in longest_first {
+    spec done = Chain.difference(base, longest_first[..k])
+
+    invariant merger.replaces(old merger, [base] + old subtracted, [remainder] + longest_first[k..])
+    invariant every x: Id { remainder.count(repeats, x) == done.count(repeats, x) }
+    invariant every x: Id {
+      merger.excess_count(x) == (old merger).excess_count(x) + done.excess(repeats, x)
+    }
+
+    prove identical(longest_first[..k + 1][..k], longest_first[..k])
+    prove identical(longest_first[k..], [operand] + longest_first[k + 1..])
     remainder = merger.merge(:difference, remainder, operand)
   }
 

@@ -1,0 +1,98 @@
+// Lemmas about terms in postfix order.
+
+part of meaning
+
+pub spec fn Value.is_sorted(self) -> Bool { is_ascending(@ids) and is_ascending(@excess) }
+
+pub proof fn counts_of_merge(rule: Rule, left: Value, right: Value) {
+  require left.is_sorted(), right.is_sorted()
+
+  spec merged = of_merge(rule, left, right)
+
+  claim merged.is_sorted()
+  claim every x: Id {
+    merged.ids.count_of(x) == model.kept_count(rule, left.ids.count_of(x), right.ids.count_of(x))
+  }
+
+  claim every x: Id {
+    merged.excess.count_of(x)
+      == left.excess.count_of(x)
+        + right.excess.count_of(x)
+        + model.excess_count(rule, left.ids.count_of(x), right.ids.count_of(x))
+  }
+
+  model.merge_follows_rule(rule, left.ids, right.ids)
+  model.merge_follows_rule(rule, right.ids, left.ids)
+  model.sum_has_all(left.excess, right.excess)
+  model.sum_has_all(sum_of(left.excess, right.excess), model.excess(rule, left.ids, right.ids))
+}
+
+pub proof fn values_are_sorted(terms: [Term], repeats: Repeats) {
+  require is_postfix(terms)
+  decreases terms.size
+
+  claim values(terms, repeats).size == depth(terms)
+  claim every made in values(terms, repeats) { made.is_sorted() }
+  claim if repeats is :once {
+    every made in values(terms, repeats) {
+      made.excess == [] and every x: Id { made.ids.count_of(x) <= 1 }
+    }
+  }
+
+  if terms.last() is some(last) {
+    values_are_sorted(terms[..terms.size - 1], repeats)
+    prove identical(terms, terms[..terms.size - 1] + [last])
+    before = values(terms[..terms.size - 1], repeats)
+    if last is :list(list) { model.weighed_counts(repeats, list.ids) }
+    if last is :operator(operator) {
+      counts_of_merge(Rule { operator, repeats }, before[before.size - 2], before[before.size - 1])
+      model.sum_has_all([], [])
+    }
+  }
+}
+
+pub proof fn prefix_is_postfix(terms: [Term], size: Int) {
+  require is_postfix(terms), 0 <= size <= terms.size
+  decreases terms.size
+
+  claim is_postfix(terms[..size])
+
+  if size < terms.size {
+    prefix_is_postfix(terms[..terms.size - 1], size)
+    prove identical(terms[..terms.size - 1][..size], terms[..size])
+  }
+}
+
+proof fn terms_join(a: [Term], b: [Term], repeats: Repeats) {
+  require is_postfix(a), is_postfix(b)
+  decreases b.size
+
+  claim is_postfix(a + b) and values(a + b, repeats) == values(a, repeats) + values(b, repeats)
+
+  values_are_sorted(a, repeats)
+  if b.size > 0 {
+    terms_join(a, b[..b.size - 1], repeats)
+    values_are_sorted(b[..b.size - 1], repeats)
+    prove identical((a + b)[..a.size + b.size - 1], a + b[..b.size - 1])
+  } else {
+    prove identical(a + b, a)
+  }
+}
+
+pub proof fn expressions_combine(operator: Operator, a: [Term], b: [Term], terms: [Term]) {
+  require is_expression(a), is_expression(b), operator is not :comparison
+  require identical(terms, a + b + [Term.operator(operator)])
+
+  claim is_expression(terms)
+  claim every repeats: Repeats {
+    value(terms, repeats)
+      == of_merge(Rule { operator, repeats }, value(a, repeats), value(b, repeats))
+  } by {
+    terms_join(a, b, repeats)
+    values_are_sorted(a, repeats)
+    values_are_sorted(b, repeats)
+  }
+
+  terms_join(a, b, :counts)
+  prove identical(terms[..terms.size - 1], a + b)
+}
