@@ -11,7 +11,7 @@ import ../merging/rules { Id, Merged, Repeats, Rule }
 import ./gathering { Gathering }
 import ./merger { Job, Merger, Operand }
 import ./slicing { SliceSize, Slices }
-import ./sums { Role, Tree }
+import ./sums { Roles, Tree }
 
 // A slice of this many entries, and what's made from it, fit in a core's own cache.
 pub const usual_slice_size = 1 << 17
@@ -40,17 +40,17 @@ pub fn Report.method(self) -> Method {
 type Total { size: Size = 0, excess: Gathering, network_lead: Int = 0 }
 
 // A request's jobs, ready to be run on any slice.
-type Program { repeats: Repeats, jobs: [Job], roles: List<Role> }
+type Program { repeats: Repeats, jobs: [Job], roles: Roles }
 
 pub fn run(merger: Merger, slice_size: SliceSize) -> List<Report> {
   require merger.jobs.size > 0
 
-  program = Program { repeats: merger.repeats, jobs: merger.jobs, roles: sums.roles(merger.jobs) }
+  program = Program { repeats: merger.repeats, jobs: merger.jobs, roles: sums.roles(merger) }
   scaled_size = max(slice_size, slice_size * merger.lists.size / lists_per_usual_slice)
   if merger.lists.sum(ids => ids.size) <= scaled_size { return program.run_slice(merger.lists) }
 
   slices = Slices(merger.lists, scaled_size)
-  match program.roles[program.roles.size - 1] {
+  match program.roles.of_jobs[program.jobs.size - 1] {
     :root(tree) => program.add_slices(tree, slices)
     :alone | :branch => program.gather_slices(slices)
   }
@@ -118,7 +118,7 @@ fn Program.run_jobs(self, lists: [[Id]], count: Size) -> List<Report> {
   var reports = List<Report>()
   reports.reserve_exact(count)
   for position, job in @jobs[..count] {
-    report = match @roles[position] {
+    report = match @roles.of_jobs[position] {
       :alone => @merge(job, lists, edit reports)
       :branch => sum_report(size_of(job, lists, reports), :network, [])
       :root(tree) => {

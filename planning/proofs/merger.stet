@@ -292,3 +292,13 @@ pub proof fn pools_in_any_order(rule: Rule, a: [Operand], b: [Operand]) {
     }
   }
 }
+
+// A result's user comes after it, and is the only job that uses it.
+pub proof fn users_are_later(repeats: Repeats, lists: [[Id]], jobs: [Job]) {
+  require are_jobs(repeats, lists, jobs)
+
+  claim every k in 0..jobs.size { k < user(jobs, k) <= jobs.size }
+  claim every k in 0..jobs.size {
+    every j in 0..jobs.size { jobs[j].uses_result(k) == (user(jobs, k) == j) }
+  }
+}
