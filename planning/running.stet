@@ -4,13 +4,19 @@
 // what one job makes is still in the cache for the job that uses it, and cores can share the
 // slices.
 
+part proofs/running
+
 import parallel
 import ../merging/adding
 import ../merging/methods { Method }
+import ../merging/model
 import ../merging/rules { Id, Merged, Repeats, Rule }
 import ./gathering { Gathering }
-import ./merger { Job, Merger, Operand }
-import ./slicing { SliceSize, Slices }
+import ./merger {
+  Job, Merger, Operand, are_jobs, has_entries_below, has_every_entry, is_one_sum, user,
+  users_are_later,
+}
+import ./slicing { SliceSize, Slices, bound }
 import ./sums { Roles, Tree }
 
 // A slice of this many entries, and what's made from it, fit in a core's own cache.
@@ -36,22 +42,48 @@ pub fn Report.method(self) -> Method {
   if @network_lead > 0 { :network } else { :skipping }
 }
 
+// Each job's report has the size and the excess of its two-pointer merge, and the last its result.
+pub spec fn are_reports(reports: [Report], repeats: Repeats, jobs: [Job]) -> Bool {
+  reports.size == jobs.size > 0
+    and reports[jobs.size - 1].ids == jobs[jobs.size - 1].ids(repeats)
+    and every j, job in jobs {
+      reports[j].size == job.ids(repeats).size and reports[j].excess == job.excess(repeats)
+    }
+}
+
 // A job's reports on the slices so far.
 type Total { size: Size = 0, excess: Gathering, network_lead: Int = 0 }
 
-// A request's jobs, ready to be run on any slice.
-type Program { repeats: Repeats, jobs: [Job], roles: Roles }
+// A request's jobs, ready to be run on any slice of the `given` lists.
+type Program { repeats: Repeats, jobs: [Job], roles: Roles, given: ProofOnly<List<List<Id>>> }
+  claim @jobs.size > 0 and model.are_ascending(@given) and are_jobs(@repeats, @given, @jobs)
+  claim @roles.suit(@repeats, @given, @jobs)
 
 pub fn run(merger: Merger, slice_size: SliceSize) -> List<Report> {
   require merger.jobs.size > 0
+  proved require merger.free.size == 1
 
-  program = Program { repeats: merger.repeats, jobs: merger.jobs, roles: sums.roles(merger) }
+  claim are_reports(result, merger.repeats, merger.jobs)
+
+  program = Program {
+    repeats: merger.repeats,
+    jobs: merger.jobs,
+    roles: sums.roles(merger),
+    given: proof_only(merger.lists),
+  }
+
   scaled_size = max(slice_size, slice_size * merger.lists.size / lists_per_usual_slice)
-  if merger.lists.sum(ids => ids.size) <= scaled_size { return program.run_slice(merger.lists) }
+  if merger.lists.sum(ids => ids.size) <= scaled_size {
+    proof all_is_within(program)
+    return program.run_slice(merger.lists, proof_only(everything()))
+  }
 
   slices = Slices(merger.lists, scaled_size)
   match program.roles.of_jobs[program.jobs.size - 1] {
-    :root(tree) => program.add_slices(tree, slices)
+    :root(tree) => {
+      proof is_one_sum(merger)
+      program.add_slices(tree, slices)
+    }
     :alone | :branch => program.gather_slices(slices)
   }
 }
@@ -59,43 +91,83 @@ pub fn run(merger: Merger, slice_size: SliceSize) -> List<Report> {
 // If the last job has a tree, the whole request is a sum. Then every size and method is known, and
 // each slice can write straight to its place in the answer.
 fn Program.add_slices(self, tree: Tree, slices: Slices) -> List<Report> {
+  spec last = @jobs.size - 1
+  spec sum = @jobs[last].ids(@repeats)
+
+  proved require slices.lists == @given, identical(@roles.of_jobs[last], :root(tree))
+  proved require every job in @jobs { job.is_exact }, has_every_entry(sum, @given)
+
+  claim are_reports(result, @repeats, @jobs)
+
   bounds = slices.sizes_before()
+  proof bounds_are_positions(self, slices, bounds)
   var ids = List.filled(bounds[slices.count], Id(0))
   parallel.parts(edit ids, bounds, (slice, edit place) => {
-    lists = slices.parts(slice)
-    reports = @run_jobs(lists, @jobs.size - 1)
-    adding.add(tree.nodes, tree.leaves.map(leaf => ids_of(leaf, lists, reports)), edit place)
+    invariant ids[..bounds[slice]] == sum[..bounds[slice]]
+
+    @add_slice(tree, slices, slice, edit place)
   })
 
+  prove every job in @jobs { job.ids(@repeats).size == job.left.size + job.right.size } by {
+    model.sum_has_all(job.left.ids, job.right.ids)
+  }
+
   var reports = @jobs.map(job => {
-    method = job.planned_method() else panic("a sum's sizes are only exact if its parts' are")
-    sum_report(job.left.size + job.right.size, method, [])
+    sum_report(job.left.size + job.right.size, methods.choose(job.left.size, job.right.size), [])
   })
 
   reports[reports.size - 1].ids = ids
   reports
 }
 
+fn Program.add_slice(self, tree: Tree, slices: Slices, slice: Int, edit out: [Id]) {
+  spec last = @jobs.size - 1
+  spec range = range_of(slices, slice)
+
+  require 0 <= slice < slices.count
+  proved require slices.lists == @given, identical(@roles.of_jobs[last], :root(tree))
+  proved require out.size == range.of(@jobs[last].ids(@repeats)).size
+
+  claim out == range.of(@jobs[last].ids(@repeats))
+
+  lists = slices.parts(slice)
+  reports = @run_jobs(lists, @jobs.size - 1, proof_only(range))
+  @add(tree, lists, reports, edit out, proof_only(range))
+}
+
 fn Program.gather_slices(self, slices: Slices) -> List<Report> {
+  proved require slices.lists == @given
+  claim are_reports(result, @repeats, @jobs)
+
+  proof all_is_within(self)
   var answer = Gathering(), totals = @jobs.map(_ => Total { excess: Gathering() })
   for first in 0..slices.count by slices_per_round {
+    invariant @has_gathered(answer, totals, bound(slices.bounds, first))
+
     end = min(first + slices_per_round, slices.count)
-    var round = parallel.filled_by(end - first, k => @run_slice(slices.parts(first + k)))
-    for edit reports in round {
-      answer.add(reports[reports.size - 1].ids.take())
-      for job, edit report in reports {
-        totals[job].size += report.size
-        totals[job].excess.add(report.excess.take())
-        totals[job].network_lead += report.network_lead
-      }
+    round = parallel.filled_by(end - first, k => @run_one_of(slices, first + k))
+    for k, reports in take round {
+      invariant @has_gathered(answer, totals, bound(slices.bounds, first + k))
+
+      @gather(reports, edit answer, edit totals, proof_only(range_of(slices, first + k)))
     }
 
     answer.catch_up(end, slices.count)
-    for edit total in totals { total.excess.catch_up(end, slices.count) }
+    for job, edit total in totals {
+      invariant @has_gathered(answer, totals, bound(slices.bounds, end))
+
+      total.excess.catch_up(end, slices.count)
+    }
+
+    prove @has_gathered(answer, totals, bound(slices.bounds, first + slices_per_round))
   }
 
+  prove @has_gathered(answer, totals, 1 << 64)
   var reports = List<Report>()
-  for total in take totals {
+  for job, total in take totals {
+    invariant reports.size == job
+      and every k in 0..job { reports[k].is_of(@jobs[k], @repeats, everything()) }
+
     Total { size, excess, network_lead } = take total
     reports.push(Report { ids: [], size, excess: excess.finish(), network_lead })
   }
@@ -104,9 +176,57 @@ fn Program.gather_slices(self, slices: Slices) -> List<Report> {
   reports
 }
 
+// Adds a slice's reports to those of the slices before it.
+fn Program.gather(
+  self,
+  take reports: List<Report>,
+  edit answer: Gathering,
+  edit totals: [Total],
+  range: ProofOnly<Range>,
+) {
+  proved require @has_run(reports, range), @has_gathered(answer, totals, range.start)
+
+  claim @has_gathered(answer, totals, range.end)
+  claim every job in 0..totals.size {
+    totals[job].network_lead == (old totals)[job].network_lead + (old reports)[job].network_lead
+  }
+
+  proof slice_follows(self, range)
+  var slice = reports
+  answer.add(slice[slice.size - 1].ids.take())
+  spec ran = slice
+  for job, edit report in slice {
+    invariant every k in job..slice.size {
+      identical(slice[k], ran[k]) and identical(totals[k], (old totals)[k])
+    }
+
+    invariant every k in 0..job {
+      totals[k].is_of(@jobs[k], @repeats, range.end)
+        and totals[k].network_lead == (old totals)[k].network_lead + ran[k].network_lead
+    }
+
+    totals[job].size += report.size
+    totals[job].excess.add(report.excess.take())
+    totals[job].network_lead += report.network_lead
+  }
+}
+
+fn Program.run_one_of(self, slices: Slices, slice: Int) -> List<Report> {
+  require 0 <= slice < slices.count
+  proved require slices.lists == @given
+
+  claim @has_run(result, range_of(slices, slice))
+
+  @run_slice(slices.parts(slice), proof_only(range_of(slices, slice)))
+}
+
 // `lists` has the slice's part of each of the merger's lists.
-fn Program.run_slice(self, lists: [[Id]]) -> List<Report> {
-  var reports = @run_jobs(lists, @jobs.size)
+fn Program.run_slice(self, lists: [[Id]], range: ProofOnly<Range>) -> List<Report> {
+  proved require @has_parts(lists, range)
+  claim @has_run(result, range)
+
+  proof users_are_later(@repeats, @given, @jobs)
+  var reports = @run_jobs(lists, @jobs.size, range)
 
   // Otherwise a caller who keeps the few entries left of two long lists keeps all that room too.
   edit last = reports[reports.size - 1]
@@ -114,34 +234,96 @@ fn Program.run_slice(self, lists: [[Id]]) -> List<Report> {
   reports
 }
 
-fn Program.run_jobs(self, lists: [[Id]], count: Size) -> List<Report> {
+fn Program.run_jobs(self, lists: [[Id]], count: Size, range: ProofOnly<Range>) -> List<Report> {
+  require count <= @jobs.size
+  proved require @has_parts(lists, range)
+
+  claim result.size == count and @are_ready(result, range, count)
+
   var reports = List<Report>()
   reports.reserve_exact(count)
   for position, job in @jobs[..count] {
+    invariant reports.size == position and @are_ready(reports, range, position)
+
+    proof job_within(self, position, range)
     report = match @roles.of_jobs[position] {
-      :alone => @merge(job, lists, edit reports)
+      :alone => @merge(job, lists, edit reports, range)
       :branch => sum_report(size_of(job, lists, reports), :network, [])
       :root(tree) => {
         var ids = List.filled(size_of(job, lists, reports), Id(0))
-        adding.add(tree.nodes, tree.leaves.map(leaf => ids_of(leaf, lists, reports)), edit ids)
-        for leaf in tree.leaves { release(leaf, edit reports) }
+        @add(tree, lists, reports, edit ids, range)
+        for leaf in tree.leaves {
+          invariant @are_ready(reports, range, position + 1)
+
+          release(leaf, edit reports)
+        }
+
         sum_report(ids.size, :network, ids)
       }
     }
 
+    prove @are_ready(reports, range, position + 1) and report.is_of(job, @repeats, range)
     reports.push(report)
   }
 
   reports
 }
 
-fn Program.merge(self, job: Job, lists: [[Id]], edit reports: [Report]) -> Report {
+// Does the next job, which is the root of `tree`.
+fn Program.add(
+  self,
+  tree: Tree,
+  lists: [[Id]],
+  reports: [Report],
+  edit out: [Id],
+  range: ProofOnly<Range>,
+) {
+  spec position = reports.size
+  spec sum = range.of(@jobs[position].ids(@repeats))
+
+  proved require position < @jobs.size, identical(@roles.of_jobs[position], :root(tree))
+  proved require @has_parts(lists, range),
+    @are_ready(reports, range, position),
+    out.size == sum.size
+
+  claim out == sum
+
+  leaves = tree.leaves.map(leaf => ids_of(leaf, lists, reports))
+  prove every k in 0..leaves.size { leaves[k] == range.of(tree.leaves[k].ids) }
+  proof leaves_add_up(self, position, tree, leaves, range)
+  adding.add(tree.nodes, leaves, edit out)
+  proof model.same_counts_are_equal(out, sum)
+}
+
+fn Program.merge(
+  self,
+  job: Job,
+  lists: [[Id]],
+  edit reports: [Report],
+  range: ProofOnly<Range>,
+) -> Report {
+  spec position = old reports.size
+
+  proved require position < @jobs.size,
+    identical(job, @jobs[position]),
+    @roles.of_jobs[position] is :alone
+  proved require @has_parts(lists, range), @are_ready(reports, range, position)
+
+  claim result.is_of(job, @repeats, range) and result.ids == range.of(job.ids(@repeats))
+  claim @are_ready(reports, range, position + 1)
+
   // The report counts all the entries for the method that was used.
   claim any methods.merge(used, _, a, b) returned _ {
     result.network_lead == if used is :network { a.size + b.size } else { -a.size - b.size }
   }
 
+  proof {
+    job_within(self, position, range)
+    users_are_later(@repeats, @given, @jobs)
+  }
+
   (left, right) = (ids_of(job.left, lists, reports), ids_of(job.right, lists, reports))
+  prove left == range.of(job.left.ids) and right == range.of(job.right.ids)
   method = job.planned_method() else methods.choose(left.size, right.size)
   network_lead = lead(left.size + right.size, method)
   Merged { ids, excess } =

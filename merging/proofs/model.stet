@@ -409,3 +409,25 @@ pub proof fn merge_within(rule: Rule, left: [Id], right: [Id], start: Int, end: 
     within(kept(rule, left, right), start, end),
   )
 }
+
+pub proof fn size_of_sum(ids: [Id], lists: [[Id]]) {
+  require is_sum(ids, lists)
+
+  claim ids.size == total_size(lists)
+
+  end_to_end(lists)
+  prove is_permutation(ids, lists.flat_map(list => list))
+}
+
+proof fn end_to_end(lists: [[Id]]) {
+  decreases lists.size
+
+  spec all = lists.flat_map(list => list)
+
+  claim all.size == total_size(lists) and every x: Id { all.count_of(x) == total_count(lists, x) }
+
+  if lists.size > 0 {
+    end_to_end(lists[..lists.size - 1])
+    prove lists == lists[..lists.size - 1] + [lists[lists.size - 1]]
+  }
+}

@@ -302,3 +302,65 @@ pub proof fn users_are_later(repeats: Repeats, lists: [[Id]], jobs: [Job]) {
     every j in 0..jobs.size { jobs[j].uses_result(k) == (user(jobs, k) == j) }
   }
 }
+
+// With one operand left, that's the last job's result, and every other result has been used.
+pub proof fn is_finished(merger: Merger) {
+  require merger.free.size == 1
+
+  spec jobs = merger.jobs
+
+  claim if jobs.size == 0 {
+    merger.lists == [merger.free[0].ids]
+  } else {
+    merger.free[0].ids == jobs[jobs.size - 1].ids(merger.repeats)
+      and every k in 0..jobs.size - 1 { user(jobs, k) < jobs.size }
+  }
+
+  users_are_later(merger.repeats, merger.lists, jobs)
+  prove if jobs.size > 0 { merger.free[0].is_result(jobs.size - 1) }
+}
+
+pub spec fn has_every_entry(sum: [Id], lists: [[Id]]) -> Bool {
+  every bound: Bound {
+    model.below(sum, bound.value) == model.size_below(lists, bound.value)
+  }
+}
+
+pub proof fn has_entries_below(sum: [Id], lists: [[Id]], bound: Int) {
+  require has_every_entry(sum, lists)
+
+  claim model.below(sum, bound) == model.size_below(lists, bound)
+
+  prove model.below(sum, Bound { value: bound }.value)
+    == model.size_below(lists, Bound { value: bound }.value)
+}
+
+// If the last job's sizes are exact, the request is the sum of all its lists.
+pub proof fn is_one_sum(merger: Merger) {
+  spec jobs = merger.jobs
+
+  require merger.free.size == 1, jobs.size > 0, jobs[jobs.size - 1].is_exact
+
+  claim every job in jobs { job.is_exact }
+  claim has_every_entry(jobs[jobs.size - 1].ids(merger.repeats), merger.lists)
+
+  is_finished(merger)
+  exact_from(merger, 0)
+  prove identical(merger.free, [merger.free[0]])
+}
+
+proof fn exact_from(merger: Merger, first: Int) {
+  spec jobs = merger.jobs
+
+  require merger.free.size == 1, 0 <= first < jobs.size, jobs[jobs.size - 1].is_exact
+  decreases jobs.size - first
+
+  claim every k in first..jobs.size { jobs[k].is_exact }
+
+  if first < jobs.size - 1 {
+    exact_from(merger, first + 1)
+    is_finished(merger)
+    users_are_later(merger.repeats, merger.lists, jobs)
+    prove jobs[user(jobs, first)].uses_result(first)
+  }
+}

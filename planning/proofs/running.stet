@@ -1,0 +1,188 @@
+// Why a job's slices make up its whole result.
+
+part of running
+
+// The identifiers of a slice.
+spec data Range { start: Int, end: Int }
+
+spec fn Range.of(self, ids: [Id]) -> [Id] { model.within(ids, @start, @end) }
+
+spec fn everything() -> Range { Range { start: 0, end: 1 << 64 } }
+
+spec fn range_of(slices: Slices, slice: Int) -> Range {
+  Range { start: bound(slices.bounds, slice), end: bound(slices.bounds, slice + 1) }
+}
+
+spec fn Program.has_parts(self, lists: [[Id]], range: Range) -> Bool {
+  range.start <= range.end
+    and lists.size == @given.size
+    and every k in 0..lists.size { lists[k] == range.of(@given[k]) }
+}
+
+spec fn Report.is_of(self, job: Job, repeats: Repeats, range: Range) -> Bool {
+  @size == range.of(job.ids(repeats)).size and @excess == range.of(job.excess(repeats))
+}
+
+// The reports are right, and still have the results that the jobs from `next` on will read.
+spec fn Program.are_ready(self, reports: [Report], range: Range, next: Int) -> Bool {
+  reports.size <= @jobs.size and every k in 0..reports.size {
+    reports[k].is_of(@jobs[k], @repeats, range)
+      and (@roles.of_jobs[k] is :branch
+        or sums.reader(@jobs, @roles.doers, k) < next
+        or reports[k].ids == range.of(@jobs[k].ids(@repeats)))
+  }
+}
+
+spec fn Program.has_run(self, reports: [Report], range: Range) -> Bool {
+  last = @jobs.size - 1
+  range.start <= range.end
+    and reports.size == @jobs.size
+    and reports[last].ids == range.of(@jobs[last].ids(@repeats))
+    and every k in 0..reports.size { reports[k].is_of(@jobs[k], @repeats, range) }
+}
+
+spec fn Total.is_of(self, job: Job, repeats: Repeats, end: Int) -> Bool {
+  @size == model.within(job.ids(repeats), 0, end).size
+    and @excess.entries() == model.within(job.excess(repeats), 0, end)
+}
+
+// All that's below `end` has been gathered.
+spec fn Program.has_gathered(self, answer: Gathering, totals: [Total], end: Int) -> Bool {
+  totals.size == @jobs.size
+    and answer.entries() == model.within(@jobs[@jobs.size - 1].ids(@repeats), 0, end)
+    and every k in 0..totals.size { totals[k].is_of(@jobs[k], @repeats, end) }
+}
+
+proof fn results_are_sorted(program: Program) {
+  claim every job in program.jobs {
+    model.is_ascending(job.ids(program.repeats)) and model.is_ascending(job.excess(program.repeats))
+  } by {
+    model.merge_follows_rule(job.rule(program.repeats), job.left.ids, job.right.ids)
+    model.merge_follows_rule(job.rule(program.repeats), job.right.ids, job.left.ids)
+  }
+}
+
+proof fn all_is_within(program: Program) {
+  spec repeats = program.repeats
+
+  claim every ids in program.given { everything().of(ids) == ids } by {
+    model.counts_within(ids, 0, 0)
+  }
+
+  claim every job in program.jobs {
+    everything().of(job.ids(repeats)) == job.ids(repeats)
+      and everything().of(job.excess(repeats)) == job.excess(repeats)
+      and model.within(job.ids(repeats), 0, 0) == []
+      and model.within(job.excess(repeats), 0, 0) == []
+  } by {
+    results_are_sorted(program)
+    model.counts_within(job.ids(repeats), 0, 0)
+    model.counts_within(job.excess(repeats), 0, 0)
+  }
+}
+
+proof fn slice_follows(program: Program, range: Range) {
+  require range.start <= range.end
+
+  spec repeats = program.repeats
+
+  claim every job in program.jobs {
+    model.within(job.ids(repeats), 0, range.start) + range.of(job.ids(repeats))
+        == model.within(job.ids(repeats), 0, range.end)
+      and model.within(job.excess(repeats), 0, range.start) + range.of(job.excess(repeats))
+        == model.within(job.excess(repeats), 0, range.end)
+  } by {
+    results_are_sorted(program)
+    model.counts_within(job.ids(repeats), range.start, range.end)
+    model.counts_within(job.excess(repeats), range.start, range.end)
+  }
+}
+
+proof fn job_within(program: Program, position: Int, range: Range) {
+  require 0 <= position < program.jobs.size, range.start <= range.end
+
+  spec job = program.jobs[position]
+  spec rule = job.rule(program.repeats)
+  spec left = range.of(job.left.ids)
+  spec right = range.of(job.right.ids)
+
+  claim model.is_ascending(left) and model.is_ascending(right)
+  claim range.of(job.ids(program.repeats)) == model.kept(rule, left, right)
+  claim range.of(job.excess(program.repeats)) == model.excess(rule, left, right)
+  claim if job.is_exact { model.kept(rule, left, right).size == left.size + right.size }
+
+  model.counts_within(job.left.ids, range.start, range.end)
+  model.counts_within(job.right.ids, range.start, range.end)
+  model.merge_within(rule, job.left.ids, job.right.ids, range.start, range.end)
+  model.merge_within(rule, job.right.ids, job.left.ids, range.start, range.end)
+  model.sum_has_all(left, right)
+}
+
+proof fn leaves_add_up(program: Program, position: Int, tree: Tree, parts: [[Id]], range: Range) {
+  require tree.adds_up(program.repeats, program.given, program.jobs, program.roles.doers, position),
+    range.start <= range.end
+  require parts.size == tree.leaves.size,
+    every k in 0..parts.size { parts[k] == range.of(tree.leaves[k].ids) }
+
+  spec sum = program.jobs[position].ids(program.repeats)
+
+  claim model.are_ascending(parts)
+    and model.is_sum(range.of(sum), parts)
+    and range.of(sum).size == model.total_size(parts)
+
+  results_are_sorted(program)
+  model.counts_within(sum, range.start, range.end)
+  leaves_within(tree.leaves, parts, range)
+  model.size_of_sum(range.of(sum), parts)
+}
+
+proof fn leaves_within(leaves: [Operand], parts: [[Id]], range: Range) {
+  require range.start <= range.end, parts.size == leaves.size
+  require every k in 0..parts.size {
+    model.is_ascending(leaves[k].ids) and parts[k] == range.of(leaves[k].ids)
+  }
+
+  decreases parts.size
+
+  claim model.are_ascending(parts)
+  claim every x: Id {
+    model.total_count(parts, x)
+      == if range.start <= x < range.end { leaves.sum(leaf => leaf.ids.count_of(x)) } else { 0 }
+  }
+
+  if parts.size > 0 {
+    last = parts.size - 1
+    leaves_within(leaves[..last], parts[..last], range)
+    model.counts_within(leaves[last].ids, range.start, range.end)
+    prove identical(leaves, leaves[..last] + [leaves[last]])
+      and parts == parts[..last] + [parts[last]]
+  }
+}
+
+// In a sum of all the lists, a slice's place is after all the entries of the slices before it.
+proof fn bounds_are_positions(program: Program, slices: Slices, bounds: [Int]) {
+  spec sum = program.jobs[program.jobs.size - 1].ids(program.repeats)
+
+  require has_every_entry(sum, slices.lists), bounds.size == slices.count + 1
+  require every slice in 0..bounds.size {
+    bounds[slice] == model.size_below(slices.lists, bound(slices.bounds, slice))
+  }
+
+  claim bounds[0] == 0 and bounds[slices.count] == sum.size
+  claim every slice in 1..bounds.size {
+    0 <= bounds[slice - 1] <= bounds[slice] <= sum.size
+      and range_of(slices, slice - 1).of(sum) == sum[bounds[slice - 1]..bounds[slice]]
+  } by {
+    model.counts_within(sum, bound(slices.bounds, slice - 1), bound(slices.bounds, slice))
+  }
+
+  results_are_sorted(program)
+  prove every slice in 0..bounds.size {
+    bounds[slice] == model.below(sum, bound(slices.bounds, slice))
+  } by {
+    has_entries_below(sum, slices.lists, bound(slices.bounds, slice))
+  }
+
+  model.splits_below(sum, 0)
+  model.splits_below(sum, 1 << 64)
+}
