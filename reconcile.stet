@@ -121,17 +121,23 @@ pub fn Expression.intersection(take self, take other: Expression) -> Expression 
 
 // Returns the resulting list, any excess, and the plan that was used.
 pub fn Expression.evaluate(self, repeats: Repeats) -> Outcome {
+  claim result.ids == @value(repeats).ids and result.excess == @value(repeats).excess
+
   @evaluate_in_slices(repeats, usual_slice_size)
 }
 
 // Returns how each identifier's count differs in `after`. With repeats as one entry, an identifier
 // that appeared changes by 1, and one that went by -1.
 pub fn Expression.changes_to(self, after: Expression, repeats: Repeats) -> Comparison {
+  claim result.compares(@value(repeats), after.value(repeats))
+
   @changes_in_slices(after, repeats, usual_slice_size)
 }
 
 // These two let tests slice short lists.
 internal fn Expression.evaluate_in_slices(self, repeats: Repeats, size: SliceSize) -> Outcome {
+  claim result.ids == @value(repeats).ids and result.excess == @value(repeats).excess
+
   answers.evaluate(@terms, repeats, size)
 }
 
@@ -141,6 +147,8 @@ internal fn Expression.changes_in_slices(
   repeats: Repeats,
   size: SliceSize,
 ) -> Comparison {
+  claim result.compares(@value(repeats), after.value(repeats))
+
   answers.compare(@terms, after.terms, repeats, size)
 }
 

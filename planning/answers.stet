@@ -1,9 +1,13 @@
 // Plans a request, runs it, and puts together what the caller gets back.
 
+part proofs/answers
+
+import ../merging/model { is_ascending }
 import ../merging/rows
-import ../merging/rules { Id, Repeats }
+import ../merging/rules { Id, Repeats, Rule }
 import ./changes { Change }
-import ./merger { Merger, Operand }
+import ./meaning
+import ./merger { Merger, Operand, is_finished, pooled }
 import ./plan { Input, Plan, Source, Step }
 import ./planner { Term }
 import ./running { Report }
@@ -24,16 +28,39 @@ pub data Comparison {
   plan: Plan,
 }
 
+// The changes are just the differences between the two results' counts, and the excess is that of
+// both sides.
+pub spec fn Comparison.compares(self, before: meaning.Value, after: meaning.Value) -> Bool {
+  changes.are_in_order(@changes)
+    and (every x: Id {
+      changes.amount_of(@changes, x) == after.ids.count_of(x) - before.ids.count_of(x)
+    })
+    and @excess == model.sum_of(before.excess, after.excess)
+}
+
 pub fn evaluate(terms: Deque<Term>, repeats: Repeats, slice_size: SliceSize) -> Outcome {
+  spec value = meaning.value(terms.items(), repeats)
+
+  proved require meaning.is_expression(terms.items())
+  claim result.ids == value.ids and result.excess == value.excess
+
   var merger = Merger(repeats), names = List<Str>(), plan = Plan {}
-  _ = planner.plan(terms, edit names, edit merger)
+  _answer = planner.plan(terms, edit names, edit merger)
+  proof {
+    meaning.values_are_sorted(terms.items(), repeats)
+    is_the_answer(merger, _answer, value.ids)
+  }
+
   if merger.jobs.is_empty() {
+    proof model.same_counts_are_equal([], value.excess)
     return Outcome { ids: as_result(merger.lists[0], repeats), excess: [], plan }
   }
 
   var reports = run(merger, slice_size, list => :list(names[list]), edit plan)
   ids = reports[reports.size - 1].ids.take()
+  proof have_all_excess(merger, reports)
   excess = total_excess(edit reports, slice_size, edit plan)
+  proof model.same_counts_are_equal(excess, value.excess)
   Outcome { ids, excess, plan }
 }
 
@@ -43,19 +70,43 @@ pub fn compare(
   repeats: Repeats,
   slice_size: SliceSize,
 ) -> Comparison {
+  spec old_value = meaning.value(before.items(), repeats)
+  spec new_value = meaning.value(after.items(), repeats)
+
+  proved require meaning.is_expression(before.items()), meaning.is_expression(after.items())
+  claim result.compares(old_value, new_value)
+
+  proof {
+    meaning.values_are_sorted(before.items(), repeats)
+    meaning.values_are_sorted(after.items(), repeats)
+    model.sum_has_all(old_value.excess, new_value.excess)
+  }
+
   var merger = Merger(repeats), names = List<Str>(), plan = Plan {}
   before_ids = planner.plan(before, edit names, edit merger)
   after_ids = planner.plan(after, edit names, edit merger)
-  _ = merger.merge(:comparison, after_ids, before_ids)
+  spec planned = merger
+  _compared = merger.merge(:comparison, after_ids, before_ids)
+  proof is_the_only_one(merger, _compared)
 
   var reports = run(merger, slice_size, list => :list(names[list]), edit plan)
-  gains_and_losses = reports.pop() else panic("the comparison is the last job")
+  gains_and_losses = reports.pop() else never
+  proof have_all_excess(planned, reports)
   excess = total_excess(edit reports, slice_size, edit plan)
+  proof {
+    model.same_counts_are_equal(excess, model.sum_of(old_value.excess, new_value.excess))
+    prove is_ascending(after_ids.ids) and is_ascending(before_ids.ids)
+    model.merge_follows_rule(Rule { operator: :comparison, repeats }, after_ids.ids, before_ids.ids)
+    model.merge_follows_rule(Rule { operator: :comparison, repeats }, before_ids.ids, after_ids.ids)
+  }
+
   Comparison { changes: changes.tally(gains_and_losses.ids, gains_and_losses.excess), excess, plan }
 }
 
 // The result of a request that is one list, which no merge has copied or rid of its repeats.
 fn as_result(ids: [Id], repeats: Repeats) -> List<Id> {
+  claim result == model.weighed(repeats, ids)
+
   if repeats is :counts { return copy ids }
 
   var distinct = List<Id>()
@@ -70,6 +121,11 @@ fn run(
   source_of: fn(Size) -> Source,
   edit plan: Plan,
 ) -> List<Report> {
+  require merger.jobs.size > 0
+  proved require merger.free.size == 1
+
+  claim running.are_reports(result, merger.repeats, merger.jobs)
+
   reports = running.run(merger, slice_size)
   first_step = plan.steps.size
   plan.steps.reserve(reports.size)
@@ -101,19 +157,36 @@ fn input_of(
 
 // Adds up the excesses of the plan's first steps, which takes more steps if there are several.
 fn total_excess(edit reports: [Report], slice_size: SliceSize, edit plan: Plan) -> List<Id> {
+  proved require every report in reports { is_ascending(report.excess) }
+
+  claim is_ascending(result) and every x: Id { result.count_of(x) == excess_count(old reports, x) }
+
   first = reports.find_where(report => not report.excess.is_empty()) else return []
   if reports[first + 1..].all(report => report.excess.is_empty()) {
+    proof only_one_has_excess(reports, first)
     return reports[first].excess.take()
   }
 
   var merger = Merger(:counts), steps = List<Size>(), excesses = List<Operand>()
   for step, report in reports {
+    invariant merger.repeats is :counts
+      and merger.jobs.size == 0
+      and identical(merger.free, excesses)
+    invariant steps.size == excesses.size
+      and steps.size == reports[..step].count(other => other.excess.size > 0)
+    invariant every x: Id {
+      max(pooled(counted_sum(), excesses, x), 0) == excess_count(reports[..step], x)
+    }
+
+    prove identical(reports[..step + 1], reports[..step] + [report])
     if report.excess.is_empty() { continue }
     steps.push(step)
     excesses.push(merger.give(report.excess))
   }
 
-  _ = merger.merge_all(:sum, excesses)
+  proof two_have_excess(reports, first)
+  _total = merger.merge_all(:sum, excesses)
+  proof is_the_only_one(merger, _total)
   var sums = run(merger, slice_size, list => :excess_of(steps[list]), edit plan)
   sums[sums.size - 1].ids.take()
 }

@@ -1,5 +1,6 @@
 // Follows a plan with two-pointer merges, to check all that it says of its steps.
 
+import ../merging/model
 import ../merging/rules { Id, Merged, Repeats }
 import ../planning/slicing { SliceSize, Slices }
 import ../reconcile { Input, Method, Plan }
@@ -52,6 +53,9 @@ fn look_up(input: Input, lists: [List<Id>], done: [Merged]) -> [Id] {
 
 // The least identifier of each slice that has any.
 fn slice_bounds(lists: [[Id]], slice_size: SliceSize) -> List<Id> {
+  require lists.all(ids => ids.is_sorted())
+
+  prove every ids in lists { model.is_ascending(ids) } by { model.sorted_is_ascending(ids) }
   slices = Slices(lists, slice_size)
   var bounds = List<Id>()
   for slice in 0..slices.count {
