@@ -6,6 +6,9 @@ import ../merging/rules { Id }
 // Pieces wait until they have this many entries, so most results are allocated once, at their size.
 const most_waiting = 1 << 18
 
+// A result gets room for at most this many more entries, or else for three times what it has.
+const most_guessed = 1 << 26
+
 pub type Gathering {
   // The first `joined` entries are the result so far, and the rest are room for more.
   ids: List<Id> = [],
@@ -40,12 +43,14 @@ pub fn Gathering.catch_up(edit self, done: Size, total: Size) {
   require 0 < done <= total
 
   claim @entries() == (old self).entries()
+  claim @ids.size <= max(old @ids.size, max(4 * @size, @size + most_guessed))
 
   if @size - @joined < most_waiting { return }
 
-  // A large list's unused room takes no memory, but growing it would be slow.
-  to_come = @size.ceil_div(done) * (total - done)
-  @join_waiting(@size + to_come + to_come / 2)
+  // A large list's unused room takes no memory, but growing it would be slow. The first slices may
+  // be nothing like the rest, though, and the system refuses to reserve far more than it has.
+  to_come = i128(@size.ceil_div(done)) * (total - done)
+  @join_waiting(@size + Int(min(to_come + to_come / 2, i128(max(3 * @size, most_guessed)))))
 }
 
 pub fn Gathering.finish(take self) -> List<Id> {
@@ -62,10 +67,11 @@ pub fn Gathering.finish(take self) -> List<Id> {
 }
 
 // If the pieces don't fit, the list grows to `room` entries.
-fn Gathering.join_waiting(edit self, room: Size) {
+fn Gathering.join_waiting(edit self, room: Int) {
   require @size <= room
 
   claim @entries() == (old self).entries() and @joined == @size
+  claim @ids.size <= max(old @ids.size, room)
 
   if @ids.size < @size {
     // Unlike `grow_to`, this leaves a large list's pages for the threads to touch first.

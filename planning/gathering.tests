@@ -14,3 +14,10 @@ test "pieces are joined in order, however wrong the first ones make the guess at
   expect gathering.size == expected.size
   expect gathering.finish() == expected
 }
+
+test "a large first piece doesn't take room as if every slice would be as large" {
+  var gathering = Gathering()
+  gathering.add(List.filled(most_waiting, Id(7)))
+  gathering.catch_up(1, 1 << 30)
+  expect gathering.finish() == List.filled(most_waiting, Id(7))
+}

@@ -31,6 +31,7 @@ fn main() {
   for seed in 0..200 { check_order(u64(seed), 1_000_000) }
   check_callers_at_once(8, 500_000)
   check_long_expressions(200_000)
+  check_long_first_run(1_000_000)
   Console.print("all results agree, and the plans' digest is {digest.value.hex(16)}")
 }
 
@@ -171,4 +172,14 @@ fn check_long_expressions(size: Size) {
 
   outcome = alternating.evaluate(:counts)
   if not outcome.ids.is_empty() or outcome.excess != all { fail Mismatch { what: "deep nesting" } }
+}
+
+// The first slice has half of the result. If the rest were guessed from that, with no limit, they'd
+// need some 200 GB.
+fn check_long_first_run(size: Size) {
+  ids = List.filled_by(2 * size, i => Id(max(i - size, 0)))
+  parcels = reconcile.list("parcels", ids)
+  if parcels.intersection(parcels).evaluate_in_slices(:counts, 4).ids != ids {
+    fail Mismatch { what: "a long first run" }
+  }
 }
