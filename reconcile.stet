@@ -7,6 +7,9 @@
 
 pub module
 
+// A panic would stop the caller's whole program.
+must only panic explicitly
+
 import ./merging/methods
 import ./merging/model
 import ./merging/order

@@ -21,7 +21,7 @@ pub const block = 2 * lanes
 pub type Block = (Keys, Keys)
 
 // A list of keys has a block of infinities at each end, so a merge has no special last few entries.
-pub fn padded(size: Size) -> Size { size + 2 * block }
+pub fn padded(size: Size) -> Int { size + 2 * block }
 
 pub inline fn pad(edit keys: [Key]) {
   require keys.size >= 2 * block

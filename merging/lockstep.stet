@@ -31,7 +31,7 @@ pub inline fn compare(
   whole_short: [Id],
   merge_rest: fn(Rule, [Id], [Id], edit Merged),
 ) -> Merged? {
-  proved require is_ascending(long), is_ascending(whole_short)
+  proved require is_ascending(long), is_ascending(whole_short), long.size >= whole_short.size
   claim if result is some(merged) {
     model.is_merge(merged, Rule { operator: :comparison, repeats }, long, whole_short)
   }
@@ -114,7 +114,7 @@ fn stray_room(short_size: Size) -> Size { short_size / entries_per_stray + 4 }
 
 // The strands' first entries double as a sample.
 fn looks_like_a_copy(starts: [Strand], long: [Id], short: [Id]) -> Bool {
-  require starts.all(strand => strand.short.at < short.size)
+  proved require every strand in starts { strand.short.at < short.size }
 
   var paired = 0
   for strand in starts {

@@ -49,7 +49,7 @@ pub fn merge(rule: Rule, left: [Id], right: [Id]) -> Merged {
 }
 
 fn compare_near_copies(repeats: Repeats, long: [Id], short: [Id]) -> Merged? {
-  proved require is_ascending(long), is_ascending(short)
+  proved require is_ascending(long), is_ascending(short), long.size >= short.size
   claim if result is some(merged) {
     is_merge(merged, Rule { operator: :comparison, repeats }, long, short)
   }
@@ -58,7 +58,10 @@ fn compare_near_copies(repeats: Repeats, long: [Id], short: [Id]) -> Merged? {
 }
 
 fn unite_by_strands(rule: Rule, long: [Id], short: [Id]) -> Merged? {
-  proved require is_ascending(long), is_ascending(short), rule.operator is :union
+  proved require is_ascending(long),
+    is_ascending(short),
+    long.size >= short.size,
+    rule.operator is :union
   claim if result is some(merged) { is_merge(merged, rule, long, short) }
 
   if compare_near_copies(rule.repeats, long, short) is some(compared) {

@@ -96,8 +96,10 @@ const ranks_in_runs: [Row; 256] = list_ranks_in_runs()
 fn list_ranks_in_runs() -> [Row; 256] {
   var found = [[Id(0); lanes]; 256]
   for starts in 0..256 {
+    var rank = 0
     for k in 1..lanes {
-      if ((starts >> k) & 1) == 0 { found[starts][k] = found[starts][k - 1] + 1 }
+      rank = if ((starts >> k) & 1) == 0 { rank + 1 } else { 0 }
+      found[starts][k] = Id(rank)
     }
   }
 

@@ -17,8 +17,13 @@ pub table Operator | symbol: Str {
   comparison       | "vs"
 }
 
+// A request's lists can have this many entries in all, which is the most that a Size holds.
+pub const most_entries = 1 << 56
+
 // The most entries that could come of two lists.
 pub fn most_kept(operator: Operator, left_size: Size, right_size: Size) -> Size {
+  require left_size + right_size <= most_entries
+
   match operator {
     :sum | :union => left_size + right_size
     :intersection => min(left_size, right_size)
@@ -75,6 +80,8 @@ pub data Merged { ids: List<Id> = [], excess: List<Id> = [] }
 // An empty result with room for the most that `rule` could keep. An excess is usually small, so
 // that grows as it's needed.
 pub fn Merged.with_room(rule: Rule, left_size: Size, right_size: Size) -> Merged {
+  require left_size + right_size <= most_entries
+
   var merged = Merged {}
   merged.ids.reserve_exact(most_kept(rule.operator, left_size, right_size))
   merged

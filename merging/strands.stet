@@ -24,7 +24,7 @@ pub inline fn cut(
   room: fn(Size, Size) -> Size,
   spare: Size,
 ) -> [Strand; count] {
-  require short.size > 0
+  require short.size > 0, spare <= 1 << 48
   proved require is_ascending(long), is_ascending(short)
 
   claim are_strands(result, long, short, spare)
@@ -77,6 +77,8 @@ pub inline fn cut(
   empty = Span { at: 0, end: 0 }
   var strands = [Strand { long: empty, short: empty, out: empty }; count], out_at: Size = 0
   for s in 0..count {
+    invariant out_at <= s << 52
+
     out_end = out_at + room(long_at[s + 1] - long_at[s], short_at[s + 1] - short_at[s])
     strands[s] = Strand {
       long: Span { at: long_at[s], end: long_at[s + 1] },

@@ -30,6 +30,7 @@ pub fn Gathering.new() -> Gathering {
 }
 
 pub fn Gathering.add(edit self, take piece: List<Id>) {
+  proved require @entries().size + piece.size <= rules.most_entries
   claim @entries() == (old self).entries() + old piece
 
   if piece.is_empty() { return }

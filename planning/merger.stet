@@ -25,12 +25,15 @@ pub type Merger {
   pub readonly repeats: Repeats,
   pub readonly lists: List<[Id]> = [],
   pub readonly jobs: List<Job> = [],
+  // The lists' sizes, added up.
+  pub readonly entries: Size = 0,
   // The operands that no job has used yet.
   pub readonly free: ProofOnly<List<Operand>> = proof_only([]),
 }
   claim model.are_ascending(@lists) and are_jobs(@repeats, @lists, @jobs)
   claim are_free(@repeats, @lists, @jobs, @free)
   claim nothing_is_lost(@lists, @jobs, @free)
+  claim @free.sum(operand => operand.size) <= @entries == model.total_size(@lists)
 
 pub fn Merger.new(repeats: Repeats) -> Merger {
   claim result.repeats == repeats
@@ -59,9 +62,15 @@ pub fn Merger.give(edit self, ids: [Id]) -> Operand {
   }
 
   proof gives(@repeats, @lists, @jobs, @free, operand)
+  @entries = Size.of(@entries + ids.size) else too_many_entries()
   @lists.push(ids)
   @free = proof_only(@free + [operand])
   operand
+}
+
+// It would take years to read that many, even if they're copies of one list.
+pub fn too_many_entries() -> never {
+  panic("a request's lists have more than 2^56 entries in all")
 }
 
 pub fn Merger.merge(edit self, operator: Operator, left: Operand, right: Operand) -> Operand {
@@ -89,6 +98,7 @@ pub fn Merger.merge(edit self, operator: Operator, left: Operand, right: Operand
 
   is_exact = operator is :sum and @repeats is :counts and left.is_exact and right.is_exact
   job = Job { operator, left, right, is_exact }
+  proof both_are_counted(@free, left, right)
   size = rules.most_kept(operator, left.size, right.size)
   made = Operand {
     place: :result_of(@jobs.size),

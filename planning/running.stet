@@ -72,13 +72,13 @@ pub fn run(merger: Merger, slice_size: SliceSize) -> List<Report> {
     given: proof_only(merger.lists),
   }
 
-  scaled_size = max(slice_size, slice_size * merger.lists.size / lists_per_usual_slice)
-  if merger.lists.sum(ids => ids.size) <= scaled_size {
+  scaled_size = max(i128(slice_size), i128(slice_size) * merger.lists.size / lists_per_usual_slice)
+  if merger.entries <= scaled_size {
     proof all_is_within(program)
     return program.run_slice(merger.lists, proof_only(everything()))
   }
 
-  slices = Slices(merger.lists, scaled_size)
+  slices = Slices(merger.lists, Int(scaled_size))
   match program.roles.of_jobs[program.jobs.size - 1] {
     :root(tree) => {
       proof is_one_sum(merger)
@@ -343,20 +343,24 @@ fn lead(entries: Size, method: Method) -> Int {
 }
 
 // The size of a sum.
-fn size_of(job: Job, lists: [[Id]], reports: [Report]) -> Size {
-  [job.left, job.right].sum(operand => match operand.place {
-    :given(list) => lists[list].size
-    :result_of(earlier) => reports[earlier].size
-  })
+inline fn size_of(job: Job, lists: [[Id]], reports: [Report]) -> Size {
+  size_at(job.left, lists, reports) + size_at(job.right, lists, reports)
 }
 
-fn ids_of(operand: Operand, lists: [[Id]], reports: [Report]) -> [Id] {
+inline fn size_at(operand: Operand, lists: [[Id]], reports: [Report]) -> Size {
+  match operand.place {
+    :given(list) => lists[list].size
+    :result_of(job) => reports[job].size
+  }
+}
+
+inline fn ids_of(operand: Operand, lists: [[Id]], reports: [Report]) -> [Id] {
   match operand.place {
     :given(list) => lists[list]
     :result_of(job) => reports[job].ids
   }
 }
 
-fn release(operand: Operand, edit reports: [Report]) {
+inline fn release(operand: Operand, edit reports: [Report]) {
   if operand.place is :result_of(job) { reports[job].ids = [] }
 }

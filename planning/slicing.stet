@@ -18,7 +18,7 @@ pub type Slices {
   pub readonly bounds: ProofOnly<List<Id>>,
 }
   claim @count == @bounds.size + 1 and is_ascending(@bounds) and are_ascending(@lists)
-  claim @starts.size == @lists.size
+  claim @starts.size == @lists.size and model.total_size(@lists) <= rules.most_entries
   claim every list in 0..@lists.size { are_starts(@starts[list], @lists[list], @bounds) }
 
 // A slice has the identifiers from its own bound up to the next one's. That covers them all.
@@ -33,7 +33,7 @@ spec fn are_starts(starts: [Size], ids: [Id], bounds: [Id]) -> Bool {
 
 // Makes slices of about `slice_size` entries in all. Repeats can make one much larger.
 pub fn Slices.new(lists: [[Id]], slice_size: SliceSize) -> Slices {
-  proved require are_ascending(lists)
+  proved require are_ascending(lists), model.total_size(lists) <= rules.most_entries
   claim result.lists == lists
 
   bounds = even_bounds(lists, slice_size)
@@ -86,6 +86,7 @@ pub fn Slices.sizes_before(self) -> List<Int> {
         sizes[k] == model.size_below(@lists[..list + Int(k < slice)], bound(@bounds, k))
       }
 
+      proof model.sizes_so_far(@lists, list, bound(@bounds, slice))
       sizes[slice] += start
     }
   }
@@ -95,16 +96,21 @@ pub fn Slices.sizes_before(self) -> List<Int> {
 
 // The first identifier of each slice after the first, in order.
 fn even_bounds(lists: [[Id]], slice_size: SliceSize) -> List<Id> {
+  proved require model.total_size(lists) <= rules.most_entries
   claim is_ascending(result)
 
   // This takes one sample from each stride of the lists, as if they were laid end to end.
   stride = slice_size.ceil_div(samples_per_slice)
   var samples = List<Id>(), passed = 0, position = sample_position(0, stride)
-  for ids in lists {
-    invariant 0 <= passed <= position < (samples.size + 1) * stride
+  for list, ids in lists {
+    invariant passed == model.total_size(lists[..list])
+    invariant samples.size * stride <= position
+      and 0 <= passed <= position < (samples.size + 1) * stride
 
+    proof model.sizes_so_far(lists, list, 0)
     while position - passed < ids.size {
-      invariant passed <= position < (samples.size + 1) * stride
+      invariant samples.size * stride <= position
+        and passed <= position < (samples.size + 1) * stride
       decreases passed + ids.size - position
 
       samples.push(ids[position - passed])
@@ -122,7 +128,7 @@ fn even_bounds(lists: [[Id]], slice_size: SliceSize) -> List<Id> {
     invariant every id in bounds { id <= samples[(slice - 1) * samples.size / count] }
 
     prove (slice - 1) * samples.size / count <= slice * samples.size / count < samples.size
-    bounds.push(samples[slice * samples.size / count])
+    bounds.push(samples[Int(i128(slice) * samples.size / count)])
   }
 
   proof model.distinct_counts(bounds)
@@ -132,6 +138,7 @@ fn even_bounds(lists: [[Id]], slice_size: SliceSize) -> List<Id> {
 
 // A sample's place in its stride varies, or lists of equal sizes could all be sampled at one end.
 fn sample_position(sample: Size, stride: SliceSize) -> Int {
+  proved require sample * stride <= 2 * rules.most_entries
   claim sample * stride <= result < (sample + 1) * stride
 
   scrambled = u64(sample) *% 0x9E37_79B9_7F4A_7C15

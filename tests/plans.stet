@@ -53,7 +53,7 @@ fn look_up(input: Input, lists: [List<Id>], done: [Merged]) -> [Id] {
 
 // The least identifier of each slice that has any.
 fn slice_bounds(lists: [[Id]], slice_size: SliceSize) -> List<Id> {
-  require lists.all(ids => ids.is_sorted())
+  require lists.all(ids => ids.is_sorted()), lists.sum(ids => ids.size) <= rules.most_entries
 
   prove every ids in lists { model.is_ascending(ids) } by { model.sorted_is_ascending(ids) }
   slices = Slices(lists, slice_size)

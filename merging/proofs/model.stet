@@ -431,3 +431,30 @@ proof fn end_to_end(lists: [[Id]]) {
     prove lists == lists[..lists.size - 1] + [lists[lists.size - 1]]
   }
 }
+
+pub proof fn merge_is_no_longer(rule: Rule, left: [Id], right: [Id]) {
+  decreases left.size + right.size
+
+  claim kept(rule, left, right).size <= match rule.operator {
+    :sum | :union => left.size + right.size
+    :intersection => min(left.size, right.size)
+    :difference | :comparison => left.size
+  }
+
+  unfold kept(rule, left, right)
+  if left.size > 0 { merge_is_no_longer(rule, left[1..], right) }
+  if right.size > 0 { merge_is_no_longer(rule, left, right[1..]) }
+  if left.size > 0 and right.size > 0 { merge_is_no_longer(rule, left[1..], right[1..]) }
+}
+
+pub proof fn sizes_so_far(lists: [[Id]], list: Int, bound: Int) {
+  require 0 <= list < lists.size
+
+  claim total_size(lists[..list + 1]) == total_size(lists[..list]) + lists[list].size
+  claim size_below(lists[..list + 1], bound)
+    == size_below(lists[..list], bound) + below(lists[list], bound)
+  claim size_below(lists[..list + 1], bound) <= total_size(lists[..list + 1]) <= total_size(lists)
+
+  prove lists[..list + 1] == lists[..list] + [lists[list]]
+    and lists == lists[..list + 1] + lists[list + 1..]
+}

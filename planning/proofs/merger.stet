@@ -49,6 +49,7 @@ pub spec fn is_known(
   count: Int,
 ) -> Bool {
   is_ascending(operand.ids)
+    and operand.ids.size <= operand.size
     and (not operand.is_exact or operand.size == operand.ids.size)
     and match operand.place {
       :given(list) => list < lists.size and operand.ids == lists[list] and operand.is_exact
@@ -63,6 +64,7 @@ pub spec fn are_jobs(repeats: Repeats, lists: [[Id]], jobs: [Job]) -> Bool {
   (every j, job in jobs {
     is_known(job.left, repeats, lists, jobs, j)
       and is_known(job.right, repeats, lists, jobs, j)
+      and job.left.size + job.right.size <= rules.most_entries
       and job.is_exact
         == (job.operator is :sum
           and repeats is :counts
@@ -155,6 +157,19 @@ proof fn removes(operands: [Operand], used: Operand) {
   }
 }
 
+proof fn both_are_counted(free: [Operand], left: Operand, right: Operand) {
+  require every operand: Operand { [left, right].count_of(operand) <= free.count_of(operand) }
+
+  spec rest = without(without(free, left), right)
+
+  claim free.sum(operand => operand.size)
+    == rest.sum(operand => operand.size) + left.size + right.size
+
+  prove [left, right].count_of(left) > 0 and [left, right].count_of(right) > 0
+  removes(free, left)
+  removes(without(free, left), right)
+}
+
 proof fn gives(repeats: Repeats, lists: [[Id]], jobs: [Job], free: [Operand], given: Operand) {
   require are_jobs(repeats, lists, jobs),
     are_free(repeats, lists, jobs, free),
@@ -186,7 +201,8 @@ proof fn merges(
   require job.is_exact
     == (job.operator is :sum and repeats is :counts and job.left.is_exact and job.right.is_exact)
   require made.is_result(jobs.size), made.ids == job.ids(repeats), made.is_exact == job.is_exact
-  require if job.is_exact { made.size == job.left.size + job.right.size }
+  require job.left.size + job.right.size <= rules.most_entries
+  require made.size == rules.most_kept(job.operator, job.left.size, job.right.size)
 
   spec rule = job.rule(repeats)
   spec rest = without(without(free, job.left), job.right)
@@ -214,6 +230,7 @@ proof fn merges(
   model.merge_follows_rule(rule, job.left.ids, job.right.ids)
   model.merge_follows_rule(rule, job.right.ids, job.left.ids)
   model.sum_has_all(job.left.ids, job.right.ids)
+  model.merge_is_no_longer(rule, job.left.ids, job.right.ids)
   prove if job.is_exact {
     every bound: Bound {
       model.below(made.ids, bound.value)

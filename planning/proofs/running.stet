@@ -20,7 +20,9 @@ spec fn Program.has_parts(self, lists: [[Id]], range: Range) -> Bool {
 }
 
 spec fn Report.is_of(self, job: Job, repeats: Repeats, range: Range) -> Bool {
-  @size == range.of(job.ids(repeats)).size and @excess == range.of(job.excess(repeats))
+  @size == range.of(job.ids(repeats)).size
+    and @excess == range.of(job.excess(repeats))
+    and @network_lead.abs() <= range.of(job.left.ids).size + range.of(job.right.ids).size
 }
 
 // The reports are right, and still have the results that the jobs from `next` on will read.
@@ -44,6 +46,8 @@ spec fn Program.has_run(self, reports: [Report], range: Range) -> Bool {
 spec fn Total.is_of(self, job: Job, repeats: Repeats, end: Int) -> Bool {
   @size == model.within(job.ids(repeats), 0, end).size
     and @excess.entries() == model.within(job.excess(repeats), 0, end)
+    and @network_lead.abs()
+      <= model.within(job.left.ids, 0, end).size + model.within(job.right.ids, 0, end).size
 }
 
 // All that's below `end` has been gathered.
@@ -95,6 +99,19 @@ proof fn slice_follows(program: Program, range: Range) {
     results_are_sorted(program)
     model.counts_within(job.ids(repeats), range.start, range.end)
     model.counts_within(job.excess(repeats), range.start, range.end)
+  }
+
+  claim every job in program.jobs {
+    model.within(job.left.ids, 0, range.start) + range.of(job.left.ids)
+        == model.within(job.left.ids, 0, range.end)
+      and model.within(job.right.ids, 0, range.start) + range.of(job.right.ids)
+        == model.within(job.right.ids, 0, range.end)
+      and max(job.ids(repeats).size, job.excess(repeats).size) <= rules.most_entries
+  } by {
+    model.counts_within(job.left.ids, range.start, range.end)
+    model.counts_within(job.right.ids, range.start, range.end)
+    model.merge_is_no_longer(job.rule(repeats), job.left.ids, job.right.ids)
+    model.merge_is_no_longer(job.rule(repeats), job.right.ids, job.left.ids)
   }
 }
 
