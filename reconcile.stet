@@ -17,6 +17,7 @@ import ./merging/rules
 import ./planning/answers
 import ./planning/changes
 import ./planning/meaning
+import ./planning/merger
 import ./planning/plan
 import ./planning/planner { Named, Term }
 import ./planning/running { usual_slice_size }
@@ -85,6 +86,9 @@ pub fn list(name: Str, take ids: List<Id>) -> Expression fails Unsorted {
     every repeats: Repeats { result.value(repeats) == meaning.of_list(repeats, old ids) }
   }
 
+  claim terminates
+  claim never panics
+
   if order.first_misplaced(ids) is some(position) { fail Unsorted { name, position } }
   proof model.sorted_is_ascending(ids)
 
@@ -125,6 +129,8 @@ pub fn Expression.intersection(take self, take other: Expression) -> Expression 
 // Returns the resulting list, any excess, and the plan that was used.
 pub fn Expression.evaluate(self, repeats: Repeats) -> Outcome {
   claim result.ids == @value(repeats).ids and result.excess == @value(repeats).excess
+  claim terminates
+  claim never panics except [merger.too_many_entries]
 
   @evaluate_in_slices(repeats, usual_slice_size)
 }
@@ -133,6 +139,8 @@ pub fn Expression.evaluate(self, repeats: Repeats) -> Outcome {
 // that appeared changes by 1, and one that went by -1.
 pub fn Expression.changes_to(self, after: Expression, repeats: Repeats) -> Comparison {
   claim result.compares(@value(repeats), after.value(repeats))
+  claim terminates
+  claim never panics except [merger.too_many_entries]
 
   @changes_in_slices(after, repeats, usual_slice_size)
 }
@@ -160,6 +168,8 @@ fn combine(operator: Operator, take left: Expression, take right: Expression) ->
 
   proved require operator is not :comparison
   claim result.combines(operator, old left, old right)
+  claim terminates
+  claim never panics
 
   // Only the shorter side's terms move, so a long expression is quick to build from either end.
   var terms = take left.terms, after = take right.terms
