@@ -1,6 +1,153 @@
-// The laws that let the planner regroup a request, for the counts of any one identifier.
+// What a caller can count on, said without the model that the code's own claims use. After that
+// come the laws by which a request can be regrouped, for the counts of any one identifier.
 
-import ./merging/rules { Operator, Repeats, Rule }
+import ./merging/model
+import ./merging/rules { Id, Operator, Repeats, Rule }
+import ./planning/meaning
+import ./reconcile { Expression, Outcome }
+
+spec fn is_in_order(ids: [Id]) -> Bool {
+  every i in 1..ids.size { ids[i - 1] <= ids[i] }
+}
+
+// Both lists of any outcome are sorted. With repeats as one entry, no parcel appears twice, and
+// there's no excess.
+pub fn outcomes_are_in_order(request: Expression, repeats: Repeats) -> ProofOnly<Bool> {
+  claim result
+
+  Outcome { ids, excess, .. } = request.evaluate(repeats)
+  proof reconcile.value_is_sorted(request, repeats)
+  prove every i in 1..ids.size {
+    if ids[i - 1] == ids[i] { ids.count_of(ids[i]) >= 2 }
+  } by {
+    count_of_repeated(ids, i - 1, i)
+  }
+
+  proof_only(
+    is_in_order(ids)
+      and is_in_order(excess)
+      and if repeats is :once {
+        excess == [] and every i in 1..ids.size { ids[i - 1] < ids[i] }
+      }
+  )
+}
+
+// A list by itself has just the parcels that were handed in.
+pub fn a_list_is_its_entries(ids: List<Id>, id: Id) -> ProofOnly<Bool> {
+  claim if succeeds { result }
+
+  given = reconcile.list("given", ids)
+  (counted, once) = (given.evaluate(:counts), given.evaluate(:once))
+  proof {
+    model.sorted_is_ascending(ids)
+    model.distinct_counts(ids)
+  }
+
+  proof_only(
+    counted.ids == ids and counted.excess == [] and once.ids.count_of(id) == Int(ids.has(id))
+  )
+}
+
+// No parcel vanishes in a subtraction, or comes from nowhere. It only adds to the excess if none of
+// it is left.
+pub fn no_parcel_vanishes(a: Expression, b: Expression, id: Id) -> ProofOnly<Bool> {
+  claim result
+
+  (had, taken, outcome) = (a.evaluate(:counts), b.evaluate(:counts), a.minus(b).evaluate(:counts))
+  proof counts_of(Rule { operator: :difference, repeats: :counts }, a, b)
+  spec missing = outcome.excess.count_of(id) - had.excess.count_of(id) - taken.excess.count_of(id)
+  proof_only(
+    had.ids.count_of(id) + missing == taken.ids.count_of(id) + outcome.ids.count_of(id)
+      and (missing == 0 or (missing > 0 and outcome.ids.count_of(id) == 0))
+  )
+}
+
+// The other operators' counts are those in README.md's table. They neither hide nor add an excess.
+pub fn counts_are_as_documented(a: Expression, b: Expression, id: Id) -> ProofOnly<Bool> {
+  claim result
+
+  (left, right) = (a.evaluate(:counts), b.evaluate(:counts))
+  sum = a.plus(b).evaluate(:counts)
+  union = a.union(b).evaluate(:counts)
+  intersection = a.intersection(b).evaluate(:counts)
+  proof {
+    counts_of(Rule { operator: :sum, repeats: :counts }, a, b)
+    counts_of(Rule { operator: :union, repeats: :counts }, a, b)
+    counts_of(Rule { operator: :intersection, repeats: :counts }, a, b)
+  }
+
+  spec m = left.ids.count_of(id)
+  spec n = right.ids.count_of(id)
+  spec excess = left.excess.count_of(id) + right.excess.count_of(id)
+  proof_only(
+    (sum.ids.count_of(id), sum.excess.count_of(id)) == (m + n, excess)
+      and (union.ids.count_of(id), union.excess.count_of(id)) == (max(m, n), excess)
+      and (intersection.ids.count_of(id), intersection.excess.count_of(id)) == (min(m, n), excess)
+  )
+}
+
+// With repeats as one entry, a result goes only by which parcels its two sides have. So repeating
+// an entry in a list changes nothing.
+pub fn once_is_about_sets(a: Expression, b: Expression, id: Id) -> ProofOnly<Bool> {
+  claim result
+
+  (left, right) = (a.evaluate(:once).ids, b.evaluate(:once).ids)
+  (sum, union) = (a.plus(b).evaluate(:once).ids, a.union(b).evaluate(:once).ids)
+  (both, rest) = (a.intersection(b).evaluate(:once).ids, a.minus(b).evaluate(:once).ids)
+  proof {
+    counts_of(Rule { operator: :sum, repeats: :once }, a, b)
+    counts_of(Rule { operator: :union, repeats: :once }, a, b)
+    counts_of(Rule { operator: :intersection, repeats: :once }, a, b)
+    counts_of(Rule { operator: :difference, repeats: :once }, a, b)
+  }
+
+  spec in_a = left.count_of(id) > 0
+  spec in_b = right.count_of(id) > 0
+  proof_only(
+    sum.count_of(id) == Int(in_a or in_b)
+      and union.count_of(id) == Int(in_a or in_b)
+      and both.count_of(id) == Int(in_a and in_b)
+      and rest.count_of(id) == Int(in_a and not in_b)
+  )
+}
+
+// Applying the changes to what was there before gives what's there after. No parcel is listed
+// twice, or without having changed.
+pub fn changes_lead_to_after(
+  before: Expression,
+  after: Expression,
+  repeats: Repeats,
+  id: Id,
+) -> ProofOnly<Bool> {
+  claim result
+
+  (had, has) = (before.evaluate(repeats).ids, after.evaluate(repeats).ids)
+  changes = before.changes_to(after, repeats).changes
+  spec amount = changes.sum(change => if change.id == id { change.amount } else { 0 })
+  proof_only(
+    had.count_of(id) + amount == has.count_of(id) and every i,
+    change in changes {
+      change.amount != 0 and (i == 0 or changes[i - 1].id < change.id)
+    },
+  )
+}
+
+proof fn counts_of(rule: Rule, a: Expression, b: Expression) {
+  spec left = a.value(rule.repeats)
+  spec right = b.value(rule.repeats)
+  spec merged = meaning.of_merge(rule, left, right)
+
+  claim every x: Id {
+    (m, n) = (left.ids.count_of(x), right.ids.count_of(x))
+    merged.ids.count_of(x) == model.kept_count(rule, m, n)
+      and merged.excess.count_of(x)
+        == left.excess.count_of(x) + right.excess.count_of(x) + model.excess_count(rule, m, n)
+  }
+
+  reconcile.value_is_sorted(a, rule.repeats)
+  reconcile.value_is_sorted(b, rule.repeats)
+  meaning.counts_of_merge(rule, left, right)
+}
 
 // Three of these add up to a Size. No list is long enough to have more.
 type Count = Int where 0 <= it <= 1 << 48

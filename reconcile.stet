@@ -82,6 +82,7 @@ pub fn list(name: Str, take ids: List<Id>) -> Expression fails Unsorted {
       and (old ids)[..position].is_sorted()
   }
 
+  claim if fails Unsorted { name: refused, .. } { refused == name }
   claim if succeeds {
     every repeats: Repeats { result.value(repeats) == meaning.of_list(repeats, old ids) }
   }
@@ -197,4 +198,15 @@ fn combine(operator: Operator, take left: Expression, take right: Expression) ->
     terms.items(),
   )
   Expression { terms }
+}
+
+internal proof fn value_is_sorted(expression: Expression, repeats: Repeats) {
+  spec value = expression.value(repeats)
+
+  claim value.is_sorted()
+  claim if repeats is :once {
+    value.excess == [] and every x: Id { value.ids.count_of(x) <= 1 }
+  }
+
+  meaning.values_are_sorted(expression.terms.items(), repeats)
 }

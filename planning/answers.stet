@@ -7,7 +7,7 @@ import ../merging/rows
 import ../merging/rules { Id, Repeats, Rule }
 import ./changes { Change }
 import ./meaning
-import ./merger { Merger, Operand, is_finished, pooled }
+import ./merger { Job, Merger, Operand, is_finished, pooled }
 import ./plan { Input, Plan, Source, Step }
 import ./planner { Term }
 import ./running { Report }
@@ -125,11 +125,22 @@ fn run(
   proved require merger.free.size == 1
 
   claim running.are_reports(result, merger.repeats, merger.jobs)
+  claim plan.steps.size == old plan.steps.size + merger.jobs.size
+    and plan.steps[..old plan.steps.size] == old plan.steps
+  claim every j, job in merger.jobs {
+    describes(plan.steps[old plan.steps.size + j], job, merger.repeats, result[j])
+  }
 
   reports = running.run(merger, slice_size)
   first_step = plan.steps.size
   plan.steps.reserve(reports.size)
   for position, job in merger.jobs {
+    invariant plan.steps.size == first_step + position
+      and plan.steps[..first_step] == old plan.steps
+    invariant every j in 0..position {
+      describes(plan.steps[first_step + j], merger.jobs[j], merger.repeats, reports[j])
+    }
+
     plan.steps.push(Step {
       operator: job.operator,
       left: input_of(job.left, source_of, first_step, reports),
@@ -141,6 +152,14 @@ fn run(
   }
 
   reports
+}
+
+// The step has the job's operator, the true sizes of its four lists, and the reported method.
+spec fn describes(step: Step, job: Job, repeats: Repeats, report: Report) -> Bool {
+  step.operator == job.operator
+    and (step.left.size, step.right.size) == (job.left.ids.size, job.right.ids.size)
+    and (step.result_size, step.excess_size) == (job.ids(repeats).size, job.excess(repeats).size)
+    and (step.method is :network) == (report.network_lead > 0)
 }
 
 fn input_of(
