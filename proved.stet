@@ -17,11 +17,6 @@ pub fn outcomes_are_in_order(request: Expression, repeats: Repeats) -> ProofOnly
 
   Outcome { ids, excess, .. } = request.evaluate(repeats)
   proof reconcile.value_is_sorted(request, repeats)
-  prove every i in 1..ids.size {
-    if ids[i - 1] == ids[i] { ids.count_of(ids[i]) >= 2 }
-  } by {
-    count_of_repeated(ids, i - 1, i)
-  }
 
   proof_only(
     is_in_order(ids)
@@ -38,10 +33,7 @@ pub fn a_list_is_its_entries(ids: List<Id>, id: Id) -> ProofOnly<Bool> {
 
   given = reconcile.list("given", ids)
   (counted, once) = (given.evaluate(:counts), given.evaluate(:once))
-  proof {
-    model.sorted_is_ascending(ids)
-    model.distinct_counts(ids)
-  }
+  proof model.distinct_counts(ids)
 
   proof_only(
     counted.ids == ids and counted.excess == [] and once.ids.count_of(id) == Int(ids.has(id))

@@ -91,7 +91,6 @@ pub fn list(name: Str, take ids: List<Id>) -> Expression fails Unsorted {
   claim never panics
 
   if order.first_misplaced(ids) is some(position) { fail Unsorted { name, position } }
-  proof model.sorted_is_ascending(ids)
 
   var terms = Deque<Term>()
   terms.push_back(:list(Frozen.of(Named { name, ids })))
@@ -175,11 +174,7 @@ fn combine(operator: Operator, take left: Expression, take right: Expression) ->
   // Only the shorter side's terms move, so a long expression is quick to build from either end.
   var terms = take left.terms, after = take right.terms
   if terms.size >= after.size {
-    while after.pop_front() is some(term) {
-      invariant identical(terms.items() + after.items(), all)
-
-      terms.push_back(term)
-    }
+    while after.pop_front() is some(term) { terms.push_back(term) }
   } else {
     while terms.pop_back() is some(term) {
       invariant identical(terms.items() + after.items(), all)

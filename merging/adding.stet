@@ -59,7 +59,6 @@ pub fn add(tree: [Node], lists: [[Id]], edit out: [Id]) {
     spec before = out[..done]
     add_in_quarter(tree, parts, quarter, edit out[done..done + size])
     proof join_quarter(before, out[done..done + size], lists, parts, quarter)
-    prove out[..done + size] == before + out[done..done + size]
     done += size
   }
 }
@@ -91,7 +90,6 @@ fn add_in_quarter(tree: [Node], lists: [[Id]], quarter: Quarter, edit out: [Id])
 
   // Adding this to an identifier gives its key's bits. The two may wrap around, and cancel.
   shift = bitonic.least_key_bits -% (Id(quarter) << quarter_bits)
-  prove bitonic.first_id(shift) == quarter << quarter_bits
   if lists is [left, right] {
     proof model.sum_has_all(left, right)
     add_two(left, right, shift, edit out)
@@ -237,7 +235,6 @@ inline fn make(
   }
 
   bitonic.pad(edit keys)
-  prove bitonic.holds(keys, pushed[pushed.size - 1].ids, shift)
 }
 
 // Where a node's keys go on its stack, and for a sum, where its two lists are on the other.
@@ -314,10 +311,6 @@ inline fn write_keys(ids: [Id], shift: Id, edit keys: [Key]) {
 
   // The last row may overlap the one before it.
   for start in 0..ids.size by lanes {
-    invariant every k in 0..min(start, ids.size) {
-      identical(keys[block + k], key_at(ids, k, shift))
-    }
-
     at = min(start, ids.size - lanes)
     row = rows.load(ids, at)
     for k in 0..lanes { keys[block + at + k] = Key.from_bits(row[k] +% shift) }
@@ -337,19 +330,13 @@ inline fn merge_to_ids(
   proved require bitonic.holds(left, lists.left, shift), bitonic.holds(right, lists.right, shift)
   claim out == sum_of(lists.left, lists.right)
 
-  proof {
-    model.sum_has_all(lists.left, lists.right)
-    ids_come_back(lists)
-  }
+  proof model.sum_has_all(lists.left, lists.right)
 
   if out.size < block {
     (a, b) = (bitonic.block_at(left, block), bitonic.block_at(right, block))
-    proof bitonic.are_ordered(lists, 0, 0, a, b)
     (low, high, _from_left) = bitonic.least_half(a, b)
     proof bitonic.least_block(lists, 0, 0, a, b, (low, high), _from_left)
     for k, edit id in out {
-      invariant every done in 0..k { out[done] == sum_of(lists.left, lists.right)[done] }
-
       id = id_of(if k < lanes { low[k] } else { high[k - lanes] }, shift)
     }
 
@@ -367,7 +354,6 @@ inline fn keys_at(ids: [Id], at: Size, shift: Id) -> Block {
 
   claim bitonic.is_block_of(result, ids, at, shift)
 
-  proof keys_of_ids(ids, shift)
   (low, high) = (rows.load(ids, at), rows.load(ids, at + lanes))
   (
     bitonic.keys_of(k => Key.from_bits(low[k] +% shift)),

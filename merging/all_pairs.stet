@@ -30,9 +30,6 @@ pub fn cancel(rule: Rule, left: [Id], right: [Id], has_excess: Bool) -> Merged {
       invariant i <= left.size and j <= right.size and kept.size == 0 and excess.size == 0
       invariant merged.ids + model.kept(rule, left[i..], right[j..])
         == model.kept(rule, left, right)
-      invariant if has_excess == model.has_excess(rule) {
-        merged.excess + model.excess(rule, left[i..], right[j..]) == model.excess(rule, left, right)
-      }
 
       decreases left.size - i + right.size - j
 
@@ -124,13 +121,11 @@ inline fn steps<width>(
 
   var i = left_start, j = right_start, size = kept.size
   while i + lanes < left.size and j + lanes < right.size and size + lanes <= buffer_size {
-    invariant left_start <= i <= left.size
-      and right_start <= j <= right.size
-      and size <= buffer_size
+    // What's in the buffers, and the merge of what's left, make up the whole.
     invariant kept.ids[..size] + model.kept(rule, left[i..], right[j..]) == all_kept
-    invariant if has_excess == model.has_excess(rule) {
-      excess.entries() + model.excess(rule, left[i..], right[j..]) == all_excess
-    }
+      and if has_excess == model.has_excess(rule) {
+        excess.entries() + model.excess(rule, left[i..], right[j..]) == all_excess
+      }
 
     decreases left.size - i + right.size - j
 
@@ -153,7 +148,6 @@ inline fn steps<width>(
     a_starts = rows.run_starts(a)
     paired = a_ready & paired_in<width>(a, a_starts, right, j)
     proof {
-      ranks_are_counts(a, a_starts)
       prove is_paired(paired, a, left_part.size, right_part)
       all_paired(rule, a, left_part.size, right_part, paired)
       mask_merges(
@@ -167,8 +161,6 @@ inline fn steps<width>(
       )
     }
 
-    spec excess_before = excess.entries()
-
     // Pairs have an entry on each side, so this is often known to be empty without a second look.
     if has_excess and paired.count_ones() != b_ready.count_ones() {
       if excess.size + lanes > buffer_size { break }
@@ -177,16 +169,11 @@ inline fn steps<width>(
       b_paired = b_ready & paired_in<lanes>(b, b_starts, left, i)
       unpaired = b_ready & ~b_paired & (b_starts | repeats_kept)
       proof {
-        ranks_are_counts(b, b_starts)
         prove is_paired(b_paired, b, right_part.size, left_part)
         mask_merges(rule, b, b_ready, b_starts, left_part, b_paired, unpaired)
       }
 
       excess.size = rows.store_kept(edit excess.ids, excess.size, b, unpaired)
-    }
-
-    prove if has_excess == model.has_excess(rule) {
-      excess.entries() == excess_before + model.excess(rule, left_part, right_part)
     }
 
     // With repeats as one entry, a run's first lane stands for the whole run.
@@ -212,8 +199,6 @@ inline fn paired_in<width>(row: Row, starts: Mask, other: [Id], at: Size) -> Mas
 
   // All ones is -1, so adding a comparison takes a partner off the lane's rank in its run.
   var waiting = rows.ranks(starts)
-  proof ranks_are_counts(row, starts)
-  prove every k in 0..lanes { waiting[k] == rank(row, k) }
   for lane in 0..width {
     invariant every k in 0..lanes {
       Int.wrap(waiting[k]) == rank(row, k) - other[at..at + lane].count_of(row[k])

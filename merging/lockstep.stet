@@ -143,12 +143,6 @@ fn take_turns(
     every s in 0..strays.size { strays[s] == [] }
   claim have_compared(repeats, long, short, starts, going, kept, strays)
 
-  prove every s in 0..going.size {
-    strands.is_pause(long, starts[s].long.at, short, starts[s].short.at)
-  } by {
-    strands.starts_at_a_pause(starts[s], long, short)
-  }
-
   var strays_left = [stray_room(short.size / strands.count); strands.count]
   while until_stray(
     repeats,
@@ -159,6 +153,7 @@ fn take_turns(
     proof_only(starts),
     proof_only(strays),
   ) is some(s) {
+    // Each strand has paused where a two-pointer merge could, and has put out what that would have.
     invariant have_compared(repeats, long, short, starts, going, kept, strays)
     decreases patience(going, strays_left)
 
@@ -202,9 +197,6 @@ inline fn pass_stray(
   while long[strand.long.at] <= short[strand.short.at] {
     invariant has_compared(repeats, long, short, start, strand, kept, strays)
       and strand.long.end == old strand.long.end
-    invariant every k in 0..kept.size {
-      start.out.at <= k < start.out.end + spare or kept[k] == (old kept)[k]
-    }
 
     invariant meets_stray(long, strand.long.at, short, strand.short.at, misses)
     invariant 0 <= misses and strand.out.at + misses <= strand.out.end
@@ -213,13 +205,10 @@ inline fn pass_stray(
     (a, b) = (long[strand.long.at], short[strand.short.at])
     proof pass_long(repeats, long, strand.long.at, short, strand.short.at)
     spec misses -= Int(a < b)
-    spec before = written(start, strand, kept)
-    spec added = if_unpaired(repeats, long, strand.long.at, b)
     kept[strand.out.at] = a
     strand.out.at += Int(a < b and is_new(repeats, long, strand.long.at))
     strand.long.at += 1
     strand.short.at += Int(a == b)
-    prove written(start, strand, kept) == before + added
   }
 
   proof pass_long(repeats, short, strand.short.at, long, strand.long.at)
@@ -278,14 +267,12 @@ inline fn steps_until_stray(
   var stopped = 0
   while stopped < going.size - 1 {
     invariant have_compared(repeats, long, short, starts, going, kept, strays)
-    invariant every s in 0..going.size { going[s].long.end == (old going)[s].long.end }
     decreases strands.unread(going, long, short) + Int(stopped < going.size - 1)
 
     spec unread = strands.unread(going, long, short)
     stopped = 0
     for s, edit strand in going {
       invariant have_compared(repeats, long, short, starts, going, kept, strays)
-      invariant every t in 0..going.size { going[t].long.end == (old going)[t].long.end }
       invariant 0 <= stopped <= s and strands.unread(going, long, short) <= unread - (s - stopped)
 
       (i, j, o) = (strand.long.at, strand.short.at, strand.out.at)
@@ -356,7 +343,6 @@ inline fn step(
   level = unequal(low, high, long, i)
   (first, second) = first_differences(level, unequal(low, high, long, i + 1))
   missing = Int(level != 0)
-  prove are_diagonals(long, i, short, j, first, second, missing)
 
   // If the first lane that's out of line is a stray, it's still there at the second.
   (a, b) = (long[i + second + missing], short[j + second])
@@ -369,9 +355,6 @@ inline fn step(
   strand.out.at = next + Int((a < b) & is_new(repeats, long, i + second + missing))
   strand.long.at = i + second + missing + 1
   strand.short.at = j + second + Int(b <= a)
-  prove written(start, strand, kept)
-    == written(start, old strand, old kept)
-      + unpaired_on_diagonals(repeats, long, i, short, j, first, second, missing)
   true
 }
 

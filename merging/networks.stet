@@ -109,12 +109,9 @@ fn add(repeats: Repeats, left: [Id], right: [Id]) -> Merged {
   proved require is_ascending(left), is_ascending(right)
   claim is_merge(result, Rule { operator: :sum, repeats }, left, right)
 
-  proof adding.two_lists_are_a_tree()
   var ids = List.filled(left.size + right.size, Id(0))
   adding.add(adding.two_lists, [left, right], edit ids)
   proof {
-    adding.is_sum_of_two(ids, left, right)
-    model.sum_has_all(left, right)
     model.weighed_counts(repeats, ids)
     model.is_the_merge(Rule { operator: :sum, repeats }, left, right, model.weighed(repeats, ids))
   }

@@ -65,7 +65,6 @@ pub inline fn count(is_counted: fn(Lane) -> Bool) -> Int {
   }
 
   mask = mask_of(is_counted)
-  proof lanes_in_one_stretch(mask)
   mask.count_ones()
 }
 
@@ -189,7 +188,6 @@ pub simd fn add_distinct(edit out: List<Id>, ids: [Id]) {
   for i in at..ids.size {
     invariant 1 <= size <= i and added[..size] == ids[..i].deduped()
 
-    proof distinct_next(ids, i)
     added[size] = ids[i]
     size += Int(ids[i] != ids[i - 1])
   }
@@ -220,7 +218,6 @@ pub simd fn keep_distinct(edit ids: List<Id>) {
   for i in at..ids.size {
     invariant is_squeezed(ids, size, old ids, i)
 
-    proof distinct_next(old ids, i)
     id = ids[i]
     ids[size] = id
     size += Int(id != ids[size - 1])

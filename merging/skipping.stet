@@ -36,7 +36,6 @@ pub simd fn merge_into(rule: Rule, left: [Id], right: [Id], edit merged: Merged)
   kept_of_a_pair = rule.kept(1, 1)
   var i: Size = 0, j: Size = 0
   while i < left.size and j < right.size {
-    invariant i <= left.size and j <= right.size
     invariant advances(old merged, merged, rule, left, right, left[i..], right[j..])
     decreases left.size - i + right.size - j
 
@@ -52,11 +51,7 @@ pub simd fn merge_into(rule: Rule, left: [Id], right: [Id], edit merged: Merged)
       add_right_only(rule, right[j..end], edit merged)
       j = end
     } else if left.get(i + 1) != a and right.get(j + 1) != a {
-      proof {
-        model.merge_next(rule, left, i, i + 1, right, j, j + 1)
-        model.merge_of_runs(rule, a, left[i..i + 1], right[j..j + 1])
-        model.merge_of_runs(rule, a, right[j..j + 1], left[i..i + 1])
-      }
+      proof model.merge_next(rule, left, i, i + 1, right, j, j + 1)
 
       spec before = merged.ids
       for _ in 0..kept_of_a_pair { merged.ids.push(a) }
@@ -68,7 +63,6 @@ pub simd fn merge_into(rule: Rule, left: [Id], right: [Id], edit merged: Merged)
     }
   }
 
-  proof model.merge_with_nothing(rule, [])
   add_left_only(rule, left[i..], edit merged)
   add_right_only(rule, right[j..], edit merged)
 }
@@ -134,8 +128,6 @@ inline fn merge_run(
 
   merged.ids.grow_by(rule.kept(left_end - i, right_end - j), id)
   merged.excess.grow_by(rule.excess(left_end - i, right_end - j), id)
-  prove merged.ids == old merged.ids + kept(rule, left[i..left_end], right[j..right_end])
-  prove merged.excess == old merged.excess + excess(rule, left[i..left_end], right[j..right_end])
   (left_end, right_end)
 }
 
@@ -169,9 +161,6 @@ inline fn skip_from(ids: [Id], start: Size, is_skipped: fn(Id) -> Bool) -> Size 
   // Double the stride until it overshoots, and then halve it until one window is left.
   var stride: Size = window
   while stride <= ids.size - low and is_skipped(ids[low + stride - 1]) {
-    invariant start < low <= ids.size and every k in start + 1..low { is_skipped(ids[k]) }
-    invariant is_stride(stride)
-
     low += stride
     stride *= 2
   }

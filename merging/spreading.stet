@@ -71,10 +71,6 @@ simd fn take_turns(long: [Id], short: [Id], edit going: [Strand], edit out: [Id]
   proved require is_ascending(long), is_ascending(short), has_room(starts, long, short, out.size)
   claim every s in 0..going.size { has_united(starts[s], going[s], long, short, out) }
 
-  prove every s in 0..going.size { has_united(starts[s], going[s], long, short, out) } by {
-    strands.starts_at_a_pause(starts[s], long, short)
-  }
-
   (long_limit, out_limit) = (long.size - block, out.size - block + 1)
   var stopped = 0
   while stopped < going.size - 1 {

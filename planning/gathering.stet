@@ -88,16 +88,17 @@ fn Gathering.join_waiting(edit self, room: Int) {
     invariant bounds.size == k + 1 and @joined == bounds[k]
     invariant every n in 0..k + 1 { bounds[n] == joined.size + in_order(pieces[..n]).size }
 
-    proof next_piece(pieces, k)
     @joined += piece.size
     bounds.push(@joined)
   }
 
+  // Each piece's place starts where the one before it ends.
   prove every k in 1..bounds.size { 0 <= bounds[k - 1] <= bounds[k] <= @size } by {
     next_piece(pieces, k - 1)
   }
 
   parallel.parts(edit @ids, bounds, (k, edit place) => {
+    // The places so far hold their pieces, end to end.
     invariant @ids[..bounds[k]] == joined + in_order(pieces[..k])
 
     proof next_piece(pieces, k)

@@ -61,14 +61,13 @@ pub fn Merger.give(edit self, ids: [Id]) -> Operand {
     ids: proof_only(ids),
   }
 
-  proof gives(@repeats, @lists, @jobs, @free, operand)
   @entries = Size.of(@entries + ids.size) else too_many_entries()
   @lists.push(ids)
   @free = proof_only(@free + [operand])
   operand
 }
 
-// It would take years to read that many, even if they're copies of one list.
+// Only a request that uses a huge list many millions of times could have that many.
 pub fn too_many_entries() -> never {
   panic("a request's lists have more than 2^56 entries in all")
 }

@@ -165,8 +165,6 @@ fn with_operands(
     :difference(base, subtracted) => all.push(subtract_all(base, subtracted, edit merger))
   }
 
-  proof pools_join(rule, old pool, [all[all.size - 1]])
-  prove identical(all, old pool + [all[all.size - 1]])
   all
 }
 
@@ -205,11 +203,7 @@ fn subtract_all(
   proved require subtracted.size > 0, merger.has_free([base] + subtracted)
   claim has_merged(merger, old merger, :difference(old base, old subtracted), result)
 
-  if subtracted is [only] {
-    proof pools_join(sum, [], subtracted)
-    prove identical(subtracted, [only])
-    return merger.merge(:difference, base, only)
-  }
+  if subtracted is [only] { return merger.merge(:difference, base, only) }
 
   pools = merger.merge_shortest(as_planned(:sum, merger.repeats), subtracted, (shorter, longer) => {
     // The pass that's saved would only be over what the longer list leaves of the base.
@@ -229,7 +223,6 @@ fn subtract_all(
       merger.excess_count(x) == (old merger).excess_count(x) + done.excess(repeats, x)
     }
 
-    prove identical(longest_first[..k + 1][..k], longest_first[..k])
     prove identical(longest_first[k..], [operand] + longest_first[k + 1..])
     remainder = merger.merge(:difference, remainder, operand)
   }

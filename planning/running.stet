@@ -158,11 +158,8 @@ fn Program.gather_slices(self, slices: Slices) -> List<Report> {
 
       total.excess.catch_up(end, slices.count)
     }
-
-    prove @has_gathered(answer, totals, bound(slices.bounds, first + slices_per_round))
   }
 
-  prove @has_gathered(answer, totals, 1 << 64)
   var reports = List<Report>()
   for job, total in take totals {
     invariant reports.size == job
@@ -225,7 +222,6 @@ fn Program.run_slice(self, lists: [[Id]], range: ProofOnly<Range>) -> List<Repor
   proved require @has_parts(lists, range)
   claim @has_run(result, range)
 
-  proof users_are_later(@repeats, @given, @jobs)
   var reports = @run_jobs(lists, @jobs.size, range)
 
   // Otherwise a caller who keeps the few entries left of two long lists keeps all that room too.
@@ -262,7 +258,6 @@ fn Program.run_jobs(self, lists: [[Id]], count: Size, range: ProofOnly<Range>) -
       }
     }
 
-    prove @are_ready(reports, range, position + 1) and report.is_of(job, @repeats, range)
     reports.push(report)
   }
 
@@ -289,7 +284,6 @@ fn Program.add(
   claim out == sum
 
   leaves = tree.leaves.map(leaf => ids_of(leaf, lists, reports))
-  prove every k in 0..leaves.size { leaves[k] == range.of(tree.leaves[k].ids) }
   proof leaves_add_up(self, position, tree, leaves, range)
   adding.add(tree.nodes, leaves, edit out)
   proof model.same_counts_are_equal(out, sum)

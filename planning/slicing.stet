@@ -61,7 +61,6 @@ pub fn Slices.parts(self, slice: Int) -> List<[Id]> {
     invariant parts.size == list
       and every k in 0..list { parts[k] == within(@lists[k], start, end) }
 
-    proof model.counts_within(@lists[list], start, end)
     parts.push(@lists[list][starts[slice]..starts[slice + 1]])
   }
 
@@ -82,10 +81,6 @@ pub fn Slices.sizes_before(self) -> List<Int> {
     }
 
     for slice, start in starts {
-      invariant every k in 0..sizes.size {
-        sizes[k] == model.size_below(@lists[..list + Int(k < slice)], bound(@bounds, k))
-      }
-
       proof model.sizes_so_far(@lists, list, bound(@bounds, slice))
       sizes[slice] += start
     }
@@ -131,7 +126,6 @@ fn even_bounds(lists: [[Id]], slice_size: SliceSize) -> List<Id> {
     bounds.push(samples[Int(i128(slice) * samples.size / count)])
   }
 
-  proof model.distinct_counts(bounds)
   bounds.dedup()
   bounds
 }
@@ -157,11 +151,6 @@ fn starts_in(ids: [Id], bounds: [Id]) -> List<Size> {
 
     half = (span + 1) / 2
     for k, bound in bounds {
-      invariant starts[0] == 0
-      invariant every n in 0..bounds.size {
-        model.is_within(ids, starts[n + 1], if n < k { span - half } else { span }, bounds[n])
-      }
-
       starts[k + 1] += half * Int(ids[starts[k + 1] + half - 1] < bound)
     }
 

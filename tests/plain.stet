@@ -40,14 +40,8 @@ fn merge_counts(operator: Operator, left: [Id], right: [Id]) -> Merged {
   var ids = List<Id>(), excess = List<Id>(), i = 0, j = 0
   ids.reserve(left.size + right.size)
   while i < left.size or j < right.size {
-    invariant 0 <= i <= left.size and 0 <= j <= right.size
     invariant ids + model.kept(rule, left[i..], right[j..]) == model.kept(rule, left, right)
     invariant excess + model.excess(rule, left[i..], right[j..]) == model.excess(rule, left, right)
-
-    proof {
-      unfold model.kept(rule, left[i..], right[j..])
-      unfold model.kept(rule, right[j..], left[i..])
-    }
 
     if j == right.size or (i < left.size and left[i] < right[j]) {
       if operator is not :intersection { ids.push(left[i]) }

@@ -1,6 +1,5 @@
 // Follows a plan with two-pointer merges, to check all that it says of its steps.
 
-import ../merging/model
 import ../merging/rules { Id, Merged, Repeats }
 import ../planning/slicing { SliceSize, Slices }
 import ../reconcile { Input, Method, Plan }
@@ -17,6 +16,7 @@ pub fn follow(
   repeats: Repeats,
   slice_size: SliceSize,
 ) -> List<Merged> {
+  // allow(slow-guard): this is only run by tests.
   bounds = slice_bounds(given.map(list => lists[list][..]), slice_size)
   var done = List<Merged>(), whole_sums = Set<Size>()
   for position, step in plan.steps {
@@ -55,7 +55,6 @@ fn look_up(input: Input, lists: [List<Id>], done: [Merged]) -> [Id] {
 fn slice_bounds(lists: [[Id]], slice_size: SliceSize) -> List<Id> {
   require lists.all(ids => ids.is_sorted()), lists.sum(ids => ids.size) <= rules.most_entries
 
-  prove every ids in lists { model.is_ascending(ids) } by { model.sorted_is_ascending(ids) }
   slices = Slices(lists, slice_size)
   var bounds = List<Id>()
   for slice in 0..slices.count {

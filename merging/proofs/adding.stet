@@ -23,9 +23,7 @@ pub spec fn is_tree(tree: [Node], list_count: Int) -> Bool {
     and tree.count(node => node.is_list) == list_count
 }
 
-pub proof fn two_lists_are_a_tree() {
-  claim is_tree(two_lists, 2) by { unfold can_finish(two_lists, []) 4 }
-}
+pub proof fn two_lists_are_a_tree() { claim is_tree(two_lists, 2) }
 
 pub proof fn is_sum_of_two(ids: [Id], left: [Id], right: [Id]) {
   require is_ascending(left), is_ascending(right), is_sum(ids, [left, right])
@@ -46,8 +44,6 @@ proof fn keys_of_ids(ids: [Id], shift: Id) {
   claim every k in 0..ids.size {
     identical(Key.from_bits(ids[k] +% shift), key_at(ids, k, shift))
       and key_at(ids, k, shift).bits() -% shift == ids[k]
-  } by {
-    bitonic.key_round_trip(ids[k], shift)
   }
 }
 
@@ -59,7 +55,6 @@ proof fn ids_come_back(lists: Addends) {
   claim every k in 0..sum.size { key_at(sum, k, lists.shift).bits() -% lists.shift == sum[k] }
 
   bitonic.sum_has_keys(lists)
-  keys_of_ids(sum, lists.shift)
 }
 
 proof fn middle_of_sum(left: [Id], i: Int, p: Int, right: [Id], j: Int, q: Int) {
@@ -69,12 +64,8 @@ proof fn middle_of_sum(left: [Id], i: Int, p: Int, right: [Id], j: Int, q: Int) 
   claim i <= p and j <= q and is_tree(two_lists, 2)
   claim sum_of(left, right)[i + j..p + q] == sum_of(left[i..p], right[j..q])
 
-  two_lists_are_a_tree()
-  prove i <= p and j <= q
-  model.sum_has_all(left, right)
   model.add_in_parts(left, p, right, q)
   model.add_in_parts(left[..p], i, right[..q], j)
-  prove left[..p][i..] == left[i..p] and right[..q][j..] == right[j..q]
 }
 
 // A node that's waiting to be added, and where its keys are on its stack.
@@ -160,8 +151,6 @@ proof fn parts_are_below_top(stack: [Part]) {
 
   claim every k in 0..stack.size {
     0 <= stack[k].at and stack[k].end() <= top(stack, stack[k].is_odd)
-  } by {
-    prove stack == stack[..k] + [stack[k]] + stack[k + 1..]
   }
 }
 
@@ -185,12 +174,8 @@ proof fn pushes_on_top(node: Node, stack: [Part], lists: [[Id]], next_list: Int)
       and pushed[last - 1].ids.size == stack[last - 1].ids.size + stack[last].ids.size)
 
   parts_are_below_top(stack)
-  if node.is_list {
-    prove every k in 0..stack.size + 1 { pushed[..k] == stack[..k] }
-  } else {
+  if node.is_list {} else {
     model.sum_has_all(stack[last - 1].ids, stack[last].ids)
-    prove stack[..last] == stack[..last - 1] + [stack[last - 1]]
-      and stack == stack[..last] + [stack[last]]
     prove every k in 0..last { pushed[..k] == stack[..k] }
   }
 }
@@ -212,15 +197,6 @@ proof fn node_fits(tree: [Node], lists: [[Id]], position: Int) {
     node_fits(tree, lists, position - 1)
     (node, before) = (tree[position - 1], stack_at(tree, lists, position - 1))
     pushes_on_top(node, before, lists, lists_before(tree, position - 1))
-    depths = before.map(part => part.is_odd)
-    prove stack.map(part => part.is_odd)
-      == (if node.is_list { depths } else { depths[..depths.size - 2] }) + [node.is_at_odd_depth]
-    prove tree[position - 1..][1..] == tree[position..]
-  }
-
-  if position < tree.size {
-    prove tree[..position + 1] == tree[..position] + [tree[position]]
-    prove tree == tree[..position + 1] + tree[position + 1..]
   }
 }
 
@@ -288,11 +264,8 @@ proof fn root_adds_all(tree: [Node], lists: [[Id]], shift: Id) {
   claim is_sum(sum_of(stack[0].ids, stack[1].ids), lists)
 
   node_fits(tree, lists, tree.size - 1)
-  node_fits(tree, lists, tree.size)
   parts_have_keys(tree, lists, tree.size - 1, shift)
-  pushes_on_top(tree[tree.size - 1], stack, lists, lists_before(tree, tree.size - 1))
   stack_has_all(tree, lists, tree.size - 1)
-  prove stack_at(tree, lists, tree.size).size == 1 and stack == [stack[0], stack[1]]
   prove tree[..tree.size] == tree and lists[..lists_before(tree, tree.size - 1)] == lists
   model.sum_has_all(stack[0].ids, stack[1].ids)
 }
@@ -331,7 +304,6 @@ proof fn next_quarter(lists: [[Id]], parts: [[Id]], quarter: Quarter) {
     last = lists.size - 1
     next_quarter(lists[..last], parts[..last], quarter)
     model.counts_within(lists[last], start, end)
-    prove lists == lists[..last] + [lists[last]] and parts == parts[..last] + [parts[last]]
   }
 }
 
@@ -345,8 +317,6 @@ proof fn join_quarter(before: [Id], added: [Id], lists: [[Id]], parts: [[Id]], q
   claim is_sum_below(before + added, lists, (quarter + 1) << quarter_bits)
 
   next_quarter(lists, parts, quarter)
-  model.entries_are_counted(before)
-  model.entries_are_counted(added)
   prove model.is_before(before, added)
 }
 
@@ -362,9 +332,5 @@ proof fn all_on_one_side(lists: [[Id]], start: Int, end: Int) {
   if lists.size > 0 {
     last = lists.size - 1
     all_on_one_side(lists[..last], start, end)
-    model.splits_below(lists[last], start)
-    model.splits_below(lists[last], end)
-    model.counts_are_between(lists[last])
-    prove lists == lists[..last] + [lists[last]]
   }
 }

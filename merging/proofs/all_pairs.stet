@@ -22,16 +22,6 @@ spec fn is_paired(paired: Mask, row: Row, ready: Int, other: [Id]) -> Bool {
   }
 }
 
-proof fn ranks_are_counts(row: Row, starts: Mask) {
-  require is_ascending(row), are_run_starts(starts, row)
-
-  claim every k in 0..lanes {
-    rank(row, k) == if k == 0 or has_bit(starts, k) { 0 } else { rank(row, k - 1) + 1 }
-  }
-
-  claim every k in 0..lanes { has_bit(starts, k) == (rank(row, k) == 0) }
-}
-
 // The ready lanes come first, and they have all the entries from `at` on that are below the limit.
 proof fn ready_lanes(ids: [Id], at: Int, width: Int, limit: Id, ready: Mask) {
   require is_ascending(ids),
@@ -51,11 +41,7 @@ proof fn ready_lanes(ids: [Id], at: Int, width: Int, limit: Id, ready: Mask) {
     }
   }
 
-  rows.lanes_in_one_stretch(ready)
-  prove count <= width
   model.count_of_parts(ids[at..at + width], count)
-  prove ids[at..at + width][..count] == ids[at..at + count]
-  model.counts_are_between(ids[at..at + width][count..])
 }
 
 // A lane is kept if its repeat adds one to the result's count.
@@ -68,9 +54,6 @@ proof fn selects_merge(rule: Rule, row: Row, ready: Int, other: [Id], keep: Mask
   claim rows.selected(row, keep, lanes) == model.kept(rule, row[..ready], other)
 
   selected_counts(rule, row, other, keep, ready)
-  prove every k in ready..lanes + 1 {
-    rows.selected(row, keep, k) == rows.selected(row, keep, ready)
-  }
 
   model.is_the_merge(rule, row[..ready], other, rows.selected(row, keep, ready))
 }
@@ -94,10 +77,7 @@ proof fn selected_counts(rule: Rule, row: Row, other: [Id], keep: Mask, count: I
     ids.count_of(x) == model.kept_count(rule, row[..count].count_of(x), other.count_of(x))
   }
 
-  if count > 0 {
-    selected_counts(rule, row, other, keep, count - 1)
-    prove row[..count] == row[..count - 1] + [row[count - 1]]
-  }
+  if count > 0 { selected_counts(rule, row, other, keep, count - 1) }
 }
 
 proof fn mask_merges(
@@ -122,7 +102,6 @@ proof fn mask_merges(
 
   claim rows.selected(row, keep, lanes) == model.kept(rule, row[..ready.count_ones()], other)
 
-  ranks_are_counts(row, starts)
   selects_merge(rule, row, ready.count_ones(), other, keep)
 }
 
@@ -138,11 +117,9 @@ proof fn all_paired(rule: Rule, row: Row, ready: Int, other: [Id], paired: Mask)
   both = Rule { operator: :intersection, repeats: :counts }
   minus = Rule { operator: :difference, repeats: :counts }
   selects_merge(both, row, ready, other, paired)
-  rows.count_of_selected(row, paired)
   pairs_and_strays(row[..ready], other)
   model.merge_follows_rule(minus, other, row[..ready])
   if paired.count_ones() == other.size and model.has_excess(rule) {
-    prove model.kept(minus, other, row[..ready]) == []
     model.is_the_merge(rule, other, row[..ready], [])
   }
 }
@@ -155,8 +132,6 @@ proof fn pairs_and_strays(left: [Id], right: [Id]) {
 
   claim model.kept(both, left, right).size + model.kept(minus, right, left).size == right.size
 
-  unfold model.kept(both, left, right)
-  unfold model.kept(minus, right, left)
   if left.size > 0 { pairs_and_strays(left[1..], right) }
   if right.size > 0 { pairs_and_strays(left, right[1..]) }
   if left.size > 0 and right.size > 0 { pairs_and_strays(left[1..], right[1..]) }

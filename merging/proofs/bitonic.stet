@@ -185,15 +185,6 @@ proof fn network_sorts(m: Int, n: Int) {
 
 proof fn marks_first(keys: Block, limit: Key, count: Int) {
   claim marks(first_marks(count), keys, limit) == is_split_at(keys, limit, count)
-
-  prove every k in 0..lanes {
-    has_bit(first_marks(count).0, k) == (k < count)
-      and has_bit(first_marks(count).1, k) == (lanes + k < count)
-  }
-
-  prove every k in 0..lanes {
-    identical(key_in(keys, k), keys.0[k]) and identical(key_in(keys, lanes + k), keys.1[k])
-  }
 }
 
 proof fn marks_split(left: Block, right: Block, backward: Block, limit: Key, m: Int, n: Int) {
@@ -209,11 +200,6 @@ proof fn marks_split(left: Block, right: Block, backward: Block, limit: Key, m: 
   prove every k in 0..lanes {
     has_bit(last_marks(n).0, k) == (block - 1 - k < n)
       and has_bit(last_marks(n).1, k) == (lanes - 1 - k < n)
-  }
-
-  prove every k in 0..lanes {
-    identical(key_in(right, block - 1 - k), backward.0[k])
-      and identical(key_in(right, lanes - 1 - k), backward.1[k])
   }
 }
 
@@ -351,22 +337,12 @@ pub proof fn key_round_trip(id: Id, shift: Id) {
   claim key_of(id, shift).bits() -% shift == id
 }
 
-proof fn nothing_between(key: Key, id: Id, shift: Id) {
-  require first_id(shift) <= id < first_id(shift) + (1 << 62),
-    key_of(id, shift) <= key < key_of(id + 1, shift)
-
-  claim identical(key, key_of(id, shift))
-}
-
 pub proof fn sum_has_keys(lists: Addends) {
   require lists.are_valid()
 
   claim have_keys(sum_of(lists.left, lists.right), lists.shift)
 
   model.sum_has_all(lists.left, lists.right)
-  model.entries_are_counted(sum_of(lists.left, lists.right))
-  model.counts_are_between(lists.left)
-  model.counts_are_between(lists.right)
 }
 
 pub proof fn are_ordered(lists: Addends, i: Int, j: Int, left: Block, right: Block) {
@@ -422,19 +398,10 @@ proof fn half_splits(
 
   claim is_split_at(half, key_of(bound, lists.shift), model.below(sum, bound) - (i + j - back))
 
-  (m, n) = (model.below(lists.left, bound), model.below(lists.right, bound))
   model.splits_below(lists.left, bound)
-  model.splits_below(lists.right, bound)
-  prove (i <= m and j <= n) or (i >= m and j >= n)
   model.sum_has_all(lists.left, lists.right)
-  prove model.below(sum, bound) == m + n
   block_splits(left, lists.left, i - back, lists.shift, bound)
   block_splits(right, lists.right, j - back, lists.shift, bound)
-  prove is_split_at(
-    half,
-    key_of(bound, lists.shift),
-    (m - (i - back)).clamp(0, block) + (n - (j - back)).clamp(0, block) - back,
-  )
 }
 
 proof fn half_is_block(
@@ -460,7 +427,6 @@ proof fn half_is_block(
     half_splits(lists, i, j, back, left, right, half, id + 1)
     model.splits_below(sum, id)
     model.splits_below(sum, id + 1)
-    nothing_between(key_in(half, k), id, lists.shift)
   }
 }
 

@@ -206,7 +206,6 @@ proof fn pass_diagonals(
   }
 
   pass_pairs(repeats, long, i, short, j, first, 1)
-  prove if first < second { long[i + first + 1] == short[j + first] }
   if missing == 1 and long[i + first] < short[j + first] {
     pass_long(repeats, long, i + first, short, j + first)
     pass_pairs(repeats, long, i + first + 1, short, j + first, second - first, 0)

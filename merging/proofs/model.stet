@@ -31,16 +31,12 @@ pub proof fn count_of_parts(ids: [Id], at: Int) {
   claim every x: Id {
     ids.count_of(x) == ids[..at].count_of(x) + ids[at..].count_of(x)
   }
-
-  prove ids == ids[..at] + ids[at..]
 }
 
 pub proof fn count_of_rest(ids: [Id]) {
   require ids.size > 0
 
   claim every x: Id { ids.count_of(x) == Int(ids[0] == x) + ids[1..].count_of(x) }
-
-  count_of_parts(ids, 1)
 }
 
 pub proof fn entries_are_counted(ids: [Id]) {
@@ -135,15 +131,11 @@ pub proof fn merge_in_parts(rule: Rule, left: [Id], i: Int, right: [Id], j: Int)
   (low, high) = (kept(rule, left[..i], right[..j]), kept(rule, left[i..], right[j..]))
   merge_follows_rule(rule, left[..i], right[..j])
   merge_follows_rule(rule, left[i..], right[j..])
-  count_of_parts(left, i)
   count_of_parts(right, j)
   counts_are_between(left[..i])
   counts_are_between(left[i..])
   counts_are_between(right[..j])
-  counts_are_between(right[j..])
   entries_are_counted(low)
-  entries_are_counted(high)
-  prove is_before(low, high)
   is_the_merge(rule, left, right, low + high)
 }
 
@@ -167,12 +159,7 @@ pub proof fn merge_next(
     == excess(rule, left[i..left_end], right[j..right_end])
       + excess(rule, left[left_end..], right[right_end..])
 
-  merge_in_parts(rule, left[i..], left_end - i, right[j..], right_end - j)
   merge_in_parts(rule, right[j..], right_end - j, left[i..], left_end - i)
-  prove left[i..][..left_end - i] == left[i..left_end]
-    and left[i..][left_end - i..] == left[left_end..]
-  prove right[j..][..right_end - j] == right[j..right_end]
-    and right[j..][right_end - j..] == right[right_end..]
 }
 
 pub proof fn distinct_counts(ids: [Id]) {
@@ -182,10 +169,7 @@ pub proof fn distinct_counts(ids: [Id]) {
   claim is_ascending(ids.deduped())
   claim every x: Id { ids.deduped().count_of(x) == min(ids.count_of(x), 1) }
 
-  if ids.size > 0 {
-    distinct_counts(ids[..ids.size - 1])
-    counts_are_between(ids[..ids.size - 1])
-  }
+  if ids.size > 0 { distinct_counts(ids[..ids.size - 1]) }
 }
 
 // With repeats as one entry, a list stands for its distinct identifiers.
@@ -200,8 +184,6 @@ pub proof fn weighed_counts(repeats: Repeats, ids: [Id]) {
   claim every x: Id {
     weighed(repeats, ids).count_of(x) == weight(repeats, ids.count_of(x))
   }
-
-  distinct_counts(ids)
 }
 
 // A list that's merged with nothing is all kept, or else all dropped.
@@ -220,12 +202,6 @@ pub proof fn merge_with_nothing(rule: Rule, ids: [Id]) {
     [],
     if kept_count(rule, 1, 0) > 0 { weighed(rule.repeats, ids) } else { [] },
   )
-  is_the_merge(
-    rule,
-    [],
-    ids,
-    if kept_count(rule, 0, 1) > 0 { weighed(rule.repeats, ids) } else { [] },
-  )
 }
 
 pub proof fn merge_of_runs(rule: Rule, id: Id, left: [Id], right: [Id]) {
@@ -237,7 +213,6 @@ pub proof fn merge_of_runs(rule: Rule, id: Id, left: [Id], right: [Id]) {
 
   count_of_copies(left.size, id)
   count_of_copies(right.size, id)
-  count_of_copies(kept_count(rule, left.size, right.size), id)
   is_the_merge(rule, left, right, copies(kept_count(rule, left.size, right.size), id))
 }
 
@@ -256,8 +231,6 @@ pub proof fn counts_at_split(ids: [Id], at: Int, bound: Int) {
   claim every x: Id {
     ids[at..].count_of(x) == if x < bound { 0 } else { ids.count_of(x) }
   }
-
-  count_of_parts(ids, at)
 }
 
 // A binary search for `bound` has `span` entries left to look at, from `at` on.
@@ -287,8 +260,6 @@ pub proof fn merge_below(
 
   merge_follows_rule(rule, left, right)
   counts_at_split(left, i, bound)
-  counts_at_split(right, j, bound)
-  counts_at_split(kept(rule, left, right), size, bound)
   is_the_merge(rule, left[..i], right[..j], kept(rule, left, right)[..size])
 }
 
@@ -300,10 +271,7 @@ pub proof fn splits_below(ids: [Id], bound: Int) {
 
   claim splits_at(ids, below(ids, bound), bound)
 
-  if ids.size > 0 {
-    splits_below(ids[..ids.size - 1], bound)
-    prove ids == ids[..ids.size - 1] + [ids[ids.size - 1]]
-  }
+  if ids.size > 0 { splits_below(ids[..ids.size - 1], bound) }
 }
 
 // All the entries of two lists, in order.
@@ -321,7 +289,6 @@ pub proof fn sum_has_all(left: [Id], right: [Id]) {
   claim is_permutation(sum, left + right)
 
   merge_follows_rule(Rule { operator: :sum, repeats: :counts }, left, right)
-  prove is_permutation(sum, left + right)
 }
 
 // A merge that takes the left's entry in a tie would come to these positions.
@@ -341,17 +308,6 @@ pub proof fn add_in_parts(left: [Id], i: Int, right: [Id], j: Int) {
   (low, high) = (sum_of(left[..i], right[..j]), sum_of(left[i..], right[j..]))
   sum_has_all(left[..i], right[..j])
   sum_has_all(left[i..], right[j..])
-  count_of_parts(left, i)
-  count_of_parts(right, j)
-  counts_are_between(left[..i])
-  counts_are_between(left[i..])
-  counts_are_between(right[..j])
-  counts_are_between(right[j..])
-  entries_are_counted(low)
-  entries_are_counted(high)
-  prove every k in 0..low.size {
-    every n in 0..high.size { low[k] <= high[n] }
-  }
 
   is_the_merge(Rule { operator: :sum, repeats: :counts }, left, right, low + high)
 }
@@ -381,14 +337,8 @@ pub proof fn counts_within(ids: [Id], start: Int, end: Int) {
   claim within(ids, 0, start) + part == within(ids, 0, end)
   claim within(ids, 0, 0) == [] and within(ids, 0, 1 << 64) == ids
 
-  splits_below(ids, 0)
-  splits_below(ids, 1 << 64)
   splits_below(ids, start)
-  splits_below(ids, end)
-  prove below(ids, start) <= below(ids, end)
   counts_at_split(ids, below(ids, end), end)
-  counts_at_split(ids[..below(ids, end)], below(ids, start), start)
-  prove part == ids[..below(ids, end)][below(ids, start)..]
 }
 
 // Each range of identifiers can be merged by itself.
@@ -426,10 +376,7 @@ proof fn end_to_end(lists: [[Id]]) {
 
   claim all.size == total_size(lists) and every x: Id { all.count_of(x) == total_count(lists, x) }
 
-  if lists.size > 0 {
-    end_to_end(lists[..lists.size - 1])
-    prove lists == lists[..lists.size - 1] + [lists[lists.size - 1]]
-  }
+  if lists.size > 0 { end_to_end(lists[..lists.size - 1]) }
 }
 
 pub proof fn merge_is_no_longer(rule: Rule, left: [Id], right: [Id]) {
@@ -441,7 +388,6 @@ pub proof fn merge_is_no_longer(rule: Rule, left: [Id], right: [Id]) {
     :difference | :comparison => left.size
   }
 
-  unfold kept(rule, left, right)
   if left.size > 0 { merge_is_no_longer(rule, left[1..], right) }
   if right.size > 0 { merge_is_no_longer(rule, left, right[1..]) }
   if left.size > 0 and right.size > 0 { merge_is_no_longer(rule, left[1..], right[1..]) }
@@ -454,7 +400,4 @@ pub proof fn sizes_so_far(lists: [[Id]], list: Int, bound: Int) {
   claim size_below(lists[..list + 1], bound)
     == size_below(lists[..list], bound) + below(lists[list], bound)
   claim size_below(lists[..list + 1], bound) <= total_size(lists[..list + 1]) <= total_size(lists)
-
-  prove lists[..list + 1] == lists[..list] + [lists[list]]
-    and lists == lists[..list + 1] + lists[list + 1..]
 }

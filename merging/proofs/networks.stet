@@ -12,11 +12,6 @@ proof fn same_merges(rule: Rule, left: [Id], right: [Id]) {
   claim if rule.operator is :union { ids == model.kept(rule, right, left) }
   claim if rule.operator is :union and rule.repeats is :once { ids == model.kept(sum, left, right) }
   claim if rule.operator is :difference { ids == model.kept(comparison, left, right) }
-
-  model.merge_follows_rule(rule, left, right)
-  if rule.operator is :union { model.is_the_merge(rule, right, left, ids) }
-  if rule.operator is :union and rule.repeats is :once { model.is_the_merge(sum, left, right, ids) }
-  if rule.operator is :difference { model.is_the_merge(comparison, left, right, ids) }
 }
 
 proof fn union_adds_unpaired(minus: Rule, long: [Id], short: [Id]) {

@@ -15,9 +15,6 @@ proof fn kept_lanes_select(entries: [Id; half], keep: Mask) {
   claim selected(entries, keep, half).size == keep.count_ones()
   claim every k in 0..keep.count_ones() {
     selected(entries, keep, half)[k] == entries[Int(kept_lanes[keep][k] & (half - 1))]
-  } by {
-    cases keep
-    unfold selected(entries, keep, half) 5
   }
 }
 
@@ -31,25 +28,6 @@ proof fn select_by_halves(row: Row, keep: Mask) {
     has_bit(keep & 0xF, k) == has_bit(keep, k)
       and has_bit(keep >> half, k) == has_bit(keep, half + k)
   }
-
-  prove every k in 0..half + 1 {
-    selected(row, keep, k) == selected([row[0], row[1], row[2], row[3]], keep & 0xF, k)
-  }
-
-  prove every k in 0..half + 1 {
-    selected(row, keep, half + k)
-      == selected(row, keep, half) + selected([row[4], row[5], row[6], row[7]], keep >> half, k)
-  }
-}
-
-proof fn distinct_next(ids: [Id], at: Int) {
-  require 0 < at < ids.size
-
-  claim ids[..at].deduped().last() == ids[at - 1]
-  claim ids[..at + 1].deduped()
-    == ids[..at].deduped() + if ids[at] != ids[at - 1] { [ids[at]] } else { [] }
-
-  prove ids[..at + 1][..at] == ids[..at]
 }
 
 // Keeping the lanes that differ from the one before drops the repeats.
@@ -61,10 +39,7 @@ proof fn select_distinct(ids: [Id], at: Int, keep: Mask, count: Int) {
   claim ids[..at + count].deduped()
     == ids[..at].deduped() + selected(ids[at..at + lanes], keep, count)
 
-  if count > 0 {
-    select_distinct(ids, at, keep, count - 1)
-    distinct_next(ids, at + count - 1)
-  }
+  if count > 0 { select_distinct(ids, at, keep, count - 1) }
 }
 
 // If a mask's set bits are its lowest, their number is where they end.
@@ -77,10 +52,6 @@ pub proof fn ones_come_first(mask: u32) {
 
 pub proof fn count_of_selected(row: Row, keep: Mask) {
   claim selected(row, keep, lanes).size == keep.count_ones()
-
-  select_by_halves(row, keep)
-  kept_lanes_select([row[0], row[1], row[2], row[3]], keep & 0xF)
-  kept_lanes_select([row[4], row[5], row[6], row[7]], keep >> half)
 }
 
 pub proof fn lanes_in_one_stretch(mask: Mask) {

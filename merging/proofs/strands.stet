@@ -113,9 +113,6 @@ pub proof fn starts_at_a_pause(start: Strand, long: [Id], short: [Id]) {
   require is_ascending(long), is_ascending(short), start.fits(long, short)
 
   claim is_pause(long, start.long.at, short, start.short.at)
-
-  model.counts_at_split(long, start.long.at, short[start.short.at])
-  model.counts_at_split(short, start.short.at, short[start.short.at])
 }
 
 // One step of a two-pointer merge passes `a` entries of the left and `b` of the right.
@@ -140,13 +137,9 @@ pub proof fn pass(rule: Rule, left: [Id], i: Int, a: Int, right: [Id], j: Int, b
   prove if a == 1 { right[..j].count_of(id) <= left[..i].count_of(id) }
   prove if b == 1 { left[..i].count_of(id) <= right[..j].count_of(id) }
   prove is_repeat == (left[..i].count_of(id) + right[..j].count_of(id) > 0)
-  prove every x: Id {
-    if x > id { left[..i].count_of(x) == 0 and right[..j].count_of(x) == 0 }
-  }
 
   before = made(rule, left, i, right, j)
   model.merge_follows_rule(rule, left[..i], right[..j])
-  model.entries_are_counted(before)
   prove every k in 0..before.size { before[k] <= id }
   model.count_of_copies(added, id)
   model.is_the_merge(rule, left[..i + a], right[..j + b], before + model.copies(added, id))
@@ -161,9 +154,6 @@ proof fn counts_before(ids: [Id], at: Int, step: Int) {
 
   claim every x: Id { ids[..at].count_of(x) == 0 or (at > 0 and x <= ids[at - 1]) }
   claim at == 0 or ids[..at].count_of(ids[at - 1]) > 0
-
-  model.counts_are_between(ids[..at])
-  prove ids[..at + 1] == ids[..at] + [ids[at]]
 }
 
 // Of what a strand wrote, `own` keeps the merge of the entries that it passed in its own spans.
@@ -199,14 +189,8 @@ pub proof fn owns(
 
   (a, b) = (left[left_span.at..i], right[right_span.at..j])
   model.merge_in_parts(rule, left[..i], left_span.at, right[..j], right_span.at)
-  prove left[..i][..left_span.at] == left[..left_span.at] and left[..i][left_span.at..] == a
-  prove right[..j][..right_span.at] == right[..right_span.at] and right[..j][right_span.at..] == b
-  prove written
-    == made(rule, left, i, right, j)[made(rule, left, left_span.at, right, right_span.at).size..]
-  prove written == kept(rule, a, b)
   model.merge_follows_rule(rule, a, b)
   (a_done, b_done) = (left_span.done(left, i), right_span.done(right, j))
-  prove a_done == a[..a_done.size] and b_done == b[..b_done.size]
   prove every size in 0..written.size + 1 {
     if splits_at(written, size, limit) { written[..size] == kept(rule, a_done, b_done) }
   } by {
@@ -257,19 +241,10 @@ proof fn pause_in_span(
   claim comes_after(span.left(ids, at), span.done(ids, at), other_span.done(other, other_at))
 
   if at < span.end {
-    prove other_at <= other_span.end
     (left, done, other_done) = (ids[at..span.end], ids[span.at..at], other[other_span.at..other_at])
     model.counts_are_between(left)
-    model.counts_are_between(done)
-    model.counts_are_between(other_done)
-    prove every y: Id {
-      y <= ids[at] or done.count_of(y) + other_done.count_of(y) == 0
-    }
 
     model.counts_at_split(ids[..at], span.at, first)
-    model.counts_at_split(other[..other_at], other_span.at, first)
-    prove ids[..at][span.at..] == done and other[..other_at][other_span.at..] == other_done
-    prove other_done.count_of(ids[at]) <= done.count_of(ids[at])
   }
 }
 
@@ -344,8 +319,6 @@ proof fn finishes(
   (first, limit) = (short[start.short.at], start.limit(short))
   pause_in_span(long, start.long, stop.long.at, short, start.short, stop.short.at, first, limit)
   pause_in_span(short, start.short, stop.short.at, long, start.long, stop.long.at, first, limit)
-  prove long_done + long_left == long[start.long.at..start.long.end]
-  prove short_done + short_left == short[start.short.at..start.short.end]
 }
 
 // Of the identifiers that a strand has passed, only the last can be among those that it has left.
@@ -373,9 +346,5 @@ proof fn done_up_to(start: Strand, stop: Strand, long: [Id], short: [Id], last: 
   }
 
   model.counts_are_between(long_done)
-  model.counts_are_between(short_done)
-  model.counts_are_between(long_left)
-  model.counts_are_between(short_left)
-  prove long_done.last() == last or short_done.last() == last
   prove long_done.count_of(last) + short_done.count_of(last) > 0
 }

@@ -19,10 +19,7 @@ proof fn is_the_only_one(merger: Merger, answer: Operand) {
 
   prove is_permutation(merger.free, [answer])
 
-  permutation_size(merger.free, [answer])
   prove merger.free.count_of(answer) == 1
-  prove identical(merger.free[0], answer)
-  is_finished(merger)
 }
 
 proof fn is_the_answer(merger: Merger, answer: Operand, ids: [Id]) {
@@ -65,8 +62,6 @@ proof fn only_one_has_excess(reports: [Report], first: Int) {
   claim every x: Id {
     excess_count(reports, x) == reports[first].excess.count_of(x)
   }
-
-  prove identical(reports, reports[..first] + [reports[first]] + reports[first + 1..])
 }
 
 proof fn two_have_excess(reports: [Report], first: Int) {
@@ -74,6 +69,4 @@ proof fn two_have_excess(reports: [Report], first: Int) {
   require any report in reports[first + 1..] { report.excess.size > 0 }
 
   claim reports.count(report => report.excess.size > 0) >= 2
-
-  prove identical(reports, reports[..first] + [reports[first]] + reports[first + 1..])
 }

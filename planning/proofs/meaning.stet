@@ -41,12 +41,9 @@ pub proof fn values_are_sorted(terms: [Term], repeats: Repeats) {
 
   if terms.last() is some(last) {
     values_are_sorted(terms[..terms.size - 1], repeats)
-    prove identical(terms, terms[..terms.size - 1] + [last])
     before = values(terms[..terms.size - 1], repeats)
-    if last is :list(list) { model.weighed_counts(repeats, list.ids) }
     if last is :operator(operator) {
       counts_of_merge(Rule { operator, repeats }, before[before.size - 2], before[before.size - 1])
-      model.sum_has_all([], [])
     }
   }
 }
@@ -57,10 +54,7 @@ pub proof fn prefix_is_postfix(terms: [Term], size: Int) {
 
   claim is_postfix(terms[..size])
 
-  if size < terms.size {
-    prefix_is_postfix(terms[..terms.size - 1], size)
-    prove identical(terms[..terms.size - 1][..size], terms[..size])
-  }
+  if size < terms.size { prefix_is_postfix(terms[..terms.size - 1], size) }
 }
 
 proof fn terms_join(a: [Term], b: [Term], repeats: Repeats) {
@@ -73,9 +67,6 @@ proof fn terms_join(a: [Term], b: [Term], repeats: Repeats) {
   if b.size > 0 {
     terms_join(a, b[..b.size - 1], repeats)
     values_are_sorted(b[..b.size - 1], repeats)
-    prove identical((a + b)[..a.size + b.size - 1], a + b[..b.size - 1])
-  } else {
-    prove identical(a + b, a)
   }
 }
 
@@ -88,11 +79,9 @@ pub proof fn expressions_combine(operator: Operator, a: [Term], b: [Term], terms
     value(terms, repeats)
       == of_merge(Rule { operator, repeats }, value(a, repeats), value(b, repeats))
   } by {
-    terms_join(a, b, repeats)
     values_are_sorted(a, repeats)
     values_are_sorted(b, repeats)
   }
 
   terms_join(a, b, :counts)
-  prove identical(terms[..terms.size - 1], a + b)
 }

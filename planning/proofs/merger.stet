@@ -151,10 +151,6 @@ proof fn removes(operands: [Operand], used: Operand) {
       every i in 0..j { rest[i].place != rest[j].place }
     }) and every operand in rest { operand.place != used.place }
   }
-
-  if operands.find_where(operand => identical(operand, used)) is some(at) {
-    prove identical(operands, operands[..at] + [used] + operands[at + 1..])
-  }
 }
 
 proof fn both_are_counted(free: [Operand], left: Operand, right: Operand) {
@@ -168,19 +164,6 @@ proof fn both_are_counted(free: [Operand], left: Operand, right: Operand) {
   prove [left, right].count_of(left) > 0 and [left, right].count_of(right) > 0
   removes(free, left)
   removes(without(free, left), right)
-}
-
-proof fn gives(repeats: Repeats, lists: [[Id]], jobs: [Job], free: [Operand], given: Operand) {
-  require are_jobs(repeats, lists, jobs),
-    are_free(repeats, lists, jobs, free),
-    nothing_is_lost(lists, jobs, free)
-  require given.place is :given(list) and list == lists.size
-  require given.is_exact and given.size == given.ids.size and is_ascending(given.ids)
-
-  spec more = lists + [given.ids]
-
-  claim are_jobs(repeats, more, jobs) and are_free(repeats, more, jobs, free + [given])
-  claim nothing_is_lost(more, jobs, free + [given])
 }
 
 proof fn merges(
@@ -221,8 +204,6 @@ proof fn merges(
         == model.excess_count(rule, job.left.ids.count_of(x), job.right.ids.count_of(x))
   }
 
-  prove [job.left, job.right].count_of(job.left) > 0
-    and [job.left, job.right].count_of(job.right) > 0
   removes(free, job.left)
   removes(without(free, job.left), job.right)
   prove is_known(job.left, repeats, lists, jobs, jobs.size)
@@ -276,12 +257,7 @@ pub proof fn pools_join(rule: Rule, a: [Operand], b: [Operand]) {
     every x: Id { pooled(rule, b, x) == only.count(rule.repeats, x) }
   }
 
-  if b.size > 0 {
-    pools_join(rule, a, b[..b.size - 1])
-    prove identical((a + b)[..a.size + b.size - 1], a + b[..b.size - 1])
-  } else {
-    prove identical(a + b, a)
-  }
+  if b.size > 0 { pools_join(rule, a, b[..b.size - 1]) }
 }
 
 // So the planner is free to take the shortest lists first.
@@ -332,9 +308,6 @@ pub proof fn is_finished(merger: Merger) {
     merger.free[0].ids == jobs[jobs.size - 1].ids(merger.repeats)
       and every k in 0..jobs.size - 1 { user(jobs, k) < jobs.size }
   }
-
-  users_are_later(merger.repeats, merger.lists, jobs)
-  prove if jobs.size > 0 { merger.free[0].is_result(jobs.size - 1) }
 }
 
 pub spec fn has_every_entry(sum: [Id], lists: [[Id]]) -> Bool {
@@ -347,9 +320,6 @@ pub proof fn has_entries_below(sum: [Id], lists: [[Id]], bound: Int) {
   require has_every_entry(sum, lists)
 
   claim model.below(sum, bound) == model.size_below(lists, bound)
-
-  prove model.below(sum, Bound { value: bound }.value)
-    == model.size_below(lists, Bound { value: bound }.value)
 }
 
 // If the last job's sizes are exact, the request is the sum of all its lists.
@@ -363,7 +333,6 @@ pub proof fn is_one_sum(merger: Merger) {
 
   is_finished(merger)
   exact_from(merger, 0)
-  prove identical(merger.free, [merger.free[0]])
 }
 
 proof fn exact_from(merger: Merger, first: Int) {
@@ -377,7 +346,5 @@ proof fn exact_from(merger: Merger, first: Int) {
   if first < jobs.size - 1 {
     exact_from(merger, first + 1)
     is_finished(merger)
-    users_are_later(merger.repeats, merger.lists, jobs)
-    prove jobs[user(jobs, first)].uses_result(first)
   }
 }

@@ -114,8 +114,6 @@ proof fn next_term(terms: [Term], position: Int, repeats: Repeats) {
           + [meaning.of_merge(Rule { operator, repeats }, before[rest], before[rest + 1])]
   }
 
-  meaning.prefix_is_postfix(terms, position + 1)
-  prove identical(terms[..position + 1][..position], terms[..position])
   meaning.values_are_sorted(terms[..position], repeats)
 }
 
@@ -125,8 +123,6 @@ proof fn last_two_are_free(chains: [Chain], values: [Value], merger: Merger, bef
   spec rest = chains.size - 2
 
   claim merger.has_free(chains[rest].operands() + chains[rest + 1].operands())
-
-  prove identical(chains, chains[..rest] + [chains[rest]] + [chains[rest + 1]])
 }
 
 proof fn last_two_join(

@@ -69,19 +69,13 @@ proof fn results_are_sorted(program: Program) {
 proof fn all_is_within(program: Program) {
   spec repeats = program.repeats
 
-  claim every ids in program.given { everything().of(ids) == ids } by {
-    model.counts_within(ids, 0, 0)
-  }
+  claim every ids in program.given { everything().of(ids) == ids }
 
   claim every job in program.jobs {
     everything().of(job.ids(repeats)) == job.ids(repeats)
       and everything().of(job.excess(repeats)) == job.excess(repeats)
       and model.within(job.ids(repeats), 0, 0) == []
       and model.within(job.excess(repeats), 0, 0) == []
-  } by {
-    results_are_sorted(program)
-    model.counts_within(job.ids(repeats), 0, 0)
-    model.counts_within(job.excess(repeats), 0, 0)
   }
 }
 
@@ -95,10 +89,6 @@ proof fn slice_follows(program: Program, range: Range) {
         == model.within(job.ids(repeats), 0, range.end)
       and model.within(job.excess(repeats), 0, range.start) + range.of(job.excess(repeats))
         == model.within(job.excess(repeats), 0, range.end)
-  } by {
-    results_are_sorted(program)
-    model.counts_within(job.ids(repeats), range.start, range.end)
-    model.counts_within(job.excess(repeats), range.start, range.end)
   }
 
   claim every job in program.jobs {
@@ -108,10 +98,7 @@ proof fn slice_follows(program: Program, range: Range) {
         == model.within(job.right.ids, 0, range.end)
       and max(job.ids(repeats).size, job.excess(repeats).size) <= rules.most_entries
   } by {
-    model.counts_within(job.left.ids, range.start, range.end)
-    model.counts_within(job.right.ids, range.start, range.end)
     model.merge_is_no_longer(job.rule(repeats), job.left.ids, job.right.ids)
-    model.merge_is_no_longer(job.rule(repeats), job.right.ids, job.left.ids)
   }
 }
 
@@ -128,8 +115,6 @@ proof fn job_within(program: Program, position: Int, range: Range) {
   claim range.of(job.excess(program.repeats)) == model.excess(rule, left, right)
   claim if job.is_exact { model.kept(rule, left, right).size == left.size + right.size }
 
-  model.counts_within(job.left.ids, range.start, range.end)
-  model.counts_within(job.right.ids, range.start, range.end)
   model.merge_within(rule, job.left.ids, job.right.ids, range.start, range.end)
   model.merge_within(rule, job.right.ids, job.left.ids, range.start, range.end)
   model.sum_has_all(left, right)
@@ -171,8 +156,6 @@ proof fn leaves_within(leaves: [Operand], parts: [[Id]], range: Range) {
     last = parts.size - 1
     leaves_within(leaves[..last], parts[..last], range)
     model.counts_within(leaves[last].ids, range.start, range.end)
-    prove identical(leaves, leaves[..last] + [leaves[last]])
-      and parts == parts[..last] + [parts[last]]
   }
 }
 
@@ -189,17 +172,5 @@ proof fn bounds_are_positions(program: Program, slices: Slices, bounds: [Int]) {
   claim every slice in 1..bounds.size {
     0 <= bounds[slice - 1] <= bounds[slice] <= sum.size
       and range_of(slices, slice - 1).of(sum) == sum[bounds[slice - 1]..bounds[slice]]
-  } by {
-    model.counts_within(sum, bound(slices.bounds, slice - 1), bound(slices.bounds, slice))
   }
-
-  results_are_sorted(program)
-  prove every slice in 0..bounds.size {
-    bounds[slice] == model.below(sum, bound(slices.bounds, slice))
-  } by {
-    has_entries_below(sum, slices.lists, bound(slices.bounds, slice))
-  }
-
-  model.splits_below(sum, 0)
-  model.splits_below(sum, 1 << 64)
 }

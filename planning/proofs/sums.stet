@@ -134,7 +134,4 @@ proof fn node_goes_first(
   claim adding.can_finish((nodes + [node]).reversed(), before.map(entry => entry.1))
 
   prove (nodes + [node]).reversed() == [node] + nodes.reversed()
-  prove ([node] + nodes.reversed())[1..] == nodes.reversed()
-  prove before.map(entry => entry.1)[..waiting.size] == waiting.map(entry => entry.1)
-  unfold adding.can_finish([node] + nodes.reversed(), before.map(entry => entry.1))
 }
