@@ -65,6 +65,7 @@ pub fn tally(gains: [Id], losses: [Id]) -> List<Change> {
 
 inline fn add(edit changes: List<Change>, id: Id, amount: Int) {
   proved require are_in_order(changes), amount == 1 or amount == -1
+  proved require if changes.last() is some(last) { last.amount.abs() <= rules.most_entries }
   proved require if changes.last() is some(last) {
     last.id < id or (last.id == id and (last.amount > 0) == (amount > 0))
   }

@@ -108,13 +108,18 @@ fn Program.add_slices(self, tree: Tree, slices: Slices) -> List<Report> {
     @add_slice(tree, slices, slice, edit place)
   })
 
-  prove every job in @jobs { job.ids(@repeats).size == job.left.size + job.right.size } by {
-    model.sum_has_all(job.left.ids, job.right.ids)
-  }
+  var reports = List<Report>()
+  reports.reserve_exact(@jobs.size)
+  for position, job in @jobs {
+    invariant reports.size == position
+    invariant every j in 0..position {
+      reports[j].size == @jobs[j].ids(@repeats).size and reports[j].excess == []
+    }
 
-  var reports = @jobs.map(job => {
-    sum_report(job.left.size + job.right.size, methods.choose(job.left.size, job.right.size), [])
-  })
+    proof model.sum_has_all(job.left.ids, job.right.ids)
+    method = methods.choose(job.left.size, job.right.size)
+    reports.push(sum_report(job.left.size + job.right.size, method, []))
+  }
 
   reports[reports.size - 1].ids = ids
   reports

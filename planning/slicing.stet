@@ -40,7 +40,8 @@ pub fn Slices.new(lists: [[Id]], slice_size: SliceSize) -> Slices {
   Slices {
     count: bounds.size + 1,
     lists,
-    starts: parallel.map(lists, ids => starts_in(ids, bounds)),
+    // With `parallel.map` here, the proof isn't found again in a program that imports the package.
+    starts: parallel.filled_by(lists.size, list => starts_in(lists[list], bounds)),
     bounds: proof_only(bounds),
   }
 }
