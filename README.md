@@ -67,9 +67,21 @@ It peaks at about 580 MB, of which 480 MB are the caller's lists, the copies han
 bench/shapes.stet times other requests, and bench/lockers.stet and bench/methods.stet compare with a two-pointer merge. On one core, the networks are 3 to 9 times as fast as that on random lists of equal sizes, with AVX-512. Where one list is 8 to 16 times as long as the other, two pointers predict their branches well, and can be a little faster at a difference.
 
 ## What's proved, and what's only tested
-Proved, for every input:
-- `list` accepts exactly the sorted lists, and a refusal gives the position of the first misplaced entry.
-- In the rule for one identifier's counts (merging/rules.stet), no count is below zero, or above one with `:once`. In a subtraction of counts, what's kept less the excess is the true difference, and at least one of the two is zero.
-- By that rule, the regroupings that the planner is meant to make change neither a count nor the total excess (proved.stet).
+**Proved, for every input.** The claims are on the calls in reconcile.stet, and proved.stet says them again in a caller's terms.
+- **Every result and excess equals a plain two-pointer merge's,** of the expression as it's written, whichever plan was chosen. That covers the planner, the slices, the networks and the searches. merging/model.stet and planning/meaning.stet say what that merge is, and tests/plain.stet is proved to give the same.
+- Results and excesses are sorted, and follow the table above. No parcel vanishes or appears in a subtraction of counts, and none is both left over and in that subtraction's excess. With `:once`, no parcel appears twice, and only which parcels a list has matters.
+- `changes_to` lists each identifier whose count changed, once and in order, with the exact amount. Its excess is that of its two sides.
+- `list` accepts exactly the sorted lists, and a refusal gives the list's name and the position of its first misplaced entry. No merge is ever given an unsorted list.
+- Making a list, combining expressions, `evaluate` and `changes_to` always end, and don't panic. The one exception is checked on every call: a request panics if its lists have more than 2^56 entries in all, counting each use.
+- Each step is added to the plan with its merge's operator and true sizes. A merge that's done by itself calls the method that it's counted for, and a step's slices all count toward its method.
 
-Only tested: that the networks, the searches, the slices and the planner follow that rule, and so that **every result equals a plain two-pointer merge's**. Generated requests are compared with tests/plain.stet, whole and in slices of many sizes, and their plans are replayed there. test/stress.sh compares results again on optimized builds with real threads, with and without AVX-512, on lists of up to a million entries, sums of 2,000 lists and expressions of up to 600,000 operators. It's also only tested that the merges end and don't panic.
+**Where the proofs stop.**
+- They take for granted that the compiler's vector code does what its loops say, that parallel work has a plain loop's result, and that Stet's own library keeps its claims.
+- They say nothing of time or memory. Running out of memory stops the caller's program.
+- They don't cover the rest of the rule that the plan is what was done: which lists and steps a step names, the method of a sum of given lists, and that the plan reaches the caller as it was made. Nor do they cover how a plan prints, or the order that the planner picks.
+
+**Only tested.**
+- Plans. tests/plans.stet follows generated requests' plans with two-pointer merges, whole and in slices of many sizes, and checks every step's sizes and method. Examples check the planner's order and the printed form.
+- The real instructions and threads. test/stress.sh checks results, changes, excesses, plans and refusals on optimized builds, with and without AVX-512, on lists of up to a million entries. It checks the results of sums of 2,000 lists, and of expressions of up to 600,000 operators. It runs on one core, three and all of them, and the plans have to be the same.
+
+A program that imports the package repeats many of these proofs the first time that it's proved or released, and `stet add` repeats some. Each takes about a minute, and is then cached. `stet add` also counts four loops that may not end, which are among those proved to end above. slow/importer.sh tries both.

@@ -34,6 +34,8 @@ pub type Input = plan.Input
 pub type Source = plan.Source
 pub type Operator = rules.Operator
 pub type Method = methods.Method
+
+// Only claims use this.
 pub type Value = meaning.Value
 
 // The list called `name` was refused, because the entry at `position`, counting from 0, is the
