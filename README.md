@@ -73,12 +73,12 @@ bench/shapes.stet times other requests, and bench/lockers.stet and bench/methods
 - `changes_to` lists each identifier whose count changed, once and in order, with the exact amount. Its excess is that of its two sides.
 - `list` accepts exactly the sorted lists, and a refusal gives the list's name and the position of its first misplaced entry. No merge is ever given an unsorted list.
 - Making a list, combining expressions, `evaluate` and `changes_to` always end, and don't panic. The one exception is checked on every call: a request panics if its lists have more than 2^56 entries in all, counting each use.
-- Each step is added to the plan with its merge's operator and true sizes. A merge that's done by itself calls the method that it's counted for, and a step's slices all count toward its method.
+- Each step is added to the plan with its merge's operator and true sizes. A merge that's done by itself calls the method that it's counted for, and each slice's count is added to its step's total.
 
 **Where the proofs stop.**
 - They take for granted that the compiler's vector code does what its loops say, that parallel work has a plain loop's result, and that Stet's own library keeps its claims.
 - They say nothing of time or memory. Running out of memory stops the caller's program.
-- They don't cover the rest of the rule that the plan is what was done: which lists and steps a step names, the method of a sum of given lists, and that the plan reaches the caller as it was made. Nor do they cover how a plan prints, or the order that the planner picks.
+- They don't cover the rest of the rule that the plan is what was done: which lists and steps a step names, the method of a sum of given lists, and that those totals and steps reach the caller unchanged. Nor do they cover how a plan prints, or the order that the planner picks.
 
 **Only tested.**
 - Plans. tests/plans.stet follows generated requests' plans with two-pointer merges, whole and in slices of many sizes, and checks every step's sizes and method. Examples check the planner's order and the printed form.
