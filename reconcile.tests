@@ -64,6 +64,14 @@ test "a plan names each merge's inputs, method and sizes" {
   expect "{long.evaluate(:counts).plan}" == "nothing to merge"
 }
 
+test "a plan doesn't name a network for lists that are too short for one" {
+  (left_size, right_size) = each((5, 4), (8, 8), (100, 8), (8, 100))
+  left = list("left", List.filled_by(left_size, i => Id(2 * i)))
+  right = list("right", List.filled_by(right_size, i => Id(3 * i)))
+  expect left.minus(right).evaluate(:counts).plan.steps[0].method is :skipping
+  expect left.intersection(right).evaluate(:once).plan.steps[0].method is :skipping
+}
+
 test "changes give each count's rise or fall, and leave out those that stayed" {
   (before, after) = (list("before", [1, 2, 2, 2, 3, 3]), list("after", [1, 3, 4, 4]))
   comparison = before.changes_to(after, :counts)
