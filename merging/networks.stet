@@ -11,15 +11,18 @@ import ./rules { Id, Merged, Repeats, Rule }
 import ./skipping
 import ./spreading
 
+// One of the networks has been set to work. The searches alone don't count.
+pub spec fn have_run() -> Bool {
+  adding.add called
+    or all_pairs.fill called
+    or lockstep.take_turns called
+    or spreading.take_turns called
+}
+
 pub fn merge(rule: Rule, left: [Id], right: [Id]) -> Merged {
   proved require is_ascending(left), is_ascending(right)
   claim is_merge(result, rule, left, right)
-
-  // Only lists that are too short to fill a block between them skip the networks altogether.
-  claim left.size + right.size < 16
-    or merge_by_blocks(rule, left, right) called
-    or lockstep.compare returned some(_)
-    or spreading.unite returned some(_)
+  claim if left.size > lanes and right.size > lanes { have_run() }
 
   if left.size + right.size < 2 * lanes { return skipping.merge(rule, left, right) }
 

@@ -10,6 +10,7 @@ import parallel
 import ../merging/adding
 import ../merging/methods { Method }
 import ../merging/model
+import ../merging/networks
 import ../merging/rules { Id, Merged, Repeats, Rule }
 import ./gathering { Gathering }
 import ./merger {
@@ -315,6 +316,9 @@ fn Program.merge(
   claim any methods.merge(used, _, a, b) returned _ {
     result.network_lead == if used is :network { a.size + b.size } else { -a.size - b.size }
   }
+
+  // No entry is counted for a network unless one really ran.
+  claim (result.network_lead > 0) == networks.have_run()
 
   proof {
     job_within(self, position, range)
