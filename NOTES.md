@@ -11,8 +11,9 @@
   list. That total is the same in whatever order the lists are subtracted, and each one's share isn't.
 - **Does a caller rely on getting a particular plan?** SPEC.md says "whichever plan was chosen", so
   tuning may change the plan for a request, though never its result or its excess.
-- **Should a tiny step say "by merging network"?** Its method goes by the ratio of its sizes, so it
-  can say that though searches did all of it (see Other rules). That stretches rule 5.
+- **Should a step on long runs of repeats say "by merging network"?** The network passes each run
+  that's longer than its rows to a search, so searches may take nearly every entry. The step names
+  the network, which was in charge. Naming whichever took more would need a count in the inner loops.
 
 ## Rules that must always hold
 1. I get the list that a plain two-pointer merge of my expression would give, whichever plan was chosen.
@@ -33,10 +34,10 @@
 - A request that is a single list has a plan with no steps.
 - A step's method goes by the two sizes alone. A large request is done in slices, each of which
   chooses by its own two sizes, and the plan names the method that took most of the entries. A sum
-  of given lists' counts goes by their whole sizes, in every slice.
+  of given lists' counts goes by their whole sizes, in every slice. If a network goes on to add its
+  result to more such lists, that network takes it too, even where its lists have 8 entries or fewer.
 - A step "by merging network" may still use searches for its last few entries, for long runs of
-  repeats, and in a union, to put in the few entries that the longer list lacks. The last few can be
-  all of them, if its lists have fewer than 16 entries between them, or one has at most 8.
+  repeats, and in a union, to put in the few entries that the longer list lacks.
 - A request whose lists have more than 2^56 entries in all, counting each use, panics.
 - A plan lists each step after those whose results it uses. Steps that don't depend on each other
   may have been done in another order.

@@ -18,8 +18,8 @@ fn main() {
 ```
 ```text
 left: [1002, 1003], excess: [1009]
-#0 = returned (1) + collected (3) by merging network: size 4
-#1 = deposited (5) - #0 (4) by merging network: size 2, excess 1
+#0 = returned (1) + collected (3) by skipping search: size 4
+#1 = deposited (5) - #0 (4) by skipping search: size 2, excess 1
 ```
 examples/lockers.stet is a longer demo: `stet build examples/lockers.stet -o tmp/lockers && tmp/lockers`.
 
@@ -46,7 +46,7 @@ Expressions nest to any depth. As you evaluate one, you say whether repeats are 
   - A bitonic network adds lists, and a sum of many stays in its buffers from start to end.
   - An all-pairs network finds the entries that cancel, and masks squeeze those out. If one list is nearly a copy of the other, two of its diagonals are enough.
   - A union is the longer list, and whatever of the shorter doesn't cancel. A much shorter one is spread into it by a row of comparators.
-- **Skipping** (merging/skipping.stet). When one list is at least 16 times as long as the other, a galloping search skips or copies whole stretches of it.
+- **Skipping** (merging/skipping.stet). When one list is at least 16 times as long as the other, a galloping search skips or copies whole stretches of it. It also takes lists of up to 8 entries, which are too short for a network.
 
 bench/network.stet reconciles 10 million parcels from 2,000 banks. These are its milliseconds for one round, on four cores of a busy shared Xeon. They vary by a third between runs.
 

@@ -78,7 +78,7 @@ test "changes give each count's rise or fall, and leave out those that stayed" {
   expect comparison.changes
     == [Change { id: 2, amount: -3 }, Change { id: 3, amount: -1 }, Change { id: 4, amount: 2 }]
   expect comparison.excess == []
-  expect "{comparison.plan}" == "#0 = after (4) vs before (6) by merging network: gained 2, lost 4"
+  expect "{comparison.plan}" == "#0 = after (4) vs before (6) by skipping search: gained 2, lost 4"
   expect before.changes_to(after, :once).changes
     == [Change { id: 2, amount: -1 }, Change { id: 4, amount: 1 }]
 }

@@ -7,8 +7,8 @@ test "the demo finds the missing parcel and the unexpected one" {
   expect stdout.out.utf8_lossy().lines() == [
     "Should be present: [1002, 1003, 1006, 1007]",
     "Left without being deposited: [1009]",
-    "#0 = returned (1) + collected (4) by merging network: size 5",
-    "#1 = deposited (8) - #0 (5) by merging network: size 4, excess 1",
+    "#0 = returned (1) + collected (4) by skipping search: size 5",
+    "#1 = deposited (8) - #0 (5) by skipping search: size 4, excess 1",
     "Parcel 1006: 1 missing",
     "Parcel 1008: 1 unexpected",
     "Seen today: [1001, 1002, 1003, 1004, 1005, 1006, 1007, 1008, 1009]",

@@ -2,6 +2,7 @@
 
 import ./model { is_ascending, is_merge }
 import ./networks
+import ./rows { lanes }
 import ./rules { Id, Merged, Rule }
 import ./skipping
 
@@ -11,7 +12,9 @@ pub table Method | description: Str {
 }
 
 pub fn choose(left_size: Size, right_size: Size) -> Method {
-  if skipping.is_worthwhile(left_size, right_size) { :skipping } else { :network }
+  // A network's step needs a row of each list, and the entry after it.
+  is_too_short = min(left_size, right_size) <= lanes
+  if is_too_short or skipping.is_worthwhile(left_size, right_size) { :skipping } else { :network }
 }
 
 // This isn't a method, since the package's users have Method, and could then call it on lists that

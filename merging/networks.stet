@@ -24,8 +24,6 @@ pub fn merge(rule: Rule, left: [Id], right: [Id]) -> Merged {
   claim is_merge(result, rule, left, right)
   claim if left.size > lanes and right.size > lanes { have_run() }
 
-  if left.size + right.size < 2 * lanes { return skipping.merge(rule, left, right) }
-
   is_left_long = left.size >= right.size
   (long, short) = if is_left_long { (left, right) } else { (right, left) }
   proof {

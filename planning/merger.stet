@@ -2,7 +2,6 @@
 
 part proofs/merger
 
-import ../merging/methods { Method }
 import ../merging/model { is_ascending }
 import ../merging/rules { Id, Operator, Repeats, Rule }
 
@@ -15,11 +14,6 @@ pub data Operand { place: Place, size: Size, is_exact: Bool, ids: ProofOnly<List
 
 // One merge. Each result goes to just one later job, apart from the last, which is the answer.
 pub data Job { operator: Operator, left: Operand, right: Operand, is_exact: Bool }
-
-// If a job's exact sizes are known, so is its method.
-pub fn Job.planned_method(self) -> Method? {
-  if @is_exact { methods.choose(@left.size, @right.size) } else { none }
-}
 
 pub type Merger {
   pub readonly repeats: Repeats,

@@ -7,9 +7,9 @@
 
 part proofs/planner
 
-import ../merging/methods
 import ../merging/model
 import ../merging/rules { Id, Operator, Repeats, Rule }
+import ../merging/skipping
 import ./meaning { Value }
 import ./merger { Merger, Operand, is_pooling, joined, pooled, pools_in_any_order, pools_join }
 
@@ -122,7 +122,7 @@ fn narrowed(wide: Chain, narrow: Chain, edit merger: Merger) -> Chain? {
 
   :difference(base, subtracted) = wide else return none
   :single(short) = narrow else return none
-  if short.size >= base.size or methods.choose(short.size, base.size) is :network { return none }
+  if short.size >= base.size or not skipping.is_worthwhile(short.size, base.size) { return none }
   :difference(merger.merge(:intersection, short, base), subtracted)
 }
 

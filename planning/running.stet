@@ -118,7 +118,7 @@ fn Program.add_slices(self, tree: Tree, slices: Slices) -> List<Report> {
     }
 
     proof model.sum_has_all(job.left.ids, job.right.ids)
-    method = methods.choose(job.left.size, job.right.size)
+    method: Method = if @roles.of_jobs[position] is :alone { :skipping } else { :network }
     reports.push(sum_report(job.left.size + job.right.size, method, []))
   }
 
@@ -317,8 +317,11 @@ fn Program.merge(
     result.network_lead == if used is :network { a.size + b.size } else { -a.size - b.size }
   }
 
-  // No entry is counted for a network unless one really ran.
+  // They're counted for a network if one really ran, and only then.
   claim (result.network_lead > 0) == networks.have_run()
+
+  // `add_slices` reports this without looking.
+  claim if job.is_exact { networks.merge never called }
 
   proof {
     job_within(self, position, range)
@@ -327,7 +330,9 @@ fn Program.merge(
 
   (left, right) = (ids_of(job.left, lists, reports), ids_of(job.right, lists, reports))
   prove left == range.of(job.left.ids) and right == range.of(job.right.ids)
-  method = job.planned_method() else methods.choose(left.size, right.size)
+
+  // If a network suited a sum of given lists, it would be in a tree.
+  method: Method = if job.is_exact { :skipping } else { methods.choose(left.size, right.size) }
   network_lead = lead(left.size + right.size, method)
   Merged { ids, excess } =
     methods.merge(method, Rule { operator: job.operator, repeats: @repeats }, left, right)

@@ -3,17 +3,16 @@
 part proofs/sums
 
 import ../merging/adding { Node }
+import ../merging/methods
 import ../merging/model
 import ../merging/rules { Id, Repeats }
+import ../merging/skipping
 import ./merger { Job, Merger, Operand, are_jobs, is_known, user, users_are_later }
 
 // A job is done alone, or as a branch of a later job's tree, or with a tree of its own.
 pub type Role = alone | branch | root(Tree)
 
 pub data Tree { nodes: List<Node>, leaves: List<Operand> }
-
-// A sum of fewer entries than this is over before a tree could be set up.
-const least_tree = 16
 
 // Each job's role. For proofs, `doers` says which job does each: a branch's root, or else itself.
 pub data Roles { of_jobs: List<Role>, doers: ProofOnly<List<Int>> }
@@ -32,8 +31,7 @@ pub fn roles(merger: Merger) -> Roles {
     invariant found.are_consistent(jobs, job, -1)
       and found.have_trees(merger.repeats, merger.lists, jobs)
 
-    is_tiny = jobs[job].left.size + jobs[job].right.size < least_tree
-    if found.of_jobs[job] is :alone and fits_a_tree(jobs[job]) and not is_tiny {
+    if found.of_jobs[job] is :alone and starts_a_tree(jobs[job]) {
       tree = tree_from(merger, job, edit found)
       found.of_jobs[job] = :root(tree)
     }
@@ -42,7 +40,14 @@ pub fn roles(merger: Merger) -> Roles {
   found
 }
 
-fn fits_a_tree(job: Job) -> Bool { job.planned_method() is some(:network) }
+fn starts_a_tree(job: Job) -> Bool {
+  job.is_exact and methods.choose(job.left.size, job.right.size) is :network
+}
+
+// A tree pads its lists, so no branch is too short for its network.
+fn fits_a_tree(job: Job) -> Bool {
+  job.is_exact and not skipping.is_worthwhile(job.left.size, job.right.size)
+}
 
 // Marks the tree's branches in `found`.
 fn tree_from(merger: Merger, root: Size, edit found: Roles) -> Tree {

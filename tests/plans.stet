@@ -2,7 +2,7 @@
 
 import ../merging/rules { Id, Merged, Repeats }
 import ../planning/slicing { SliceSize, Slices }
-import ../reconcile { Input, Method, Plan }
+import ../reconcile { Input, Method, Plan, Step }
 import ./plain
 
 pub data WrongStep { position: Size, what: Text }
@@ -18,7 +18,8 @@ pub fn follow(
 ) -> List<Merged> {
   // allow(slow-guard): this is only run by tests.
   bounds = slice_bounds(given.map(list => lists[list][..]), slice_size)
-  var done = List<Merged>(), whole_sums = Set<Size>()
+  var done = List<Merged>()
+  planned = methods_of_sums(plan)
   for position, step in plan.steps {
     (left, right) = (look_up(step.left, lists, done), look_up(step.right, lists, done))
     merged = plain.merge(step.operator, repeats, left, right)
@@ -27,13 +28,7 @@ pub fn follow(
       fail WrongStep { position, what: "a size in {step}" }
     }
 
-    // A sum of given lists' counts goes by their whole sizes.
-    is_whole = step.operator is :sum
-      and [step.left.source, step.right.source].all(
-        source => not (source is :result_of(earlier) and not whole_sums.has(earlier))
-      )
-    if is_whole { whole_sums.add(position) }
-    if step.method != busiest_method(left, right, if is_whole { [] } else { bounds[..] }) {
+    if step.method != (planned.get(position) else busiest_method(left, right, bounds)) {
       fail WrongStep { position, what: "the method in {step}" }
     }
 
@@ -42,6 +37,41 @@ pub fn follow(
 
   done
 }
+
+// The method of each step that's a sum of given lists' counts. Those go by their whole sizes, and
+// short lists are no bar if a network goes on to add the result.
+fn methods_of_sums(plan: Plan) -> Map<Size, Method> {
+  var methods = Map<Size, Method>()
+  for position, step in plan.steps {
+    if step.operator is :sum and steps_used_by(step).all(earlier => methods.has(earlier)) {
+      methods[position] = if suit_a_network(step.left.size, step.right.size) {
+        :network
+      } else {
+        :skipping
+      }
+    }
+  }
+
+  for position, step in reverse plan.steps {
+    if methods.get(position) is not some(:network) { continue }
+    for earlier in steps_used_by(step) {
+      Step { left, right, .. } = plan.steps[earlier]
+      if are_similar(left.size, right.size) { methods[earlier] = :network }
+    }
+  }
+
+  methods
+}
+
+fn steps_used_by(step: Step) -> List<Size> {
+  [step.left, step.right].filter_map(input => {
+    if input.source is :result_of(earlier) { earlier } else { none }
+  })
+}
+
+fn are_similar(a: Int, b: Int) -> Bool { a < 16 * b and b < 16 * a }
+
+fn suit_a_network(a: Int, b: Int) -> Bool { a > 8 and b > 8 and are_similar(a, b) }
 
 fn look_up(input: Input, lists: [List<Id>], done: [Merged]) -> [Id] {
   match input.source {
@@ -70,7 +100,7 @@ fn busiest_method(left: [Id], right: [Id], bounds: [Id]) -> Method {
   var by_network = 0
   for k in 1..left_cuts.size {
     (a, b) = (left_cuts[k] - left_cuts[k - 1], right_cuts[k] - right_cuts[k - 1])
-    if a < 16 * b and b < 16 * a { by_network += a + b }
+    if suit_a_network(a, b) { by_network += a + b }
   }
 
   if 2 * by_network > left.size + right.size { :network } else { :skipping }
