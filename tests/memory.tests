@@ -1,5 +1,10 @@
+import random
+import runtime
 import tasks
-import ../reconcile { Id }
+import ../planning/running { usual_slice_size }
+import ../reconcile { Id, Repeats }
+import ./requests
+import ./samples
 
 test "a caller can keep many results of one list with its repeats dropped" {
   // Each result is one entry, and 30 copies of the list would be 48 MB.
@@ -9,4 +14,51 @@ test "a caller can keep many results of one list with its repeats dropped" {
   })
 
   expect kept == List.filled(30, [Id(7)].list())
+}
+
+test "a near copy's one extra entry is an excess that takes little memory" {
+  collected = List.filled_by(50_000, i => Id(i))
+  request =
+    reconcile.list("deposited", collected[1..]).minus(reconcile.list("collected", collected))
+  tasks.isolated(limits: tasks.Limits { memory: 64 << 20 }, () => {
+    var outcome = request.evaluate(:counts)
+    expect outcome.excess == [0]
+    expect_little_spare_room(edit outcome.excess, 8)
+  })
+}
+
+test "an answer only holds on to memory in proportion to its own size" (
+  seed: u64,
+  repeats: Repeats,
+) {
+  var rng = random.new(seed)
+  lists = if rng.below(2) == 0 {
+    samples.overlapping(edit rng, 3, 5000)
+  } else {
+    samples.related(edit rng, 3, 5000)
+  }
+
+  before = requests.drawn(edit rng, lists, repeats, 1 + rng.below(2)).expression
+  after = requests.drawn(edit rng, lists, repeats, 1 + rng.below(3)).expression
+  slice_size = [usual_slice_size, 1000][rng.below(2)]
+  tasks.isolated(limits: tasks.Limits { memory: 64 << 20 }, () => {
+    var outcome = after.evaluate_in_slices(repeats, slice_size)
+    var comparison = before.changes_in_slices(after, repeats, slice_size)
+    expect_little_spare_room(edit outcome.ids, 8)
+    expect_little_spare_room(edit outcome.excess, 8)
+    expect_little_spare_room(edit comparison.changes, 16)
+    expect_little_spare_room(edit comparison.excess, 8)
+  })
+}
+
+// Empties the list, to see how much that frees. A list may have room for four times its entries,
+// and the allocator rounds that up.
+fn expect_little_spare_room<T: Plain>(edit items: List<T>, bytes_each: Size) {
+  (needed, before) = (items.size * bytes_each, memory_left())
+  items = []
+  expect needed <= memory_left() - before <= 5 * needed + 256
+}
+
+fn memory_left() -> Int {
+  runtime.read(:memory_left) else panic("a unit of work has a limit")
 }
