@@ -9,6 +9,7 @@ part proofs/lockstep
 import ./model { is_ascending }
 import ./rows { lanes }
 import ./rules { Id, Merged, Repeats, Rule }
+import ./spare_room
 import ./strands { Strand }
 
 const block = 2 * lanes
@@ -53,7 +54,8 @@ pub inline fn compare(
 
   rule = Rule { operator: :comparison, repeats }
   var merged = Merged {}
-  merged.ids.reserve_exact(starts[0].long.at + kept.size + block)
+  reserved = starts[0].long.at + kept.size + block
+  merged.ids.reserve_exact(reserved)
   if starts[0].long.at + early > 0 {
     merge_rest(rule, long[..starts[0].long.at], whole_short[..early], edit merged)
   }
@@ -107,6 +109,8 @@ pub inline fn compare(
     if long_rest.size + short_rest.size > 0 { merge_rest(rule, long_rest, short_rest, edit merged) }
   }
 
+  // These may become an excess, which outlives the merge.
+  spare_room.give_back(edit merged.ids, reserved)
   merged
 }
 

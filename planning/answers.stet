@@ -5,6 +5,7 @@ part proofs/answers
 import ../merging/model { is_ascending }
 import ../merging/rows
 import ../merging/rules { Id, Repeats, Rule }
+import ../merging/spare_room
 import ./changes { Change }
 import ./meaning
 import ./merger { Job, Merger, Operand, is_finished, pooled }
@@ -111,6 +112,7 @@ fn as_result(ids: [Id], repeats: Repeats) -> List<Id> {
 
   var distinct = List<Id>()
   rows.add_distinct(edit distinct, ids)
+  spare_room.give_back(edit distinct, ids.size)
   distinct
 }
 

@@ -2,6 +2,7 @@
 
 import ../merging/model { is_ascending }
 import ../merging/rules { Id }
+import ../merging/spare_room
 
 // The count of `id` went up by `amount`, or down if that's negative. It's never 0.
 pub data Change { id: Id, amount: Int }
@@ -59,7 +60,7 @@ pub fn tally(gains: [Id], losses: [Id]) -> List<Change> {
   }
 
   // Long runs leave most of the room unused.
-  if 4 * changes.size < gains.size + losses.size { changes.shrink_to_fit() }
+  spare_room.give_back(edit changes, gains.size + losses.size)
   changes
 }
 

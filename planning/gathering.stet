@@ -2,6 +2,7 @@
 
 import parallel
 import ../merging/rules { Id }
+import ../merging/spare_room
 
 // Pieces wait until they have this many entries, so most results are allocated once, at their size.
 const most_waiting = 1 << 18
@@ -61,9 +62,9 @@ pub fn Gathering.finish(take self) -> List<Id> {
   gathering.join_waiting(gathering.size)
 
   var ids = take gathering.ids
-  is_roomy = ids.size > 4 * gathering.size
+  reserved = ids.size
   ids.truncate(gathering.size)
-  if is_roomy { ids.shrink_to_fit() }
+  spare_room.give_back(edit ids, reserved)
   ids
 }
 

@@ -12,6 +12,7 @@ import ../merging/methods { Method }
 import ../merging/model
 import ../merging/networks
 import ../merging/rules { Id, Merged, Repeats, Rule }
+import ../merging/spare_room
 import ./gathering { Gathering }
 import ./merger {
   Job, Merger, Operand, are_jobs, has_entries_below, has_every_entry, is_one_sum, user,
@@ -232,7 +233,7 @@ fn Program.run_slice(self, lists: [[Id]], range: ProofOnly<Range>) -> List<Repor
 
   // Otherwise a caller who keeps the few entries left of two long lists keeps all that room too.
   edit last = reports[reports.size - 1]
-  if 4 * last.size < last.network_lead.abs() { last.ids.shrink_to_fit() }
+  spare_room.give_back(edit last.ids, last.network_lead.abs())
   reports
 }
 
