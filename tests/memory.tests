@@ -51,6 +51,20 @@ test "an answer only holds on to memory in proportion to its own size" (
   })
 }
 
+test "a list with a long run can be used many times, without a copy of the run for each" {
+  // Slices can't split a run. This one takes 0.8 MB, and a copy for every two uses would be 40 MB.
+  unreadable = reconcile.list("unreadable", List.filled(100_000, Id(0)))
+  var request = copy unreadable
+  for _ in 1..100 { request = request.union(unreadable) }
+
+  (repeats, size) = each((Repeats.counts, 100_000), (Repeats.once, 1))
+  ids = tasks.isolated(limits: tasks.Limits { memory: 16 << 20 }, () => {
+    request.evaluate(repeats).ids
+  })
+
+  expect ids == List.filled(size, Id(0))
+}
+
 // Empties the list, to see how much that frees. A list may have room for four times its entries,
 // and the allocator rounds that up.
 fn expect_little_spare_room<T: Plain>(edit items: List<T>, bytes_each: Size) {
