@@ -2,7 +2,7 @@ import random
 import runtime
 import tasks
 import ../planning/running { usual_slice_size }
-import ../reconcile { Id, Repeats }
+import ../reconcile { Id, Outcome, Repeats }
 import ./requests
 import ./samples
 
@@ -63,6 +63,35 @@ test "a list with a long run can be used many times, without a copy of the run f
   })
 
   expect ids == List.filled(size, Id(0))
+}
+
+test "a request only needs the memory of a few of its steps, and of its excess" (
+  seed: u64,
+  repeats: Repeats,
+) {
+  // With so few identifiers, slices are little help.
+  var rng = random.new(seed)
+  lists = List.filled_by(3, list => {
+    reconcile.list("{list}", samples.drawn(edit rng, 2000, 0, 1 + rng.below(3)))
+  })
+
+  // A long chain of parts, which grows at either end.
+  outer = requests.any_operator(edit rng)
+  var request = copy lists[0]
+  for _ in 0..150 {
+    inner = requests.any_operator(edit rng)
+    part = requests.apply(inner, lists[rng.below(3)], lists[rng.below(3)])
+    request = if rng.below(2) == 0 {
+      requests.apply(outer, request, part)
+    } else {
+      requests.apply(outer, part, request)
+    }
+  }
+
+  Outcome { ids, excess, plan } = request.evaluate(repeats)
+  largest = plan.steps.map(step => step.left.size + step.right.size).max() else 0
+  memory = 8 * (12 * largest + 6 * excess.size) + 1000 * plan.steps.size
+  expect tasks.isolated(limits: tasks.Limits { memory }, () => request.evaluate(repeats).ids) == ids
 }
 
 // Empties the list, to see how much that frees. A list may have room for four times its entries,

@@ -55,6 +55,6 @@ pub fn apply(operator: Operator, take left: Expression, take right: Expression) 
   }
 }
 
-fn any_operator(edit rng: random.Rng) -> Operator {
+pub fn any_operator(edit rng: random.Rng) -> Operator {
   [Operator.sum, :union, :intersection, :difference][rng.below(4)]
 }
