@@ -41,6 +41,7 @@ Expressions nest to any depth. As you evaluate one, you say whether repeats are 
 
 ## How it works
 - **Planning** (planning/planner.stet). A chain of sums, unions or intersections merges its two shortest lists first, where a result counts as the most that it could be. A chain of subtractions adds its short lists together, so that a long list is passed over fewer times. With `:once`, a short list that's intersected with a difference goes first.
+- **Ordering** (planning/ordering.stet). One side of a merge is finished before the other is begun, so that n merges hold about log2(n) results at once.
 - **Slices** (planning/running.stet). A request of more than about 130,000 entries is cut into ranges of identifiers. Each goes through the whole plan while it's in the cache, and the cores share them. A long list's order is checked on several cores too. `STET_CORES` limits how many, and the results and plans don't depend on it.
 - **Networks** (merging/networks.stet). Lists of similar sizes go a block at a time.
   - A bitonic network adds lists, and a sum of many stays in its buffers from start to end.

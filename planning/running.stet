@@ -18,6 +18,7 @@ import ./merger {
   Job, Merger, Operand, are_jobs, has_entries_below, has_every_entry, is_one_sum, user,
   users_are_later,
 }
+import ./ordering { Order }
 import ./slicing { SliceSize, Slices, bound }
 import ./sums { Roles, Tree }
 
@@ -57,9 +58,15 @@ pub spec fn are_reports(reports: [Report], repeats: Repeats, jobs: [Job]) -> Boo
 type Total { size: Size = 0, excess: Gathering, network_lead: Int = 0 }
 
 // A request's jobs, ready to be run on any slice of the `given` lists.
-type Program { repeats: Repeats, jobs: [Job], roles: Roles, given: ProofOnly<List<List<Id>>> }
+type Program {
+  repeats: Repeats,
+  jobs: [Job],
+  roles: Roles,
+  order: Order,
+  given: ProofOnly<List<List<Id>>>,
+}
   claim @jobs.size > 0 and model.are_ascending(@given) and are_jobs(@repeats, @given, @jobs)
-  claim @roles.suit(@repeats, @given, @jobs)
+  claim @roles.suit(@repeats, @given, @jobs) and @order.suits(@jobs)
 
 pub fn run(merger: Merger, slice_size: SliceSize) -> List<Report> {
   require merger.jobs.size > 0
@@ -71,6 +78,7 @@ pub fn run(merger: Merger, slice_size: SliceSize) -> List<Report> {
     repeats: merger.repeats,
     jobs: merger.jobs,
     roles: sums.roles(merger),
+    order: ordering.depth_first(merger),
     given: proof_only(merger.lists),
   }
 
@@ -138,8 +146,8 @@ fn Program.add_slice(self, tree: Tree, slices: Slices, slice: Int, edit out: [Id
   claim out == range.of(@jobs[last].ids(@repeats))
 
   lists = slices.parts(slice)
-  reports = @run_jobs(lists, @jobs.size - 1, proof_only(range))
-  @add(tree, lists, reports, edit out, proof_only(range))
+  reports = @run_jobs(lists, @order.jobs.size - 1, proof_only(range))
+  @add(proof_only(last), tree, lists, reports, edit out, proof_only(range))
 }
 
 fn Program.gather_slices(self, slices: Slices) -> List<Report> {
@@ -229,7 +237,7 @@ fn Program.run_slice(self, lists: [[Id]], range: ProofOnly<Range>) -> List<Repor
   proved require @has_parts(lists, range)
   claim @has_run(result, range)
 
-  var reports = @run_jobs(lists, @jobs.size, range)
+  var reports = @run_jobs(lists, @order.jobs.size, range)
 
   // Otherwise a caller who keeps the few entries left of two long lists keeps all that room too.
   edit last = reports[reports.size - 1]
@@ -237,26 +245,32 @@ fn Program.run_slice(self, lists: [[Id]], range: ProofOnly<Range>) -> List<Repor
   reports
 }
 
-fn Program.run_jobs(self, lists: [[Id]], count: Size, range: ProofOnly<Range>) -> List<Report> {
-  require count <= @jobs.size
+// Does the jobs of the first `turns` turns. The other jobs' reports are blank.
+fn Program.run_jobs(self, lists: [[Id]], turns: Size, range: ProofOnly<Range>) -> List<Report> {
+  require turns <= @order.jobs.size
   proved require @has_parts(lists, range)
 
-  claim result.size == count and @are_ready(result, range, count)
+  claim @are_ready(result, range, turns, turns)
 
-  var reports = List<Report>()
-  reports.reserve_exact(count)
-  for position, job in @jobs[..count] {
-    invariant reports.size == position and @are_ready(reports, range, position)
+  var reports =
+    List.filled_by(@jobs.size, _ => Report { ids: [], size: 0, excess: [], network_lead: 0 })
+  for turn, position in @order.jobs[..turns] {
+    invariant @are_ready(reports, range, turn, turn)
 
-    proof job_within(self, position, range)
+    proof {
+      job_within(self, position, range)
+      inputs_are_earlier(self, position)
+    }
+
+    job = @jobs[position]
     report = match @roles.of_jobs[position] {
-      :alone => @merge(job, lists, edit reports, range)
+      :alone => @merge(proof_only(position), job, lists, edit reports, range)
       :branch => sum_report(size_of(job, lists, reports), :network, [])
       :root(tree) => {
         var ids = List.filled(size_of(job, lists, reports), Id(0))
-        @add(tree, lists, reports, edit ids, range)
+        @add(proof_only(position), tree, lists, reports, edit ids, range)
         for leaf in tree.leaves {
-          invariant @are_ready(reports, range, position + 1)
+          invariant @are_ready(reports, range, turn, turn + 1)
 
           release(leaf, edit reports)
         }
@@ -265,31 +279,33 @@ fn Program.run_jobs(self, lists: [[Id]], count: Size, range: ProofOnly<Range>) -
       }
     }
 
-    reports.push(report)
+    reports[position] = report
   }
 
   reports
 }
 
-// Does the next job, which is the root of `tree`.
+// Does the job that's the root of `tree`.
 fn Program.add(
   self,
+  position: ProofOnly<Size>,
   tree: Tree,
   lists: [[Id]],
   reports: [Report],
   edit out: [Id],
   range: ProofOnly<Range>,
 ) {
-  spec position = reports.size
+  spec turn = @order.turns[position]
   spec sum = range.of(@jobs[position].ids(@repeats))
 
   proved require position < @jobs.size, identical(@roles.of_jobs[position], :root(tree))
   proved require @has_parts(lists, range),
-    @are_ready(reports, range, position),
+    @are_ready(reports, range, turn, turn),
     out.size == sum.size
 
   claim out == sum
 
+  proof inputs_are_earlier(self, position)
   leaves = tree.leaves.map(leaf => ids_of(leaf, lists, reports))
   proof leaves_add_up(self, position, tree, leaves, range)
   adding.add(tree.nodes, leaves, edit out)
@@ -298,20 +314,21 @@ fn Program.add(
 
 fn Program.merge(
   self,
+  position: ProofOnly<Size>,
   job: Job,
   lists: [[Id]],
   edit reports: [Report],
   range: ProofOnly<Range>,
 ) -> Report {
-  spec position = old reports.size
+  spec turn = @order.turns[position]
 
   proved require position < @jobs.size,
     identical(job, @jobs[position]),
     @roles.of_jobs[position] is :alone
-  proved require @has_parts(lists, range), @are_ready(reports, range, position)
+  proved require @has_parts(lists, range), @are_ready(reports, range, turn, turn)
 
   claim result.is_of(job, @repeats, range) and result.ids == range.of(job.ids(@repeats))
-  claim @are_ready(reports, range, position + 1)
+  claim @are_ready(reports, range, turn, turn + 1)
 
   // The report counts all the entries for the method that was used.
   claim any methods.merge(used, _, a, b) returned _ {
@@ -326,6 +343,7 @@ fn Program.merge(
 
   proof {
     job_within(self, position, range)
+    inputs_are_earlier(self, position)
     users_are_later(@repeats, @given, @jobs)
   }
 

@@ -64,6 +64,7 @@ pub spec fn are_jobs(repeats: Repeats, lists: [[Id]], jobs: [Job]) -> Bool {
   (every j, job in jobs {
     is_known(job.left, repeats, lists, jobs, j)
       and is_known(job.right, repeats, lists, jobs, j)
+      and job.left.place != job.right.place
       and job.left.size + job.right.size <= rules.most_entries
       and job.is_exact
         == (job.operator is :sum

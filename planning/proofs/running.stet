@@ -25,14 +25,50 @@ spec fn Report.is_of(self, job: Job, repeats: Repeats, range: Range) -> Bool {
     and @network_lead.abs() <= range.of(job.left.ids).size + range.of(job.right.ids).size
 }
 
-// The reports are right, and still have the results that the jobs from `next` on will read.
-spec fn Program.are_ready(self, reports: [Report], range: Range, next: Int) -> Bool {
-  reports.size <= @jobs.size and every k in 0..reports.size {
-    reports[k].is_of(@jobs[k], @repeats, range)
-      and (@roles.of_jobs[k] is :branch
-        or sums.reader(@jobs, @roles.doers, k) < next
-        or reports[k].ids == range.of(@jobs[k].ids(@repeats)))
+// The reports of the turns that are `done` are right, and still have the results that the turns
+// from `next` on will read.
+spec fn Program.are_ready(self, reports: [Report], range: Range, done: Int, next: Int) -> Bool {
+  reports.size == @jobs.size and every k in 0..reports.size {
+    if @order.turns[k] < done {
+      reports[k].is_of(@jobs[k], @repeats, range)
+        and (@roles.of_jobs[k] is :branch
+          or @turn_of_reader(k) < next
+          or reports[k].ids == range.of(@jobs[k].ids(@repeats)))
+    }
   }
+}
+
+spec fn Program.turn_of_reader(self, job: Int) -> Int {
+  @order.turns.get(sums.reader(@jobs, @roles.doers, job)) else @order.jobs.size
+}
+
+// The jobs whose results this one uses, or reads for its tree, have had their turns.
+proof fn inputs_are_earlier(program: Program, position: Int) {
+  require 0 <= position < program.jobs.size
+
+  spec jobs = program.jobs
+  spec turns = program.order.turns
+
+  claim every k in 0..jobs.size {
+    if jobs[position].uses_result(k) or sums.reader(jobs, program.roles.doers, k) == position {
+      turns[k] < turns[position]
+    }
+  }
+
+  users_are_later(program.repeats, program.given, jobs)
+  doers_are_no_earlier(program, 0)
+}
+
+proof fn doers_are_no_earlier(program: Program, first: Int) {
+  spec turns = program.order.turns
+
+  require 0 <= first <= program.jobs.size
+  decreases program.jobs.size - first
+
+  claim every k in first..program.jobs.size { turns[k] <= turns[program.roles.doers[k]] }
+
+  users_are_later(program.repeats, program.given, program.jobs)
+  if first < program.jobs.size { doers_are_no_earlier(program, first + 1) }
 }
 
 spec fn Program.has_run(self, reports: [Report], range: Range) -> Bool {
