@@ -24,10 +24,7 @@ test "any request gives what two-pointer merges give, and so does following its 
   request = requests.drawn(edit rng, lists, repeats, 2 + rng.below(9))
   outcome = request.expression.evaluate(repeats)
   expect outcome.ids == request.ids and outcome.excess == request.excess
-
-  done = plans.follow(outcome.plan, lists, request.given, repeats, usual_slice_size)
-  expect done.any(merged => merged.ids == outcome.ids)
-  expect done.flat_map(merged => merged.excess).sorted() == outcome.excess
+  plans.check_outcome(outcome, lists, request.given, repeats, usual_slice_size)
 }
 
 test "slicing changes no answer, and a sliced plan has whole sizes and its busiest methods" (
@@ -40,13 +37,13 @@ test "slicing changes no answer, and a sliced plan has whole sizes and its busie
   slice_size = 1 + rng.below(1 << rng.below(10))
   outcome = request.expression.evaluate_in_slices(repeats, slice_size)
   expect outcome.ids == request.ids and outcome.excess == request.excess
-  _ = plans.follow(outcome.plan, lists, request.given, repeats, slice_size)
+  plans.check_outcome(outcome, lists, request.given, repeats, slice_size)
 
   before = reconcile.list("0", lists[0])
   comparison = before.changes_in_slices(request.expression, repeats, slice_size)
   expect comparison.changes == before.changes_to(request.expression, repeats).changes
   expect comparison.excess == request.excess
-  _ = plans.follow(comparison.plan, lists, [Size(0)].list() + request.given, repeats, slice_size)
+  plans.check_comparison(comparison, lists, [Size(0)].list() + request.given, repeats, slice_size)
 }
 
 test "a sum of many uneven lists is their entries in order, as the answer or as an operand" (
@@ -62,11 +59,11 @@ test "a sum of many uneven lists is their entries in order, as the answer or as 
   slice_size = 1 << (4 + rng.below(8))
   outcome = sum.evaluate_in_slices(:counts, slice_size)
   expect outcome.ids == all
-  _ = plans.follow(outcome.plan, lists, given, :counts, slice_size)
+  plans.check_outcome(outcome, lists, given, :counts, slice_size)
 
   rest = sum.minus(reconcile.list("0", lists[0])).evaluate_in_slices(:counts, slice_size)
   expect rest.ids == lists[1..].flatten().sorted() and rest.excess == []
-  _ = plans.follow(rest.plan, lists, given + [0], :counts, slice_size)
+  plans.check_outcome(rest, lists, given + [0], :counts, slice_size)
 }
 
 test "a sliced step names the method that took most of its entries" {
@@ -113,7 +110,7 @@ test "the changes between any two requests are the differences of their counts" 
   comparison = before.expression.changes_to(after.expression, repeats)
   expect comparison.changes.map(change => (change.id, change.amount)) == expected
   expect comparison.excess == (before.excess + after.excess).sorted()
-  _ = plans.follow(comparison.plan, lists, before.given + after.given, repeats, usual_slice_size)
+  plans.check_comparison(comparison, lists, before.given + after.given, repeats, usual_slice_size)
 }
 
 test "a sum merges its two shortest lists first" {

@@ -1,15 +1,102 @@
-// Follows a plan with two-pointer merges, to check all that it says of its steps.
+// Follows a plan with two-pointer merges, to check all that it says, and that it leaves nothing
+// out.
 
 import ../merging/rules { Id, Merged, Repeats }
 import ../planning/slicing { SliceSize, Slices }
-import ../reconcile { Input, Method, Plan, Step }
+import ../reconcile { Change, Comparison, Input, Method, Outcome, Plan, Source, Step }
 import ./plain
 
 pub data WrongStep { position: Size, what: Text }
+pub data WrongPlan { what: Text }
 
-// Returns what each step made. Each of `lists` is named for its position, and `given` has those
-// positions in the order that the request names them, which decides where it's sliced.
-pub fn follow(
+// Checks that following the outcome's plan gives its result and its excess. Each of `lists` is
+// named for its position, and `given` has those positions in the order that the request names them,
+// which decides where it's sliced.
+pub fn check_outcome(
+  outcome: Outcome,
+  lists: [List<Id>],
+  given: [Size],
+  repeats: Repeats,
+  slice_size: SliceSize,
+) {
+  if given.size == 1 {
+    if not outcome.plan.steps.is_empty() { fail WrongPlan { what: "steps for a single list" } }
+    return
+  }
+
+  last = check_plan(outcome.plan, outcome.excess, lists, given, repeats, slice_size)
+  if last.ids != outcome.ids { fail WrongPlan { what: "the result" } }
+}
+
+// The same, for its changes. `given` has the earlier side's lists first.
+pub fn check_comparison(
+  comparison: Comparison,
+  lists: [List<Id>],
+  given: [Size],
+  repeats: Repeats,
+  slice_size: SliceSize,
+) {
+  last = check_plan(comparison.plan, comparison.excess, lists, given, repeats, slice_size)
+  if last != gains_and_losses(comparison.changes) { fail WrongPlan { what: "the changes" } }
+}
+
+// The gains are the result, and the losses are the excess, with a repeat for each count.
+pub fn gains_and_losses(changes: [Change]) -> Merged {
+  var both = Merged {}
+  for change in changes {
+    both.ids.grow_by(change.amount, change.id)
+    both.excess.grow_by(-change.amount, change.id)
+  }
+
+  both
+}
+
+// Returns what the last of the request's own merges made. Any steps after it add up the excesses.
+fn check_plan(
+  plan: Plan,
+  excess: [Id],
+  lists: [List<Id>],
+  given: [Size],
+  repeats: Repeats,
+  slice_size: SliceSize,
+) -> Merged {
+  done = follow(plan, lists, given, repeats, slice_size)
+  last = given.size - 2
+  with_excess = List<Size>
+    .filled_by(done.size, step => step)
+    .filter(step => plan.steps[step].operator is :difference and not done[step].excess.is_empty())
+
+  // Every list is used once, and so is whatever a step makes, apart from the answer.
+  var unused = given.map(list => Source.list("{list}"))
+  for step in 0..done.size - 1 {
+    if step != last { unused.push(:result_of(step)) }
+  }
+
+  if with_excess.size > 1 {
+    for step in with_excess { unused.push(:excess_of(step)) }
+  }
+
+  for step in plan.steps {
+    for input in [step.left, step.right] {
+      at = unused.find(input.source) else fail WrongPlan { what: "a further use of {input}" }
+      unused.remove(at)
+    }
+  }
+
+  if not unused.is_empty() { fail WrongPlan { what: "no use of {unused}" } }
+
+  total = match with_excess[..] {
+    [] => List<Id>()
+    [only] => done[only].excess
+    else => done[done.size - 1].ids
+  }
+
+  if total != excess { fail WrongPlan { what: "the excess" } }
+  done[last]
+}
+
+// Returns what each step made.
+fn follow(
   plan: Plan,
   lists: [List<Id>],
   given: [Size],

@@ -70,24 +70,19 @@ fn check_lists(
       fail Mismatch { what: "the changes, in slices of {slice_size}" }
     }
 
-    _ = plans.follow(outcome.plan, lists, after.given, repeats, slice_size)
-    _ = plans.follow(comparison.plan, lists, both_given, repeats, slice_size)
+    plans.check_outcome(outcome, lists, after.given, repeats, slice_size)
+    plans.check_comparison(comparison, lists, both_given, repeats, slice_size)
     digest.add(outcome.plan)
     digest.add(comparison.plan)
   }
 }
 
 fn is_comparison_of(before: Request, after: Request, repeats: Repeats, found: Comparison) -> Bool {
-  var gains = List<Id>(), losses = List<Id>()
   for i, change in found.changes {
     if change.amount == 0 or (i > 0 and found.changes[i - 1].id >= change.id) { return false }
-    gains.grow_by(change.amount, change.id)
-    losses.grow_by(-change.amount, change.id)
   }
 
-  expected = plain.merge(:comparison, repeats, after.ids, before.ids)
-  gains == expected.ids
-    and losses == expected.excess
+  plans.gains_and_losses(found.changes) == plain.merge(:comparison, repeats, after.ids, before.ids)
     and found.excess == plain.merge(:sum, :counts, before.excess, after.excess).ids
 }
 
