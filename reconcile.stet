@@ -102,6 +102,8 @@ pub fn list(name: Str, take ids: List<Id>) -> Expression fails Unsorted {
 // Adds the counts. With repeats as one entry, it's the same as `union`.
 pub fn Expression.plus(take self, take other: Expression) -> Expression {
   claim result.combines(:sum, old self, old other)
+  claim terminates
+  claim never panics
 
   combine(:sum, self, other)
 }
@@ -110,6 +112,8 @@ pub fn Expression.plus(take self, take other: Expression) -> Expression {
 // `excess`. With repeats as one entry, it removes whatever `other` has, and there's no excess.
 pub fn Expression.minus(take self, take other: Expression) -> Expression {
   claim result.combines(:difference, old self, old other)
+  claim terminates
+  claim never panics
 
   combine(:difference, self, other)
 }
@@ -117,6 +121,8 @@ pub fn Expression.minus(take self, take other: Expression) -> Expression {
 // Keeps the larger count of each identifier.
 pub fn Expression.union(take self, take other: Expression) -> Expression {
   claim result.combines(:union, old self, old other)
+  claim terminates
+  claim never panics
 
   combine(:union, self, other)
 }
@@ -124,6 +130,8 @@ pub fn Expression.union(take self, take other: Expression) -> Expression {
 // Keeps the smaller count of each identifier.
 pub fn Expression.intersection(take self, take other: Expression) -> Expression {
   claim result.combines(:intersection, old self, old other)
+  claim terminates
+  claim never panics
 
   combine(:intersection, self, other)
 }
