@@ -94,6 +94,23 @@ test "a request only needs the memory of a few of its steps, and of its excess" 
   expect tasks.isolated(limits: tasks.Limits { memory }, () => request.evaluate(repeats).ids) == ids
 }
 
+test "many subtractions with an early excess don't each take room for a huge one" {
+  // Each excess is 2 MB, and is all in the first few of thousands of slices.
+  late = reconcile.list("late", List.filled_by(400_000, i => Id(100 + i)))
+  var request = late.intersection(reconcile.list("recalled", [100]))
+  for id in 0..4 {
+    collected = reconcile.list("collected", List.filled(1 << 18, Id(id)))
+    request = request.union(reconcile.list("deposited", []).minus(collected))
+  }
+
+  // Most of this is room that's reserved and never touched, which counts against a limit too.
+  outcome = tasks.isolated(limits: tasks.Limits { memory: 1 << 30 }, () => {
+    request.evaluate_in_slices(:counts, 64)
+  })
+
+  expect outcome.ids == [100] and outcome.excess == List.filled_by(4 << 18, i => Id(i >> 18))
+}
+
 // Empties the list, to see how much that frees. A list may have room for four times its entries,
 // and the allocator rounds that up.
 fn expect_little_spare_room<T: Plain>(edit items: List<T>, bytes_each: Size) {
