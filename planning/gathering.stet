@@ -22,10 +22,13 @@ pub type Gathering {
 // All the pieces that have been added, end to end.
 pub spec fn Gathering.entries(self) -> [Id] { @ids[..@joined] + in_order(@waiting) }
 
+// The room that it has beyond what its own entries justify.
+pub spec fn Gathering.guessed_room(self) -> Int { max(@ids.size - 4 * @size, 0) }
+
 spec fn in_order(pieces: [List<Id>]) -> [Id] { pieces.flat_map(piece => piece) }
 
 pub fn Gathering.new() -> Gathering {
-  claim result.entries() == []
+  claim result.entries() == [] and result.guessed_room() == 0
 
   Gathering {}
 }
@@ -33,6 +36,7 @@ pub fn Gathering.new() -> Gathering {
 pub fn Gathering.add(edit self, take piece: List<Id>) {
   proved require @entries().size + piece.size <= rules.most_entries
   claim @entries() == (old self).entries() + old piece
+  claim @guessed_room() <= (old self).guessed_room()
 
   if piece.is_empty() { return }
   @size += piece.size

@@ -214,6 +214,7 @@ fn Program.gather(
 
     invariant every k in 0..job {
       totals[k].is_of(@jobs[k], @repeats, range.end)
+        and totals[k].excess.guessed_room() <= (old totals)[k].excess.guessed_room()
         and totals[k].network_lead == (old totals)[k].network_lead + ran[k].network_lead
     }
 
