@@ -7,9 +7,6 @@ import ../merging/spare_room
 // Pieces wait until they have this many entries, so most results are allocated once, at their size.
 const most_waiting = 1 << 18
 
-// A result gets room for at most this many more entries, or else for three times what it has.
-const most_guessed = 1 << 26
-
 pub type Gathering {
   // The first `joined` entries are the result so far, and the rest are room for more.
   ids: List<Id> = [],
@@ -44,12 +41,14 @@ pub fn Gathering.add(edit self, take piece: List<Id>) {
 }
 
 // Joins the pieces if many are waiting, so that a large result is never held twice over. They came
-// from the first `done` of `total` slices.
-pub fn Gathering.catch_up(edit self, done: Size, total: Size) {
+// from the first `done` of `total` slices. It takes room for at most `most_guessed` more entries,
+// or else for three times what it has.
+pub fn Gathering.catch_up(edit self, done: Size, total: Size, most_guessed: Size) {
   require 0 < done <= total
 
   claim @entries() == (old self).entries()
   claim @ids.size <= max(old @ids.size, max(4 * @size, @size + most_guessed))
+  claim @guessed_room() <= max((old self).guessed_room(), most_guessed)
 
   if @size - @joined < most_waiting { return }
 

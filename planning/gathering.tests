@@ -8,7 +8,7 @@ test "pieces are joined in order, however wrong the first ones make the guess at
     piece = List.filled_by(size, i => Id(expected.size + i))
     expected.extend(piece)
     gathering.add(piece)
-    gathering.catch_up(slice + 1, slice_count)
+    gathering.catch_up(slice + 1, slice_count, 1 << 26)
   }
 
   expect gathering.size == expected.size
@@ -18,6 +18,6 @@ test "pieces are joined in order, however wrong the first ones make the guess at
 test "a large first piece doesn't take room as if every slice would be as large" {
   var gathering = Gathering()
   gathering.add(List.filled(most_waiting, Id(7)))
-  gathering.catch_up(1, 1 << 30)
+  gathering.catch_up(1, 1 << 30, 1 << 26)
   expect gathering.finish() == List.filled(most_waiting, Id(7))
 }

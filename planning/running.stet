@@ -31,6 +31,10 @@ const lists_per_usual_slice = 1024
 // This many slices' results are held before they're gathered.
 const slices_per_round = 32
 
+// A result may be given room for this many entries on a guess, and so may all the excesses
+// together.
+const most_guessed = 1 << 26
+
 pub data Report {
   // Once a later job has used these, only their `size` is left.
   ids: List<Id>,
@@ -167,11 +171,11 @@ fn Program.gather_slices(self, slices: Slices) -> List<Report> {
       @gather(reports, edit answer, edit totals, proof_only(range_of(slices, first + k)))
     }
 
-    answer.catch_up(end, slices.count)
+    answer.catch_up(end, slices.count, most_guessed)
     for job, edit total in totals {
       invariant @has_gathered(answer, totals, bound(slices.bounds, end))
 
-      total.excess.catch_up(end, slices.count)
+      total.excess.catch_up(end, slices.count, most_guessed / @jobs.size)
     }
   }
 
