@@ -14,6 +14,9 @@
 - **Should a step on long runs of repeats say "by merging network"?** The network passes each run
   that's longer than its rows to a search, so searches may take nearly every entry. The step names
   the network, which was in charge. Naming whichever took more would need a count in the inner loops.
+- **Do callers run under a memory limit?** A large request may reserve room on a guess: up to 512 MB
+  for its result, as much for its excesses, and as much again to add those up. What's unused is never
+  touched, but it counts against a `tasks.Limits`. Not guessing would mean copying large results more.
 
 ## Rules that must always hold
 1. I get the list that a plain two-pointer merge of my expression would give, whichever plan was chosen.

@@ -42,7 +42,7 @@ Expressions nest to any depth. As you evaluate one, you say whether repeats are 
 ## How it works
 - **Planning** (planning/planner.stet). A chain of sums, unions or intersections merges its two shortest lists first, where a result counts as the most that it could be. A chain of subtractions adds its short lists together, so that a long list is passed over fewer times. With `:once`, a short list that's intersected with a difference goes first.
 - **Ordering** (planning/ordering.stet). One side of a merge is finished before the other is begun, so that n merges hold about log2(n) results at once.
-- **Slices** (planning/running.stet). A request of more than about 130,000 entries is cut into ranges of identifiers. Each goes through the whole plan while it's in the cache, and the cores share them. A long list's order is checked on several cores too. `STET_CORES` limits how many, and the results and plans don't depend on it.
+- **Slices** (planning/running.stet). A request of more than about 130,000 entries is cut into ranges of identifiers. Each goes through the whole plan while it's in the cache, and the cores share them. A long list's order is checked on several cores too. `STET_CORES` limits how many, and the results and plans don't depend on it. Inside a server's request or `tasks.isolated`, Stet uses one core.
 - **Networks** (merging/networks.stet). Lists of similar sizes go a block at a time.
   - A bitonic network adds lists, and a sum of many stays in its buffers from start to end.
   - An all-pairs network finds the entries that cancel, and masks squeeze those out. If one list is nearly a copy of the other, two of its diagonals are enough.
@@ -73,16 +73,17 @@ bench/shapes.stet times other requests, and bench/lockers.stet and bench/methods
 - Results and excesses are sorted, and follow the table above. No parcel vanishes or appears in a subtraction of counts, and none is both left over and in that subtraction's excess. With `:once`, no parcel appears twice, and only which parcels a list has matters.
 - `changes_to` lists each identifier whose count changed, once and in order, with the exact amount. Its excess is that of its two sides.
 - `list` accepts exactly the sorted lists, and a refusal gives the list's name and the position of its first misplaced entry. No merge is ever given an unsorted list.
-- Making a list, combining expressions, `evaluate` and `changes_to` always end, and don't panic. The one exception is checked on every call: a request panics if its lists have more than 2^56 entries in all, counting each use.
-- Each step is added to the plan with its merge's operator and true sizes. A merge that's done by itself calls the method that it's counted for, and each slice's count is added to its step's total.
+- Making a list, combining expressions, `evaluate` and `changes_to` always end, and don't panic. The one exception is checked on every call: a request panics if its lists have more than 2^56 entries in all, counting each use. That panic can't be reached unless the lists being merged add up to that many.
+- Each step is added to the plan with its merge's operator and true sizes. A merge that's done by itself is counted for a network exactly when one was set to work on it, and each slice's count is added to its step's total.
 
 **Where the proofs stop.**
 - They take for granted that the compiler's vector code does what its loops say, that parallel work has a plain loop's result, and that Stet's own library keeps its claims.
-- They say nothing of time or memory. Running out of memory stops the caller's program.
+- They say nothing of time, and of memory only how much room is reserved on a guess at the size of a sliced excess. Running out of memory stops the caller's program.
 - They don't cover the rest of the rule that the plan is what was done: which lists and steps a step names, the method of a sum of given lists, and that those totals and steps reach the caller unchanged. Nor do they cover how a plan prints, or the order that the planner picks.
 
 **Only tested.**
-- Plans. tests/plans.stet follows generated requests' plans with two-pointer merges, whole and in slices of many sizes, and checks every step's sizes and method. Examples check the planner's order and the printed form.
+- Plans. tests/plans.stet follows generated requests' plans with two-pointer merges, whole and in slices of many sizes, and checks every step's sizes and method, that each list and each step's result is used once, and that the steps give the answer and its excess. Examples check the planner's order and the printed form.
+- Memory. tests/memory.tests checks that an answer holds memory in proportion to its own size, and that a long chain of merges only needs that of a few steps and of its excess, even where runs of repeats can't be sliced.
 - The real instructions and threads. test/stress.sh checks results, changes, excesses, plans and refusals on optimized builds, with and without AVX-512, on lists of up to a million entries. It checks the results of sums of 2,000 lists, and of expressions of up to 600,000 operators. It runs on one core, three and all of them, and the plans have to be the same.
 
 A program that imports the package repeats many of these proofs the first time that it's proved or released, and `stet add` repeats some. Each takes about a minute, and is then cached. `stet add` also counts four loops that may not end, which are among those proved to end above. slow/importer.sh tries both.
