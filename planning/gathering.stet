@@ -105,7 +105,6 @@ fn Gathering.join_waiting(edit self, room: Int) {
     // The places so far hold their pieces, end to end.
     invariant @ids[..bounds[k]] == joined + in_order(pieces[..k])
 
-    proof next_piece(pieces, k)
     place.copy_from(pieces[k])
   })
 }
@@ -115,6 +114,4 @@ proof fn next_piece(pieces: [List<Id>], k: Int) {
 
   claim in_order(pieces[..k + 1]) == in_order(pieces[..k]) + pieces[k]
   claim in_order(pieces[..k + 1]).size <= in_order(pieces).size
-
-  prove pieces[..k + 1] == pieces[..k] + [pieces[k]] and pieces == pieces[..k + 1] + pieces[k + 1..]
 }

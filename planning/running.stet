@@ -348,7 +348,6 @@ fn Program.merge(
 
   proof {
     job_within(self, position, range)
-    inputs_are_earlier(self, position)
     users_are_later(@repeats, @given, @jobs)
   }
 

@@ -58,12 +58,7 @@ pub fn Slices.parts(self, slice: Int) -> List<[Id]> {
 
   var parts = List<[Id]>()
   parts.reserve_exact(@lists.size)
-  for list, starts in @starts {
-    invariant parts.size == list
-      and every k in 0..list { parts[k] == within(@lists[k], start, end) }
-
-    parts.push(@lists[list][starts[slice]..starts[slice + 1]])
-  }
+  for list, starts in @starts { parts.push(@lists[list][starts[slice]..starts[slice + 1]]) }
 
   parts
 }

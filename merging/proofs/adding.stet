@@ -174,10 +174,7 @@ proof fn pushes_on_top(node: Node, stack: [Part], lists: [[Id]], next_list: Int)
       and pushed[last - 1].ids.size == stack[last - 1].ids.size + stack[last].ids.size)
 
   parts_are_below_top(stack)
-  if node.is_list {} else {
-    model.sum_has_all(stack[last - 1].ids, stack[last].ids)
-    prove every k in 0..last { pushed[..k] == stack[..k] }
-  }
+  if node.is_list {} else { model.sum_has_all(stack[last - 1].ids, stack[last].ids) }
 }
 
 proof fn node_fits(tree: [Node], lists: [[Id]], position: Int) {
@@ -266,7 +263,6 @@ proof fn root_adds_all(tree: [Node], lists: [[Id]], shift: Id) {
   node_fits(tree, lists, tree.size - 1)
   parts_have_keys(tree, lists, tree.size - 1, shift)
   stack_has_all(tree, lists, tree.size - 1)
-  prove tree[..tree.size] == tree and lists[..lists_before(tree, tree.size - 1)] == lists
   model.sum_has_all(stack[0].ids, stack[1].ids)
 }
 

@@ -40,8 +40,6 @@ proof fn ready_lanes(ids: [Id], at: Int, width: Int, limit: Id, ready: Mask) {
       ids[at..at + width].count_of(x) == ids[at..at + count].count_of(x)
     }
   }
-
-  model.count_of_parts(ids[at..at + width], count)
 }
 
 // A lane is kept if its repeat adds one to the result's count.

@@ -240,12 +240,7 @@ proof fn pause_in_span(
 
   claim comes_after(span.left(ids, at), span.done(ids, at), other_span.done(other, other_at))
 
-  if at < span.end {
-    (left, done, other_done) = (ids[at..span.end], ids[span.at..at], other[other_span.at..other_at])
-    model.counts_are_between(left)
-
-    model.counts_at_split(ids[..at], span.at, first)
-  }
+  if at < span.end { model.counts_at_split(ids[..at], span.at, first) }
 }
 
 proof fn resumes(
@@ -345,6 +340,5 @@ proof fn done_up_to(start: Strand, stop: Strand, long: [Id], short: [Id], last: 
     }
   }
 
-  model.counts_are_between(long_done)
   prove long_done.count_of(last) + short_done.count_of(last) > 0
 }

@@ -18,8 +18,6 @@ proof fn is_the_only_one(merger: Merger, answer: Operand) {
     == if merger.jobs.last() is some(job) { job.ids(merger.repeats) } else { merger.lists[0] }
 
   prove is_permutation(merger.free, [answer])
-
-  prove merger.free.count_of(answer) == 1
 }
 
 proof fn is_the_answer(merger: Merger, answer: Operand, ids: [Id]) {

@@ -55,7 +55,6 @@ proof fn inputs_are_earlier(program: Program, position: Int) {
     }
   }
 
-  users_are_later(program.repeats, program.given, jobs)
   doers_are_no_earlier(program, 0)
 }
 
@@ -67,7 +66,6 @@ proof fn doers_are_no_earlier(program: Program, first: Int) {
 
   claim every k in first..program.jobs.size { turns[k] <= turns[program.roles.doers[k]] }
 
-  users_are_later(program.repeats, program.given, program.jobs)
   if first < program.jobs.size { doers_are_no_earlier(program, first + 1) }
 }
 
