@@ -86,4 +86,4 @@ bench/shapes.stet times other requests, and bench/lockers.stet and bench/methods
 - Memory. tests/memory.tests checks that an answer holds memory in proportion to its own size, and that a long chain of merges only needs that of a few steps and of its excess, even where runs of repeats can't be sliced.
 - The real instructions and threads. test/stress.sh checks results, changes, excesses, plans and refusals on optimized builds, with and without AVX-512, on lists of up to a million entries. It checks the results of sums of 2,000 lists, and of expressions of up to 600,000 operators. It runs on one core, three and all of them, and the plans have to be the same.
 
-A program that imports the package repeats many of these proofs the first time that it's proved or released, and `stet add` repeats some. Each takes about a minute, and is then cached. `stet add` also counts four loops that may not end, which are among those proved to end above. slow/importer.sh tries both.
+A program that imports the package repeats many of these proofs the first time that it's proved or released, and `stet add` repeats some. Each takes a minute or two, and is then cached. `stet add` also counts five loops that may not end, which are among those proved to end above. slow/importer.sh tries both.

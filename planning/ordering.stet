@@ -64,7 +64,7 @@ pub fn depth_first(merger: Merger) -> Order {
     if second.place is :result_of(earlier) { waiting.push(earlier) }
   }
 
-  proof all_are_placed(jobs, order, places, 0)
+  proof all_are_placed(jobs, places, 0)
   order.reverse()
   spec turns = places.map(place => order.size - 1 - place)
   Order { jobs: order, turns: proof_only(turns) }
@@ -103,19 +103,23 @@ spec fn are_placed(jobs: [Job], order: [Size], places: [Int]) -> Bool {
     }
 }
 
-// A job waits from when its user is placed until it is.
-spec fn are_waiting(jobs: [Job], waiting: [Size], places: [Int]) -> Bool {
-  (every job in waiting { job < jobs.size }) and every job in 0..jobs.size {
-    waiting.count_of(job) == Int(places[job] < 0 and (places.get(user(jobs, job)) else 0) >= 0)
-  }
+// A job is due from when its user is placed until it is.
+spec fn is_due(jobs: [Job], places: [Int], job: Int) -> Bool {
+  places[job] < 0 and (places.get(user(jobs, job)) else 0) >= 0
 }
 
-proof fn all_are_placed(jobs: [Job], order: [Size], places: [Int], first: Int) {
-  require are_placed(jobs, order, places), are_waiting(jobs, [], places), 0 <= first <= jobs.size
-  require user(jobs, jobs.size - 1) == jobs.size
+spec fn are_waiting(jobs: [Job], waiting: [Size], places: [Int]) -> Bool {
+  (every job in waiting { job < jobs.size })
+    and every job in 0..jobs.size { waiting.count_of(job) == Int(is_due(jobs, places, job)) }
+}
+
+// Each job's user is later, so by induction it has been placed, and the job would be due.
+proof fn all_are_placed(jobs: [Job], places: [Int], first: Int) {
+  require places.size == jobs.size, 0 <= first <= jobs.size
+  require every job in 0..jobs.size { job < user(jobs, job) and not is_due(jobs, places, job) }
   decreases jobs.size - first
 
   claim every job in first..jobs.size { places[job] >= 0 }
 
-  if first < jobs.size { all_are_placed(jobs, order, places, first + 1) }
+  if first < jobs.size { all_are_placed(jobs, places, first + 1) }
 }

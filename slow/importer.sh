@@ -1,6 +1,6 @@
 #!/bin/sh
 # Adds the package to a new program, and proves that program, as a caller would. A proof that passes
-# here in the package can still fail there. With nothing cached, this takes about two minutes.
+# here in the package can still fail there. With nothing cached, this takes a few minutes.
 set -e
 package=$(cd "$(dirname "$0")/.." && pwd)
 out=$(mktemp -d)
