@@ -1,34 +1,34 @@
 # Notes
 
 ## Open questions
-- **What is an identifier?** SPEC.md doesn't say. It's a `u64` here, since many parcel numbers
-  don't fit in 32 bits. No value is reserved.
-- **Which entry is "misplaced"?** In `[1, 9, 2, 3]` it could be the 9 or the 2. It's the first entry
-  that is smaller than the one before it, so the 2, at position 2, counting from 0.
-- **Is there an excess when repeats are one entry?** SPEC.md speaks of it for counts alone. With
-  repeats as one entry, a difference is a plain set difference, and reports none.
-- **Whose excess is it, in a request with several subtractions?** They're reported together, as one
-  list. That total is the same in whatever order the lists are subtracted, and each one's share isn't.
-- **Does a caller rely on getting a particular plan?** SPEC.md says "whichever plan was chosen", so
-  tuning may change the plan for a request, though never its result or its excess.
-- **Should a step on long runs of repeats say "by merging network"?** The network passes each run
-  that's longer than its rows to a search, so searches may take nearly every entry. The step names
-  the network, which was in charge. Naming whichever took more would need a count in the inner loops.
-- **Do callers run under a memory limit?** A large request may reserve room on a guess: up to 512 MB
-  for its result, as much for its excesses, and as much again to add those up. What's unused is never
-  touched, but it counts against a `tasks.Limits`. Not guessing would mean copying large results more.
+None.
 
 ## Rules that must always hold
 1. I get the list that a plain two-pointer merge of my expression would give, whichever plan was chosen.
 2. No count goes below zero, and no parcel vanishes in a subtraction: whatever couldn't be taken
    away is in the excess, and nothing else is.
 3. An unsorted list is never merged. It's refused with the position of its first misplaced entry,
-   and a sorted list is never refused.
+   and a sorted list is never refused. The parcels that I ask to trace are such a list, named "parcels".
 4. When I ask for repeats as one entry, no parcel appears twice, and repeating an entry in my input
-   changes nothing.
+   changes nothing, but for a trace's sightings, which describe my lists as I handed them in.
 5. The plan that I get back is what was really done.
+6. A trace agrees with the answer: each parcel's count, change and excess are exactly those that
+   evaluating or comparing gives.
+7. A parcel's shortfalls, each what was needed less what was had, add up to exactly its excess.
+8. Every use of a list that holds the parcel is sighted once, with its true count and first position,
+   and no other is.
 
 ## Other rules
+- An identifier is a `u64`, and no value is reserved.
+- The misplaced entry of an unsorted list is the first that is smaller than the one before it. In
+  `[1, 9, 2, 3]` it's the 2, at position 2, counting from 0.
+- With repeats as one entry, a difference is a plain set difference, with no excess or shortfall.
+- The excesses of a request's subtractions are reported together, as one list. Only a trace says
+  which subtraction ran short.
+- A caller can't rely on getting a particular plan. Tuning may change the plan for a request, though
+  never its result or its excess.
+- A large request may reserve room on a guess, which counts against a caller's memory limit even
+  where it's never touched. README.md says how much.
 - A list's name is only a label for plans and refusals. Two lists may have the same one.
 - An expression that's used twice in a request is worked out twice, and its excess counts twice.
 - In `changes_to`, a count that falls is a negative change, and isn't excess. The excess there comes
@@ -40,7 +40,18 @@
   of given lists' counts goes by their whole sizes, in every slice. If a network goes on to add its
   result to more such lists, that network takes it too, even where its lists have 8 entries or fewer.
 - A step "by merging network" may still use searches for its last few entries, for long runs of
-  repeats, and in a union, to put in the few entries that the longer list lacks.
+  repeats, and in a union, to put in the few entries that the longer list lacks. On long runs,
+  searches may take nearly every entry, and the step still names the network that was in charge.
 - A request whose lists have more than 2^56 entries in all, counting each use, panics.
 - A plan lists each step after those whose results it uses. Steps that don't depend on each other
   may have been done in another order.
+- A trace has one entry for each different parcel that's asked about, in ascending order, even if no
+  list holds it. It has no plan.
+- A trace numbers the uses of lists from 0, left to right as the request is written, and in a
+  comparison through "before" and on through "after". Sightings are in order of use.
+- Shortfalls go by the request as it's written, however it would be planned, and are ordered by their
+  first use. A subtraction has one even if a later step drops the parcel.
+- Any request that can be evaluated can be traced, however deep. Through 2,000 lists with 10 million
+  entries in all, ten parcels take a small part of the time that evaluating does, and 10,000 at most a
+  few times as long as evaluating on one core. Memory doesn't grow as parcels times lists, where most
+  lists hold few of them.

@@ -65,6 +65,8 @@ bench/network.stet reconciles 10 million parcels from 2,000 banks. These are its
 
 It peaks at about 580 MB, of which 480 MB are the caller's lists, the copies handed in and the union. Most of the rest is freed memory that the runtime keeps. To save the copying, give `list` a list that you won't use again, which is then moved.
 
+A large request may also reserve room on a guess: up to 512 MB for its result, as much for all its excesses together, and as much again to add those up, so about 1.5 GB in all. A list that has already grown large may instead get room for three times what it has so far. Unused room is never touched, but it counts against a `tasks.Limits`.
+
 bench/shapes.stet times other requests, and bench/lockers.stet and bench/methods.stet compare with a two-pointer merge. On one core, the networks are 3 to 9 times as fast as that on random lists of equal sizes, with AVX-512. Where one list is 8 to 16 times as long as the other, two pointers predict their branches well, and can be a little faster at a difference.
 
 ## What's proved, and what's only tested
