@@ -131,7 +131,7 @@ inline fn merge_run(
   (left_end, right_end)
 }
 
-inline fn end_of_run(ids: [Id], start: Size, id: Id) -> Size {
+pub inline fn end_of_run(ids: [Id], start: Size, id: Id) -> Size {
   require start < ids.size
 
   proved require is_ascending(ids), id <= ids[start]
@@ -144,7 +144,7 @@ inline fn end_of_run(ids: [Id], start: Size, id: Id) -> Size {
 
 // Returns the first position after `start` whose entry isn't skipped, or the list's size. The
 // entries that are skipped have to come before the others.
-inline fn skip_from(ids: [Id], start: Size, is_skipped: fn(Id) -> Bool) -> Size {
+pub inline fn skip_from(ids: [Id], start: Size, is_skipped: fn(Id) -> Bool) -> Size {
   require start < ids.size
 
   proved require every j in start + 1..ids.size {

@@ -26,7 +26,7 @@ pub spec fn bound(bounds: [Id], slice: Int) -> Int {
   if slice <= 0 { 0 } else if slice <= bounds.size { Int(bounds[slice - 1]) } else { 1 << 64 }
 }
 
-spec fn are_starts(starts: [Size], ids: [Id], bounds: [Id]) -> Bool {
+pub spec fn are_starts(starts: [Size], ids: [Id], bounds: [Id]) -> Bool {
   starts.size == bounds.size + 2
     and every slice in 0..starts.size { starts[slice] == below(ids, bound(bounds, slice)) }
 }
@@ -136,7 +136,7 @@ fn sample_position(sample: Size, stride: SliceSize) -> Int {
 }
 
 // Does a binary search for every bound, a level at a time, so that their cache misses overlap.
-fn starts_in(ids: [Id], bounds: [Id]) -> List<Size> {
+pub fn starts_in(ids: [Id], bounds: [Id]) -> List<Size> {
   proved require is_ascending(ids)
   claim are_starts(result, ids, bounds)
 
