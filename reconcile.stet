@@ -22,6 +22,8 @@ import ./planning/plan
 import ./planning/planner { Named, Term }
 import ./planning/running { usual_slice_size }
 import ./planning/slicing { SliceSize }
+import ./tracing/trace
+import ./tracing/tracer
 
 pub type Id = rules.Id
 pub type Repeats = rules.Repeats
@@ -34,6 +36,10 @@ pub type Input = plan.Input
 pub type Source = plan.Source
 pub type Operator = rules.Operator
 pub type Method = methods.Method
+pub type Trace = trace.Trace
+pub type Entry = trace.Entry
+pub type Sighting = trace.Sighting
+pub type Shortfall = trace.Shortfall
 
 // Only claims use this.
 pub type Value = meaning.Value
@@ -155,6 +161,13 @@ pub fn Expression.changes_to(self, after: Expression, repeats: Repeats) -> Compa
   @changes_in_slices(after, repeats, usual_slice_size)
 }
 
+// Returns what becomes of each of `parcels`: its count in the result and in the excess, which uses
+// of a list hold it, and which subtractions ran short of it. `parcels` has to be sorted, as an
+// outcome's excess is, and may have repeats.
+pub fn Expression.trace(self, parcels: [Id], repeats: Repeats) -> Trace fails Unsorted {
+  Trace { entries: tracer.entries(@terms, distinct_parcels(parcels), repeats) }
+}
+
 // These two let tests slice short lists.
 internal fn Expression.evaluate_in_slices(self, repeats: Repeats, size: SliceSize) -> Outcome {
   claim result.ids == @value(repeats).ids and result.excess == @value(repeats).excess
@@ -171,6 +184,16 @@ internal fn Expression.changes_in_slices(
   claim result.compares(@value(repeats), after.value(repeats))
 
   answers.compare(@terms, after.terms, repeats, size)
+}
+
+fn distinct_parcels(parcels: [Id]) -> List<Id> fails Unsorted {
+  if order.first_misplaced(parcels) is some(position) {
+    fail Unsorted { name: "parcels", position }
+  }
+
+  var distinct = copy parcels
+  distinct.dedup()
+  distinct
 }
 
 fn combine(operator: Operator, take left: Expression, take right: Expression) -> Expression {

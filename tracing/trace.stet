@@ -1,0 +1,56 @@
+// The record of what became of some parcels in a request.
+
+import ../merging/rules { Id }
+
+// An entry for each different parcel that was asked about, in ascending order.
+pub data Trace { entries: List<Entry> }
+
+pub data Entry {
+  id: Id,
+  // How many times the parcel is in the request's result, and in its excess.
+  count: Size,
+  excess: Int,
+  // In order of use.
+  sightings: List<Sighting>,
+  // In order of their first uses.
+  shortfalls: List<Shortfall>,
+}
+
+// A use of a list that holds the parcel `count` times, from `position` on. Uses are numbered from
+// 0, left to right as the request is written.
+pub data Sighting { use: Size, name: Text, count: Size, position: Size }
+
+// A subtraction that couldn't take away all that it was asked to. What was subtracted is made of
+// the uses from `first_use` to `last_use`, both included.
+pub data Shortfall { first_use: Size, last_use: Size, had: Size, needed: Size }
+
+Trace is Shown {
+  fn text(self) -> Text {
+    if @entries.is_empty() { return "nothing to trace" }
+    @entries.map(entry => "{entry}").join("\n")
+  }
+}
+
+Entry is Shown {
+  fn text(self) -> Text {
+    "{@id}: count {@count}, excess {@excess}{details(@sightings, @shortfalls)}"
+  }
+}
+
+Sighting is Shown {
+  fn text(self) -> Text { "use {@use}, {@name}: {@count} at position {@position}" }
+}
+
+Shortfall is Shown {
+  fn text(self) -> Text {
+    "subtracting uses {@first_use} to {@last_use}: had {@had}, needed {@needed}"
+  }
+}
+
+// The lines below an entry's first.
+fn details(sightings: [Sighting], shortfalls: [Shortfall]) -> Text {
+  var lines = ""
+  for sighting in sightings { lines.add("\n  {sighting}") }
+  for shortfall in shortfalls { lines.add("\n  {shortfall}") }
+  lines
+}
