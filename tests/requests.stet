@@ -6,7 +6,22 @@ import ../reconcile { Expression }
 import ./plain
 
 // `given` has the position of each list that the expression names, from left to right.
-pub data Request { expression: Expression, given: List<Size>, ids: List<Id>, excess: List<Id> }
+pub data Request {
+  expression: Expression,
+  given: List<Size>,
+  ids: List<Id>,
+  excess: List<Id>,
+  // In the order of their minus signs.
+  subtractions: List<Subtraction> = [],
+}
+
+// The results of a subtraction's two sides. The right one is of `given[first_use..=last_use]`.
+pub data Subtraction { first_use: Size, last_use: Size, left: List<Id>, right: List<Id> }
+
+// The same subtraction, in a request that has `uses` more lists before it.
+pub fn Subtraction.after(self, uses: Size) -> Subtraction {
+  Subtraction { ..self, first_use: @first_use + uses, last_use: @last_use + uses }
+}
 
 // A request with `size` operands. Each of `lists` is named for its position.
 pub fn drawn(edit rng: random.Rng, lists: [List<Id>], repeats: Repeats, size: Size) -> Request {
@@ -37,11 +52,24 @@ fn drawn_near(
   left = drawn_near(edit rng, lists, repeats, left_size, operator)
   right = drawn_near(edit rng, lists, repeats, size - left_size, operator)
   merged = plain.merge(operator, repeats, left.ids, right.ids)
+
+  var subtractions = copy left.subtractions
+  if operator is :difference {
+    subtractions.push(Subtraction {
+      first_use: left.given.size,
+      last_use: size - 1,
+      left: left.ids,
+      right: right.ids,
+    })
+  }
+
+  subtractions.append(right.subtractions.map(subtraction => subtraction.after(left.given.size)))
   Request {
     expression: apply(operator, left.expression, right.expression),
     given: left.given + right.given,
     ids: merged.ids,
     excess: (left.excess + right.excess + merged.excess).sorted(),
+    subtractions,
   }
 }
 

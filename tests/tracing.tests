@@ -1,4 +1,8 @@
-import ../reconcile { Entry, Expression, Id, Shortfall, Sighting, Unsorted }
+import random
+import ../reconcile { Entry, Expression, Id, Repeats, Shortfall, Sighting, Unsorted }
+import ./requests
+import ./samples
+import ./traces
 
 // What should still be in the lockers.
 fn expected() -> Expression {
@@ -85,4 +89,23 @@ test "the least and the greatest numbers can be traced through a single list" {
     18446744073709551615: count 2, excess 0
       use 0, ends: 2 at position 1
     """
+}
+
+test "any trace is what two-pointer merges give, and agrees with the outcome" (
+  seed: u64,
+  repeats: Repeats,
+) {
+  var rng = random.new(seed)
+  lists = samples.overlapping(edit rng, 5, 200)
+  request = requests.drawn(edit rng, lists, repeats, 1 + rng.below(12))
+  outcome = request.expression.evaluate(repeats)
+  for parcels in [traces.drawn_parcels(edit rng, lists, 200), outcome.excess] {
+    trace = request.expression.trace(parcels, repeats)
+    expect trace == traces.of_request(request, lists, parcels, repeats)
+    for entry in trace.entries {
+      expect entry.count == outcome.ids.count(id => id == entry.id)
+      expect entry.excess == outcome.excess.count(id => id == entry.id)
+      expect entry.excess == entry.shortfalls.sum(shortfall => shortfall.needed - shortfall.had)
+    }
+  }
 }
