@@ -38,6 +38,8 @@ pub type Operator = rules.Operator
 pub type Method = methods.Method
 pub type Trace = trace.Trace
 pub type Entry = trace.Entry
+pub type ComparisonTrace = trace.ComparisonTrace
+pub type ComparisonEntry = trace.ComparisonEntry
 pub type Sighting = trace.Sighting
 pub type Shortfall = trace.Shortfall
 
@@ -165,7 +167,20 @@ pub fn Expression.changes_to(self, after: Expression, repeats: Repeats) -> Compa
 // of a list hold it, and which subtractions ran short of it. `parcels` has to be sorted, as an
 // outcome's excess is, and may have repeats.
 pub fn Expression.trace(self, parcels: [Id], repeats: Repeats) -> Trace fails Unsorted {
-  Trace { entries: tracer.entries(@terms, distinct_parcels(parcels), repeats) }
+  Trace { entries: tracer.entries(@terms, 0, distinct_parcels(parcels), repeats) }
+}
+
+// Traces `parcels` through `changes_to`. Uses are numbered through this expression, and on through
+// `after`.
+pub fn Expression.trace_changes_to(
+  self,
+  after: Expression,
+  parcels: [Id],
+  repeats: Repeats,
+) -> ComparisonTrace fails Unsorted {
+  ComparisonTrace {
+    entries: tracer.compared_entries(@terms, after.terms, distinct_parcels(parcels), repeats),
+  }
 }
 
 // These two let tests slice short lists.

@@ -2,7 +2,9 @@
 // shares only types with the package.
 
 import random
-import ../reconcile { Entry, Id, Repeats, Shortfall, Sighting, Trace }
+import ../reconcile {
+  ComparisonEntry, ComparisonTrace, Entry, Id, Repeats, Shortfall, Sighting, Trace,
+}
 import ./plain
 import ./requests { Request, Subtraction }
 
@@ -27,6 +29,28 @@ pub fn of_request(request: Request, lists: [List<Id>], parcels: [Id], repeats: R
   })
 
   Trace { entries }
+}
+
+pub fn of_comparison(
+  before: Request,
+  after: Request,
+  lists: [List<Id>],
+  parcels: [Id],
+  repeats: Repeats,
+) -> ComparisonTrace {
+  subtractions =
+    before.subtractions + after.subtractions.map(later => later.after(before.given.size))
+  entries = plain.distinct(parcels).map(id => ComparisonEntry {
+    id,
+    before: count_in(before.ids, id),
+    after: count_in(after.ids, id),
+    change: count_in(after.ids, id) - count_in(before.ids, id),
+    excess: count_in(before.excess, id) + count_in(after.excess, id),
+    sightings: sightings_of(id, lists, before.given + after.given),
+    shortfalls: shortfalls_of(id, subtractions, repeats),
+  })
+
+  ComparisonTrace { entries }
 }
 
 fn sightings_of(id: Id, lists: [List<Id>], given: [Size]) -> List<Sighting> {

@@ -12,6 +12,7 @@ fn expected() -> Expression {
 }
 
 fn returned() -> Expression { reconcile.list("returned", [1004]) }
+fn present() -> Expression { reconcile.list("present", [1003, 1003, 1009]) }
 fn a() -> Expression { reconcile.list("a", [7, 7]) }
 fn b() -> Expression { reconcile.list("b", [7]) }
 fn c() -> Expression { reconcile.list("c", [7, 7, 7]) }
@@ -28,6 +29,24 @@ test "a trace has an entry for each different parcel, even one that no list hold
     1005: count 0, excess 0
     1009: count 0, excess 1
       use 1, collected: 1 at position 2
+      subtracting uses 1 to 1: had 0, needed 1
+    """
+}
+
+test "a comparison's uses are numbered through before, and on through after" {
+  expect "{expected().trace_changes_to(present(), [1002, 1003, 1004, 1009], :counts)}" == """
+    1002: before 1, after 0, change -1, excess 0
+      use 0, deposited: 2 at position 1
+      use 1, collected: 1 at position 1
+    1003: before 1, after 2, change 1, excess 0
+      use 0, deposited: 1 at position 3
+      use 3, present: 2 at position 0
+    1004: before 0, after 0, change 0, excess 0
+      use 0, deposited: 1 at position 4
+      use 2, returned: 1 at position 0
+    1009: before 0, after 1, change 1, excess 1
+      use 1, collected: 1 at position 2
+      use 3, present: 1 at position 2
       subtracting uses 1 to 1: had 0, needed 1
     """
 }
@@ -79,6 +98,12 @@ test "with repeats as one entry, only the sightings have true counts" {
 test "unsorted parcels are refused, and no parcels are nothing to trace" {
   expect expected().trace([1, 9, 2, 3], :counts) fails Unsorted { name: "parcels", position: 2 }
   expect "{expected().trace([], :counts)}" == "nothing to trace"
+  expect expected().trace_changes_to(present(), [1, 9, 2, 3], :once) fails Unsorted {
+    name: "parcels",
+    position: 2,
+  }
+
+  expect "{expected().trace_changes_to(present(), [], :once)}" == "nothing to trace"
 }
 
 test "the least and the greatest numbers can be traced through a single list" {
@@ -107,5 +132,26 @@ test "any trace is what two-pointer merges give, and agrees with the outcome" (
       expect entry.excess == outcome.excess.count(id => id == entry.id)
       expect entry.excess == entry.shortfalls.sum(shortfall => shortfall.needed - shortfall.had)
     }
+  }
+}
+
+test "any comparison's trace is what two-pointer merges give, and agrees with the changes" (
+  seed: u64,
+  repeats: Repeats,
+) {
+  var rng = random.new(seed)
+  lists = samples.related(edit rng, 4, 200)
+  before = requests.drawn(edit rng, lists, repeats, 1 + rng.below(6))
+  after = requests.drawn(edit rng, lists, repeats, 1 + rng.below(6))
+  parcels = traces.drawn_parcels(edit rng, lists, 200)
+  trace = before.expression.trace_changes_to(after.expression, parcels, repeats)
+  expect trace == traces.of_comparison(before, after, lists, parcels, repeats)
+
+  comparison = before.expression.changes_to(after.expression, repeats)
+  for entry in trace.entries {
+    expect entry.change
+      == (comparison.changes.first_where(change => change.id == entry.id)?.amount else 0)
+    expect entry.excess == comparison.excess.count(id => id == entry.id)
+    expect entry.excess == entry.shortfalls.sum(shortfall => shortfall.needed - shortfall.had)
   }
 }

@@ -15,10 +15,12 @@ pub type Counts = Map<Size, Size>
 type Part { first_use: Size, counts: Counts }
 
 // Returns the counts in the result, and adds to each parcel's `shortfalls` as its subtractions are
-// finished, so inner ones come first. `found` has the runs in each use of a list.
+// finished, so inner ones come first. `found` has the runs in each use of a list, and the
+// first of those is numbered `first_use`.
 pub fn follow(
   terms: Deque<Term>,
   repeats: Repeats,
+  first_use: Size,
   found: [List<Run>],
   edit shortfalls: [List<Shortfall>],
 ) -> Counts {
@@ -26,7 +28,7 @@ pub fn follow(
   for term in terms {
     match term {
       :list(_) => {
-        stack.push(Part { first_use: uses, counts: of_list(repeats, found[uses]) })
+        stack.push(Part { first_use: first_use + uses, counts: of_list(repeats, found[uses]) })
         uses += 1
       }
       :operator(operator) => {
@@ -34,7 +36,7 @@ pub fn follow(
         right = pop(edit stack)
         left = pop(edit stack)
         if rule.has_excess() {
-          add_shortfalls(left.counts, right, uses - 1, edit shortfalls)
+          add_shortfalls(left.counts, right, first_use + uses - 1, edit shortfalls)
         }
 
         counts = of_merge(rule, take left.counts, take right.counts)

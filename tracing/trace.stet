@@ -1,4 +1,4 @@
-// The record of what became of some parcels in a request.
+// The record of what became of some parcels in a request, or in a comparison of two.
 
 import ../merging/rules { Id }
 
@@ -16,6 +16,21 @@ pub data Entry {
   shortfalls: List<Shortfall>,
 }
 
+// The same for a comparison, whose uses are numbered through "before" and on through "after".
+pub data ComparisonTrace { entries: List<ComparisonEntry> }
+
+pub data ComparisonEntry {
+  id: Id,
+  before: Size,
+  after: Size,
+  // This is `after - before`, and may be 0.
+  change: Int,
+  // What the subtractions inside either side couldn't take away.
+  excess: Int,
+  sightings: List<Sighting>,
+  shortfalls: List<Shortfall>,
+}
+
 // A use of a list that holds the parcel `count` times, from `position` on. Uses are numbered from
 // 0, left to right as the request is written.
 pub data Sighting { use: Size, name: Text, count: Size, position: Size }
@@ -25,15 +40,23 @@ pub data Sighting { use: Size, name: Text, count: Size, position: Size }
 pub data Shortfall { first_use: Size, last_use: Size, had: Size, needed: Size }
 
 Trace is Shown {
-  fn text(self) -> Text {
-    if @entries.is_empty() { return "nothing to trace" }
-    @entries.map(entry => "{entry}").join("\n")
-  }
+  fn text(self) -> Text { listed(@entries) }
+}
+
+ComparisonTrace is Shown {
+  fn text(self) -> Text { listed(@entries) }
 }
 
 Entry is Shown {
   fn text(self) -> Text {
     "{@id}: count {@count}, excess {@excess}{details(@sightings, @shortfalls)}"
+  }
+}
+
+ComparisonEntry is Shown {
+  fn text(self) -> Text {
+    counts = "before {@before}, after {@after}, change {@change}, excess {@excess}"
+    "{@id}: {counts}{details(@sightings, @shortfalls)}"
   }
 }
 
@@ -45,6 +68,11 @@ Shortfall is Shown {
   fn text(self) -> Text {
     "subtracting uses {@first_use} to {@last_use}: had {@had}, needed {@needed}"
   }
+}
+
+fn listed<T: Shown>(entries: [T]) -> Text {
+  if entries.is_empty() { return "nothing to trace" }
+  entries.map(entry => "{entry}").join("\n")
 }
 
 // The lines below an entry's first.
