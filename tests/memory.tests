@@ -111,6 +111,22 @@ test "many subtractions with an early excess don't each take room for a huge one
   expect outcome.ids == [100] and outcome.excess == List.filled_by(4 << 18, i => Id(i >> 18))
 }
 
+test "a trace's memory follows its sightings, and not its parcels times its lists" {
+  // One byte for each parcel in each list would be 20 MB.
+  banks =
+    List.filled_by(2000, k => reconcile.list("bank", List.filled_by(5, i => Id(k + 2000 * i))))
+  is_from_left = each(true, false)
+  var sum = copy banks[0]
+  for bank in banks[1..] {
+    sum = if is_from_left { sum.plus(bank) } else { bank.plus(sum) }
+  }
+
+  parcels = List.filled_by(10_000, i => Id(i))
+  trace =
+    tasks.isolated(limits: tasks.Limits { memory: 8 << 20 }, () => sum.trace(parcels, :counts))
+  expect trace.entries.map(entry => entry.sightings.size) == List.filled(10_000, 1)
+}
+
 // Empties the list, to see how much that frees. A list may have room for four times its entries,
 // and the allocator rounds that up.
 fn expect_little_spare_room<T: Plain>(edit items: List<T>, bytes_each: Size) {

@@ -5,13 +5,14 @@
 
 import parallel
 import random
-import ../merging/rules { Id, Repeats }
+import ../merging/rules { Id, Operator, Repeats }
 import ../planning/running { usual_slice_size }
 import ../reconcile { Comparison, Plan, Unsorted }
 import ./plain
 import ./plans
 import ./requests { Request }
 import ./samples
+import ./traces
 
 data Mismatch { what: Text }
 
@@ -32,6 +33,11 @@ fn main() {
   check_callers_at_once(8, 500_000)
   check_long_expressions(200_000)
   check_long_first_run(1_000_000)
+  for seed in 0..10_000 { check_traces(u64(seed), 400) }
+  for seed in 0..200 { check_traces(u64(seed), 5000) }
+  for seed in 0..4 { check_traces(u64(seed), 1_000_000) }
+  check_trace_of_banks()
+  check_long_traces(200_000)
   Console.print("all results agree, and the plans' digest is {digest.value.hex(16)}")
 }
 
@@ -146,6 +152,13 @@ fn check_callers_at_once(callers: Size, max_size: Size) {
   if outcomes.any(outcome => outcome.plan != plan) {
     fail Mismatch { what: "the plans of {callers} callers at once" }
   }
+
+  parcels = traces.drawn_parcels(edit rng, lists, max_size)
+  expected = traces.of_request(request, lists, parcels, :counts)
+  traced = parallel.filled_by(callers, _ => request.expression.trace(parcels, :counts))
+  if traced.any(trace => trace != expected) {
+    fail Mismatch { what: "the traces of {callers} callers at once" }
+  }
 }
 
 // These would overflow the stack if nesting took recursion, or take minutes if it were quadratic.
@@ -176,5 +189,75 @@ fn check_long_first_run(size: Size) {
   parcels = reconcile.list("parcels", ids)
   if parcels.intersection(parcels).evaluate_in_slices(:counts, 4).ids != ids {
     fail Mismatch { what: "a long first run" }
+  }
+}
+
+fn check_traces(seed: u64, max_size: Size) {
+  var rng = random.new(seed)
+  lists = if seed % 2 == 0 {
+    samples.overlapping(edit rng, 4, max_size)
+  } else {
+    samples.related(edit rng, 4, max_size)
+  }
+
+  for repeats in Repeats.all {
+    before = requests.drawn(edit rng, lists, repeats, 1 + rng.below(3))
+    after = requests.drawn(edit rng, lists, repeats, 1 + rng.below(8))
+    for parcels in [traces.drawn_parcels(edit rng, lists, max_size), after.excess] {
+      if after.expression.trace(parcels, repeats)
+          != traces.of_request(after, lists, parcels, repeats) {
+        fail Mismatch { what: "trace {seed} of size {max_size}, with {repeats.name}" }
+      }
+
+      compared = before.expression.trace_changes_to(after.expression, parcels, repeats)
+      if compared != traces.of_comparison(before, after, lists, parcels, repeats) {
+        fail Mismatch { what: "compared trace {seed} of size {max_size}, with {repeats.name}" }
+      }
+    }
+  }
+}
+
+fn check_trace_of_banks() {
+  banks =
+    List.filled_by(2000, k => reconcile.list("bank", List.filled_by(5000, i => Id(k + 2000 * i))))
+  var sum = copy banks[0]
+  for bank in banks[1..] { sum = sum.plus(bank) }
+
+  trace = sum.minus(reconcile.list("late", [4001, 4001])).trace([4001], :counts)
+  expected = """
+    4001: count 0, excess 1
+      use 1, bank: 1 at position 2
+      use 2000, late: 2 at position 0
+      subtracting uses 2000 to 2000: had 1, needed 2
+    """
+  if "{trace}" != expected { fail Mismatch { what: "the trace of 2,000 banks: {trace}" } }
+}
+
+// Each list has a parcel of its own, and all are traced. That would take many minutes if any
+// operator took a step for each parcel so far, from whichever end the request is built.
+fn check_long_traces(size: Size) {
+  all = List.filled_by(size, i => Id(i))
+  for operator in [Operator.sum, :union, :intersection, :difference] {
+    var from_left = reconcile.list("all", all), from_right = copy from_left
+    for id in all {
+      parcel = reconcile.list("parcel", [id, id])
+      from_left = requests.apply(operator, from_left, parcel)
+      from_right = requests.apply(operator, parcel, from_right)
+    }
+
+    (left, right) = (from_left.evaluate(:counts), from_right.evaluate(:counts))
+    entries = from_left.trace_changes_to(from_right, all, :counts).entries
+    for i, entry in entries {
+      id = all[i]
+      is_right = entry.before == traces.count_in(left.ids, id)
+        and entry.after == traces.count_in(right.ids, id)
+        and entry.excess == traces.count_in(left.excess, id) + traces.count_in(right.excess, id)
+        and entry.sightings.map(sighting => sighting.use) == [0, 1 + i, 2 * size - i, 2 * size + 1]
+      if not is_right { fail Mismatch { what: "a long {operator.name}: {entry}" } }
+    }
+
+    if entries.size != size {
+      fail Mismatch { what: "the entries of a long {operator.name}" }
+    }
   }
 }

@@ -38,6 +38,7 @@ pub fn of_comparison(
   parcels: [Id],
   repeats: Repeats,
 ) -> ComparisonTrace {
+  given = before.given + after.given
   subtractions =
     before.subtractions + after.subtractions.map(later => later.after(before.given.size))
   entries = plain.distinct(parcels).map(id => ComparisonEntry {
@@ -46,7 +47,7 @@ pub fn of_comparison(
     after: count_in(after.ids, id),
     change: count_in(after.ids, id) - count_in(before.ids, id),
     excess: count_in(before.excess, id) + count_in(after.excess, id),
-    sightings: sightings_of(id, lists, before.given + after.given),
+    sightings: sightings_of(id, lists, given),
     shortfalls: shortfalls_of(id, subtractions, repeats),
   })
 
@@ -79,6 +80,6 @@ fn shortfalls_of(id: Id, subtractions: [Subtraction], repeats: Repeats) -> List<
     .filter(shortfall => shortfall.had < shortfall.needed)
 }
 
-fn count_in(ids: [Id], id: Id) -> Size {
+pub fn count_in(ids: [Id], id: Id) -> Size {
   ids.partition_point(other => other <= id) - ids.partition_point(other => other < id)
 }
