@@ -4,7 +4,7 @@ part proofs/meaning
 
 import ../merging/model { is_ascending, sum_of }
 import ../merging/rules { Id, Operator, Repeats, Rule }
-import ./planner { Term }
+import ./planner { Named, Term }
 
 // An expression's result, and the excess of all the subtractions in it.
 pub spec data Value { ids: List<Id>, excess: List<Id> }
@@ -37,6 +37,17 @@ pub spec fn values(terms: [Term], repeats: Repeats) -> [Value] {
 pub spec fn value(terms: [Term], repeats: Repeats) -> Value {
   values(terms, repeats).last() else Value { ids: [], excess: [] }
 }
+
+// Each use of a list, from left to right.
+pub spec fn lists(terms: [Term]) -> [Named] {
+  claim result.size <= terms.size
+
+  last = terms.last() else return []
+  before = lists(terms[..terms.size - 1])
+  if last is :list(list) { before + [list.value] } else { before }
+}
+
+pub spec fn total_size(terms: [Term]) -> Int { lists(terms).sum(list => list.ids.size) }
 
 // How many whole expressions the terms are.
 pub spec fn depth(terms: [Term]) -> Int {

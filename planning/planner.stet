@@ -49,7 +49,7 @@ pub fn plan(terms: Deque<Term>, edit names: List<Str>, edit merger: Merger) -> O
 
     invariant names.size == merger.lists.size and stand_for(stack, values, merger, old merger)
 
-    proof next_term(terms.items(), position, repeats)
+    proof meaning.next_term(terms.items(), position, repeats)
     match term {
       :list(list) => {
         proof model.weighed_counts(repeats, list.ids)

@@ -39,6 +39,17 @@ pub data Sighting { use: Size, name: Text, count: Size, position: Size }
 // the uses from `first_use` to `last_use`, both included.
 pub data Shortfall { first_use: Size, last_use: Size, had: Size, needed: Size }
 
+// All that the subtractions couldn't take away.
+pub spec fn missing(shortfalls: [Shortfall]) -> Int {
+  shortfalls.sum(shortfall => shortfall.needed - shortfall.had)
+}
+
+// Each one really ran short, and together they make up the excess.
+pub spec fn add_up_to(shortfalls: [Shortfall], excess: Int) -> Bool {
+  missing(shortfalls) == excess
+    and every shortfall in shortfalls { shortfall.had < shortfall.needed }
+}
+
 Trace is Shown {
   fn text(self) -> Text { listed(@entries) }
 }

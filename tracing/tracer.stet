@@ -26,8 +26,7 @@ pub fn entries(
 
   found = parallel.filled_by(lists.size, use => runs.find(lists[use], parcels))
   var sightings = by_parcel(found, names, first_use, parcels.size)
-  var shortfalls = List.filled(parcels.size, List<Shortfall>())
-  counts = counting.follow(terms, repeats, first_use, found, edit shortfalls)
+  var (counts, shortfalls) = counting.follow(terms, repeats, first_use, found, parcels)
 
   var traced = List<Entry>()
   traced.reserve_exact(parcels.size)

@@ -85,3 +85,55 @@ pub proof fn expressions_combine(operator: Operator, a: [Term], b: [Term], terms
 
   terms_join(a, b, :counts)
 }
+
+pub proof fn lists_join(a: [Term], b: [Term]) {
+  decreases b.size
+
+  claim identical(lists(a + b), lists(a) + lists(b))
+
+  if b.size > 0 { lists_join(a, b[..b.size - 1]) }
+}
+
+// Every count in a result or an excess comes from an entry of its own, in one of the lists.
+pub proof fn counts_are_bounded(terms: [Term], repeats: Repeats) {
+  require is_postfix(terms)
+  decreases terms.size
+
+  claim every x: Id {
+    values(terms, repeats).sum(made => made.ids.count_of(x) + made.excess.count_of(x))
+      <= total_size(terms)
+  }
+
+  if terms.last() is some(last) {
+    counts_are_bounded(terms[..terms.size - 1], repeats)
+    values_are_sorted(terms[..terms.size - 1], repeats)
+    before = values(terms[..terms.size - 1], repeats)
+    match last {
+      :list(list) => model.weighed_counts(repeats, list.ids)
+      :operator(operator) => {
+        rest = before.size - 2
+        counts_of_merge(Rule { operator, repeats }, before[rest], before[rest + 1])
+        prove before == before[..rest] + [before[rest]] + [before[rest + 1]]
+      }
+    }
+  }
+}
+
+pub proof fn next_term(terms: [Term], position: Int, repeats: Repeats) {
+  require is_postfix(terms), 0 <= position < terms.size
+
+  spec before = values(terms[..position], repeats)
+  spec after = values(terms[..position + 1], repeats)
+  spec rest = before.size - 2
+
+  claim every value in before { value.is_sorted() }
+  claim match terms[position] {
+    :list(list) => is_ascending(list.ids) and after == before + [of_list(repeats, list.ids)]
+    :operator(operator) => operator is not :comparison
+      and rest >= 0
+      and after
+        == before[..rest] + [of_merge(Rule { operator, repeats }, before[rest], before[rest + 1])]
+  }
+
+  values_are_sorted(terms[..position], repeats)
+}

@@ -96,27 +96,6 @@ spec fn stand_for(chains: [Chain], values: [Value], merger: Merger, before: Merg
     }
 }
 
-proof fn next_term(terms: [Term], position: Int, repeats: Repeats) {
-  require meaning.is_postfix(terms), 0 <= position < terms.size
-
-  spec before = meaning.values(terms[..position], repeats)
-  spec after = meaning.values(terms[..position + 1], repeats)
-  spec rest = before.size - 2
-
-  claim every value in before { value.is_sorted() }
-  claim match terms[position] {
-    :list(list) =>
-      model.is_ascending(list.ids) and after == before + [meaning.of_list(repeats, list.ids)]
-    :operator(operator) => operator is not :comparison
-      and rest >= 0
-      and after
-        == before[..rest]
-          + [meaning.of_merge(Rule { operator, repeats }, before[rest], before[rest + 1])]
-  }
-
-  meaning.values_are_sorted(terms[..position], repeats)
-}
-
 proof fn last_two_are_free(chains: [Chain], values: [Value], merger: Merger, before: Merger) {
   require stand_for(chains, values, merger, before), chains.size >= 2
 
