@@ -124,6 +124,79 @@ pub fn changes_lead_to_after(
   )
 }
 
+// A trace has each parcel that was asked about, with the count and the excess that evaluating
+// gives. Its shortfalls add up to that excess, and with repeats as one entry it has none.
+pub fn traces_agree_with_outcomes(
+  request: Expression,
+  parcels: List<Id>,
+  repeats: Repeats,
+) -> ProofOnly<Bool> {
+  claim if succeeds { result }
+
+  Outcome { ids, excess, .. } = request.evaluate(repeats)
+  entries = request.trace(parcels, repeats).entries
+  proof reconcile.value_is_sorted(request, repeats)
+
+  proof_only(
+    entries.map(entry => entry.id) == parcels.deduped() and every entry in entries {
+      entry.count == ids.count_of(entry.id)
+        and entry.excess == excess.count_of(entry.id)
+        and entry.excess == entry.shortfalls.sum(shortfall => shortfall.needed - shortfall.had)
+        and (repeats is :counts or (entry.count <= 1 and entry.shortfalls.size == 0))
+    }
+  )
+}
+
+// A comparison's trace has the two results' counts, and the change and the excess that comparing
+// gives.
+pub fn traces_agree_with_comparisons(
+  before: Expression,
+  after: Expression,
+  parcels: List<Id>,
+  repeats: Repeats,
+) -> ProofOnly<Bool> {
+  claim if succeeds { result }
+
+  (had, has) = (before.evaluate(repeats).ids, after.evaluate(repeats).ids)
+  comparison = before.changes_to(after, repeats)
+  entries = before.trace_changes_to(after, parcels, repeats).entries
+  proof {
+    reconcile.value_is_sorted(before, repeats)
+    reconcile.value_is_sorted(after, repeats)
+    model.sum_has_all(before.value(repeats).excess, after.value(repeats).excess)
+  }
+
+  proof_only(
+    every entry in entries {
+      (entry.before, entry.after) == (had.count_of(entry.id), has.count_of(entry.id))
+        and entry.change
+          == comparison.changes.sum(change => if change.id == entry.id { change.amount } else { 0 })
+        and entry.excess == comparison.excess.count_of(entry.id)
+        and entry.excess == entry.shortfalls.sum(shortfall => shortfall.needed - shortfall.had)
+        and (repeats is :counts or entry.shortfalls.size == 0)
+    }
+  )
+}
+
+// A sighting never sends a caller to another parcel's scan record, or past one of this parcel's.
+pub fn sightings_lead_to_records(
+  request: Expression,
+  parcels: List<Id>,
+  repeats: Repeats,
+) -> ProofOnly<Bool> {
+  claim if succeeds { result }
+
+  entries = request.trace(parcels, repeats).entries
+  proof_only(
+    every entry in entries {
+      every sighting in entry.sightings {
+        ids = request.lists()[sighting.use].ids
+        ids[sighting.position] == entry.id and not ids[..sighting.position].has(entry.id)
+      }
+    }
+  )
+}
+
 proof fn counts_of(rule: Rule, a: Expression, b: Expression) {
   spec left = a.value(rule.repeats)
   spec right = b.value(rule.repeats)

@@ -19,9 +19,10 @@ import ./planning/changes
 import ./planning/meaning
 import ./planning/merger
 import ./planning/plan
-import ./planning/planner { Named, Term }
+import ./planning/planner { Term }
 import ./planning/running { usual_slice_size }
 import ./planning/slicing { SliceSize }
+import ./tracing/runs
 import ./tracing/trace
 import ./tracing/tracer
 
@@ -43,8 +44,9 @@ pub type ComparisonEntry = trace.ComparisonEntry
 pub type Sighting = trace.Sighting
 pub type Shortfall = trace.Shortfall
 
-// Only claims use this.
+// Only claims use these.
 pub type Value = meaning.Value
+pub type Named = planner.Named
 
 // The list called `name` was refused, because the entry at `position`, counting from 0, is the
 // first that is smaller than the one before it.
@@ -54,6 +56,10 @@ Unsorted is Shown {
   fn text(self) -> Text {
     "{@name} isn't sorted: the entry at position {@position} is misplaced"
   }
+}
+
+pub spec fn is_first_misplaced(ids: [Id], position: Int) -> Bool {
+  0 < position < ids.size and ids[position] < ids[position - 1] and ids[..position].is_sorted()
 }
 
 // A sorted list, or a combination of them. Nothing is merged until it's evaluated. Copies share
@@ -66,14 +72,18 @@ pub spec fn Expression.value(self, repeats: Repeats) -> Value {
   meaning.value(@terms.items(), repeats)
 }
 
-// This expression's value is that of one more two-pointer merge.
+// Each use of a list, from left to right.
+pub spec fn Expression.lists(self) -> [Named] { meaning.lists(@terms.items()) }
+
+// This expression's value is that of one more two-pointer merge, and it uses the lists of both
+// sides.
 pub spec fn Expression.combines(
   self,
   operator: Operator,
   left: Expression,
   right: Expression,
 ) -> Bool {
-  every repeats: Repeats {
+  identical(@lists(), left.lists() + right.lists()) and every repeats: Repeats {
     @value(repeats) == meaning.of_merge(
       rules.Rule { operator, repeats },
       left.value(repeats),
@@ -86,15 +96,15 @@ pub spec fn Expression.combines(
 // checked, however many requests use it.
 pub fn list(name: Str, take ids: List<Id>) -> Expression fails Unsorted {
   claim succeeds == (old ids).is_sorted()
-  claim if fails Unsorted { position, .. } {
-    0 < position < (old ids).size
-      and (old ids)[position] < (old ids)[position - 1]
-      and (old ids)[..position].is_sorted()
-  }
+  claim if fails Unsorted { position, .. } { is_first_misplaced(old ids, position) }
 
   claim if fails Unsorted { name: refused, .. } { refused == name }
   claim if succeeds {
     every repeats: Repeats { result.value(repeats) == meaning.of_list(repeats, old ids) }
+  }
+
+  claim if succeeds {
+    result.lists() is [only] and only.name == name and only.ids == old ids
   }
 
   claim terminates
@@ -167,6 +177,19 @@ pub fn Expression.changes_to(self, after: Expression, repeats: Repeats) -> Compa
 // of a list hold it, and which subtractions ran short of it. `parcels` has to be sorted, as an
 // outcome's excess is, and may have repeats.
 pub fn Expression.trace(self, parcels: [Id], repeats: Repeats) -> Trace fails Unsorted {
+  claim succeeds == parcels.is_sorted()
+  claim if fails Unsorted { name, position } {
+    name == "parcels" and is_first_misplaced(parcels, position)
+  }
+
+  claim if succeeds { result.entries.map(entry => entry.id) == parcels.deduped() }
+  claim if succeeds {
+    every entry in result.entries { entry.is_of(@value(repeats), @lists(), 0) }
+  }
+
+  claim terminates
+  claim never panics except [merger.too_many_entries]
+
   Trace { entries: tracer.entries(@terms, 0, distinct_parcels(parcels), repeats) }
 }
 
@@ -178,6 +201,21 @@ pub fn Expression.trace_changes_to(
   parcels: [Id],
   repeats: Repeats,
 ) -> ComparisonTrace fails Unsorted {
+  claim succeeds == parcels.is_sorted()
+  claim if fails Unsorted { name, position } {
+    name == "parcels" and is_first_misplaced(parcels, position)
+  }
+
+  claim if succeeds { result.entries.map(entry => entry.id) == parcels.deduped() }
+  claim if succeeds {
+    every entry in result.entries {
+      entry.is_of(@value(repeats), after.value(repeats), @lists() + after.lists())
+    }
+  }
+
+  claim terminates
+  claim never panics except [merger.too_many_entries]
+
   ComparisonTrace {
     entries: tracer.compared_entries(@terms, after.terms, distinct_parcels(parcels), repeats),
   }
@@ -202,6 +240,13 @@ internal fn Expression.changes_in_slices(
 }
 
 fn distinct_parcels(parcels: [Id]) -> List<Id> fails Unsorted {
+  claim succeeds == parcels.is_sorted()
+  claim if fails Unsorted { name, position } {
+    name == "parcels" and is_first_misplaced(parcels, position)
+  }
+
+  claim if succeeds { result == parcels.deduped() and runs.is_rising(result) }
+
   if order.first_misplaced(parcels) is some(position) {
     fail Unsorted { name: "parcels", position }
   }
@@ -234,6 +279,7 @@ fn combine(operator: Operator, take left: Expression, take right: Expression) ->
   }
 
   terms.push_back(:operator(operator))
+  proof meaning.lists_join((old left.terms).items(), (old right.terms).items())
   proof meaning.expressions_combine(
     operator,
     (old left.terms).items(),

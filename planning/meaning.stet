@@ -40,7 +40,7 @@ pub spec fn value(terms: [Term], repeats: Repeats) -> Value {
 
 // Each use of a list, from left to right.
 pub spec fn lists(terms: [Term]) -> [Named] {
-  claim result.size <= terms.size
+  claim result.size == terms.count(term => term is :list(_))
 
   last = terms.last() else return []
   before = lists(terms[..terms.size - 1])

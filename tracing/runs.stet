@@ -1,5 +1,6 @@
 // Finds where a list holds the parcels that are being traced.
 
+import parallel
 import ../merging/methods
 import ../merging/model { is_ascending }
 import ../merging/rules { Id, Rule }
@@ -37,7 +38,17 @@ pub spec fn are_runs(runs: [Run], ids: [Id], parcels: [Id]) -> Bool {
     }
 }
 
-pub fn find(ids: [Id], parcels: [Id]) -> List<Run> {
+// The cores share the lists.
+pub fn find_in_each(lists: [[Id]], parcels: [Id]) -> List<List<Run>> {
+  proved require model.are_ascending(lists), is_rising(parcels)
+
+  claim result.size == lists.size
+  claim every list in 0..lists.size { are_runs(result[list], lists[list], parcels) }
+
+  parallel.filled_by(lists.size, list => find(lists[list], parcels))
+}
+
+fn find(ids: [Id], parcels: [Id]) -> List<Run> {
   proved require is_ascending(ids), is_rising(parcels)
   claim are_runs(result, ids, parcels)
 

@@ -1,6 +1,9 @@
 // The record of what became of some parcels in a request, or in a comparison of two.
 
 import ../merging/rules { Id }
+import ../planning/meaning { Value }
+import ../planning/planner { Named }
+import ./runs
 
 // An entry for each different parcel that was asked about, in ascending order.
 pub data Trace { entries: List<Entry> }
@@ -38,6 +41,41 @@ pub data Sighting { use: Size, name: Text, count: Size, position: Size }
 // A subtraction that couldn't take away all that it was asked to. What was subtracted is made of
 // the uses from `first_use` to `last_use`, both included.
 pub data Shortfall { first_use: Size, last_use: Size, had: Size, needed: Size }
+
+// The entry is true of a request that has this value, and whose uses from `first_use` on are
+// `lists`.
+pub spec fn Entry.is_of(self, value: Value, lists: [Named], first_use: Int) -> Bool {
+  @count == value.ids.count_of(@id)
+    and @excess == value.excess.count_of(@id)
+    and are_sightings(@sightings, @id, lists, first_use)
+    and add_up_to(@shortfalls, @excess)
+}
+
+// The entry is true of a comparison of these values, whose uses are `lists`.
+pub spec fn ComparisonEntry.is_of(self, before: Value, after: Value, lists: [Named]) -> Bool {
+  @before == before.ids.count_of(@id)
+    and @after == after.ids.count_of(@id)
+    and @change == @after - @before
+    and @excess == before.excess.count_of(@id) + after.excess.count_of(@id)
+    and are_sightings(@sightings, @id, lists, 0)
+    and add_up_to(@shortfalls, @excess)
+}
+
+// The sightings are true and in order. Each use that holds `id` has one, and no other does.
+pub spec fn are_sightings(sightings: [Sighting], id: Id, lists: [Named], first_use: Int) -> Bool {
+  (every sighting in sightings { sighting.is_true(id, lists, first_use) })
+    and (every j in 1..sightings.size { sightings[j - 1].use < sightings[j].use })
+    and every use in first_use..first_use + lists.size {
+      sightings.count(sighting => sighting.use == use)
+        == Int(lists[use - first_use].ids.count_of(id) > 0)
+    }
+}
+
+pub spec fn Sighting.is_true(self, id: Id, lists: [Named], first_use: Int) -> Bool {
+  first_use <= @use < first_use + lists.size
+    and @name == lists[@use - first_use].name
+    and runs.holds(lists[@use - first_use].ids, id, @count, @position)
+}
 
 // All that the subtractions couldn't take away.
 pub spec fn missing(shortfalls: [Shortfall]) -> Int {
