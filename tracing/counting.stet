@@ -121,7 +121,6 @@ fn of_list(
   var counts = Counts()
   counts.reserve(found.size)
   for k, run in found {
-    invariant is_sparse(counts, parcels.size)
     invariant every p in 0..parcels.size {
       count_in(counts, p)
         == if found[..k].count(other => other.parcel == p) > 0 {

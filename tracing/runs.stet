@@ -94,10 +94,6 @@ simd fn by_merging(ids: [Id], parcels: [Id]) -> List<Run> {
   }
 
   for k, id in held {
-    invariant every run in runs {
-      run.parcel < parcels.size and holds(ids, parcels[run.parcel], run.count, run.position)
-    }
-
     invariant every p in 0..parcels.size {
       runs.count(run => run.parcel == p) == held[..k].count_of(parcels[p])
     }
@@ -138,10 +134,5 @@ inline fn run_at(ids: [Id], position: Size, parcel: Size) -> Run {
   claim holds(ids, ids[position], result.count, position)
 
   end = skipping.end_of_run(ids, position, ids[position])
-  proof {
-    model.count_of_parts(ids, end)
-    model.count_of_parts(ids[..end], position)
-  }
-
   Run { parcel, position, count: end - position }
 }

@@ -39,20 +39,6 @@ pub fn entries(
   traced.reserve_exact(parcels.size)
   for parcel, id in parcels {
     invariant traced.size == parcel
-    invariant every p, entry in traced {
-      entry.id == parcels[p]
-        and entry.is_of(value, named, first_use)
-        and entry.excess <= rules.most_entries
-    }
-
-    invariant every p in parcel..parcels.size {
-      are_sightings(sightings[p], parcels[p], named, first_use)
-    }
-
-    invariant every p in parcel..parcels.size {
-      add_up_to(shortfalls[p], value.excess.count_of(parcels[p]))
-        and missing(shortfalls[p]) <= rules.most_entries
-    }
 
     traced.push(
       entry_of(id, counts.get(parcel) else 0, sightings[parcel].take(), shortfalls[parcel].take())
@@ -83,19 +69,10 @@ pub fn compared_entries(
 
   var earlier = entries(before, 0, parcels, repeats)
   var later = entries(after, before.count(term => term is :list(_)), parcels, repeats)
-  spec first = earlier
-  spec second = later
   var compared = List<ComparisonEntry>()
   compared.reserve_exact(parcels.size)
   for parcel, id in parcels {
     invariant compared.size == parcel
-    invariant every p, entry in compared {
-      entry.id == parcels[p] and entry.is_of(old_value, new_value, old_lists + new_lists)
-    }
-
-    invariant every p in parcel..parcels.size {
-      identical(earlier[p], first[p]) and identical(later[p], second[p])
-    }
 
     proof sightings_join(
       earlier[parcel].sightings,
@@ -146,7 +123,6 @@ fn uses_in(terms: Deque<Term>) -> (List<Str>, List<[Id]>) {
     lists.push(list.ids)
   }
 
-  prove identical(terms.items()[..terms.size], terms.items())
   (names, lists)
 }
 
@@ -210,7 +186,6 @@ fn entry_of(
   for k, shortfall in shortfalls {
     invariant 0 <= excess == missing(shortfalls[..k])
 
-    prove missing(shortfalls) == missing(shortfalls[..k + 1]) + missing(shortfalls[k + 1..])
     excess += shortfall.needed - shortfall.had
   }
 

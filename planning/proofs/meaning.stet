@@ -113,7 +113,6 @@ pub proof fn counts_are_bounded(terms: [Term], repeats: Repeats) {
       :operator(operator) => {
         rest = before.size - 2
         counts_of_merge(Rule { operator, repeats }, before[rest], before[rest + 1])
-        prove before == before[..rest] + [before[rest]] + [before[rest + 1]]
       }
     }
   }

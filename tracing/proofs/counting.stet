@@ -97,7 +97,6 @@ proof fn last_two_fit(
 
   claim can_merge(repeats, parts[rest].counts, parts[rest + 1].counts)
 
-  prove values == values[..rest] + [values[rest]] + [values[rest + 1]]
   prove every x: Id {
     values[rest].ids.count_of(x) + values[rest + 1].ids.count_of(x) <= rules.most_entries
   }
