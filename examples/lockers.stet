@@ -16,11 +16,19 @@ fn main() {
   Console.print("Left without being deposited: {outcome.excess}")
   Console.print("{outcome.plan}")
 
+  // Which lists saw the parcels in the excess, and which subtraction ran short?
+  Console.print("{expected.trace(outcome.excess, :counts)}")
+
   // Count changes: how does tonight's scan differ from that?
-  for change in expected.changes_to(present, :counts).changes {
+  changes = expected.changes_to(present, :counts).changes
+  for change in changes {
     problem = if change.amount < 0 { "missing" } else { "unexpected" }
     Console.print("Parcel {change.id}: {change.amount.abs()} {problem}")
   }
+
+  // A sighting's position is where to look in that list's scan records.
+  changed = changes.map(change => change.id)
+  Console.print("{expected.trace_changes_to(present, changed, :counts)}")
 
   // Repeats as one entry: which parcel numbers came up at all?
   seen = deposited.union(collected).union(present).evaluate(:once)
