@@ -17,9 +17,13 @@ fn main() {
   (a, b) = (reconcile.list("a", [1, 2, 2]), reconcile.list("b", [2, 3]))
   Console.print("{a.minus(b).union(a).evaluate(:counts).ids}")
   Console.print("{a.plus(b).changes_to(a.intersection(b), :once).changes.size}")
+  Console.print("{a.minus(b).trace([3], :counts).entries.map(entry => entry.excess)}")
+  Console.print("{a.trace_changes_to(b, [2], :counts).entries.map(entry => entry.change)}")
 }
 END
 
 stet prove --thorough
 [ "$(stet run)" = "[1, 2, 2]
-2" ]
+2
+[1]
+[-1]" ]

@@ -38,7 +38,7 @@ spec fn stand_for(
   parcels: [Id],
 ) -> Bool {
   parts.size == values.size
-    and shortfalls.size == parcels.size
+    and shortfalls.size == parcels.size <= rules.most_entries
     and (every k in 0..parts.size {
       is_sparse(parts[k].counts, parcels.size) and every p in 0..parcels.size {
         count_in(parts[k].counts, p) == values[k].ids.count_of(parcels[p])
