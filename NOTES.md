@@ -1,7 +1,10 @@
 # Notes
 
 ## Open questions
-None.
+- **Is the time for tracing 10,000 parcels meant only where most lists hold few of them?** The ticket
+  says that of memory alone, and it's taken so for time too. A trace has to write out every sighting,
+  so with 5 million of them it takes about ten times as long as evaluating a sum on one core. A
+  sighting without its own copy of the list's name would halve that, and be less plain to use.
 
 ## Rules that must always hold
 1. I get the list that a plain two-pointer merge of my expression would give, whichever plan was chosen.
@@ -42,16 +45,12 @@ None.
 - A step "by merging network" may still use searches for its last few entries, for long runs of
   repeats, and in a union, to put in the few entries that the longer list lacks. On long runs,
   searches may take nearly every entry, and the step still names the network that was in charge.
-- A request whose lists have more than 2^56 entries in all, counting each use, panics.
+- A request whose lists have more than 2^56 entries in all, counting each use, panics, whether
+  it's evaluated or traced. A comparison's trace applies that limit to each side by itself.
 - A plan lists each step after those whose results it uses. Steps that don't depend on each other
   may have been done in another order.
-- A trace has one entry for each different parcel that's asked about, in ascending order, even if no
-  list holds it. It has no plan.
-- A trace numbers the uses of lists from 0, left to right as the request is written, and in a
-  comparison through "before" and on through "after". Sightings are in order of use.
-- Shortfalls go by the request as it's written, however it would be planned, and are ordered by their
-  first use. A subtraction has one even if a later step drops the parcel.
+- A subtraction that runs short has its shortfall in a trace, even if a later step drops the parcel.
 - Any request that can be evaluated can be traced, however deep. Through 2,000 lists with 10 million
-  entries in all, ten parcels take a small part of the time that evaluating does, and 10,000 at most a
-  few times as long as evaluating on one core. Memory doesn't grow as parcels times lists, where most
-  lists hold few of them.
+  entries in all, ten parcels take a small part of the time that evaluating does. Where most lists
+  hold few of the parcels, 10,000 take at most a few times as long as evaluating on one core, and
+  memory doesn't grow as parcels times lists.

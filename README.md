@@ -39,6 +39,31 @@ Expressions nest to any depth. As you evaluate one, you say whether repeats are 
 - `before.changes_to(after, repeats)` returns `Comparison { changes, excess, plan }`, with a `Change { id, amount }` for each identifier whose count rose or fell, in order.
 - A plan prints as above, and `plan.steps` has the same facts as data.
 
+## Tracing a parcel
+A trace says which lists saw a parcel, and which subtractions ran short of it. With the lists above:
+
+```stet
+request = deposited.minus(collected).minus(returned)
+Console.print("{request.trace([1002, 1005, 1009], :counts)}")
+```
+```text
+1002: count 1, excess 0
+  use 0, deposited: 2 at position 1
+  use 1, collected: 1 at position 1
+1005: count 0, excess 0
+1009: count 0, excess 1
+  use 1, collected: 1 at position 2
+  subtracting uses 1 to 1: had 0, needed 1
+```
+The parcels have to be sorted, as an outcome's `excess` is, or the call fails with `Unsorted`, under the name "parcels". `trace.entries` has one entry for each different parcel, in ascending order, even if no list holds it. A trace has no plan.
+
+- `request.trace(parcels, repeats)` returns a `Trace`, of `Entry { id, count, excess, sightings, shortfalls }`.
+- `before.trace_changes_to(after, parcels, repeats)` returns a `ComparisonTrace`, of `ComparisonEntry { id, before, after, change, excess, sightings, shortfalls }`. A change may be 0.
+- Each use of a list is numbered from 0, left to right as the request is written, so a list that's used twice has two numbers. In a comparison they run through `before`, and on through `after`.
+- There's a `Sighting { use, name, count, position }` for each use of a list that holds the parcel, in order of use. `position` is that of its first entry in the list, from 0.
+- There's a `Shortfall { first_use, last_use, had, needed }` for each subtraction that couldn't take away all it was asked to, with the first and last use of what was subtracted. They go by the request as it's written, however it would be planned, and are ordered by their first use.
+- With `:once`, counts are 0 or 1, and there's no excess or shortfall. Sightings still have the lists' true counts and positions.
+
 ## How it works
 - **Planning** (planning/planner.stet). A chain of sums, unions or intersections merges its two shortest lists first, where a result counts as the most that it could be. A chain of subtractions adds its short lists together, so that a long list is passed over fewer times. With `:once`, a short list that's intersected with a difference goes first.
 - **Ordering** (planning/ordering.stet). One side of a merge is finished before the other is begun, so that n merges hold about log2(n) results at once.
@@ -48,6 +73,7 @@ Expressions nest to any depth. As you evaluate one, you say whether repeats are 
   - An all-pairs network finds the entries that cancel, and masks squeeze those out. If one list is nearly a copy of the other, two of its diagonals are enough.
   - A union is the longer list, and whatever of the shorter doesn't cancel. A much shorter one is spread into it by a row of comparators.
 - **Skipping** (merging/skipping.stet). When one list is at least 16 times as long as the other, a galloping search skips or copies whole stretches of it. It also takes lists of up to 8 entries, which are too short for a network.
+- **Tracing** (tracing/). A few parcels are found in each list by binary searches, and many by intersecting them with it. The request is then followed as it's written, with only the counts that are above zero, so memory goes by the parcels, the lists and the sightings, added up.
 
 bench/network.stet reconciles 10 million parcels from 2,000 banks. These are its milliseconds for one round, on four cores of a busy shared Xeon. They vary by a third between runs.
 
@@ -67,6 +93,15 @@ It peaks at about 580 MB, of which 480 MB are the caller's lists, the copies han
 
 A large request may also reserve room on a guess: up to 512 MB for its result, as much for all its excesses together, and as much again to add those up, so about 1.5 GB in all. A list that has already grown large may instead get room for three times what it has so far. Unused room is never touched, but it counts against a `tasks.Limits`.
 
+bench/tracing.stet traces through a sum of 2,000 lists with 10 million entries in all. These are its milliseconds on one core, where evaluating that sum takes about 55. Each sighting adds about 0.1 µs, so a trace of parcels that are in hundreds of lists each takes longer.
+
+| Each parcel is in about | Tracing 10 | Tracing 10,000 |
+|-|-:|-:|
+| 1 list | 1 to 4 | 27 |
+| 20 lists | 1 to 4 | 45 |
+| 200 lists | 1 to 4 | 175 |
+| 1,000 lists | 1 to 4 | 540 |
+
 bench/shapes.stet times other requests, and bench/lockers.stet and bench/methods.stet compare with a two-pointer merge. On one core, the networks are 3 to 9 times as fast as that on random lists of equal sizes, with AVX-512. Where one list is 8 to 16 times as long as the other, two pointers predict their branches well, and can be a little faster at a difference.
 
 ## What's proved, and what's only tested
@@ -75,17 +110,22 @@ bench/shapes.stet times other requests, and bench/lockers.stet and bench/methods
 - Results and excesses are sorted, and follow the table above. No parcel vanishes or appears in a subtraction of counts, and none is both left over and in that subtraction's excess. With `:once`, no parcel appears twice, and only which parcels a list has matters.
 - `changes_to` lists each identifier whose count changed, once and in order, with the exact amount. Its excess is that of its two sides.
 - `list` accepts exactly the sorted lists, and a refusal gives the list's name and the position of its first misplaced entry. No merge is ever given an unsorted list.
-- Making a list, combining expressions, `evaluate` and `changes_to` always end, and don't panic. The one exception is checked on every call: a request panics if its lists have more than 2^56 entries in all, counting each use. That panic can't be reached unless the lists being merged add up to that many.
+- A trace has one entry for each different parcel, in order, and is refused exactly when the parcels are unsorted, with the name "parcels" and the first misplaced position. Each count, change and excess is the one that evaluating or comparing gives.
+- A parcel's shortfalls each had less than they needed, and add up to exactly its excess. With `:once` there are none.
+- Every use of a list that holds a parcel is sighted once, in order of use, with the list's name, its true count and its first position, and no other is.
+- Making a list, combining expressions, `evaluate`, `changes_to` and both traces always end, and don't panic. The one exception is checked on every call: a request panics if its lists have more than 2^56 entries in all, counting each use. That panic can't be reached unless the lists being merged or traced add up to that many.
 - Each step is added to the plan with its merge's operator and true sizes. A merge that's done by itself is counted for a network exactly when one was set to work on it, and each slice's count is added to its step's total.
 
 **Where the proofs stop.**
 - They take for granted that the compiler's vector code does what its loops say, that parallel work has a plain loop's result, and that Stet's own library keeps its claims.
 - They say nothing of time, and of memory only how much room is reserved on a guess at the size of a sliced excess. Running out of memory stops the caller's program.
 - They don't cover the rest of the rule that the plan is what was done: which lists and steps a step names, the method of a sum of given lists, and that those totals and steps reach the caller unchanged. Nor do they cover how a plan prints, or the order that the planner picks.
+- Of shortfalls, they only cover the total. Which uses each one names, its own two counts, their order, and how a trace prints are only tested.
 
 **Only tested.**
 - Plans. tests/plans.stet follows generated requests' plans with two-pointer merges, whole and in slices of many sizes, and checks every step's sizes and method, that each list and each step's result is used once, and that the steps give the answer and its excess. Examples check the planner's order and the printed form.
-- Memory. tests/memory.tests checks that an answer holds memory in proportion to its own size, and that a long chain of merges only needs that of a few steps and of its excess, even where runs of repeats can't be sliced.
-- The real instructions and threads. test/stress.sh checks results, changes, excesses, plans and refusals on optimized builds, with and without AVX-512, on lists of up to a million entries. It checks the results of sums of 2,000 lists, and of expressions of up to 600,000 operators. It runs on one core, three and all of them, and the plans have to be the same.
+- Shortfalls. tests/traces.stet works out generated requests' whole traces from two-pointer merges, and they have to be the same. Examples check the printed form.
+- Memory. tests/memory.tests checks that an answer holds memory in proportion to its own size, and that a long chain of merges only needs that of a few steps and of its excess, even where runs of repeats can't be sliced. It also checks that a trace's memory doesn't grow as parcels times lists.
+- The real instructions and threads. test/stress.sh checks results, changes, excesses, plans, traces and refusals on optimized builds, with and without AVX-512, on lists of up to a million entries. It checks the results of sums of 2,000 lists, and of expressions of up to 600,000 operators, and traces 200,000 parcels through as many operators. It runs on one core, three and all of them, and the plans have to be the same.
 
 A program that imports the package repeats many of these proofs the first time that it's proved or released, and `stet add` repeats some. Each takes a minute or two, and is then cached. `stet add` also counts five loops that may not end, which are among those proved to end above. slow/importer.sh tries both.
