@@ -1,10 +1,10 @@
 # Notes
 
 ## Open questions
-- **Is the time for tracing 10,000 parcels meant only where most lists hold few of them?** The ticket
-  says that of memory alone, and it's taken so for time too. A trace has to write out every sighting,
-  so with 5 million of them it takes about ten times as long as evaluating a sum on one core. A
-  sighting without its own copy of the list's name would halve that, and be less plain to use.
+- **Should a batch be refused if it's in order by itself, but starts below the list's last entry?**
+  The ticket says that a batch that's in order is taken, and has no such case. Taking it would leave
+  an unsorted list, against rule 3, and sorting it in would move old entries, against rule 9. So it's
+  refused, at the position that its first entry would have had.
 
 ## Rules that must always hold
 1. I get the list that a plain two-pointer merge of my expression would give, whichever plan was chosen.
@@ -12,6 +12,7 @@
    away is in the excess, and nothing else is.
 3. An unsorted list is never merged. It's refused with the position of its first misplaced entry,
    and a sorted list is never refused. The parcels that I ask to trace are such a list, named "parcels".
+   So is a list with a batch after it: the batch is refused whole, and I keep the list as it was.
 4. When I ask for repeats as one entry, no parcel appears twice, and repeating an entry in my input
    changes nothing, but for a trace's sightings, which describe my lists as I handed them in.
 5. The plan that I get back is what was really done.
@@ -20,6 +21,10 @@
 7. A parcel's shortfalls, each what was needed less what was had, add up to exactly its excess.
 8. Every use of a list that holds the parcel is sighted once, with its true count and first position,
    and no other is.
+9. When a batch is taken, the old entries keep their positions and the batch's follow them, with none
+   lost or added.
+10. Expressions that I made from a list before adding to it, and copies of it, keep the answers and
+    traces that they had.
 
 ## Other rules
 - An identifier is a `u64`, and no value is reserved.
@@ -53,4 +58,10 @@
 - Any request that can be evaluated can be traced, however deep. Through 2,000 lists with 10 million
   entries in all, ten parcels take a small part of the time that evaluating does. Where most lists
   hold few of the parcels, 10,000 take at most a few times as long as evaluating on one core, and
-  memory doesn't grow as parcels times lists.
+  memory doesn't grow as parcels times lists. Where many lists hold them, no time is promised.
+- A list that has been added to is still one list under its name: one input in a plan, and one use in
+  a trace.
+- Only a single list can be added to. A combination is refused as such, whatever the batch, even if
+  it's of one list with itself or with an empty one.
+- Adding doesn't go through the old entries again. Where no other expression shares the list, it
+  takes time in proportion to the batch, on average. Where one does, it may cost one copy of the list.
