@@ -58,6 +58,13 @@ Unsorted is Shown {
   }
 }
 
+// A batch was refused, because only a single list can be added to.
+pub data NotASingleList {}
+
+NotASingleList is Shown {
+  fn text(self) -> Text { "a batch can't be added to a combination of lists" }
+}
+
 pub spec fn is_first_misplaced(ids: [Id], position: Int) -> Bool {
   0 < position < ids.size and ids[position] < ids[position - 1] and ids[..position].is_sorted()
 }
@@ -115,6 +122,20 @@ pub fn list(name: Str, take ids: List<Id>) -> Expression fails Unsorted {
   var terms = Deque<Term>()
   terms.push_back(:list(Frozen.of(Named { name, ids })))
   Expression { terms }
+}
+
+// Puts `batch` after the last entry of a single list, if the longer list is then sorted. A refusal
+// changes nothing, and its position is one in the longer list. Other expressions that share the
+// list keep it as it was, which costs one copy of it.
+pub fn Expression.add_batch(edit self, batch: [Id]) fails Unsorted | NotASingleList {
+  // A combination ends with its operator.
+  :list(given) = edit @terms[@terms.size - 1] else fail NotASingleList {}
+  if order.first_misplaced_after(given.ids, batch) is some(position) {
+    fail Unsorted { name: given.name, position }
+  }
+
+  // Even an edit that adds nothing would copy a shared list.
+  if not batch.is_empty() { given.edit_value(named => named.ids.extend(batch)) }
 }
 
 // Adds the counts. With repeats as one entry, it's the same as `union`.

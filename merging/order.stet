@@ -41,6 +41,16 @@ pub fn first_misplaced(ids: [u64]) -> Size? {
   none
 }
 
+// The same for `checked + batch`, where `checked` is known to be sorted, so only its last entry is
+// read.
+pub fn first_misplaced_after(checked: [u64], batch: [u64]) -> Size? {
+  if checked.last() is some(last) and batch.first() is some(first) and first < last {
+    return checked.size
+  }
+
+  checked.size + try first_misplaced(batch)
+}
+
 // This has no early exit, so that it's vectorized.
 simd fn is_in_order(ids: [u64], start: Size, end: Size) -> Bool {
   require 1 <= start, end <= ids.size
