@@ -2,7 +2,7 @@ import random
 import runtime
 import tasks
 import ../planning/running { usual_slice_size }
-import ../reconcile { Id, Outcome, Repeats }
+import ../reconcile { Id, Outcome, Repeats, Unsorted }
 import ./requests
 import ./samples
 
@@ -125,6 +125,17 @@ test "a trace's memory follows its sightings, and not its parcels times its list
   trace =
     tasks.isolated(limits: tasks.Limits { memory: 8 << 20 }, () => sum.trace(parcels, :counts))
   expect trace.entries.map(entry => entry.sightings.size) == List.filled(10_000, 1)
+}
+
+test "a batch that's empty or refused doesn't copy a shared list" {
+  // A copy would be 8 MB.
+  scans = reconcile.list("scans", List.filled(1_000_000, Id(7)))
+  tasks.isolated(limits: tasks.Limits { memory: 1 << 20 }, () => {
+    var list = copy scans
+    list.add_batch([])
+    expect list.add_batch([8, 7]) fails Unsorted { name: "scans", position: 1_000_001 }
+    expect list.trace([7], :counts).entries[0].count == 1_000_000
+  })
 }
 
 // Empties the list, to see how much that frees. A list may have room for four times its entries,

@@ -7,7 +7,7 @@ import parallel
 import random
 import ../merging/rules { Id, Operator, Repeats }
 import ../planning/running { usual_slice_size }
-import ../reconcile { Comparison, Plan, Unsorted }
+import ../reconcile { Comparison, Expression, Plan, Unsorted }
 import ./plain
 import ./plans
 import ./requests { Request }
@@ -38,6 +38,10 @@ fn main() {
   for seed in 0..4 { check_traces(u64(seed), 1_000_000) }
   check_trace_of_banks()
   check_long_traces(200_000)
+  check_day_of_batches(is_shared: false)
+  check_day_of_batches(is_shared: true)
+  check_long_batches(1_000_000)
+  check_batches_at_once(8, 500_000)
   Console.print("all results agree, and the plans' digest is {digest.value.hex(16)}")
 }
 
@@ -261,3 +265,72 @@ fn check_long_traces(size: Size) {
     }
   }
 }
+
+// This takes milliseconds. Checking or copying the list for each batch would take about a minute.
+fn check_day_of_batches(is_shared: Bool) {
+  var deposited = reconcile.list("deposited", numbers(0, 10_000_000))
+  earlier = if is_shared { copy deposited } else { reconcile.list("unrelated", []) }
+  start = Clock.monotonic()
+  for batch in 0..10_000 { deposited.add_batch(numbers(10_000_000 + 100 * batch, 100)) }
+
+  // The one copy that sharing costs can be slow on a busy machine.
+  taken = Clock.monotonic() - start
+  limit = if is_shared { 10s } else { 1s }
+  if taken > limit { fail Mismatch { what: "10,000 batches took {taken}" } }
+
+  expected = """
+    10999999: count 1, excess 0
+      use 0, deposited: 1 at position 10999999
+    """
+  if "{deposited.trace([10_999_999], :counts)}" != expected
+      or deposited.evaluate(:counts).ids != numbers(0, 11_000_000) {
+    fail Mismatch { what: "the list after 10,000 batches" }
+  }
+
+  if is_shared and earlier.evaluate(:counts).ids != numbers(0, 10_000_000) {
+    fail Mismatch { what: "a copy from before 10,000 batches" }
+  }
+}
+
+// A batch of this size has its order checked on several cores.
+fn check_long_batches(size: Size) {
+  var list = reconcile.list("scan", numbers(1, size))
+  for misplaced in [0, 1, (1 << 16) + 1, size - 1] {
+    var batch = numbers(1 + size, size)
+    batch[misplaced] = 0
+    if refusal_of_batch(edit list, batch) != size + misplaced {
+      fail Mismatch { what: "position {misplaced} in a long batch" }
+    }
+  }
+
+  list.add_batch(numbers(1 + size, size))
+  if list.evaluate(:counts).ids != numbers(1, 2 * size) { fail Mismatch { what: "a long batch" } }
+}
+
+fn refusal_of_batch(edit list: Expression, batch: [Id]) -> Size? {
+  list.add_batch(batch) catch Unsorted { position, .. } { return position }
+  none
+}
+
+// Several threads add their own batches to copies of one list, which has room for them all.
+fn check_batches_at_once(callers: Size, size: Size) {
+  var list = reconcile.list("scan", numbers(0, size - 1))
+  list.add_batch(numbers(size - 1, 1))
+  results = parallel.filled_by(callers, caller => {
+    var own = copy list
+    for batch in 0..100 { own.add_batch(numbers((1 + caller) * size + 10 * batch, 10)) }
+    own.evaluate(:counts).ids
+  })
+
+  for caller, ids in results {
+    if ids != numbers(0, size) + numbers((1 + caller) * size, 1000) {
+      fail Mismatch { what: "the batches of caller {caller} of {callers} at once" }
+    }
+  }
+
+  if list.evaluate(:counts).ids != numbers(0, size) {
+    fail Mismatch { what: "the list that {callers} callers added to copies of" }
+  }
+}
+
+fn numbers(first: Int, size: Size) -> List<Id> { List.filled_by(size, i => Id(first + i)) }
