@@ -40,6 +40,35 @@ pub fn a_list_is_its_entries(ids: List<Id>, id: Id) -> ProofOnly<Bool> {
   )
 }
 
+// A batch that's taken moves no old entry, and none is lost or added. One that's refused leaves no
+// mark. Either way, a request that was made from the list earlier keeps its answer.
+pub fn a_batch_only_adds_to_the_end(
+  list: Expression,
+  other: Expression,
+  batch: List<Id>,
+) -> ProofOnly<Bool> {
+  claim result
+
+  var scans = copy list, is_taken = true
+  request = scans.minus(other)
+  (had, answer) = (scans.evaluate(:counts).ids, request.evaluate(:counts))
+  scans.add_batch(batch) catch _ { is_taken = false }
+  (has, again) = (scans.evaluate(:counts).ids, request.evaluate(:counts))
+
+  proof_only(
+    has == (if is_taken { had + batch } else { had })
+      and (again.ids, again.excess) == (answer.ids, answer.excess)
+  )
+}
+
+// A list is taken in two parts exactly if the whole is in order, wherever it's cut.
+pub fn a_list_can_come_in_parts(ids: List<Id>, batch: List<Id>) {
+  claim succeeds == is_in_order(ids + batch)
+
+  var scans = reconcile.list("scans", ids)
+  scans.add_batch(batch)
+}
+
 // No parcel vanishes in a subtraction, or comes from nowhere. It only adds to the excess if none of
 // it is left.
 pub fn no_parcel_vanishes(a: Expression, b: Expression, id: Id) -> ProofOnly<Bool> {

@@ -66,7 +66,9 @@ NotASingleList is Shown {
 }
 
 pub spec fn is_first_misplaced(ids: [Id], position: Int) -> Bool {
-  0 < position < ids.size and ids[position] < ids[position - 1] and ids[..position].is_sorted()
+  0 < position < ids.size
+    and ids[position] < ids[position - 1]
+    and model.is_ascending(ids[..position])
 }
 
 // A sorted list, or a combination of them. Nothing is merged until it's evaluated. Copies share
@@ -128,6 +130,29 @@ pub fn list(name: Str, take ids: List<Id>) -> Expression fails Unsorted {
 // changes nothing, and its position is one in the longer list. Other expressions that share the
 // list keep it as it was, which costs one copy of it.
 pub fn Expression.add_batch(edit self, batch: [Id]) fails Unsorted | NotASingleList {
+  spec lists = (old self).lists()
+  spec longer = lists[0].ids + batch
+
+  claim (fails NotASingleList {}) == (lists.size > 1)
+  claim succeeds == (lists.size == 1 and model.is_ascending(longer))
+  claim if fails Unsorted { name, position } {
+    name == lists[0].name and is_first_misplaced(longer, position)
+  }
+
+  claim if fails { identical(self, old self) }
+  claim if succeeds {
+    every repeats: Repeats { @value(repeats) == meaning.of_list(repeats, longer) }
+  }
+
+  claim if succeeds {
+    @lists() is [only] and only.name == lists[0].name and only.ids == longer
+  }
+
+  claim terminates
+  claim never panics
+
+  proof meaning.single_or_combined(@terms.items())
+
   // A combination ends with its operator.
   :list(given) = edit @terms[@terms.size - 1] else fail NotASingleList {}
   if order.first_misplaced_after(given.ids, batch) is some(position) {

@@ -1,6 +1,7 @@
 // Finds where a list stops being sorted.
 
 import parallel
+import ./model { is_ascending }
 import ./rows { lanes }
 
 // A longer list is checked on several cores, a stretch of this size at a time.
@@ -44,6 +45,14 @@ pub fn first_misplaced(ids: [u64]) -> Size? {
 // The same for `checked + batch`, where `checked` is known to be sorted, so only its last entry is
 // read.
 pub fn first_misplaced_after(checked: [u64], batch: [u64]) -> Size? {
+  spec ids = checked + batch
+
+  proved require is_ascending(checked)
+  claim (result is none) == is_ascending(ids)
+  claim if result is some(position) {
+    0 < position < ids.size and ids[position] < ids[position - 1] and is_ascending(ids[..position])
+  }
+
   if checked.last() is some(last) and batch.first() is some(first) and first < last {
     return checked.size
   }

@@ -86,6 +86,25 @@ pub proof fn expressions_combine(operator: Operator, a: [Term], b: [Term], terms
   terms_join(a, b, :counts)
 }
 
+// An expression is one list, or else it has several, and ends with an operator.
+pub proof fn single_or_combined(terms: [Term]) {
+  require is_expression(terms)
+
+  claim terms.size > 0
+  claim if terms[terms.size - 1] is :list(_) { terms.size == 1 } else { lists(terms).size > 1 }
+
+  has_depth(terms[..terms.size - 1])
+}
+
+proof fn has_depth(terms: [Term]) {
+  require is_postfix(terms)
+  decreases terms.size
+
+  claim min(terms.size, 1) <= depth(terms) <= lists(terms).size
+
+  if terms.size > 0 { has_depth(terms[..terms.size - 1]) }
+}
+
 pub proof fn lists_join(a: [Term], b: [Term]) {
   decreases b.size
 
