@@ -19,6 +19,10 @@ fn main() {
   Console.print("{a.plus(b).changes_to(a.intersection(b), :once).changes.size}")
   Console.print("{a.minus(b).trace([3], :counts).entries.map(entry => entry.excess)}")
   Console.print("{a.trace_changes_to(b, [2], :counts).entries.map(entry => entry.change)}")
+
+  var longer = copy a
+  longer.add_batch([2, 4])
+  Console.print("{longer.minus(a).evaluate(:counts).ids}")
 }
 END
 
@@ -26,4 +30,5 @@ stet prove --thorough
 [ "$(stet run)" = "[1, 2, 2]
 2
 [1]
-[-1]" ]
+[-1]
+[2, 4]" ]
