@@ -134,23 +134,23 @@ bench/shapes.stet times other requests, and bench/lockers.stet and bench/methods
 - Results and excesses are sorted, and follow the table above. No parcel vanishes or appears in a subtraction of counts, and none is both left over and in that subtraction's excess. With `:once`, no parcel appears twice, and only which parcels a list has matters.
 - `changes_to` lists each identifier whose count changed, once and in order, with the exact amount. Its excess is that of its two sides.
 - `list` accepts exactly the sorted lists, and a refusal gives the list's name and the position of its first misplaced entry. No merge is ever given an unsorted list.
-- `add_batch` takes a batch exactly when it's given a single list, and the longer list is sorted. That's then the one list in the expression, under the same name, with the old entries followed by the batch's. A combination is always refused as one, and any other refusal gives the list's name and the first misplaced position in the longer list. A refusal changes nothing.
+- `add_batch` takes a batch exactly when the expression is a single list that stays sorted. You then have one list under the same name, with the old entries followed by the batch's.
+- A refused batch changes nothing. A combination always fails with `NotASingleList`, and any other refusal gives the list's name and the first misplaced position in the longer list.
 - A trace has one entry for each different parcel, in order, and is refused exactly when the parcels are unsorted, with the name "parcels" and the first misplaced position. Each count, change and excess is the one that evaluating or comparing gives.
 - A parcel's shortfalls each had less than they needed, and add up to exactly its excess. With `:once` there are none.
 - Every use of a list that holds a parcel is sighted once, in order of use, with the list's name, its true count and its first position, and no other is.
-- Making a list, adding a batch, combining expressions, `evaluate`, `changes_to` and both traces always end, and don't panic. The one exception is checked on every call: a request panics if its lists have more than 2^56 entries in all, counting each use. That panic can't be reached unless the lists being merged or traced add up to that many.
-- Each step is added to the plan with its merge's operator and true sizes. A merge that's done by itself is counted for a network exactly when one was set to work on it, and each slice's count is added to its step's total.
+- Making a list, adding a batch, combining expressions, `evaluate`, `changes_to` and both traces always end, given enough memory. They don't panic, unless the lists being merged or traced have more than 2^56 entries in all, counting each use. That limit is checked on every call.
 
 **Where the proofs stop.**
 - They take for granted that the compiler's vector code does what its loops say, that parallel work has a plain loop's result, and that Stet's own library keeps its claims. That a batch leaves copies and earlier expressions alone rests on Stet's rule that changing one value never changes another, and is tested too.
-- They say nothing of time, and of memory only how much room is reserved on a guess at the size of a sliced excess. Running out of memory stops the caller's program.
-- They don't cover the rest of the rule that the plan is what was done: which lists and steps a step names, the method of a sum of given lists, and that those totals and steps reach the caller unchanged. Nor do they cover how a plan prints, or the order that the planner picks.
-- Of shortfalls, they only cover the total. Which uses each one names, its own two counts, their order, and how a trace prints are only tested.
+- They say nothing of time, and of memory they only limit the room that's reserved on a guess. Running out of memory stops the caller's program, or its task if that has a limit.
+- **That the plan you get back is what was really done is only tested.** Inside the package, each step is proved to be recorded with its merge's operator and true sizes, and part of how its method is recorded is proved too. But no claim is about the plan that a call returns, the lists that it names, its order or how it prints.
+- A parcel's shortfalls are proved to have the right total, but not to blame the right subtractions. Their uses, `had`, `needed` and order are only tested, as is how a trace prints.
 
 **Only tested.**
 - Plans. tests/plans.stet follows generated requests' plans with two-pointer merges, whole and in slices of many sizes, and checks every step's sizes and method, that each list and each step's result is used once, and that the steps give the answer and its excess. Examples check the planner's order and the printed form.
 - Shortfalls. tests/traces.stet works out generated requests' whole traces from two-pointer merges, and they have to be the same. Examples check the printed form.
-- Memory. tests/memory.tests checks that an answer holds memory in proportion to its own size, and that a long chain of merges only needs that of a few steps and of its excess, even where runs of repeats can't be sliced. It also checks that a trace's memory doesn't grow as parcels times lists.
+- Memory. tests/memory.tests checks that an answer holds memory in proportion to its own size, and that a long chain of merges only needs that of a few steps and of its excess, even where runs of repeats can't be sliced. It also checks that a trace's memory doesn't grow as parcels times lists. These tests miss a request that uses one long list thousands of times, which can take gigabytes (see REVIEWS.md).
 - What a batch costs. test/stress.sh adds 10,000 batches to 10 million entries within a time limit, with and without a copy that shares the list, and has several threads add to copies of one list. tests/memory.tests checks that an empty or refused batch copies nothing.
 - The real instructions and threads. test/stress.sh checks results, changes, excesses, plans, traces and refusals on optimized builds, with and without AVX-512, on lists of up to a million entries. It checks the results of sums of 2,000 lists, and of expressions of up to 600,000 operators, and traces 200,000 parcels through as many operators. It runs on one core, three and all of them, and the plans have to be the same.
 
