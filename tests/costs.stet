@@ -50,6 +50,7 @@ fn check_large_banks(day: Expression) {
   // Apart, the parts' results and their sum take 160 MB.
   memory = 300 * mib
   all = numbers(0, day_size)
+  expect_outcome("the large banks, on all cores", together.evaluate(:counts), all, [])
   expect_outcome("the large banks", evaluate_under(memory, together, :counts), all, [])
 
   // The quickest of a few runs is the one that a busy machine disturbed least.
