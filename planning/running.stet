@@ -14,6 +14,7 @@ import ../merging/networks
 import ../merging/rules { Id, Merged, Repeats, Rule }
 import ../merging/spare_room
 import ./gathering { Gathering }
+import ./load
 import ./merger {
   Job, Merger, Operand, are_jobs, has_entries_below, has_every_entry, is_one_sum, user,
   users_are_later,
@@ -92,7 +93,7 @@ pub fn run(merger: Merger, slice_size: SliceSize) -> List<Report> {
     return program.run_slice(merger.lists, proof_only(everything()))
   }
 
-  slices = Slices(merger.lists, Int(scaled_size))
+  slices = Slices(merger.lists, load.of(merger).bounds(Int(scaled_size)))
   match program.roles.of_jobs[program.jobs.size - 1] {
     :root(tree) => {
       proof is_one_sum(merger)

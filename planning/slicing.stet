@@ -31,12 +31,13 @@ pub spec fn are_starts(starts: [Size], ids: [Id], bounds: [Id]) -> Bool {
     and every slice in 0..starts.size { starts[slice] == below(ids, bound(bounds, slice)) }
 }
 
-// Makes slices of about `slice_size` entries in all. Repeats can make one much larger.
-pub fn Slices.new(lists: [[Id]], slice_size: SliceSize) -> Slices {
+// Cuts the lists before each of `bounds`.
+pub fn Slices.new(lists: [[Id]], bounds: [Id]) -> Slices {
   proved require are_ascending(lists), model.total_size(lists) <= rules.most_entries
-  claim result.lists == lists
+  proved require is_ascending(bounds)
 
-  bounds = even_bounds(lists, slice_size)
+  claim result.lists == lists and result.bounds == bounds
+
   Slices {
     count: bounds.size + 1,
     lists,
@@ -85,8 +86,9 @@ pub fn Slices.sizes_before(self) -> List<Int> {
   sizes
 }
 
-// The first identifier of each slice after the first, in order.
-fn even_bounds(lists: [[Id]], slice_size: SliceSize) -> List<Id> {
+// The first identifier of each slice after the first, in order, for slices of about `slice_size`
+// entries in all. Repeats can make one much larger.
+pub fn even_bounds(lists: [[Id]], slice_size: SliceSize) -> List<Id> {
   proved require model.total_size(lists) <= rules.most_entries
   claim is_ascending(result)
 

@@ -2,7 +2,8 @@
 // out.
 
 import ../merging/rules { Id, Merged, Repeats }
-import ../planning/slicing { SliceSize, Slices }
+import ../planning/load { Load }
+import ../planning/slicing { SliceSize }
 import ../reconcile { Change, Comparison, Input, Method, Outcome, Plan, Source, Step }
 import ./plain
 
@@ -10,8 +11,7 @@ pub data WrongStep { position: Size, what: Text }
 pub data WrongPlan { what: Text }
 
 // Checks that following the outcome's plan gives its result and its excess. Each of `lists` is
-// named for its position, and `given` has those positions in the order that the request names them,
-// which decides where it's sliced.
+// named for its position, and `given` has the position of each use of one.
 pub fn check_outcome(
   outcome: Outcome,
   lists: [List<Id>],
@@ -28,7 +28,7 @@ pub fn check_outcome(
   if last.ids != outcome.ids { fail WrongPlan { what: "the result" } }
 }
 
-// The same, for its changes. `given` has the earlier side's lists first.
+// The same, for its changes.
 pub fn check_comparison(
   comparison: Comparison,
   lists: [List<Id>],
@@ -60,8 +60,9 @@ fn check_plan(
   repeats: Repeats,
   slice_size: SliceSize,
 ) -> Merged {
-  done = follow(plan, lists, given, repeats, slice_size)
   last = given.size - 2
+  done =
+    follow(plan, lists, slice_bounds(plan.steps[..last + 1], lists, repeats, slice_size), repeats)
   with_excess = List<Size>
     .filled_by(done.size, step => step)
     .filter(step => plan.steps[step].operator is :difference and not done[step].excess.is_empty())
@@ -96,15 +97,7 @@ fn check_plan(
 }
 
 // Returns what each step made.
-fn follow(
-  plan: Plan,
-  lists: [List<Id>],
-  given: [Size],
-  repeats: Repeats,
-  slice_size: SliceSize,
-) -> List<Merged> {
-  // allow(slow-guard): this is only run by tests.
-  bounds = slice_bounds(given.map(list => lists[list][..]), slice_size)
+fn follow(plan: Plan, lists: [List<Id>], bounds: [Id], repeats: Repeats) -> List<Merged> {
   var done = List<Merged>()
   planned = methods_of_sums(plan)
   for position, step in plan.steps {
@@ -162,23 +155,43 @@ fn suit_a_network(a: Int, b: Int) -> Bool { a > 8 and b > 8 and are_similar(a, b
 
 fn look_up(input: Input, lists: [List<Id>], done: [Merged]) -> [Id] {
   match input.source {
-    :list(name) => lists[name.to_int() else panic("lists are named for their positions")]
+    :list(name) => named(name, lists)
     :result_of(step) => done[step].ids
     :excess_of(step) => done[step].excess
   }
 }
 
-// The least identifier of each slice that has any.
-fn slice_bounds(lists: [[Id]], slice_size: SliceSize) -> List<Id> {
-  require lists.all(ids => ids.is_sorted()), lists.sum(ids => ids.size) <= rules.most_entries
+fn named(name: Str, lists: [List<Id>]) -> [Id] {
+  lists[name.to_int() else panic("lists are named for their positions")]
+}
 
-  slices = Slices(lists, slice_size)
-  var bounds = List<Id>()
-  for slice in 0..slices.count {
-    if slices.parts(slice).filter_map(ids => ids.first()).min() is some(id) { bounds.push(id) }
+// Where a request is sliced. That goes by its lists, and the most that each result could have.
+fn slice_bounds(
+  steps: [Step],
+  lists: [List<Id>],
+  repeats: Repeats,
+  slice_size: SliceSize,
+) -> List<Id> {
+  var load = Load {}, most = List<Size>()
+  for step in steps {
+    (left, right) = (most_in(step.left, most), most_in(step.right, most))
+    most.push(rules.most_kept(step.operator, left, right))
+    if step.left.source is :list(name) { load.merged.push(named(name, lists)) }
+
+    :list(name) = step.right.source else continue
+    if (step.operator, repeats) is (:intersection, _) | (:difference, :once) {
+      load.searching += min(right, 512 * left)
+    } else {
+      load.merged.push(named(name, lists))
+    }
   }
 
-  bounds
+  if load.merged.sum(ids => ids.size) > rules.most_entries { fail WrongPlan { what: "its size" } }
+  load.bounds(slice_size)
+}
+
+fn most_in(input: Input, most: [Size]) -> Size {
+  if input.source is :result_of(step) { most[step] } else { input.size }
 }
 
 // The method that takes most of the entries, if the two lists are cut before each bound.

@@ -1,0 +1,58 @@
+// Weighs a request's work, which decides how it's sliced.
+//
+// An intersection only looks up the shorter side's entries in the longer, and a difference with no
+// excess does the same. However long such a list is, it adds nothing to a slice's results.
+
+import ../merging/model
+import ../merging/rules { Id, Repeats }
+import ./merger { Job, Merger }
+import ./slicing { SliceSize }
+
+// Looking one entry up in a long list takes about as long as merging this many.
+const entries_per_search = 512
+
+// Every slice costs a little for each use of a list, so searches are cut into at most this many.
+const most_shares = 32
+
+pub data Load {
+  // Each use of a list that isn't only searched, in the order of the jobs.
+  merged: List<[Id]> = [],
+  // How many entries could be merged in the time that searching the other lists takes.
+  searching: Size = 0,
+}
+
+pub fn of(merger: Merger) -> Load {
+  claim model.total_size(result.merged) <= rules.most_entries
+
+  var load = Load {}
+  for job in merger.jobs {
+    if job.left.place is :given(list) { load.merged.push(merger.lists[list]) }
+
+    :given(list) = job.right.place else continue
+    if only_searches_right(job, merger.repeats) {
+      load.searching += min(job.right.size, entries_per_search * job.left.size)
+    } else {
+      load.merged.push(merger.lists[list])
+    }
+  }
+
+  load
+}
+
+// The planner puts an intersection's longer side on the right.
+fn only_searches_right(job: Job, repeats: Repeats) -> Bool {
+  job.operator is :intersection or (job.operator is :difference and repeats is :once)
+}
+
+// Where to cut the request. A slice gets about `slice_size` of the merged entries, or fewer if that
+// lets the cores share the searching.
+pub fn Load.bounds(self, slice_size: SliceSize) -> List<Id> {
+  proved require model.total_size(@merged) <= rules.most_entries
+  claim model.is_ascending(result)
+
+  entries = @merged.sum(ids => ids.size)
+  if entries == 0 { return [] }
+
+  shares = min((entries + @searching).ceil_div(slice_size), most_shares)
+  slicing.even_bounds(@merged, min(slice_size, entries.ceil_div(shares)))
+}
