@@ -93,13 +93,13 @@ pub fn run(merger: Merger, slice_size: SliceSize) -> List<Report> {
     return program.run_slice(merger.lists, proof_only(everything()))
   }
 
-  slices = Slices(merger.lists, load.of(merger).bounds(Int(scaled_size)))
+  bounds = load.of(merger).bounds(Int(scaled_size))
   match program.roles.of_jobs[program.jobs.size - 1] {
     :root(tree) => {
       proof is_one_sum(merger)
-      program.add_slices(tree, slices)
+      program.add_slices(tree, Slices(merger.lists, bounds))
     }
-    :alone | :branch => program.gather_slices(slices)
+    :alone | :branch => program.gather_slices(merger.lists, bounds)
   }
 }
 
@@ -142,7 +142,7 @@ fn Program.add_slices(self, tree: Tree, slices: Slices) -> List<Report> {
 
 fn Program.add_slice(self, tree: Tree, slices: Slices, slice: Int, edit out: [Id]) {
   spec last = @jobs.size - 1
-  spec range = range_of(slices, slice)
+  spec range = range_of(slices.bounds, slice)
 
   require 0 <= slice < slices.count
   proved require slices.lists == @given, identical(@roles.of_jobs[last], :root(tree))
@@ -155,28 +155,30 @@ fn Program.add_slice(self, tree: Tree, slices: Slices, slice: Int, edit out: [Id
   @add(proof_only(last), tree, lists, reports, edit out, proof_only(range))
 }
 
-fn Program.gather_slices(self, slices: Slices) -> List<Report> {
-  proved require slices.lists == @given
+fn Program.gather_slices(self, lists: [[Id]], bounds: [Id]) -> List<Report> {
+  proved require lists == @given, model.total_size(lists) <= rules.most_entries
+  proved require model.is_ascending(bounds)
+
   claim are_reports(result, @repeats, @jobs)
 
   proof all_is_within(self)
   var answer = Gathering(), totals = @jobs.map(_ => Total { excess: Gathering() })
-  for first in 0..slices.count by slices_per_round {
-    invariant @has_gathered(answer, totals, bound(slices.bounds, first))
+  count = bounds.size + 1
+  for first in 0..count by slices_per_round {
+    invariant @has_gathered(answer, totals, bound(bounds, first))
 
-    end = min(first + slices_per_round, slices.count)
-    round = parallel.filled_by(end - first, k => @run_one_of(slices, first + k))
-    for k, reports in take round {
-      invariant @has_gathered(answer, totals, bound(slices.bounds, first + k))
+    end = min(first + slices_per_round, count)
+    for k, reports in take @run_round(lists, bounds, first, end) {
+      invariant @has_gathered(answer, totals, bound(bounds, first + k))
 
-      @gather(reports, edit answer, edit totals, proof_only(range_of(slices, first + k)))
+      @gather(reports, edit answer, edit totals, proof_only(range_of(bounds, first + k)))
     }
 
-    answer.catch_up(end, slices.count, most_guessed)
+    answer.catch_up(end, count, most_guessed)
     for job, edit total in totals {
-      invariant @has_gathered(answer, totals, bound(slices.bounds, end))
+      invariant @has_gathered(answer, totals, bound(bounds, end))
 
-      total.excess.catch_up(end, slices.count, most_guessed / @jobs.size)
+      total.excess.catch_up(end, count, most_guessed / @jobs.size)
     }
   }
 
@@ -229,13 +231,36 @@ fn Program.gather(
   }
 }
 
+// Returns the reports on the slices from `first` up to `end`.
+fn Program.run_round(
+  self,
+  lists: [[Id]],
+  bounds: [Id],
+  first: Size,
+  end: Size,
+) -> List<List<Report>> {
+  require first < end <= bounds.size + 1
+
+  proved require lists == @given, model.total_size(lists) <= rules.most_entries
+  proved require model.is_ascending(bounds)
+
+  claim result.size == end - first
+  claim every k, reports in result { @has_run(reports, range_of(bounds, first + k)) }
+
+  // The lists are only cut at this round's bounds, since all the cuts in all the uses of a long
+  // list could take gigabytes. All that earlier rounds did is then one slice, which is left alone.
+  earlier = min(first, 1)
+  slices = Slices(lists, bounds[first - earlier..min(end, bounds.size)])
+  parallel.filled_by(end - first, k => @run_one_of(slices, earlier + k))
+}
+
 fn Program.run_one_of(self, slices: Slices, slice: Int) -> List<Report> {
   require 0 <= slice < slices.count
   proved require slices.lists == @given
 
-  claim @has_run(result, range_of(slices, slice))
+  claim @has_run(result, range_of(slices.bounds, slice))
 
-  @run_slice(slices.parts(slice), proof_only(range_of(slices, slice)))
+  @run_slice(slices.parts(slice), proof_only(range_of(slices.bounds, slice)))
 }
 
 // `lists` has the slice's part of each of the merger's lists.

@@ -9,8 +9,8 @@ spec fn Range.of(self, ids: [Id]) -> [Id] { model.within(ids, @start, @end) }
 
 spec fn everything() -> Range { Range { start: 0, end: 1 << 64 } }
 
-spec fn range_of(slices: Slices, slice: Int) -> Range {
-  Range { start: bound(slices.bounds, slice), end: bound(slices.bounds, slice + 1) }
+spec fn range_of(bounds: [Id], slice: Int) -> Range {
+  Range { start: bound(bounds, slice), end: bound(bounds, slice + 1) }
 }
 
 spec fn Program.has_parts(self, lists: [[Id]], range: Range) -> Bool {
@@ -211,6 +211,6 @@ proof fn bounds_are_positions(program: Program, slices: Slices, bounds: [Int]) {
   claim bounds[0] == 0 and bounds[slices.count] == sum.size
   claim every slice in 1..bounds.size {
     0 <= bounds[slice - 1] <= bounds[slice] <= sum.size
-      and range_of(slices, slice - 1).of(sum) == sum[bounds[slice - 1]..bounds[slice]]
+      and range_of(slices.bounds, slice - 1).of(sum) == sum[bounds[slice - 1]..bounds[slice]]
   }
 }
