@@ -4,8 +4,8 @@
 // excess does the same. However long such a list is, it adds nothing to a slice's results.
 
 import ../merging/model
-import ../merging/rules { Id, Repeats }
-import ./merger { Job, Merger }
+import ../merging/rules { Id }
+import ./merger { Merger }
 import ./slicing { SliceSize }
 
 // Looking one entry up in a long list takes about as long as merging this many.
@@ -26,22 +26,21 @@ pub fn of(merger: Merger) -> Load {
 
   var load = Load {}
   for job in merger.jobs {
-    if job.left.place is :given(list) { load.merged.push(merger.lists[list]) }
+    // The planner puts an intersection's longer side on the right. But a result may be far shorter
+    // than it thought, and the lists that a result comes from are counted anyway.
+    is_turned = job.operator is :intersection and job.right.place is :result_of(_)
+    (first, second) = if is_turned { (job.right, job.left) } else { (job.left, job.right) }
+    if first.place is :given(list) { load.merged.push(merger.lists[list]) }
 
-    :given(list) = job.right.place else continue
-    if only_searches_right(job, merger.repeats) {
-      load.searching += min(job.right.size, entries_per_search * job.left.size)
+    :given(list) = second.place else continue
+    if job.operator is :intersection or (job.operator is :difference and merger.repeats is :once) {
+      load.searching += min(second.size, entries_per_search * first.size)
     } else {
       load.merged.push(merger.lists[list])
     }
   }
 
   load
-}
-
-// The planner puts an intersection's longer side on the right.
-fn only_searches_right(job: Job, repeats: Repeats) -> Bool {
-  job.operator is :intersection or (job.operator is :difference and repeats is :once)
 }
 
 // Where to cut the request. A slice gets about `slice_size` of the merged entries, or fewer if that

@@ -176,13 +176,21 @@ fn slice_bounds(
   for step in steps {
     (left, right) = (most_in(step.left, most), most_in(step.right, most))
     most.push(rules.most_kept(step.operator, left, right))
-    if step.left.source is :list(name) { load.merged.push(named(name, lists)) }
+    is_intersection = step.operator is :intersection
+    if step.left.source is :list(name) {
+      if is_intersection and step.right.source is :result_of(_) {
+        load.searching += min(left, 512 * right)
+      } else {
+        load.merged.push(named(name, lists))
+      }
+    }
 
-    :list(name) = step.right.source else continue
-    if (step.operator, repeats) is (:intersection, _) | (:difference, :once) {
-      load.searching += min(right, 512 * left)
-    } else {
-      load.merged.push(named(name, lists))
+    if step.right.source is :list(name) {
+      if is_intersection or (step.operator is :difference and repeats is :once) {
+        load.searching += min(right, 512 * left)
+      } else {
+        load.merged.push(named(name, lists))
+      }
     }
   }
 

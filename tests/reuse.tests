@@ -36,6 +36,17 @@ test "a list that's only searched costs about the same, however long it is" (
   })
 }
 
+test "a list is only searched for a few parcels, even if they could have been many" {
+  // The planner takes this empty result to be the longer side of each intersection.
+  var rng = random.new(1)
+  day = evens(20 * parcel_limit)
+  var request = day.minus(day)
+  most_steps = 4 * steps_to_evaluate(request)
+
+  for _ in 0..20 { request = request.union(bank(edit rng)).intersection(day) }
+  expect steps_to_evaluate(request) <= most_steps
+}
+
 test "a long list that's merged many times only needs the memory of a few slices" {
   (inner, outer) = (each(Operator.sum, :union, :difference), each(Operator.union, :intersection))
   repeats = each(Repeats.all)
@@ -91,6 +102,12 @@ fn bank(edit rng: random.Rng) -> Expression {
 }
 
 fn evens(size: Size) -> Expression { reconcile.list("day", List.filled_by(size, i => Id(2 * i))) }
+
+fn steps_to_evaluate(request: Expression) -> Int {
+  start = steps_so_far()
+  _ = request.evaluate_in_slices(:counts, slice_size)
+  steps_so_far() - start
+}
 
 // Unlike time, this is the same on every machine.
 fn steps_so_far() -> Int {
