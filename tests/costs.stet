@@ -1,7 +1,7 @@
 // Checks the time and the memory of requests at their full size, which takes an optimized build.
 
 import tasks
-import ../reconcile { Comparison, Expression, Id, Outcome, Repeats }
+import ../reconcile { Change, Comparison, Expression, Id, Outcome, Repeats }
 
 const mib = 1 << 20
 const day_size = 10_000_000
@@ -13,6 +13,7 @@ fn main() {
   check_small_banks(day, 2000, 64 * mib, 500ms)
   check_small_banks(day, 10_000, 256 * mib, 1s)
   check_large_banks(day)
+  check_answers_at_one_end()
   Console.print("all requests keep to their limits")
 }
 
@@ -63,6 +64,26 @@ fn check_large_banks(day: Expression) {
   if time_together > time_apart * 2 {
     fail Mismatch { what: "the large banks took {time_together}, and {time_apart} apart" }
   }
+}
+
+// The first slices of these requests are nothing like the rest.
+fn check_answers_at_one_end() {
+  all = reconcile.list("all", numbers(0, 50_000_000))
+  for (start, memory) in [(1_000_000, 64 * mib), (2_000_000, 128 * mib)] {
+    later = reconcile.list("later", numbers(start, 50_000_000))
+    first = numbers(0, start)
+    expect_outcome("all less later", evaluate_under(memory, all.minus(later), :counts), first, [])
+    expect_outcome("later less all", evaluate_under(memory, later.minus(all), :counts), [], first)
+
+    comparison = compare_under(2 * memory, all, later)
+    if comparison.changes != first.map(id => Change { id, amount: -1 }) {
+      fail Mismatch { what: "the changes from all to later" }
+    }
+  }
+
+  rest = all.minus(reconcile.list("earlier", numbers(0, 49_000_000)))
+  last = numbers(49_000_000, 50_000_000)
+  expect_outcome("all less earlier", evaluate_under(64 * mib, rest, :counts), last, [])
 }
 
 fn sum_apart(parts: [Expression]) -> Outcome {
