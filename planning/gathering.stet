@@ -15,6 +15,8 @@ pub type Gathering {
   pub readonly size: Size = 0,
 }
   claim @joined <= @ids.size and @size == @joined + in_order(@waiting).size
+  // Whatever pieces are still to come, it never has room for more than four times its entries.
+  claim @ids.size <= 4 * @size
 
 // All the pieces that have been added, end to end.
 pub spec fn Gathering.entries(self) -> [Id] { @ids[..@joined] + in_order(@waiting) }
@@ -74,6 +76,7 @@ pub fn Gathering.finish(take self) -> List<Id> {
 // If the pieces don't fit, the list grows to `room` entries.
 fn Gathering.join_waiting(edit self, room: Int) {
   require @size <= room
+  proved require room <= 4 * @size
 
   claim @entries() == (old self).entries() and @joined == @size
   claim @ids.size <= max(old @ids.size, room)

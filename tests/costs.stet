@@ -2,6 +2,7 @@
 
 import tasks
 import ../reconcile { Change, Comparison, Expression, Id, Outcome, Repeats }
+import ./room
 
 const mib = 1 << 20
 const day_size = 10_000_000
@@ -14,6 +15,7 @@ fn main() {
   check_small_banks(day, 10_000, 256 * mib, 1s)
   check_large_banks(day)
   check_answers_at_one_end()
+  for seed in 0..30 { room.check(u64(seed)) }
   Console.print("all requests keep to their limits")
 }
 
@@ -72,8 +74,9 @@ fn check_answers_at_one_end() {
   for (start, memory) in [(1_000_000, 64 * mib), (2_000_000, 128 * mib)] {
     later = reconcile.list("later", numbers(start, 50_000_000))
     first = numbers(0, start)
-    expect_outcome("all less later", evaluate_under(memory, all.minus(later), :counts), first, [])
-    expect_outcome("later less all", evaluate_under(memory, later.minus(all), :counts), [], first)
+    (left, short) = ((copy all).minus(later), later.minus(copy all))
+    expect_outcome("all less later", evaluate_under(memory, left, :counts), first, [])
+    expect_outcome("later less all", evaluate_under(memory, short, :counts), [], first)
 
     comparison = compare_under(2 * memory, all, later)
     if comparison.changes != first.map(id => Change { id, amount: -1 }) {

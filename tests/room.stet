@@ -1,0 +1,75 @@
+// Checks README.md's figures for an answer's room, on large requests whose parcels fall anywhere.
+
+import random
+import tasks
+import ../reconcile { Expression, Id, Repeats }
+import ./requests
+
+const times_the_answer = 7
+const fixed_bytes = 12 << 20
+
+const stretches = 4
+const stretch_size = 3_000_000
+
+pub data TooMuchRoom { seed: u64, what: Text, answer_bytes: Size }
+
+pub fn check(seed: u64) {
+  var rng = random.new(seed)
+  lists = drawn_lists(edit rng, 3)
+  for repeats in Repeats.all {
+    for size in 1..=4 {
+      (before, after) = (drawn(edit rng, lists, 1 + rng.below(2)), drawn(edit rng, lists, size))
+      check_room(seed, "the outcome of {size} lists, with {repeats.name}", () => {
+        outcome = after.evaluate(repeats)
+        8 * (outcome.ids.size + outcome.excess.size)
+      })
+
+      check_room(seed, "the changes to {size} lists, with {repeats.name}", () => {
+        comparison = before.changes_to(after, repeats)
+        16 * comparison.changes.size + 8 * comparison.excess.size
+      })
+    }
+  }
+}
+
+// `answer` does a request, and returns its answer's size in bytes.
+fn check_room(seed: u64, what: Str, answer: fn() -> Size) {
+  answer_bytes = answer()
+  memory = times_the_answer * answer_bytes + fixed_bytes
+  _ = tasks.isolated(limits: tasks.Limits { memory }, () => answer()) catch tasks.StopReport(_) {
+    fail TooMuchRoom { seed, what, answer_bytes }
+  }
+}
+
+fn drawn(edit rng: random.Rng, lists: [Expression], size: Size) -> Expression {
+  var request = copy lists[rng.below(lists.size)]
+  for _ in 1..size {
+    (operator, list) = (requests.any_operator(edit rng), lists[rng.below(lists.size)])
+    request = if rng.below(2) == 0 {
+      requests.apply(operator, request, list)
+    } else {
+      requests.apply(operator, list, request)
+    }
+  }
+
+  request
+}
+
+// The lists are the same over most stretches, so that differences fall in the few others. A stretch
+// has different parcels, or short runs of repeats, or long ones, or is all one run.
+fn drawn_lists(edit rng: random.Rng, count: Size) -> List<Expression> {
+  var lists = List.filled(count, List<Id>())
+  for stretch in 0..stretches {
+    size = stretch_size >> [0, 0, 2, 3][rng.below(4)]
+    run = [1, 1, 1, 3, 1000, 100_000, size][rng.below(7)]
+    is_shared = rng.below(3) > 0
+    for edit ids in lists {
+      quarters = if is_shared { 4 } else { rng.below(5) }
+      for i in 0..size {
+        if i % 4 < quarters { ids.push(Id(stretch * stretch_size + i / run)) }
+      }
+    }
+  }
+
+  List.filled_by(count, list => reconcile.list("{list}", lists[list].take()))
+}
