@@ -7,6 +7,13 @@ import ../merging/spare_room
 // Pieces wait until they have this many entries, so most results are allocated once, at their size.
 const most_waiting = 1 << 18
 
+// A shorter piece joins the one before it, since a list of its own would take several times its
+// size.
+const least_piece = 32
+
+// The cores share the moving of a list, in stretches of this many entries.
+const stretch_size = 1 << 18
+
 pub type Gathering {
   // The first `joined` entries are the result so far, and the rest are room for more.
   ids: List<Id> = [],
@@ -21,13 +28,10 @@ pub type Gathering {
 // All the pieces that have been added, end to end.
 pub spec fn Gathering.entries(self) -> [Id] { @ids[..@joined] + in_order(@waiting) }
 
-// The room that it has beyond what its own entries justify.
-pub spec fn Gathering.guessed_room(self) -> Int { max(@ids.size - 4 * @size, 0) }
-
 spec fn in_order(pieces: [List<Id>]) -> [Id] { pieces.flat_map(piece => piece) }
 
 pub fn Gathering.new() -> Gathering {
-  claim result.entries() == [] and result.guessed_room() == 0
+  claim result.entries() == []
 
   Gathering {}
 }
@@ -35,29 +39,38 @@ pub fn Gathering.new() -> Gathering {
 pub fn Gathering.add(edit self, take piece: List<Id>) {
   proved require @entries().size + piece.size <= rules.most_entries
   claim @entries() == (old self).entries() + old piece
-  claim @guessed_room() <= (old self).guessed_room()
 
   if piece.is_empty() { return }
   @size += piece.size
-  @waiting.push(piece)
+  if piece.size < least_piece and edit @waiting.last() is some(last) {
+    last.extend(piece)
+  } else {
+    @waiting.push(piece)
+  }
 }
 
 // Joins the pieces if many are waiting, so that a large result is never held twice over. They came
-// from the first `done` of `total` slices. It takes room for at most `most_guessed` more entries,
-// or else for three times what it has.
-pub fn Gathering.catch_up(edit self, done: Size, total: Size, most_guessed: Size) {
+// from the first `done` of `total` slices, and the whole result has at most `most` entries.
+pub fn Gathering.catch_up(edit self, done: Size, total: Size, most: Size) {
   require 0 < done <= total
+  proved require @size <= most
 
   claim @entries() == (old self).entries()
-  claim @ids.size <= max(old @ids.size, max(4 * @size, @size + most_guessed))
-  claim @guessed_room() <= max((old self).guessed_room(), most_guessed)
 
   if @size - @joined < most_waiting { return }
 
-  // A large list's unused room takes no memory, but growing it would be slow. The first slices may
-  // be nothing like the rest, though, and the system refuses to reserve far more than it has.
+  // The first slices may be nothing like the rest, so it only grows towards its guess fourfold at a
+  // time. Those steps are counted back from the guess, so that the last moves just a quarter of it.
   to_come = i128(@size.ceil_div(done)) * (total - done)
-  @join_waiting(@size + Int(min(to_come + to_come / 2, i128(max(3 * @size, most_guessed)))))
+  var room = Int(min(@size + to_come + to_come / 4, i128(most)))
+  while room > 4 * @size {
+    invariant room >= @size
+    decreases room
+
+    room = room.ceil_div(4)
+  }
+
+  @join_waiting(room)
 }
 
 pub fn Gathering.finish(take self) -> List<Id> {
@@ -79,14 +92,8 @@ fn Gathering.join_waiting(edit self, room: Int) {
   proved require room <= 4 * @size
 
   claim @entries() == (old self).entries() and @joined == @size
-  claim @ids.size <= max(old @ids.size, room)
 
-  if @ids.size < @size {
-    // Unlike `grow_to`, this leaves a large list's pages for the threads to touch first.
-    var larger = List.filled(room, Id(0))
-    larger[..@joined].copy_from(@ids[..@joined])
-    @ids = larger
-  }
+  if @ids.size < @size { @ids = with_room(@ids[..@joined], room) }
 
   pieces = @waiting.take()
   var bounds: List<Int> = [@joined]
@@ -110,6 +117,24 @@ fn Gathering.join_waiting(edit self, room: Int) {
 
     place.copy_from(pieces[k])
   })
+}
+
+// Returns a list of `room` entries, which starts with `ids`.
+fn with_room(ids: [Id], room: Size) -> List<Id> {
+  require ids.size <= room
+
+  claim result.size == room and result[..ids.size] == ids
+
+  // Unlike `grow_to`, this leaves a large list's pages for the threads to touch first.
+  var larger = List.filled(room, Id(0))
+  bounds = List.filled_by(ids.size.ceil_div(stretch_size) + 1, k => min(k * stretch_size, ids.size))
+  parallel.parts(edit larger, bounds, (k, edit place) => {
+    invariant larger[..bounds[k]] == ids[..bounds[k]]
+
+    place.copy_from(ids[bounds[k]..bounds[k + 1]])
+  })
+
+  larger
 }
 
 proof fn next_piece(pieces: [List<Id>], k: Int) {

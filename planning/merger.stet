@@ -15,6 +15,13 @@ pub data Operand { place: Place, size: Size, is_exact: Bool, ids: ProofOnly<List
 // One merge. Each result goes to just one later job, apart from the last, which is the answer.
 pub data Job { operator: Operator, left: Operand, right: Operand, is_exact: Bool }
 
+// The most entries that the job's result could have.
+pub fn Job.most_kept(self) -> Size {
+  require @left.size + @right.size <= rules.most_entries
+
+  rules.most_kept(@operator, @left.size, @right.size)
+}
+
 pub type Merger {
   pub readonly repeats: Repeats,
   pub readonly lists: List<[Id]> = [],
@@ -95,7 +102,7 @@ pub fn Merger.merge(edit self, operator: Operator, left: Operand, right: Operand
   is_exact = operator is :sum and @repeats is :counts and left.is_exact and right.is_exact
   job = Job { operator, left, right, is_exact }
   proof both_are_counted(@free, left, right)
-  size = rules.most_kept(operator, left.size, right.size)
+  size = job.most_kept()
   made = Operand {
     place: :result_of(@jobs.size),
     size,

@@ -32,10 +32,6 @@ const lists_per_usual_slice = 1024
 // This many slices' results are held before they're gathered.
 const slices_per_round = 32
 
-// A result may be given room for this many entries on a guess, and so may all the excesses
-// together.
-const most_guessed = 1 << 26
-
 pub data Report {
   // Once a later job has used these, only their `size` is left.
   ids: List<Id>,
@@ -174,11 +170,11 @@ fn Program.gather_slices(self, lists: [[Id]], bounds: [Id]) -> List<Report> {
       @gather(reports, edit answer, edit totals, proof_only(range_of(bounds, first + k)))
     }
 
-    answer.catch_up(end, count, most_guessed)
+    answer.catch_up(end, count, @jobs[@jobs.size - 1].most_kept())
     for job, edit total in totals {
       invariant @has_gathered(answer, totals, bound(bounds, end))
 
-      total.excess.catch_up(end, count, most_guessed / @jobs.size)
+      total.excess.catch_up(end, count, @jobs[job].right.size)
     }
   }
 
@@ -221,7 +217,6 @@ fn Program.gather(
 
     invariant every k in 0..job {
       totals[k].is_of(@jobs[k], @repeats, range.end)
-        and totals[k].excess.guessed_room() <= (old totals)[k].excess.guessed_room()
         and totals[k].network_lead == (old totals)[k].network_lead + ran[k].network_lead
     }
 
@@ -260,7 +255,19 @@ fn Program.run_one_of(self, slices: Slices, slice: Int) -> List<Report> {
 
   claim @has_run(result, range_of(slices.bounds, slice))
 
-  @run_slice(slices.parts(slice), proof_only(range_of(slices.bounds, slice)))
+  lists = slices.parts(slice)
+  var reports = @run_slice(lists, proof_only(range_of(slices.bounds, slice)))
+
+  // A whole round's results wait to be gathered, and their unused room would add up.
+  job = @jobs[@jobs.size - 1]
+  room = rules.most_kept(
+    job.operator,
+    size_at(job.left, lists, reports),
+    size_at(job.right, lists, reports),
+  )
+  edit ids = reports[reports.size - 1].ids
+  if 2 * ids.size < room { ids.shrink_to_fit() }
+  reports
 }
 
 // `lists` has the slice's part of each of the merger's lists.

@@ -103,8 +103,8 @@ test "many subtractions with an early excess don't each take room for a huge one
     request = request.union(reconcile.list("deposited", []).minus(collected))
   }
 
-  // Most of this is room that's reserved and never touched, which counts against a limit too.
-  outcome = tasks.isolated(limits: tasks.Limits { memory: 1 << 30 }, () => {
+  // Room that's reserved and never touched counts against a limit too.
+  outcome = tasks.isolated(limits: tasks.Limits { memory: 64 << 20 }, () => {
     request.evaluate_in_slices(:counts, 64)
   })
 

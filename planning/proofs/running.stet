@@ -89,12 +89,6 @@ spec fn Program.has_gathered(self, answer: Gathering, totals: [Total], end: Int)
   totals.size == @jobs.size
     and answer.entries() == model.within(@jobs[@jobs.size - 1].ids(@repeats), 0, end)
     and every k in 0..totals.size { totals[k].is_of(@jobs[k], @repeats, end) }
-    and @shares_room(totals)
-}
-
-// However many excesses there are, the guesses at their sizes take at most 512 MB between them.
-spec fn Program.shares_room(self, totals: [Total]) -> Bool {
-  every k in 0..totals.size { totals[k].excess.guessed_room() <= (1 << 26) / @jobs.size }
 }
 
 proof fn results_are_sorted(program: Program) {
