@@ -250,13 +250,17 @@ fn Program.run_round(
 }
 
 fn Program.run_one_of(self, slices: Slices, slice: Int) -> List<Report> {
+  spec range = range_of(slices.bounds, slice)
+
   require 0 <= slice < slices.count
   proved require slices.lists == @given
 
-  claim @has_run(result, range_of(slices.bounds, slice))
+  claim @has_run(result, range)
 
   lists = slices.parts(slice)
-  var reports = @run_slice(lists, proof_only(range_of(slices.bounds, slice)))
+  if slices.only_id(slice) is some(id) { return @count_repeats(id, lists, proof_only(range)) }
+
+  var reports = @run_slice(lists, proof_only(range))
 
   // A whole round's results wait to be gathered, and their unused room would add up.
   job = @jobs[@jobs.size - 1]
@@ -267,6 +271,29 @@ fn Program.run_one_of(self, slices: Slices, slice: Int) -> List<Report> {
   )
   edit ids = reports[reports.size - 1].ids
   if 2 * ids.size < room { ids.shrink_to_fit() }
+  reports
+}
+
+// Does a slice whose entries are all `id`. They may be millions, and a merge would take room for
+// them all, but the searches that cut the slice have already counted them.
+fn Program.count_repeats(self, id: Id, lists: [[Id]], range: ProofOnly<Range>) -> List<Report> {
+  proved require @has_parts(lists, range), (range.start, range.end) == (Int(id), id + 1)
+  claim @has_run(result, range)
+
+  var reports = List<Report>()
+  for job in @jobs {
+    rule = Rule { operator: job.operator, repeats: @repeats }
+    (left, right) = (size_at(job.left, lists, reports), size_at(job.right, lists, reports))
+    reports.push(Report {
+      ids: [],
+      size: rule.kept(left, right),
+      excess: List.filled(rule.excess(left, right), id),
+      network_lead: lead(left + right, :skipping),
+    })
+  }
+
+  edit last = reports[reports.size - 1]
+  last.ids = List.filled(last.size, id)
   reports
 }
 

@@ -15,7 +15,7 @@ pub type Slices {
   pub readonly lists: [[Id]],
   // For each list, where each slice starts, and then the list's size.
   starts: List<List<Size>>,
-  pub readonly bounds: ProofOnly<List<Id>>,
+  pub readonly bounds: [Id],
 }
   claim @count == @bounds.size + 1 and is_ascending(@bounds) and are_ascending(@lists)
   claim @starts.size == @lists.size and model.total_size(@lists) <= rules.most_entries
@@ -43,7 +43,7 @@ pub fn Slices.new(lists: [[Id]], bounds: [Id]) -> Slices {
     lists,
     // With `parallel.map` here, the proof isn't found again in a program that imports the package.
     starts: parallel.filled_by(lists.size, list => starts_in(lists[list], bounds)),
-    bounds: proof_only(bounds),
+    bounds,
   }
 }
 
@@ -62,6 +62,24 @@ pub fn Slices.parts(self, slice: Int) -> List<[Id]> {
   for list, starts in @starts { parts.push(@lists[list][starts[slice]..starts[slice + 1]]) }
 
   parts
+}
+
+// The slice's identifier, if it has room for only one.
+pub fn Slices.only_id(self, slice: Int) -> Id? {
+  require 0 <= slice < @count
+
+  claim if result is some(id) {
+    (bound(@bounds, slice), bound(@bounds, slice + 1)) == (Int(id), id + 1)
+  }
+
+  first = @bounds.get(slice - 1) else 0
+  is_only = if @bounds.get(slice) is some(next) {
+    next - first == 1
+  } else {
+    first == Id.max_value()
+  }
+
+  if is_only { first } else { none }
 }
 
 // How many entries come before each slice, and then how many there are in all.
@@ -87,7 +105,7 @@ pub fn Slices.sizes_before(self) -> List<Int> {
 }
 
 // The first identifier of each slice after the first, in order, for slices of about `slice_size`
-// entries in all. Repeats can make one much larger.
+// entries in all. A run of repeats can't be cut, so one that spans a slice gets one to itself.
 pub fn even_bounds(lists: [[Id]], slice_size: SliceSize) -> List<Id> {
   proved require model.total_size(lists) <= rules.most_entries
   claim is_ascending(result)
@@ -118,13 +136,15 @@ pub fn even_bounds(lists: [[Id]], slice_size: SliceSize) -> List<Id> {
   var bounds = List<Id>()
   for slice in 1..count {
     invariant is_ascending(bounds)
-    invariant every id in bounds { id <= samples[(slice - 1) * samples.size / count] }
 
-    prove (slice - 1) * samples.size / count <= slice * samples.size / count < samples.size
-    bounds.push(samples[Int(i128(slice) * samples.size / count)])
+    prove slice * samples.size / count < samples.size
+    id = samples[Int(i128(slice) * samples.size / count)]
+    match bounds.last() {
+      some(last) if last >= id => if last == id and id < Id.max_value() { bounds.push(id + 1) }
+      else => bounds.push(id)
+    }
   }
 
-  bounds.dedup()
   bounds
 }
 

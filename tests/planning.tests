@@ -82,6 +82,14 @@ test "a step's method counts all its slices, whichever come first or last" {
   expect request.evaluate_in_slices(:counts, each(20, 100)).plan.steps[0].method == method
 }
 
+test "a long run is counted by searches, though its lists' sizes would suit a network" {
+  (fewer, more) =
+    (reconcile.list("a", List.filled(900, Id(7))), reconcile.list("b", List.filled(1000, Id(7))))
+  outcome = fewer.minus(more).evaluate_in_slices(:counts, 100)
+  expect outcome.excess == List.filled(100, Id(7))
+  expect "{outcome.plan}" == "#0 = a (900) - b (1000) by skipping search: size 0, excess 100"
+}
+
 test "no parcel vanishes or appears in a chain of subtractions" (seed: u64) {
   var rng = random.new(seed)
   lists = samples.overlapping(edit rng, 4, 200)

@@ -61,8 +61,9 @@ fn check_plan(
   slice_size: SliceSize,
 ) -> Merged {
   last = given.size - 2
-  done =
-    follow(plan, lists, slice_bounds(plan.steps[..last + 1], lists, repeats, slice_size), repeats)
+  done = follow(plan, lists, repeats)
+  check_methods(plan, 0, last + 1, lists, done, repeats, slice_size)
+  check_methods(plan, last + 1, done.size, lists, done, :counts, slice_size)
   with_excess = List<Size>
     .filled_by(done.size, step => step)
     .filter(step => plan.steps[step].operator is :difference and not done[step].excess.is_empty())
@@ -97,9 +98,8 @@ fn check_plan(
 }
 
 // Returns what each step made.
-fn follow(plan: Plan, lists: [List<Id>], bounds: [Id], repeats: Repeats) -> List<Merged> {
+fn follow(plan: Plan, lists: [List<Id>], repeats: Repeats) -> List<Merged> {
   var done = List<Merged>()
-  planned = methods_of_sums(plan)
   for position, step in plan.steps {
     (left, right) = (look_up(step.left, lists, done), look_up(step.right, lists, done))
     merged = plain.merge(step.operator, repeats, left, right)
@@ -108,14 +108,37 @@ fn follow(plan: Plan, lists: [List<Id>], bounds: [Id], repeats: Repeats) -> List
       fail WrongStep { position, what: "a size in {step}" }
     }
 
-    if step.method != (planned.get(position) else busiest_method(left, right, bounds)) {
-      fail WrongStep { position, what: "the method in {step}" }
-    }
-
     done.push(merged)
   }
 
   done
+}
+
+// Checks the steps from `first` up to `end`, which were sliced together.
+fn check_methods(
+  plan: Plan,
+  first: Size,
+  end: Size,
+  lists: [List<Id>],
+  done: [Merged],
+  repeats: Repeats,
+  slice_size: SliceSize,
+) {
+  // If they're one sum that ends in a network, not even a long run is counted apart.
+  planned = methods_of_sums(plan)
+  bounds = if planned.get(end - 1) is some(:network) {
+    List<Id>()
+  } else {
+    slice_bounds(plan.steps[first..end], first, lists, done, repeats, slice_size)
+  }
+
+  for position in first..end {
+    step = plan.steps[position]
+    (left, right) = (look_up(step.left, lists, done), look_up(step.right, lists, done))
+    if step.method != busiest_method(left, right, bounds, planned.get(position)) {
+      fail WrongStep { position, what: "the method in {step}" }
+    }
+  }
 }
 
 // The method of each step that's a sum of given lists' counts. Those go by their whole sizes, and
@@ -155,41 +178,41 @@ fn suit_a_network(a: Int, b: Int) -> Bool { a > 8 and b > 8 and are_similar(a, b
 
 fn look_up(input: Input, lists: [List<Id>], done: [Merged]) -> [Id] {
   match input.source {
-    :list(name) => named(name, lists)
+    :list(name) => lists[name.to_int() else panic("lists are named for their positions")]
     :result_of(step) => done[step].ids
     :excess_of(step) => done[step].excess
   }
 }
 
-fn named(name: Str, lists: [List<Id>]) -> [Id] {
-  lists[name.to_int() else panic("lists are named for their positions")]
-}
-
-// Where a request is sliced. That goes by its lists, and the most that each result could have.
+// Where the steps from `first` on are sliced. That goes by the lists that they're given, and the
+// most that each result could have.
 fn slice_bounds(
   steps: [Step],
+  first: Size,
   lists: [List<Id>],
+  done: [Merged],
   repeats: Repeats,
   slice_size: SliceSize,
 ) -> List<Id> {
-  var load = Load {}, most = List<Size>()
+  var load = Load {}, most = List.filled(first, Size(0))
   for step in steps {
     (left, right) = (most_in(step.left, most), most_in(step.right, most))
     most.push(rules.most_kept(step.operator, left, right))
+
     is_intersection = step.operator is :intersection
-    if step.left.source is :list(name) {
-      if is_intersection and step.right.source is :result_of(_) {
+    if is_given(step.left) {
+      if is_intersection and not is_given(step.right) {
         load.searching += min(left, 512 * right)
       } else {
-        load.merged.push(named(name, lists))
+        load.merged.push(look_up(step.left, lists, done))
       }
     }
 
-    if step.right.source is :list(name) {
+    if is_given(step.right) {
       if is_intersection or (step.operator is :difference and repeats is :once) {
         load.searching += min(right, 512 * left)
       } else {
-        load.merged.push(named(name, lists))
+        load.merged.push(look_up(step.right, lists, done))
       }
     }
   }
@@ -198,17 +221,22 @@ fn slice_bounds(
   load.bounds(slice_size)
 }
 
+fn is_given(input: Input) -> Bool { input.source is not :result_of(_) }
+
 fn most_in(input: Input, most: [Size]) -> Size {
   if input.source is :result_of(step) { most[step] } else { input.size }
 }
 
-// The method that takes most of the entries, if the two lists are cut before each bound.
-fn busiest_method(left: [Id], right: [Id], bounds: [Id]) -> Method {
+// The method that takes most of the entries, if the two lists are cut before each bound. A slice of
+// one identifier is only searched for. The others use the `planned` method, or else choose.
+fn busiest_method(left: [Id], right: [Id], bounds: [Id], planned: Method?) -> Method {
   (left_cuts, right_cuts) = (cuts(left, bounds), cuts(right, bounds))
+  edges = [i128(0)].list() + bounds.map(bound => i128(bound)) + [i128(1) << 64]
   var by_network = 0
-  for k in 1..left_cuts.size {
+  for k in 1..edges.size {
     (a, b) = (left_cuts[k] - left_cuts[k - 1], right_cuts[k] - right_cuts[k - 1])
-    if suit_a_network(a, b) { by_network += a + b }
+    is_network = if planned is some(method) { method is :network } else { suit_a_network(a, b) }
+    if is_network and edges[k] - edges[k - 1] > 1 { by_network += a + b }
   }
 
   if 2 * by_network > left.size + right.size { :network } else { :skipping }
