@@ -4,3 +4,9 @@
 pub inline fn give_back<T: Plain>(edit items: List<T>, room: Int) {
   if 4 * items.size < room { items.shrink_to_fit() }
 }
+
+// The same, if it fills less than half. This is for a slice's piece of an answer, since a whole
+// round's pieces wait to be gathered.
+pub inline fn give_back_half<T: Plain>(edit items: List<T>, room: Int) {
+  if 2 * items.size < room { items.shrink_to_fit() }
+}

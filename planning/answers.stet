@@ -11,7 +11,7 @@ import ./meaning
 import ./merger { Job, Merger, Operand, is_finished, pooled }
 import ./plan { Input, Plan, Source, Step }
 import ./planner { Term }
-import ./running { Report }
+import ./running { Report, Results, Wanted }
 import ./slicing { SliceSize }
 
 pub data Outcome {
@@ -57,7 +57,7 @@ pub fn evaluate(terms: Deque<Term>, repeats: Repeats, slice_size: SliceSize) -> 
     return Outcome { ids: as_result(merger.lists[0], repeats), excess: [], plan }
   }
 
-  var reports = run(merger, slice_size, list => :list(names[list]), edit plan)
+  var reports = run(merger, :lists, slice_size, list => :list(names[list]), edit plan).reports
   ids = reports[reports.size - 1].ids.take()
   proof have_all_excess(merger, reports)
   excess = total_excess(edit reports, slice_size, edit plan)
@@ -90,10 +90,10 @@ pub fn compare(
   _compared = merger.merge(:comparison, after_ids, before_ids)
   proof is_the_only_one(merger, _compared)
 
-  var reports = run(merger, slice_size, list => :list(names[list]), edit plan)
-  gains_and_losses = reports.pop() else never
-  proof have_all_excess(planned, reports)
-  excess = total_excess(edit reports, slice_size, edit plan)
+  var results = run(merger, :changes, slice_size, list => :list(names[list]), edit plan)
+  _ = results.reports.pop()
+  proof have_all_excess(planned, results.reports)
+  excess = total_excess(edit results.reports, slice_size, edit plan)
   proof {
     model.same_counts_are_equal(excess, model.sum_of(old_value.excess, new_value.excess))
     prove is_ascending(after_ids.ids) and is_ascending(before_ids.ids)
@@ -101,7 +101,7 @@ pub fn compare(
     model.merge_follows_rule(Rule { operator: :comparison, repeats }, before_ids.ids, after_ids.ids)
   }
 
-  Comparison { changes: changes.tally(gains_and_losses.ids, gains_and_losses.excess), excess, plan }
+  Comparison { changes: take results.changes, excess, plan }
 }
 
 // The result of a request that is one list, which no merge has copied or rid of its repeats.
@@ -119,21 +119,25 @@ fn as_result(ids: [Id], repeats: Repeats) -> List<Id> {
 // Does the jobs, and adds a step to `plan` for each, from the report of what was done.
 fn run(
   merger: Merger,
+  wanted: Wanted,
   slice_size: SliceSize,
   source_of: fn(Size) -> Source,
   edit plan: Plan,
-) -> List<Report> {
+) -> Results {
   require merger.jobs.size > 0
-  proved require merger.free.size == 1
 
-  claim running.are_reports(result, merger.repeats, merger.jobs)
+  proved require merger.free.size == 1
+  proved require if wanted is :changes { merger.jobs[merger.jobs.size - 1].operator is :comparison }
+
+  claim result.are_of(merger.repeats, merger.jobs, wanted)
   claim plan.steps.size == old plan.steps.size + merger.jobs.size
     and plan.steps[..old plan.steps.size] == old plan.steps
   claim every j, job in merger.jobs {
-    describes(plan.steps[old plan.steps.size + j], job, merger.repeats, result[j])
+    describes(plan.steps[old plan.steps.size + j], job, merger.repeats, result.reports[j])
   }
 
-  reports = running.run(merger, slice_size)
+  results = running.run(merger, wanted, slice_size)
+  reports = results.reports
   first_step = plan.steps.size
   plan.steps.reserve(reports.size)
   for position, job in merger.jobs {
@@ -149,11 +153,11 @@ fn run(
       right: input_of(job.right, source_of, first_step, reports),
       method: reports[position].method(),
       result_size: reports[position].size,
-      excess_size: reports[position].excess.size,
+      excess_size: reports[position].excess_size,
     })
   }
 
-  reports
+  results
 }
 
 // The step has the job's operator, the true sizes of its four lists, and the reported method.
@@ -208,6 +212,6 @@ fn total_excess(edit reports: [Report], slice_size: SliceSize, edit plan: Plan) 
   proof two_have_excess(reports, first)
   _total = merger.merge_all(:sum, excesses)
   proof is_the_only_one(merger, _total)
-  var sums = run(merger, slice_size, list => :excess_of(steps[list]), edit plan)
+  var sums = run(merger, :lists, slice_size, list => :excess_of(steps[list]), edit plan).reports
   sums[sums.size - 1].ids.take()
 }

@@ -19,15 +19,18 @@ pub spec fn amount_of(changes: [Change], id: Id) -> Int {
   changes.sum(change => if change.id == id { change.amount } else { 0 })
 }
 
-// The lists have a repeat for each count.
+// The changes say just what the two lists do, which have a repeat for each count.
+pub spec fn are_changes(changes: [Change], gains: [Id], losses: [Id]) -> Bool {
+  are_in_order(changes) and changes.size <= gains.size + losses.size and every x: Id {
+    amount_of(changes, x) == gains.count_of(x) - losses.count_of(x)
+  }
+}
+
 pub fn tally(gains: [Id], losses: [Id]) -> List<Change> {
   proved require is_ascending(gains), is_ascending(losses)
   proved require every x: Id { gains.count_of(x) == 0 or losses.count_of(x) == 0 }
 
-  claim are_in_order(result)
-  claim every x: Id {
-    amount_of(result, x) == gains.count_of(x) - losses.count_of(x)
-  }
+  claim are_changes(result, gains, losses)
 
   proof {
     model.entries_are_counted(gains)
@@ -59,8 +62,8 @@ pub fn tally(gains: [Id], losses: [Id]) -> List<Change> {
     add(edit changes, id, -1)
   }
 
-  // Long runs leave most of the room unused.
-  spare_room.give_back(edit changes, gains.size + losses.size)
+  // Repeats leave room unused.
+  spare_room.give_back_half(edit changes, gains.size + losses.size)
   changes
 }
 
@@ -79,6 +82,7 @@ inline fn add(edit changes: List<Change>, id: Id, amount: Int) {
     amount_of(changes, x) == amount_of(old changes, x) + if x == id { amount } else { 0 }
   }
 
+  claim changes.size <= old changes.size + 1
   claim changes[changes.size - 1].amount.abs() <= 1 + ((old changes).last()?.amount else 0).abs()
 
   if edit changes.last() is some(last) and last.id == id {
@@ -94,6 +98,7 @@ spec fn is_tally(changes: [Change], gains: [Id], i: Int, losses: [Id], j: Int) -
   0 <= i <= gains.size
     and 0 <= j <= losses.size
     and are_in_order(changes)
+    and changes.size <= i + j
     and (every x: Id {
       amount_of(changes, x) == gains[..i].count_of(x) - losses[..j].count_of(x)
     })

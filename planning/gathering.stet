@@ -1,7 +1,7 @@
 // Joins the pieces of a result, whose size isn't known until the last one has been made.
 
 import parallel
-import ../merging/rules { Id }
+import ../merging/rules
 import ../merging/spare_room
 
 // Pieces wait until they have this many entries, so most results are allocated once, at their size.
@@ -14,29 +14,31 @@ const least_piece = 32
 // The cores share the moving of a list, in stretches of this many entries.
 const stretch_size = 1 << 18
 
-pub type Gathering {
+pub type Gathering<T: Plain + Equal> {
+  // What unused room holds. It's never touched if this is all zeros.
+  blank: T,
   // The first `joined` entries are the result so far, and the rest are room for more.
-  ids: List<Id> = [],
+  items: List<T> = [],
   joined: Size = 0,
-  waiting: List<List<Id>> = [],
+  waiting: List<List<T>> = [],
   pub readonly size: Size = 0,
 }
-  claim @joined <= @ids.size and @size == @joined + in_order(@waiting).size
+  claim @joined <= @items.size and @size == @joined + in_order(@waiting).size
   // Whatever pieces are still to come, it never has room for more than four times its entries.
-  claim @ids.size <= 4 * @size
+  claim @items.size <= 4 * @size
 
 // All the pieces that have been added, end to end.
-pub spec fn Gathering.entries(self) -> [Id] { @ids[..@joined] + in_order(@waiting) }
+pub spec fn Gathering.entries(self) -> [T] { @items[..@joined] + in_order(@waiting) }
 
-spec fn in_order(pieces: [List<Id>]) -> [Id] { pieces.flat_map(piece => piece) }
+spec fn in_order<T: Exact>(pieces: [List<T>]) -> [T] { pieces.flat_map(piece => piece) }
 
-pub fn Gathering.new() -> Gathering {
+pub fn Gathering.new(blank: T) -> Gathering<T> {
   claim result.entries() == []
 
-  Gathering {}
+  Gathering { blank }
 }
 
-pub fn Gathering.add(edit self, take piece: List<Id>) {
+pub fn Gathering.add(edit self, take piece: List<T>) {
   proved require @entries().size + piece.size <= rules.most_entries
   claim @entries() == (old self).entries() + old piece
 
@@ -73,17 +75,17 @@ pub fn Gathering.catch_up(edit self, done: Size, total: Size, most: Size) {
   @join_waiting(room)
 }
 
-pub fn Gathering.finish(take self) -> List<Id> {
+pub fn Gathering.finish(take self) -> List<T> {
   claim result == (old self).entries()
 
   var gathering = self
   gathering.join_waiting(gathering.size)
 
-  var ids = take gathering.ids
-  reserved = ids.size
-  ids.truncate(gathering.size)
-  spare_room.give_back(edit ids, reserved)
-  ids
+  var items = take gathering.items
+  reserved = items.size
+  items.truncate(gathering.size)
+  spare_room.give_back(edit items, reserved)
+  items
 }
 
 // If the pieces don't fit, the list grows to `room` entries.
@@ -93,11 +95,11 @@ fn Gathering.join_waiting(edit self, room: Int) {
 
   claim @entries() == (old self).entries() and @joined == @size
 
-  if @ids.size < @size { @ids = with_room(@ids[..@joined], room) }
+  if @items.size < @size { @items = with_room(@items[..@joined], room, @blank) }
 
   pieces = @waiting.take()
   var bounds: List<Int> = [@joined]
-  spec joined = @ids[..@joined]
+  spec joined = @items[..@joined]
   for k, piece in pieces {
     invariant bounds.size == k + 1 and @joined == bounds[k]
     invariant every n in 0..k + 1 { bounds[n] == joined.size + in_order(pieces[..n]).size }
@@ -111,33 +113,34 @@ fn Gathering.join_waiting(edit self, room: Int) {
     next_piece(pieces, k - 1)
   }
 
-  parallel.parts(edit @ids, bounds, (k, edit place) => {
+  parallel.parts(edit @items, bounds, (k, edit place) => {
     // The places so far hold their pieces, end to end.
-    invariant @ids[..bounds[k]] == joined + in_order(pieces[..k])
+    invariant @items[..bounds[k]] == joined + in_order(pieces[..k])
 
     place.copy_from(pieces[k])
   })
 }
 
-// Returns a list of `room` entries, which starts with `ids`.
-fn with_room(ids: [Id], room: Size) -> List<Id> {
-  require ids.size <= room
+// Returns a list of `room` entries, which starts with `items`.
+fn with_room<T: Plain + Equal>(items: [T], room: Size, blank: T) -> List<T> {
+  require items.size <= room
 
-  claim result.size == room and result[..ids.size] == ids
+  claim result.size == room and result[..items.size] == items
 
   // Unlike `grow_to`, this leaves a large list's pages for the threads to touch first.
-  var larger = List.filled(room, Id(0))
-  bounds = List.filled_by(ids.size.ceil_div(stretch_size) + 1, k => min(k * stretch_size, ids.size))
+  var larger = List.filled(room, blank)
+  bounds =
+    List.filled_by(items.size.ceil_div(stretch_size) + 1, k => min(k * stretch_size, items.size))
   parallel.parts(edit larger, bounds, (k, edit place) => {
-    invariant larger[..bounds[k]] == ids[..bounds[k]]
+    invariant larger[..bounds[k]] == items[..bounds[k]]
 
-    place.copy_from(ids[bounds[k]..bounds[k + 1]])
+    place.copy_from(items[bounds[k]..bounds[k + 1]])
   })
 
   larger
 }
 
-proof fn next_piece(pieces: [List<Id>], k: Int) {
+proof fn next_piece<T: Exact + Equal>(pieces: [List<T>], k: Int) {
   require 0 <= k < pieces.size
 
   claim in_order(pieces[..k + 1]) == in_order(pieces[..k]) + pieces[k]

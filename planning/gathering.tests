@@ -1,3 +1,5 @@
+import ../merging/rules { Id }
+
 test "pieces are joined in order, however wrong the first ones make the guess at the size" {
   large = most_waiting + 1
   sizes = each(
@@ -10,7 +12,7 @@ test "pieces are joined in order, however wrong the first ones make the guess at
   )
   (slice_count, most) = (each(3, 40), each(sizes.sum(), rules.most_entries))
 
-  var gathering = Gathering(), expected = List<Id>()
+  var gathering = Gathering(Id(0)), expected = List<Id>()
   for slice, size in sizes {
     piece = List.filled_by(size, i => Id(expected.size + i))
     expected.extend(piece)
@@ -23,7 +25,7 @@ test "pieces are joined in order, however wrong the first ones make the guess at
 }
 
 test "a large first piece doesn't take room as if every slice would be as large" {
-  var gathering = Gathering()
+  var gathering = Gathering(Id(0))
   gathering.add(List.filled(most_waiting, Id(7)))
   gathering.catch_up(1, 1 << 30, rules.most_entries)
   expect gathering.finish() == List.filled(most_waiting, Id(7))

@@ -13,6 +13,7 @@ import ../merging/model
 import ../merging/networks
 import ../merging/rules { Id, Merged, Repeats, Rule }
 import ../merging/spare_room
+import ./changes { Change }
 import ./gathering { Gathering }
 import ./load
 import ./merger {
@@ -37,6 +38,7 @@ pub data Report {
   ids: List<Id>,
   size: Size,
   excess: List<Id>,
+  excess_size: Size,
   // How many more of the two lists' entries went through a network than through skipping searches.
   network_lead: Int,
 }
@@ -46,38 +48,60 @@ pub fn Report.method(self) -> Method {
   if @network_lead > 0 { :network } else { :skipping }
 }
 
-// Each job's report has the size and the excess of its two-pointer merge, and the last its result.
-pub spec fn are_reports(reports: [Report], repeats: Repeats, jobs: [Job]) -> Bool {
-  reports.size == jobs.size > 0
-    and reports[jobs.size - 1].ids == jobs[jobs.size - 1].ids(repeats)
-    and every j, job in jobs {
-      reports[j].size == job.ids(repeats).size and reports[j].excess == job.excess(repeats)
+// What's wanted of the last job. A comparison's two lists have a repeat for each count, and may be
+// far longer than its changes, so each slice's are tallied and dropped.
+pub type Wanted = lists | changes
+
+// There's a report for each job.
+pub data Results { reports: List<Report>, changes: List<Change> = [] }
+
+// Each job's report has the sizes and the excess of its two-pointer merge, and the last its result,
+// unless the changes stand for that job's lists.
+pub spec fn Results.are_of(self, repeats: Repeats, jobs: [Job], wanted: Wanted) -> Bool {
+  last = jobs.size - 1
+  @reports.size == jobs.size > 0
+    and (every j, job in jobs {
+      @reports[j].size == job.ids(repeats).size
+        and @reports[j].excess_size == job.excess(repeats).size
+        and ((j == last and wanted is :changes) or @reports[j].excess == job.excess(repeats))
+    })
+    and match wanted {
+      :lists => @reports[last].ids == jobs[last].ids(repeats)
+      :changes => changes.are_changes(@changes, jobs[last].ids(repeats), jobs[last].excess(repeats))
     }
 }
 
-// A job's reports on the slices so far.
-type Total { size: Size = 0, excess: Gathering, network_lead: Int = 0 }
+// The slices so far.
+type Gathered { ids: Gathering<Id>, changes: Gathering<Change>, totals: List<Total> }
+
+// A job's reports on them.
+type Total { size: Size = 0, excess: Gathering<Id>, excess_size: Size = 0, network_lead: Int = 0 }
 
 // A request's jobs, ready to be run on any slice of the `given` lists.
 type Program {
   repeats: Repeats,
   jobs: [Job],
+  wanted: Wanted,
   roles: Roles,
   order: Order,
   given: ProofOnly<List<List<Id>>>,
 }
   claim @jobs.size > 0 and model.are_ascending(@given) and are_jobs(@repeats, @given, @jobs)
   claim @roles.suit(@repeats, @given, @jobs) and @order.suits(@jobs)
+  claim if @wanted is :changes { @jobs[@jobs.size - 1].operator is :comparison }
 
-pub fn run(merger: Merger, slice_size: SliceSize) -> List<Report> {
+pub fn run(merger: Merger, wanted: Wanted, slice_size: SliceSize) -> Results {
   require merger.jobs.size > 0
-  proved require merger.free.size == 1
 
-  claim are_reports(result, merger.repeats, merger.jobs)
+  proved require merger.free.size == 1
+  proved require if wanted is :changes { merger.jobs[merger.jobs.size - 1].operator is :comparison }
+
+  claim result.are_of(merger.repeats, merger.jobs, wanted)
 
   program = Program {
     repeats: merger.repeats,
     jobs: merger.jobs,
+    wanted,
     roles: sums.roles(merger),
     order: ordering.depth_first(merger),
     given: proof_only(merger.lists),
@@ -101,14 +125,14 @@ pub fn run(merger: Merger, slice_size: SliceSize) -> List<Report> {
 
 // If the last job has a tree, the whole request is a sum. Then every size and method is known, and
 // each slice can write straight to its place in the answer.
-fn Program.add_slices(self, tree: Tree, slices: Slices) -> List<Report> {
+fn Program.add_slices(self, tree: Tree, slices: Slices) -> Results {
   spec last = @jobs.size - 1
   spec sum = @jobs[last].ids(@repeats)
 
   proved require slices.lists == @given, identical(@roles.of_jobs[last], :root(tree))
   proved require every job in @jobs { job.is_exact }, has_every_entry(sum, @given)
 
-  claim are_reports(result, @repeats, @jobs)
+  claim result.are_of(@repeats, @jobs, @wanted)
 
   bounds = slices.sizes_before()
   proof bounds_are_positions(self, slices, bounds)
@@ -124,7 +148,9 @@ fn Program.add_slices(self, tree: Tree, slices: Slices) -> List<Report> {
   for position, job in @jobs {
     invariant reports.size == position
     invariant every j in 0..position {
-      reports[j].size == @jobs[j].ids(@repeats).size and reports[j].excess == []
+      reports[j].size == @jobs[j].ids(@repeats).size
+        and reports[j].excess == []
+        and reports[j].excess_size == 0
     }
 
     proof model.sum_has_all(job.left.ids, job.right.ids)
@@ -133,7 +159,7 @@ fn Program.add_slices(self, tree: Tree, slices: Slices) -> List<Report> {
   }
 
   reports[reports.size - 1].ids = ids
-  reports
+  Results { reports }
 }
 
 fn Program.add_slice(self, tree: Tree, slices: Slices, slice: Int, edit out: [Id]) {
@@ -151,96 +177,95 @@ fn Program.add_slice(self, tree: Tree, slices: Slices, slice: Int, edit out: [Id
   @add(proof_only(last), tree, lists, reports, edit out, proof_only(range))
 }
 
-fn Program.gather_slices(self, lists: [[Id]], bounds: [Id]) -> List<Report> {
+fn Program.gather_slices(self, lists: [[Id]], bounds: [Id]) -> Results {
   proved require lists == @given, model.total_size(lists) <= rules.most_entries
   proved require model.is_ascending(bounds)
 
-  claim are_reports(result, @repeats, @jobs)
+  claim result.are_of(@repeats, @jobs, @wanted)
 
   proof all_is_within(self)
-  var answer = Gathering(), totals = @jobs.map(_ => Total { excess: Gathering() })
-  count = bounds.size + 1
+  var gathered = Gathered {
+    ids: Gathering(Id(0)),
+    changes: Gathering(Change { id: 0, amount: 0 }),
+    totals: @jobs.map(_ => Total { excess: Gathering(Id(0)) }),
+  }
+
+  (count, last) = (bounds.size + 1, @jobs[@jobs.size - 1])
   for first in 0..count by slices_per_round {
-    invariant @has_gathered(answer, totals, bound(bounds, first))
+    invariant @has_gathered(gathered, bound(bounds, first))
 
     end = min(first + slices_per_round, count)
-    for k, reports in take @run_round(lists, bounds, first, end) {
-      invariant @has_gathered(answer, totals, bound(bounds, first + k))
+    for k, results in take @run_round(lists, bounds, first, end) {
+      invariant @has_gathered(gathered, bound(bounds, first + k))
 
-      @gather(reports, edit answer, edit totals, proof_only(range_of(bounds, first + k)))
+      @gather(results, edit gathered, proof_only(range_of(bounds, first + k)))
     }
 
-    answer.catch_up(end, count, @jobs[@jobs.size - 1].most_kept())
-    for job, edit total in totals {
-      invariant @has_gathered(answer, totals, bound(bounds, end))
+    gathered.ids.catch_up(end, count, last.most_kept())
+    gathered.changes.catch_up(end, count, last.left.size + last.right.size)
+    for job, edit total in gathered.totals {
+      invariant @has_gathered(gathered, bound(bounds, end))
 
       total.excess.catch_up(end, count, @jobs[job].right.size)
     }
   }
 
   var reports = List<Report>()
-  for job, total in take totals {
+  for job, total in take gathered.totals {
     invariant reports.size == job
-      and every k in 0..job { reports[k].is_of(@jobs[k], @repeats, everything()) }
+      and every k in 0..job { @has_reported(reports[k], k, everything()) }
 
-    Total { size, excess, network_lead } = take total
-    reports.push(Report { ids: [], size, excess: excess.finish(), network_lead })
+    Total { size, excess, excess_size, network_lead } = take total
+    reports.push(Report { ids: [], size, excess: excess.finish(), excess_size, network_lead })
   }
 
-  reports[reports.size - 1].ids = answer.finish()
-  reports
+  reports[reports.size - 1].ids = (take gathered.ids).finish()
+  Results { reports, changes: (take gathered.changes).finish() }
 }
 
-// Adds a slice's reports to those of the slices before it.
-fn Program.gather(
-  self,
-  take reports: List<Report>,
-  edit answer: Gathering,
-  edit totals: [Total],
-  range: ProofOnly<Range>,
-) {
-  proved require @has_run(reports, range), @has_gathered(answer, totals, range.start)
+// Adds a slice's results to those of the slices before it.
+fn Program.gather(self, take results: Results, edit gathered: Gathered, range: ProofOnly<Range>) {
+  proved require @has_run(results, range), @has_gathered(gathered, range.start)
 
-  claim @has_gathered(answer, totals, range.end)
-  claim every job in 0..totals.size {
-    totals[job].network_lead == (old totals)[job].network_lead + (old reports)[job].network_lead
+  claim @has_gathered(gathered, range.end)
+  claim every job in 0..gathered.totals.size {
+    gathered.totals[job].network_lead
+      == (old gathered.totals)[job].network_lead + (old results.reports)[job].network_lead
   }
 
   proof slice_follows(self, range)
-  var slice = reports
-  answer.add(slice[slice.size - 1].ids.take())
+  var slice = take results.reports
+  gathered.ids.add(slice[slice.size - 1].ids.take())
+  gathered.changes.add(take results.changes)
+
+  edit totals = gathered.totals
   spec ran = slice
   for job, edit report in slice {
     invariant every k in job..slice.size {
-      identical(slice[k], ran[k]) and identical(totals[k], (old totals)[k])
+      identical(slice[k], ran[k]) and identical(totals[k], (old gathered.totals)[k])
     }
 
     invariant every k in 0..job {
-      totals[k].is_of(@jobs[k], @repeats, range.end)
-        and totals[k].network_lead == (old totals)[k].network_lead + ran[k].network_lead
+      @has_totaled(totals[k], k, range.end)
+        and totals[k].network_lead == (old gathered.totals)[k].network_lead + ran[k].network_lead
     }
 
     totals[job].size += report.size
     totals[job].excess.add(report.excess.take())
+    totals[job].excess_size += report.excess_size
     totals[job].network_lead += report.network_lead
   }
 }
 
 // Returns the reports on the slices from `first` up to `end`.
-fn Program.run_round(
-  self,
-  lists: [[Id]],
-  bounds: [Id],
-  first: Size,
-  end: Size,
-) -> List<List<Report>> {
+fn Program.run_round(self, lists: [[Id]], bounds: [Id], first: Size, end: Size) -> List<Results> {
   require first < end <= bounds.size + 1
 
   proved require lists == @given, model.total_size(lists) <= rules.most_entries
   proved require model.is_ascending(bounds)
 
   claim result.size == end - first
-  claim every k, reports in result { @has_run(reports, range_of(bounds, first + k)) }
+  claim every k, results in result { @has_run(results, range_of(bounds, first + k)) }
 
   // The lists are only cut at this round's bounds, since all the cuts in all the uses of a long
   // list could take gigabytes. All that earlier rounds did is then one slice, which is left alone.
@@ -249,7 +274,7 @@ fn Program.run_round(
   parallel.filled_by(end - first, k => @run_one_of(slices, earlier + k))
 }
 
-fn Program.run_one_of(self, slices: Slices, slice: Int) -> List<Report> {
+fn Program.run_one_of(self, slices: Slices, slice: Int) -> Results {
   spec range = range_of(slices.bounds, slice)
 
   require 0 <= slice < slices.count
@@ -260,54 +285,66 @@ fn Program.run_one_of(self, slices: Slices, slice: Int) -> List<Report> {
   lists = slices.parts(slice)
   if slices.only_id(slice) is some(id) { return @count_repeats(id, lists, proof_only(range)) }
 
-  var reports = @run_slice(lists, proof_only(range))
+  var results = @run_slice(lists, proof_only(range))
+  edit reports = results.reports
 
-  // A whole round's results wait to be gathered, and their unused room would add up.
   job = @jobs[@jobs.size - 1]
   room = rules.most_kept(
     job.operator,
     size_at(job.left, lists, reports),
     size_at(job.right, lists, reports),
   )
-  edit ids = reports[reports.size - 1].ids
-  if 2 * ids.size < room { ids.shrink_to_fit() }
-  reports
+  spare_room.give_back_half(edit reports[reports.size - 1].ids, room)
+  results
 }
 
 // Does a slice whose entries are all `id`. They may be millions, and a merge would take room for
 // them all, but the searches that cut the slice have already counted them.
-fn Program.count_repeats(self, id: Id, lists: [[Id]], range: ProofOnly<Range>) -> List<Report> {
+fn Program.count_repeats(self, id: Id, lists: [[Id]], range: ProofOnly<Range>) -> Results {
   proved require @has_parts(lists, range), (range.start, range.end) == (Int(id), id + 1)
   claim @has_run(result, range)
 
   var reports = List<Report>()
-  for job in @jobs {
+  for position, job in @jobs {
     rule = Rule { operator: job.operator, repeats: @repeats }
     (left, right) = (size_at(job.left, lists, reports), size_at(job.right, lists, reports))
+    (size, excess_size) = (rule.kept(left, right), rule.excess(left, right))
+    is_tallied = @wanted is :changes and position == @jobs.size - 1
+    excess = if is_tallied { List<Id>() } else { List.filled(excess_size, id) }
     reports.push(Report {
       ids: [],
-      size: rule.kept(left, right),
-      excess: List.filled(rule.excess(left, right), id),
+      size,
+      excess,
+      excess_size,
       network_lead: lead(left + right, :skipping),
     })
   }
 
   edit last = reports[reports.size - 1]
-  last.ids = List.filled(last.size, id)
-  reports
+  if @wanted is :lists {
+    last.ids = List.filled(last.size, id)
+    return Results { reports }
+  }
+
+  amount = last.size - last.excess_size
+  Results { reports, changes: if amount == 0 { [] } else { [Change { id, amount }] } }
 }
 
 // `lists` has the slice's part of each of the merger's lists.
-fn Program.run_slice(self, lists: [[Id]], range: ProofOnly<Range>) -> List<Report> {
+fn Program.run_slice(self, lists: [[Id]], range: ProofOnly<Range>) -> Results {
   proved require @has_parts(lists, range)
   claim @has_run(result, range)
 
   var reports = @run_jobs(lists, @order.jobs.size, range)
+  edit last = reports[reports.size - 1]
+  if @wanted is :changes {
+    tallied = changes.tally(last.ids.take(), last.excess.take())
+    return Results { reports, changes: tallied }
+  }
 
   // Otherwise a caller who keeps the few entries left of two long lists keeps all that room too.
-  edit last = reports[reports.size - 1]
   spare_room.give_back(edit last.ids, last.network_lead.abs())
-  reports
+  Results { reports }
 }
 
 // Does the jobs of the first `turns` turns. The other jobs' reports are blank.
@@ -317,8 +354,14 @@ fn Program.run_jobs(self, lists: [[Id]], turns: Size, range: ProofOnly<Range>) -
 
   claim @are_ready(result, range, turns, turns)
 
-  var reports =
-    List.filled_by(@jobs.size, _ => Report { ids: [], size: 0, excess: [], network_lead: 0 })
+  var reports = List.filled_by(@jobs.size, _ => Report {
+    ids: [],
+    size: 0,
+    excess: [],
+    excess_size: 0,
+    network_lead: 0,
+  })
+
   for turn, position in @order.jobs[..turns] {
     invariant @are_ready(reports, range, turn, turn)
 
@@ -392,7 +435,9 @@ fn Program.merge(
     @roles.of_jobs[position] is :alone
   proved require @has_parts(lists, range), @are_ready(reports, range, turn, turn)
 
-  claim result.is_of(job, @repeats, range) and result.ids == range.of(job.ids(@repeats))
+  claim result.is_of(job, @repeats, range)
+  claim result.ids == range.of(job.ids(@repeats))
+    and result.excess == range.of(job.excess(@repeats))
   claim @are_ready(reports, range, turn, turn + 1)
 
   // The report counts all the entries for the method that was used.
@@ -421,12 +466,12 @@ fn Program.merge(
     methods.merge(method, Rule { operator: job.operator, repeats: @repeats }, left, right)
   release(job.left, edit reports)
   release(job.right, edit reports)
-  size = ids.size
-  Report { ids, size, excess, network_lead }
+  (size, excess_size) = (ids.size, excess.size)
+  Report { ids, size, excess, excess_size, network_lead }
 }
 
 fn sum_report(size: Size, method: Method, take ids: List<Id>) -> Report {
-  Report { ids, size, excess: [], network_lead: lead(size, method) }
+  Report { ids, size, excess: [], excess_size: 0, network_lead: lead(size, method) }
 }
 
 fn lead(entries: Size, method: Method) -> Int {

@@ -2,7 +2,7 @@ import random
 import runtime
 import tasks
 import ../planning/running { usual_slice_size }
-import ../reconcile { Id, Outcome, Repeats, Unsorted }
+import ../reconcile { Change, Id, Outcome, Repeats, Unsorted }
 import ./requests
 import ./samples
 
@@ -109,6 +109,17 @@ test "many subtractions with an early excess don't each take room for a huge one
   })
 
   expect outcome.ids == [100] and outcome.excess == List.filled_by(4 << 18, i => Id(i >> 18))
+}
+
+test "changes take room for each parcel, and not for each of its repeats" {
+  // The lost entries would be 1.6 MB.
+  run = each(100, 200_000)
+  before = reconcile.list("before", List.filled_by(200_000, i => Id(i / run)))
+  changes = tasks.isolated(limits: tasks.Limits { memory: 1 << 18 }, () => {
+    before.changes_in_slices(reconcile.list("after", []), :counts, 1000).changes
+  })
+
+  expect changes == List.filled_by(200_000 / run, i => Change { id: Id(i), amount: -run })
 }
 
 test "a trace's memory follows its sightings, and not its parcels times its lists" {

@@ -21,7 +21,7 @@ spec fn Program.has_parts(self, lists: [[Id]], range: Range) -> Bool {
 
 spec fn Report.is_of(self, job: Job, repeats: Repeats, range: Range) -> Bool {
   @size == range.of(job.ids(repeats)).size
-    and @excess == range.of(job.excess(repeats))
+    and @excess_size == range.of(job.excess(repeats)).size
     and @network_lead.abs() <= range.of(job.left.ids).size + range.of(job.right.ids).size
 }
 
@@ -31,6 +31,7 @@ spec fn Program.are_ready(self, reports: [Report], range: Range, done: Int, next
   reports.size == @jobs.size and every k in 0..reports.size {
     if @order.turns[k] < done {
       reports[k].is_of(@jobs[k], @repeats, range)
+        and reports[k].excess == range.of(@jobs[k].excess(@repeats))
         and (@roles.of_jobs[k] is :branch
           or @turn_of_reader(k) < next
           or reports[k].ids == range.of(@jobs[k].ids(@repeats)))
@@ -69,26 +70,49 @@ proof fn doers_are_no_earlier(program: Program, first: Int) {
   if first < program.jobs.size { doers_are_no_earlier(program, first + 1) }
 }
 
-spec fn Program.has_run(self, reports: [Report], range: Range) -> Bool {
-  last = @jobs.size - 1
-  range.start <= range.end
-    and reports.size == @jobs.size
-    and reports[last].ids == range.of(@jobs[last].ids(@repeats))
-    and every k in 0..reports.size { reports[k].is_of(@jobs[k], @repeats, range) }
+// The last job's result, unless it's tallied.
+spec fn Program.listed_ids(self) -> [Id] {
+  if @wanted is :changes { [] } else { @jobs[@jobs.size - 1].ids(@repeats) }
 }
 
-spec fn Total.is_of(self, job: Job, repeats: Repeats, end: Int) -> Bool {
-  @size == model.within(job.ids(repeats), 0, end).size
-    and @excess.entries() == model.within(job.excess(repeats), 0, end)
-    and @network_lead.abs()
+// A job's excess, unless it's tallied.
+spec fn Program.listed_excess(self, job: Int) -> [Id] {
+  if @wanted is :changes and job == @jobs.size - 1 { [] } else { @jobs[job].excess(@repeats) }
+}
+
+spec fn Program.has_tallied(self, tallied: [Change], range: Range) -> Bool {
+  last = @jobs[@jobs.size - 1]
+  if @wanted is :lists { return tallied.size == 0 }
+  changes.are_changes(tallied, range.of(last.ids(@repeats)), range.of(last.excess(@repeats)))
+}
+
+spec fn Program.has_reported(self, report: Report, job: Int, range: Range) -> Bool {
+  report.is_of(@jobs[job], @repeats, range) and report.excess == range.of(@listed_excess(job))
+}
+
+spec fn Program.has_run(self, results: Results, range: Range) -> Bool {
+  range.start <= range.end
+    and results.reports.size == @jobs.size
+    and results.reports[@jobs.size - 1].ids == range.of(@listed_ids())
+    and @has_tallied(results.changes, range)
+    and every k in 0..@jobs.size { @has_reported(results.reports[k], k, range) }
+}
+
+spec fn Program.has_totaled(self, total: Total, position: Int, end: Int) -> Bool {
+  job = @jobs[position]
+  total.size == model.within(job.ids(@repeats), 0, end).size
+    and total.excess_size == model.within(job.excess(@repeats), 0, end).size
+    and total.excess.entries() == model.within(@listed_excess(position), 0, end)
+    and total.network_lead.abs()
       <= model.within(job.left.ids, 0, end).size + model.within(job.right.ids, 0, end).size
 }
 
 // All that's below `end` has been gathered.
-spec fn Program.has_gathered(self, answer: Gathering, totals: [Total], end: Int) -> Bool {
-  totals.size == @jobs.size
-    and answer.entries() == model.within(@jobs[@jobs.size - 1].ids(@repeats), 0, end)
-    and every k in 0..totals.size { totals[k].is_of(@jobs[k], @repeats, end) }
+spec fn Program.has_gathered(self, gathered: Gathered, end: Int) -> Bool {
+  gathered.totals.size == @jobs.size
+    and gathered.ids.entries() == model.within(@listed_ids(), 0, end)
+    and @has_tallied(gathered.changes.entries(), Range { start: 0, end })
+    and every k in 0..@jobs.size { @has_totaled(gathered.totals[k], k, end) }
 }
 
 proof fn results_are_sorted(program: Program) {
