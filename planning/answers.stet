@@ -14,6 +14,9 @@ import ./planner { Term }
 import ./running { Report, Results, Wanted }
 import ./slicing { SliceSize }
 
+// A single list of up to this many slices, which is 8 MB, is quickest to rid of its repeats whole.
+const slices_copied_whole = 8
+
 pub data Outcome {
   ids: List<Id>,
   // What the request's subtractions couldn't take away, sorted, with a repeat for each count.
@@ -54,7 +57,7 @@ pub fn evaluate(terms: Deque<Term>, repeats: Repeats, slice_size: SliceSize) -> 
 
   if merger.jobs.is_empty() {
     proof model.same_counts_are_equal([], value.excess)
-    return Outcome { ids: as_result(merger.lists[0], repeats), excess: [], plan }
+    return Outcome { ids: as_result(merger.lists[0], repeats, slice_size), excess: [], plan }
   }
 
   var reports = run(merger, :lists, slice_size, list => :list(names[list]), edit plan).reports
@@ -105,15 +108,34 @@ pub fn compare(
 }
 
 // The result of a request that is one list, which no merge has copied or rid of its repeats.
-fn as_result(ids: [Id], repeats: Repeats) -> List<Id> {
+fn as_result(ids: [Id], repeats: Repeats, slice_size: SliceSize) -> List<Id> {
+  proved require is_ascending(ids)
   claim result == model.weighed(repeats, ids)
 
   if repeats is :counts { return copy ids }
+  if ids.size > slices_copied_whole * slice_size { return distinct_in_slices(ids, slice_size) }
 
   var distinct = List<Id>()
   rows.add_distinct(edit distinct, ids)
   spare_room.give_back(edit distinct, ids.size)
   distinct
+}
+
+// A union with nothing drops a long list's repeats, without taking room for them all.
+fn distinct_in_slices(ids: [Id], slice_size: SliceSize) -> List<Id> {
+  proved require is_ascending(ids)
+  claim result == model.weighed(:once, ids)
+
+  var merger = Merger(:once)
+  (list, nothing) = (merger.give(ids), merger.give([]))
+  _distinct = merger.merge(:union, list, nothing)
+  proof {
+    is_the_only_one(merger, _distinct)
+    model.merge_with_nothing(Rule { operator: :union, repeats: :once }, ids)
+  }
+
+  var reports = running.run(merger, :lists, slice_size).reports
+  reports[0].ids.take()
 }
 
 // Does the jobs, and adds a step to `plan` for each, from the report of what was done.

@@ -16,6 +16,17 @@ test "a caller can keep many results of one list with its repeats dropped" {
   expect kept == List.filled(30, [Id(7)].list())
 }
 
+test "dropping one long list's repeats doesn't take room for them all" {
+  // The list is 1.6 MB.
+  run = each(100, 200_000)
+  scans = reconcile.list("scans", List.filled_by(200_000, i => Id(i / run)))
+  outcome = tasks.isolated(limits: tasks.Limits { memory: 1 << 18 }, () => {
+    scans.evaluate_in_slices(:once, 1000)
+  })
+
+  expect outcome.ids == List.filled_by(200_000 / run, i => Id(i)) and outcome.plan.steps == []
+}
+
 test "a near copy's one extra entry is an excess that takes little memory" {
   collected = List.filled_by(50_000, i => Id(i))
   request =

@@ -6,7 +6,7 @@ import ../reconcile { Expression, Id, Repeats }
 import ./requests
 
 const times_the_answer = 7
-const fixed_bytes = 12 << 20
+const fixed_bytes = 10_000_000
 
 const stretches = 4
 const stretch_size = 3_000_000
