@@ -1,6 +1,6 @@
 // Turns the two lists that a comparison makes into a change for each identifier.
 
-import ../merging/model { is_ascending }
+import ../merging/model { is_ascending, within }
 import ../merging/rules { Id }
 import ../merging/spare_room
 
@@ -108,4 +108,43 @@ spec fn is_tally(changes: [Change], gains: [Id], i: Int, losses: [Id], j: Int) -
         and (i == gains.size or last.id <= gains[i])
         and (j == losses.size or last.id <= losses[j])
     }
+}
+
+proof fn amounts_are_listed(changes: [Change]) {
+  require are_in_order(changes)
+  decreases changes.size
+
+  claim every change in changes { amount_of(changes, change.id) == change.amount }
+  claim every x: Id {
+    amount_of(changes, x) == 0 or any change in changes { change.id == x }
+  }
+
+  if changes.size > 0 { amounts_are_listed(changes[..changes.size - 1]) }
+}
+
+// The changes below `start`, and then those from there up to `end`, are those below `end`.
+pub proof fn slices_join(
+  low: [Change],
+  high: [Change],
+  gains: [Id],
+  losses: [Id],
+  start: Int,
+  end: Int,
+) {
+  require is_ascending(gains), is_ascending(losses), 0 <= start <= end
+  require are_changes(low, within(gains, 0, start), within(losses, 0, start))
+  require are_changes(high, within(gains, start, end), within(losses, start, end))
+
+  claim are_changes(low + high, within(gains, 0, end), within(losses, 0, end))
+
+  amounts_are_listed(low)
+  amounts_are_listed(high)
+  model.counts_within(gains, 0, start)
+  model.counts_within(losses, 0, start)
+  model.counts_within(gains, start, end)
+  model.counts_within(losses, start, end)
+  model.counts_within(gains, 0, end)
+  model.counts_within(losses, 0, end)
+  prove every change in low { change.id < start }
+  prove every change in high { change.id >= start }
 }

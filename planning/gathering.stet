@@ -122,7 +122,7 @@ fn Gathering.join_waiting(edit self, room: Int) {
 }
 
 // Returns a list of `room` entries, which starts with `items`.
-fn with_room<T: Plain + Equal>(items: [T], room: Size, blank: T) -> List<T> {
+fn with_room<T: Plain + Equal>(items: [T], room: Int, blank: T) -> List<T> {
   require items.size <= room
 
   claim result.size == room and result[..items.size] == items

@@ -5,7 +5,7 @@
 
 import ../merging/model
 import ../merging/rules { Id }
-import ./merger { Merger }
+import ./merger { Merger, given_so_far, given_to }
 import ./slicing { SliceSize }
 
 // Looking one entry up in a long list takes about as long as merging this many.
@@ -25,7 +25,11 @@ pub fn of(merger: Merger) -> Load {
   claim model.total_size(result.merged) <= rules.most_entries
 
   var load = Load {}
-  for job in merger.jobs {
+  for position, job in merger.jobs {
+    invariant model.total_size(load.merged) + load.searching <= given_to(merger.jobs[..position])
+
+    proof given_so_far(merger, position)
+
     // The planner puts an intersection's longer side on the right. But a result may be far shorter
     // than it thought, and the lists that a result comes from are counted anyway.
     is_turned = job.operator is :intersection and job.right.place is :result_of(_)
@@ -34,7 +38,7 @@ pub fn of(merger: Merger) -> Load {
 
     :given(list) = second.place else continue
     if job.operator is :intersection or (job.operator is :difference and merger.repeats is :once) {
-      load.searching += min(second.size, entries_per_search * first.size)
+      load.searching += Int(min(i128(second.size), i128(first.size) * entries_per_search))
     } else {
       load.merged.push(merger.lists[list])
     }

@@ -35,6 +35,7 @@ pub type Merger {
   claim are_free(@repeats, @lists, @jobs, @free)
   claim nothing_is_lost(@lists, @jobs, @free)
   claim @free.sum(operand => operand.size) <= @entries == model.total_size(@lists)
+  claim given_to(@jobs) + @free.sum(operand => operand.given_size()) == @entries
 
 pub fn Merger.new(repeats: Repeats) -> Merger {
   claim result.repeats == repeats

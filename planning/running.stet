@@ -201,6 +201,7 @@ fn Program.gather_slices(self, lists: [[Id]], bounds: [Id]) -> Results {
       @gather(results, edit gathered, proof_only(range_of(bounds, first + k)))
     }
 
+    proof are_at_most(self, bound(bounds, end))
     gathered.ids.catch_up(end, count, last.most_kept())
     gathered.changes.catch_up(end, count, last.left.size + last.right.size)
     for job, edit total in gathered.totals {
@@ -225,7 +226,7 @@ fn Program.gather_slices(self, lists: [[Id]], bounds: [Id]) -> Results {
 
 // Adds a slice's results to those of the slices before it.
 fn Program.gather(self, take results: Results, edit gathered: Gathered, range: ProofOnly<Range>) {
-  proved require @has_run(results, range), @has_gathered(gathered, range.start)
+  proved require range.start >= 0, @has_run(results, range), @has_gathered(gathered, range.start)
 
   claim @has_gathered(gathered, range.end)
   claim every job in 0..gathered.totals.size {
@@ -233,7 +234,12 @@ fn Program.gather(self, take results: Results, edit gathered: Gathered, range: P
       == (old gathered.totals)[job].network_lead + (old results.reports)[job].network_lead
   }
 
-  proof slice_follows(self, range)
+  proof {
+    slice_follows(self, range)
+    tallies_join(self, gathered.changes.entries(), results.changes, range)
+    are_at_most(self, range.end)
+  }
+
   var slice = take results.reports
   gathered.ids.add(slice[slice.size - 1].ids.take())
   gathered.changes.add(take results.changes)
@@ -306,6 +312,10 @@ fn Program.count_repeats(self, id: Id, lists: [[Id]], range: ProofOnly<Range>) -
 
   var reports = List<Report>()
   for position, job in @jobs {
+    invariant reports.size == position
+      and every k in 0..position { @has_reported(reports[k], k, range) and reports[k].ids == [] }
+
+    proof job_on_one_id(self, position, id, range)
     rule = Rule { operator: job.operator, repeats: @repeats }
     (left, right) = (size_at(job.left, lists, reports), size_at(job.right, lists, reports))
     (size, excess_size) = (rule.kept(left, right), rule.excess(left, right))
@@ -320,6 +330,7 @@ fn Program.count_repeats(self, id: Id, lists: [[Id]], range: ProofOnly<Range>) -
     })
   }
 
+  proof job_on_one_id(self, @jobs.size - 1, id, range)
   edit last = reports[reports.size - 1]
   if @wanted is :lists {
     last.ids = List.filled(last.size, id)
@@ -338,6 +349,7 @@ fn Program.run_slice(self, lists: [[Id]], range: ProofOnly<Range>) -> Results {
   var reports = @run_jobs(lists, @order.jobs.size, range)
   edit last = reports[reports.size - 1]
   if @wanted is :changes {
+    proof can_tally(self, range)
     tallied = changes.tally(last.ids.take(), last.excess.take())
     return Results { reports, changes: tallied }
   }

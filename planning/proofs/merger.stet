@@ -24,6 +24,25 @@ pub spec fn Merger.excess_count(self, id: Id) -> Int {
   @jobs.sum(job => job.excess(@repeats).count_of(id))
 }
 
+pub spec fn Operand.given_size(self) -> Int {
+  if @place is :given(_) { @size } else { 0 }
+}
+
+// How many entries the jobs take from given lists.
+pub spec fn given_to(jobs: [Job]) -> Int {
+  jobs.sum(job => job.left.given_size() + job.right.given_size())
+}
+
+pub proof fn given_so_far(merger: Merger, position: Int) {
+  require 0 <= position < merger.jobs.size
+
+  spec job = merger.jobs[position]
+
+  claim given_to(merger.jobs[..position + 1])
+    == given_to(merger.jobs[..position]) + job.left.given_size() + job.right.given_size()
+  claim given_to(merger.jobs[..position + 1]) <= given_to(merger.jobs) <= merger.entries
+}
+
 pub spec fn Merger.has_excess_of(self, other: Merger) -> Bool {
   every x: Id { @excess_count(x) == other.excess_count(x) }
 }
@@ -161,6 +180,8 @@ proof fn both_are_counted(free: [Operand], left: Operand, right: Operand) {
 
   claim free.sum(operand => operand.size)
     == rest.sum(operand => operand.size) + left.size + right.size
+  claim free.sum(operand => operand.given_size())
+    == rest.sum(operand => operand.given_size()) + left.given_size() + right.given_size()
 
   prove [left, right].count_of(left) > 0 and [left, right].count_of(right) > 0
   removes(free, left)

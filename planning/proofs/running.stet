@@ -178,6 +178,92 @@ proof fn job_within(program: Program, position: Int, range: Range) {
   model.sum_has_all(left, right)
 }
 
+// A slice of one identifier has just copies of it, as many as the job's rule says.
+proof fn job_on_one_id(program: Program, position: Int, id: Id, range: Range) {
+  require 0 <= position < program.jobs.size, (range.start, range.end) == (Int(id), id + 1)
+
+  spec job = program.jobs[position]
+  spec rule = job.rule(program.repeats)
+  spec left = range.of(job.left.ids)
+  spec right = range.of(job.right.ids)
+  spec kept = model.kept_count(rule, left.size, right.size)
+  spec excess = model.excess_count(rule, left.size, right.size)
+
+  claim range.of(job.ids(program.repeats)) == model.copies(kept, id)
+  claim range.of(job.excess(program.repeats)) == model.copies(excess, id)
+  claim every x: Id {
+    model.copies(kept, id).count_of(x) - model.copies(excess, id).count_of(x)
+      == if x == id { kept - excess } else { 0 }
+  }
+
+  claim left.size + right.size <= rules.most_entries
+
+  job_within(program, position, range)
+  model.counts_within(job.left.ids, range.start, range.end)
+  model.counts_within(job.right.ids, range.start, range.end)
+  model.merge_of_runs(rule, id, left, right)
+  model.merge_of_runs(rule, id, right, left)
+  model.count_of_copies(kept, id)
+  model.count_of_copies(excess, id)
+}
+
+// No identifier is both gained and lost.
+proof fn can_tally(program: Program, range: Range) {
+  require program.wanted is :changes, range.start <= range.end
+
+  spec job = program.jobs[program.jobs.size - 1]
+  spec gains = range.of(job.ids(program.repeats))
+  spec losses = range.of(job.excess(program.repeats))
+
+  claim model.is_ascending(gains) and model.is_ascending(losses)
+  claim every x: Id { gains.count_of(x) == 0 or losses.count_of(x) == 0 }
+
+  job_within(program, program.jobs.size - 1, range)
+  model.merge_follows_rule(
+    job.rule(program.repeats),
+    range.of(job.left.ids),
+    range.of(job.right.ids),
+  )
+  model.merge_follows_rule(
+    job.rule(program.repeats),
+    range.of(job.right.ids),
+    range.of(job.left.ids),
+  )
+}
+
+proof fn tallies_join(program: Program, low: [Change], high: [Change], range: Range) {
+  require 0 <= range.start <= range.end
+  require program.has_tallied(low, Range { start: 0, end: range.start }),
+    program.has_tallied(high, range)
+
+  claim program.has_tallied(low + high, Range { start: 0, end: range.end })
+
+  results_are_sorted(program)
+  job = program.jobs[program.jobs.size - 1]
+  if program.wanted is :changes {
+    changes.slices_join(
+      low,
+      high,
+      job.ids(program.repeats),
+      job.excess(program.repeats),
+      range.start,
+      range.end,
+    )
+  }
+}
+
+proof fn are_at_most(program: Program, end: Int) {
+  spec repeats = program.repeats
+
+  claim every job in program.jobs {
+    model.within(job.ids(repeats), 0, end).size <= job.most_kept()
+      and model.within(job.excess(repeats), 0, end).size <= job.right.size
+  } by {
+    model.merge_is_no_longer(job.rule(repeats), job.left.ids, job.right.ids)
+    model.merge_is_no_longer(job.rule(repeats), job.right.ids, job.left.ids)
+  }
+}
+
 proof fn leaves_add_up(program: Program, position: Int, tree: Tree, parts: [[Id]], range: Range) {
   require tree.adds_up(program.repeats, program.given, program.jobs, program.roles.doers, position),
     range.start <= range.end
