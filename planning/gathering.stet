@@ -65,6 +65,9 @@ pub fn Gathering.catch_up(edit self, done: Size, total: Size, most: Size) {
   // time. Those steps are counted back from the guess, so that the last moves just a quarter of it.
   to_come = i128(@size.ceil_div(done)) * (total - done)
   var room = Int(min(@size + to_come + to_come / 4, i128(most)))
+
+  // If the guess was too low before, it may be again, so the list at least doubles.
+  if @joined > 0 and done < total { room = max(room, min(2 * @size, most)) }
   while room > 4 * @size {
     invariant room >= @size
     decreases room
