@@ -39,6 +39,11 @@ Expressions nest to any depth. As you evaluate one, you say whether repeats are 
 - `before.changes_to(after, repeats)` returns `Comparison { changes, excess, plan }`, with a `Change { id, amount }` for each identifier whose count rose or fell, in order.
 - A plan prints as above, and `plan.steps` has the same facts as data.
 
+## A running ledger
+`day + in - out + in - out …` passes over the whole of `day` at every step. With 10 million entries and 2,000 pairs of lists of ten, that takes **7 seconds** on one core. There are two ways round it, and tests/ledger.stet has both.
+- **Put all the sums first,** as in `day + in + in … - out - out …`, which takes 0.02 s. With `:counts`, the result and the excess are the same unless a parcel comes in after a subtraction has run short of it, so they always are if the running ledger has no excess. With `:once`, they're the same unless a parcel comes in after it was in an `out`. Otherwise they can differ: `[1] - [2] + [2]` is `[1, 2]` with the excess `[2]`, but `[1] + [2] - [2]` is `[1]` with none.
+- **Run the ledger on just the entries that could go out,** which takes 0.05 s, and always has the same result and excess. Let `touched` be `day` intersected with the sum of all the `out`s, and ask for `(day - touched) + (touched + in - out + in - out …)`.
+
 ## Adding a batch
 `list.add_batch(batch)` puts new scans after a list's last entry, in place. It's still one list under its name, so a trace's positions match the day's records. With the lists above:
 

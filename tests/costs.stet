@@ -2,6 +2,7 @@
 
 import tasks
 import ../reconcile { Change, Comparison, Expression, Id, Outcome, Repeats }
+import ./ledger
 import ./room
 
 const mib = 1 << 20
@@ -14,6 +15,7 @@ fn main() {
   check_small_banks(day, 2000, 64 * mib, 500ms)
   check_small_banks(day, 10_000, 256 * mib, 1s)
   check_large_banks(day)
+  check_ledger(day)
   check_answers_at_one_end()
   for seed in 0..30 { room.check(u64(seed)) }
   Console.print("all requests keep to their limits")
@@ -65,6 +67,21 @@ fn check_large_banks(day: Expression) {
 
   if time_together > time_apart * 2 {
     fail Mismatch { what: "the large banks took {time_together}, and {time_apart} apart" }
+  }
+}
+
+// The two quick ways to write a ledger of 2,000 pairs. As it runs, it would take seconds.
+fn check_ledger(day: Expression) {
+  // What goes out is what the next pair brings in, so the day ends as it began.
+  lists = banks(2000, 10)
+  pairs = List.filled_by(2000, k => (copy lists[k], copy lists[(k + 1) % 2000]))
+  all = numbers(0, day_size)
+  for request in [ledger.sums_first(day, pairs), ledger.split(day, pairs)] {
+    start = Clock.monotonic()
+    expect_outcome("a ledger", request.evaluate(:counts), all, [])
+
+    taken = Clock.monotonic() - start
+    if taken > 1s { fail Mismatch { what: "a ledger took {taken}" } }
   }
 }
 
