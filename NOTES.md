@@ -1,14 +1,7 @@
 # Notes
 
 ## Open questions
-- **Should a batch be refused if it's in order by itself, but starts below the list's last entry?**
-  The ticket says that a batch that's in order is taken, and has no such case. Taking it would leave
-  an unsorted list, against rule 3, and sorting it in would move old entries, against rule 9. So it's
-  refused, at the position that its first entry would have had.
-- **Will batches be added inside a server's request, a pool task or `tasks.isolated`?** There Stet
-  copies the list for every batch, even if nothing shares it, so the ticket's time isn't met: about
-  10 ms a batch at 10 million entries. README.md gives a way round it. Meeting it there would take
-  keeping a list in pieces, which every merge and trace would have to follow.
+None.
 
 ## Rules that must always hold
 1. I get the list that a plain two-pointer merge of my expression would give, whichever plan was chosen.
@@ -65,8 +58,14 @@
   memory doesn't grow as parcels times lists. Where many lists hold them, no time is promised.
 - A list that has been added to is still one list under its name: one input in a plan, and one use in
   a trace.
+- A batch that starts below the list's last entry is refused, even if it's in order by itself, at the
+  position that its first entry would have had.
 - Only a single list can be added to. A combination is refused as such, whatever the batch, even if
   it's of one list with itself or with an empty one.
 - Adding doesn't go through the old entries again. Where no other expression shares the list, it
   takes time in proportion to the batch, on average. Where one does, it may cost one copy of the list,
-  as it also may inside a server's request, a pool task or `tasks.isolated`.
+  as it also may inside a server's request, a pool task or `tasks.isolated`, and in a build for Go or
+  JavaScript.
+- While batches are added, each request that's still held may keep its own copy of the list alive.
+  Nothing limits how many, so a caller has to. README.md says how.
+- A ledger that adds and subtracts in turn may cost a pass over its long list for each step.

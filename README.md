@@ -64,9 +64,32 @@ deposited isn't sorted: the entry at position 9 is misplaced
 - A refusal changes nothing, so you can carry on with the list.
 - Copies of the list, and expressions that you made from it earlier, keep the list as it was. Make a request again to include the batch.
 
-The old entries aren't checked again, and adding takes time in proportion to the batch, on average: 10,000 batches of 100 go onto 10 million entries in about 5 ms. Like any `List`, it keeps spare room as it grows. If another expression still shares the list, as `deposited` does above, the next batch costs one copy of it, which is 5 to 60 ms at that size. So don't hold on to a request or a copy that you're done with.
+The old entries aren't checked again, and in a native program, adding takes time in proportion to the batch, on average: 10,000 batches of 100 go onto 10 million entries in about 5 ms. Like any `List`, it keeps spare room as it grows. If another expression still shares the list, as `deposited` does above, the next batch costs one copy of it, which is 5 to 60 ms at that size. So don't hold on to a request or a copy that you're done with.
 
 **Inside a server's request, a pool task or `tasks.isolated`, every batch costs a copy of the list,** since there Stet copies a `Frozen` value to change it, even if nothing shares it. To avoid that, keep the list in a shared value that `main` holds, and add to it in one of that value's methods (`stet doc TASKS.share`).
+
+**Batches that overlap evaluations keep several copies of the list alive.** Each request that's being evaluated or traced, or is waiting to be, holds the list as it was when the request was made. So with n of those, up to n + 1 copies are alive, and one more for a moment as a list grows. Any expression that you keep counts as one of the n. With its spare room, a copy can count twice its size against the process's memory limit, so **allow 2 × (n + 2) times the list's size,** besides your other lists and the answers.
+
+To keep n low, limit how many evaluations run at once, as with `slots.run_when_free` from server/slots, and make each request only once it has its slot. Or add batches less often than an evaluation takes. These are from a server with 80 MB in the growing list and 68 MB in another, and eight callers evaluating in `request.compute`:
+
+| Memory limit | Evaluations at once | Pause between batches | Evaluations refused |
+|-|-|-|-|
+| 512 MiB | 8 | 10 ms | over half |
+| 1 GiB | 8 | 10 ms | 4 of 650 |
+| 2 GiB | 8 | 10 ms | none |
+| 512 MiB | 1 or 2, by slots | 10 ms | none |
+| 512 MiB | 8 | 500 ms | none |
+
+**In a build for Go or JavaScript, every batch costs a copy of the list,** wherever it's added. These times are for batches of 100 onto 10 million entries that nothing shares, in a Stet library that imports this package:
+
+| Build | Each batch copies the list | Measured |
+|-|-|-|
+| `--lib go` | yes | 200 batches take 5 to 12 s |
+| `--lib js`, and a web page's JavaScript | yes, by Stet's docs | no |
+| `--lib c`, `rust` or `python` | no | 10,000 batches take 3 to 10 ms |
+| `--lib wasm`, `swift` or `kotlin` | not by Stet's docs | no |
+
+From Go, build with `--lib c` and call that through cgo (`stet doc BIND-GO`), which is as quick as C. Or in any build, collect the scans in a plain `List`, and add them as one batch just before you next need them. With `--lib go`, 10,000 batches took 0.2 s when they were added a thousand at a time. One misplaced scan then gets all of those refused.
 
 ## Tracing a parcel
 A trace says which lists saw a parcel, and which subtractions ran short of it. With the lists above:
