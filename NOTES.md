@@ -22,6 +22,10 @@ None.
    lost or added.
 10. Expressions that I made from a list before adding to it, and copies of it, keep the answers and
     traces that they had.
+11. A long list that my request only searches doesn't cost time or memory in proportion to its length
+    for each use. The request costs about what its merges would when done apart.
+12. The room reserved for my result, excess or changes stays within the figures that README.md gives:
+    a small fixed multiple of their final size, plus a few megabytes, wherever their parcels fall.
 
 ## Other rules
 - An identifier is a `u64`, and no value is reserved.
@@ -32,8 +36,8 @@ None.
   which subtraction ran short.
 - A caller can't rely on getting a particular plan. Tuning may change the plan for a request, though
   never its result or its excess.
-- A large request may reserve room on a guess, which counts against a caller's memory limit even
-  where it's never touched. README.md says how much.
+- Room that's reserved counts against a caller's memory limit even where it's never touched. Keeping
+  to rule 12 may make a request with millions of entries in its answer up to a third slower.
 - A list's name is only a label for plans and refusals. Two lists may have the same one.
 - An expression that's used twice in a request is worked out twice, and its excess counts twice.
 - In `changes_to`, a count that falls is a negative change, and isn't excess. The excess there comes
@@ -44,6 +48,9 @@ None.
   chooses by its own two sizes, and the plan names the method that took most of the entries. A sum
   of given lists' counts goes by their whole sizes, in every slice. If a network goes on to add its
   result to more such lists, that network takes it too, even where its lists have 8 entries or fewer.
+- A slice of just one identifier, which a long run of repeats gets, is counted and not merged, so every
+  step takes its entries "by skipping search". The exception is a request that's all one sum of given
+  lists' counts and ends in a network, or such a sum of its excesses.
 - A step "by merging network" may still use searches for its last few entries, for long runs of
   repeats, and in a union, to put in the few entries that the longer list lacks. On long runs,
   searches may take nearly every entry, and the step still names the network that was in charge.

@@ -39,6 +39,13 @@ Expressions nest to any depth. As you evaluate one, you say whether repeats are 
 - `before.changes_to(after, repeats)` returns `Comparison { changes, excess, plan }`, with a `Change { id, amount }` for each identifier whose count rose or fell, in order.
 - A plan prints as above, and `plan.steps` has the same facts as data.
 
+## Choosing a memory limit
+**The room reserved for an answer is at most 7 times its final size, plus 10 MB,** wherever its parcels fall and however they repeat. Its size is 8 bytes for each entry of the result and of the excess, and 16 for each change. Unused room is never touched, but it counts against a `tasks.Limits`. Most requests need far less: the first million of 50 million numbers are 8 MB, and pass under 24 MiB. A list that you get back holds room for at most 4 times its entries.
+
+The 10 MB includes the work on one slice at a time, which is how Stet runs a server's request or `tasks.isolated`. Elsewhere, each further core takes a few megabytes. Two more costs only matter in huge requests: allow 6 KB for each use of a list, and 3 KB for each million entries that are merged, counting each use.
+
+**A list that's only searched costs neither time nor memory in proportion to its length,** however often it's used. That's a list that's intersected with something that can only be shorter, or is subtracted from it with `:once`. With 10 million parcels in `day`, the sum of `bank.intersection(day)` over 2,000 banks of ten takes about 5 ms and 8 MB. Any other use, as in `day.minus(bank)`, may cost a pass over the list.
+
 ## A running ledger
 `day + in - out + in - out …` passes over the whole of `day` at every step. With 10 million entries and 2,000 pairs of lists of ten, that takes **7 seconds** on one core. There are two ways round it, and tests/ledger.stet has both.
 - **Put all the sums first,** as in `day + in + in … - out - out …`, which takes 0.02 s. With `:counts`, the result and the excess are the same unless a parcel comes in after a subtraction has run short of it, so they always are if the running ledger has no excess. With `:once`, they're the same unless a parcel comes in after it was in an `out`. Otherwise they can differ: `[1] - [2] + [2]` is `[1, 2]` with the excess `[2]`, but `[1] + [2] - [2]` is `[1]` with none.
@@ -119,7 +126,8 @@ The parcels have to be sorted, as an outcome's `excess` is, or the call fails wi
 ## How it works
 - **Planning** (planning/planner.stet). A chain of sums, unions or intersections merges its two shortest lists first, where a result counts as the most that it could be. A chain of subtractions adds its short lists together, so that a long list is passed over fewer times. With `:once`, a short list that's intersected with a difference goes first.
 - **Ordering** (planning/ordering.stet). One side of a merge is finished before the other is begun, so that n merges hold about log2(n) results at once.
-- **Slices** (planning/running.stet). A request of more than about 130,000 entries is cut into ranges of identifiers. Each goes through the whole plan while it's in the cache, and the cores share them. A long list's order is checked on several cores too. `STET_CORES` limits how many, and the results and plans don't depend on it. Inside a server's request or `tasks.isolated`, Stet uses one core.
+- **Slices** (planning/running.stet). A request of more than about 130,000 entries is cut into ranges of identifiers, by the lists that it doesn't just search (planning/load.stet). Each goes through the whole plan while it's in the cache, and the cores share them. A long run of one identifier gets a slice to itself, where it's only counted. A long list's order is checked on several cores too. `STET_CORES` limits how many, and the results and plans don't depend on it. Inside a server's request or `tasks.isolated`, Stet uses one core.
+- **Gathering** (planning/gathering.stet). The slices' results, excesses or changes are joined in lists that grow at most fourfold at a time.
 - **Networks** (merging/networks.stet). Lists of similar sizes go a block at a time.
   - A bitonic network adds lists, and a sum of many stays in its buffers from start to end.
   - An all-pairs network finds the entries that cancel, and masks squeeze those out. If one list is nearly a copy of the other, two of its diagonals are enough.
@@ -141,9 +149,7 @@ bench/network.stet reconciles 10 million parcels from 2,000 banks. These are its
 | All | 345 | 410 |
 | All, with `STET_CORES=1` | 750 | 750 |
 
-It peaks at about 580 MB, of which 480 MB are the caller's lists, the copies handed in and the union. Most of the rest is freed memory that the runtime keeps. To save the copying, give `list` a list that you won't use again, which is then moved.
-
-A large request may also reserve room on a guess: up to 512 MB for its result, as much for all its excesses together, and as much again to add those up, so about 1.5 GB in all. A list that has already grown large may instead get room for three times what it has so far. Unused room is never touched, but it counts against a `tasks.Limits`.
+It peaks at about 600 MB, of which 480 MB are the caller's lists, the copies handed in and the union. Most of the rest is freed memory that the runtime keeps. To save the copying, give `list` a list that you won't use again, which is then moved.
 
 bench/tracing.stet traces through a sum of 2,000 lists with 10 million entries in all. These are its milliseconds on one core, where evaluating that sum takes about 55. Each sighting adds about 0.1 µs, so a trace of parcels that are in hundreds of lists each takes longer.
 
@@ -171,14 +177,16 @@ bench/shapes.stet times other requests, and bench/lockers.stet and bench/methods
 
 **Where the proofs stop.**
 - They take for granted that the compiler's vector code does what its loops say, that parallel work has a plain loop's result, and that Stet's own library keeps its claims. That a batch leaves copies and earlier expressions alone rests on Stet's rule that changing one value never changes another, and is tested too.
-- They say nothing of time, and of memory they only limit the room that's reserved on a guess. Running out of memory stops the caller's program, or its task if that has a limit.
+- They say nothing of time. Of memory, they only say that a list in which slices are gathered never has room for more than 4 times its entries, so the figures for a whole request are only tested. Running out of memory stops the caller's program, or its task if that has a limit.
 - **That the plan you get back is what was really done is only tested.** Inside the package, each step is proved to be recorded with its merge's operator and true sizes, and part of how its method is recorded is proved too. But no claim is about the plan that a call returns, the lists that it names, its order or how it prints.
 - A parcel's shortfalls are proved to have the right total, but not to blame the right subtractions. Their uses, `had`, `needed` and order are only tested, as is how a trace prints.
 
 **Only tested.**
 - Plans. tests/plans.stet follows generated requests' plans with two-pointer merges, whole and in slices of many sizes, and checks every step's sizes and method, that each list and each step's result is used once, and that the steps give the answer and its excess. Examples check the planner's order and the printed form.
 - Shortfalls. tests/traces.stet works out generated requests' whole traces from two-pointer merges, and they have to be the same. Examples check the printed form.
-- Memory. tests/memory.tests checks that an answer holds memory in proportion to its own size, and that a long chain of merges only needs that of a few steps and of its excess, even where runs of repeats can't be sliced. It also checks that a trace's memory doesn't grow as parcels times lists. These tests miss a request that uses one long list thousands of times, which can take gigabytes (see REVIEWS.md).
+- Memory. tests/memory.tests checks that an answer holds memory in proportion to its own size, and that a long chain of merges only needs that of a few steps and of its excess, even where runs of repeats can't be sliced. It also checks that a trace's memory doesn't grow as parcels times lists.
+- What a request costs. test/costs.sh runs generated requests of tens of millions of entries, and of 2,000 lists, under the limit that "Choosing a memory limit" gives, and times requests that search one long list thousands of times. tests/reuse.tests checks that generated requests take about the same steps and memory when a list that they only search is 40 times as long.
+- Ledgers. tests/ledger.tests checks on generated ledgers that the two ways round give the same answers when they're said to. The times of batches in other languages' builds, and the server's table, were measured by hand.
 - What a batch costs. test/stress.sh adds 10,000 batches to 10 million entries within a time limit, with and without a copy that shares the list, and has several threads add to copies of one list. tests/memory.tests checks that an empty or refused batch copies nothing.
 - The real instructions and threads. test/stress.sh checks results, changes, excesses, plans, traces and refusals on optimized builds, with and without AVX-512, on lists of up to a million entries. It checks the results of sums of 2,000 lists, and of expressions of up to 600,000 operators, and traces 200,000 parcels through as many operators. It runs on one core, three and all of them, and the plans have to be the same.
 

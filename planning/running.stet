@@ -263,7 +263,7 @@ fn Program.gather(self, take results: Results, edit gathered: Gathered, range: P
   }
 }
 
-// Returns the reports on the slices from `first` up to `end`.
+// Returns the results of the slices from `first` up to `end`.
 fn Program.run_round(self, lists: [[Id]], bounds: [Id], first: Size, end: Size) -> List<Results> {
   require first < end <= bounds.size + 1
 
@@ -293,7 +293,6 @@ fn Program.run_one_of(self, slices: Slices, slice: Int) -> Results {
 
   var results = @run_slice(lists, proof_only(range))
   edit reports = results.reports
-
   job = @jobs[@jobs.size - 1]
   room = rules.most_kept(
     job.operator,

@@ -17,7 +17,8 @@ fn main() {
   check_large_banks(day)
   check_ledger(day)
   check_answers_at_one_end()
-  for seed in 0..30 { room.check(u64(seed)) }
+  for seed in 0..20 { room.check_few_lists(u64(seed)) }
+  for seed in 0..3 { room.check_many_lists(u64(seed)) }
   Console.print("all requests keep to their limits")
 }
 

@@ -2,40 +2,61 @@
 
 import random
 import tasks
-import ../reconcile { Expression, Id, Repeats }
+import ../reconcile { Expression, Id, Operator, Repeats }
 import ./requests
 
 const times_the_answer = 7
 const fixed_bytes = 10_000_000
+const bytes_per_use = 6000
 
 const stretches = 4
 const stretch_size = 3_000_000
 
 pub data TooMuchRoom { seed: u64, what: Text, answer_bytes: Size }
 
-pub fn check(seed: u64) {
+pub fn check_few_lists(seed: u64) {
   var rng = random.new(seed)
   lists = drawn_lists(edit rng, 3)
-  for repeats in Repeats.all {
-    for size in 1..=4 {
-      (before, after) = (drawn(edit rng, lists, 1 + rng.below(2)), drawn(edit rng, lists, size))
-      check_room(seed, "the outcome of {size} lists, with {repeats.name}", () => {
-        outcome = after.evaluate(repeats)
-        8 * (outcome.ids.size + outcome.excess.size)
-      })
-
-      check_room(seed, "the changes to {size} lists, with {repeats.name}", () => {
-        comparison = before.changes_to(after, repeats)
-        16 * comparison.changes.size + 8 * comparison.excess.size
-      })
-    }
+  for size in 1..=4 {
+    before = drawn(edit rng, lists, 1 + rng.below(2))
+    check_requests(seed, before, drawn(edit rng, lists, size), size + 2)
   }
 }
 
-// `answer` does a request, and returns its answer's size in bytes.
-fn check_room(seed: u64, what: Str, answer: fn() -> Size) {
+// Each bank's two lists nearly cancel, and leave a few entries, or an excess, in many slices.
+pub fn check_many_lists(seed: u64) {
+  var rng = random.new(seed)
+  (banks, size, outer) = (1000, 10_000, [Operator.sum, :union][rng.below(2)])
+  var sides = [reconcile.list("before", []), reconcile.list("after", [])]
+  for k in 0..banks {
+    all = List.filled_by(size, i => Id(k + banks * i))
+    most = all.filter(_ => rng.below(100) > 0)
+    (left, right) = if rng.below(2) == 0 { (all, most) } else { (most, all) }
+    part = reconcile.list("left", left).minus(reconcile.list("right", right))
+    sides[k % 2] = requests.apply(outer, sides[k % 2], part)
+  }
+
+  check_requests(seed, sides[0], sides[1], 2 * banks + 2)
+}
+
+fn check_requests(seed: u64, before: Expression, after: Expression, use_count: Size) {
+  for repeats in Repeats.all {
+    check_room(seed, "an outcome with {repeats.name}", use_count, () => {
+      outcome = after.evaluate(repeats)
+      8 * (outcome.ids.size + outcome.excess.size)
+    })
+
+    check_room(seed, "changes with {repeats.name}", use_count, () => {
+      comparison = before.changes_to(after, repeats)
+      16 * comparison.changes.size + 8 * comparison.excess.size
+    })
+  }
+}
+
+// `answer` does a request of at most `use_count` lists, and returns its answer's size in bytes.
+fn check_room(seed: u64, what: Str, use_count: Size, answer: fn() -> Size) {
   answer_bytes = answer()
-  memory = times_the_answer * answer_bytes + fixed_bytes
+  memory = times_the_answer * answer_bytes + fixed_bytes + bytes_per_use * use_count
   _ = tasks.isolated(limits: tasks.Limits { memory }, () => answer()) catch tasks.StopReport(_) {
     fail TooMuchRoom { seed, what, answer_bytes }
   }
