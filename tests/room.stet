@@ -33,7 +33,8 @@ pub fn check_many_lists(seed: u64) {
     most = all.filter(_ => rng.below(100) > 0)
     (left, right) = if rng.below(2) == 0 { (all, most) } else { (most, all) }
     part = reconcile.list("left", left).minus(reconcile.list("right", right))
-    sides[k % 2] = requests.apply(outer, sides[k % 2], part)
+    edit side = sides[k % 2]
+    side = requests.apply(outer, side, part)
   }
 
   check_requests(seed, sides[0], sides[1], 2 * banks + 2)
