@@ -32,11 +32,6 @@ pub fn tally(gains: [Id], losses: [Id]) -> List<Change> {
 
   claim are_changes(result, gains, losses)
 
-  proof {
-    model.entries_are_counted(gains)
-    model.entries_are_counted(losses)
-  }
-
   var changes = List<Change>(), i: Size = 0, j: Size = 0
   changes.reserve_exact(gains.size + losses.size)
 
@@ -143,8 +138,6 @@ pub proof fn slices_join(
   model.counts_within(losses, 0, start)
   model.counts_within(gains, start, end)
   model.counts_within(losses, start, end)
-  model.counts_within(gains, 0, end)
-  model.counts_within(losses, 0, end)
   prove every change in low { change.id < start }
   prove every change in high { change.id >= start }
 }

@@ -69,7 +69,6 @@ pub fn Gathering.catch_up(edit self, done: Size, total: Size, most: Size) {
   // If the guess was too low before, it may be again, so the list at least doubles.
   if @joined > 0 and done < total { room = max(room, min(2 * @size, most)) }
   while room > 4 * @size {
-    invariant room >= @size
     decreases room
 
     room = room.ceil_div(4)

@@ -201,7 +201,6 @@ proof fn job_on_one_id(program: Program, position: Int, id: Id, range: Range) {
   job_within(program, position, range)
   model.counts_within(job.left.ids, range.start, range.end)
   model.counts_within(job.right.ids, range.start, range.end)
-  model.merge_of_runs(rule, id, left, right)
   model.merge_of_runs(rule, id, right, left)
   model.count_of_copies(kept, id)
   model.count_of_copies(excess, id)
@@ -260,7 +259,6 @@ proof fn are_at_most(program: Program, end: Int) {
       and model.within(job.excess(repeats), 0, end).size <= job.right.size
   } by {
     model.merge_is_no_longer(job.rule(repeats), job.left.ids, job.right.ids)
-    model.merge_is_no_longer(job.rule(repeats), job.right.ids, job.left.ids)
   }
 }
 
