@@ -24,7 +24,7 @@ test "the slices make up each list, and never share an identifier" (seed: u64) {
 }
 
 test "slices are even, though each list is as long as the stride between samples" {
-  lists = List.filled_by(128, list => List.filled_by(32, i => Id(128 * i + list)))
+  lists = samples.interleaved(128, 32, 128)
   borrowed = lists.map(ids => ids[..])
   bounds = even_bounds(borrowed, 32 * samples_per_slice)
   slices = Slices(borrowed, bounds)

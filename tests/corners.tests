@@ -1,6 +1,7 @@
 // Requests at the edges: repeated parts and names, excess on both sides, long runs and empty lists.
 
 import ../reconcile { Change, Expression, Id, Outcome, Repeats }
+import ./samples
 
 fn a_less_b() -> Expression { reconcile.list("a", [1]).minus(reconcile.list("b", [1, 2])) }
 
@@ -75,12 +76,12 @@ test "a plain sum of long runs still uses its network" {
 test "one long list loses its repeats in the same way, whether it's sliced or not" {
   (size, distinct) = each((1_048_576, 524_288), (1_048_577, 524_289))
   outcome = reconcile.list("scans", List.filled_by(size, i => Id(i / 2))).evaluate(:once)
-  expect outcome.ids == List.filled_by(distinct, i => Id(i))
+  expect outcome.ids == samples.numbers(0, distinct)
   expect outcome.excess == [] and "{outcome.plan}" == "nothing to merge"
 }
 
 test "an empty list can meet a long one" {
-  all = List.filled_by(200_000, i => Id(i))
+  all = samples.numbers(0, 200_000)
   (day, empty) = (reconcile.list("day", all), reconcile.list("none", []))
   for repeats in Repeats.all {
     expect empty.intersection(day).evaluate(repeats) is Outcome { ids: [], excess: [], .. }

@@ -3,12 +3,13 @@
 import tasks
 import ../reconcile { Change, Comparison, Expression, Id, Outcome, Repeats }
 import ./ledger
+import ./mismatch { Mismatch }
+import ./requests
 import ./room
+import ./samples { numbers }
 
 const mib = 1 << 20
 const day_size = 10_000_000
-
-data Mismatch { what: Text }
 
 fn main() {
   day = reconcile.list("day", numbers(0, day_size))
@@ -25,7 +26,7 @@ fn main() {
 // Each bank has ten of the day's parcels, so the day is only searched.
 fn check_small_banks(day: Expression, count: Size, memory: Size, time: Duration) {
   var sum = nothing(), found = nothing(), unknown = nothing()
-  for bank in banks(count, 10) {
+  for bank in requests.banks(count, 10, day_size / 10) {
     sum = sum.plus(bank)
     found = found.plus(bank.intersection(day))
     unknown = unknown.union(bank.minus(day))
@@ -49,7 +50,7 @@ fn check_small_banks(day: Expression, count: Size, memory: Size, time: Duration)
 
 // One request costs about what its merges do when they're done apart.
 fn check_large_banks(day: Expression) {
-  parts = banks(2000, 5000).map(bank => bank.intersection(day))
+  parts = requests.banks(2000, 5000, 2000).map(bank => bank.intersection(day))
   var together = nothing()
   for part in parts { together = together.plus(part) }
 
@@ -74,7 +75,7 @@ fn check_large_banks(day: Expression) {
 // The two quick ways to write a ledger of 2,000 pairs. As it runs, it would take seconds.
 fn check_ledger(day: Expression) {
   // What goes out is what the next pair brings in, so the day ends as it began.
-  lists = banks(2000, 10)
+  lists = requests.banks(2000, 10, day_size / 10)
   pairs = List.filled_by(2000, k => (copy lists[k], copy lists[(k + 1) % 2000]))
   all = numbers(0, day_size)
   for request in [ledger.sums_first(day, pairs), ledger.split(day, pairs)] {
@@ -134,13 +135,4 @@ fn expect_outcome(what: Str, outcome: Outcome, ids: [Id], excess: [Id]) {
   if outcome.ids != ids or outcome.excess != excess { fail Mismatch { what } }
 }
 
-// Each bank's parcels are spread over the whole day.
-fn banks(count: Size, size: Size) -> List<Expression> {
-  List.filled_by(count, k => {
-    reconcile.list("bank", List.filled_by(size, i => Id(k + day_size / size * i)))
-  })
-}
-
 fn nothing() -> Expression { reconcile.list("nothing", []) }
-
-fn numbers(first: Int, end: Int) -> List<Id> { List.filled_by(end - first, i => Id(first + i)) }

@@ -24,11 +24,11 @@ test "dropping one long list's repeats doesn't take room for them all" {
     scans.evaluate_in_slices(:once, 1000)
   })
 
-  expect outcome.ids == List.filled_by(200_000 / run, i => Id(i)) and outcome.plan.steps == []
+  expect outcome.ids == samples.numbers(0, 200_000 / run) and outcome.plan.steps == []
 }
 
 test "a near copy's one extra entry is an excess that takes little memory" {
-  collected = List.filled_by(50_000, i => Id(i))
+  collected = samples.numbers(0, 50_000)
   request =
     reconcile.list("deposited", collected[1..]).minus(reconcile.list("collected", collected))
   tasks.isolated(limits: tasks.Limits { memory: 64 << 20 }, () => {
@@ -40,15 +40,11 @@ test "a near copy's one extra entry is an excess that takes little memory" {
 
 test "an answer only holds on to memory in proportion to its own size" (
   seed: u64,
+  kind: samples.Kind,
   repeats: Repeats,
 ) {
   var rng = random.new(seed)
-  lists = if rng.below(2) == 0 {
-    samples.overlapping(edit rng, 3, 5000)
-  } else {
-    samples.related(edit rng, 3, 5000)
-  }
-
+  lists = samples.of_kind(kind, edit rng, 3, 5000)
   before = requests.drawn(edit rng, lists, repeats, 1 + rng.below(2)).expression
   after = requests.drawn(edit rng, lists, repeats, 1 + rng.below(3)).expression
   slice_size = [usual_slice_size, 1000][rng.below(2)]
@@ -107,7 +103,7 @@ test "a request only needs the memory of a few of its steps, and of its excess" 
 
 test "many subtractions with an early excess don't each take room for a huge one" {
   // Each excess is 2 MB, and is all in the first few of thousands of slices.
-  late = reconcile.list("late", List.filled_by(400_000, i => Id(100 + i)))
+  late = reconcile.list("late", samples.numbers(100, 400_100))
   var request = late.intersection(reconcile.list("recalled", [100]))
   for id in 0..4 {
     collected = reconcile.list("collected", List.filled(1 << 18, Id(id)))
@@ -135,15 +131,14 @@ test "changes take room for each parcel, and not for each of its repeats" {
 
 test "a trace's memory follows its sightings, and not its parcels times its lists" {
   // One byte for each parcel in each list would be 20 MB.
-  banks =
-    List.filled_by(2000, k => reconcile.list("bank", List.filled_by(5, i => Id(k + 2000 * i))))
+  banks = requests.banks(2000, 5, 2000)
   is_from_left = each(true, false)
   var sum = copy banks[0]
   for bank in banks[1..] {
     sum = if is_from_left { sum.plus(bank) } else { bank.plus(sum) }
   }
 
-  parcels = List.filled_by(10_000, i => Id(i))
+  parcels = samples.numbers(0, 10_000)
   trace =
     tasks.isolated(limits: tasks.Limits { memory: 8 << 20 }, () => sum.trace(parcels, :counts))
   expect trace.entries.map(entry => entry.sightings.size) == List.filled(10_000, 1)

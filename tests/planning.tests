@@ -5,9 +5,7 @@ import ./plans
 import ./requests
 import ./samples
 
-fn numbers(name: Str, size: Size) -> Expression {
-  reconcile.list(name, List.filled_by(size, i => Id(i)))
-}
+fn of_size(name: Str, size: Size) -> Expression { reconcile.list(name, samples.numbers(0, size)) }
 
 // The merges of a request's plan, without their methods and results.
 fn order_of(request: Expression, repeats: Repeats = :counts) -> List<Text> {
@@ -68,8 +66,8 @@ test "a sum of many uneven lists is their entries in order, as the answer or as 
 
 test "a sliced step names the method that took most of its entries" {
   // The lists are equally long, but they only overlap at their ends.
-  later = reconcile.list("later", List.filled_by(1000, i => Id(900 + i)))
-  request = numbers("earlier", 1000).intersection(later)
+  later = reconcile.list("later", samples.numbers(900, 1900))
+  request = of_size("earlier", 1000).intersection(later)
   expect request.evaluate(:counts).plan.steps[0].method is :network
   expect request.evaluate_in_slices(:counts, 100).plan.steps[0].method is :skipping
 }
@@ -77,8 +75,8 @@ test "a sliced step names the method that took most of its entries" {
 test "a step's method counts all its slices, whichever come first or last" {
   // Both lists have the middle stretch, and only one has the two ends.
   (ends, method) = each((100, Method.network), (2000, Method.skipping))
-  middle = reconcile.list("middle", List.filled_by(1000, i => Id(ends + i)))
-  request = numbers("all", 1000 + 2 * ends).intersection(middle)
+  middle = reconcile.list("middle", samples.numbers(ends, ends + 1000))
+  request = of_size("all", 1000 + 2 * ends).intersection(middle)
   expect request.evaluate_in_slices(:counts, each(20, 100)).plan.steps[0].method == method
 }
 
@@ -122,32 +120,32 @@ test "the changes between any two requests are the differences of their counts" 
 }
 
 test "a sum merges its two shortest lists first" {
-  request = numbers("a", 900).plus(numbers("b", 30)).plus(numbers("c", 40).plus(numbers("d", 20)))
+  request = of_size("a", 900).plus(of_size("b", 30)).plus(of_size("c", 40).plus(of_size("d", 20)))
   expect order_of(request) == ["d (20) + b (30)", "c (40) + #0 (50)", "#1 (90) + a (900)"]
 }
 
 test "an intersection starts from its shortest list" {
-  request = numbers("a", 900).intersection(numbers("b", 800)).intersection(numbers("c", 3))
+  request = of_size("a", 900).intersection(of_size("b", 800)).intersection(of_size("c", 3))
   expect order_of(request) == ["c (3) & b (800)", "#0 (3) & a (900)"]
 }
 
 test "short lists are pooled before they're subtracted from a long one" {
-  request = numbers("a", 900).minus(numbers("b", 20)).minus(numbers("c", 10))
+  request = of_size("a", 900).minus(of_size("b", 20)).minus(of_size("c", 10))
   expect order_of(request) == ["c (10) + b (20)", "a (900) - #0 (30)"]
 }
 
 test "a list that may take most of the base is subtracted by itself, and first" {
-  request = numbers("a", 900).minus(numbers("b", 40)).minus(numbers("c", 800))
+  request = of_size("a", 900).minus(of_size("b", 40)).minus(of_size("c", 800))
   expect order_of(request, :once) == ["a (900) - c (800)", "#0 (100) - b (40)"]
 }
 
 test "long lists aren't pooled to be subtracted from a short one" {
-  request = numbers("a", 5).minus(numbers("b", 800).plus(numbers("c", 900)))
+  request = of_size("a", 5).minus(of_size("b", 800).plus(of_size("c", 900)))
   expect order_of(request, :once) == ["a (5) - c (900)", "#0 (0) - b (800)"]
 }
 
 test "a short list narrows a difference first, unless that would lose its excess" {
-  (difference, recalled) = (numbers("a", 900).minus(numbers("b", 800)), numbers("c", 5))
+  (difference, recalled) = (of_size("a", 900).minus(of_size("b", 800)), of_size("c", 5))
   expect order_of(difference.intersection(recalled), :once)
     == ["c (5) & a (900)", "#0 (5) - b (800)"]
   expect order_of(recalled.intersection(difference), :once)
@@ -156,7 +154,7 @@ test "a short list narrows a difference first, unless that would lose its excess
 }
 
 test "the excesses of several subtractions are added up in the plan" {
-  request = numbers("a", 5).minus(numbers("b", 8)).minus(numbers("c", 9))
+  request = of_size("a", 5).minus(of_size("b", 8)).minus(of_size("c", 9))
   expect request.evaluate(:counts).excess == [0, 1, 2, 3, 4, 5, 5, 6, 6, 7, 7, 8]
   expect order_of(request)
     == ["a (5) - c (9)", "#0 (0) - b (8)", "excess of #0 (4) + excess of #1 (8)"]

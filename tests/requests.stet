@@ -4,6 +4,7 @@ import random
 import ../merging/rules { Id, Operator, Repeats }
 import ../reconcile { Expression }
 import ./plain
+import ./samples
 
 // `given` has the position of each list that the expression names, from left to right.
 pub data Request {
@@ -85,4 +86,10 @@ pub fn apply(operator: Operator, take left: Expression, take right: Expression) 
 
 pub fn any_operator(edit rng: random.Rng) -> Operator {
   [Operator.sum, :union, :intersection, :difference][rng.below(4)]
+}
+
+// A list for each of `count` banks, whose parcels are interleaved.
+pub fn banks(count: Size, size: Size, stride: Size) -> List<Expression> {
+  var lists = samples.interleaved(count, size, stride)
+  List.filled_by(count, k => reconcile.list("bank", lists[k].take()))
 }

@@ -4,6 +4,7 @@ import random
 import tasks
 import ../reconcile { Expression, Id, Operator, Repeats }
 import ./requests
+import ./samples
 
 const times_the_answer = 7
 const fixed_bytes = 10_000_000
@@ -28,8 +29,7 @@ pub fn check_many_lists(seed: u64) {
   var rng = random.new(seed)
   (banks, size, outer) = (1000, 10_000, [Operator.sum, :union][rng.below(2)])
   var sides = [reconcile.list("before", []), reconcile.list("after", [])]
-  for k in 0..banks {
-    all = List.filled_by(size, i => Id(k + banks * i))
+  for k, all in samples.interleaved(banks, size, banks) {
     most = all.filter(_ => rng.below(100) > 0)
     (left, right) = if rng.below(2) == 0 { (all, most) } else { (most, all) }
     part = reconcile.list("left", left).minus(reconcile.list("right", right))

@@ -3,12 +3,31 @@
 import random
 import ../merging/rules { Id }
 
+// The identifiers from `first` up to `end`.
+pub fn numbers(first: Int, end: Int) -> List<Id> { List.filled_by(end - first, i => Id(first + i)) }
+
+// Returns `count` lists of `size` entries, which take turns. List k has k, and then every
+// `stride`th number after it.
+pub fn interleaved(count: Size, size: Size, stride: Size) -> List<List<Id>> {
+  List.filled_by(count, k => List.filled_by(size, i => Id(k + stride * i)))
+}
+
 // Returns `size` identifiers that are drawn from `first..first + span`. A span near the size gives
 // a few repeats, and a much smaller one gives long runs.
 pub fn drawn(edit rng: random.Rng, size: Size, first: Id, span: Int) -> List<Id> {
   claim result.is_sorted()
 
   List.filled_by(size, _ => first + Id(rng.below(span))).sorted()
+}
+
+// A test that takes one of these is given both kinds of lists.
+pub type Kind = overlapping | related
+
+pub fn of_kind(kind: Kind, edit rng: random.Rng, count: Size, max_size: Size) -> List<List<Id>> {
+  match kind {
+    :overlapping => overlapping(edit rng, count, max_size)
+    :related => related(edit rng, count, max_size)
+  }
 }
 
 // Returns lists of up to `max_size` entries each, from one range, so that they overlap. The range

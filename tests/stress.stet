@@ -8,13 +8,12 @@ import random
 import ../merging/rules { Id, Operator, Repeats }
 import ../planning/running { usual_slice_size }
 import ../reconcile { Comparison, Expression, Plan, Unsorted }
+import ./mismatch { Mismatch }
 import ./plain
 import ./plans
 import ./requests { Request }
-import ./samples
+import ./samples { Kind, numbers }
 import ./traces
-
-data Mismatch { what: Text }
 
 type Digest { value: u64 = 0 }
 
@@ -47,10 +46,7 @@ fn main() {
 
 fn check_request(seed: u64, max_size: Size, edit digest: Digest) {
   var rng = random.new(seed)
-  for lists in [
-    samples.overlapping(edit rng, 4, max_size),
-    samples.related(edit rng, 4, max_size),
-  ] {
+  for lists in Kind.all.map(kind => samples.of_kind(kind, edit rng, 4, max_size)) {
     for repeats in Repeats.all {
       check_lists(lists, repeats, max_size, edit rng, edit digest) catch e {
         fail Mismatch { what: "request {seed} of size {max_size}, with {repeats.name}: {e}" }
@@ -176,7 +172,7 @@ fn check_long_expressions(size: Size) {
     alternating = alternating.plus(parcel).minus(parcel).minus(parcel)
   }
 
-  all = List.filled_by(size, i => Id(i))
+  all = numbers(0, size)
   if from_left.evaluate(:counts).ids != all { fail Mismatch { what: "a sum built from the left" } }
   if from_right.evaluate(:counts).ids != all {
     fail Mismatch { what: "a sum built from the right" }
@@ -198,12 +194,7 @@ fn check_long_first_run(size: Size) {
 
 fn check_traces(seed: u64, max_size: Size) {
   var rng = random.new(seed)
-  lists = if seed % 2 == 0 {
-    samples.overlapping(edit rng, 4, max_size)
-  } else {
-    samples.related(edit rng, 4, max_size)
-  }
-
+  lists = samples.of_kind(Kind.all[Int(seed % 2)], edit rng, 4, max_size)
   for repeats in Repeats.all {
     before = requests.drawn(edit rng, lists, repeats, 1 + rng.below(3))
     after = requests.drawn(edit rng, lists, repeats, 1 + rng.below(8))
@@ -222,8 +213,7 @@ fn check_traces(seed: u64, max_size: Size) {
 }
 
 fn check_trace_of_banks() {
-  banks =
-    List.filled_by(2000, k => reconcile.list("bank", List.filled_by(5000, i => Id(k + 2000 * i))))
+  banks = requests.banks(2000, 5000, 2000)
   var sum = copy banks[0]
   for bank in banks[1..] { sum = sum.plus(bank) }
 
@@ -240,7 +230,7 @@ fn check_trace_of_banks() {
 // Each list has a parcel of its own, and all are traced. That would take many minutes if any
 // operator took a step for each parcel so far, from whichever end the request is built.
 fn check_long_traces(size: Size) {
-  all = List.filled_by(size, i => Id(i))
+  all = numbers(0, size)
   for operator in [Operator.sum, :union, :intersection, :difference] {
     var from_left = reconcile.list("all", all), from_right = copy from_left
     for id in all {
@@ -271,7 +261,10 @@ fn check_day_of_batches(is_shared: Bool) {
   var deposited = reconcile.list("deposited", numbers(0, 10_000_000))
   earlier = if is_shared { copy deposited } else { reconcile.list("unrelated", []) }
   start = Clock.monotonic()
-  for batch in 0..10_000 { deposited.add_batch(numbers(10_000_000 + 100 * batch, 100)) }
+  for batch in 0..10_000 {
+    first = 10_000_000 + 100 * batch
+    deposited.add_batch(numbers(first, first + 100))
+  }
 
   // The one copy that sharing costs can be slow on a busy machine.
   taken = Clock.monotonic() - start
@@ -294,17 +287,19 @@ fn check_day_of_batches(is_shared: Bool) {
 
 // A batch of this size has its order checked on several cores.
 fn check_long_batches(size: Size) {
-  var list = reconcile.list("scan", numbers(1, size))
+  var list = reconcile.list("scan", numbers(1, 1 + size))
   for misplaced in [0, 1, (1 << 16) + 1, size - 1] {
-    var batch = numbers(1 + size, size)
+    var batch = numbers(1 + size, 1 + 2 * size)
     batch[misplaced] = 0
     if refusal_of_batch(edit list, batch) != size + misplaced {
       fail Mismatch { what: "position {misplaced} in a long batch" }
     }
   }
 
-  list.add_batch(numbers(1 + size, size))
-  if list.evaluate(:counts).ids != numbers(1, 2 * size) { fail Mismatch { what: "a long batch" } }
+  list.add_batch(numbers(1 + size, 1 + 2 * size))
+  if list.evaluate(:counts).ids != numbers(1, 1 + 2 * size) {
+    fail Mismatch { what: "a long batch" }
+  }
 }
 
 fn refusal_of_batch(edit list: Expression, batch: [Id]) -> Size? {
@@ -315,15 +310,15 @@ fn refusal_of_batch(edit list: Expression, batch: [Id]) -> Size? {
 // Several threads add their own batches to copies of one list, which has room for them all.
 fn check_batches_at_once(callers: Size, size: Size) {
   var list = reconcile.list("scan", numbers(0, size - 1))
-  list.add_batch(numbers(size - 1, 1))
+  list.add_batch(numbers(size - 1, size))
   results = parallel.filled_by(callers, caller => {
     var own = copy list
-    for batch in 0..100 { own.add_batch(numbers((1 + caller) * size + 10 * batch, 10)) }
+    for batch in batches_of(caller, size).chunks(10) { own.add_batch(batch) }
     own.evaluate(:counts).ids
   })
 
   for caller, ids in results {
-    if ids != numbers(0, size) + numbers((1 + caller) * size, 1000) {
+    if ids != numbers(0, size) + batches_of(caller, size) {
       fail Mismatch { what: "the batches of caller {caller} of {callers} at once" }
     }
   }
@@ -333,4 +328,8 @@ fn check_batches_at_once(callers: Size, size: Size) {
   }
 }
 
-fn numbers(first: Int, size: Size) -> List<Id> { List.filled_by(size, i => Id(first + i)) }
+// No two callers add the same parcels to a list of `size`.
+fn batches_of(caller: Size, size: Size) -> List<Id> {
+  first = (1 + caller) * size
+  numbers(first, first + 1000)
+}

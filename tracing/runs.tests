@@ -11,14 +11,12 @@ test "a run has a parcel's count and its first position" {
   expect find(ids, []) == [] and find([], parcels) == []
 }
 
-test "searching and merging both find what a scan of the list does" (seed: u64) {
+test "searching and merging both find what a scan of the list does" (
+  seed: u64,
+  kind: samples.Kind,
+) {
   var rng = random.new(seed)
-  lists = if rng.below(2) == 0 {
-    samples.overlapping(edit rng, 2, 300)
-  } else {
-    samples.related(edit rng, 2, 300)
-  }
-
+  lists = samples.of_kind(kind, edit rng, 2, 300)
   var parcels = copy lists[1], expected = List<Run>()
   parcels.dedup()
   for parcel, id in parcels {
