@@ -9,6 +9,7 @@ import ../merging/rules { Id, Merged, Operator, Repeats, Rule }
 import ../merging/skipping
 import ../tests/plain
 import ../tests/samples
+import ./columns { print_row }
 
 const long_size = 100_000
 
@@ -44,8 +45,4 @@ fn main() {
       }
     }
   }
-}
-
-fn print_row(title: Str, cells: [Text]) {
-  Console.print(title.pad_end(22) + cells.map(cell => cell.pad_start(10)).join(""))
 }

@@ -6,6 +6,7 @@ import reconcile { Expression, Id, Repeats }
 import extra/timing
 import ../tests/requests
 import ../tests/samples
+import ./columns { print_row }
 
 fn main() {
   var rng = random.new(1)
@@ -71,8 +72,4 @@ fn microseconds(work: fn(Repeats) -> Size) -> Text {
       time.to_fixed(if time < 10.0 { 2 } else { 0 })
     })
     .join("/")
-}
-
-fn print_row(title: Str, cells: [Text]) {
-  Console.print(title.pad_end(28) + cells.map(cell => cell.pad_start(13)).join(""))
 }

@@ -2,6 +2,7 @@
 
 import random
 import reconcile { Expression, Id }
+import ../tests/samples { drawn }
 
 const bank_count = 2000
 const bank_size = 5000
@@ -13,8 +14,8 @@ fn main() {
     var rng = random.new(1)
     span = bank_count * bank_size / banks_each
     banks =
-      List.filled_by(bank_count, _ => reconcile.list("bank", drawn(edit rng, bank_size, span)))
-    var sum = copy banks[0], rest = reconcile.list("deposited", drawn(edit rng, bank_size, span))
+      List.filled_by(bank_count, _ => reconcile.list("bank", drawn(edit rng, bank_size, 0, span)))
+    var sum = copy banks[0], rest = reconcile.list("deposited", drawn(edit rng, bank_size, 0, span))
     var both = copy banks[0]
     for bank in banks[1..] {
       sum = sum.plus(bank)
@@ -22,7 +23,7 @@ fn main() {
       both = both.intersection(bank)
     }
 
-    (few, many) = (drawn(edit rng, 10, span), drawn(edit rng, 10_000, span))
+    (few, many) = (drawn(edit rng, 10, 0, span), drawn(edit rng, 10_000, 0, span))
     Console.print("each parcel in about {banks_each} of the lists")
     report("sum", sum, few, many)
     report("difference", rest, few, many)
@@ -49,8 +50,4 @@ fn best_time<E>(work: fn() -> Size fails E) -> Duration fails E {
   }
 
   best
-}
-
-fn drawn(edit rng: random.Rng, size: Size, span: Int) -> List<Id> {
-  List.filled_by(size, _ => Id(rng.below(span))).sorted()
 }

@@ -12,12 +12,12 @@ test "order matters in a ledger" {
 }
 
 test "splitting the day never changes a ledger's answer" (seed: u64, repeats: Repeats) {
-  (day, pairs) = drawn(seed)
+  (day, pairs) = drawn_ledger(seed)
   expect is_same(split(day, pairs).evaluate(repeats), running(day, pairs).evaluate(repeats))
 }
 
 test "with counts, sums can go first unless a parcel comes in after running short" (seed: u64) {
-  (day, pairs) = drawn(seed)
+  (day, pairs) = drawn_ledger(seed)
   is_late = (List.filled_by(pairs.size, k => k)).any(k => {
     short = running(day, pairs[..k]).evaluate(:counts).excess
     pairs[k].0.evaluate(:counts).ids.any(id => short.has(id))
@@ -31,7 +31,7 @@ test "with counts, sums can go first unless a parcel comes in after running shor
 test "with repeats as one entry, sums can go first unless a parcel comes in after going out" (
   seed: u64,
 ) {
-  (day, pairs) = drawn(seed)
+  (day, pairs) = drawn_ledger(seed)
   var gone = Set<Id>()
   for (came_in, went_out) in pairs {
     if came_in.evaluate(:once).ids.any(id => gone.has(id)) { return }
@@ -44,7 +44,7 @@ test "with repeats as one entry, sums can go first unless a parcel comes in afte
 fn is_same(a: Outcome, b: Outcome) -> Bool { a.ids == b.ids and a.excess == b.excess }
 
 // With so few identifiers, parcels often come and go more than once.
-fn drawn(seed: u64) -> (Expression, List<(Expression, Expression)>) {
+fn drawn_ledger(seed: u64) -> (Expression, List<(Expression, Expression)>) {
   var rng = random.new(seed)
   day = few(edit rng, 10)
   (day, List.filled_by(1 + rng.below(4), _ => (few(edit rng, 2), few(edit rng, 3))))

@@ -45,8 +45,8 @@ test "an answer only holds on to memory in proportion to its own size" (
 ) {
   var rng = random.new(seed)
   lists = samples.of_kind(kind, edit rng, 3, 5000)
-  before = requests.drawn(edit rng, lists, repeats, 1 + rng.below(2)).expression
-  after = requests.drawn(edit rng, lists, repeats, 1 + rng.below(3)).expression
+  before = requests.drawn_request(edit rng, lists, repeats, 1 + rng.below(2)).expression
+  after = requests.drawn_request(edit rng, lists, repeats, 1 + rng.below(3)).expression
   slice_size = [usual_slice_size, 1000][rng.below(2)]
   tasks.isolated(limits: tasks.Limits { memory: 64 << 20 }, () => {
     var outcome = after.evaluate_in_slices(repeats, slice_size)

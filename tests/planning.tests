@@ -19,7 +19,7 @@ test "any request gives what two-pointer merges give, and so does following its 
 ) {
   var rng = random.new(seed)
   lists = samples.overlapping(edit rng, 5, 200)
-  request = requests.drawn(edit rng, lists, repeats, 2 + rng.below(9))
+  request = requests.drawn_request(edit rng, lists, repeats, 2 + rng.below(9))
   outcome = request.expression.evaluate(repeats)
   expect outcome.ids == request.ids and outcome.excess == request.excess
   plans.check_outcome(outcome, lists, request.given, repeats, usual_slice_size)
@@ -31,7 +31,7 @@ test "slicing changes no answer, and a sliced plan has whole sizes and its busie
 ) {
   var rng = random.new(seed)
   lists = samples.overlapping(edit rng, 5, 200)
-  request = requests.drawn(edit rng, lists, repeats, 1 + rng.below(10))
+  request = requests.drawn_request(edit rng, lists, repeats, 1 + rng.below(10))
   slice_size = 1 + rng.below(1 << rng.below(10))
   outcome = request.expression.evaluate_in_slices(repeats, slice_size)
   expect outcome.ids == request.ids and outcome.excess == request.excess
@@ -105,8 +105,8 @@ test "the changes between any two requests are the differences of their counts" 
 ) {
   var rng = random.new(seed)
   lists = samples.overlapping(edit rng, 4, 200)
-  before = requests.drawn(edit rng, lists, repeats, 1 + rng.below(3))
-  after = requests.drawn(edit rng, lists, repeats, 1 + rng.below(3))
+  before = requests.drawn_request(edit rng, lists, repeats, 1 + rng.below(3))
+  after = requests.drawn_request(edit rng, lists, repeats, 1 + rng.below(3))
 
   var counts = Map<Id, Int>()
   for id in after.ids { counts.get_or_insert(id, 0) += 1 }

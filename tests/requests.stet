@@ -25,7 +25,12 @@ pub fn Subtraction.after(self, uses: Size) -> Subtraction {
 }
 
 // A request with `size` operands. Each of `lists` is named for its position.
-pub fn drawn(edit rng: random.Rng, lists: [List<Id>], repeats: Repeats, size: Size) -> Request {
+pub fn drawn_request(
+  edit rng: random.Rng,
+  lists: [List<Id>],
+  repeats: Repeats,
+  size: Size,
+) -> Request {
   drawn_near(edit rng, lists, repeats, size, any_operator(edit rng))
 }
 

@@ -19,8 +19,8 @@ pub fn check_few_lists(seed: u64) {
   var rng = random.new(seed)
   lists = drawn_lists(edit rng, 3)
   for size in 1..=4 {
-    before = drawn(edit rng, lists, 1 + rng.below(2))
-    check_requests(seed, before, drawn(edit rng, lists, size), size + 2)
+    before = drawn_chain(edit rng, lists, 1 + rng.below(2))
+    check_requests(seed, before, drawn_chain(edit rng, lists, size), size + 2)
   }
 }
 
@@ -63,7 +63,7 @@ fn check_room(seed: u64, what: Str, use_count: Size, answer: fn() -> Size) {
   }
 }
 
-fn drawn(edit rng: random.Rng, lists: [Expression], size: Size) -> Expression {
+fn drawn_chain(edit rng: random.Rng, lists: [Expression], size: Size) -> Expression {
   var request = copy lists[rng.below(lists.size)]
   for _ in 1..size {
     (operator, list) = (requests.any_operator(edit rng), lists[rng.below(lists.size)])

@@ -62,8 +62,8 @@ fn check_lists(
   edit rng: random.Rng,
   edit digest: Digest,
 ) {
-  before = requests.drawn(edit rng, lists, repeats, 1 + rng.below(3))
-  after = requests.drawn(edit rng, lists, repeats, 1 + rng.below(8))
+  before = requests.drawn_request(edit rng, lists, repeats, 1 + rng.below(3))
+  after = requests.drawn_request(edit rng, lists, repeats, 1 + rng.below(8))
   both_given = before.given + after.given
   for slice_size in [usual_slice_size, 1 + rng.below(max_size)] {
     outcome = after.expression.evaluate_in_slices(repeats, slice_size)
@@ -141,7 +141,7 @@ fn check_many_lists(seed: u64, count: Size, max_size: Size, edit digest: Digest)
 fn check_callers_at_once(callers: Size, max_size: Size) {
   var rng = random.new(1)
   lists = samples.related(edit rng, 4, max_size)
-  request = requests.drawn(edit rng, lists, :counts, 8)
+  request = requests.drawn_request(edit rng, lists, :counts, 8)
   nothing = reconcile.list("nothing", [])
   outcomes = parallel.filled_by(callers, _ => request.expression.plus(nothing).evaluate(:counts))
   if outcomes.any(outcome => outcome.ids != request.ids or outcome.excess != request.excess) {
@@ -196,8 +196,8 @@ fn check_traces(seed: u64, max_size: Size) {
   var rng = random.new(seed)
   lists = samples.of_kind(Kind.all[Int(seed % 2)], edit rng, 4, max_size)
   for repeats in Repeats.all {
-    before = requests.drawn(edit rng, lists, repeats, 1 + rng.below(3))
-    after = requests.drawn(edit rng, lists, repeats, 1 + rng.below(8))
+    before = requests.drawn_request(edit rng, lists, repeats, 1 + rng.below(3))
+    after = requests.drawn_request(edit rng, lists, repeats, 1 + rng.below(8))
     for parcels in [traces.drawn_parcels(edit rng, lists, max_size), after.excess] {
       if after.expression.trace(parcels, repeats)
           != traces.of_request(after, lists, parcels, repeats) {

@@ -122,7 +122,7 @@ test "any trace is what two-pointer merges give, and agrees with the outcome" (
 ) {
   var rng = random.new(seed)
   lists = samples.overlapping(edit rng, 5, 200)
-  request = requests.drawn(edit rng, lists, repeats, 1 + rng.below(12))
+  request = requests.drawn_request(edit rng, lists, repeats, 1 + rng.below(12))
   outcome = request.expression.evaluate(repeats)
   for parcels in [traces.drawn_parcels(edit rng, lists, 200), outcome.excess] {
     trace = request.expression.trace(parcels, repeats)
@@ -141,8 +141,8 @@ test "any comparison's trace is what two-pointer merges give, and agrees with th
 ) {
   var rng = random.new(seed)
   lists = samples.related(edit rng, 4, 200)
-  before = requests.drawn(edit rng, lists, repeats, 1 + rng.below(6))
-  after = requests.drawn(edit rng, lists, repeats, 1 + rng.below(6))
+  before = requests.drawn_request(edit rng, lists, repeats, 1 + rng.below(6))
+  after = requests.drawn_request(edit rng, lists, repeats, 1 + rng.below(6))
   parcels = traces.drawn_parcels(edit rng, lists, 200)
   trace = before.expression.trace_changes_to(after.expression, parcels, repeats)
   expect trace == traces.of_comparison(before, after, lists, parcels, repeats)
