@@ -6,6 +6,9 @@ import ../reconcile { Change, Id, Outcome, Repeats, Unsorted }
 import ./requests
 import ./samples
 
+// No request here is large enough to be cut into slices of this size.
+const unsliced = 1 << 30
+
 test "a caller can keep many results of one list with its repeats dropped" {
   // Each result is one entry, and 30 copies of the list would be 48 MB.
   scans = reconcile.list("scans", List.filled(200_000, Id(7)))
@@ -59,14 +62,16 @@ test "an answer only holds on to memory in proportion to its own size" (
 }
 
 test "a list with a long run can be used many times, without a copy of the run for each" {
-  // Slices can't split a run. This one takes 0.8 MB, and a copy for every two uses would be 40 MB.
+  // The run takes 0.8 MB. In the usual slices it's only counted. Unsliced it's merged, and doing
+  // the jobs in their listed order would hold a copy for every two uses, which is 40 MB.
+  slice_size = each(usual_slice_size, unsliced)
   unreadable = reconcile.list("unreadable", List.filled(100_000, Id(0)))
   var request = copy unreadable
   for _ in 1..100 { request = request.union(unreadable) }
 
   (repeats, size) = each((Repeats.counts, 100_000), (Repeats.once, 1))
   ids = tasks.isolated(limits: tasks.Limits { memory: 16 << 20 }, () => {
-    request.evaluate(repeats).ids
+    request.evaluate_in_slices(repeats, slice_size).ids
   })
 
   expect ids == List.filled(size, Id(0))
@@ -76,7 +81,8 @@ test "a request only needs the memory of a few of its steps, and of its excess" 
   seed: u64,
   repeats: Repeats,
 ) {
-  // With so few identifiers, slices are little help.
+  // With so few identifiers, the usual slices count the runs. Unsliced, every step is merged whole.
+  slice_size = each(usual_slice_size, unsliced)
   var rng = random.new(seed)
   lists = List.filled_by(3, list => {
     reconcile.list("{list}", samples.drawn(edit rng, 2000, 0, 1 + rng.below(3)))
@@ -98,7 +104,11 @@ test "a request only needs the memory of a few of its steps, and of its excess" 
   Outcome { ids, excess, plan } = request.evaluate(repeats)
   largest = plan.steps.map(step => step.left.size + step.right.size).max() else 0
   memory = 8 * (12 * largest + 6 * excess.size) + 1000 * plan.steps.size
-  expect tasks.isolated(limits: tasks.Limits { memory }, () => request.evaluate(repeats).ids) == ids
+  limited = tasks.isolated(limits: tasks.Limits { memory }, () => {
+    request.evaluate_in_slices(repeats, slice_size).ids
+  })
+
+  expect limited == ids
 }
 
 test "many subtractions with an early excess don't each take room for a huge one" {
