@@ -184,10 +184,10 @@ bench/shapes.stet times other requests, and bench/lockers.stet and bench/methods
 **Only tested.**
 - Plans. tests/plans.stet follows generated requests' plans with two-pointer merges, whole and in slices of many sizes, and checks every step's sizes and method, that each list and each step's result is used once, and that the steps give the answer and its excess. Examples check the planner's order and the printed form.
 - Shortfalls. tests/traces.stet works out generated requests' whole traces from two-pointer merges, and they have to be the same. Examples check the printed form.
-- Memory. tests/memory.tests checks that an answer holds memory in proportion to its own size, and that a long chain of merges only needs that of a few steps and of its excess, even where runs of repeats can't be sliced. It also checks that a trace's memory doesn't grow as parcels times lists.
-- What a request costs. test/costs.sh runs generated requests of tens of millions of entries, and of 2,000 lists, under the limit that "Choosing a memory limit" gives, and times requests that search one long list thousands of times. tests/reuse.tests checks that generated requests take about the same steps and memory when a list that they only search is 40 times as long.
+- Memory. tests/costs/ checks that an answer holds memory in proportion to its own size, and that a long chain of merges only needs that of a few steps and of its excess, even where runs of repeats can't be sliced. It also checks that a trace's memory doesn't grow as parcels times lists.
+- What a request costs. test/costs.sh runs generated requests of tens of millions of entries, and of 2,000 lists, under the limit that "Choosing a memory limit" gives, and times requests that search one long list thousands of times. tests/costs/long_lists.tests checks that generated requests take about the same steps and memory when a list that they only search is 40 times as long.
 - Ledgers. tests/ledger.tests checks on generated ledgers that the two ways round give the same answers when they're said to. The times of batches in other languages' builds, and the server's table, were measured by hand.
-- What a batch costs. test/stress.sh adds 10,000 batches to 10 million entries within a time limit, with and without a copy that shares the list, and has several threads add to copies of one list. tests/memory.tests checks that an empty or refused batch copies nothing.
+- What a batch costs. test/costs.sh adds 10,000 batches to 10 million entries within a time limit, with and without a copy that shares the list, and test/stress.sh has several threads add to copies of one list. tests/costs/batch_copies.tests checks that an empty or refused batch copies nothing.
 - The real instructions and threads. test/stress.sh checks results, changes, excesses, plans, traces and refusals on optimized builds, with and without AVX-512, on lists of up to a million entries. It checks the results of sums of 2,000 lists, and of expressions of up to 600,000 operators, and traces 200,000 parcels through as many operators. It runs on one core, three and all of them, and the plans have to be the same.
 
 A program that imports the package repeats many of these proofs the first time that it's proved or released, and `stet add` repeats some. Each takes a minute or two, and is then cached. `stet add` also counts five loops that may not end, which are among those proved to end above. slow/importer.sh tries both.

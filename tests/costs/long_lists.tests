@@ -1,11 +1,8 @@
-// What it costs to use one long list many times in a request.
+// What it costs to use one long list many times in a request, in small slices.
 
 import random
 import runtime
-import tasks
-import ../reconcile { Expression, Id, Operator, Repeats }
-import ./requests
-import ./samples
+import ../../reconcile { Operator, Repeats }
 
 // This is small, so that short lists can stand for long ones.
 const slice_size = 256

@@ -2,9 +2,11 @@
 
 import random
 import tasks
-import ../reconcile { Expression, Id, Operator, Repeats }
-import ./requests
-import ./samples
+import ../../reconcile { Change, Expression, Id, Operator, Repeats }
+import ../mismatch { Mismatch }
+import ../requests
+import ../samples { numbers }
+import ./limits { compare_under, evaluate_under, expect_outcome, mib }
 
 const times_the_answer = 7
 const fixed_bytes = 10_000_000
@@ -15,7 +17,34 @@ const stretch_size = 3_000_000
 
 pub data TooMuchRoom { seed: u64, what: Text, answer_bytes: Size }
 
-pub fn check_few_lists(seed: u64) {
+pub fn check() {
+  check_answers_at_one_end()
+  for seed in 0..20 { check_few_lists(u64(seed)) }
+  for seed in 0..3 { check_many_lists(u64(seed)) }
+}
+
+// The first slices of these requests are nothing like the rest.
+fn check_answers_at_one_end() {
+  all = reconcile.list("all", numbers(0, 50_000_000))
+  for (start, memory) in [(1_000_000, 64 * mib), (2_000_000, 128 * mib)] {
+    later = reconcile.list("later", numbers(start, 50_000_000))
+    first = numbers(0, start)
+    (left, short) = ((copy all).minus(later), later.minus(copy all))
+    expect_outcome("all less later", evaluate_under(memory, left, :counts), first, [])
+    expect_outcome("later less all", evaluate_under(memory, short, :counts), [], first)
+
+    comparison = compare_under(2 * memory, all, later)
+    if comparison.changes != first.map(id => Change { id, amount: -1 }) {
+      fail Mismatch { what: "the changes from all to later" }
+    }
+  }
+
+  rest = all.minus(reconcile.list("earlier", numbers(0, 49_000_000)))
+  last = numbers(49_000_000, 50_000_000)
+  expect_outcome("all less earlier", evaluate_under(64 * mib, rest, :counts), last, [])
+}
+
+fn check_few_lists(seed: u64) {
   var rng = random.new(seed)
   lists = drawn_lists(edit rng, 3)
   for size in 1..=4 {
@@ -25,7 +54,7 @@ pub fn check_few_lists(seed: u64) {
 }
 
 // Each bank's two lists nearly cancel, and leave a few entries, or an excess, in many slices.
-pub fn check_many_lists(seed: u64) {
+fn check_many_lists(seed: u64) {
   var rng = random.new(seed)
   (banks, size, outer) = (1000, 10_000, [Operator.sum, :union][rng.below(2)])
   var sides = [reconcile.list("before", []), reconcile.list("after", [])]

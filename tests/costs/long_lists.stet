@@ -1,26 +1,21 @@
-// Checks the time and the memory of requests at their full size, which takes an optimized build.
+// Checks the time and the memory of requests that take one long list through thousands of steps.
 
 import tasks
-import ../reconcile { Change, Comparison, Expression, Id, Outcome, Repeats }
-import ./ledger
-import ./mismatch { Mismatch }
-import ./requests
-import ./room
-import ./samples { numbers }
+import ../../reconcile { Expression, Id, Outcome }
+import ../ledger
+import ../mismatch { Mismatch }
+import ../requests
+import ../samples { numbers }
+import ./limits { compare_under, evaluate_under, expect_outcome, mib }
 
-const mib = 1 << 20
 const day_size = 10_000_000
 
-fn main() {
+pub fn check() {
   day = reconcile.list("day", numbers(0, day_size))
   check_small_banks(day, 2000, 64 * mib, 500ms)
   check_small_banks(day, 10_000, 256 * mib, 1s)
   check_large_banks(day)
   check_ledger(day)
-  check_answers_at_one_end()
-  for seed in 0..20 { room.check_few_lists(u64(seed)) }
-  for seed in 0..3 { room.check_many_lists(u64(seed)) }
-  Console.print("all requests keep to their limits")
 }
 
 // Each bank has ten of the day's parcels, so the day is only searched.
@@ -87,27 +82,6 @@ fn check_ledger(day: Expression) {
   }
 }
 
-// The first slices of these requests are nothing like the rest.
-fn check_answers_at_one_end() {
-  all = reconcile.list("all", numbers(0, 50_000_000))
-  for (start, memory) in [(1_000_000, 64 * mib), (2_000_000, 128 * mib)] {
-    later = reconcile.list("later", numbers(start, 50_000_000))
-    first = numbers(0, start)
-    (left, short) = ((copy all).minus(later), later.minus(copy all))
-    expect_outcome("all less later", evaluate_under(memory, left, :counts), first, [])
-    expect_outcome("later less all", evaluate_under(memory, short, :counts), [], first)
-
-    comparison = compare_under(2 * memory, all, later)
-    if comparison.changes != first.map(id => Change { id, amount: -1 }) {
-      fail Mismatch { what: "the changes from all to later" }
-    }
-  }
-
-  rest = all.minus(reconcile.list("earlier", numbers(0, 49_000_000)))
-  last = numbers(49_000_000, 50_000_000)
-  expect_outcome("all less earlier", evaluate_under(64 * mib, rest, :counts), last, [])
-}
-
 fn sum_apart(parts: [Expression]) -> Outcome {
   var sum = nothing()
   for part in parts {
@@ -121,18 +95,6 @@ fn time_on_one_core(work: fn() -> Size fails reconcile.Unsorted) -> Duration {
   start = Clock.monotonic()
   _ = tasks.isolated(() => work())
   Clock.monotonic() - start
-}
-
-fn evaluate_under(memory: Size, request: Expression, repeats: Repeats) -> Outcome {
-  tasks.isolated(limits: tasks.Limits { memory }, () => request.evaluate(repeats))
-}
-
-fn compare_under(memory: Size, before: Expression, after: Expression) -> Comparison {
-  tasks.isolated(limits: tasks.Limits { memory }, () => before.changes_to(after, :counts))
-}
-
-fn expect_outcome(what: Str, outcome: Outcome, ids: [Id], excess: [Id]) {
-  if outcome.ids != ids or outcome.excess != excess { fail Mismatch { what } }
 }
 
 fn nothing() -> Expression { reconcile.list("nothing", []) }
