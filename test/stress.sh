@@ -1,12 +1,12 @@
 #!/bin/sh
-# Builds tests/stress.stet with optimizations and runs it, with and without the code for AVX-512.
+# Builds tests/stress/main.stet with optimizations and runs it, with and without the code for AVX-512.
 # Each run checks its own results, and the plans have to be the same on any number of cores.
 set -e
 out=$(mktemp -d)
 trap 'rm -r "$out"' EXIT
 
-stet build tests/stress.stet -o "$out/widest"
-stet build tests/stress.stet --no-avx512 -o "$out/narrow"
+stet build tests/stress/main.stet -o "$out/widest"
+stet build tests/stress/main.stet --no-avx512 -o "$out/narrow"
 
 STET_CORES=1 "$out/widest" > "$out/one core" &
 one_core=$!
