@@ -17,11 +17,10 @@ import ./merging/rules
 import ./planning/answers
 import ./planning/changes
 import ./planning/meaning
-import ./planning/merger
 import ./planning/plan
-import ./planning/planner { Term }
 import ./planning/running { usual_slice_size }
 import ./planning/slicing { SliceSize }
+import ./terms { Term }
 import ./tracing/runs
 import ./tracing/trace
 import ./tracing/tracer
@@ -46,7 +45,7 @@ pub type Shortfall = trace.Shortfall
 
 // Only claims use these.
 pub type Value = meaning.Value
-pub type Named = planner.Named
+pub type Named = terms.Named
 
 // The list called `name` was refused, because the entry at `position`, counting from 0, is the
 // first that is smaller than the one before it.
@@ -204,7 +203,7 @@ pub fn Expression.intersection(take self, take other: Expression) -> Expression 
 pub fn Expression.evaluate(self, repeats: Repeats) -> Outcome {
   claim result.ids == @value(repeats).ids and result.excess == @value(repeats).excess
   claim terminates
-  claim never panics except [merger.too_many_entries]
+  claim never panics except [rules.too_many_entries]
 
   @evaluate_in_slices(repeats, usual_slice_size)
 }
@@ -214,7 +213,7 @@ pub fn Expression.evaluate(self, repeats: Repeats) -> Outcome {
 pub fn Expression.changes_to(self, after: Expression, repeats: Repeats) -> Comparison {
   claim result.compares(@value(repeats), after.value(repeats))
   claim terminates
-  claim never panics except [merger.too_many_entries]
+  claim never panics except [rules.too_many_entries]
 
   @changes_in_slices(after, repeats, usual_slice_size)
 }
@@ -234,7 +233,7 @@ pub fn Expression.trace(self, parcels: [Id], repeats: Repeats) -> Trace fails Un
   }
 
   claim terminates
-  claim never panics except [merger.too_many_entries]
+  claim never panics except [rules.too_many_entries]
 
   Trace { entries: tracer.entries(@terms, 0, distinct_parcels(parcels), repeats) }
 }
@@ -260,7 +259,7 @@ pub fn Expression.trace_changes_to(
   }
 
   claim terminates
-  claim never panics except [merger.too_many_entries]
+  claim never panics except [rules.too_many_entries]
 
   ComparisonTrace {
     entries: tracer.compared_entries(@terms, after.terms, distinct_parcels(parcels), repeats),

@@ -20,6 +20,14 @@ pub table Operator | symbol: Str {
 // A request's lists can have this many entries in all, which is the most that a Size holds.
 pub const most_entries = 1 << 56
 
+// Only a request that uses a huge list many millions of times could have more.
+pub fn too_many_entries(lists: ProofOnly<List<List<Id>>>, more: ProofOnly<List<Id>>) -> never {
+  // The public calls' claims let this panic off, so it mustn't be reached any sooner.
+  proved require model.total_size(lists) + more.size > 1 << 56
+
+  panic("a request's lists have more than 2^56 entries in all")
+}
+
 // The most entries that could come of two lists.
 pub fn most_kept(operator: Operator, left_size: Size, right_size: Size) -> Size {
   require left_size + right_size <= most_entries

@@ -6,11 +6,12 @@ import ../merging/model { is_ascending }
 import ../merging/rows
 import ../merging/rules { Id, Repeats, Rule }
 import ../merging/spare_room
+import ../terms { Term }
 import ./changes { Change }
 import ./meaning
 import ./merger { Job, Merger, Operand, is_finished, pooled }
 import ./plan { Input, Plan, Source, Step }
-import ./planner { Term }
+import ./planner
 import ./running { Report, Results, Wanted }
 import ./slicing { SliceSize }
 

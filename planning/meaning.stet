@@ -4,7 +4,7 @@ part proofs/meaning
 
 import ../merging/model { is_ascending, sum_of }
 import ../merging/rules { Id, Operator, Repeats, Rule }
-import ./planner { Named, Term }
+import ../terms { Named, Term }
 
 // An expression's result, and the excess of all the subtractions in it.
 pub spec data Value { ids: List<Id>, excess: List<Id> }

@@ -63,18 +63,11 @@ pub fn Merger.give(edit self, ids: [Id]) -> Operand {
     ids: proof_only(ids),
   }
 
-  @entries = Size.of(@entries + ids.size) else too_many_entries(proof_only(@lists), proof_only(ids))
+  @entries =
+    Size.of(@entries + ids.size) else rules.too_many_entries(proof_only(@lists), proof_only(ids))
   @lists.push(ids)
   @free = proof_only(@free + [operand])
   operand
-}
-
-// Only a request that uses a huge list many millions of times could have that many.
-pub fn too_many_entries(lists: ProofOnly<List<List<Id>>>, more: ProofOnly<List<Id>>) -> never {
-  // The public calls' claims let this panic off, so it mustn't be reached any sooner.
-  proved require model.total_size(lists) + more.size > 1 << 56
-
-  panic("a request's lists have more than 2^56 entries in all")
 }
 
 pub fn Merger.merge(edit self, operator: Operator, left: Operand, right: Operand) -> Operand {

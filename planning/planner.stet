@@ -10,13 +10,9 @@ part proofs/planner
 import ../merging/model
 import ../merging/rules { Id, Operator, Repeats, Rule }
 import ../merging/skipping
+import ../terms { Term }
 import ./meaning { Value }
 import ./merger { Merger, Operand, is_pooling, joined, pooled, pools_in_any_order, pools_join }
-
-pub data Named { name: Text, ids: List<Id> }
-
-// A request is a sequence of these in postfix order, so that no depth of nesting needs recursion.
-pub type Term = list(Frozen<Named>) | operator(Operator)
 
 // Merges whose order hasn't been chosen yet. Taking away several lists is taking away their sum.
 type Chain = single(Operand) | pool(Operator, List<Operand>) | difference(Operand, List<Operand>)

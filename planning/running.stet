@@ -8,6 +8,7 @@ part proofs/running
 
 import parallel
 import ../merging/adding
+import ../merging/cuts { bound }
 import ../merging/methods { Method }
 import ../merging/model
 import ../merging/networks
@@ -21,7 +22,7 @@ import ./merger {
   users_are_later,
 }
 import ./ordering { Order }
-import ./slicing { SliceSize, Slices, bound }
+import ./slicing { SliceSize, Slices }
 import ./sums { Roles, Tree }
 
 // A slice of this many entries, and what's made from it, fit in a core's own cache.

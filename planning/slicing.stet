@@ -2,7 +2,8 @@
 // No identifier is in two slices, so each can be worked out by itself.
 
 import parallel
-import ../merging/model { are_ascending, below, is_ascending, within }
+import ../merging/cuts { are_starts, bound, starts_in }
+import ../merging/model { are_ascending, is_ascending, within }
 import ../merging/rules { Id }
 
 // With more samples the slices are more even, but take longer to choose.
@@ -20,16 +21,6 @@ pub type Slices {
   claim @count == @bounds.size + 1 and is_ascending(@bounds) and are_ascending(@lists)
   claim @starts.size == @lists.size and model.total_size(@lists) <= rules.most_entries
   claim every list in 0..@lists.size { are_starts(@starts[list], @lists[list], @bounds) }
-
-// A slice has the identifiers from its own bound up to the next one's. That covers them all.
-pub spec fn bound(bounds: [Id], slice: Int) -> Int {
-  if slice <= 0 { 0 } else if slice <= bounds.size { Int(bounds[slice - 1]) } else { 1 << 64 }
-}
-
-pub spec fn are_starts(starts: [Size], ids: [Id], bounds: [Id]) -> Bool {
-  starts.size == bounds.size + 2
-    and every slice in 0..starts.size { starts[slice] == below(ids, bound(bounds, slice)) }
-}
 
 // Cuts the lists before each of `bounds`.
 pub fn Slices.new(lists: [[Id]], bounds: [Id]) -> Slices {
@@ -153,30 +144,4 @@ fn sample_position(sample: Size, stride: SliceSize) -> Int {
 
   scrambled = u64(sample) *% 0x9E37_79B9_7F4A_7C15
   sample * stride + Int(scrambled.mul_high(u64(stride)))
-}
-
-// Does a binary search for every bound, a level at a time, so that their cache misses overlap.
-pub fn starts_in(ids: [Id], bounds: [Id]) -> List<Size> {
-  proved require is_ascending(ids)
-  claim are_starts(result, ids, bounds)
-
-  var starts = List<Size>.filled(bounds.size + 2, 0), span = ids.size
-  while span > 0 {
-    invariant 0 <= span and starts[0] == 0
-    invariant every k in 0..bounds.size { model.is_within(ids, starts[k + 1], span, bounds[k]) }
-
-    half = (span + 1) / 2
-    for k, bound in bounds {
-      starts[k + 1] += half * Int(ids[starts[k + 1] + half - 1] < bound)
-    }
-
-    span -= half
-  }
-
-  starts[bounds.size + 1] = ids.size
-  prove every slice in 0..starts.size { starts[slice] == below(ids, bound(bounds, slice)) } by {
-    model.splits_below(ids, bound(bounds, slice))
-  }
-
-  starts
 }

@@ -8,7 +8,7 @@ part proofs/counting
 import ../merging/model
 import ../merging/rules { Id, Repeats, Rule }
 import ../planning/meaning { Value }
-import ../planning/planner { Term }
+import ../terms { Term }
 import ./runs { Run }
 import ./trace { Shortfall, add_up_to, missing }
 

@@ -1,11 +1,11 @@
 // Finds where a list holds the parcels that are being traced.
 
 import parallel
+import ../merging/cuts
 import ../merging/methods
 import ../merging/model { is_ascending }
 import ../merging/rules { Id, Rule }
 import ../merging/skipping
-import ../planning/slicing
 
 // Searching for each parcel is quicker than a merge, once a list has this many entries for each.
 const entries_per_search = 64
@@ -63,7 +63,7 @@ fn by_searching(ids: [Id], parcels: [Id]) -> List<Run> {
   proved require is_ascending(ids)
   claim are_runs(result, ids, parcels)
 
-  starts = slicing.starts_in(ids, parcels)
+  starts = cuts.starts_in(ids, parcels)
   var runs = List<Run>()
   for parcel, id in parcels {
     invariant are_runs(runs, ids, parcels[..parcel])

@@ -2,7 +2,7 @@
 
 import ../merging/rules { Id }
 import ../planning/meaning { Value }
-import ../planning/planner { Named }
+import ../terms { Named }
 import ./runs
 
 // An entry for each different parcel that was asked about, in ascending order.

@@ -5,8 +5,7 @@ part proofs/tracer
 import ../merging/model
 import ../merging/rules { Id, Repeats }
 import ../planning/meaning
-import ../planning/merger
-import ../planning/planner { Named, Term }
+import ../terms { Named, Term }
 import ./counting
 import ./runs { Run }
 import ./trace { ComparisonEntry, Entry, Shortfall, Sighting, add_up_to, are_sightings, missing }
@@ -118,7 +117,7 @@ fn uses_in(terms: Deque<Term>) -> (List<Str>, List<[Id]>) {
     proof meaning.next_term(terms.items(), position, :counts)
     :list(list) = term else continue
     size = Size.of(size + list.ids.size)
-      else merger.too_many_entries(proof_only(lists), proof_only(list.ids))
+      else rules.too_many_entries(proof_only(lists), proof_only(list.ids))
     names.push(list.name)
     lists.push(list.ids)
   }
