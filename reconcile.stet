@@ -12,8 +12,8 @@ must only panic explicitly
 
 import ./merging/methods
 import ./merging/model
-import ./merging/order
 import ./merging/rules
+import ./merging/sortedness
 import ./planning/answers
 import ./planning/changes
 import ./planning/meaning
@@ -118,7 +118,7 @@ pub fn list(name: Str, take ids: List<Id>) -> Expression fails Unsorted {
   claim terminates
   claim never panics
 
-  if order.first_misplaced(ids) is some(position) { fail Unsorted { name, position } }
+  if sortedness.first_misplaced(ids) is some(position) { fail Unsorted { name, position } }
 
   var terms = Deque<Term>()
   terms.push_back(:list(Frozen.of(Named { name, ids })))
@@ -154,7 +154,7 @@ pub fn Expression.add_batch(edit self, batch: [Id]) fails Unsorted | NotASingleL
 
   // A combination ends with its operator.
   :list(given) = edit @terms[@terms.size - 1] else fail NotASingleList {}
-  if order.first_misplaced_after(given.ids, batch) is some(position) {
+  if sortedness.first_misplaced_after(given.ids, batch) is some(position) {
     fail Unsorted { name: given.name, position }
   }
 
@@ -292,7 +292,7 @@ fn distinct_parcels(parcels: [Id]) -> List<Id> fails Unsorted {
 
   claim if succeeds { result == parcels.deduped() and runs.is_rising(result) }
 
-  if order.first_misplaced(parcels) is some(position) {
+  if sortedness.first_misplaced(parcels) is some(position) {
     fail Unsorted { name: "parcels", position }
   }
 

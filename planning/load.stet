@@ -4,12 +4,12 @@
 // excess does the same. However long such a list is, it adds nothing to a slice's results.
 
 import ../merging/model
-import ../merging/rules { Id }
+import ../merging/rules { Id, Rule }
 import ./merger { Merger, given_so_far, given_to }
 import ./slicing { SliceSize }
 
 // Looking one entry up in a long list takes about as long as merging this many.
-const entries_per_search = 512
+const search_cost = 512
 
 // Every slice costs a little for each use of a list, so searches are cut into at most this many.
 const most_shares = 32
@@ -37,8 +37,8 @@ pub fn of(merger: Merger) -> Load {
     if first.place is :given(list) { load.merged.push(merger.lists[list]) }
 
     :given(list) = second.place else continue
-    if job.operator is :intersection or (job.operator is :difference and merger.repeats is :once) {
-      load.searching += Int(min(i128(second.size), i128(first.size) * entries_per_search))
+    if only_searches_second(Rule { operator: job.operator, repeats: merger.repeats }) {
+      load.searching += Int(min(i128(second.size), i128(first.size) * search_cost))
     } else {
       load.merged.push(merger.lists[list])
     }
@@ -46,6 +46,9 @@ pub fn of(merger: Merger) -> Load {
 
   load
 }
+
+// An entry that only the second list has goes in neither the result nor the excess.
+fn only_searches_second(rule: Rule) -> Bool { rule.kept(0, 1) == 0 and not rule.has_excess() }
 
 // Where to cut the request. A slice gets about `slice_size` of the merged entries, or fewer if that
 // lets the cores share the searching.

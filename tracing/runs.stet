@@ -8,7 +8,7 @@ import ../merging/rules { Id, Rule }
 import ../merging/skipping
 
 // Searching for each parcel is quicker than a merge, once a list has this many entries for each.
-const entries_per_search = 64
+const least_entries_per_parcel = 64
 
 // All the repeats of one parcel in a list. `parcel` is its index among those being traced.
 pub data Run { parcel: Size, position: Size, count: Size }
@@ -52,7 +52,7 @@ fn find(ids: [Id], parcels: [Id]) -> List<Run> {
   proved require is_ascending(ids), is_rising(parcels)
   claim are_runs(result, ids, parcels)
 
-  if parcels.size * entries_per_search <= ids.size {
+  if parcels.size * least_entries_per_parcel <= ids.size {
     by_searching(ids, parcels)
   } else {
     by_merging(ids, parcels)
