@@ -15,12 +15,28 @@ const buffer_size = 128
 
 type Buffer { ids: [Id; buffer_size] = [0; buffer_size], size: Size = 0 } where size <= buffer_size
 
-// Returns the intersection, the difference or the comparison of two lists. A caller that has no use
-// for a subtraction's excess can say that it has none, and then only gets part of it.
-pub fn cancel(rule: Rule, left: [Id], right: [Id], has_excess: Bool) -> Merged {
-  proved require is_ascending(left), is_ascending(right), is_cancelling(rule, has_excess)
+// Returns the intersection, the difference or the comparison of two lists.
+pub fn cancel(rule: Rule, left: [Id], right: [Id]) -> Merged {
+  proved require is_ascending(left), is_ascending(right), is_cancelling(rule)
+  claim model.is_merge(result, rule, left, right)
+
+  pair_off(rule, left, right, wants_excess: true)
+}
+
+// Returns the entries of `left` that have no partner, and saves the work of finding those of
+// `right`.
+pub fn unpaired_in(left: [Id], right: [Id]) -> List<Id> {
+  proved require is_ascending(left), is_ascending(right)
+  claim result == model.kept(Rule { operator: :difference, repeats: :counts }, left, right)
+
+  pair_off(Rule { operator: :difference, repeats: :counts }, left, right, wants_excess: false).ids
+}
+
+// An excess that isn't wanted is left incomplete.
+fn pair_off(rule: Rule, left: [Id], right: [Id], wants_excess: Bool) -> Merged {
+  proved require is_ascending(left), is_ascending(right), is_cancelling(rule)
   claim result.ids == model.kept(rule, left, right)
-  claim if has_excess == model.has_excess(rule) { result.excess == model.excess(rule, left, right) }
+  claim if wants_excess { result.excess == model.excess(rule, left, right) }
 
   var merged = Merged.with_room(rule, left.size, right.size)
   var i: Size = 0, j: Size = 0
@@ -34,7 +50,7 @@ pub fn cancel(rule: Rule, left: [Id], right: [Id], has_excess: Bool) -> Merged {
       decreases left.size - i + right.size - j
 
       start = i + j
-      (i, j) = fill(rule, has_excess, left, i, right, j, edit kept, edit excess)
+      (i, j) = fill(rule, wants_excess, left, i, right, j, edit kept, edit excess)
       kept.empty_into(edit merged.ids)
       excess.empty_into(edit merged.excess)
       if i + j == start {
@@ -47,9 +63,8 @@ pub fn cancel(rule: Rule, left: [Id], right: [Id], has_excess: Bool) -> Merged {
   merged
 }
 
-pub spec fn is_cancelling(rule: Rule, has_excess: Bool) -> Bool {
+pub spec fn is_cancelling(rule: Rule) -> Bool {
   rule.operator is :intersection | :difference | :comparison
-    and (model.has_excess(rule) or not has_excess)
 }
 
 inline fn Buffer.empty_into(edit self, edit out: List<Id>) {
@@ -62,7 +77,7 @@ inline fn Buffer.empty_into(edit self, edit out: List<Id>) {
 // If the right list is much the shorter, half a row of it usually covers a row of the left.
 simd fn fill(
   rule: Rule,
-  has_excess: Bool,
+  wants_excess: Bool,
   left: [Id],
   i: Size,
   right: [Id],
@@ -71,20 +86,20 @@ simd fn fill(
   edit excess: Buffer,
 ) -> (Size, Size) {
   require i <= left.size, j <= right.size
-  proved require is_ascending(left), is_ascending(right), is_cancelling(rule, has_excess)
+  proved require is_ascending(left), is_ascending(right), is_cancelling(rule)
 
   claim i <= result.0 <= left.size and j <= result.1 <= right.size
   claim kept.entries() + model.kept(rule, left[result.0..], right[result.1..])
     == (old kept).entries() + model.kept(rule, left[i..], right[j..])
-  claim if has_excess == model.has_excess(rule) {
+  claim if wants_excess {
     excess.entries() + model.excess(rule, left[result.0..], right[result.1..])
       == (old excess).entries() + model.excess(rule, left[i..], right[j..])
   }
 
   if 5 * right.size <= 2 * left.size {
-    steps<4>(rule, has_excess, left, i, right, j, edit kept, edit excess)
+    steps<4>(rule, wants_excess, left, i, right, j, edit kept, edit excess)
   } else {
-    steps<lanes>(rule, has_excess, left, i, right, j, edit kept, edit excess)
+    steps<lanes>(rule, wants_excess, left, i, right, j, edit kept, edit excess)
   }
 }
 
@@ -95,7 +110,7 @@ simd fn fill(
 // steps. If no lane is ready, the limit has a run that's longer than a row.
 inline fn steps<width>(
   rule: Rule,
-  has_excess: Bool,
+  wants_excess: Bool,
   left: [Id],
   left_start: Size,
   right: [Id],
@@ -104,7 +119,7 @@ inline fn steps<width>(
   edit excess: Buffer,
 ) -> (Size, Size) {
   require left_start <= left.size, right_start <= right.size
-  proved require is_ascending(left), is_ascending(right), is_cancelling(rule, has_excess)
+  proved require is_ascending(left), is_ascending(right), is_cancelling(rule)
 
   spec all_kept = (old kept).entries() + model.kept(rule, left[left_start..], right[right_start..])
   spec all_excess =
@@ -112,10 +127,11 @@ inline fn steps<width>(
 
   claim left_start <= result.0 <= left.size and right_start <= result.1 <= right.size
   claim kept.entries() + model.kept(rule, left[result.0..], right[result.1..]) == all_kept
-  claim if has_excess == model.has_excess(rule) {
+  claim if wants_excess {
     excess.entries() + model.excess(rule, left[result.0..], right[result.1..]) == all_excess
   }
 
+  finds_excess = wants_excess and rule.has_excess()
   flip: Mask = if rule.operator is :intersection { 0 } else { 0xFF }
   repeats_kept: Mask = if rule.repeats is :counts { 0xFF } else { 0 }
 
@@ -123,7 +139,7 @@ inline fn steps<width>(
   while i + lanes < left.size and j + lanes < right.size and size + lanes <= buffer_size {
     // What's in the buffers, and the merge of what's left, make up the whole.
     invariant kept.ids[..size] + model.kept(rule, left[i..], right[j..]) == all_kept
-      and if has_excess == model.has_excess(rule) {
+      and if wants_excess {
         excess.entries() + model.excess(rule, left[i..], right[j..]) == all_excess
       }
 
@@ -162,7 +178,7 @@ inline fn steps<width>(
     }
 
     // Pairs have an entry on each side, so this is often known to be empty without a second look.
-    if has_excess and paired.count_ones() != b_ready.count_ones() {
+    if finds_excess and paired.count_ones() != b_ready.count_ones() {
       if excess.size + lanes > buffer_size { break }
 
       b_starts = rows.run_starts(b)

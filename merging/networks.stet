@@ -96,13 +96,10 @@ fn merge_by_blocks(rule: Rule, left: [Id], right: [Id]) -> Merged {
     (:sum, _) | (:union, :once) => add(rule.repeats, left, right)
     (:union, :counts) => {
       (long, short) = if left.size >= right.size { (left, right) } else { (right, left) }
-      unpaired =
-        all_pairs.cancel(Rule { operator: :difference, repeats: :counts }, short, long, false).ids
       proof union_adds_unpaired(Rule { operator: :difference, repeats: :counts }, long, short)
-      add_unpaired(:counts, long, unpaired)
+      add_unpaired(:counts, long, all_pairs.unpaired_in(short, long))
     }
-    (:intersection | :difference | :comparison, _) =>
-      all_pairs.cancel(rule, left, right, rule.has_excess())
+    (:intersection | :difference | :comparison, _) => all_pairs.cancel(rule, left, right)
   }
 }
 

@@ -44,7 +44,7 @@ proof fn ready_lanes(ids: [Id], at: Int, width: Int, limit: Id, ready: Mask) {
 
 // A lane is kept if its repeat adds one to the result's count.
 proof fn selects_merge(rule: Rule, row: Row, ready: Int, other: [Id], keep: Mask) {
-  require is_ascending(row), is_ascending(other), 0 <= ready <= lanes, is_cancelling(rule, false)
+  require is_ascending(row), is_ascending(other), 0 <= ready <= lanes, is_cancelling(rule)
   require every k in 0..lanes {
     has_bit(keep, k) == (k < ready and adds_one(rule, rank(row, k), other.count_of(row[k])))
   }
@@ -61,7 +61,7 @@ spec fn adds_one(rule: Rule, rank: Int, partners: Int) -> Bool {
 }
 
 proof fn selected_counts(rule: Rule, row: Row, other: [Id], keep: Mask, count: Int) {
-  require is_ascending(row), 0 <= count <= lanes, is_cancelling(rule, false)
+  require is_ascending(row), 0 <= count <= lanes, is_cancelling(rule)
   require every k in 0..count {
     has_bit(keep, k) == adds_one(rule, rank(row, k), other.count_of(row[k]))
   }
@@ -87,7 +87,7 @@ proof fn mask_merges(
   paired: Mask,
   keep: Mask,
 ) {
-  require is_ascending(row), is_ascending(other), is_cancelling(rule, false)
+  require is_ascending(row), is_ascending(other), is_cancelling(rule)
   require are_run_starts(starts, row), is_paired(paired, row, ready.count_ones(), other)
   require ready.count_ones() <= lanes,
     every k in 0..lanes { has_bit(ready, k) == (k < ready.count_ones()) }
