@@ -1,5 +1,5 @@
 // Times the networks, the skipping searches and a two-pointer merge, as one list gets shorter. The
-// threshold in merging/methods.stet comes from this.
+// threshold `far_shorter` in merging/skipping.stet comes from this.
 
 import random
 import extra/timing

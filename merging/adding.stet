@@ -244,7 +244,7 @@ data Move { to: Size, size: Size, left: Size = 0, right: Size = 0, end: Size = 0
 fn lay_out(tree: [Node], lists: [[Id]]) -> (List<Move>, [Size; 2]) {
   proved require is_tree(tree, lists.size),
     model.are_ascending(lists),
-    model.total_size(lists) <= 1 << 48
+    model.total_size(lists) <= rules.longest_list
   claim result.0.size == tree.size and are_moves(result.0, result.1, tree, lists)
 
   var moves = List<Move>()

@@ -37,7 +37,11 @@ pub inline fn compare(
     model.is_merge(merged, Rule { operator: :comparison, repeats }, long, whole_short)
   }
 
-  if whole_short.size < least_size or 5 * whole_short.size < 3 * long.size { return none }
+  if whole_short.size < least_size { return none }
+
+  // A step stops at the second missing entry. Once more than two in five are missing, that's only a
+  // few entries on, and the whole all-pairs network is quicker.
+  if 5 * whole_short.size < 3 * long.size { return none }
 
   // With these strays left out of the strands, `long[0]` is either paired or in no strand.
   early = if whole_short[0] < long[0] { whole_short.partition_point(id => id < long[0]) } else { 0 }

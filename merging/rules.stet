@@ -20,6 +20,11 @@ pub table Operator | symbol: Str {
 // A request's lists can have this many entries in all, which is the most that a Size holds.
 pub const most_entries = 1 << 56
 
+// No list in Stet has more items than this. It's no limit of the package's own: a `require` names
+// it to tell the prover that a number is a list's size at most, so that a few of them add up to a
+// Size.
+pub const longest_list = 1 << 48
+
 // Only a request that uses a huge list many millions of times could have more.
 pub fn too_many_entries(lists: ProofOnly<List<List<Id>>>, more: ProofOnly<List<Id>>) -> never {
   // The public calls' claims let this panic off, so it mustn't be reached any sooner.

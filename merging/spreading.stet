@@ -29,7 +29,11 @@ pub inline fn unite(
     model.is_merge(merged, Rule { operator: :union, repeats }, long, short)
   }
 
-  if short.size < least_size or long.size < 3 * short.size { return none }
+  if short.size < least_size { return none }
+
+  // A step places only one entry of the shorter list. Unless it passes about three of the longer
+  // too, the networks that take a row of each list are quicker.
+  if long.size < 3 * short.size { return none }
 
   starts = strands.cut(long, short, (a, b) => a + b, block)
   var stops = copy starts, out = List.filled(starts[strands.count - 1].out.end + block, Id(0))

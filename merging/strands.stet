@@ -24,7 +24,7 @@ pub inline fn cut(
   room: fn(Size, Size) -> Size,
   spare: Size,
 ) -> [Strand; count] {
-  require short.size > 0, spare <= 1 << 48
+  require short.size > 0, spare <= rules.longest_list
   proved require is_ascending(long), is_ascending(short)
 
   claim are_strands(result, long, short, spare)

@@ -32,7 +32,7 @@ pub fn follow(
   spec lists = meaning.lists(terms.items())
   spec value = meaning.value(terms.items(), repeats)
 
-  proved require meaning.is_expression(terms.items()), first_use <= 1 << 48
+  proved require meaning.is_expression(terms.items()), first_use <= rules.longest_list
   proved require meaning.total_size(terms.items()) <= rules.most_entries
   proved require found.size == lists.size,
     every use in 0..found.size { runs.are_runs(found[use], lists[use].ids, parcels) }

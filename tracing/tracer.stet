@@ -20,7 +20,9 @@ pub fn entries(
   spec named = meaning.lists(terms.items())
   spec value = meaning.value(terms.items(), repeats)
 
-  proved require meaning.is_expression(terms.items()), runs.is_rising(parcels), first_use <= 1 << 48
+  proved require meaning.is_expression(terms.items()),
+    runs.is_rising(parcels),
+    first_use <= rules.longest_list
 
   claim result.size == parcels.size
   claim every p, entry in result {
@@ -133,7 +135,7 @@ fn by_parcel(
   parcels: [Id],
   lists: ProofOnly<List<Named>>,
 ) -> List<List<Sighting>> {
-  proved require found.size == names.size == lists.size, first_use <= 1 << 48
+  proved require found.size == names.size == lists.size, first_use <= rules.longest_list
   proved require every use in 0..found.size {
     names[use] == lists[use].name and runs.are_runs(found[use], lists[use].ids, parcels)
   }
