@@ -7,9 +7,9 @@
 part proofs/lockstep
 
 import ./model { is_ascending }
+import ./room
 import ./rows { lanes }
 import ./rules { Id, Merged, Repeats, Rule }
-import ./spare_room
 import ./strands { Strand }
 
 const block = 2 * lanes
@@ -114,7 +114,7 @@ pub inline fn compare(
   }
 
   // These may become an excess, which outlives the merge.
-  spare_room.give_back(edit merged.ids, reserved)
+  room.trim(edit merged.ids, reserved, :caller)
   merged
 }
 

@@ -3,9 +3,9 @@
 part proofs/answers
 
 import ../merging/model { is_ascending }
+import ../merging/room
 import ../merging/rows
 import ../merging/rules { Id, Repeats, Rule }
-import ../merging/spare_room
 import ../terms { Term }
 import ./changes { Change }
 import ./meaning
@@ -118,7 +118,7 @@ fn as_result(ids: [Id], repeats: Repeats, slice_size: SliceSize) -> List<Id> {
 
   var distinct = List<Id>()
   rows.add_distinct(edit distinct, ids)
-  spare_room.give_back(edit distinct, ids.size)
+  room.trim(edit distinct, reserved: ids.size, keeper: :caller)
   distinct
 }
 

@@ -1,8 +1,8 @@
 // Turns the two lists that a comparison makes into a change for each identifier.
 
 import ../merging/model { is_ascending, within }
+import ../merging/room
 import ../merging/rules { Id }
-import ../merging/spare_room
 
 // The count of `id` went up by `amount`, or down if that's negative. It's never 0.
 pub data Change { id: Id, amount: Int }
@@ -33,7 +33,8 @@ pub fn tally(gains: [Id], losses: [Id]) -> List<Change> {
   claim are_changes(result, gains, losses)
 
   var changes = List<Change>(), i: Size = 0, j: Size = 0
-  changes.reserve_exact(gains.size + losses.size)
+  reserved = gains.size + losses.size
+  changes.reserve_exact(reserved)
 
   // Gains and losses tend to alternate at random, so this chooses between them without a branch.
   while i < gains.size and j < losses.size {
@@ -57,8 +58,8 @@ pub fn tally(gains: [Id], losses: [Id]) -> List<Change> {
     add(edit changes, id, -1)
   }
 
-  // Repeats leave room unused.
-  spare_room.give_back_half(edit changes, gains.size + losses.size)
+  // Repeats leave room unused, and these may be one piece among many.
+  room.trim(edit changes, reserved, :round)
   changes
 }
 

@@ -1,8 +1,8 @@
 // Joins the pieces of a result, whose size isn't known until the last one has been made.
 
 import parallel
+import ../merging/room { Progress }
 import ../merging/rules
-import ../merging/spare_room
 
 // Pieces wait until they have this many entries, so most results are allocated once, at their size.
 const most_waiting = 1 << 18
@@ -60,23 +60,10 @@ pub fn Gathering.catch_up(edit self, done: Size, total: Size, most: Size) {
   claim @entries() == (old self).entries()
 
   if @size - @joined < most_waiting { return }
-
-  // The first slices may be nothing like the rest, so it only grows towards its guess fourfold at a
-  // time. Those steps are counted back from the guess, so that the last moves just a quarter of it.
-  to_come = i128(@size.ceil_div(done)) * (total - done)
-  var room = Int(min(@size + to_come + to_come / 4, i128(most)))
-
-  // If the guess was too low before, it may be again, so the list at least doubles.
-  if @joined > 0 and done < total { room = max(room, min(2 * @size, most)) }
-  while room > 4 * @size {
-    decreases room
-
-    room = room.ceil_div(4)
-  }
-
-  @join_waiting(room)
+  @join_waiting(room.next_size(Progress { size: @size, done, total, most }, had_room: @joined > 0))
 }
 
+// The list needs no trimming, since it never has more room than a caller may keep.
 pub fn Gathering.finish(take self) -> List<T> {
   claim result == (old self).entries()
 
@@ -84,20 +71,18 @@ pub fn Gathering.finish(take self) -> List<T> {
   gathering.join_waiting(gathering.size)
 
   var items = take gathering.items
-  reserved = items.size
   items.truncate(gathering.size)
-  spare_room.give_back(edit items, reserved)
   items
 }
 
-// If the pieces don't fit, the list grows to `room` entries.
-fn Gathering.join_waiting(edit self, room: Int) {
-  require @size <= room
-  proved require room <= 4 * @size
+// If the pieces don't fit, the list grows to `new_size`.
+fn Gathering.join_waiting(edit self, new_size: Int) {
+  require @size <= new_size
+  proved require new_size <= 4 * @size
 
   claim @entries() == (old self).entries() and @joined == @size
 
-  if @items.size < @size { @items = with_room(@items[..@joined], room, @blank) }
+  if @items.size < @size { @items = with_room(@items[..@joined], new_size, @blank) }
 
   pieces = @waiting.take()
   var bounds: List<Int> = [@joined]
@@ -123,14 +108,14 @@ fn Gathering.join_waiting(edit self, room: Int) {
   })
 }
 
-// Returns a list of `room` entries, which starts with `items`.
-fn with_room<T: Plain + Equal>(items: [T], room: Int, blank: T) -> List<T> {
-  require items.size <= room
+// Returns a list of `size` entries, which starts with `items`.
+fn with_room<T: Plain + Equal>(items: [T], size: Int, blank: T) -> List<T> {
+  require items.size <= size
 
-  claim result.size == room and result[..items.size] == items
+  claim result.size == size and result[..items.size] == items
 
   // Unlike `grow_to`, this leaves a large list's pages for the threads to touch first.
-  var larger = List.filled(room, blank)
+  var larger = List.filled(size, blank)
   bounds =
     List.filled_by(items.size.ceil_div(stretch_size) + 1, k => min(k * stretch_size, items.size))
   parallel.parts(edit larger, bounds, (k, edit place) => {

@@ -12,8 +12,8 @@ import ../merging/cuts { bound }
 import ../merging/methods { Method }
 import ../merging/model
 import ../merging/networks
+import ../merging/room { Keeper }
 import ../merging/rules { Id, Merged, Repeats, Rule }
-import ../merging/spare_room
 import ./changes { Change }
 import ./gathering { Gathering }
 import ./load
@@ -111,7 +111,7 @@ pub fn run(merger: Merger, wanted: Wanted, slice_size: SliceSize) -> Results {
   scaled_size = max(i128(slice_size), i128(slice_size) * merger.lists.size / lists_per_usual_slice)
   if merger.entries <= scaled_size {
     proof all_is_within(program)
-    return program.run_slice(merger.lists, proof_only(everything()))
+    return program.run_slice(merger.lists, :caller, proof_only(everything()))
   }
 
   bounds = load.of(merger).bounds(Int(scaled_size))
@@ -291,17 +291,7 @@ fn Program.run_one_of(self, slices: Slices, slice: Int) -> Results {
 
   lists = slices.parts(slice)
   if slices.only_id(slice) is some(id) { return @count_repeats(id, lists, proof_only(range)) }
-
-  var results = @run_slice(lists, proof_only(range))
-  edit reports = results.reports
-  job = @jobs[@jobs.size - 1]
-  room = rules.most_kept(
-    job.operator,
-    size_at(job.left, lists, reports),
-    size_at(job.right, lists, reports),
-  )
-  spare_room.give_back_half(edit reports[reports.size - 1].ids, room)
-  results
+  @run_slice(lists, :round, proof_only(range))
 }
 
 // Does a slice whose entries are all `id`. They may be millions, and a merge would take room for
@@ -342,7 +332,7 @@ fn Program.count_repeats(self, id: Id, lists: [[Id]], range: ProofOnly<Range>) -
 }
 
 // `lists` has the slice's part of each of the merger's lists.
-fn Program.run_slice(self, lists: [[Id]], range: ProofOnly<Range>) -> Results {
+fn Program.run_slice(self, lists: [[Id]], keeper: Keeper, range: ProofOnly<Range>) -> Results {
   proved require @has_parts(lists, range)
   claim @has_run(result, range)
 
@@ -354,8 +344,9 @@ fn Program.run_slice(self, lists: [[Id]], range: ProofOnly<Range>) -> Results {
     return Results { reports, changes: tallied }
   }
 
-  // Otherwise a caller who keeps the few entries left of two long lists keeps all that room too.
-  spare_room.give_back(edit last.ids, last.network_lead.abs())
+  job = @jobs[@jobs.size - 1]
+  (left, right) = (size_at(job.left, lists, reports), size_at(job.right, lists, reports))
+  room.trim_merged(edit reports[reports.size - 1].ids, job.operator, left, right, keeper)
   Results { reports }
 }
 
