@@ -61,12 +61,11 @@ pub fn evaluate(terms: Deque<Term>, repeats: Repeats, slice_size: SliceSize) -> 
     return Outcome { ids: as_result(merger.lists[0], repeats, slice_size), excess: [], plan }
   }
 
-  var reports = run(merger, :lists, slice_size, list => :list(names[list]), edit plan).reports
-  ids = reports[reports.size - 1].ids.take()
-  proof have_all_excess(merger, reports)
-  excess = total_excess(edit reports, slice_size, edit plan)
+  var results = run(merger, :lists, slice_size, list => :list(names[list]), edit plan)
+  proof have_all_excess(merger, results.reports)
+  excess = total_excess(edit results.reports, slice_size, edit plan)
   proof model.same_counts_are_equal(excess, value.excess)
-  Outcome { ids, excess, plan }
+  Outcome { ids: take results.ids, excess, plan }
 }
 
 pub fn compare(
@@ -135,8 +134,7 @@ fn distinct_in_slices(ids: [Id], slice_size: SliceSize) -> List<Id> {
     model.merge_with_nothing(Rule { operator: :union, repeats: :once }, ids)
   }
 
-  var reports = running.run(merger, :lists, slice_size).reports
-  reports[0].ids.take()
+  running.run(merger, :lists, slice_size).ids
 }
 
 // Does the jobs, and adds a step to `plan` for each, from the report of what was done.
@@ -235,6 +233,5 @@ fn total_excess(edit reports: [Report], slice_size: SliceSize, edit plan: Plan) 
   proof two_have_excess(reports, first)
   _total = merger.merge_all(:sum, excesses)
   proof is_the_only_one(merger, _total)
-  var sums = run(merger, :lists, slice_size, list => :excess_of(steps[list]), edit plan).reports
-  sums[sums.size - 1].ids.take()
+  run(merger, :lists, slice_size, list => :excess_of(steps[list]), edit plan).ids
 }

@@ -34,14 +34,13 @@ const lists_per_usual_slice = 1024
 // This many slices' results are held before they're gathered.
 const slices_per_round = 32
 
+// What a job did, on one slice or on several.
 pub data Report {
-  // Once a later job has used these, only their `size` is left.
-  ids: List<Id>,
-  size: Size,
-  excess: List<Id>,
-  excess_size: Size,
+  size: Size = 0,
+  excess: List<Id> = [],
+  excess_size: Size = 0,
   // How many more of the two lists' entries went through a network than through skipping searches.
-  network_lead: Int,
+  network_lead: Int = 0,
 }
 
 // Each slice chooses by its own sizes, so this is the method that took most of the entries.
@@ -54,7 +53,7 @@ pub fn Report.method(self) -> Method {
 pub type Wanted = lists | changes
 
 // There's a report for each job.
-pub data Results { reports: List<Report>, changes: List<Change> = [] }
+pub data Results { reports: List<Report>, ids: List<Id> = [], changes: List<Change> = [] }
 
 // Each job's report has the sizes and the excess of its two-pointer merge, and the last its result,
 // unless the changes stand for that job's lists.
@@ -67,16 +66,21 @@ pub spec fn Results.are_of(self, repeats: Repeats, jobs: [Job], wanted: Wanted) 
         and ((j == last and wanted is :changes) or @reports[j].excess == job.excess(repeats))
     })
     and match wanted {
-      :lists => @reports[last].ids == jobs[last].ids(repeats)
+      :lists => @ids == jobs[last].ids(repeats)
       :changes => changes.are_changes(@changes, jobs[last].ids(repeats), jobs[last].excess(repeats))
     }
 }
 
-// The slices so far.
-type Gathered { ids: Gathering<Id>, changes: Gathering<Change>, totals: List<Total> }
+// The slices so far. Each job's excess only goes into its report at the end.
+type Gathered {
+  ids: Gathering<Id>,
+  changes: Gathering<Change>,
+  reports: List<Report>,
+  excesses: List<Gathering<Id>>,
+}
 
-// A job's reports on them.
-type Total { size: Size = 0, excess: Gathering<Id>, excess_size: Size = 0, network_lead: Int = 0 }
+// The work on one slice. Each job's result is held until the job that reads it is done.
+type Work { reports: List<Report>, held: List<List<Id>> }
 
 // A request's jobs, ready to be run on any slice of the `given` lists.
 type Program {
@@ -156,11 +160,10 @@ fn Program.add_slices(self, tree: Tree, slices: Slices) -> Results {
 
     proof model.sum_has_all(job.left.ids, job.right.ids)
     method: Method = if @roles.of_jobs[position] is :alone { :skipping } else { :network }
-    reports.push(sum_report(job.left.size + job.right.size, method, []))
+    reports.push(sum_report(job.left.size + job.right.size, method))
   }
 
-  reports[reports.size - 1].ids = ids
-  Results { reports }
+  Results { reports, ids }
 }
 
 fn Program.add_slice(self, tree: Tree, slices: Slices, slice: Int, edit out: [Id]) {
@@ -174,8 +177,8 @@ fn Program.add_slice(self, tree: Tree, slices: Slices, slice: Int, edit out: [Id
   claim out == range.of(@jobs[last].ids(@repeats))
 
   lists = slices.parts(slice)
-  reports = @run_jobs(lists, @order.jobs.size - 1, proof_only(range))
-  @add(proof_only(last), tree, lists, reports, edit out, proof_only(range))
+  work = @run_jobs(lists, @order.jobs.size - 1, proof_only(range))
+  @add(proof_only(last), tree, lists, work, edit out, proof_only(range))
 }
 
 fn Program.gather_slices(self, lists: [[Id]], bounds: [Id]) -> Results {
@@ -188,7 +191,8 @@ fn Program.gather_slices(self, lists: [[Id]], bounds: [Id]) -> Results {
   var gathered = Gathered {
     ids: Gathering(Id(0)),
     changes: Gathering(Change { id: 0, amount: 0 }),
-    totals: @jobs.map(_ => Total { excess: Gathering(Id(0)) }),
+    reports: @jobs.map(_ => Report {}),
+    excesses: @jobs.map(_ => Gathering(Id(0))),
   }
 
   (count, last) = (bounds.size + 1, @jobs[@jobs.size - 1])
@@ -205,24 +209,17 @@ fn Program.gather_slices(self, lists: [[Id]], bounds: [Id]) -> Results {
     proof are_at_most(self, bound(bounds, end))
     gathered.ids.catch_up(end, count, last.most_kept())
     gathered.changes.catch_up(end, count, last.left.size + last.right.size)
-    for job, edit total in gathered.totals {
+    for job, edit excess in gathered.excesses {
       invariant @has_gathered(gathered, bound(bounds, end))
 
-      total.excess.catch_up(end, count, @jobs[job].right.size)
+      excess.catch_up(end, count, @jobs[job].right.size)
     }
   }
 
-  var reports = List<Report>()
-  for job, total in take gathered.totals {
-    invariant reports.size == job
-      and every k in 0..job { @has_reported(reports[k], k, everything()) }
+  var reports = take gathered.reports
+  for job, excess in take gathered.excesses { reports[job].excess = excess.finish() }
 
-    Total { size, excess, excess_size, network_lead } = take total
-    reports.push(Report { ids: [], size, excess: excess.finish(), excess_size, network_lead })
-  }
-
-  reports[reports.size - 1].ids = (take gathered.ids).finish()
-  Results { reports, changes: (take gathered.changes).finish() }
+  Results { reports, ids: (take gathered.ids).finish(), changes: (take gathered.changes).finish() }
 }
 
 // Adds a slice's results to those of the slices before it.
@@ -230,9 +227,9 @@ fn Program.gather(self, take results: Results, edit gathered: Gathered, range: P
   proved require range.start >= 0, @has_run(results, range), @has_gathered(gathered, range.start)
 
   claim @has_gathered(gathered, range.end)
-  claim every job in 0..gathered.totals.size {
-    gathered.totals[job].network_lead
-      == (old gathered.totals)[job].network_lead + (old results.reports)[job].network_lead
+  claim every job in 0..gathered.reports.size {
+    gathered.reports[job].network_lead
+      == (old gathered.reports)[job].network_lead + (old results.reports)[job].network_lead
   }
 
   proof {
@@ -241,26 +238,14 @@ fn Program.gather(self, take results: Results, edit gathered: Gathered, range: P
     are_at_most(self, range.end)
   }
 
-  var slice = take results.reports
-  gathered.ids.add(slice[slice.size - 1].ids.take())
+  gathered.ids.add(take results.ids)
   gathered.changes.add(take results.changes)
-
-  edit totals = gathered.totals
-  spec ran = slice
-  for job, edit report in slice {
-    invariant every k in job..slice.size {
-      identical(slice[k], ran[k]) and identical(totals[k], (old gathered.totals)[k])
-    }
-
-    invariant every k in 0..job {
-      @has_totaled(totals[k], k, range.end)
-        and totals[k].network_lead == (old gathered.totals)[k].network_lead + ran[k].network_lead
-    }
-
-    totals[job].size += report.size
-    totals[job].excess.add(report.excess.take())
-    totals[job].excess_size += report.excess_size
-    totals[job].network_lead += report.network_lead
+  for job, report in take results.reports {
+    edit total = gathered.reports[job]
+    total.size += report.size
+    total.excess_size += report.excess_size
+    total.network_lead += report.network_lead
+    gathered.excesses[job].add(take report.excess)
   }
 }
 
@@ -303,7 +288,7 @@ fn Program.count_repeats(self, id: Id, lists: [[Id]], range: ProofOnly<Range>) -
   var reports = List<Report>()
   for position, job in @jobs {
     invariant reports.size == position
-      and every k in 0..position { @has_reported(reports[k], k, range) and reports[k].ids == [] }
+      and every k in 0..position { @has_reported(reports[k], k, range) }
 
     proof job_on_one_id(self, position, id, range)
     rule = Rule { operator: job.operator, repeats: @repeats }
@@ -311,23 +296,14 @@ fn Program.count_repeats(self, id: Id, lists: [[Id]], range: ProofOnly<Range>) -
     (size, excess_size) = (rule.kept(left, right), rule.excess(left, right))
     is_tallied = @wanted is :changes and position == @jobs.size - 1
     excess = if is_tallied { List<Id>() } else { List.filled(excess_size, id) }
-    reports.push(Report {
-      ids: [],
-      size,
-      excess,
-      excess_size,
-      network_lead: lead(left + right, :skipping),
-    })
+    reports.push(Report { size, excess, excess_size, network_lead: lead(left + right, :skipping) })
   }
 
   proof job_on_one_id(self, @jobs.size - 1, id, range)
-  edit last = reports[reports.size - 1]
-  if @wanted is :lists {
-    last.ids = List.filled(last.size, id)
-    return Results { reports }
-  }
+  (size, excess_size) = (reports[reports.size - 1].size, reports[reports.size - 1].excess_size)
+  if @wanted is :lists { return Results { reports, ids: List.filled(size, id) } }
 
-  amount = last.size - last.excess_size
+  amount = size - excess_size
   Results { reports, changes: if amount == 0 { [] } else { [Change { id, amount }] } }
 }
 
@@ -336,37 +312,34 @@ fn Program.run_slice(self, lists: [[Id]], keeper: Keeper, range: ProofOnly<Range
   proved require @has_parts(lists, range)
   claim @has_run(result, range)
 
-  var reports = @run_jobs(lists, @order.jobs.size, range)
-  edit last = reports[reports.size - 1]
+  var work = @run_jobs(lists, @order.jobs.size, range)
+  var ids = work.held[@jobs.size - 1].take(), reports = take work.reports
   if @wanted is :changes {
     proof can_tally(self, range)
-    tallied = changes.tally(last.ids.take(), last.excess.take())
+    tallied = changes.tally(ids, reports[@jobs.size - 1].excess.take())
     return Results { reports, changes: tallied }
   }
 
   job = @jobs[@jobs.size - 1]
   (left, right) = (size_at(job.left, lists, reports), size_at(job.right, lists, reports))
-  room.trim_merged(edit reports[reports.size - 1].ids, job.operator, left, right, keeper)
-  Results { reports }
+  room.trim_merged(edit ids, job.operator, left, right, keeper)
+  Results { reports, ids }
 }
 
 // Does the jobs of the first `turns` turns. The other jobs' reports are blank.
-fn Program.run_jobs(self, lists: [[Id]], turns: Size, range: ProofOnly<Range>) -> List<Report> {
+fn Program.run_jobs(self, lists: [[Id]], turns: Size, range: ProofOnly<Range>) -> Work {
   require turns <= @order.jobs.size
   proved require @has_parts(lists, range)
 
   claim @are_ready(result, range, turns, turns)
 
-  var reports = List.filled_by(@jobs.size, _ => Report {
-    ids: [],
-    size: 0,
-    excess: [],
-    excess_size: 0,
-    network_lead: 0,
-  })
+  var work = Work {
+    reports: List.filled_by(@jobs.size, _ => Report {}),
+    held: List.filled_by(@jobs.size, _ => List<Id>()),
+  }
 
   for turn, position in @order.jobs[..turns] {
-    invariant @are_ready(reports, range, turn, turn)
+    invariant @are_ready(work, range, turn, turn)
 
     proof {
       job_within(self, position, range)
@@ -374,26 +347,25 @@ fn Program.run_jobs(self, lists: [[Id]], turns: Size, range: ProofOnly<Range>) -
     }
 
     job = @jobs[position]
-    report = match @roles.of_jobs[position] {
-      :alone => @merge(proof_only(position), job, lists, edit reports, range)
-      :branch => sum_report(size_of(job, lists, reports), :network, [])
+    match @roles.of_jobs[position] {
+      :alone => @merge(position, lists, edit work, range)
+      :branch => work.reports[position] = sum_report(size_of(job, lists, work.reports), :network)
       :root(tree) => {
-        var ids = List.filled(size_of(job, lists, reports), Id(0))
-        @add(proof_only(position), tree, lists, reports, edit ids, range)
+        var ids = List.filled(size_of(job, lists, work.reports), Id(0))
+        @add(proof_only(position), tree, lists, work, edit ids, range)
         for leaf in tree.leaves {
-          invariant @are_ready(reports, range, turn, turn + 1)
+          invariant @are_ready(work, range, turn, turn + 1)
 
-          release(leaf, edit reports)
+          work.release(leaf)
         }
 
-        sum_report(ids.size, :network, ids)
+        work.reports[position] = sum_report(ids.size, :network)
+        work.held[position] = ids
       }
     }
-
-    reports[position] = report
   }
 
-  reports
+  work
 }
 
 // Does the job that's the root of `tree`.
@@ -402,7 +374,7 @@ fn Program.add(
   position: ProofOnly<Size>,
   tree: Tree,
   lists: [[Id]],
-  reports: [Report],
+  work: Work,
   edit out: [Id],
   range: ProofOnly<Range>,
 ) {
@@ -410,56 +382,44 @@ fn Program.add(
   spec sum = range.of(@jobs[position].ids(@repeats))
 
   proved require position < @jobs.size, identical(@roles.of_jobs[position], :root(tree))
-  proved require @has_parts(lists, range),
-    @are_ready(reports, range, turn, turn),
-    out.size == sum.size
+  proved require @has_parts(lists, range), @are_ready(work, range, turn, turn), out.size == sum.size
 
   claim out == sum
 
   proof inputs_are_earlier(self, position)
-  leaves = tree.leaves.map(leaf => ids_of(leaf, lists, reports))
+  leaves = tree.leaves.map(leaf => work.ids_of(leaf, lists))
   proof leaves_add_up(self, position, tree, leaves, range)
   adding.add(tree.nodes, leaves, edit out)
   proof model.same_counts_are_equal(out, sum)
 }
 
-fn Program.merge(
-  self,
-  position: ProofOnly<Size>,
-  job: Job,
-  lists: [[Id]],
-  edit reports: [Report],
-  range: ProofOnly<Range>,
-) -> Report {
+fn Program.merge(self, position: Size, lists: [[Id]], edit work: Work, range: ProofOnly<Range>) {
   spec turn = @order.turns[position]
 
-  proved require position < @jobs.size,
-    identical(job, @jobs[position]),
-    @roles.of_jobs[position] is :alone
-  proved require @has_parts(lists, range), @are_ready(reports, range, turn, turn)
+  proved require position < @jobs.size, @roles.of_jobs[position] is :alone
+  proved require @has_parts(lists, range), @are_ready(work, range, turn, turn)
 
-  claim result.is_of(job, @repeats, range)
-  claim result.ids == range.of(job.ids(@repeats))
-    and result.excess == range.of(job.excess(@repeats))
-  claim @are_ready(reports, range, turn, turn + 1)
+  claim @are_ready(work, range, turn + 1, turn + 1)
 
   // The report counts all the entries for the method that was used.
   claim any methods.merge(used, _, a, b) returned _ {
-    result.network_lead == if used is :network { a.size + b.size } else { -a.size - b.size }
+    work.reports[position].network_lead
+      == if used is :network { a.size + b.size } else { -a.size - b.size }
   }
 
   // They're counted for a network if one really ran, and only then.
-  claim (result.network_lead > 0) == networks.have_run()
+  claim (work.reports[position].network_lead > 0) == networks.have_run()
 
   // `add_slices` reports this without looking.
-  claim if job.is_exact { networks.merge never called }
+  claim if @jobs[position].is_exact { networks.merge never called }
 
   proof {
     job_within(self, position, range)
     users_are_later(@repeats, @given, @jobs)
   }
 
-  (left, right) = (ids_of(job.left, lists, reports), ids_of(job.right, lists, reports))
+  job = @jobs[position]
+  (left, right) = (work.ids_of(job.left, lists), work.ids_of(job.right, lists))
   prove left == range.of(job.left.ids) and right == range.of(job.right.ids)
 
   // If a network suited a sum of given lists, it would be in a tree.
@@ -467,14 +427,15 @@ fn Program.merge(
   network_lead = lead(left.size + right.size, method)
   Merged { ids, excess } =
     methods.merge(method, Rule { operator: job.operator, repeats: @repeats }, left, right)
-  release(job.left, edit reports)
-  release(job.right, edit reports)
-  (size, excess_size) = (ids.size, excess.size)
-  Report { ids, size, excess, excess_size, network_lead }
+  work.release(job.left)
+  work.release(job.right)
+  excess_size = excess.size
+  work.reports[position] = Report { size: ids.size, excess, excess_size, network_lead }
+  work.held[position] = ids
 }
 
-fn sum_report(size: Size, method: Method, take ids: List<Id>) -> Report {
-  Report { ids, size, excess: [], excess_size: 0, network_lead: lead(size, method) }
+fn sum_report(size: Size, method: Method) -> Report {
+  Report { size, network_lead: lead(size, method) }
 }
 
 fn lead(entries: Size, method: Method) -> Int {
@@ -493,13 +454,13 @@ inline fn size_at(operand: Operand, lists: [[Id]], reports: [Report]) -> Size {
   }
 }
 
-inline fn ids_of(operand: Operand, lists: [[Id]], reports: [Report]) -> [Id] {
+inline fn Work.ids_of(self, operand: Operand, lists: [[Id]]) -> [Id] {
   match operand.place {
     :given(list) => lists[list]
-    :result_of(job) => reports[job].ids
+    :result_of(job) => @held[job]
   }
 }
 
-inline fn release(operand: Operand, edit reports: [Report]) {
-  if operand.place is :result_of(job) { reports[job].ids = [] }
+inline fn Work.release(edit self, operand: Operand) {
+  if operand.place is :result_of(job) { @held[job] = [] }
 }

@@ -27,14 +27,15 @@ spec fn Report.is_of(self, job: Job, repeats: Repeats, range: Range) -> Bool {
 
 // The reports of the turns that are `done` are right, and still have the results that the turns
 // from `next` on will read.
-spec fn Program.are_ready(self, reports: [Report], range: Range, done: Int, next: Int) -> Bool {
-  reports.size == @jobs.size and every k in 0..reports.size {
+spec fn Program.are_ready(self, work: Work, range: Range, done: Int, next: Int) -> Bool {
+  reports = work.reports
+  reports.size == work.held.size == @jobs.size and every k in 0..reports.size {
     if @order.turns[k] < done {
       reports[k].is_of(@jobs[k], @repeats, range)
         and reports[k].excess == range.of(@jobs[k].excess(@repeats))
         and (@roles.of_jobs[k] is :branch
           or @turn_of_reader(k) < next
-          or reports[k].ids == range.of(@jobs[k].ids(@repeats)))
+          or work.held[k] == range.of(@jobs[k].ids(@repeats)))
     }
   }
 }
@@ -93,26 +94,20 @@ spec fn Program.has_reported(self, report: Report, job: Int, range: Range) -> Bo
 spec fn Program.has_run(self, results: Results, range: Range) -> Bool {
   range.start <= range.end
     and results.reports.size == @jobs.size
-    and results.reports[@jobs.size - 1].ids == range.of(@listed_ids())
+    and results.ids == range.of(@listed_ids())
     and @has_tallied(results.changes, range)
     and every k in 0..@jobs.size { @has_reported(results.reports[k], k, range) }
 }
 
-spec fn Program.has_totaled(self, total: Total, position: Int, end: Int) -> Bool {
-  job = @jobs[position]
-  total.size == model.within(job.ids(@repeats), 0, end).size
-    and total.excess_size == model.within(job.excess(@repeats), 0, end).size
-    and total.excess.entries() == model.within(@listed_excess(position), 0, end)
-    and total.network_lead.abs()
-      <= model.within(job.left.ids, 0, end).size + model.within(job.right.ids, 0, end).size
-}
-
 // All that's below `end` has been gathered.
 spec fn Program.has_gathered(self, gathered: Gathered, end: Int) -> Bool {
-  gathered.totals.size == @jobs.size
+  gathered.reports.size == gathered.excesses.size == @jobs.size
     and gathered.ids.entries() == model.within(@listed_ids(), 0, end)
     and @has_tallied(gathered.changes.entries(), Range { start: 0, end })
-    and every k in 0..@jobs.size { @has_totaled(gathered.totals[k], k, end) }
+    and every k in 0..@jobs.size {
+      gathered.reports[k].is_of(@jobs[k], @repeats, Range { start: 0, end })
+        and gathered.excesses[k].entries() == model.within(@listed_excess(k), 0, end)
+    }
 }
 
 proof fn results_are_sorted(program: Program) {
