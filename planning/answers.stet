@@ -12,7 +12,7 @@ import ./meaning
 import ./merger { Job, Merger, Operand, is_finished, pooled }
 import ./plan { Input, Plan, Source, Step }
 import ./planner
-import ./running { Report, Results, Wanted }
+import ./running { Report }
 import ./slicing { SliceSize }
 
 // A single list of up to this many slices, which is 8 MB, is quickest to rid of its repeats whole.
@@ -61,11 +61,12 @@ pub fn evaluate(terms: Deque<Term>, repeats: Repeats, slice_size: SliceSize) -> 
     return Outcome { ids: as_result(merger.lists[0], repeats, slice_size), excess: [], plan }
   }
 
-  var results = run(merger, :lists, slice_size, list => :list(names[list]), edit plan)
+  var results = running.list(merger, slice_size)
+  add_steps(merger, results.reports, list => :list(names[list]), edit plan)
   proof have_all_excess(merger, results.reports)
   excess = total_excess(edit results.reports, slice_size, edit plan)
   proof model.same_counts_are_equal(excess, value.excess)
-  Outcome { ids: take results.ids, excess, plan }
+  Outcome { ids: take results.answer, excess, plan }
 }
 
 pub fn compare(
@@ -93,9 +94,11 @@ pub fn compare(
   _compared = merger.merge(:comparison, after_ids, before_ids)
   proof is_the_only_one(merger, _compared)
 
-  var results = run(merger, :changes, slice_size, list => :list(names[list]), edit plan)
-  _ = results.reports.pop()
-  proof have_all_excess(planned, results.reports)
+  var results = running.compare(merger, slice_size)
+  add_steps(merger, results.reports, list => :list(names[list]), edit plan)
+
+  // The comparison's losses are in the changes, so only the two sides' jobs report an excess.
+  proof have_all_excess(planned, results.reports[..planned.jobs.size])
   excess = total_excess(edit results.reports, slice_size, edit plan)
   proof {
     model.same_counts_are_equal(excess, model.sum_of(old_value.excess, new_value.excess))
@@ -104,7 +107,7 @@ pub fn compare(
     model.merge_follows_rule(Rule { operator: :comparison, repeats }, before_ids.ids, after_ids.ids)
   }
 
-  Comparison { changes: take results.changes, excess, plan }
+  Comparison { changes: take results.answer, excess, plan }
 }
 
 // The result of a request that is one list, which no merge has copied or rid of its repeats.
@@ -134,31 +137,19 @@ fn distinct_in_slices(ids: [Id], slice_size: SliceSize) -> List<Id> {
     model.merge_with_nothing(Rule { operator: :union, repeats: :once }, ids)
   }
 
-  running.run(merger, :lists, slice_size).ids
+  running.list(merger, slice_size).answer
 }
 
-// Does the jobs, and adds a step to `plan` for each, from the report of what was done.
-fn run(
-  merger: Merger,
-  wanted: Wanted,
-  slice_size: SliceSize,
-  source_of: fn(Size) -> Source,
-  edit plan: Plan,
-) -> Results {
-  require merger.jobs.size > 0
+// Adds a step to `plan` for each job, from the report of what was done.
+fn add_steps(merger: Merger, reports: [Report], source_of: fn(Size) -> Source, edit plan: Plan) {
+  proved require running.have_sizes(reports, merger.repeats, merger.jobs)
 
-  proved require merger.free.size == 1
-  proved require if wanted is :changes { merger.jobs[merger.jobs.size - 1].operator is :comparison }
-
-  claim result.are_of(merger.repeats, merger.jobs, wanted)
   claim plan.steps.size == old plan.steps.size + merger.jobs.size
     and plan.steps[..old plan.steps.size] == old plan.steps
   claim every j, job in merger.jobs {
-    describes(plan.steps[old plan.steps.size + j], job, merger.repeats, result.reports[j])
+    describes(plan.steps[old plan.steps.size + j], job, merger.repeats, reports[j])
   }
 
-  results = running.run(merger, wanted, slice_size)
-  reports = results.reports
   first_step = plan.steps.size
   plan.steps.reserve(reports.size)
   for position, job in merger.jobs {
@@ -177,8 +168,6 @@ fn run(
       excess_size: reports[position].excess_size,
     })
   }
-
-  results
 }
 
 // The step has the job's operator, the true sizes of its four lists, and the reported method.
@@ -233,5 +222,7 @@ fn total_excess(edit reports: [Report], slice_size: SliceSize, edit plan: Plan) 
   proof two_have_excess(reports, first)
   _total = merger.merge_all(:sum, excesses)
   proof is_the_only_one(merger, _total)
-  run(merger, :lists, slice_size, list => :excess_of(steps[list]), edit plan).ids
+  sums = running.list(merger, slice_size)
+  add_steps(merger, sums.reports, list => :excess_of(steps[list]), edit plan)
+  sums.answer
 }

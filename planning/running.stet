@@ -48,33 +48,90 @@ pub fn Report.method(self) -> Method {
   if @network_lead > 0 { :network } else { :skipping }
 }
 
-// What's wanted of the last job. A comparison's two lists have a repeat for each count, and may be
-// far longer than its changes, so each slice's are tallied and dropped.
-pub type Wanted = lists | changes
+// The answer comes of the last job, and there's a report for each job.
+pub data Results<T: Item> { answer: List<T>, reports: List<Report> }
 
-// There's a report for each job.
-pub data Results { reports: List<Report>, ids: List<Id> = [], changes: List<Change> = [] }
-
-// Each job's report has the sizes and the excess of its two-pointer merge, and the last its result,
-// unless the changes stand for that job's lists.
-pub spec fn Results.are_of(self, repeats: Repeats, jobs: [Job], wanted: Wanted) -> Bool {
+// Each job's report has the sizes and the excess of its two-pointer merge, and the answer stands
+// for the last one.
+pub spec fn Results.are_of(self, repeats: Repeats, jobs: [Job]) -> Bool {
   last = jobs.size - 1
-  @reports.size == jobs.size > 0
-    and (every j, job in jobs {
-      @reports[j].size == job.ids(repeats).size
-        and @reports[j].excess_size == job.excess(repeats).size
-        and ((j == last and wanted is :changes) or @reports[j].excess == job.excess(repeats))
-    })
-    and match wanted {
-      :lists => @ids == jobs[last].ids(repeats)
-      :changes => changes.are_changes(@changes, jobs[last].ids(repeats), jobs[last].excess(repeats))
-    }
+  have_sizes(@reports, repeats, jobs)
+    and T.stand_for(@answer, jobs[last].ids(repeats), jobs[last].excess(repeats))
+    and every j, report in @reports { report.excess == listed_excess<T>(repeats, jobs, j) }
+}
+
+pub spec fn have_sizes(reports: [Report], repeats: Repeats, jobs: [Job]) -> Bool {
+  reports.size == jobs.size > 0 and every j, job in jobs {
+    reports[j].size == job.ids(repeats).size and reports[j].excess_size == job.excess(repeats).size
+  }
+}
+
+// What an answer is a list of.
+pub trait Item: Plain + Equal {
+  // What unused room holds.
+  const blank: Self
+
+  // The items are the answer, if the last job's merge has this result and excess.
+  spec stand_for(items: [Self], ids: [Id], excess: [Id]) -> Bool
+
+  // What's then left in the last job's report of that excess.
+  spec excess_left(excess: [Id]) -> [Id]
+
+  // The most items that the answer could have, if this is the last job.
+  most_from(last: Job) -> Size
+
+  // Merges a slice, for one piece of a large answer.
+  merge_piece(program: Program, lists: [[Id]], range: ProofOnly<Range>) -> Results<Self>
+
+  // The answer for a slice whose entries are all `id`, from the sizes in the last job's report.
+  of_run(id: Id, edit last: Report) -> List<Self>
+}
+
+// The last job's result is the answer, and its excess is reported like any other job's.
+Id is Item {
+  blank = 0
+
+  spec fn stand_for(items: [Id], ids: [Id], _excess: [Id]) -> Bool { items == ids }
+  spec fn excess_left(excess: [Id]) -> [Id] { excess }
+
+  fn most_from(last: Job) -> Size { last.most_kept() }
+
+  fn merge_piece(program: Program, lists: [[Id]], range: ProofOnly<Range>) -> Results<Id> {
+    program.list_slice(lists, :round, range)
+  }
+
+  fn of_run(id: Id, edit last: Report) -> List<Id> {
+    last.excess = List.filled(last.excess_size, id)
+    List.filled(last.size, id)
+  }
+}
+
+// The last job's result is the gains, and its excess is the losses. Both go into the changes, so it
+// leaves no excess to report.
+Change is Item {
+  blank = Change { id: 0, amount: 0 }
+
+  spec fn stand_for(items: [Change], gains: [Id], losses: [Id]) -> Bool {
+    changes.are_changes(items, gains, losses)
+  }
+
+  spec fn excess_left(_losses: [Id]) -> [Id] { [] }
+
+  fn most_from(last: Job) -> Size { last.left.size + last.right.size }
+
+  fn merge_piece(program: Program, lists: [[Id]], range: ProofOnly<Range>) -> Results<Change> {
+    program.tally_slice(lists, range)
+  }
+
+  fn of_run(id: Id, edit last: Report) -> List<Change> {
+    amount = last.size - last.excess_size
+    if amount == 0 { [] } else { [Change { id, amount }] }
+  }
 }
 
 // The slices so far. Each job's excess only goes into its report at the end.
-type Gathered {
-  ids: Gathering<Id>,
-  changes: Gathering<Change>,
+type Gathered<T: Item> {
+  answer: Gathering<T>,
   reports: List<Report>,
   excesses: List<Gathering<Id>>,
 }
@@ -83,61 +140,86 @@ type Gathered {
 type Work { reports: List<Report>, held: List<List<Id>> }
 
 // A request's jobs, ready to be run on any slice of the `given` lists.
-type Program {
+pub type Program {
   repeats: Repeats,
   jobs: [Job],
-  wanted: Wanted,
   roles: Roles,
   order: Order,
   given: ProofOnly<List<List<Id>>>,
 }
   claim @jobs.size > 0 and model.are_ascending(@given) and are_jobs(@repeats, @given, @jobs)
   claim @roles.suit(@repeats, @given, @jobs) and @order.suits(@jobs)
-  claim if @wanted is :changes { @jobs[@jobs.size - 1].operator is :comparison }
 
-pub fn run(merger: Merger, wanted: Wanted, slice_size: SliceSize) -> Results {
+fn Program.new(merger: Merger) -> Program {
   require merger.jobs.size > 0
-
   proved require merger.free.size == 1
-  proved require if wanted is :changes { merger.jobs[merger.jobs.size - 1].operator is :comparison }
 
-  claim result.are_of(merger.repeats, merger.jobs, wanted)
-
-  program = Program {
+  Program {
     repeats: merger.repeats,
     jobs: merger.jobs,
-    wanted,
     roles: sums.roles(merger),
     order: ordering.depth_first(merger),
     given: proof_only(merger.lists),
   }
+}
 
-  scaled_size = max(i128(slice_size), i128(slice_size) * merger.lists.size / lists_per_usual_slice)
-  if merger.entries <= scaled_size {
+// Does the jobs, for the last one's result.
+pub fn list(merger: Merger, slice_size: SliceSize) -> Results<Id> {
+  require merger.jobs.size > 0
+  proved require merger.free.size == 1
+
+  claim result.are_of(merger.repeats, merger.jobs)
+
+  program = Program(merger)
+  bounds = bounds_for(merger, slice_size) else {
     proof all_is_within(program)
-    return program.run_slice(merger.lists, :caller, proof_only(everything()))
+    return program.list_slice(merger.lists, :caller, proof_only(everything()))
   }
 
-  bounds = load.of(merger).bounds(Int(scaled_size))
   match program.roles.of_jobs[program.jobs.size - 1] {
     :root(tree) => {
       proof is_one_sum(merger)
       program.add_slices(tree, Slices(merger.lists, bounds))
     }
-    :alone | :branch => program.gather_slices(merger.lists, bounds)
+    :alone | :branch => program.gather_slices<Id>(merger.lists, bounds)
   }
+}
+
+// Does the jobs, for the changes that the last one finds.
+pub fn compare(merger: Merger, slice_size: SliceSize) -> Results<Change> {
+  require merger.jobs.size > 0
+  proved require merger.free.size == 1
+
+  claim result.are_of(merger.repeats, merger.jobs)
+
+  program = Program(merger)
+  bounds = bounds_for(merger, slice_size) else {
+    proof all_is_within(program)
+    return program.tally_slice(merger.lists, proof_only(everything()))
+  }
+
+  program.gather_slices<Change>(merger.lists, bounds)
+}
+
+// The identifiers at which to cut a request, or none if it's small enough to do whole.
+fn bounds_for(merger: Merger, slice_size: SliceSize) -> List<Id>? {
+  claim if result is some(bounds) { model.is_ascending(bounds) }
+
+  scaled_size = max(i128(slice_size), i128(slice_size) * merger.lists.size / lists_per_usual_slice)
+  if merger.entries <= scaled_size { return none }
+  load.of(merger).bounds(Int(scaled_size))
 }
 
 // If the last job has a tree, the whole request is a sum. Then every size and method is known, and
 // each slice can write straight to its place in the answer.
-fn Program.add_slices(self, tree: Tree, slices: Slices) -> Results {
+fn Program.add_slices(self, tree: Tree, slices: Slices) -> Results<Id> {
   spec last = @jobs.size - 1
   spec sum = @jobs[last].ids(@repeats)
 
   proved require slices.lists == @given, identical(@roles.of_jobs[last], :root(tree))
   proved require every job in @jobs { job.is_exact }, has_every_entry(sum, @given)
 
-  claim result.are_of(@repeats, @jobs, @wanted)
+  claim result.are_of(@repeats, @jobs)
 
   bounds = slices.sizes_before()
   proof bounds_are_positions(self, slices, bounds)
@@ -163,7 +245,7 @@ fn Program.add_slices(self, tree: Tree, slices: Slices) -> Results {
     reports.push(sum_report(job.left.size + job.right.size, method))
   }
 
-  Results { reports, ids }
+  Results { answer: ids, reports }
 }
 
 fn Program.add_slice(self, tree: Tree, slices: Slices, slice: Int, edit out: [Id]) {
@@ -181,16 +263,15 @@ fn Program.add_slice(self, tree: Tree, slices: Slices, slice: Int, edit out: [Id
   @add(proof_only(last), tree, lists, work, edit out, proof_only(range))
 }
 
-fn Program.gather_slices(self, lists: [[Id]], bounds: [Id]) -> Results {
+fn Program.gather_slices<T: Item>(self, lists: [[Id]], bounds: [Id]) -> Results<T> {
   proved require lists == @given, model.total_size(lists) <= rules.most_entries
   proved require model.is_ascending(bounds)
 
-  claim result.are_of(@repeats, @jobs, @wanted)
+  claim result.are_of(@repeats, @jobs)
 
   proof all_is_within(self)
   var gathered = Gathered {
-    ids: Gathering(Id(0)),
-    changes: Gathering(Change { id: 0, amount: 0 }),
+    answer: Gathering(T.blank),
     reports: @jobs.map(_ => Report {}),
     excesses: @jobs.map(_ => Gathering(Id(0))),
   }
@@ -200,15 +281,14 @@ fn Program.gather_slices(self, lists: [[Id]], bounds: [Id]) -> Results {
     invariant @has_gathered(gathered, bound(bounds, first))
 
     end = min(first + slices_per_round, count)
-    for k, results in take @run_round(lists, bounds, first, end) {
+    for k, results in take @run_round<T>(lists, bounds, first, end) {
       invariant @has_gathered(gathered, bound(bounds, first + k))
 
       @gather(results, edit gathered, proof_only(range_of(bounds, first + k)))
     }
 
     proof are_at_most(self, bound(bounds, end))
-    gathered.ids.catch_up(end, count, last.most_kept())
-    gathered.changes.catch_up(end, count, last.left.size + last.right.size)
+    gathered.answer.catch_up(end, count, T.most_from(last))
     for job, edit excess in gathered.excesses {
       invariant @has_gathered(gathered, bound(bounds, end))
 
@@ -219,11 +299,16 @@ fn Program.gather_slices(self, lists: [[Id]], bounds: [Id]) -> Results {
   var reports = take gathered.reports
   for job, excess in take gathered.excesses { reports[job].excess = excess.finish() }
 
-  Results { reports, ids: (take gathered.ids).finish(), changes: (take gathered.changes).finish() }
+  Results { answer: (take gathered.answer).finish(), reports }
 }
 
 // Adds a slice's results to those of the slices before it.
-fn Program.gather(self, take results: Results, edit gathered: Gathered, range: ProofOnly<Range>) {
+fn Program.gather<T: Item>(
+  self,
+  take results: Results<T>,
+  edit gathered: Gathered<T>,
+  range: ProofOnly<Range>,
+) {
   proved require range.start >= 0, @has_run(results, range), @has_gathered(gathered, range.start)
 
   claim @has_gathered(gathered, range.end)
@@ -234,12 +319,10 @@ fn Program.gather(self, take results: Results, edit gathered: Gathered, range: P
 
   proof {
     slice_follows(self, range)
-    tallies_join(self, gathered.changes.entries(), results.changes, range)
     are_at_most(self, range.end)
   }
 
-  gathered.ids.add(take results.ids)
-  gathered.changes.add(take results.changes)
+  gathered.answer.add(take results.answer)
   for job, report in take results.reports {
     edit total = gathered.reports[job]
     total.size += report.size
@@ -250,7 +333,13 @@ fn Program.gather(self, take results: Results, edit gathered: Gathered, range: P
 }
 
 // Returns the results of the slices from `first` up to `end`.
-fn Program.run_round(self, lists: [[Id]], bounds: [Id], first: Size, end: Size) -> List<Results> {
+fn Program.run_round<T: Item>(
+  self,
+  lists: [[Id]],
+  bounds: [Id],
+  first: Size,
+  end: Size,
+) -> List<Results<T>> {
   require first < end <= bounds.size + 1
 
   proved require lists == @given, model.total_size(lists) <= rules.most_entries
@@ -263,10 +352,10 @@ fn Program.run_round(self, lists: [[Id]], bounds: [Id], first: Size, end: Size) 
   // list could take gigabytes. All that earlier rounds did is then one slice, which is left alone.
   earlier = min(first, 1)
   slices = Slices(lists, bounds[first - earlier..min(end, bounds.size)])
-  parallel.filled_by(end - first, k => @run_one_of(slices, earlier + k))
+  parallel.filled_by(end - first, k => @run_one_of<T>(slices, earlier + k))
 }
 
-fn Program.run_one_of(self, slices: Slices, slice: Int) -> Results {
+fn Program.run_one_of<T: Item>(self, slices: Slices, slice: Int) -> Results<T> {
   spec range = range_of(slices.bounds, slice)
 
   require 0 <= slice < slices.count
@@ -275,55 +364,64 @@ fn Program.run_one_of(self, slices: Slices, slice: Int) -> Results {
   claim @has_run(result, range)
 
   lists = slices.parts(slice)
-  if slices.only_id(slice) is some(id) { return @count_repeats(id, lists, proof_only(range)) }
-  @run_slice(lists, :round, proof_only(range))
+  if slices.only_id(slice) is some(id) { return @count_repeats<T>(id, lists, proof_only(range)) }
+  T.merge_piece(self, lists, proof_only(range))
 }
 
 // Does a slice whose entries are all `id`. They may be millions, and a merge would take room for
 // them all, but the searches that cut the slice have already counted them.
-fn Program.count_repeats(self, id: Id, lists: [[Id]], range: ProofOnly<Range>) -> Results {
+fn Program.count_repeats<T: Item>(
+  self,
+  id: Id,
+  lists: [[Id]],
+  range: ProofOnly<Range>,
+) -> Results<T> {
   proved require @has_parts(lists, range), (range.start, range.end) == (Int(id), id + 1)
   claim @has_run(result, range)
 
   var reports = List<Report>()
   for position, job in @jobs {
     invariant reports.size == position
-      and every k in 0..position { @has_reported(reports[k], k, range) }
+      and every k in 0..position { reports[k].is_of(@jobs[k], @repeats, range) }
 
     proof job_on_one_id(self, position, id, range)
     rule = Rule { operator: job.operator, repeats: @repeats }
     (left, right) = (size_at(job.left, lists, reports), size_at(job.right, lists, reports))
     (size, excess_size) = (rule.kept(left, right), rule.excess(left, right))
-    is_tallied = @wanted is :changes and position == @jobs.size - 1
-    excess = if is_tallied { List<Id>() } else { List.filled(excess_size, id) }
-    reports.push(Report { size, excess, excess_size, network_lead: lead(left + right, :skipping) })
+    reports.push(Report { size, excess_size, network_lead: lead(left + right, :skipping) })
   }
 
-  proof job_on_one_id(self, @jobs.size - 1, id, range)
-  (size, excess_size) = (reports[reports.size - 1].size, reports[reports.size - 1].excess_size)
-  if @wanted is :lists { return Results { reports, ids: List.filled(size, id) } }
-
-  amount = size - excess_size
-  Results { reports, changes: if amount == 0 { [] } else { [Change { id, amount }] } }
+  last = reports.size - 1
+  for edit report in reports[..last] { report.excess = List.filled(report.excess_size, id) }
+  answer = T.of_run(id, edit reports[last])
+  Results { answer, reports }
 }
 
 // `lists` has the slice's part of each of the merger's lists.
-fn Program.run_slice(self, lists: [[Id]], keeper: Keeper, range: ProofOnly<Range>) -> Results {
+fn Program.list_slice(self, lists: [[Id]], keeper: Keeper, range: ProofOnly<Range>) -> Results<Id> {
   proved require @has_parts(lists, range)
   claim @has_run(result, range)
 
+  last = @jobs.size - 1
   var work = @run_jobs(lists, @order.jobs.size, range)
-  var ids = work.held[@jobs.size - 1].take(), reports = take work.reports
-  if @wanted is :changes {
-    proof can_tally(self, range)
-    tallied = changes.tally(ids, reports[@jobs.size - 1].excess.take())
-    return Results { reports, changes: tallied }
-  }
+  var answer = work.held[last].take()
+  job = @jobs[last]
+  (left, right) = (size_at(job.left, lists, work.reports), size_at(job.right, lists, work.reports))
+  room.trim_merged(edit answer, job.operator, left, right, keeper)
+  Results { answer, reports: take work.reports }
+}
 
-  job = @jobs[@jobs.size - 1]
-  (left, right) = (size_at(job.left, lists, reports), size_at(job.right, lists, reports))
-  room.trim_merged(edit ids, job.operator, left, right, keeper)
-  Results { reports, ids }
+// A comparison's two lists have a repeat for each count, and may be far longer than its changes, so
+// each slice's are tallied and dropped.
+fn Program.tally_slice(self, lists: [[Id]], range: ProofOnly<Range>) -> Results<Change> {
+  proved require @has_parts(lists, range)
+  claim @has_run(result, range)
+
+  last = @jobs.size - 1
+  var work = @run_jobs(lists, @order.jobs.size, range)
+  proof can_tally(self, range)
+  answer = changes.tally(work.held[last], work.reports[last].excess.take())
+  Results { answer, reports: take work.reports }
 }
 
 // Does the jobs of the first `turns` turns. The other jobs' reports are blank.

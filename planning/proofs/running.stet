@@ -3,7 +3,7 @@
 part of running
 
 // The identifiers of a slice.
-spec data Range { start: Int, end: Int }
+pub spec data Range { start: Int, end: Int }
 
 spec fn Range.of(self, ids: [Id]) -> [Id] { model.within(ids, @start, @end) }
 
@@ -71,42 +71,35 @@ proof fn doers_are_no_earlier(program: Program, first: Int) {
   if first < program.jobs.size { doers_are_no_earlier(program, first + 1) }
 }
 
-// The last job's result, unless it's tallied.
-spec fn Program.listed_ids(self) -> [Id] {
-  if @wanted is :changes { [] } else { @jobs[@jobs.size - 1].ids(@repeats) }
+// The excess in a job's report.
+spec fn listed_excess<T: Item>(repeats: Repeats, jobs: [Job], job: Int) -> [Id] {
+  excess = jobs[job].excess(repeats)
+  if job == jobs.size - 1 { T.excess_left(excess) } else { excess }
 }
 
-// A job's excess, unless it's tallied.
-spec fn Program.listed_excess(self, job: Int) -> [Id] {
-  if @wanted is :changes and job == @jobs.size - 1 { [] } else { @jobs[job].excess(@repeats) }
-}
-
-spec fn Program.has_tallied(self, tallied: [Change], range: Range) -> Bool {
+spec fn Program.is_answer<T: Item>(self, items: [T], range: Range) -> Bool {
   last = @jobs[@jobs.size - 1]
-  if @wanted is :lists { return tallied.size == 0 }
-  changes.are_changes(tallied, range.of(last.ids(@repeats)), range.of(last.excess(@repeats)))
+  T.stand_for(items, range.of(last.ids(@repeats)), range.of(last.excess(@repeats)))
 }
 
-spec fn Program.has_reported(self, report: Report, job: Int, range: Range) -> Bool {
-  report.is_of(@jobs[job], @repeats, range) and report.excess == range.of(@listed_excess(job))
-}
-
-spec fn Program.has_run(self, results: Results, range: Range) -> Bool {
+spec fn Program.has_run<T: Item>(self, results: Results<T>, range: Range) -> Bool {
   range.start <= range.end
     and results.reports.size == @jobs.size
-    and results.ids == range.of(@listed_ids())
-    and @has_tallied(results.changes, range)
-    and every k in 0..@jobs.size { @has_reported(results.reports[k], k, range) }
+    and @is_answer(results.answer, range)
+    and every k, report in results.reports {
+      report.is_of(@jobs[k], @repeats, range)
+        and report.excess == range.of(listed_excess<T>(@repeats, @jobs, k))
+    }
 }
 
 // All that's below `end` has been gathered.
-spec fn Program.has_gathered(self, gathered: Gathered, end: Int) -> Bool {
+spec fn Program.has_gathered<T: Item>(self, gathered: Gathered<T>, end: Int) -> Bool {
+  range = Range { start: 0, end }
   gathered.reports.size == gathered.excesses.size == @jobs.size
-    and gathered.ids.entries() == model.within(@listed_ids(), 0, end)
-    and @has_tallied(gathered.changes.entries(), Range { start: 0, end })
+    and @is_answer(gathered.answer.entries(), range)
     and every k in 0..@jobs.size {
-      gathered.reports[k].is_of(@jobs[k], @repeats, Range { start: 0, end })
-        and gathered.excesses[k].entries() == model.within(@listed_excess(k), 0, end)
+      gathered.reports[k].is_of(@jobs[k], @repeats, range)
+        and gathered.excesses[k].entries() == range.of(listed_excess<T>(@repeats, @jobs, k))
     }
 }
 
@@ -203,7 +196,7 @@ proof fn job_on_one_id(program: Program, position: Int, id: Id, range: Range) {
 
 // No identifier is both gained and lost.
 proof fn can_tally(program: Program, range: Range) {
-  require program.wanted is :changes, range.start <= range.end
+  require range.start <= range.end
 
   spec job = program.jobs[program.jobs.size - 1]
   spec gains = range.of(job.ids(program.repeats))
@@ -227,23 +220,21 @@ proof fn can_tally(program: Program, range: Range) {
 
 proof fn tallies_join(program: Program, low: [Change], high: [Change], range: Range) {
   require 0 <= range.start <= range.end
-  require program.has_tallied(low, Range { start: 0, end: range.start }),
-    program.has_tallied(high, range)
+  require program.is_answer(low, Range { start: 0, end: range.start }),
+    program.is_answer(high, range)
 
-  claim program.has_tallied(low + high, Range { start: 0, end: range.end })
+  claim program.is_answer(low + high, Range { start: 0, end: range.end })
 
   results_are_sorted(program)
   job = program.jobs[program.jobs.size - 1]
-  if program.wanted is :changes {
-    changes.slices_join(
-      low,
-      high,
-      job.ids(program.repeats),
-      job.excess(program.repeats),
-      range.start,
-      range.end,
-    )
-  }
+  changes.slices_join(
+    low,
+    high,
+    job.ids(program.repeats),
+    job.excess(program.repeats),
+    range.start,
+    range.end,
+  )
 }
 
 proof fn are_at_most(program: Program, end: Int) {
