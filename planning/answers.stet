@@ -12,7 +12,8 @@ import ./meaning
 import ./merger { Job, Merger, Operand, is_finished, pooled }
 import ./plan { Input, Plan, Source, Step }
 import ./planner
-import ./running { Report }
+import ./running
+import ./running/reports { Report, have_sizes }
 import ./slicing { SliceSize }
 
 // A single list of up to this many slices, which is 8 MB, is quickest to rid of its repeats whole.
@@ -142,7 +143,7 @@ fn distinct_in_slices(ids: [Id], slice_size: SliceSize) -> List<Id> {
 
 // Adds a step to `plan` for each job, from the report of what was done.
 fn add_steps(merger: Merger, reports: [Report], source_of: fn(Size) -> Source, edit plan: Plan) {
-  proved require running.have_sizes(reports, merger.repeats, merger.jobs)
+  proved require have_sizes(reports, merger.repeats, merger.jobs)
 
   claim plan.steps.size == old plan.steps.size + merger.jobs.size
     and plan.steps[..old plan.steps.size] == old plan.steps

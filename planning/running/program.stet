@@ -1,0 +1,179 @@
+// Does a request's jobs on one slice of its lists.
+
+part proofs/program
+
+import ../../merging/adding
+import ../../merging/methods { Method }
+import ../../merging/model
+import ../../merging/networks
+import ../../merging/rules { Id, Merged, Repeats, Rule }
+import ../merger { Job, Merger, Operand, are_jobs, user, users_are_later }
+import ../ordering { Order }
+import ../sums { Roles, Tree }
+import ./ranges { Range, everything }
+import ./reports { Report, lead, of_sum }
+
+// The work on one slice. Each job's result is held until the job that reads it is done.
+pub data Work { reports: List<Report>, held: List<List<Id>> }
+
+// A request's jobs, ready to be run on any slice of the `given` lists.
+pub type Program {
+  pub readonly repeats: Repeats,
+  pub readonly jobs: [Job],
+  pub readonly roles: Roles,
+  pub readonly order: Order,
+  pub readonly given: ProofOnly<List<List<Id>>>,
+}
+  claim @jobs.size > 0 and model.are_ascending(@given) and are_jobs(@repeats, @given, @jobs)
+  claim @roles.suit(@repeats, @given, @jobs) and @order.suits(@jobs)
+
+pub fn Program.new(merger: Merger) -> Program {
+  require merger.jobs.size > 0
+  proved require merger.free.size == 1
+
+  Program {
+    repeats: merger.repeats,
+    jobs: merger.jobs,
+    roles: sums.roles(merger),
+    order: ordering.depth_first(merger),
+    given: proof_only(merger.lists),
+  }
+}
+
+// Does the jobs of the first `turns` turns. `lists` has the slice's part of each given list.
+pub fn Program.do_turns(self, lists: [[Id]], turns: Size, range: ProofOnly<Range>) -> Work {
+  require turns <= @order.jobs.size
+  proved require @has_parts(lists, range)
+
+  claim @are_ready(result, range, turns, turns)
+
+  var work = Work {
+    reports: List.filled_by(@jobs.size, _ => Report {}),
+    held: List.filled_by(@jobs.size, _ => List<Id>()),
+  }
+
+  for turn, position in @order.jobs[..turns] {
+    invariant @are_ready(work, range, turn, turn)
+
+    proof {
+      job_within(self, position, range)
+      inputs_are_earlier(self, position)
+    }
+
+    job = @jobs[position]
+    match @roles.of_jobs[position] {
+      :alone => @merge_alone(position, lists, edit work, range)
+      :branch => work.reports[position] = of_sum(size_of(job, lists, work.reports), :network)
+      :root(tree) => {
+        var ids = List.filled(size_of(job, lists, work.reports), Id(0))
+        @add_tree(proof_only(position), tree, lists, work, edit ids, range)
+        for leaf in tree.leaves {
+          invariant @are_ready(work, range, turn, turn + 1)
+
+          work.release(leaf)
+        }
+
+        work.reports[position] = of_sum(ids.size, :network)
+        work.held[position] = ids
+      }
+    }
+  }
+
+  work
+}
+
+// Does the job that's the root of `tree`.
+pub fn Program.add_tree(
+  self,
+  position: ProofOnly<Size>,
+  tree: Tree,
+  lists: [[Id]],
+  work: Work,
+  edit out: [Id],
+  range: ProofOnly<Range>,
+) {
+  spec turn = @order.turns[position]
+  spec sum = range.of(@jobs[position].ids(@repeats))
+
+  proved require position < @jobs.size, identical(@roles.of_jobs[position], :root(tree))
+  proved require @has_parts(lists, range), @are_ready(work, range, turn, turn), out.size == sum.size
+
+  claim out == sum
+
+  proof inputs_are_earlier(self, position)
+  leaves = tree.leaves.map(leaf => work.ids_of(leaf, lists))
+  proof leaves_add_up(self, position, tree, leaves, range)
+  adding.add(tree.nodes, leaves, edit out)
+  proof model.same_counts_are_equal(out, sum)
+}
+
+// Does a job that's in no tree.
+fn Program.merge_alone(
+  self,
+  position: Size,
+  lists: [[Id]],
+  edit work: Work,
+  range: ProofOnly<Range>,
+) {
+  spec turn = @order.turns[position]
+
+  proved require position < @jobs.size, @roles.of_jobs[position] is :alone
+  proved require @has_parts(lists, range), @are_ready(work, range, turn, turn)
+
+  claim @are_ready(work, range, turn + 1, turn + 1)
+
+  // The report counts all the entries for the method that was used.
+  claim any methods.merge(used, _, a, b) returned _ {
+    work.reports[position].network_lead
+      == if used is :network { a.size + b.size } else { -a.size - b.size }
+  }
+
+  // They're counted for a network if one really ran, and only then.
+  claim (work.reports[position].network_lead > 0) == networks.have_run()
+
+  // in_place.stet reports this without looking.
+  claim if @jobs[position].is_exact { networks.merge never called }
+
+  proof {
+    job_within(self, position, range)
+    users_are_later(@repeats, @given, @jobs)
+  }
+
+  job = @jobs[position]
+  (left, right) = (work.ids_of(job.left, lists), work.ids_of(job.right, lists))
+  prove left == range.of(job.left.ids) and right == range.of(job.right.ids)
+
+  // If a network suited a sum of given lists, it would be in a tree.
+  method: Method = if job.is_exact { :skipping } else { methods.choose(left.size, right.size) }
+  network_lead = lead(left.size + right.size, method)
+  Merged { ids, excess } =
+    methods.merge(method, Rule { operator: job.operator, repeats: @repeats }, left, right)
+  work.release(job.left)
+  work.release(job.right)
+  excess_size = excess.size
+  work.reports[position] = Report { size: ids.size, excess, excess_size, network_lead }
+  work.held[position] = ids
+}
+
+// The size of a sum.
+inline fn size_of(job: Job, lists: [[Id]], reports: [Report]) -> Size {
+  size_at(job.left, lists, reports) + size_at(job.right, lists, reports)
+}
+
+pub inline fn size_at(operand: Operand, lists: [[Id]], reports: [Report]) -> Size {
+  match operand.place {
+    :given(list) => lists[list].size
+    :result_of(job) => reports[job].size
+  }
+}
+
+inline fn Work.ids_of(self, operand: Operand, lists: [[Id]]) -> [Id] {
+  match operand.place {
+    :given(list) => lists[list]
+    :result_of(job) => @held[job]
+  }
+}
+
+inline fn Work.release(edit self, operand: Operand) {
+  if operand.place is :result_of(job) { @held[job] = [] }
+}
