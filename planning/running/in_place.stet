@@ -61,8 +61,8 @@ fn add_slice(program: Program, tree: Tree, slices: Slices, slice: Int, edit out:
   claim out == range.of(program.jobs[last].ids(program.repeats))
 
   lists = slices.parts(slice)
-  work = program.do_turns(lists, program.order.jobs.size - 1, proof_only(range))
-  program.add_tree(proof_only(last), tree, lists, work, edit out, proof_only(range))
+  reports = program.do_turns(lists, program.order.jobs.size - 1, proof_only(range))
+  program.add_tree(proof_only(last), tree, lists, reports, edit out, proof_only(range))
 }
 
 // In a sum of all the lists, a slice's place is after all the entries of the slices before it.

@@ -102,12 +102,12 @@ pub fn merge_to_ids(
   claim has_run(program, result, range)
 
   last = program.jobs.size - 1
-  var work = program.do_turns(lists, program.order.jobs.size, range)
-  var answer = work.held[last].take()
+  var reports = program.do_turns(lists, program.order.jobs.size, range)
+  var answer = reports[last].ids.take()
   job = program.jobs[last]
-  (left, right) = (size_at(job.left, lists, work.reports), size_at(job.right, lists, work.reports))
+  (left, right) = (size_at(job.left, lists, reports), size_at(job.right, lists, reports))
   room.trim_merged(edit answer, job.operator, left, right, keeper)
-  Results { answer, reports: take work.reports }
+  Results { answer, reports }
 }
 
 // A comparison's two lists have a repeat for each count, and may be far longer than its changes, so
@@ -121,8 +121,8 @@ pub fn merge_to_changes(
   claim has_run(program, result, range)
 
   last = program.jobs.size - 1
-  var work = program.do_turns(lists, program.order.jobs.size, range)
+  var reports = program.do_turns(lists, program.order.jobs.size, range)
   proof can_tally(program, range)
-  answer = changes.tally(work.held[last], work.reports[last].excess.take())
-  Results { answer, reports: take work.reports }
+  answer = changes.tally(reports[last].ids.take(), reports[last].excess.take())
+  Results { answer, reports }
 }

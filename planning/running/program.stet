@@ -13,9 +13,6 @@ import ../sums { Roles, Tree }
 import ./ranges { Range, everything }
 import ./reports { Report, lead, of_sum }
 
-// The work on one slice. Each job's result is held until the job that reads it is done.
-pub data Work { reports: List<Report>, held: List<List<Id>> }
-
 // A request's jobs, ready to be run on any slice of the `given` lists.
 pub type Program {
   pub readonly repeats: Repeats,
@@ -27,7 +24,7 @@ pub type Program {
   claim @jobs.size > 0 and model.are_ascending(@given) and are_jobs(@repeats, @given, @jobs)
   claim @roles.suit(@repeats, @given, @jobs) and @order.suits(@jobs)
 
-pub fn Program.new(merger: Merger) -> Program {
+pub inline fn Program.new(merger: Merger) -> Program {
   require merger.jobs.size > 0
   proved require merger.free.size == 1
 
@@ -41,19 +38,15 @@ pub fn Program.new(merger: Merger) -> Program {
 }
 
 // Does the jobs of the first `turns` turns. `lists` has the slice's part of each given list.
-pub fn Program.do_turns(self, lists: [[Id]], turns: Size, range: ProofOnly<Range>) -> Work {
+pub fn Program.do_turns(self, lists: [[Id]], turns: Size, range: ProofOnly<Range>) -> List<Report> {
   require turns <= @order.jobs.size
   proved require @has_parts(lists, range)
 
   claim @are_ready(result, range, turns, turns)
 
-  var work = Work {
-    reports: List.filled_by(@jobs.size, _ => Report {}),
-    held: List.filled_by(@jobs.size, _ => List<Id>()),
-  }
-
+  var reports = List.filled_by(@jobs.size, _ => Report {})
   for turn, position in @order.jobs[..turns] {
-    invariant @are_ready(work, range, turn, turn)
+    invariant @are_ready(reports, range, turn, turn)
 
     proof {
       job_within(self, position, range)
@@ -61,25 +54,26 @@ pub fn Program.do_turns(self, lists: [[Id]], turns: Size, range: ProofOnly<Range
     }
 
     job = @jobs[position]
-    match @roles.of_jobs[position] {
-      :alone => @merge_alone(position, lists, edit work, range)
-      :branch => work.reports[position] = of_sum(size_of(job, lists, work.reports), :network)
+    report = match @roles.of_jobs[position] {
+      :alone => @merge_alone(proof_only(position), job, lists, edit reports, range)
+      :branch => of_sum(size_of(job, lists, reports), :network)
       :root(tree) => {
-        var ids = List.filled(size_of(job, lists, work.reports), Id(0))
-        @add_tree(proof_only(position), tree, lists, work, edit ids, range)
+        var ids = List.filled(size_of(job, lists, reports), Id(0))
+        @add_tree(proof_only(position), tree, lists, reports, edit ids, range)
         for leaf in tree.leaves {
-          invariant @are_ready(work, range, turn, turn + 1)
+          invariant @are_ready(reports, range, turn, turn + 1)
 
-          work.release(leaf)
+          release(leaf, edit reports)
         }
 
-        work.reports[position] = of_sum(ids.size, :network)
-        work.held[position] = ids
+        of_sum(ids.size, :network, ids)
       }
     }
+
+    reports[position] = report
   }
 
-  work
+  reports
 }
 
 // Does the job that's the root of `tree`.
@@ -88,7 +82,7 @@ pub fn Program.add_tree(
   position: ProofOnly<Size>,
   tree: Tree,
   lists: [[Id]],
-  work: Work,
+  reports: [Report],
   edit out: [Id],
   range: ProofOnly<Range>,
 ) {
@@ -96,12 +90,14 @@ pub fn Program.add_tree(
   spec sum = range.of(@jobs[position].ids(@repeats))
 
   proved require position < @jobs.size, identical(@roles.of_jobs[position], :root(tree))
-  proved require @has_parts(lists, range), @are_ready(work, range, turn, turn), out.size == sum.size
+  proved require @has_parts(lists, range),
+    @are_ready(reports, range, turn, turn),
+    out.size == sum.size
 
   claim out == sum
 
   proof inputs_are_earlier(self, position)
-  leaves = tree.leaves.map(leaf => work.ids_of(leaf, lists))
+  leaves = tree.leaves.map(leaf => ids_of(leaf, lists, reports))
   proof leaves_add_up(self, position, tree, leaves, range)
   adding.add(tree.nodes, leaves, edit out)
   proof model.same_counts_are_equal(out, sum)
@@ -110,37 +106,41 @@ pub fn Program.add_tree(
 // Does a job that's in no tree.
 fn Program.merge_alone(
   self,
-  position: Size,
+  position: ProofOnly<Size>,
+  job: Job,
   lists: [[Id]],
-  edit work: Work,
+  edit reports: [Report],
   range: ProofOnly<Range>,
-) {
+) -> Report {
   spec turn = @order.turns[position]
 
-  proved require position < @jobs.size, @roles.of_jobs[position] is :alone
-  proved require @has_parts(lists, range), @are_ready(work, range, turn, turn)
+  proved require position < @jobs.size,
+    identical(job, @jobs[position]),
+    @roles.of_jobs[position] is :alone
+  proved require @has_parts(lists, range), @are_ready(reports, range, turn, turn)
 
-  claim @are_ready(work, range, turn + 1, turn + 1)
+  claim result.is_of(job, @repeats, range)
+  claim result.ids == range.of(job.ids(@repeats))
+    and result.excess == range.of(job.excess(@repeats))
+  claim @are_ready(reports, range, turn, turn + 1)
 
   // The report counts all the entries for the method that was used.
   claim any methods.merge(used, _, a, b) returned _ {
-    work.reports[position].network_lead
-      == if used is :network { a.size + b.size } else { -a.size - b.size }
+    result.network_lead == if used is :network { a.size + b.size } else { -a.size - b.size }
   }
 
   // They're counted for a network if one really ran, and only then.
-  claim (work.reports[position].network_lead > 0) == networks.have_run()
+  claim (result.network_lead > 0) == networks.have_run()
 
   // in_place.stet reports this without looking.
-  claim if @jobs[position].is_exact { networks.merge never called }
+  claim if job.is_exact { networks.merge never called }
 
   proof {
     job_within(self, position, range)
     users_are_later(@repeats, @given, @jobs)
   }
 
-  job = @jobs[position]
-  (left, right) = (work.ids_of(job.left, lists), work.ids_of(job.right, lists))
+  (left, right) = (ids_of(job.left, lists, reports), ids_of(job.right, lists, reports))
   prove left == range.of(job.left.ids) and right == range.of(job.right.ids)
 
   // If a network suited a sum of given lists, it would be in a tree.
@@ -148,11 +148,10 @@ fn Program.merge_alone(
   network_lead = lead(left.size + right.size, method)
   Merged { ids, excess } =
     methods.merge(method, Rule { operator: job.operator, repeats: @repeats }, left, right)
-  work.release(job.left)
-  work.release(job.right)
-  excess_size = excess.size
-  work.reports[position] = Report { size: ids.size, excess, excess_size, network_lead }
-  work.held[position] = ids
+  release(job.left, edit reports)
+  release(job.right, edit reports)
+  (size, excess_size) = (ids.size, excess.size)
+  Report { ids, size, excess, excess_size, network_lead }
 }
 
 // The size of a sum.
@@ -167,13 +166,13 @@ pub inline fn size_at(operand: Operand, lists: [[Id]], reports: [Report]) -> Siz
   }
 }
 
-inline fn Work.ids_of(self, operand: Operand, lists: [[Id]]) -> [Id] {
+inline fn ids_of(operand: Operand, lists: [[Id]], reports: [Report]) -> [Id] {
   match operand.place {
     :given(list) => lists[list]
-    :result_of(job) => @held[job]
+    :result_of(job) => reports[job].ids
   }
 }
 
-inline fn Work.release(edit self, operand: Operand) {
-  if operand.place is :result_of(job) { @held[job] = [] }
+inline fn release(operand: Operand, edit reports: [Report]) {
+  if operand.place is :result_of(job) { reports[job].ids = [] }
 }

@@ -7,6 +7,9 @@ import ./ranges { Range }
 
 // What a job did, on one slice or on several.
 pub data Report {
+  // The result waits here until a later job reads it, or it becomes the answer. Only its `size`
+  // stays.
+  ids: List<Id> = [],
   size: Size = 0,
   excess: List<Id> = [],
   excess_size: Size = 0,
@@ -20,8 +23,8 @@ pub fn Report.method(self) -> Method {
 }
 
 // The report on a sum of counts, which has all its lists' entries, and no excess.
-pub fn of_sum(size: Size, method: Method) -> Report {
-  Report { size, network_lead: lead(size, method) }
+pub fn of_sum(size: Size, method: Method, take ids: List<Id> = []) -> Report {
+  Report { ids, size, network_lead: lead(size, method) }
 }
 
 pub fn lead(entries: Size, method: Method) -> Int {

@@ -10,15 +10,14 @@ pub spec fn Program.has_parts(self, lists: [[Id]], range: Range) -> Bool {
 
 // The reports of the turns that are `done` are right, and still have the results that the turns
 // from `next` on will read.
-pub spec fn Program.are_ready(self, work: Work, range: Range, done: Int, next: Int) -> Bool {
-  reports = work.reports
-  reports.size == work.held.size == @jobs.size and every k in 0..reports.size {
+pub spec fn Program.are_ready(self, reports: [Report], range: Range, done: Int, next: Int) -> Bool {
+  reports.size == @jobs.size and every k in 0..reports.size {
     if @order.turns[k] < done {
       reports[k].is_of(@jobs[k], @repeats, range)
         and reports[k].excess == range.of(@jobs[k].excess(@repeats))
         and (@roles.of_jobs[k] is :branch
           or @turn_of_reader(k) < next
-          or work.held[k] == range.of(@jobs[k].ids(@repeats)))
+          or reports[k].ids == range.of(@jobs[k].ids(@repeats)))
     }
   }
 }
