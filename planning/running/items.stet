@@ -7,7 +7,7 @@ import ../../merging/room { Keeper }
 import ../../merging/rules { Id, Repeats }
 import ../changes { Change }
 import ../merger { Job }
-import ./program { Program, job_within, results_are_sorted, size_at }
+import ./program { Program, job_within, results_are_sorted, slice_follows }
 import ./ranges { Range }
 import ./reports { Report, have_sizes }
 
@@ -42,12 +42,27 @@ pub trait Item: Plain + Equal {
 
   // The most items that the answer could have, if this is the last job.
   most_from(last: Job) -> Size
+    require last.left.size + last.right.size <= rules.most_entries
 
   // Merges a slice, for one piece of a large answer.
   merge_piece(program: Program, lists: [[Id]], range: ProofOnly<Range>) -> Results<Self>
+    proved require program.has_parts(lists, range)
 
   // The answer for a slice whose entries are all `id`, from the sizes in the last job's report.
   of_run(id: Id, edit last: Report) -> List<Self>
+
+  // The answer below a slice, and then the slice's piece, are the answer up to its end. This is a
+  // lemma, which a trait can only have as a function that does nothing.
+  pieces_join(
+    program: Program,
+    below: ProofOnly<List<Self>>,
+    piece: ProofOnly<List<Self>>,
+    range: ProofOnly<Range>,
+  )
+    proved require 0 <= range.start <= range.end
+    proved require is_answer(program, below, Range { start: 0, end: range.start }),
+      is_answer(program, piece, range)
+    claim is_answer(program, below + piece, Range { start: 0, end: range.end })
 }
 
 // The last job's result is the answer, and its excess is reported like any other job's.
@@ -66,6 +81,15 @@ Id is Item {
   fn of_run(id: Id, edit last: Report) -> List<Id> {
     last.excess = List.filled(last.excess_size, id)
     List.filled(last.size, id)
+  }
+
+  fn pieces_join(
+    _program: Program,
+    _below: ProofOnly<List<Id>>,
+    _piece: ProofOnly<List<Id>>,
+    _range: ProofOnly<Range>,
+  ) {
+    proof slice_follows(_program, _range)
   }
 }
 
@@ -90,6 +114,15 @@ Change is Item {
     amount = last.size - last.excess_size
     if amount == 0 { [] } else { [Change { id, amount }] }
   }
+
+  fn pieces_join(
+    _program: Program,
+    _below: ProofOnly<List<Change>>,
+    _piece: ProofOnly<List<Change>>,
+    _range: ProofOnly<Range>,
+  ) {
+    proof tallies_join(_program, _below, _piece, _range)
+  }
 }
 
 pub fn merge_to_ids(
@@ -104,9 +137,8 @@ pub fn merge_to_ids(
   last = program.jobs.size - 1
   var reports = program.do_turns(lists, program.order.jobs.size, range)
   var answer = reports[last].ids.take()
-  job = program.jobs[last]
-  (left, right) = (size_at(job.left, lists, reports), size_at(job.right, lists, reports))
-  room.trim_merged(edit answer, job.operator, left, right, keeper)
+  (left, right) = program.input_sizes(last, lists, reports)
+  room.trim_merged(edit answer, program.jobs[last].operator, left, right, keeper)
   Results { answer, reports }
 }
 

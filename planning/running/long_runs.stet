@@ -4,7 +4,7 @@
 import ../../merging/model
 import ../../merging/rules { Id, Rule }
 import ./items { Item, Results, has_run }
-import ./program { Program, job_within, size_at }
+import ./program { Program, job_within }
 import ./ranges { Range }
 import ./reports { Report, lead }
 
@@ -19,18 +19,31 @@ pub fn count<T: Item>(
 
   var reports = List<Report>()
   for position, job in program.jobs {
-    invariant reports.size == position
-      and every k in 0..position { reports[k].is_of(program.jobs[k], program.repeats, range) }
+    invariant reports.size == position and every k in 0..position {
+      reports[k].is_of(program.jobs[k], program.repeats, range) and reports[k].excess == []
+    }
 
     proof job_on_one_id(program, position, id, range)
     rule = Rule { operator: job.operator, repeats: program.repeats }
-    (left, right) = (size_at(job.left, lists, reports), size_at(job.right, lists, reports))
+    (left, right) = program.input_sizes(position, lists, reports)
     (size, excess_size) = (rule.kept(left, right), rule.excess(left, right))
     reports.push(Report { size, excess_size, network_lead: lead(left + right, :skipping) })
   }
 
   last = reports.size - 1
-  for edit report in reports[..last] { report.excess = List.filled(report.excess_size, id) }
+  for position in 0..last {
+    invariant reports.size == program.jobs.size
+    invariant every k, report in reports {
+      report.is_of(program.jobs[k], program.repeats, range)
+        and report.excess
+          == if k < position { range.of(program.jobs[k].excess(program.repeats)) } else { [] }
+    }
+
+    proof job_on_one_id(program, position, id, range)
+    reports[position].excess = List.filled(reports[position].excess_size, id)
+  }
+
+  proof job_on_one_id(program, last, id, range)
   answer = T.of_run(id, edit reports[last])
   Results { answer, reports }
 }

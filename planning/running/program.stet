@@ -28,6 +28,10 @@ pub inline fn Program.new(merger: Merger) -> Program {
   require merger.jobs.size > 0
   proved require merger.free.size == 1
 
+  claim result.repeats == merger.repeats
+    and identical(result.jobs, merger.jobs)
+    and result.given == merger.lists
+
   Program {
     repeats: merger.repeats,
     jobs: merger.jobs,
@@ -154,12 +158,20 @@ fn Program.merge_alone(
   Report { ids, size, excess, excess_size, network_lead }
 }
 
+// The sizes of a job's two lists in a slice, once the jobs before it have their reports.
+pub fn Program.input_sizes(self, position: Size, lists: [[Id]], reports: [Report]) -> (Size, Size) {
+  proved require position < @jobs.size, position <= reports.size, lists.size == @given.size
+
+  job = @jobs[position]
+  (size_at(job.left, lists, reports), size_at(job.right, lists, reports))
+}
+
 // The size of a sum.
 inline fn size_of(job: Job, lists: [[Id]], reports: [Report]) -> Size {
   size_at(job.left, lists, reports) + size_at(job.right, lists, reports)
 }
 
-pub inline fn size_at(operand: Operand, lists: [[Id]], reports: [Report]) -> Size {
+inline fn size_at(operand: Operand, lists: [[Id]], reports: [Report]) -> Size {
   match operand.place {
     :given(list) => lists[list].size
     :result_of(job) => reports[job].size

@@ -10,9 +10,9 @@ import ../gathering { Gathering }
 import ../slicing { Slices }
 import ./items { Item, Results, has_run, is_answer, listed_excess }
 import ./long_runs
-import ./program { Program, all_is_within }
+import ./program { Program, all_is_within, slice_follows }
 import ./ranges { Range, range_of }
-import ./reports { Report }
+import ./reports { Report, have_sizes }
 
 // This many slices' results are held before they're gathered.
 const slices_per_round = 32
@@ -58,7 +58,14 @@ pub fn gather<T: Item>(program: Program, lists: [[Id]], bounds: [Id]) -> Results
   }
 
   var reports = take gathered.reports
-  for job, excess in take gathered.excesses { reports[job].excess = excess.finish() }
+  for job, excess in take gathered.excesses {
+    invariant have_sizes(reports, program.repeats, program.jobs)
+    invariant every k in 0..job {
+      reports[k].excess == listed_excess<T>(program.repeats, program.jobs, k)
+    }
+
+    reports[job].excess = excess.finish()
+  }
 
   Results { answer: (take gathered.answer).finish(), reports }
 }
@@ -85,8 +92,22 @@ fn add_piece<T: Item>(
     are_at_most(program, range.end)
   }
 
+  spec ran = results.reports
+  T.pieces_join(program, proof_only(gathered.answer.entries()), proof_only(results.answer), range)
   gathered.answer.add(take results.answer)
   for job, report in take results.reports {
+    invariant gathered.reports.size == gathered.excesses.size == ran.size
+    invariant every k in job..ran.size {
+      identical(gathered.reports[k], (old gathered.reports)[k])
+        and identical(gathered.excesses[k], (old gathered.excesses)[k])
+    }
+
+    invariant every k in 0..job {
+      has_totaled(program, gathered, k, range.end)
+        and gathered.reports[k].network_lead
+          == (old gathered.reports)[k].network_lead + ran[k].network_lead
+    }
+
     edit total = gathered.reports[job]
     total.size += report.size
     total.excess_size += report.excess_size
