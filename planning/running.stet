@@ -32,7 +32,7 @@ pub fn list(merger: Merger, slice_size: SliceSize) -> Results<Id> {
   program = Program(merger)
   bounds = bounds_for(merger, slice_size) else {
     proof all_is_within(program)
-    return items.merge_to_ids(program, merger.lists, :caller, proof_only(everything()))
+    return items.ids_of_slice(program, merger.lists, :caller, proof_only(everything()))
   }
 
   match program.roles.of_jobs[program.jobs.size - 1] {
@@ -40,7 +40,9 @@ pub fn list(merger: Merger, slice_size: SliceSize) -> Results<Id> {
       proof is_one_sum(merger)
       in_place.add(program, tree, Slices(merger.lists, bounds))
     }
-    :alone | :branch => rounds.gather<Id>(program, merger.lists, bounds)
+    :alone | :branch => rounds.gather(program, merger.lists, bounds, (running, parts, range) => {
+      items.ids_of_slice(running, parts, :round, range)
+    })
   }
 }
 
@@ -54,10 +56,10 @@ pub fn compare(merger: Merger, slice_size: SliceSize) -> Results<Change> {
   program = Program(merger)
   bounds = bounds_for(merger, slice_size) else {
     proof all_is_within(program)
-    return items.merge_to_changes(program, merger.lists, proof_only(everything()))
+    return items.changes_of_slice(program, merger.lists, proof_only(everything()))
   }
 
-  rounds.gather<Change>(program, merger.lists, bounds)
+  rounds.gather(program, merger.lists, bounds, items.changes_of_slice)
 }
 
 // The identifiers at which to cut a request, or none if it's small enough to do whole.

@@ -7,7 +7,7 @@ import ../../merging/room { Keeper }
 import ../../merging/rules { Id, Repeats }
 import ../changes { Change }
 import ../merger { Job }
-import ./program { Program, job_within, results_are_sorted, slice_follows }
+import ./program { Program, job_within, results_are_sorted }
 import ./ranges { Range }
 import ./reports { Report, have_sizes }
 
@@ -30,6 +30,9 @@ pub spec fn listed_excess<T: Item>(repeats: Repeats, jobs: [Job], job: Int) -> [
 }
 
 // What an answer is a list of.
+//
+// The members have no `require` or `claim`. With one, `stet add` takes it that importers can make
+// their own instances of the package's generic functions, and no longer proves their guards.
 pub trait Item: Plain + Equal {
   // What unused room holds.
   const blank: Self
@@ -40,29 +43,11 @@ pub trait Item: Plain + Equal {
   // What's then left in the last job's report of that excess.
   spec excess_left(excess: [Id]) -> [Id]
 
-  // The most items that the answer could have, if this is the last job.
-  most_from(last: Job) -> Size
-    require last.left.size + last.right.size <= rules.most_entries
-
-  // Merges a slice, for one piece of a large answer.
-  merge_piece(program: Program, lists: [[Id]], range: ProofOnly<Range>) -> Results<Self>
-    proved require program.has_parts(lists, range)
+  // The most items that the answer could have.
+  most_from(program: Program) -> Size
 
   // The answer for a slice whose entries are all `id`, from the sizes in the last job's report.
   of_run(id: Id, edit last: Report) -> List<Self>
-
-  // The answer below a slice, and then the slice's piece, are the answer up to its end. This is a
-  // lemma, which a trait can only have as a function that does nothing.
-  pieces_join(
-    program: Program,
-    below: ProofOnly<List<Self>>,
-    piece: ProofOnly<List<Self>>,
-    range: ProofOnly<Range>,
-  )
-    proved require 0 <= range.start <= range.end
-    proved require is_answer(program, below, Range { start: 0, end: range.start }),
-      is_answer(program, piece, range)
-    claim is_answer(program, below + piece, Range { start: 0, end: range.end })
 }
 
 // The last job's result is the answer, and its excess is reported like any other job's.
@@ -72,24 +57,11 @@ Id is Item {
   spec fn stand_for(items: [Id], ids: [Id], _excess: [Id]) -> Bool { items == ids }
   spec fn excess_left(excess: [Id]) -> [Id] { excess }
 
-  fn most_from(last: Job) -> Size { last.most_kept() }
-
-  fn merge_piece(program: Program, lists: [[Id]], range: ProofOnly<Range>) -> Results<Id> {
-    merge_to_ids(program, lists, :round, range)
-  }
+  fn most_from(program: Program) -> Size { program.jobs[program.jobs.size - 1].most_kept() }
 
   fn of_run(id: Id, edit last: Report) -> List<Id> {
     last.excess = List.filled(last.excess_size, id)
     List.filled(last.size, id)
-  }
-
-  fn pieces_join(
-    _program: Program,
-    _below: ProofOnly<List<Id>>,
-    _piece: ProofOnly<List<Id>>,
-    _range: ProofOnly<Range>,
-  ) {
-    proof slice_follows(_program, _range)
   }
 }
 
@@ -104,28 +76,19 @@ Change is Item {
 
   spec fn excess_left(_losses: [Id]) -> [Id] { [] }
 
-  fn most_from(last: Job) -> Size { last.left.size + last.right.size }
-
-  fn merge_piece(program: Program, lists: [[Id]], range: ProofOnly<Range>) -> Results<Change> {
-    merge_to_changes(program, lists, range)
+  fn most_from(program: Program) -> Size {
+    last = program.jobs[program.jobs.size - 1]
+    last.left.size + last.right.size
   }
 
   fn of_run(id: Id, edit last: Report) -> List<Change> {
     amount = last.size - last.excess_size
     if amount == 0 { [] } else { [Change { id, amount }] }
   }
-
-  fn pieces_join(
-    _program: Program,
-    _below: ProofOnly<List<Change>>,
-    _piece: ProofOnly<List<Change>>,
-    _range: ProofOnly<Range>,
-  ) {
-    proof tallies_join(_program, _below, _piece, _range)
-  }
 }
 
-pub fn merge_to_ids(
+// Does all the jobs on a slice, and takes the last one's result as the answer.
+pub fn ids_of_slice(
   program: Program,
   lists: [[Id]],
   keeper: Keeper,
@@ -142,9 +105,9 @@ pub fn merge_to_ids(
   Results { answer, reports }
 }
 
-// A comparison's two lists have a repeat for each count, and may be far longer than its changes, so
-// each slice's are tallied and dropped.
-pub fn merge_to_changes(
+// The same for a comparison. Its two lists have a repeat for each count, and may be far longer than
+// its changes, so each slice's are tallied and dropped.
+pub fn changes_of_slice(
   program: Program,
   lists: [[Id]],
   range: ProofOnly<Range>,

@@ -10,7 +10,7 @@ import ../gathering { Gathering }
 import ../slicing { Slices }
 import ./items { Item, Results, has_run, is_answer, listed_excess }
 import ./long_runs
-import ./program { Program, all_is_within, slice_follows }
+import ./program { Program, all_is_within }
 import ./ranges { Range, range_of }
 import ./reports { Report, have_sizes }
 
@@ -24,7 +24,13 @@ type Gathered<T: Item> {
   excesses: List<Gathering<Id>>,
 }
 
-pub fn gather<T: Item>(program: Program, lists: [[Id]], bounds: [Id]) -> Results<T> {
+// `merge` makes a slice's piece of the answer, from its part of each list.
+pub fn gather<T: Item>(
+  program: Program,
+  lists: [[Id]],
+  bounds: [Id],
+  merge: pure fn(Program, [[Id]], ProofOnly<Range>) -> Results<T>,
+) -> Results<T> {
   proved require lists == program.given, model.total_size(lists) <= rules.most_entries
   proved require model.is_ascending(bounds)
 
@@ -37,19 +43,19 @@ pub fn gather<T: Item>(program: Program, lists: [[Id]], bounds: [Id]) -> Results
     excesses: program.jobs.map(_ => Gathering(Id(0))),
   }
 
-  (count, last) = (bounds.size + 1, program.jobs[program.jobs.size - 1])
+  count = bounds.size + 1
   for first in 0..count by slices_per_round {
     invariant has_gathered(program, gathered, bound(bounds, first))
 
     end = min(first + slices_per_round, count)
-    for k, results in take pieces_of_round<T>(program, lists, bounds, first, end) {
+    for k, results in take pieces_of_round(program, lists, bounds, first, end, merge) {
       invariant has_gathered(program, gathered, bound(bounds, first + k))
 
       add_piece(program, results, edit gathered, proof_only(range_of(bounds, first + k)))
     }
 
     proof are_at_most(program, bound(bounds, end))
-    gathered.answer.catch_up(end, count, T.most_from(last))
+    gathered.answer.catch_up(end, count, T.most_from(program))
     for job, edit excess in gathered.excesses {
       invariant has_gathered(program, gathered, bound(bounds, end))
 
@@ -89,11 +95,11 @@ fn add_piece<T: Item>(
 
   proof {
     slice_follows(program, range)
+    items.changes_join(program, range)
     are_at_most(program, range.end)
   }
 
   spec ran = results.reports
-  T.pieces_join(program, proof_only(gathered.answer.entries()), proof_only(results.answer), range)
   gathered.answer.add(take results.answer)
   for job, report in take results.reports {
     invariant gathered.reports.size == gathered.excesses.size == ran.size
@@ -123,6 +129,7 @@ fn pieces_of_round<T: Item>(
   bounds: [Id],
   first: Size,
   end: Size,
+  merge: pure fn(Program, [[Id]], ProofOnly<Range>) -> Results<T>,
 ) -> List<Results<T>> {
   require first < end <= bounds.size + 1
 
@@ -136,10 +143,15 @@ fn pieces_of_round<T: Item>(
   // list could take gigabytes. All that earlier rounds did is then one slice, which is left alone.
   earlier = min(first, 1)
   slices = Slices(lists, bounds[first - earlier..min(end, bounds.size)])
-  parallel.filled_by(end - first, k => piece_of<T>(program, slices, earlier + k))
+  parallel.filled_by(end - first, k => piece_of(program, slices, earlier + k, merge))
 }
 
-fn piece_of<T: Item>(program: Program, slices: Slices, slice: Int) -> Results<T> {
+fn piece_of<T: Item>(
+  program: Program,
+  slices: Slices,
+  slice: Int,
+  merge: pure fn(Program, [[Id]], ProofOnly<Range>) -> Results<T>,
+) -> Results<T> {
   spec range = range_of(slices.bounds, slice)
 
   require 0 <= slice < slices.count
@@ -152,5 +164,5 @@ fn piece_of<T: Item>(program: Program, slices: Slices, slice: Int) -> Results<T>
     return long_runs.count<T>(program, id, lists, proof_only(range))
   }
 
-  T.merge_piece(program, lists, proof_only(range))
+  merge(program, lists, proof_only(range))
 }

@@ -41,6 +41,23 @@ proof fn can_tally(program: Program, range: Range) {
   )
 }
 
+// The changes below a slice, and then the slice's own, are those up to its end. It's about any two
+// lists of changes, so that code that's generic in its items can cite it.
+pub proof fn changes_join(program: Program, range: Range) {
+  require 0 <= range.start <= range.end
+
+  claim every low: [Change] {
+    every high: [Change] {
+      if is_answer(program, low, Range { start: 0, end: range.start })
+          and is_answer(program, high, range) {
+        is_answer(program, low + high, Range { start: 0, end: range.end })
+      }
+    }
+  } by {
+    tallies_join(program, low, high, range)
+  }
+}
+
 proof fn tallies_join(program: Program, low: [Change], high: [Change], range: Range) {
   require 0 <= range.start <= range.end
   require is_answer(program, low, Range { start: 0, end: range.start }),

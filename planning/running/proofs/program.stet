@@ -75,29 +75,6 @@ pub proof fn all_is_within(program: Program) {
   }
 }
 
-pub proof fn slice_follows(program: Program, range: Range) {
-  require range.start <= range.end
-
-  spec repeats = program.repeats
-
-  claim every job in program.jobs {
-    model.within(job.ids(repeats), 0, range.start) + range.of(job.ids(repeats))
-        == model.within(job.ids(repeats), 0, range.end)
-      and model.within(job.excess(repeats), 0, range.start) + range.of(job.excess(repeats))
-        == model.within(job.excess(repeats), 0, range.end)
-  }
-
-  claim every job in program.jobs {
-    model.within(job.left.ids, 0, range.start) + range.of(job.left.ids)
-        == model.within(job.left.ids, 0, range.end)
-      and model.within(job.right.ids, 0, range.start) + range.of(job.right.ids)
-        == model.within(job.right.ids, 0, range.end)
-      and max(job.ids(repeats).size, job.excess(repeats).size) <= rules.most_entries
-  } by {
-    model.merge_is_no_longer(job.rule(repeats), job.left.ids, job.right.ids)
-  }
-}
-
 pub proof fn job_within(program: Program, position: Int, range: Range) {
   require 0 <= position < program.jobs.size, range.start <= range.end
 

@@ -16,6 +16,29 @@ spec fn has_totaled<T: Item>(program: Program, gathered: Gathered<T>, job: Int, 
       == range.of(listed_excess<T>(program.repeats, program.jobs, job))
 }
 
+proof fn slice_follows(program: Program, range: Range) {
+  require range.start <= range.end
+
+  spec repeats = program.repeats
+
+  claim every job in program.jobs {
+    model.within(job.ids(repeats), 0, range.start) + range.of(job.ids(repeats))
+        == model.within(job.ids(repeats), 0, range.end)
+      and model.within(job.excess(repeats), 0, range.start) + range.of(job.excess(repeats))
+        == model.within(job.excess(repeats), 0, range.end)
+  }
+
+  claim every job in program.jobs {
+    model.within(job.left.ids, 0, range.start) + range.of(job.left.ids)
+        == model.within(job.left.ids, 0, range.end)
+      and model.within(job.right.ids, 0, range.start) + range.of(job.right.ids)
+        == model.within(job.right.ids, 0, range.end)
+      and max(job.ids(repeats).size, job.excess(repeats).size) <= rules.most_entries
+  } by {
+    model.merge_is_no_longer(job.rule(repeats), job.left.ids, job.right.ids)
+  }
+}
+
 proof fn are_at_most(program: Program, end: Int) {
   spec repeats = program.repeats
 
