@@ -126,6 +126,7 @@ pub fn even_bounds(lists: [[Id]], slice_size: SliceSize) -> List<Id> {
   count = passed.ceil_div(slice_size)
   var bounds = List<Id>()
   for slice in 1..count {
+    // There are samples, and `slice` is below `count`, so this picks one of them.
     prove slice * samples.size / count < samples.size
     id = samples[Int(i128(slice) * samples.size / count)]
     match bounds.last() {

@@ -27,6 +27,7 @@ pub fn add(program: Program, tree: Tree, slices: Slices) -> Results<Id> {
   proof starts_are_places(program, slices, starts)
   var ids = List.filled(starts[slices.count], Id(0))
   parallel.parts(edit ids, starts, (slice, edit place) => {
+    // The places so far hold the start of the sum.
     invariant ids[..starts[slice]] == sum[..starts[slice]]
 
     add_slice(program, tree, slices, slice, edit place)
